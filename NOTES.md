@@ -1,0 +1,34 @@
+# Notes
+
+## Open questions
+The brief leaves these open. Each has the answer that the app gives today.
+
+- **Does a seat at a coming evening count against what someone owes?** For deciding who sits, yes. Otherwise the same people would go first at every evening that's seated in advance. "Still to play" only goes down once the evening has begun.
+- **Who sits when two people owe the same?** Whoever has been on the waiting list more often this season, and then whoever signed up first.
+- **What if someone withdraws from a confirmed seating?** If they were waiting, it stands. If they had a seat, it lapses and sign-ups reopen until the secretary confirms another, since their table might be left with two, or with a free chair while someone waits.
+- **Can anyone become a member?** Anyone can make an account, but the secretary has to let them in. A newcomer owes the most evenings, so a stranger would otherwise take a member's seat.
+
+## Rules that must always hold
+
+### Who may see and do what
+- **A visitor** can only sign in or make an account.
+- **A newcomer** has an account, and sees nothing of the league until the secretary lets them in.
+- **A member** sees the evenings, who has signed up, the confirmed seatings and everyone's standing. They sign up and withdraw only themselves, and only until the evening begins.
+- **A secretary** also keeps the roster and the seasons, posts evenings, signs anyone up or off, and proposes and confirms seatings. Only secretaries see email addresses, or a seating that isn't confirmed.
+- **An admin** is a secretary who also gives out the roles.
+
+### Seating
+- Every table has three or four players.
+- No evening uses more tables than it has.
+- As many people are seated as the tables allow.
+- Everyone who signed up has one seat or one place on the waiting list, and nobody else has either.
+- Nobody waits while someone who owes fewer evenings sits, going by what they owed when the seating was confirmed.
+- The secretary can't confirm a seating if the sign-ups have changed since it was proposed.
+- The seating that's confirmed is the one that the secretary was looking at.
+
+### The record
+- Nobody is signed up twice for one evening.
+- An evening counts for those who had a seat and came, and not for those who waited.
+- Once an evening is over, only its no-shows can be corrected.
+
+## Other rules
