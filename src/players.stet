@@ -1,15 +1,43 @@
-// The roster, which the secretary keeps.
-import calls
+// The roster, which the secretary keeps. An account is let in by giving it a place on the roster.
+import calls { Edit }
+import fields
 import unicode
 import server/backend { Staff, Tx }
-import ./state { Player, State }
+import server/members { Member }
+import ./account
+import ./roles { Role }
+import ./state { database, Player, State }
 
 pub type UserName = state.UserName
 
-pub data RosterEntry { key id: Text, name: UserName }
+// `email` is "" for a player who has no account.
+pub data RosterEntry { key id: Text, name: UserName, email: Text, is_active: Bool }
+pub RosterEntry is fields.Fields
 
-export query roster(_: Staff, db: State) -> List<RosterEntry> {
-  db.players.all_by(it => it.name).map(row => RosterEntry { id: row.key(), name: row.value().name })
+pub data Newcomer { key account_id: Text, name: Text, email: Text }
+pub data Roster { players: List<RosterEntry>, newcomers: List<Newcomer> }
+
+export query roster(_: Staff) -> Roster {
+  roster_of(database.state(), database.members().list().items)
+}
+
+fn roster_of(db: State, accounts: [Member]) -> Roster {
+  emails = Map.of(accounts, member => (member.id, member.name))
+  players = db.players.all_by(it => it.name).map(row => {
+    Player { name, account_id, is_active } = row.value()
+    RosterEntry { id: row.key(), name, email: emails.get(account_id else "") else "", is_active }
+  })
+
+  newcomers = accounts
+    .filter(member => member.role < Role.secretary.rank() and not member.disabled)
+    .filter(member => db.player_of(member.id) is none)
+    .map(member => Newcomer {
+      account_id: member.id,
+      name: account.name_of(db, member.id),
+      email: member.name,
+    })
+
+  Roster { players, newcomers }
 }
 
 // Adds a player who has no account, and returns their id.
@@ -18,6 +46,47 @@ export mutation add(_: Staff, edit db: State, edit tx: Tx, name: UserName) -> Te
   id = tx.new_id()
   db.players.insert(id, Player { name })
   id
+}
+
+export mutation let_in(_: Staff, edit db: State, edit tx: Tx, account_id: Text, name: UserName) {
+  if tx.members.get(account_id) is none { fail calls.not_found("That account has been removed.") }
+  if db.player_of(account_id) is some((_, player)) {
+    fail calls.invalid("They're already on the roster, as {player.name}.")
+  }
+
+  enroll(edit db, edit tx, account_id, name)
+}
+
+// If a player of this name has been playing without an account, the account takes over their
+// record. Otherwise it's a new player's.
+pub fn enroll(edit db: State, edit tx: Tx, account_id: Str, name: UserName) {
+  (id, player) = find_by_name(db, name) else (tx.new_id(), Player { name })
+  if player.account_id is not none { fail name_is_taken() }
+  db.players.put(id, Player { ..player, account_id: Text(account_id) })
+}
+
+// The player keeps their record, and the account is a newcomer's again.
+export mutation unlink(_: Staff, edit db: State, id: Text) { detach_account(edit db, id) }
+
+pub fn detach_account(edit db: State, id: Str) {
+  db.players.put(id, Player { ..saved_player(db, id), account_id: none })
+}
+
+export mutation rename(_: Staff, edit db: State, id: Text, name: Edit<UserName>) -> UserName {
+  player = saved_player(db, id)
+  new_name = name.over(player.name)
+  if find_by_name(db, new_name) is some((other_id, _)) and other_id != id { fail name_is_taken() }
+  db.players.put(id, Player { ..player, name: new_name })
+  new_name
+}
+
+// A player who has retired keeps their record, and can't be signed up.
+export mutation set_active(_: Staff, edit db: State, id: Text, is_active: Bool) {
+  db.players.put(id, Player { ..saved_player(db, id), is_active })
+}
+
+pub fn saved_player(db: State, id: Str) -> Player {
+  db.players.get(id) else fail calls.not_found("That player isn't on the roster.")
 }
 
 fn find_by_name(db: State, name: Str) -> (Text, Player)? {

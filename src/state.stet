@@ -30,6 +30,11 @@ pub type State {
 
 pub State is store.Tables
 
+// Returns the player whose account this is, and their id.
+pub fn State.player_of(self, account_id: Str) -> (Text, Player)? {
+  @players.find(it => it.account, account_id)
+}
+
 pub const database = saved_state.Database<State>.new()
 
 // Users sign in with an email address that they've shown is theirs. Their session is in a cookie.
