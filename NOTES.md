@@ -35,3 +35,4 @@ The brief leaves these open. Each has the answer that the app gives today.
 - No two players have the same name, whatever its case or spacing.
 - A player needn't have an account. An account that's let in or invited under such a player's name takes over their record.
 - Inviting someone puts them on the roster. The first admin isn't on it until they choose "I play too".
+- No two seasons share a day. Between seasons the coming one is shown, and after them all the last.

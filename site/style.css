@@ -15,6 +15,7 @@
 .brand svg { color: var(--primary-text); fill: currentColor }
 .my-account { display: flex; align-items: center; gap: .5rem; color: inherit; text-decoration: none }
 .short-form { max-width: 30rem }
+.field-pair { display: grid; grid-template-columns: repeat(2, minmax(0, 1fr)); gap: 1rem }
 
 /* The screens that a visitor sees. */
 .porch { display: grid; grid-template-columns: 1fr 1fr; min-height: 100dvh }

@@ -5,6 +5,7 @@ import server/members
 import server/saved_state
 import server/store
 import ./roles { Role }
+import ./season { Season }
 
 // A form shows the message that follows each `where`.
 pub type UserName = Text
@@ -26,6 +27,7 @@ pub PlayerIndexes is store.Indexes<Text, Player> {
 pub type State {
   pub names: store.Table<Text, UserName> = store.Table(),  // by account id
   pub players: store.Table<Text, Player, store.InMemory, PlayerIndexes> = store.Table(),
+  pub seasons: store.Table<Text, Season> = store.Table(),
 }
 
 pub State is store.Tables
@@ -33,6 +35,12 @@ pub State is store.Tables
 // Returns the player whose account this is, and their id.
 pub fn State.player_of(self, account_id: Str) -> (Text, Player)? {
   @players.find(it => it.account, account_id)
+}
+
+// Returns a season, other than the one that has this id, that shares a day with `wanted`.
+pub fn State.season_overlapping(self, id: Str, wanted: Season) -> Season? {
+  all = @seasons.all().to_list()
+  copy (try all.first_where(((other_id, other)) => other_id != id and other.overlaps(wanted))).1
 }
 
 pub const database = saved_state.Database<State>.new()
@@ -55,7 +63,7 @@ pub State is saved_state.Stored {
   // nothing is saved.
   fn rules(before: State, after: State, edit tx: saved_state.Tx) {
     // A new table won't compile until it's listed here.
-    State { names, players } = after
+    State { names, players, seasons } = after
     is_secretary = tx.role >= Role.secretary.rank()
 
     only_own_name = names.all_changes(before.names, (id, _, _) => id == tx.user_id)
@@ -65,5 +73,19 @@ pub State is saved_state.Stored {
     kept_roster =
       tx.keeps_rule("only a secretary changes the roster", roster_is_same or is_secretary)
     proved require kept_roster
+
+    seasons_are_same = seasons.all_changes(before.seasons, (_, _, _) => false)
+    kept_seasons =
+      tx.keeps_rule("only a secretary changes a season", seasons_are_same or is_secretary)
+    proved require kept_seasons
+  }
+
+  // These run after every change too, and a new release tests them on the rows that it starts with.
+  fn invariants(before: State, after: State, edit checks: saved_state.Checks) {
+    are_apart = after.seasons.all_changes(before.seasons, (id, _, saved) => {
+      after.season_overlapping(id, saved else return true) is none
+    })
+
+    checks.guard_rule("no two seasons share a day", are_apart)
   }
 }

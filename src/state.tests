@@ -1,6 +1,8 @@
 // These tests break each rule in `State.rules` on purpose. The mutations never do, so nothing else
 // would notice if a rule were weakened or removed.
 
+import ./seasons { running, spring }
+
 // Ann and Bo are players whose accounts have their names.
 fn sample() -> State {
   var league = State {}
@@ -8,6 +10,7 @@ fn sample() -> State {
     league.players.insert(name, Player { name, account_id: name })
   }
 
+  league.seasons.insert("spring", spring().to_season())
   league
 }
 
@@ -31,4 +34,14 @@ test "only a secretary changes the roster" {
   expect is_allowed("sec", league => league.players.put("cy", cy))
   expect not is_allowed(each("ann", "cy"), league => league.players.put("cy", cy))
   expect not is_allowed("ann", league => league.players.remove("bo"))
+}
+
+test "only a secretary changes a season" {
+  expect is_allowed("sec", league => league.seasons.put("spring", spring(9).to_season()))
+  expect not is_allowed("ann", league => league.seasons.put("spring", spring(9).to_season()))
+}
+
+test "no two seasons share a day" {
+  summer = running("Summer", "2027-06-30", "2027-09-01").to_season()
+  expect not is_allowed("sec", league => league.seasons.put("summer", summer))
 }

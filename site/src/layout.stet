@@ -52,6 +52,10 @@ pub view Shell(children: view()) in Layout {
           <Icon name={icons.calendar_days}/>
           "Evenings"
         </a>
+        <a href="/season" aria-current={if @section == "season" { "page" }}>
+          <Icon name={icons.trophy}/>
+          "Season"
+        </a>
         if @me.is_secretary {
           <a href="/players" aria-current={if @section == "players" { "page" }}>
             <Icon name={icons.users}/>
@@ -80,9 +84,10 @@ pub view Shell(children: view()) in Layout {
 pub view Field(label: Str, ...input) {<div><label>{label} <input .../></label></div>}
 
 // The foot of a form that's in a dialog.
-pub view FormButtons(label: Str, on.cancel) {
+pub view FormButtons(label: Str, on.cancel, children: view()) {
   <footer>
     <button class="primary">{label}</button>
     <button type="button" on.click={on.cancel()}>"Cancel"</button>
+    children()
   </footer>
 }
