@@ -1,0 +1,99 @@
+// What a fair seating is, and how to make one. There's no store, clock or user in here.
+
+// Someone who has signed up, with what decides their place in the queue.
+pub data Entrant { player_id: Text, owed: Int, times_waited: Int }
+
+// `waiting` has the next to sit first.
+pub data Seating { tables: List<List<Entrant>>, waiting: List<Entrant> }
+
+pub fn Seating.seated(self) -> List<Entrant> { @tables.flat_map(table => table) }
+pub fn Seating.everyone(self) -> List<Entrant> { @seated() + @waiting }
+
+// The most people who can sit at tables of three or four.
+pub fn seats_for(sign_ups: Size, table_limit: Size) -> Size {
+  claim result <= sign_ups
+
+  // No choice of tables seats more.
+  claim every threes: Size {
+    every fours: Size {
+      if threes + fours <= table_limit and 3 * threes + 4 * fours <= sign_ups {
+        3 * threes + 4 * fours <= result
+      }
+    }
+  }
+
+  places = min(sign_ups, 4 * table_limit)
+  match places {
+    1 | 2 => 0
+    5 => 4
+    else => places
+  }
+}
+
+// The league's rules. No evening can be saved with a seating that fails this.
+pub fn Seating.is_fair(self, table_limit: Size) -> Bool {
+  claim if result {
+    every table in @tables { table.size == 3 or table.size == 4 }
+  }
+
+  claim if result { @tables.size <= table_limit }
+  claim if result { @seated().size == seats_for(@everyone().size, table_limit) }
+  claim if result {
+    every sitter in @seated() {
+      every waiter in @waiting { sitter.owed >= waiter.owed }
+    }
+  }
+
+  @tables.all(table => 3 <= table.size <= 4)
+    and @tables.size <= table_limit
+    and @seated().size == seats_for(@everyone().size, table_limit)
+    and @seated().all(sitter => @waiting.all(waiter => sitter.owed >= waiter.owed))
+}
+
+// Puts those who owe the most first, and then those who've waited most often. The sort is stable,
+// so any other tie goes to whoever signed up first.
+pub fn queue(entrants: [Entrant]) -> List<Entrant> {
+  claim is_permutation(result, entrants)
+  claim every i in 0..result.size {
+    every j in i..result.size { result[i].owed >= result[j].owed }
+  }
+
+  entrants.sorted_by(entrant => (-entrant.owed, -entrant.times_waited))
+}
+
+// Seats the front of the queue. `places` says in what order they fill the tables, and can't change
+// who sits, so whatever chooses it needs no proof.
+pub fn arrange(entrants: [Entrant], table_limit: Size, places: Map<Text, Int>) -> Seating {
+  claim result.is_fair(table_limit)
+  claim is_permutation(result.everyone(), entrants)
+
+  // Nobody is left out of a game that could be had.
+  claim if entrants.size >= 3 and table_limit >= 1 { not result.tables.is_empty() }
+
+  line = queue(entrants)
+  seats = seats_for(entrants.size, table_limit)
+  sitters = line[..seats].sorted_by(entrant => places.get(entrant.player_id) else 0)
+  Seating { tables: fill_tables(sitters), waiting: line[seats..].list() }
+}
+
+// Uses as few tables as possible, as Skat tournaments do, and puts the tables of four first.
+pub fn fill_tables<T: Copy + Owned + Equal>(players: [T]) -> List<List<T>> {
+  require players.size is not (1 | 2 | 5)
+  claim identical(result.flat_map(table => table), players)
+  claim every table in result { 3 <= table.size <= 4 }
+  claim result.size == (players.size + 3) / 4
+
+  count = (players.size + 3) / 4
+  fours = players.size - 3 * count
+  var tables = List<List<T>>(), start = 0
+  for number in 0..count {
+    invariant start == 3 * number + min(number, fours)
+    invariant identical(tables.flat_map(table => table), players[..start])
+
+    size = if number < fours { 4 } else { 3 }
+    tables.push(players[start..start + size].list())
+    start += size
+  }
+
+  tables
+}
