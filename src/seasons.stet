@@ -6,7 +6,7 @@ import zone { Zone }
 import server/backend { Now, Staff, Tx, User }
 import ./access
 import ./access { Viewer }
-import ./season { RequiredEvenings, Season, SeasonName }
+import ./league/season { RequiredEvenings, Season, SeasonName }
 import ./state { State }
 
 pub data SeasonDetails {

@@ -5,7 +5,7 @@ import server/members
 import server/saved_state
 import server/store
 import ./roles { Role }
-import ./season { Season }
+import ./league/season { Season }
 
 // A form shows the message that follows each `where`.
 pub type UserName = Text
