@@ -14,6 +14,7 @@
 .brand { font-family: var(--font-heading); font-size: 1.2rem }
 .brand svg { color: var(--primary-text); fill: currentColor }
 .my-account { display: flex; align-items: center; gap: .5rem; color: inherit; text-decoration: none }
+.note { padding-inline-start: 1rem; border-inline-start: 3px solid var(--brass); white-space: pre-line; overflow-wrap: anywhere }
 .short-form { max-width: 30rem }
 .field-pair { display: grid; grid-template-columns: repeat(2, minmax(0, 1fr)); gap: 1rem }
 

@@ -13,6 +13,7 @@ test "each route keeps users apart" with scenarios {
   access_test.run(play, set_up_users, [
     :shared("/_calls/account/join"),
     :shared("/_calls/reset/*"),
+    :shared("/_calls/schedule/*"),
     :shared("/_calls/seasons/choose"),
   ])
 }
@@ -53,7 +54,8 @@ fn set_up_users(name: Str) -> Customer {
     people: [user],
     staff: [copy admin, copy clerk],  // They may see every user's data.
     staff_only: [
-      "/_calls/people/*", "/_calls/players/*", "/_calls/seasons/add", "/_calls/seasons/update",
+      "/_calls/people/*", "/_calls/players/*",
+      "/_calls/evenings/*", "/_calls/seasons/add", "/_calls/seasons/update",
       "/_calls/seasons/remove",
     ],
     refused: [

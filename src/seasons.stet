@@ -74,6 +74,7 @@ export mutation update(
 ) -> SeasonDetails {
   edited = change.over(SeasonDetails(saved_season(db, id)))
   check_season(db, id, edited.to_season())
+  check_keeps_evenings(db, id, edited.to_season())
   db.seasons.put(id, edited.to_season())
   edited
 }
@@ -81,6 +82,10 @@ export mutation update(
 export mutation remove(_: Staff, edit db: State, seen: Seen<ListedSeason>) {
   id = seen.value.id
   seen.check_unchanged(ListedSeason(id, saved_season(db, id)))
+  if not db.evenings_in(id).is_empty() {
+    fail calls.invalid("A season that has evenings can't be deleted.")
+  }
+
   db.seasons.remove(id)
 }
 
@@ -95,6 +100,17 @@ fn check_season(db: State, id: Str, wanted: Season) {
 
   if db.season_overlapping(id, wanted) is some(other) {
     fail calls.invalid("Those dates overlap with {other.name}.")
+  }
+}
+
+fn check_keeps_evenings(db: State, id: Str, wanted: Season) {
+  posted = db.evenings_in(id)
+  if posted.first_where(it => not wanted.includes(it.notice.date)) is some(stranded) {
+    fail calls.invalid("Those dates leave out the evening on {stranded.notice.date}.")
+  }
+
+  if not posted.is_empty() and wanted.time_zone != saved_season(db, id).time_zone {
+    fail calls.invalid("The time zone can't change once evenings are posted.", field: "time_zone")
   }
 }
 

@@ -4,6 +4,7 @@ import unicode
 import server/members
 import server/saved_state
 import server/store
+import ./league/evening { Evening }
 import ./roles { Role }
 import ./league/season { Season }
 
@@ -24,10 +25,20 @@ pub PlayerIndexes is store.Indexes<Text, Player> {
   }
 }
 
+pub data EveningIndexes { season: store.Index<Text>, starts: store.Index<Moment> }
+
+pub EveningIndexes is store.Indexes<Text, Evening> {
+  fn add_keys(edit self, _id: Text, saved: Evening) {
+    @season.add(saved.season_id)
+    @starts.add(saved.starts)
+  }
+}
+
 pub type State {
   pub names: store.Table<Text, UserName> = store.Table(),  // by account id
   pub players: store.Table<Text, Player, store.InMemory, PlayerIndexes> = store.Table(),
   pub seasons: store.Table<Text, Season> = store.Table(),
+  pub evenings: store.Table<Text, Evening, store.InMemory, EveningIndexes> = store.Table(),
 }
 
 pub State is store.Tables
@@ -41,6 +52,10 @@ pub fn State.player_of(self, account_id: Str) -> (Text, Player)? {
 pub fn State.season_overlapping(self, id: Str, wanted: Season) -> Season? {
   all = @seasons.all().to_list()
   copy (try all.first_where(((other_id, other)) => other_id != id and other.overlaps(wanted))).1
+}
+
+pub fn State.evenings_in(self, season_id: Str) -> List<Evening> {
+  @evenings.all_with_key(it => it.season, season_id).values()
 }
 
 pub const database = saved_state.Database<State>.new()
@@ -63,7 +78,7 @@ pub State is saved_state.Stored {
   // nothing is saved.
   fn rules(before: State, after: State, edit tx: saved_state.Tx) {
     // A new table won't compile until it's listed here.
-    State { names, players, seasons } = after
+    State { names, players, seasons, evenings } = after
     is_secretary = tx.role >= Role.secretary.rank()
 
     only_own_name = names.all_changes(before.names, (id, _, _) => id == tx.user_id)
@@ -78,6 +93,15 @@ pub State is saved_state.Stored {
     kept_seasons =
       tx.keeps_rule("only a secretary changes a season", seasons_are_same or is_secretary)
     proved require kept_seasons
+
+    evenings_are_same = evenings.all_changes(before.evenings, (_, _, _) => false)
+    kept_evenings =
+      tx.keeps_rule("only a secretary changes an evening", evenings_are_same or is_secretary)
+    proved require kept_evenings
+
+    past_is_fixed = evenings.all_old_rows(before.evenings, it => it.timing(tx.now) is not :over)
+    kept_past = tx.keeps_rule("an evening that's over isn't changed", past_is_fixed)
+    proved require kept_past
   }
 
   // These run after every change too, and a new release tests them on the rows that it starts with.
@@ -87,5 +111,17 @@ pub State is saved_state.Stored {
     })
 
     checks.guard_rule("no two seasons share a day", are_apart)
+
+    // This can be broken by saving an evening, or by changing its season.
+    are_in_season = after.evenings.all_new_values(
+      before.evenings,
+      it => (it.season_id, it.notice.date),
+      ((season_id, date)) => after.seasons.get(season_id)?.includes(date) == true,
+    )
+      and after.seasons.all_changes(before.seasons, (id, _, saved) => {
+        after.evenings_in(id).all(it => saved?.includes(it.notice.date) == true)
+      })
+
+    checks.guard_rule("an evening is on one of its season's days", are_in_season)
   }
 }

@@ -1,6 +1,7 @@
 // These tests break each rule in `State.rules` on purpose. The mutations never do, so nothing else
 // would notice if a rule were weakened or removed.
 
+import ./evenings { notice_for }
 import ./seasons { running, spring }
 
 // Ann and Bo are players whose accounts have their names.
@@ -11,14 +12,21 @@ fn sample() -> State {
   }
 
   league.seasons.insert("spring", spring().to_season())
+  league.evenings.insert("friday", friday())
   league
 }
 
+const start = Moment.epoch() + 24h
+
+fn friday() -> Evening {
+  Evening { season_id: "spring", notice: notice_for("2027-03-05"), starts: start }
+}
+
 // Returns whether the rules let this account make this edit. The account "sec" is a secretary's.
-fn is_allowed(user_id: Str, make_edit: fn(edit State)) -> Bool {
+fn is_allowed(user_id: Str, now: Moment = start - 1h, make_edit: fn(edit State)) -> Bool {
   before = sample()
   role = if user_id == "sec" { Role.secretary } else { Role.member }
-  var after = copy before, tx = saved_state.fake_tx(user_id, Moment.epoch(), role.rank())
+  var after = copy before, tx = saved_state.fake_tx(user_id, now, role.rank())
   make_edit(edit after)
   saved_state.run_rules(before, after, edit tx)
   tx.broken_rule is none
@@ -44,4 +52,22 @@ test "only a secretary changes a season" {
 test "no two seasons share a day" {
   summer = running("Summer", "2027-06-30", "2027-09-01").to_season()
   expect not is_allowed("sec", league => league.seasons.put("summer", summer))
+}
+
+test "only a secretary changes an evening" {
+  canceled = Evening { ..friday(), stage: :canceled }
+  expect is_allowed("sec", league => league.evenings.put(each("friday", "new"), canceled))
+  expect not is_allowed("ann", league => league.evenings.put(each("friday", "new"), canceled))
+  expect not is_allowed("ann", league => league.evenings.remove("friday"))
+}
+
+test "an evening that's over isn't changed" {
+  expect is_allowed("sec", start + 11h, league => league.evenings.remove("friday"))
+  expect not is_allowed("sec", start + 12h, league => league.evenings.remove("friday"))
+}
+
+test "an evening is on one of its season's days" {
+  in_july = Evening { ..friday(), notice: notice_for("2027-07-02") }
+  expect not is_allowed("sec", league => league.evenings.put("friday", in_july))
+  expect not is_allowed("sec", league => league.seasons.remove("spring"))
 }

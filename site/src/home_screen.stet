@@ -1,7 +1,37 @@
-// The first screen.
+// The first screen has the coming evenings.
+import icons { Icon }
+import ../../src/account
+import ../../src/schedule
+import ../../src/seasons
+import ./evening_dialogs { PostEveningDialog }
+import ./evening_list { EveningList }
 import ./layout { Shell }
 
 view HomeScreen() at "/" in Shell {
-  <h1>"Evenings"</h1>
-  <p class="empty">"No evenings have been posted yet."</p>
+  live me = await Server.account.me()
+  live coming = await Server.schedule.coming()
+  live seasons = await Server.seasons.choose(none)
+  var is_posting = false
+
+  <header>
+    <h1>"Coming evenings"</h1>
+    if @me.is_secretary and @seasons.chosen is not none {
+      <button class="primary" on.click={@is_posting = true}>
+        <Icon name={icons.plus}/>"Post an evening"
+      </button>
+    }
+  </header>
+  if not @coming.is_empty() {
+    <EveningList evenings={@coming} label="Coming evenings"/>
+  } else if @me.is_secretary and @seasons.chosen is none {
+    <div class="empty">
+      <p>"Start a season first, and then you can post its evenings."</p>
+      <a class="button primary" href="/season">"Go to the season"</a>
+    </div>
+  } else {
+    <p class="empty">"No evenings are coming up."</p>
+  }
+  if @is_posting {
+    <PostEveningDialog latest={@coming.last()?.notice} on.close={@is_posting = false}/>
+  }
 }

@@ -30,6 +30,7 @@ pub view LetInDialog(newcomer: Newcomer, roster: List<RosterEntry>, on.close) {
 
   <dialog.Dialog aria-label="Put on the roster" on.close={on.close()}>
     <h2>"Put {newcomer.name} on the roster"</h2>
+    // allow(unchecked-edit): the name is only a suggestion, and replaces nothing
     <form
       on.submit={
         await Server.players.let_in(newcomer.account_id, form)

@@ -3,7 +3,9 @@ import icons { Icon }
 import locale
 import widgets/menus
 import ../../src/account
+import ../../src/schedule
 import ../../src/seasons { ListedSeason }
+import ./evening_list { EveningList }
 import ./layout { Shell }
 import ./season_dialog { EditSeasonDialog, NewSeasonDialog }
 
@@ -32,6 +34,7 @@ view SeasonScreen(id: Text? = none) at "/season" in Shell {
     }
   </header>
   if @choice.chosen is some(chosen) {
+    <PastEvenings season_id={chosen.id}/>
     if @is_editing {
       <EditSeasonDialog listed={chosen} on.close={@is_editing = false}/>
     }
@@ -55,4 +58,13 @@ view SeasonMenu(all: List<ListedSeason>) {
       <menus.MenuLink href="/season?id={listed.id}">{listed.details.name}</menus.MenuLink>
     }
   </menus.Menu>
+}
+
+view PastEvenings(season_id: Text) {
+  live past = Server.schedule.past(season_id)
+
+  if @past is some(evenings) and not evenings.is_empty() {
+    <h2>"Past evenings"</h2>
+    <EveningList evenings={evenings} label="Past evenings"/>
+  }
 }

@@ -1,0 +1,75 @@
+// One evening.
+import calls
+import icons { Icon }
+import router
+import widgets/dialog
+import widgets/menus
+import ../../src/account
+import ../../src/schedule { ListedEvening }
+import ./evening_dialogs { EditEveningDialog }
+import ./evening_list { DateCard, StatusBadge, day_name, time_and_place }
+import ./layout { Shell }
+import ../../src/evenings
+
+view EveningScreen(id: Text) at "/evenings/{id}" in Shell {
+  live me = await Server.account.me()
+  live listed = await Server.schedule.one(id)
+  live notice = @listed.notice
+
+  <title>{day_name(@notice.date)}</title>
+  <header>
+    <DateCard date={@notice.date}/>
+    <hgroup><h1>{day_name(@notice.date)}</h1><p>{time_and_place(@notice)}</p></hgroup>
+    <StatusBadge listed={@listed}/>
+    if @me.is_secretary and @listed.timing is not :over { <EveningMenu listed={@listed}/> }
+  </header>
+  if not @notice.note.is_blank() { <p class="note">{@notice.note}</p> }
+}
+
+view EveningMenu(listed: ListedEvening) {
+  live decision = calls.deciding_on(listed.notice)
+  var is_editing = false
+
+  action cancel() {
+    skip if running
+
+    is_sure = await dialog.confirm(
+      "Cancel {day_name(listed.notice.date)}?",
+      detail: "It won't count for anyone.",
+      accept: "Cancel the evening",
+      decline: "Keep it",
+      is_destructive: true,
+    )
+
+    if is_sure { await Server.evenings.cancel(listed.id, @decision.seen) }
+  }
+
+  action delete() {
+    skip if running
+
+    if await dialog.confirm(
+      "Delete this evening for good?",
+      accept: "Delete it",
+      is_destructive: true,
+    ) {
+      await Server.evenings.remove(listed.id)
+      router.replace("/")
+    }
+  }
+
+  <menus.Menu>
+    view label() { "Manage" <Icon name={icons.chevron_down}/> }
+    <menus.MenuItem on.click={@is_editing = true}>"Edit evening"</menus.MenuItem>
+    if listed.status is :canceled {
+      <menus.MenuItem on.click={Server.evenings.restore(listed.id)}>
+        "Put it back on"
+      </menus.MenuItem>
+      <menus.MenuItem on.click={delete()}>"Delete evening"</menus.MenuItem>
+    } else {
+      <menus.MenuItem on.click={cancel()}>"Cancel evening"</menus.MenuItem>
+    }
+  </menus.Menu>
+  if @is_editing {
+    <EditEveningDialog id={listed.id} notice={listed.notice} on.close={@is_editing = false}/>
+  }
+}

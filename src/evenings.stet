@@ -1,0 +1,88 @@
+// Posting, changing and canceling evenings, which the secretary does.
+import calls { Edit, Seen }
+import zone { LocalTime }
+import server/backend { Staff, Tx }
+import ./league/evening
+import ./league/evening { Evening }
+import ./league/season { Season }
+import ./seasons
+import ./state { State }
+
+pub type Notice = evening.Notice
+
+export mutation post(_: Staff, edit db: State, edit tx: Tx, notice: Notice) -> Text {
+  (season_id, in_season) = season_for(db, notice)
+  starts = start_of(notice, in_season)
+  check_is_ahead(starts, tx.now)
+  id = tx.new_id()
+  db.evenings.insert(id, Evening { season_id, notice, starts })
+  id
+}
+
+export mutation update(
+  _: Staff,
+  edit db: State,
+  edit tx: Tx,
+  id: Text,
+  change: Edit<Notice>,
+) -> Notice {
+  saved = unfinished(db, id, tx.now)
+  notice = change.over(saved.notice)
+  (season_id, in_season) = season_for(db, notice)
+  starts = start_of(notice, in_season)
+  if starts != saved.starts { check_is_ahead(starts, tx.now) }
+  db.evenings.put(id, Evening { ..saved, season_id, notice, starts })
+  notice
+}
+
+export mutation cancel(_: Staff, edit db: State, edit tx: Tx, id: Text, seen: Seen<Notice>) {
+  saved = unfinished(db, id, tx.now)
+  seen.check_unchanged(saved.notice)
+  db.evenings.put(id, Evening { ..saved, stage: :canceled })
+}
+
+export mutation restore(_: Staff, edit db: State, edit tx: Tx, id: Text) {
+  saved = unfinished(db, id, tx.now)
+  if saved.stage is :canceled { db.evenings.put(id, Evening { ..saved, stage: :open }) }
+}
+
+export mutation remove(_: Staff, edit db: State, edit tx: Tx, id: Text) {
+  if unfinished(db, id, tx.now).stage is not :canceled {
+    fail calls.invalid("Only an evening that's been canceled can be deleted.")
+  }
+
+  db.evenings.remove(id)
+}
+
+pub fn saved_evening(db: State, id: Str) -> Evening {
+  db.evenings.get(id) else fail calls.not_found("That evening has been deleted.")
+}
+
+// Returns an evening that can still be changed.
+pub fn unfinished(db: State, id: Str, now: Moment) -> Evening {
+  saved = saved_evening(db, id)
+  if saved.timing(now) is :over { fail calls.invalid("That evening is over.") }
+  saved
+}
+
+fn season_for(db: State, notice: Notice) -> (Text, Season) {
+  all = db.seasons.all().to_list()
+  found = all.first_where(((_, it)) => it.includes(notice.date))
+    else fail calls.invalid("No season includes that day.", field: "date")
+
+  copy found
+}
+
+// On the night that the clocks change, a time may come twice or not at all.
+fn start_of(notice: Notice, in_season: Season) -> Moment {
+  local = LocalTime { date: notice.date, time: notice.time }
+  match seasons.load_zone(in_season.time_zone).to_moment(local) {
+    :unique(moment) | :ambiguous(moment, _) | :skipped(_, moment) => moment
+  }
+}
+
+fn check_is_ahead(starts: Moment, now: Moment) {
+  if starts <= now {
+    fail calls.invalid("That time has already passed.", field: "date")
+  }
+}

@@ -1,0 +1,128 @@
+import test_tabs { css }
+import time
+import server/scenarios { TestClient, wait }
+import ./account { joined, signed_in }
+import ./main { play }
+import ./players { member }
+import ./league/evening { Timing }
+import ./seasons { SeasonDetails, day, spring }
+import ./schedule
+
+// An evening at 19:00 in Berlin, which in March is 18:00 UTC.
+pub fn notice_for(date: Str, table_limit: Int = 2) -> Notice {
+  seven = time.TimeOfDay.of(19, 0, 0) else panic("that's a time")
+  Notice { date: day(date), time: seven, venue: "Ratskeller", table_limit, note: "" }
+}
+
+// Signs the admin in, and has them start the spring season, which requires three evenings.
+pub fn open_league() -> TestClient {
+  secretary = signed_in("admin")
+  _ = secretary.send(Server.seasons.add(spring()))
+  secretary
+}
+
+pub fn posted(secretary: TestClient, date: Str, tables: Int = 2) -> Text {
+  secretary.send(Server.evenings.post(notice_for(date, tables)))
+}
+
+test "the secretary posts an evening, and is offered the week after" with scenarios, test_tabs {
+  play(() => {
+    tab = open_league().open_tab("/")
+    expect tab.is_visible("No evenings are coming up.")
+    tab.click("Post an evening")
+    tab.type("Date", "2027-07-01")
+    tab.type("Time", "19:30")
+    tab.type("Venue", "Ratskeller")
+    tab.type("Tables", "3")
+    tab.click("Post evening")
+    expect tab.is_visible("No season includes that day.")
+    tab.type("Date", "2027-03-05")
+    tab.click("Post evening")
+
+    tab.click("Post an evening")
+    tab.type("Tables", "1")
+    tab.click("Post evening")
+    expect tab.texts(css(".evenings a")) == ["Friday, Mar 5", "Friday, Mar 12"]
+    expect tab.has_text(css("li", showing: "Mar 5"), "7:30 PM · Ratskeller · 3 tables")
+    expect tab.has_text(css("li", showing: "Mar 12"), "7:30 PM · Ratskeller · 1 table")
+  })
+}
+
+test "the secretary moves, cancels, restores and deletes an evening" with scenarios, test_tabs {
+  play(() => {
+    secretary = open_league()
+    id = posted(secretary, "2027-03-05")
+    tab = secretary.open_tab("/evenings/{id}")
+    tab.click("Manage")
+    tab.click("Edit evening")
+    tab.type("Date", "2027-03-06")
+    tab.type("Note for the members", "Upstairs this time.")
+    tab.click("Save")
+    expect tab.texts(css("h1")) == ["Saturday, Mar 6"] and tab.is_visible("Upstairs this time.")
+
+    for step in ["Manage", "Cancel evening", "Cancel the evening"] { tab.click(step) }
+    expect tab.is_visible("Canceled")
+    for step in ["Manage", "Put it back on"] { tab.click(step) }
+    expect tab.is_visible("Open for sign-ups")
+    expect secretary.send(Server.evenings.remove(id)) fails e
+      and e.message == "Only an evening that's been canceled can be deleted."
+
+    for step in ["Manage", "Cancel evening", "Cancel the evening"] { tab.click(step) }
+    for step in ["Manage", "Delete evening", "Delete it"] { tab.click(step) }
+    expect tab.is_visible("No evenings are coming up.")
+  })
+}
+
+test "an evening begins by the season's clock, and is over twelve hours later"
+    with scenarios, test_tabs {
+  play(() => {
+    secretary = open_league()
+    id = posted(secretary, "2027-03-01")
+    wait(8h + 58m)
+    expect secretary.send(Server.schedule.one(id)).timing is :coming
+    wait(3m)
+    expect secretary.send(Server.schedule.coming()).map(it => it.timing) == [Timing.under_way]
+    expect secretary.send(Server.evenings.post(notice_for("2027-03-01"))) fails e
+      and e.message == "That time has already passed."
+    _ = secretary.send(
+      Server.evenings.update(id, Edit.of(notice_for("2027-03-01"), notice_for("2027-03-01", 3)))
+    )
+
+    wait(12h)
+    expect secretary.send(Server.schedule.coming()).is_empty()
+    expect secretary.send(Server.evenings.cancel(id, Seen.of(notice_for("2027-03-01", 3)))) fails e
+      and e.message == "That evening is over."
+    tab = secretary.open_tab("/season")
+    expect tab.texts(css(".evenings a")) == ["Monday, Mar 1"] and tab.is_visible("Not played")
+  })
+}
+
+test "a season can't be changed in a way that strands its evenings" with scenarios {
+  play(() => {
+    secretary = open_league()
+    _ = posted(secretary, "2027-03-05")
+    listed = secretary.send(Server.seasons.choose(none)).chosen else panic("there's one")
+    shorter = SeasonDetails { ..spring(), last_day: day("2027-03-04") }
+    expect secretary.send(Server.seasons.update(listed.id, Edit.of(spring(), shorter))) fails e
+      and e.message == "Those dates leave out the evening on 2027-03-05."
+    abroad = SeasonDetails { ..spring(), time_zone: "Asia/Tokyo" }
+    expect secretary.send(Server.seasons.update(listed.id, Edit.of(spring(), abroad))) fails e
+      and e.message == "The time zone can't change once evenings are posted."
+    expect secretary.send(Server.seasons.remove(Seen.of(listed))) fails e
+      and e.message == "A season that has evenings can't be deleted."
+  })
+}
+
+test "a member can't manage an evening, and a newcomer can't see one" with scenarios, test_tabs {
+  play(() => {
+    (id, (ann, _)) = (posted(open_league(), "2027-03-05"), member("ann"))
+    tab = ann.open_tab("/")
+    expect not tab.is_visible("Post an evening")
+    tab.click("Friday, Mar 5")
+    expect not tab.is_visible("Manage")
+    notice = notice_for("2027-03-05")
+    expect ann.send(Server.evenings.post(notice)) fails e and e.kind is :forbidden
+    expect ann.send(Server.evenings.cancel(id, Seen.of(notice))) fails e and e.kind is :forbidden
+    expect joined("mal").send(Server.schedule.one(id)) fails e and e.kind is :forbidden
+  })
+}
