@@ -38,3 +38,5 @@ The brief leaves these open. Each has the answer that the app gives today.
 - No two seasons share a day. Between seasons the coming one is shown, and after them all the last.
 - An evening is posted for a time that's still ahead, on one of a season's days, with up to 100 tables. It begins by the season's time zone, which is fixed once the season has evenings, and is over 12 hours later.
 - An evening has to be canceled before it's deleted, and a season has to have no evenings.
+- A secretary can change the sign-ups until the evening is over. A canceled evening takes no new ones, and keeps those that it had in case it's put back on.
+- A player who retires is taken off every evening that hasn't begun, and can't be signed up. They can still look at the league until their account is disabled. Disabling an account doesn't retire its player.

@@ -2,6 +2,7 @@
 // only for secretaries takes `Staff`, and any other begins by asking here for a Viewer.
 import calls
 import server/backend { User }
+import ./league/evening { Evening }
 import ./roles { Role }
 import ./state { State }
 
@@ -19,4 +20,57 @@ pub fn viewer(db: State, user: User) -> Viewer {
   }
 
   Viewer { player_id, is_secretary: is_secretary(user) }
+}
+
+pub type SignUpChange = add | withdraw
+
+// Returns why the viewer may not sign this player up or off, or none if they may. The screens ask
+// this too, so they offer only what the server would allow.
+pub fn sign_up_refusal(
+  viewer: Viewer,
+  saved: Evening,
+  player_id: Str,
+  change: SignUpChange,
+  now: Moment,
+) -> Str? {
+  // A member can always sign up for an open evening, or withdraw, until it begins.
+  claim if viewer.player_id == player_id
+      and now < saved.starts
+      and (saved.stage is :open or change is :withdraw) {
+    result is none
+  }
+
+  if not viewer.is_secretary and viewer.player_id != player_id {
+    return "You can only sign up or withdraw yourself."
+  }
+
+  timing = saved.timing(now)
+  if timing is :over { return "That evening is over." }
+  if timing is :under_way and not viewer.is_secretary {
+    return "This evening has begun, so speak to the secretary."
+  }
+
+  if change is :add and saved.stage is :canceled { return "That evening has been canceled." }
+  none
+}
+
+pub fn check_sign_up(
+  viewer: Viewer,
+  saved: Evening,
+  player_id: Str,
+  change: SignUpChange,
+  now: Moment,
+) {
+  if sign_up_refusal(viewer, saved, player_id, change, now) is some(reason) {
+    fail calls.forbidden(reason)
+  }
+}
+
+pub fn may_change_others(
+  viewer: Viewer,
+  saved: Evening,
+  change: SignUpChange,
+  now: Moment,
+) -> Bool {
+  sign_up_refusal(viewer, saved, "someone else", change, now) is none
 }

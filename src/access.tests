@@ -2,19 +2,23 @@ import server/access_test { Customer }
 import server/scenarios { anonymous }
 import server/two_worlds
 import ./account { joined, signed_in }
+import ./evenings { open_league, posted }
 import ./main { play }
 import ./people { invited }
 import ./players { member }
+import ./sign_ups
 
 // This fails if a user can see or change what's another's, or use what's only for staff. It finds
 // each export by itself. What the app is meant to share is listed here.
 test "each route keeps users apart" with scenarios {
   set_time_limit(5m)
-  access_test.run(play, set_up_users, [
+  access_test.run(play_in_season, set_up_users, [
     :shared("/_calls/account/join"),
     :shared("/_calls/reset/*"),
     :shared("/_calls/schedule/*"),
     :shared("/_calls/seasons/choose"),
+    :shared_input("/_calls/sign_ups/*", "evening_id"),
+    :shared_table("evenings"),
   ])
 }
 
@@ -46,10 +50,15 @@ const only_for_members = """
 // This is called for each of two users, on one server. If the test can't make an export work, it
 // prints a line to add here, and a release waits for that.
 fn set_up_users(name: Str) -> Customer {
-  (user, signed_out, admin) = (member(name).0, joined("old-{name}"), signed_in("admin"))
+  (admin, signed_out, newcomer) = (signed_in("admin"), joined("old-{name}"), joined("new-{name}"))
   expect signed_out.post("/_calls/sign_out", "").status() == 204
   ((clerk, _), (leaver, leaver_id)) =
     (invited("clerk-{name}", :secretary), invited("left-{name}", :secretary))
+  (user, player_id) = member(name)
+
+  evening_id = posted(admin, "2027-06-04")
+  user.send(Server.sign_ups.withdraw(evening_id, player_id))
+  user.send(Server.sign_ups.add(evening_id, player_id))
   Customer {
     people: [user],
     staff: [copy admin, copy clerk],  // They may see every user's data.
@@ -60,9 +69,16 @@ fn set_up_users(name: Str) -> Customer {
     ],
     refused: [
       (signed_out, "/_calls/account/me"),
-      (joined("new-{name}"), only_for_members),
+      (newcomer, only_for_members),
       (clerk, only_for_admins),
     ],
     leavers: [(leaver, admin.new_call(Server.people.set_disabled(leaver_id, true)))],
   }
+}
+
+fn play_in_season(scene: fn()) {
+  play(() => {
+    _ = open_league()
+    scene()
+  })
 }

@@ -79,7 +79,7 @@ test "an evening begins by the season's clock, and is over twelve hours later"
     secretary = open_league()
     id = posted(secretary, "2027-03-01")
     wait(8h + 58m)
-    expect secretary.send(Server.schedule.one(id)).timing is :coming
+    expect secretary.send(Server.schedule.one(id)).listed.timing is :coming
     wait(3m)
     expect secretary.send(Server.schedule.coming()).map(it => it.timing) == [Timing.under_way]
     expect secretary.send(Server.evenings.post(notice_for("2027-03-01"))) fails e

@@ -6,6 +6,7 @@ import server/backend { Staff, Tx }
 import server/members { Member }
 import ./account
 import ./roles { Role }
+import ./sign_ups
 import ./state { database, Player, State }
 
 pub type UserName = state.UserName
@@ -81,8 +82,9 @@ export mutation rename(_: Staff, edit db: State, id: Text, name: Edit<UserName>)
 }
 
 // A player who has retired keeps their record, and can't be signed up.
-export mutation set_active(_: Staff, edit db: State, id: Text, is_active: Bool) {
+export mutation set_active(_: Staff, edit db: State, edit tx: Tx, id: Text, is_active: Bool) {
   db.players.put(id, Player { ..saved_player(db, id), is_active })
+  if not is_active { sign_ups.withdraw_from_all(edit db, id, tx.now) }
 }
 
 pub fn saved_player(db: State, id: Str) -> Player {

@@ -1,22 +1,48 @@
 // The evenings, as members see them.
 import server/backend { Now, User }
 import ./access
-import ./access { Viewer }
+import ./access { SignUpChange, Viewer }
 import ./evenings
 import ./league/evening
 import ./league/evening { Evening, Notice }
+import ./league/seating
+import ./players
 import ./state { State }
 
 pub type Timing = evening.Timing
 pub type Status = open | canceled
 
-pub data ListedEvening { key id: Text, notice: Notice, timing: Timing, status: Status }
+// Where the viewer stands at an evening.
+pub type Place = not_signed_up | signed_up
+
+// What the viewer may do about their own sign-up, with their id on the roster.
+pub type Offer = nothing | sign_up(Text) | withdraw(Text)
+
+pub data ListedEvening {
+  key id: Text,
+  notice: Notice,
+  timing: Timing,
+  status: Status,
+  sign_up_count: Int,
+  seats: Int,  // how many of those can be seated
+  place: Place,
+  offer: Offer,
+}
+
+pub data SignUp { key player_id: Text, name: Text }
+
+pub data EveningPage {
+  listed: ListedEvening,
+  sign_ups: List<SignUp>,
+  may_sign_up_others: Bool,
+  may_withdraw_others: Bool,
+}
 
 // Gives every evening that isn't over, with the soonest first.
 export query coming(user: User, db: State, now: Now) -> List<ListedEvening> {
   viewer = access.viewer(db, user)
   ids = db.evenings.all_by(it => it.starts).after(now - evening.length).keys()
-  ids.map(id => listed(viewer, id, evenings.saved_evening(db, id), now))
+  ids.map(id => listed(db, viewer, id, evenings.saved_evening(db, id), now))
 }
 
 // Gives a season's evenings that are over, with the latest first.
@@ -25,19 +51,48 @@ export query past(user: User, db: State, now: Now, season_id: Text) -> List<List
   var rows = db.evenings.all_with_key(it => it.season, season_id).to_list()
   rows.retain(((_, saved)) => saved.timing(now) is :over)
   rows.sort_by(((_, saved)) => saved.starts)
-  rows.reversed().map(((id, saved)) => listed(viewer, id, saved, now))
+  rows.reversed().map(((id, saved)) => listed(db, viewer, id, saved, now))
 }
 
-export query one(user: User, db: State, now: Now, id: Text) -> ListedEvening {
+export query one(user: User, db: State, now: Now, id: Text) -> EveningPage {
   viewer = access.viewer(db, user)
-  listed(viewer, id, evenings.saved_evening(db, id), now)
+  saved = evenings.saved_evening(db, id)
+  EveningPage {
+    listed: listed(db, viewer, id, saved, now),
+    sign_ups: saved.sign_ups.map(player_id => SignUp {
+      player_id,
+      name: players.saved_player(db, player_id).name,
+    }),
+    may_sign_up_others: access.may_change_others(viewer, saved, :add, now),
+    may_withdraw_others: access.may_change_others(viewer, saved, :withdraw, now),
+  }
 }
 
-fn listed(_viewer: Viewer, id: Str, saved: Evening, now: Moment) -> ListedEvening {
-  status: Status = match saved.stage {
-    :open => :open
-    :canceled => :canceled
+fn listed(db: State, viewer: Viewer, id: Str, saved: Evening, now: Moment) -> ListedEvening {
+  ListedEvening {
+    id,
+    notice: saved.notice,
+    timing: saved.timing(now),
+    status: match saved.stage {
+      :open => :open
+      :canceled => :canceled
+    },
+    sign_up_count: saved.sign_ups.size,
+    seats: seating.seats_for(saved.sign_ups.size, saved.notice.table_limit),
+    place: place_of(viewer, saved),
+    offer: offer_to(db, viewer, saved, now),
   }
+}
 
-  ListedEvening { id, notice: saved.notice, timing: saved.timing(now), status }
+fn place_of(viewer: Viewer, saved: Evening) -> Place {
+  player_id = viewer.player_id else return :not_signed_up
+  if saved.sign_ups.has(player_id) { :signed_up } else { :not_signed_up }
+}
+
+fn offer_to(db: State, viewer: Viewer, saved: Evening, now: Moment) -> Offer {
+  player_id = viewer.player_id else return :nothing
+  change: SignUpChange = if saved.sign_ups.has(player_id) { :withdraw } else { :add }
+  if access.sign_up_refusal(viewer, saved, player_id, change, now) is not none { return :nothing }
+  if change is :withdraw { return :withdraw(player_id) }
+  if db.players.get(player_id)?.is_active == true { :sign_up(player_id) } else { :nothing }
 }

@@ -94,9 +94,14 @@ pub State is saved_state.Stored {
       tx.keeps_rule("only a secretary changes a season", seasons_are_same or is_secretary)
     proved require kept_seasons
 
-    evenings_are_same = evenings.all_changes(before.evenings, (_, _, _) => false)
-    kept_evenings =
-      tx.keeps_rule("only a secretary changes an evening", evenings_are_same or is_secretary)
+    only_own_sign_up = evenings.all_changes(before.evenings, (_, was, saved) => {
+      is_own_sign_up(before.player_of(tx.user_id)?.0, was, saved, tx.now)
+    })
+
+    kept_evenings = tx.keeps_rule(
+      "all that a member changes is their own sign-up, before the evening begins",
+      only_own_sign_up or is_secretary,
+    )
     proved require kept_evenings
 
     past_is_fixed = evenings.all_old_rows(before.evenings, it => it.timing(tx.now) is not :over)
@@ -123,5 +128,17 @@ pub State is saved_state.Stored {
       })
 
     checks.guard_rule("an evening is on one of its season's days", are_in_season)
+
+    are_listed_once = after.evenings.all_new_values(
+      before.evenings,
+      it => it.sign_ups,
+      ids => Set.of(ids).size == ids.size and ids.all(id => after.players.has(id)),
+    )
+    checks.guard_rule("each sign-up is a different player's", are_listed_once)
   }
+}
+
+fn is_own_sign_up(player_id: Text?, before: Evening?, after: Evening?, now: Moment) -> Bool {
+  (some(id), some(was), some(saved)) = (player_id, before, after) else return false
+  now < was.starts and (saved == was.with_sign_up(id) or saved == was.without_sign_up(id))
 }

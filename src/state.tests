@@ -71,3 +71,15 @@ test "an evening is on one of its season's days" {
   expect not is_allowed("sec", league => league.evenings.put("friday", in_july))
   expect not is_allowed("sec", league => league.seasons.remove("spring"))
 }
+
+test "a member changes only their own sign-up, before the evening begins" {
+  with_ann = friday().with_sign_up("ann")
+  expect is_allowed(each("ann", "sec"), league => league.evenings.put("friday", with_ann))
+  expect not is_allowed(each("bo", "mal"), league => league.evenings.put("friday", with_ann))
+  expect not is_allowed("ann", start, league => league.evenings.put("friday", with_ann))
+}
+
+test "each sign-up is a different player's" {
+  wrong = Evening { ..friday(), sign_ups: ["ann", each("ann", "nobody")] }
+  expect not is_allowed("sec", league => league.evenings.put("friday", wrong))
+}

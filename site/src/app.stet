@@ -20,8 +20,20 @@ view ErrorPage(error: CallError) at else in Porch {
   // If a session has just ended, the layout is already offering a sign-in.
   if error.kind is :signed_out and not Server.session_ended {
     <SignInForm/>
+  } else if error.code == "newcomer" {
+    <WaitingRoom/>
   } else {
     <h1>{error.message}</h1>
     <a href="/">"Go to the evenings"</a>
   }
+}
+
+view WaitingRoom() {
+  task live { await Server.follow_changes() }
+
+  <h1>"You're almost in"</h1>
+  <p>
+    "Your account is ready. As soon as the secretary puts you on the roster, the league's evenings will show here."
+  </p>
+  <div class="row"><button on.click={Server.sign_out("/")}>"Sign out"</button></div>
 }

@@ -3,6 +3,7 @@ import locale
 import time
 import ../../src/evenings { Notice }
 import ../../src/schedule { ListedEvening }
+import ./sign_up_views { SignUpButton, outlook }
 
 pub fn day_name(date: time.Date) -> Text {
   "{locale.date(date, :weekday)}, {locale.date(date, :month_and_day)}"
@@ -20,8 +21,12 @@ pub view EveningList(evenings: List<ListedEvening>, label: Str) {
         <div class="about">
           <a href="/evenings/{listed.id}">{day_name(listed.notice.date)}</a>
           <small>{time_and_place(listed.notice)}</small>
+          if listed.status is :open and listed.timing is not :over {
+            <small>{outlook(listed)}</small>
+          }
         </div>
         <StatusBadge listed={listed}/>
+        <SignUpButton listed={listed}/>
       </li>
     }
   </ul>
@@ -38,6 +43,9 @@ pub view DateCard(date: time.Date) {
 pub view StatusBadge(listed: ListedEvening) {
   match (listed.status, listed.timing) {
     (:canceled, _) => <span class="badge danger">"Canceled"</span>
+    (:open, :coming) if listed.place is :signed_up => <span class="badge success">
+      "You're signed up"
+    </span>
     (:open, :coming) => <span class="badge">"Open for sign-ups"</span>
     (:open, :under_way) => <span class="badge warning">"Not seated yet"</span>
     (:open, :over) => <span class="badge">"Not played"</span>

@@ -9,11 +9,13 @@ import ../../src/schedule { ListedEvening }
 import ./evening_dialogs { EditEveningDialog }
 import ./evening_list { DateCard, StatusBadge, day_name, time_and_place }
 import ./layout { Shell }
+import ./sign_up_views { SignUpButton, SignUpList }
 import ../../src/evenings
 
 view EveningScreen(id: Text) at "/evenings/{id}" in Shell {
   live me = await Server.account.me()
-  live listed = await Server.schedule.one(id)
+  live page = await Server.schedule.one(id)
+  live listed = @page.listed
   live notice = @listed.notice
 
   <title>{day_name(@notice.date)}</title>
@@ -21,9 +23,11 @@ view EveningScreen(id: Text) at "/evenings/{id}" in Shell {
     <DateCard date={@notice.date}/>
     <hgroup><h1>{day_name(@notice.date)}</h1><p>{time_and_place(@notice)}</p></hgroup>
     <StatusBadge listed={@listed}/>
+    <SignUpButton listed={@listed}/>
     if @me.is_secretary and @listed.timing is not :over { <EveningMenu listed={@listed}/> }
   </header>
   if not @notice.note.is_blank() { <p class="note">{@notice.note}</p> }
+  <SignUpList page={@page}/>
 }
 
 view EveningMenu(listed: ListedEvening) {

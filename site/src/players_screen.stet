@@ -95,7 +95,7 @@ view PlayerMenu(entry: RosterEntry) {
   action retire() {
     skip if running
 
-    detail = "They keep their record, and can't be signed up until they're brought back."
+    detail = "They keep their record, and are taken off every coming evening."
     if await dialog.confirm("Retire {entry.name}?", detail: detail, accept: "Retire them") {
       await Server.players.set_active(entry.id, false)
     }

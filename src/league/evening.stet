@@ -18,7 +18,14 @@ pub data Notice {
 
 pub type Stage = open | canceled
 
-pub data Evening { season_id: Text, notice: Notice, starts: Moment, stage: Stage = :open }
+pub data Evening {
+  season_id: Text,
+  notice: Notice,
+  starts: Moment,
+  stage: Stage = :open,
+  sign_ups: List<Text> = [],  // players' ids, with the earliest first
+  revision: Int = 0,          // This goes up each time that the sign-ups change.
+}
 
 pub type Timing = coming | under_way | over
 
@@ -27,4 +34,19 @@ pub const length = 12h
 
 pub fn Evening.timing(self, now: Moment) -> Timing {
   if now < @starts { :coming } else if now < @starts + length { :under_way } else { :over }
+}
+
+pub fn Evening.with_sign_up(self, player_id: Text) -> Evening {
+  claim result.sign_ups.has(player_id)
+  claim result.sign_ups.filter(id => id != player_id) == @sign_ups.filter(id => id != player_id)
+
+  if @sign_ups.has(player_id) { return self }
+  Evening { ..self, sign_ups: @sign_ups + [player_id], revision: @revision + 1 }
+}
+
+pub fn Evening.without_sign_up(self, player_id: Text) -> Evening {
+  claim result.sign_ups == @sign_ups.filter(id => id != player_id)
+
+  if not @sign_ups.has(player_id) { return self }
+  Evening { ..self, sign_ups: @sign_ups.filter(id => id != player_id), revision: @revision + 1 }
 }

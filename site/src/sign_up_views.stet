@@ -1,0 +1,86 @@
+// A member's own button, and the list of who has signed up.
+import avatar { Avatar }
+import icons { Icon }
+import text_search
+import widgets/combobox
+import ../../src/players
+import ../../src/schedule { EveningPage, ListedEvening }
+import ../../src/sign_ups
+import ./evening_list { day_name }
+
+// This draws nothing if the server would refuse.
+pub view SignUpButton(listed: ListedEvening) {
+  live day = day_name(listed.notice.date)
+
+  match listed.offer {
+    :sign_up(player_id) => <button
+      class="primary"
+      aria-label="Sign up for {@day}"
+      on.click={await Server.sign_ups.add(listed.id, player_id)}
+    >
+      "Sign up"
+    </button>
+    :withdraw(player_id) => <button
+      aria-label="Withdraw from {@day}"
+      on.click={await Server.sign_ups.withdraw(listed.id, player_id)}
+    >
+      "Withdraw"
+    </button>
+    :nothing => {}
+  }
+}
+
+// What the number of sign-ups means for the tables.
+pub fn outlook(listed: ListedEvening) -> Text {
+  (count, seats) = (listed.sign_up_count, listed.seats)
+  if count == 0 { return "Nobody has signed up yet" }
+  if seats == 0 { return "{count} signed up, and a table takes three" }
+  if seats == count { return "{count} signed up, with seats for all" }
+  "{count} signed up, so {count - seats} would wait"
+}
+
+pub view SignUpList(page: EveningPage) {
+  <h2>"Sign-ups"</h2>
+  <p class="muted">"{outlook(page.listed)}."</p>
+  <ul class="list sign-ups">
+    for entry in page.sign_ups {
+      <li>
+        <Avatar name={entry.name}/>
+        <div>{entry.name}</div>
+        if page.may_withdraw_others {
+          <button
+            class="ghost icon small"
+            aria-label="Withdraw {entry.name}"
+            on.click={await Server.sign_ups.withdraw(page.listed.id, entry.player_id)}
+          >
+            <Icon name={icons.x}/>
+          </button>
+        }
+      </li>
+    }
+  </ul>
+  if page.may_sign_up_others { <SignUpSomeone page={page}/> }
+}
+
+view SignUpSomeone(page: EveningPage) {
+  var typed = ""
+  live roster = Server.players.roster()
+  live offered = (@roster?.players else [])
+    .filter(player => player.is_active and text_search.contains(player.name, @typed))
+    .filter(player => not page.sign_ups.any(entry => entry.player_id == player.id))
+
+  <combobox.Combobox
+    aria-label="Sign someone up"
+    placeholder="Sign someone up…"
+    text={@typed}
+    options={@offered}
+    no_options="Nobody else matches."
+    on.input={@typed = value}
+    on.pick={
+      @typed = ""
+      Server.sign_ups.add(page.listed.id, value.id)
+    }
+  >
+    view row(player) { {player.name} }
+  </combobox.Combobox>
+}

@@ -1,0 +1,41 @@
+// Signing up and withdrawing. A member does it for themselves, and a secretary for anyone.
+import calls
+import server/backend { Tx, User }
+import ./access
+import ./evenings
+import ./players
+import ./state { State }
+
+// Doing either twice does no harm, so a screen that's out of date needn't be refused.
+export mutation add(user: User, edit db: State, edit tx: Tx, evening_id: Text, player_id: Text) {
+  viewer = access.viewer(db, user)
+  saved = evenings.saved_evening(db, evening_id)
+  access.check_sign_up(viewer, saved, player_id, :add, tx.now)
+  player = players.saved_player(db, player_id)
+  if not player.is_active {
+    fail calls.invalid("{player.name} has retired from the league.")
+  }
+
+  db.evenings.put(evening_id, saved.with_sign_up(player_id))
+}
+
+export mutation withdraw(
+  user: User,
+  edit db: State,
+  edit tx: Tx,
+  evening_id: Text,
+  player_id: Text,
+) {
+  viewer = access.viewer(db, user)
+  saved = evenings.saved_evening(db, evening_id)
+  access.check_sign_up(viewer, saved, player_id, :withdraw, tx.now)
+  db.evenings.put(evening_id, saved.without_sign_up(player_id))
+}
+
+// Takes a player off every evening that hasn't begun.
+pub fn withdraw_from_all(edit db: State, player_id: Str, now: Moment) {
+  for id in db.evenings.all_by(it => it.starts).after(now).keys() {
+    saved = evenings.saved_evening(db, id)
+    db.evenings.put(id, saved.without_sign_up(player_id))
+  }
+}

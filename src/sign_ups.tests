@@ -1,0 +1,164 @@
+import tasks
+import test_tabs { css, role }
+import server/scenarios { TestClient, becomes_true, kill, start, wait }
+import ./account { joined }
+import ./evenings { notice_for, open_league, posted }
+import ./main { play }
+import ./players { member }
+import ./schedule
+
+// Adds players who have no accounts, and returns their ids.
+pub fn add_players(secretary: TestClient, names: Str) -> List<Text> {
+  names.split(' ').list().map(name => secretary.send(Server.players.add(Text(name))))
+}
+
+pub fn sign_up_all(secretary: TestClient, evening_id: Str, player_ids: [Text]) {
+  for id in player_ids { secretary.send(Server.sign_ups.add(evening_id, id)) }
+}
+
+pub fn signed_up(client: TestClient, evening_id: Str) -> Text {
+  client.send(Server.schedule.one(evening_id)).sign_ups.map(entry => entry.name).join(" ")
+}
+
+test "a member signs up and withdraws, and the secretary sees it happen" with scenarios, test_tabs {
+  play(() => {
+    secretary = open_league()
+    id = posted(secretary, "2027-03-05")
+    (desk, tab) = (secretary.open_tab("/evenings/{id}"), member("ann").0.open_tab("/"))
+    tab.click("Sign up for Friday, Mar 5")
+    expect tab.is_visible("You're signed up")
+    expect becomes_true(15s, () => desk.texts(css(".sign-ups li > div")) == ["ann"])
+    tab.click("Withdraw from Friday, Mar 5")
+    expect not tab.is_visible("You're signed up")
+    expect becomes_true(15s, () => desk.is_visible("Nobody has signed up yet."))
+  })
+}
+
+test "the secretary signs others up, and is told what that means for the tables"
+    with scenarios, test_tabs {
+  play(() => {
+    secretary = open_league()
+    (id, _) =
+      (posted(secretary, "2027-03-05"), add_players(secretary, "Uwe Gerda Otto Ilse Karl Rita"))
+    tab = secretary.open_tab("/evenings/{id}")
+    for (name, outlook) in [
+      ("Uwe", "1 signed up, and a table takes three."),
+      ("Otto", "2 signed up, and a table takes three."),
+      ("Gerda", "3 signed up, with seats for all."),
+      ("Ilse", "4 signed up, with seats for all."),
+      ("Karl", "5 signed up, so 1 would wait."),
+      ("Rita", "6 signed up, with seats for all."),
+    ] {
+      tab.type("Sign someone up", name)
+      tab.click(role(:option, name))
+      expect tab.is_visible(outlook)
+    }
+
+    tab.click("Withdraw Otto")
+    expect tab.texts(css(".sign-ups li > div")) == ["Uwe", "Gerda", "Ilse", "Karl", "Rita"]
+  })
+}
+
+test "a newcomer waits, and sees the evenings as soon as they're let in" with scenarios, test_tabs {
+  play(() => {
+    (secretary, bo) = (open_league(), joined("bo"))
+    _ = posted(secretary, "2027-03-05")
+    tab = bo.open_tab("/")
+    expect tab.is_visible("You're almost in") and not tab.is_visible("Friday, Mar 5")
+    secretary.send(Server.players.let_in(bo.send(Server.account.me()).id, "Bo"))
+    expect becomes_true(15s, () => tab.is_visible("Sign up for Friday, Mar 5"))
+  })
+}
+
+test "nobody but a secretary signs someone else up or off" with scenarios {
+  play(() => {
+    (id, (ann, ann_id), (bo, bo_id)) =
+      (posted(open_league(), "2027-03-05"), member("ann"), member("bo"))
+    ann.send(Server.sign_ups.add(id, ann_id))
+    for other in [bo, joined("mal")] {
+      expect other.send(Server.sign_ups.withdraw(id, ann_id)) fails e and e.kind is :forbidden
+    }
+
+    expect ann.send(Server.sign_ups.add(id, bo_id)) fails e
+      and e.message == "You can only sign up or withdraw yourself."
+    expect signed_up(ann, id) == "ann"
+  })
+}
+
+test "once an evening begins, only the secretary changes its sign-ups" with scenarios, test_tabs {
+  play(() => {
+    (secretary, (ann, ann_id)) = (open_league(), member("ann"))
+    id = posted(secretary, "2027-03-01")
+    wait(8h + 58m)
+    tab = ann.open_tab("/")
+    wait(100s)
+
+    // The button is pressed in time, but the call only gets through after the start.
+    tab.set_network(:offline)
+    tab.click("Sign up for Monday, Mar 1")
+    wait(21s)
+    tab.set_network(:ok)
+    expect becomes_true(
+      1m,
+      () => tab.is_visible("This evening has begun, so speak to the secretary."),
+    )
+    secretary.send(Server.sign_ups.add(id, ann_id))
+    expect ann.send(Server.sign_ups.withdraw(id, ann_id)) fails e and e.kind is :forbidden
+    expect ann.send(Server.schedule.one(id)).listed.offer is :nothing
+    wait(12h)
+    expect secretary.send(Server.sign_ups.withdraw(id, ann_id)) fails e
+      and e.message == "That evening is over."
+  })
+}
+
+test "a canceled evening takes no sign-ups, and keeps those that it had" with scenarios {
+  play(() => {
+    (secretary, (ann, ann_id)) = (open_league(), member("ann"))
+    id = posted(secretary, "2027-03-05")
+    sign_up_all(secretary, id, add_players(secretary, "Uwe"))
+    secretary.send(Server.evenings.cancel(id, calls.Seen.of(notice_for("2027-03-05"))))
+    expect ann.send(Server.sign_ups.add(id, ann_id)) fails e
+      and e.message == "That evening has been canceled."
+    secretary.send(Server.evenings.restore(id))
+    expect signed_up(ann, id) == "Uwe"
+  })
+}
+
+test "retiring takes a player off the evenings that haven't begun" with scenarios {
+  play(() => {
+    (secretary, (ann, ann_id)) = (open_league(), member("ann"))
+    (tonight, friday) = (posted(secretary, "2027-03-01"), posted(secretary, "2027-03-05"))
+    for id in [copy tonight, copy friday] { ann.send(Server.sign_ups.add(id, ann_id)) }
+    wait(10h)
+    secretary.send(Server.players.set_active(ann_id, false))
+    expect signed_up(ann, tonight) == "ann" and signed_up(ann, friday) == ""
+    expect ann.send(Server.schedule.one(friday)).listed.offer is :nothing
+    expect ann.send(Server.sign_ups.add(friday, ann_id)) fails e
+      and e.message == "ann has retired from the league."
+  })
+}
+
+test "members who all sign up at once, and twice, are each listed once" with scenarios {
+  play(() => {
+    id = posted(open_league(), "2027-03-05")
+    members = ["ann", "bo", "cy"].map(name => member(name))
+    _ = tasks.map_index(
+      6,
+      i => members[i % 3].0.post_call(Server.sign_ups.add(id, members[i % 3].1)),
+    )
+    kill()
+    start([])
+    expect signed_up(members[0].0, id).split(' ').list().sorted().join(" ") == "ann bo cy"
+  })
+}
+
+test "a sign-up is saved once, whatever the network does" with scenarios, test_tabs {
+  play(() => {
+    (id, (ann, _)) = (posted(open_league(), "2027-03-05"), member("ann"))
+    tab = ann.open_tab("/")
+    tab.set_network(each(:lost_request(1), :lost_reply(1), :repeat(5s)))
+    tab.click("Sign up for Friday, Mar 5")
+    wait(45s)
+    expect signed_up(ann, id) == "ann" and tab.is_visible("You're signed up")
+  })
+}
