@@ -10,7 +10,7 @@ import ./players
 import ./state { State }
 
 pub type Timing = evening.Timing
-pub type Status = open | canceled
+pub type Status = open | seated | canceled
 
 // Where the viewer stands at an evening.
 pub type Place = not_signed_up | signed_up
@@ -75,6 +75,7 @@ fn listed(db: State, viewer: Viewer, id: Str, saved: Evening, now: Moment) -> Li
     timing: saved.timing(now),
     status: match saved.stage {
       :open => :open
+      :seated(_) => :seated
       :canceled => :canceled
     },
     sign_up_count: saved.sign_ups.size,

@@ -47,6 +47,7 @@ pub view StatusBadge(listed: ListedEvening) {
       "You're signed up"
     </span>
     (:open, :coming) => <span class="badge">"Open for sign-ups"</span>
+    (:seated, _) => <span class="badge">"Seated"</span>
     (:open, :under_way) => <span class="badge warning">"Not seated yet"</span>
     (:open, :over) => <span class="badge">"Not played"</span>
   }

@@ -1,5 +1,6 @@
 // An evening, and the ways in which it changes.
 import time
+import ./seating { Seating }
 
 pub type Venue = Text
   where not it.is_blank() and it.char_count() <= 100, "Say where, in up to 100 characters."
@@ -16,15 +17,17 @@ pub data Notice {
   note: Note,
 }
 
-pub type Stage = open | canceled
+pub type Stage = open | seated(Seating) | canceled
 
 pub data Evening {
   season_id: Text,
   notice: Notice,
   starts: Moment,
   stage: Stage = :open,
-  sign_ups: List<Text> = [],  // players' ids, with the earliest first
-  revision: Int = 0,          // This goes up each time that the sign-ups change.
+  sign_ups: List<Text> = [],              // players' ids, with the earliest first
+  revision: Int = 0,                      // This goes up each time that the sign-ups change.
+  no_shows: List<Text> = [],              // those who had a seat and didn't come
+  earlier_tables: List<List<Text>> = [],  // from the last seating, if that has lapsed
 }
 
 pub type Timing = coming | under_way | over
@@ -36,17 +39,54 @@ pub fn Evening.timing(self, now: Moment) -> Timing {
   if now < @starts { :coming } else if now < @starts + length { :under_way } else { :over }
 }
 
+pub fn Evening.seating(self) -> read Seating? {
+  if @stage is :seated(confirmed) { confirmed } else { none }
+}
+
+// The ids of the players at each table. There are none until a seating is confirmed.
+pub fn Evening.tables(self) -> List<List<Text>> { @seating()?.player_ids() else [] }
+
+// Whether this is one of the player's required evenings.
+pub fn Evening.counts_for(self, player_id: Text) -> Bool {
+  claim result
+    == (@stage is :seated(confirmed)
+      and (any table in confirmed.tables {
+        any entrant in table { entrant.player_id == player_id }
+      })
+      and not @no_shows.has(player_id))
+
+  @seating()?.table_of(player_id) is not none and not @no_shows.has(player_id)
+}
+
+pub fn Evening.has_fitting_seating(self) -> Bool {
+  confirmed = @seating() else return true
+  confirmed.fits(@sign_ups, @notice.table_limit)
+}
+
 pub fn Evening.with_sign_up(self, player_id: Text) -> Evening {
   claim result.sign_ups.has(player_id)
   claim result.sign_ups.filter(id => id != player_id) == @sign_ups.filter(id => id != player_id)
 
   if @sign_ups.has(player_id) { return self }
-  Evening { ..self, sign_ups: @sign_ups + [player_id], revision: @revision + 1 }
+  Evening { ..@reopened(), sign_ups: @sign_ups + [player_id], revision: @revision + 1 }
 }
 
+// A seating stands if it's still fair without them, which it is if they were waiting.
 pub fn Evening.without_sign_up(self, player_id: Text) -> Evening {
   claim result.sign_ups == @sign_ups.filter(id => id != player_id)
 
   if not @sign_ups.has(player_id) { return self }
-  Evening { ..self, sign_ups: @sign_ups.filter(id => id != player_id), revision: @revision + 1 }
+  var left = Evening { ..self, revision: @revision + 1 }
+  left.sign_ups.retain(id => id != player_id)
+  if edit left.stage is :seated(confirmed) {
+    confirmed.waiting.retain(entrant => entrant.player_id != player_id)
+  }
+
+  if left.has_fitting_seating() { left } else { left.reopened() }
+}
+
+// Takes back the seating, if there is one.
+pub fn Evening.reopened(self) -> Evening {
+  if @stage is not :seated(_) { return self }
+  Evening { ..self, stage: :open, earlier_tables: @tables() }
 }

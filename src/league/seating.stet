@@ -9,6 +9,19 @@ pub data Seating { tables: List<List<Entrant>>, waiting: List<Entrant> }
 pub fn Seating.seated(self) -> List<Entrant> { @tables.flat_map(table => table) }
 pub fn Seating.everyone(self) -> List<Entrant> { @seated() + @waiting }
 
+// Both of these count from 1.
+pub fn Seating.table_of(self, player_id: Str) -> Int? {
+  1 + (try @tables.find_where(table => table.any(entrant => entrant.player_id == player_id)))
+}
+
+pub fn Seating.place_in_line(self, player_id: Str) -> Int? {
+  1 + (try @waiting.find_where(entrant => entrant.player_id == player_id))
+}
+
+pub fn Seating.player_ids(self) -> List<List<Text>> {
+  @tables.map(table => table.map(entrant => entrant.player_id))
+}
+
 // The most people who can sit at tables of three or four.
 pub fn seats_for(sign_ups: Size, table_limit: Size) -> Size {
   claim result <= sign_ups
@@ -30,7 +43,7 @@ pub fn seats_for(sign_ups: Size, table_limit: Size) -> Size {
   }
 }
 
-// The league's rules. No evening can be saved with a seating that fails this.
+// The league's rules for the tables and the waiting list.
 pub fn Seating.is_fair(self, table_limit: Size) -> Bool {
   claim if result {
     every table in @tables { table.size == 3 or table.size == 4 }
@@ -48,6 +61,14 @@ pub fn Seating.is_fair(self, table_limit: Size) -> Bool {
     and @tables.size <= table_limit
     and @seated().size == seats_for(@everyone().size, table_limit)
     and @seated().all(sitter => @waiting.all(waiter => sitter.owed >= waiter.owed))
+}
+
+// Whether this is a fair seating of just these players. No evening is saved with one that isn't.
+pub fn Seating.fits(self, sign_ups: [Text], table_limit: Size) -> Bool {
+  claim result
+    == (@is_fair(table_limit) and is_permutation(@everyone().map(it => it.player_id), sign_ups))
+
+  @is_fair(table_limit) and @everyone().map(it => it.player_id).sorted() == sign_ups.sorted()
 }
 
 // Puts those who owe the most first, and then those who've waited most often. The sort is stable,

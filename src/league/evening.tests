@@ -1,0 +1,32 @@
+import ../evenings { notice_for }
+import ./seating { ids, owing, split }
+
+// An open evening with two tables. Each letter is a player who has signed up.
+pub fn evening_on(starts: Moment, players: Str) -> Evening {
+  var sign_ups = List<Text>()
+  for letter in players.chars { sign_ups.push("{letter}") }
+  Evening { season_id: "spring", notice: notice_for("2027-03-05"), starts, sign_ups }
+}
+
+// A, b, c and d have seats, and e waits.
+fn five_seated() -> Evening {
+  Evening {
+    ..evening_on(Moment.epoch(), "abcde"),
+    stage: :seated(split(owing([2, 2, 2, 2, 1]), [4])),
+  }
+}
+
+test "a seating stands if someone who is waiting withdraws" {
+  left = five_seated().without_sign_up("e")
+  expect left.tables() == five_seated().tables() and left.seating()?.waiting.size == 0
+}
+
+test "a seating lapses if someone who has a seat withdraws, or if someone else signs up" {
+  changed = each(five_seated().without_sign_up("b"), five_seated().with_sign_up("f"))
+  expect changed.stage is :open and changed.earlier_tables == five_seated().tables()
+}
+
+test "signing up twice, or withdrawing without a sign-up, changes nothing" {
+  expect five_seated().with_sign_up("a") == five_seated()
+  expect five_seated().without_sign_up("z") == five_seated()
+}
