@@ -2,7 +2,9 @@
 // only for secretaries takes `Staff`, and any other begins by asking here for a Viewer.
 import calls
 import server/backend { User }
+import server/private_rows
 import ./league/evening { Evening }
+import ./league/proposal { Proposal }
 import ./roles { Role }
 import ./state { State }
 
@@ -20,6 +22,15 @@ pub fn viewer(db: State, user: User) -> Viewer {
   }
 
   Viewer { player_id, is_secretary: is_secretary(user) }
+}
+
+// The only way for a query or a mutation to look inside a proposal.
+pub fn proposal(db: State, viewer: Viewer, evening_id: Str) -> Proposal? {
+  claim if result is not none { viewer.is_secretary }
+
+  if not viewer.is_secretary { return none }
+  stored = try db.proposals.get(evening_id)
+  copy (try stored.read(private_rows.read_as(state.secretaries)))
 }
 
 pub type SignUpChange = add | withdraw
@@ -50,8 +61,12 @@ pub fn sign_up_refusal(
     return "This evening has begun, so speak to the secretary."
   }
 
-  if change is :add and saved.stage is :canceled { return "That evening has been canceled." }
-  none
+  match (change, saved.stage) {
+    (:add, :canceled) => "That evening has been canceled."
+    (:add, :seated(_)) =>
+      "Sign-ups closed when the seating was confirmed. The secretary can reopen them."
+    else => none
+  }
 }
 
 pub fn check_sign_up(

@@ -64,6 +64,7 @@ fn set_up_users(name: Str) -> Customer {
     staff: [copy admin, copy clerk],  // They may see every user's data.
     staff_only: [
       "/_calls/people/*", "/_calls/players/*",
+      "/_calls/proposals/*",
       "/_calls/evenings/*", "/_calls/seasons/add", "/_calls/seasons/update",
       "/_calls/seasons/remove",
     ],

@@ -31,14 +31,21 @@ export mutation update(
   (season_id, in_season) = season_for(db, notice)
   starts = start_of(notice, in_season)
   if starts != saved.starts { check_is_ahead(starts, tx.now) }
-  db.evenings.put(id, Evening { ..saved, season_id, notice, starts })
+  edited = Evening { ..saved, season_id, notice, starts }
+  if saved.stage is :seated(_)
+      and (season_id != saved.season_id or not edited.has_fitting_seating()) {
+    fail calls.invalid("That would change who sits, so reopen the sign-ups first.")
+  }
+
+  db.evenings.put(id, edited)
   notice
 }
 
 export mutation cancel(_: Staff, edit db: State, edit tx: Tx, id: Text, seen: Seen<Notice>) {
   saved = unfinished(db, id, tx.now)
   seen.check_unchanged(saved.notice)
-  db.evenings.put(id, Evening { ..saved, stage: :canceled })
+  db.evenings.put(id, Evening { ..saved.reopened(), stage: :canceled })
+  db.proposals.remove(id)
 }
 
 export mutation restore(_: Staff, edit db: State, edit tx: Tx, id: Text) {

@@ -6,6 +6,7 @@ import ./account_mail
 import ./evenings
 import ./people
 import ./players
+import ./proposals
 import ./reset
 import ./schedule
 import ./seasons
@@ -25,6 +26,7 @@ pub fn add(edit router: backend.Router) {
   evenings.add_routes(edit router)
   people.add_routes(edit router)
   players.add_routes(edit router)
+  proposals.add_routes(edit router)
   reset.add_routes(edit router)
   schedule.add_routes(edit router)
   seasons.add_routes(edit router)

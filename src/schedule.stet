@@ -2,6 +2,8 @@
 import server/backend { Now, User }
 import ./access
 import ./access { SignUpChange, Viewer }
+import ./charts
+import ./charts { Chart }
 import ./evenings
 import ./league/evening
 import ./league/evening { Evening, Notice }
@@ -34,6 +36,7 @@ pub data SignUp { key player_id: Text, name: Text }
 pub data EveningPage {
   listed: ListedEvening,
   sign_ups: List<SignUp>,
+  chart: Chart?,  // once a seating is confirmed
   may_sign_up_others: Bool,
   may_withdraw_others: Bool,
 }
@@ -63,6 +66,7 @@ export query one(user: User, db: State, now: Now, id: Text) -> EveningPage {
       player_id,
       name: players.saved_player(db, player_id).name,
     }),
+    chart: saved.seating().map(confirmed => charts.chart(db, viewer, saved, confirmed)),
     may_sign_up_others: access.may_change_others(viewer, saved, :add, now),
     may_withdraw_others: access.may_change_others(viewer, saved, :withdraw, now),
   }

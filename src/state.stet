@@ -2,9 +2,12 @@
 // synced to a log on disk before the reply is sent.
 import unicode
 import server/members
+import server/private_rows { Private }
 import server/saved_state
 import server/store
 import ./league/evening { Evening }
+import ./league/proposal
+import ./league/proposal { Basis, Proposal }
 import ./roles { Role }
 import ./league/season { Season }
 
@@ -39,6 +42,7 @@ pub type State {
   pub players: store.Table<Text, Player, store.InMemory, PlayerIndexes> = store.Table(),
   pub seasons: store.Table<Text, Season> = store.Table(),
   pub evenings: store.Table<Text, Evening, store.InMemory, EveningIndexes> = store.Table(),
+  pub proposals: store.Table<Text, Private<Proposal>> = store.Table(),  // by evening id
 }
 
 pub State is store.Tables
@@ -56,6 +60,18 @@ pub fn State.season_overlapping(self, id: Str, wanted: Season) -> Season? {
 
 pub fn State.evenings_in(self, season_id: Str) -> List<Evening> {
   @evenings.all_with_key(it => it.season, season_id).values()
+}
+
+pub fn State.basis_for(self, saved: Evening) -> Basis {
+  its_season = @seasons.get(saved.season_id) else panic("an evening's season exists")
+  proposal.basis_for(saved, @evenings_in(saved.season_id), its_season.required_evenings)
+}
+
+// The owner of every proposal. Members mustn't count on a table that may never be confirmed.
+pub const secretaries = "secretaries"
+
+pub fn State.put_proposal(edit self, evening_id: Str, take draft: Proposal) {
+  @proposals.put(evening_id, Private(secretaries, draft))
 }
 
 pub const database = saved_state.Database<State>.new()
@@ -78,7 +94,7 @@ pub State is saved_state.Stored {
   // nothing is saved.
   fn rules(before: State, after: State, edit tx: saved_state.Tx) {
     // A new table won't compile until it's listed here.
-    State { names, players, seasons, evenings } = after
+    State { names, players, seasons, evenings, proposals } = after
     is_secretary = tx.role >= Role.secretary.rank()
 
     only_own_name = names.all_changes(before.names, (id, _, _) => id == tx.user_id)
@@ -103,6 +119,21 @@ pub State is saved_state.Stored {
       only_own_sign_up or is_secretary,
     )
     proved require kept_evenings
+
+    proposals_are_same = proposals.all_changes(before.proposals, (_, _, _) => false)
+    kept_proposals =
+      tx.keeps_rule("only a secretary changes a proposal", proposals_are_same or is_secretary)
+    proved require kept_proposals
+
+    only_up_to_date = evenings.all_changes(before.evenings, (id, was, saved) => {
+      before.is_seated_as_proposed(id, was, saved)
+    })
+
+    kept_up_to_date = tx.keeps_rule(
+      "a seating is only confirmed from a proposal that's up to date",
+      only_up_to_date,
+    )
+    proved require kept_up_to_date
 
     past_is_fixed = evenings.all_old_rows(before.evenings, it => it.timing(tx.now) is not :over)
     kept_past = tx.keeps_rule("an evening that's over isn't changed", past_is_fixed)
@@ -135,10 +166,32 @@ pub State is saved_state.Stored {
       ids => Set.of(ids).size == ids.size and ids.all(id => after.players.has(id)),
     )
     checks.guard_rule("each sign-up is a different player's", are_listed_once)
+
+    are_fair = after.evenings.all_changes(before.evenings, (_, _, saved) => {
+      saved?.has_fitting_seating() != false
+    })
+
+    checks.guard_rule("a seating is a fair one, of just those who have signed up", are_fair)
   }
 }
 
 fn is_own_sign_up(player_id: Text?, before: Evening?, after: Evening?, now: Moment) -> Bool {
   (some(id), some(was), some(saved)) = (player_id, before, after) else return false
   now < was.starts and (saved == was.with_sign_up(id) or saved == was.without_sign_up(id))
+}
+
+// Whether an evening's tables are as they were, or else those of a proposal that nothing has
+// overtaken. `self` is the State before the change.
+fn State.is_seated_as_proposed(self, id: Str, before: Evening?, after: Evening?) -> Bool {
+  saved = after else return true
+  confirmed = saved.seating() else return true
+  was = before else return false
+  if was.seating() is some(earlier) and earlier.tables == confirmed.tables { return true }
+
+  stored = @proposals.get(id) else return false
+  draft = stored.read(private_rows.read_as(secretaries)) else return false
+  draft.seating == confirmed
+    and draft.basis.revision == saved.revision
+    and draft.basis.player_ids() == saved.sign_ups
+    and draft.basis == @basis_for(was)
 }

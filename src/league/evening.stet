@@ -90,3 +90,9 @@ pub fn Evening.reopened(self) -> Evening {
   if @stage is not :seated(_) { return self }
   Evening { ..self, stage: :open, earlier_tables: @tables() }
 }
+
+// A no-show who is given a seat again stays one, until the secretary says that they've come.
+pub fn Evening.seated_by(self, confirmed: Seating) -> Evening {
+  no_shows = @no_shows.filter(id => confirmed.table_of(id) is not none)
+  Evening { ..self, stage: :seated(confirmed), no_shows, earlier_tables: [] }
+}

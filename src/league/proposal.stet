@@ -1,0 +1,37 @@
+// A seating that's waiting for the secretary to confirm it.
+import ./evening { Evening }
+import ./mixing
+import ./seating
+import ./seating { Entrant, Seating }
+import ./standing
+
+// All that decides who sits. A proposal is out of date once any of it changes.
+pub data Basis { revision: Int, table_limit: Size, entrants: List<Entrant> }
+
+pub fn Basis.player_ids(self) -> List<Text> { @entrants.map(entrant => entrant.player_id) }
+
+// `season` is every evening of this one's season.
+pub fn basis_for(evening: Evening, season: [Evening], required: Size) -> Basis {
+  claim result.player_ids() == evening.sign_ups and result.revision == evening.revision
+  claim result.table_limit == evening.notice.table_limit
+
+  Basis {
+    revision: evening.revision,
+    table_limit: evening.notice.table_limit,
+    entrants: evening.sign_ups.map(id => standing.entrant(id, season, required)),
+  }
+}
+
+// Each new proposal has a new `version`, by which a secretary says which one they're confirming.
+pub data Proposal { version: Text, basis: Basis, seating: Seating }
+  where @seating.fits(@basis.player_ids(), @basis.table_limit)
+    and @seating.everyone().all(entrant => @basis.entrants.has(entrant))
+
+pub fn propose(basis: Basis, season: [Evening]) -> Seating {
+  claim result.fits(basis.player_ids(), basis.table_limit)
+  claim is_permutation(result.everyone(), basis.entrants)
+
+  in_queue_order = seating.arrange(basis.entrants, basis.table_limit, Map())
+  places = mixing.mix(in_queue_order.player_ids(), standing.meetings_at(season))
+  seating.arrange(basis.entrants, basis.table_limit, places)
+}

@@ -1,0 +1,106 @@
+// Proposing a seating and confirming it, which the secretary does.
+import calls { Seen }
+import server/backend { Staff, Tx, User }
+import ./access
+import ./access { Viewer }
+import ./charts
+import ./charts { Chart }
+import ./evenings
+import ./league/evening { Evening }
+import ./league/proposal
+import ./league/proposal { Basis, Proposal }
+import ./players
+import ./state { State }
+
+// `changes` says what has happened since it was proposed. With any, it can't be confirmed.
+pub data ShownProposal { version: Text, chart: Chart, changes: List<Text> }
+
+export query current(staff: Staff, db: State, evening_id: Text) -> ShownProposal? {
+  viewer = access.viewer(db, User.of_staff(staff))
+  saved = evenings.saved_evening(db, evening_id)
+  draft = try access.proposal(db, viewer, evening_id)
+  ShownProposal {
+    version: draft.version,
+    chart: charts.chart(db, viewer, saved, draft.seating),
+    changes: changes_between(db, draft.basis, db.basis_for(saved)),
+  }
+}
+
+// Replaces any earlier proposal.
+export mutation propose(_: Staff, edit db: State, edit tx: Tx, evening_id: Text) {
+  saved = open_evening(db, evening_id, tx.now)
+  if saved.sign_ups.size < 3 {
+    fail calls.invalid("It takes three sign-ups to fill a table.")
+  }
+
+  basis = db.basis_for(saved)
+  seating = proposal.propose(basis, db.evenings_in(saved.season_id))
+  db.put_proposal(evening_id, Proposal { version: tx.new_id(), basis, seating })
+}
+
+export mutation confirm(
+  staff: Staff,
+  edit db: State,
+  edit tx: Tx,
+  evening_id: Text,
+  version: Seen<Text>,
+) {
+  viewer = access.viewer(db, User.of_staff(staff))
+  saved = open_evening(db, evening_id, tx.now)
+  draft = up_to_date(db, viewer, evening_id, saved, version)
+  db.evenings.put(evening_id, saved.seated_by(draft.seating))
+  db.proposals.remove(evening_id)
+}
+
+// Takes back a confirmed seating, so that members can sign up again.
+export mutation reopen(_: Staff, edit db: State, edit tx: Tx, evening_id: Text) {
+  db.evenings.put(evening_id, evenings.unfinished(db, evening_id, tx.now).reopened())
+}
+
+fn open_evening(db: State, id: Str, now: Moment) -> Evening {
+  saved = evenings.unfinished(db, id, now)
+  match saved.stage {
+    :open => saved
+    :seated(_) => fail calls.invalid("A seating has already been confirmed.")
+    :canceled => fail calls.invalid("That evening has been canceled.")
+  }
+}
+
+// Returns the evening's proposal, if it's the one that the secretary saw and still applies.
+fn up_to_date(db: State, viewer: Viewer, id: Str, saved: Evening, version: Seen<Text>) -> Proposal {
+  draft = access.proposal(db, viewer, id) else fail calls.invalid("No seating has been proposed.")
+  basis = db.basis_for(saved)
+  if draft.basis != basis {
+    changes = changes_between(db, draft.basis, basis).join(" ")
+    fail calls.invalid("This seating is out of date. {changes} Propose a new one.")
+  }
+
+  version.check_unchanged(
+    draft.version,
+    "The proposal has changed since you saw it, so look again.",
+  )
+  draft
+}
+
+fn changes_between(db: State, then: Basis, now: Basis) -> List<Text> {
+  (old_ids, new_ids) = (then.player_ids(), now.player_ids())
+  var changes = List<Text>()
+  for id in old_ids.filter(id => not new_ids.has(id)) {
+    changes.push("{players.saved_player(db, id).name} has withdrawn.")
+  }
+
+  for id in new_ids.filter(id => not old_ids.has(id)) {
+    changes.push("{players.saved_player(db, id).name} has signed up.")
+  }
+
+  if changes.is_empty() and then.revision != now.revision {
+    changes.push("The sign-ups have changed and changed back.")
+  }
+
+  if then.table_limit != now.table_limit { changes.push("The number of tables has changed.") }
+  if changes.is_empty() and then != now {
+    changes.push("What these players owe, or how often they've waited, has changed.")
+  }
+
+  changes
+}

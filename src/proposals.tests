@@ -1,0 +1,216 @@
+import calls { Edit }
+import tasks
+import server/scenarios { TestClient, kill, start, wait }
+import ./charts { Seat }
+import ./evenings { notice_for, open_league, posted }
+import ./main { play }
+import ./people { invited }
+import ./players { member }
+import ./schedule
+import ./sign_ups { add_players, sign_up_all, signed_up }
+
+// Proposes a seating, and returns what it takes to confirm it.
+pub fn proposed(secretary: TestClient, id: Str) -> Seen<Text> {
+  secretary.send(Server.proposals.propose(id))
+  Seen.of(secretary.send(Server.proposals.current(id))?.version else panic("just proposed"))
+}
+
+// Posts an evening, signs these players up and confirms its seating.
+pub fn seated(secretary: TestClient, date: Str, player_ids: [Text], tables: Int = 2) -> Text {
+  id = posted(secretary, date, tables)
+  sign_up_all(secretary, id, player_ids)
+  secretary.send(Server.proposals.confirm(id, proposed(secretary, id)))
+  id
+}
+
+// The confirmed seating, as in "A B C | D E F + G", where G waits.
+pub fn confirmed(client: TestClient, id: Str) -> Text {
+  chart = client.send(Server.schedule.one(id)).chart else return "none"
+  tables = chart.tables.map(table => names(table.seats)).join(" | ")
+  if chart.waiting.is_empty() { tables } else { "{tables} + {names(chart.waiting)}" }
+}
+
+fn names(seats: [Seat]) -> Text { seats.map(seat => seat.name).join(" ") }
+
+test "five regulars take turns to wait, even when their evenings are seated in advance"
+    with scenarios {
+  play(() => {
+    secretary = open_league()
+    five = add_players(secretary, "A B C D E")
+    seatings = ["03-05", "03-12", "03-19", "03-26", "04-02"].map(
+      date => confirmed(secretary, seated(secretary, "2027-{date}", five))
+    )
+    expect seatings.join(", ") == "A B C D + E, E A B C + D, D E A B + C, C D E A + B, B C D E + A"
+  })
+}
+
+test "a second evening splits up the first one's tables" with scenarios {
+  play(() => {
+    secretary = open_league()
+    nine = add_players(secretary, "A B C D E F G H I")
+    expect confirmed(secretary, seated(secretary, "2027-03-05", nine, 3)) == "A B C | D E F | G H I"
+    tables = confirmed(secretary, seated(secretary, "2027-03-12", nine, 3))
+      .split('|')
+      .list()
+      .map(it => Text(it))
+    expect tables.size == 3
+    for table in tables {
+      expect ["ABC", "DEF", "GHI"].all(earlier => earlier.bytes.count(name => table.has(name)) == 1)
+    }
+  })
+}
+
+test "a seating can't be confirmed once the sign-ups have changed" with scenarios {
+  play(() => {
+    (secretary, (ann, ann_id)) = (open_league(), member("ann"))
+    id = posted(secretary, "2027-03-05")
+    sign_up_all(secretary, id, add_players(secretary, "A B C"))
+
+    without_ann = proposed(secretary, id)
+    ann.send(Server.sign_ups.add(id, ann_id))
+    expect secretary.send(Server.proposals.confirm(id, without_ann)) fails e
+      and e.message == "This seating is out of date. ann has signed up. Propose a new one."
+
+    with_ann = proposed(secretary, id)
+    ann.send(Server.sign_ups.withdraw(id, ann_id))
+    expect secretary.send(Server.proposals.confirm(id, with_ann)) fails e
+      and e.message.contains("ann has withdrawn.")
+    ann.send(Server.sign_ups.add(id, ann_id))
+    expect secretary.send(Server.proposals.confirm(id, with_ann)) fails e
+      and e.message.contains("changed and changed back")
+    expect confirmed(ann, id) == "none"
+
+    secretary.send(Server.proposals.confirm(id, proposed(secretary, id)))
+    expect confirmed(ann, id) == "A B C ann"
+  })
+}
+
+test "a seating can't be confirmed once the tables, or what players owe, have changed"
+    with scenarios {
+  play(() => {
+    secretary = open_league()
+    (id, six) = (posted(secretary, "2027-03-12"), add_players(secretary, "A B C D E F"))
+    sign_up_all(secretary, id, six)
+    on_two_tables = proposed(secretary, id)
+    one_table = Edit.of(notice_for("2027-03-12"), notice_for("2027-03-12", 1))
+    _ = secretary.send(Server.evenings.update(id, one_table))
+    expect secretary.send(Server.proposals.confirm(id, on_two_tables)) fails e
+      and e.message.contains("The number of tables has changed.")
+
+    all_equal = proposed(secretary, id)
+    _ = seated(secretary, "2027-03-05", six[..3])
+    expect secretary.send(Server.proposals.confirm(id, all_equal)) fails e
+      and e.message.contains("What these players owe")
+    secretary.send(Server.proposals.confirm(id, proposed(secretary, id)))
+    expect confirmed(secretary, id) == "D E F A + B C"
+  })
+}
+
+test "a secretary can't confirm another's newer proposal unseen" with scenarios {
+  play(() => {
+    (first, (second, _)) = (open_league(), invited("bo", :secretary))
+    (id, four) = (posted(first, "2027-03-05"), add_players(first, "A B C D"))
+    sign_up_all(first, id, four[..3])
+    seen = proposed(first, id)
+    sign_up_all(second, id, four[3..])
+    newer = proposed(second, id)
+    expect first.send(Server.proposals.confirm(id, seen)) fails e
+      and e.message == "The proposal has changed since you saw it, so look again."
+    second.send(Server.proposals.confirm(id, newer))
+    expect first.send(Server.proposals.confirm(id, newer)) fails e
+      and e.message == "A seating has already been confirmed."
+  })
+}
+
+test "of a sign-up and a confirmation at the same moment, just one goes through" with scenarios {
+  play(() => {
+    simulate(only: [], () => {
+      (secretary, (ann, ann_id)) = (open_league(), member("ann"))
+      id = posted(secretary, "2027-03-05")
+      sign_up_all(secretary, id, add_players(secretary, "A B C"))
+      racing = [
+        secretary.new_call(Server.proposals.confirm(id, proposed(secretary, id))),
+        ann.new_call(Server.sign_ups.add(id, ann_id)),
+      ]
+      went_through = tasks.map_index(2, i => racing[i].send().status() == 200)
+      expect went_through[0] != went_through[1]
+      expect confirmed(ann, id) == if went_through[0] { "A B C" } else { "none" }
+      expect signed_up(ann, id) == if went_through[0] { "A B C" } else { "A B C ann" }
+    })
+  })
+}
+
+test "a proposal lasts through a restart, and a confirmation through a crash" with scenarios {
+  play(() => {
+    secretary = open_league()
+    id = posted(secretary, "2027-03-05")
+    sign_up_all(secretary, id, add_players(secretary, "A B C D E"))
+    confirming = Server.proposals.confirm(id, proposed(secretary, id))
+    kill()
+    start([])
+    same_call = secretary.with_header("idempotency-key", "confirming")
+    _ = simulate(() => same_call.post_call(confirming))
+    same_call.send(confirming)
+    expect confirmed(secretary, id) == "A B C D + E"
+  })
+}
+
+test "a confirmed evening takes no sign-up or change of tables until it's reopened" with scenarios {
+  play(() => {
+    (secretary, (ann, ann_id)) = (open_league(), member("ann"))
+    id = seated(secretary, "2027-03-05", add_players(secretary, "A B C D E F"))
+    for client in [copy ann, copy secretary] {
+      expect client.send(Server.sign_ups.add(id, ann_id)) fails e
+        and e.message
+          == "Sign-ups closed when the seating was confirmed. The secretary can reopen them."
+    }
+
+    one_table = Edit.of(notice_for("2027-03-05"), notice_for("2027-03-05", 1))
+    expect secretary.send(Server.evenings.update(id, one_table)) fails e
+      and e.message == "That would change who sits, so reopen the sign-ups first."
+    _ = secretary.send(
+      Server.evenings.update(id, Edit.of(notice_for("2027-03-05"), notice_for("2027-03-06", 3)))
+    )
+    expect confirmed(ann, id) == "A B C | D E F"
+    secretary.send(Server.proposals.reopen(id))
+    ann.send(Server.sign_ups.add(id, ann_id))
+    expect confirmed(ann, id) == "none"
+  })
+}
+
+test "nobody seats two players, or an evening that's canceled or over" with scenarios {
+  play(() => {
+    secretary = open_league()
+    (id, three) = (posted(secretary, "2027-03-01"), add_players(secretary, "A B C"))
+    sign_up_all(secretary, id, three[..2])
+    expect proposed(secretary, id) fails e
+      and e.message == "It takes three sign-ups to fill a table."
+    sign_up_all(secretary, id, three)
+    seen = proposed(secretary, id)
+    secretary.send(Server.evenings.cancel(id, Seen.of(notice_for("2027-03-01"))))
+    expect secretary.send(Server.proposals.confirm(id, seen)) fails e
+      and e.message == "That evening has been canceled."
+    secretary.send(Server.evenings.restore(id))
+    latest = proposed(secretary, id)
+    wait(22h)
+    expect secretary.send(Server.proposals.confirm(id, latest)) fails e
+      and e.message == "That evening is over."
+  })
+}
+
+test "a member can't see, make, confirm or take back a seating" with scenarios {
+  play(() => {
+    (secretary, (ann, _)) = (open_league(), member("ann"))
+    id = posted(secretary, "2027-03-05")
+    sign_up_all(secretary, id, add_players(secretary, "A B C"))
+    seen = proposed(secretary, id)
+    expect ann.send(Server.proposals.current(id)) fails e and e.kind is :forbidden
+    for call in [
+      Server.proposals.propose(id),
+      Server.proposals.confirm(id, seen),
+      Server.proposals.reopen(id),
+    ] {
+      expect ann.send(call) fails e and e.kind is :forbidden
+    }
+  })
+}
