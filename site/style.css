@@ -18,6 +18,18 @@
 .short-form { max-width: 30rem }
 .field-pair { display: grid; grid-template-columns: repeat(2, minmax(0, 1fr)); gap: 1rem }
 
+.with-sidebar { display: grid; grid-template-columns: minmax(0, 1fr) 19rem; align-items: start; gap: 2rem 2.5rem }
+.sign-ups b { font-weight: 500; overflow-wrap: anywhere }
+
+@media (max-width: 60rem) {
+  .with-sidebar { grid-template-columns: minmax(0, 1fr) }
+}
+
+@media print {
+  .with-sidebar { display: block }
+  .with-sidebar > aside, main button { display: none }
+}
+
 /* The screens that a visitor sees. */
 .porch { display: grid; grid-template-columns: 1fr 1fr; min-height: 100dvh }
 .porch > aside { display: grid; align-content: center; gap: 1rem; padding: 3rem clamp(1.5rem, 6vw, 6rem); background: var(--felt); color: var(--on-felt); font-size: 1.2rem }

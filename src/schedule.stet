@@ -15,7 +15,7 @@ pub type Timing = evening.Timing
 pub type Status = open | seated | canceled
 
 // Where the viewer stands at an evening.
-pub type Place = not_signed_up | signed_up
+pub type Place = not_signed_up | signed_up | at_table(Int) | waiting(Int)
 
 // What the viewer may do about their own sign-up, with their id on the roster.
 pub type Offer = nothing | sign_up(Text) | withdraw(Text)
@@ -31,7 +31,8 @@ pub data ListedEvening {
   offer: Offer,
 }
 
-pub data SignUp { key player_id: Text, name: Text }
+// `owed` and `would_wait` say what a seating would go by if it were proposed now.
+pub data SignUp { key player_id: Text, name: Text, owed: Int, would_wait: Bool }
 
 pub data EveningPage {
   listed: ListedEvening,
@@ -62,14 +63,22 @@ export query one(user: User, db: State, now: Now, id: Text) -> EveningPage {
   saved = evenings.saved_evening(db, id)
   EveningPage {
     listed: listed(db, viewer, id, saved, now),
-    sign_ups: saved.sign_ups.map(player_id => SignUp {
-      player_id,
-      name: players.saved_player(db, player_id).name,
-    }),
+    sign_ups: sign_ups_of(db, viewer, saved),
     chart: saved.seating().map(confirmed => charts.chart(db, viewer, saved, confirmed)),
     may_sign_up_others: access.may_change_others(viewer, saved, :add, now),
     may_withdraw_others: access.may_change_others(viewer, saved, :withdraw, now),
   }
+}
+
+fn sign_ups_of(db: State, _viewer: Viewer, saved: Evening) -> List<SignUp> {
+  basis = db.basis_for(saved)
+  forecast = seating.arrange(basis.entrants, basis.table_limit, Map())
+  basis.entrants.map(entrant => SignUp {
+    player_id: entrant.player_id,
+    name: players.saved_player(db, entrant.player_id).name,
+    owed: entrant.owed,
+    would_wait: not forecast.tables.is_empty() and forecast.waiting.has(entrant),
+  })
 }
 
 fn listed(db: State, viewer: Viewer, id: Str, saved: Evening, now: Moment) -> ListedEvening {
@@ -91,6 +100,8 @@ fn listed(db: State, viewer: Viewer, id: Str, saved: Evening, now: Moment) -> Li
 
 fn place_of(viewer: Viewer, saved: Evening) -> Place {
   player_id = viewer.player_id else return :not_signed_up
+  if saved.seating()?.table_of(player_id) is some(number) { return :at_table(number) }
+  if saved.seating()?.place_in_line(player_id) is some(number) { return :waiting(number) }
   if saved.sign_ups.has(player_id) { :signed_up } else { :not_signed_up }
 }
 

@@ -34,8 +34,10 @@ export mutation withdraw(
 
 // Takes a player off every evening that hasn't begun.
 pub fn withdraw_from_all(edit db: State, player_id: Str, now: Moment) {
-  for id in db.evenings.all_by(it => it.starts).after(now).keys() {
+  for id in db.evenings.all().keys() {
     saved = evenings.saved_evening(db, id)
-    db.evenings.put(id, saved.without_sign_up(player_id))
+    if now < saved.starts and saved.sign_ups.has(player_id) {
+      db.evenings.put(id, saved.without_sign_up(player_id))
+    }
   }
 }

@@ -27,7 +27,7 @@ test "a member signs up and withdraws, and the secretary sees it happen" with sc
     (desk, tab) = (secretary.open_tab("/evenings/{id}"), member("ann").0.open_tab("/"))
     tab.click("Sign up for Friday, Mar 5")
     expect tab.is_visible("You're signed up")
-    expect becomes_true(15s, () => desk.texts(css(".sign-ups li > div")) == ["ann"])
+    expect becomes_true(15s, () => desk.texts(css(".sign-ups b")) == ["ann"])
     tab.click("Withdraw from Friday, Mar 5")
     expect not tab.is_visible("You're signed up")
     expect becomes_true(15s, () => desk.is_visible("Nobody has signed up yet."))
@@ -55,7 +55,7 @@ test "the secretary signs others up, and is told what that means for the tables"
     }
 
     tab.click("Withdraw Otto")
-    expect tab.texts(css(".sign-ups li > div")) == ["Uwe", "Gerda", "Ilse", "Karl", "Rita"]
+    expect tab.texts(css(".sign-ups b")) == ["Uwe", "Gerda", "Ilse", "Karl", "Rita"]
   })
 }
 

@@ -41,14 +41,24 @@ pub view DateCard(date: time.Date) {
 }
 
 pub view StatusBadge(listed: ListedEvening) {
-  match (listed.status, listed.timing) {
-    (:canceled, _) => <span class="badge danger">"Canceled"</span>
-    (:open, :coming) if listed.place is :signed_up => <span class="badge success">
-      "You're signed up"
-    </span>
-    (:open, :coming) => <span class="badge">"Open for sign-ups"</span>
-    (:seated, _) => <span class="badge">"Seated"</span>
-    (:open, :under_way) => <span class="badge warning">"Not seated yet"</span>
-    (:open, :over) => <span class="badge">"Not played"</span>
+  live (text, tone) = status_of(listed)
+
+  <span class="badge {@tone}">{@text}</span>
+}
+
+// The first arm that matches wins.
+fn status_of(listed: ListedEvening) -> (Text, Literal) {
+  match (listed.status, listed.timing, listed.place) {
+    (:canceled, _, _) => ("Canceled", "danger")
+    (:open, :over, _) => ("Not played", "muted")
+    (:open, _, :signed_up) => ("You're signed up", "success")
+    (:open, :coming, _) => ("Open for sign-ups", "muted")
+    (:open, :under_way, _) => ("Not seated yet", "warning")
+    (:seated, :over, :at_table(number)) => ("You played at table {number}", "success")
+    (:seated, :over, :waiting(_)) => ("You were on the waiting list", "warning")
+    (:seated, :over, _) => ("Played", "muted")
+    (:seated, _, :at_table(number)) => ("You're at table {number}", "success")
+    (:seated, _, :waiting(number)) => ("You're no. {number} on the waiting list", "warning")
+    (:seated, _, _) => ("Seating confirmed", "muted")
   }
 }

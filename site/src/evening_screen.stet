@@ -5,10 +5,12 @@ import router
 import widgets/dialog
 import widgets/menus
 import ../../src/account
-import ../../src/schedule { ListedEvening }
+import ../../src/schedule { EveningPage, ListedEvening }
+import ./chart_view { ChartView }
 import ./evening_dialogs { EditEveningDialog }
 import ./evening_list { DateCard, StatusBadge, day_name, time_and_place }
 import ./layout { Shell }
+import ./proposal_panel { ProposalPanel }
 import ./sign_up_views { SignUpButton, SignUpList }
 import ../../src/evenings
 
@@ -27,7 +29,30 @@ view EveningScreen(id: Text) at "/evenings/{id}" in Shell {
     if @me.is_secretary and @listed.timing is not :over { <EveningMenu listed={@listed}/> }
   </header>
   if not @notice.note.is_blank() { <p class="note">{@notice.note}</p> }
-  <SignUpList page={@page}/>
+  <div class="with-sidebar">
+    <div class="stack"><SeatingPanel page={@page} is_secretary={@me.is_secretary}/></div>
+    <aside class="stack"><SignUpList page={@page}/></aside>
+  </div>
+}
+
+view SeatingPanel(page: EveningPage, is_secretary: Bool) {
+  live listed = page.listed
+
+  if page.chart is some(chart) {
+    <h2>"Seating"</h2>
+    <ChartView chart={chart}/>
+  } else if is_secretary and @listed.status is :open and @listed.timing is not :over {
+    <ProposalPanel listed={@listed}/>
+  } else {
+    <h2>"Seating"</h2>
+    <p class="empty">
+      match (@listed.status, @listed.timing) {
+        (:canceled, _) => "This evening has been canceled, and doesn't count for anyone."
+        (_, :over) => "No seating was confirmed, so this evening doesn't count for anyone."
+        else => "The tables will show here once the secretary has confirmed the seating."
+      }
+    </p>
+  }
 }
 
 view EveningMenu(listed: ListedEvening) {

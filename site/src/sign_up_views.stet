@@ -6,6 +6,7 @@ import widgets/combobox
 import ../../src/players
 import ../../src/schedule { EveningPage, ListedEvening }
 import ../../src/sign_ups
+import ./chart_view { owed_text }
 import ./evening_list { day_name }
 
 // This draws nothing if the server would refuse.
@@ -40,13 +41,23 @@ pub fn outlook(listed: ListedEvening) -> Text {
 }
 
 pub view SignUpList(page: EveningPage) {
-  <h2>"Sign-ups"</h2>
-  <p class="muted">"{outlook(page.listed)}."</p>
+  live is_open = page.listed.status is :open and page.listed.timing is not :over
+
+  <hgroup>
+    <h2>"Sign-ups"</h2>
+    <p>
+      if @is_open { "{outlook(page.listed)}." } else { "{page.sign_ups.size} signed up." }
+    </p>
+  </hgroup>
+  if page.may_sign_up_others { <SignUpSomeone page={page}/> }
   <ul class="list sign-ups">
     for entry in page.sign_ups {
       <li>
         <Avatar name={entry.name}/>
-        <div>{entry.name}</div>
+        <div>
+          <b>{entry.name}</b> if @is_open { <small>{owed_text(entry.owed)}</small> }
+        </div>
+        if @is_open and entry.would_wait { <span class="badge warning">"Would wait"</span> }
         if page.may_withdraw_others {
           <button
             class="ghost icon small"
@@ -59,7 +70,6 @@ pub view SignUpList(page: EveningPage) {
       </li>
     }
   </ul>
-  if page.may_sign_up_others { <SignUpSomeone page={page}/> }
 }
 
 view SignUpSomeone(page: EveningPage) {

@@ -1,0 +1,73 @@
+// Where a secretary proposes a seating and confirms it.
+import calls
+import icons { Icon }
+import ../../src/proposals { ShownProposal }
+import ../../src/schedule { ListedEvening }
+import ./chart_view { ChartView }
+
+pub view ProposalPanel(listed: ListedEvening) {
+  live loaded = Server.proposals.current(listed.id)
+
+  match @loaded {
+    none => <p class="skeleton">"Loading the proposal"</p>
+    some(none) => <NoProposal listed={listed}/>
+    some(some(proposal)) => <Proposal listed={listed} proposal={proposal}/>
+  }
+}
+
+view NoProposal(listed: ListedEvening) {
+  <h2>"Seating"</h2>
+  <div class="empty">
+    if listed.seats == 0 {
+      <p>"You can propose a seating once three have signed up."</p>
+    } else {
+      <p>
+        "Propose a seating when the sign-ups look complete. Members won't see it until you confirm it."
+      </p>
+      <ProposeButton listed={listed} label="Propose a seating"/>
+    }
+  </div>
+}
+
+view ProposeButton(listed: ListedEvening, label: Str) {
+  <button
+    class="primary"
+    disabled={listed.seats == 0}
+    on.click={await Server.proposals.propose(listed.id)}
+  >
+    <Icon name={icons.shuffle}/>
+    {label}
+  </button>
+}
+
+view Proposal(listed: ListedEvening, proposal: ShownProposal) {
+  live decision = calls.deciding_on(proposal.version)
+  live is_stale = not proposal.changes.is_empty()
+
+  <div class="row">
+    <hgroup><h2>"Proposed seating"</h2><p class="summary">{summary(proposal)}</p></hgroup>
+    <button
+      class="end"
+      class.primary={not @is_stale}
+      disabled={@is_stale}
+      on.click={await Server.proposals.confirm(listed.id, @decision.seen)}
+    >
+      <Icon name={icons.check}/>
+      "Confirm seating"
+    </button>
+  </div>
+  if @is_stale {
+    <div class="alert warning out-of-date" role="status">
+      <p><b>"This seating is out of date. "</b><span>{proposal.changes.join(" ")}</span></p>
+      <ProposeButton listed={listed} label="Propose again"/>
+    </div>
+  }
+  <div class="stack" class.stale={@is_stale}><ChartView chart={proposal.chart}/></div>
+}
+
+fn summary(proposal: ShownProposal) -> Text {
+  tables = proposal.chart.tables
+  repeats =
+    tables.sum(table => Int(table.repeats.size)).with_noun("repeat pairing", "repeat pairings")
+  "{tables.sum(table => Int(table.seats.size))} seated · {proposal.chart.waiting.size} waiting · {repeats}"
+}

@@ -1,0 +1,102 @@
+// The seating, through the page.
+import test_tabs { BrowserTab, css }
+import server/scenarios { becomes_true }
+import ./evenings { open_league, posted }
+import ./main { play }
+import ./players { member }
+import ./proposals { confirmed, seated }
+import ./sign_ups { add_players, sign_up_all }
+
+pub fn at_table(tab: BrowserTab, number: Int) -> Text {
+  tab.texts(css("[aria-label='Table {number}'] li b")).join(" ")
+}
+
+test "the secretary proposes a seating, and a member sees it once it's confirmed"
+    with scenarios, test_tabs {
+  play(() => {
+    (secretary, (ann, ann_id)) = (open_league(), member("ann"))
+    (id, others) = (posted(secretary, "2027-03-12"), add_players(secretary, "A B C D"))
+    _ = seated(secretary, "2027-03-05", others[..3])
+    sign_up_all(secretary, id, others + [ann_id])
+    (desk, tab) = (secretary.open_tab("/evenings/{id}"), ann.open_tab("/evenings/{id}"))
+    expect tab.texts(css(".sign-ups small")) == ["Owes 2", "Owes 2", "Owes 2", "Owes 3", "Owes 3"]
+    expect tab.texts(css(".sign-ups li:has(.badge) b")) == ["C"]
+
+    desk.click("Propose a seating")
+    expect desk.is_visible("4 seated · 1 waiting · 1 repeat pairing")
+    tab.reload()
+    expect tab.count(css(".seats")) == 0 and not tab.is_visible("Propose a seating")
+
+    desk.click("Confirm seating")
+    expect becomes_true(15s, () => at_table(tab, 1) == "D ann A B")
+    expect tab.texts(css(".seats small")) == ["Owes 3", "You · Owes 3", "Owes 2", "Owes 2"]
+    expect tab.is_visible("Met before: A & B") and tab.texts(css(".waiting li b")) == ["C"]
+    expect tab.is_visible("You're at table 1")
+  })
+}
+
+test "each member is told their own table, or their place on the waiting list"
+    with scenarios, test_tabs {
+  play(() => {
+    (secretary, (ann, ann_id), (bo, bo_id)) = (open_league(), member("ann"), member("bo"))
+    id = seated(
+      secretary,
+      "2027-03-05",
+      add_players(secretary, "A B C D E F G") + [ann_id] + add_players(secretary, "H") + [bo_id],
+    )
+    tab = ann.open_tab("/evenings/{id}")
+    expect at_table(tab, 1) == "A B C D" and at_table(tab, 2) == "E F G ann"
+    expect tab.texts(css(".repeats")) == ["All fresh opponents", "All fresh opponents"]
+    expect tab.is_visible("You're at table 2")
+    expect bo.open_tab("/").is_visible("You're no. 2 on the waiting list")
+  })
+}
+
+test "a proposal says why it's out of date, and can't be confirmed" with scenarios, test_tabs {
+  play(() => {
+    (secretary, (ann, ann_id)) = (open_league(), member("ann"))
+    id = posted(secretary, "2027-03-05")
+    sign_up_all(secretary, id, add_players(secretary, "A B C D E"))
+    desk = secretary.open_tab("/evenings/{id}")
+    desk.click("Propose a seating")
+    ann.send(Server.sign_ups.add(id, ann_id))
+    expect becomes_true(15s, () => desk.is_visible("ann has signed up."))
+    expect desk.is_disabled("Confirm seating")
+    desk.click("Propose again")
+    desk.click("Confirm seating")
+    expect confirmed(ann, id) == "A B C | D E ann"
+  })
+}
+
+test "a screen that missed a withdrawal is told of it when Confirm is pressed"
+    with scenarios, test_tabs {
+  play(() => {
+    (secretary, (ann, ann_id)) = (open_league(), member("ann"))
+    id = posted(secretary, "2027-03-05")
+    sign_up_all(secretary, id, add_players(secretary, "A B C") + [ann_id])
+    desk = secretary.open_tab("/evenings/{id}")
+    desk.click("Propose a seating")
+    desk.set_network(:late_request(1s), only: "/_calls/proposals/confirm")
+    desk.click("Confirm seating")
+    ann.send(Server.sign_ups.withdraw(id, ann_id))
+    refusal = "This seating is out of date. ann has withdrawn. Propose a new one."
+    expect becomes_true(15s, () => desk.is_visible(refusal))
+    expect confirmed(ann, id) == "none"
+  })
+}
+
+test "a pair's earlier evenings are counted, and later ones aren't" with scenarios, test_tabs {
+  play(() => {
+    secretary = open_league()
+    three = add_players(secretary, "A B C")
+    ids = ["05", "12", "19"].map(day => seated(secretary, "2027-03-{day}", three))
+    expect ids
+        .map(id => secretary.open_tab("/evenings/{id}").texts(css(".repeats")).join(""))
+        .list()
+      == [
+        "All fresh opponents",
+        "Met before: A & B, A & C, B & C",
+        "Met before: A & B (2×), A & C (2×), B & C (2×)",
+      ]
+  })
+}
