@@ -12,14 +12,22 @@
 }
 
 .brand { font-family: var(--font-heading); font-size: 1.2rem }
-.brand svg { color: var(--primary-text); fill: currentColor }
+.brand svg { fill: currentColor }
+h2, h3 { font-family: var(--font-heading) }
+h2 { font-size: 1.35rem }
 .my-account { display: flex; align-items: center; gap: .5rem; color: inherit; text-decoration: none }
-.note { padding-inline-start: 1rem; border-inline-start: 3px solid var(--brass); white-space: pre-line; overflow-wrap: anywhere }
+.note { margin-block-end: 1rem; padding-inline-start: 1rem; border-inline-start: 3px solid var(--brass); white-space: pre-line; overflow-wrap: anywhere }
+.message-page { justify-items: center; max-width: 32rem; margin: 15vh auto; padding-inline: 1rem; text-align: center }
 .short-form { max-width: 30rem }
 .field-pair { display: grid; grid-template-columns: repeat(2, minmax(0, 1fr)); gap: 1rem }
 
 .with-sidebar { display: grid; grid-template-columns: minmax(0, 1fr) 19rem; align-items: start; gap: 2rem 2.5rem }
-.sign-ups b { font-weight: 500; overflow-wrap: anywhere }
+.sign-ups > li { flex-wrap: nowrap; align-items: center; min-height: 2.75rem; padding-block: .25rem }
+.sign-ups b { flex: 1; font-weight: 500; line-height: 1.25; overflow-wrap: anywhere }
+.sign-ups small { color: var(--muted-foreground); white-space: nowrap }
+.sign-ups .owed { display: grid; justify-items: end }
+.sign-ups .badge { font-size: .75rem }
+.evening-title { gap: 1rem; flex: 1 1 20rem; flex-wrap: nowrap }
 
 @media (max-width: 60rem) {
   .with-sidebar { grid-template-columns: minmax(0, 1fr) }

@@ -25,7 +25,7 @@ pub view EveningList(evenings: List<ListedEvening>, label: Str) {
             <small>{outlook(listed)}</small>
           }
         </div>
-        <StatusBadge listed={listed}/>
+        <EveningStatus listed={listed}/>
         <SignUpButton listed={listed}/>
       </li>
     }
@@ -40,10 +40,10 @@ pub view DateCard(date: time.Date) {
   </div>
 }
 
-pub view StatusBadge(listed: ListedEvening) {
+pub view EveningStatus(listed: ListedEvening) {
   live (text, tone) = status_of(listed)
 
-  <span class="badge {@tone}">{@text}</span>
+  <span class="status {@tone}">{@text}</span>
 }
 
 // The first arm that matches wins.

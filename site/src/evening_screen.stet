@@ -8,7 +8,7 @@ import ../../src/account
 import ../../src/schedule { EveningPage, ListedEvening }
 import ./chart_view { ChartView }
 import ./evening_dialogs { EditEveningDialog }
-import ./evening_list { DateCard, StatusBadge, day_name, time_and_place }
+import ./evening_list { DateCard, EveningStatus, day_name, time_and_place }
 import ./layout { Shell }
 import ./proposal_panel { ProposalPanel }
 import ./sign_up_views { SignUpButton, SignUpList }
@@ -22,9 +22,11 @@ view EveningScreen(id: Text) at "/evenings/{id}" in Shell {
 
   <title>{day_name(@notice.date)}</title>
   <header>
-    <DateCard date={@notice.date}/>
-    <hgroup><h1>{day_name(@notice.date)}</h1><p>{time_and_place(@notice)}</p></hgroup>
-    <StatusBadge listed={@listed}/>
+    <div class="row evening-title">
+      <DateCard date={@notice.date}/>
+      <hgroup><h1>{day_name(@notice.date)}</h1><p>{time_and_place(@notice)}</p></hgroup>
+    </div>
+    <EveningStatus listed={@listed}/>
     <SignUpButton listed={@listed}/>
     if @me.is_secretary and @listed.timing is not :over { <EveningMenu listed={@listed}/> }
   </header>

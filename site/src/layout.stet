@@ -23,8 +23,8 @@ pub view Layout(children: view()) {
   if Server.session_ended { <title>"Sign in again"</title> }
 }
 
-// Goes around the screens that a visitor may see.
-pub view Porch(children: view()) in Layout {
+// Goes around whatever a visitor may see. It isn't a layout, since the error page draws it too.
+pub view Porch(children: view()) {
   <div class="porch">
     <aside>
       <p class="suits" aria-hidden="true">"♣ ♠ ♥ ♦"</p>
@@ -36,6 +36,8 @@ pub view Porch(children: view()) in Layout {
     <main class="flow narrow">children()</main>
   </div>
 }
+
+pub view VisitorLayout(children: view()) in Layout { <Porch>children()</Porch> }
 
 // Goes around the screens that need an account.
 pub view Shell(children: view()) in Layout {

@@ -1,5 +1,4 @@
 // A member's own button, and the list of who has signed up.
-import avatar { Avatar }
 import icons { Icon }
 import text_search
 import widgets/combobox
@@ -53,11 +52,13 @@ pub view SignUpList(page: EveningPage) {
   <ul class="list sign-ups">
     for entry in page.sign_ups {
       <li>
-        <Avatar name={entry.name}/>
-        <div>
-          <b>{entry.name}</b> if @is_open { <small>{owed_text(entry.owed)}</small> }
-        </div>
-        if @is_open and entry.would_wait { <span class="badge warning">"Would wait"</span> }
+        <b>{entry.name}</b>
+        if @is_open {
+          <span class="owed">
+            <small>{owed_text(entry.owed)}</small>
+            if entry.would_wait { <span class="badge warning">"Would wait"</span> }
+          </span>
+        }
         if page.may_withdraw_others {
           <button
             class="ghost icon small"
