@@ -21,6 +21,10 @@ h2 { font-size: 1.35rem }
 .short-form { max-width: 30rem }
 .field-pair { display: grid; grid-template-columns: repeat(2, minmax(0, 1fr)); gap: 1rem }
 
+.home-cards { display: grid; grid-template-columns: repeat(auto-fit, minmax(min(22rem, 100%), 1fr)); gap: 1.25rem; margin-block-end: 1.5rem }
+.standings .viewer { font-weight: 700 }
+.standings tr:has(.viewer) { --row-background: var(--accent) }
+
 .with-sidebar { display: grid; grid-template-columns: minmax(0, 1fr) 19rem; align-items: start; gap: 2rem 2.5rem }
 .sign-ups > li { flex-wrap: nowrap; align-items: center; min-height: 2.75rem; padding-block: .25rem }
 .sign-ups b { flex: 1; font-weight: 500; line-height: 1.25; overflow-wrap: anywhere }

@@ -11,6 +11,7 @@ import ./reset
 import ./schedule
 import ./seasons
 import ./sign_ups
+import ./standings
 import ./state { database }
 
 // To keep one user from filling the server, add `calls_per_tenant` (`stet doc OVERLOAD`).
@@ -31,6 +32,7 @@ pub fn add(edit router: backend.Router) {
   schedule.add_routes(edit router)
   seasons.add_routes(edit router)
   sign_ups.add_routes(edit router)
+  standings.add_routes(edit router)
   backend.add_sign_out(edit router, database)
   router.background(() => account_mail.send_codes(database))
   router.background(() => account_mail.send_links(database))

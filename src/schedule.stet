@@ -28,6 +28,7 @@ pub data ListedEvening {
   sign_up_count: Int,
   seats: Int,  // how many of those can be seated
   place: Place,
+  opponents: List<Text>,  // the names of the others at the viewer's table
   offer: Offer,
 }
 
@@ -94,6 +95,7 @@ fn listed(db: State, viewer: Viewer, id: Str, saved: Evening, now: Moment) -> Li
     sign_up_count: saved.sign_ups.size,
     seats: seating.seats_for(saved.sign_ups.size, saved.notice.table_limit),
     place: place_of(viewer, saved),
+    opponents: opponents_of(db, viewer, saved),
     offer: offer_to(db, viewer, saved, now),
   }
 }
@@ -103,6 +105,13 @@ fn place_of(viewer: Viewer, saved: Evening) -> Place {
   if saved.seating()?.table_of(player_id) is some(number) { return :at_table(number) }
   if saved.seating()?.place_in_line(player_id) is some(number) { return :waiting(number) }
   if saved.sign_ups.has(player_id) { :signed_up } else { :not_signed_up }
+}
+
+fn opponents_of(db: State, viewer: Viewer, saved: Evening) -> List<Text> {
+  player_id = viewer.player_id else return []
+  tables = saved.tables()
+  own_table = tables.first_where(table => table.has(player_id)) else return []
+  own_table.filter(id => id != player_id).map(id => Text(players.saved_player(db, id).name))
 }
 
 fn offer_to(db: State, viewer: Viewer, saved: Evening, now: Moment) -> Offer {

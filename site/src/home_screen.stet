@@ -1,18 +1,24 @@
-// The first screen has the coming evenings.
+// The first screen has a member's next table, their season so far, and the coming evenings.
 import icons { Icon }
 import ../../src/account
 import ../../src/schedule
 import ../../src/seasons
+import ../../src/standings
 import ./evening_dialogs { PostEveningDialog }
 import ./evening_list { EveningList }
+import ./home_cards { MySeasonCard, NextEveningCard }
 import ./layout { Shell }
 
 view HomeScreen() at "/" in Shell {
   live me = await Server.account.me()
   live coming = await Server.schedule.coming()
   live seasons = await Server.seasons.choose(none)
+  live my_season = await Server.standings.mine()
   var is_posting = false
 
+  if @my_season is some(season) {
+    <div class="home-cards"><NextEveningCard coming={@coming}/><MySeasonCard season={season}/></div>
+  }
   <header>
     <h1>"Coming evenings"</h1>
     if @me.is_secretary and @seasons.chosen is not none {

@@ -8,6 +8,7 @@ import ../../src/seasons { ListedSeason }
 import ./evening_list { EveningList }
 import ./layout { Shell }
 import ./season_dialog { EditSeasonDialog, NewSeasonDialog }
+import ./standings_table { StandingsTable }
 
 view SeasonScreen(id: Text? = none) at "/season" in Shell {
   live me = await Server.account.me()
@@ -34,6 +35,11 @@ view SeasonScreen(id: Text? = none) at "/season" in Shell {
     }
   </header>
   if @choice.chosen is some(chosen) {
+    <StandingsTable
+      season_id={chosen.id}
+      required={chosen.details.required_evenings}
+      is_player={@me.player_id is not none}
+    />
     <PastEvenings season_id={chosen.id}/>
     if @is_editing {
       <EditSeasonDialog listed={chosen} on.close={@is_editing = false}/>

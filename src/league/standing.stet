@@ -1,10 +1,13 @@
 // What a season's evenings add up to for each player.
+import fields
 import ./evening { Evening }
 import ./mixing { Meetings }
 import ./seating { Entrant }
 
 // `booked` counts the seats that they have at evenings that haven't begun.
 pub data Standing { played: Int, booked: Int, still_to_play: Int, owed: Int, times_waited: Int }
+
+pub Standing is fields.Fields
 
 pub fn standing_of(player_id: Str, evenings: [Evening], required: Size, now: Moment) -> Standing {
   claim result.played == evenings.count(it => it.counts_for(player_id) and it.starts <= now)

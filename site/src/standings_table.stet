@@ -1,0 +1,47 @@
+// Every player's standing in a season.
+import extra/data_table
+import ../../src/standings { StandingRow }
+import ./progress { ProgressBar }
+
+pub view StandingsTable(season_id: Text, required: Int, is_player: Bool) {
+  live rows = Server.standings.of_season(season_id)
+  live columns = [
+    data_table.column("name", "Player"),
+    data_table.column("progress", "Progress", cell_class: "wide-only", has_data: false),
+    data_table.column("standing.still_to_play", "Still to play"),
+    data_table.column("standing.played", "Played"),
+    data_table.column("standing.booked", "Booked"),
+    data_table.column("standing.times_waited", "Waited"),
+    data_table.column("times_met", "At your table", hidden: not is_player),
+  ]
+  live table = data_table.table(@rows, row => row.player_id, @columns, is_paged: false)
+
+  <data_table.Table
+    table={@table}
+    label="Standings"
+    empty="Nobody is on the roster yet."
+    class="pin-first standings"
+    cards={false}
+  >
+    view cell(row, field) {
+      match field {
+        "name" => <PlayerName row={row}/>
+        "progress" => <ProgressBar standing={row.standing} required={required}/>
+        "standing.still_to_play" if row.standing.still_to_play == 0 => <span class="badge success">
+          "Done"
+        </span>
+        "times_met" if row.is_viewer => "–"
+        else => "{@table.cell_text(row, field)}"
+      }
+    }
+  </data_table.Table>
+  <p class="muted">
+    "An evening is booked once a player has a confirmed seat at it, and played once it has begun. What they owe is what's still to play, less what's booked."
+  </p>
+}
+
+view PlayerName(row: StandingRow) {
+  <span class.viewer={row.is_viewer}>{row.name}</span>
+  if row.is_viewer { <span class="muted">" (you)"</span> }
+  if row.is_retired { <span class="muted">" (retired)"</span> }
+}

@@ -1,0 +1,96 @@
+import calls
+import test_tabs { BrowserTab, css }
+import server/scenarios { TestClient, wait }
+import ./account { joined }
+import ./evenings { notice_for, open_league, posted }
+import ./main { play }
+import ./players { column, member }
+import ./proposals { seated }
+import ./seasons { running }
+import ./sign_ups { add_players, sign_up_all }
+
+// Three evenings are required, and it's now March 4. Returns the secretary and Ann.
+// - March 2 had B, C, D and Ann, and E waited.
+// - March 3 had B, C and E.
+// - March 5 will have F, G and H at table 1, and I, E and Ann at table 2.
+// - C and J have retired, and J never played.
+// - March 6 has been canceled, and March 12 is open. Ann has signed up for both.
+fn mid_season() -> (TestClient, TestClient) {
+  (secretary, (ann, ann_id)) = (open_league(), member("ann"))
+  [b, c, d, e, f, g, h, i, j] =
+    add_players(secretary, "B C D E F G H I J") else panic("that's nine")
+  _ = seated(secretary, "2027-03-02", [b, c, d, ann_id, e])
+  _ = seated(secretary, "2027-03-03", [b, c, e])
+  canceled = seated(secretary, "2027-03-06", [ann_id, f, g])
+  secretary.send(Server.evenings.cancel(canceled, calls.Seen.of(notice_for("2027-03-06"))))
+  _ = seated(secretary, "2027-03-05", [ann_id, e, f, g, h, i])
+  sign_up_all(secretary, posted(secretary, "2027-03-12"), [ann_id])
+  wait(72h)
+  for retiring in [c, j] { secretary.send(Server.players.set_active(retiring, false)) }
+  (secretary, ann)
+}
+
+fn card(tab: BrowserTab, label: Str) -> Text {
+  tab.texts(css("[aria-label='{label}'] p")).join(" / ")
+}
+
+test "the standings show what each player has played, booked and waited" with scenarios, test_tabs {
+  play(() => {
+    tab = mid_season().1.open_tab("/season")
+    expect column(tab, 1).join(", ") == "ann (you), B, C (retired), D, E, F, G, H, I"
+    expect column(tab, 3).join(" ") == "2 1 1 2 2 3 3 3 3"
+    expect column(tab, 4).join(" ") == "1 2 2 1 1 0 0 0 0"
+    expect column(tab, 5).join(" ") == "1 0 0 0 1 1 1 1 1"
+    expect column(tab, 6).join(" ") == "0 0 0 0 1 0 0 0 0"
+    expect column(tab, 7).join(" ") == "– 1 1 1 1 0 0 0 1"
+    expect tab.count(css("tbody .played")) == 7 and tab.count(css("tbody .booked")) == 6
+    expect tab.texts(css(".evenings a")) == ["Wednesday, Mar 3", "Tuesday, Mar 2"]
+    expect tab.texts(css(".evenings .status")) == ["Played", "You played at table 1"]
+  })
+}
+
+test "a member sees their next table, and what they still have to play" with scenarios, test_tabs {
+  play(() => {
+    (secretary, ann) = mid_season()
+    tab = ann.open_tab("/")
+    expect card(tab, "Your next evening") == "Your next evening / Table 2 / With I and E"
+    expect card(tab, "Your season")
+      == "Spring / 2 evenings still to play / 1 of 3 played · 1 booked · 1 owed"
+    expect [".played", ".booked", "i"].map(piece => tab.count(css(".pieces {piece}"))).list()
+      == [1, 1, 3]
+    expect not secretary.open_tab("/").is_visible("Your next evening")
+  })
+}
+
+test "once an evening is played, the next one takes its place" with scenarios, test_tabs {
+  play(() => {
+    ann = mid_season().1
+    wait(48h)
+    tab = ann.open_tab("/")
+    expect card(tab, "Your next evening").contains("You're signed up")
+    expect tab.is_visible("Friday, Mar 12 · 7:00 PM · Ratskeller")
+      and tab.is_visible("1 evening still to play")
+  })
+}
+
+test "each season starts afresh" with scenarios, test_tabs {
+  play(() => {
+    (secretary, (ann, ann_id)) = (open_league(), member("ann"))
+    spring_id = secretary.send(Server.seasons.choose(none)).all[0].id
+    shorter = calls.Edit.of(seasons.spring(), running("Spring", "2027-03-01", "2027-03-02"))
+    _ = secretary.send(Server.seasons.update(spring_id, shorter))
+    _ = secretary.send(Server.seasons.add(running("Summer", "2027-03-03", "2027-09-01")))
+    three = add_players(secretary, "B C") + [ann_id]
+    _ = seated(secretary, "2027-03-02", three)
+    summer_evening = seated(secretary, "2027-03-05", three)
+    wait(48h)
+    tab = ann.open_tab("/")
+    expect card(tab, "Your season")
+      .starts_with("Summer / 3 evenings still to play / 0 of 3 played · 1 booked")
+    expect tab.is_visible("You owe more evenings than are open for sign-ups so far, which is 0.")
+    tab.visit("/evenings/{summer_evening}")
+    expect tab.is_visible("All fresh opponents") and tab.is_visible("You · Owes 3")
+    expect joined("mal").send(Server.standings.of_season(spring_id)) fails e
+      and e.kind is :forbidden
+  })
+}
