@@ -44,3 +44,4 @@ The brief leaves these open. Each has the answer that the app gives today.
 - A proposal is also out of date if the number of tables changes, or what its players owe, or if someone withdraws and signs up again. A seating that's been confirmed stands when what they owe changes.
 - Confirming a seating closes the sign-ups, and a secretary can reopen them. Its evening can't be moved to another season, or given a number of tables that would change who sits, until then.
 - Repeat opponents and evenings owed are counted within one season.
+- A secretary can swap two seated players in a proposal, but can't choose who sits and who waits.

@@ -31,6 +31,8 @@ h2 { font-size: 1.35rem }
 .sign-ups small { color: var(--muted-foreground); white-space: nowrap }
 .sign-ups .owed { display: grid; justify-items: end }
 .sign-ups .badge { font-size: .75rem }
+.seat-button { color: #5f5b50 }
+.seat-button:hover, .seat-button[aria-pressed=true] { background: #1d6b45; color: white }
 .evening-title { gap: 1rem; flex: 1 1 20rem; flex-wrap: nowrap }
 
 @media (max-width: 60rem) {

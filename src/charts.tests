@@ -100,3 +100,20 @@ test "a pair's earlier evenings are counted, and later ones aren't" with scenari
       ]
   })
 }
+
+test "the secretary swaps two players, and confirms what they then see" with scenarios, test_tabs {
+  play(() => {
+    secretary = open_league()
+    (id, seven) = (posted(secretary, "2027-03-12"), add_players(secretary, "A B C D E F G"))
+    sign_up_all(secretary, id, seven)
+    desk = secretary.open_tab("/evenings/{id}")
+    desk.click("Propose a seating")
+    for _ in 0..2 { desk.click("Swap A") }
+    desk.click("Swap B")
+    expect desk.is_visible("Now choose who swaps with B.")
+    desk.click("Swap F")
+    expect at_table(desk, 1) == "A C D F" and at_table(desk, 2) == "B E G"
+    desk.click("Confirm seating")
+    expect confirmed(secretary, id) == "A C D F | B E G"
+  })
+}

@@ -38,6 +38,24 @@ export mutation propose(_: Staff, edit db: State, edit tx: Tx, evening_id: Text)
   db.put_proposal(evening_id, Proposal { version: tx.new_id(), basis, seating })
 }
 
+// The secretary may know of a reason to keep two players apart. This can't change who sits.
+export mutation swap(
+  staff: Staff,
+  edit db: State,
+  edit tx: Tx,
+  evening_id: Text,
+  version: Seen<Text>,
+  first_id: Text,
+  second_id: Text,
+) {
+  viewer = access.viewer(db, User.of_staff(staff))
+  draft = up_to_date(db, viewer, evening_id, open_evening(db, evening_id, tx.now), version)
+  seating = draft.swapped(first_id, second_id)
+    else fail calls.invalid("Only players who have seats can be swapped.")
+
+  db.put_proposal(evening_id, Proposal { version: tx.new_id(), basis: draft.basis, seating })
+}
+
 export mutation confirm(
   staff: Staff,
   edit db: State,

@@ -214,3 +214,18 @@ test "a member can't see, make, confirm or take back a seating" with scenarios {
     }
   })
 }
+
+test "a swap can't seat someone who is waiting, and has to be seen before it's confirmed"
+    with scenarios {
+  play(() => {
+    secretary = open_league()
+    (id, nine) = (posted(secretary, "2027-03-05"), add_players(secretary, "A B C D E F G H I"))
+    sign_up_all(secretary, id, nine)
+    seen = proposed(secretary, id)
+    expect secretary.send(Server.proposals.swap(id, seen, nine[0], nine[8])) fails e
+      and e.message == "Only players who have seats can be swapped."
+    secretary.send(Server.proposals.swap(id, seen, nine[0], nine[7]))
+    expect secretary.send(Server.proposals.confirm(id, seen)) fails e
+      and e.message.contains("changed since you saw it")
+  })
+}

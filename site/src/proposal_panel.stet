@@ -1,6 +1,7 @@
 // Where a secretary proposes a seating and confirms it.
 import calls
 import icons { Icon }
+import ../../src/charts { Seat }
 import ../../src/proposals { ShownProposal }
 import ../../src/schedule { ListedEvening }
 import ./chart_view { ChartView }
@@ -43,6 +44,19 @@ view ProposeButton(listed: ListedEvening, label: Str) {
 view Proposal(listed: ListedEvening, proposal: ShownProposal) {
   live decision = calls.deciding_on(proposal.version)
   live is_stale = not proposal.changes.is_empty()
+  var chosen: Seat? = none  // the first of two players to swap
+
+  action choose(seat: Seat) {
+    skip if running
+
+    first = replace(edit @chosen, none) else {
+      @chosen = seat
+      return
+    }
+
+    if first.player_id == seat.player_id { return }
+    await Server.proposals.swap(listed.id, @decision.seen, first.player_id, seat.player_id)
+  }
 
   <div class="row">
     <hgroup><h2>"Proposed seating"</h2><p class="summary">{summary(proposal)}</p></hgroup>
@@ -61,8 +75,32 @@ view Proposal(listed: ListedEvening, proposal: ShownProposal) {
       <p><b>"This seating is out of date. "</b><span>{proposal.changes.join(" ")}</span></p>
       <ProposeButton listed={listed} label="Propose again"/>
     </div>
+  } else if proposal.chart.tables.size > 1 {
+    <p class="muted hint" role="status">
+      if @chosen is some(first) {
+        "Now choose who swaps with {first.name}."
+      } else {
+        "To change it, press the arrows on two players, and they swap tables."
+      }
+    </p>
   }
-  <div class="stack" class.stale={@is_stale}><ChartView chart={proposal.chart}/></div>
+  <div class="stack" class.stale={@is_stale}>
+    <ChartView chart={proposal.chart}>
+      view control(seat) {
+        if not @is_stale and proposal.chart.tables.size > 1 {
+          <button
+            class="ghost icon small seat-button"
+            title="Swap"
+            aria-label="Swap {seat.name}"
+            aria-pressed={@chosen?.player_id == seat.player_id}
+            on.click={choose(seat)}
+          >
+            <Icon name={icons.arrow_left_right}/>
+          </button>
+        }
+      }
+    </ChartView>
+  </div>
 }
 
 fn summary(proposal: ShownProposal) -> Text {

@@ -35,3 +35,16 @@ pub fn propose(basis: Basis, season: [Evening]) -> Seating {
   places = mixing.mix(in_queue_order.player_ids(), standing.meetings_at(season))
   seating.arrange(basis.entrants, basis.table_limit, places)
 }
+
+// Returns the seating with two players at each other's tables, or none unless both have seats.
+pub fn Proposal.swapped(self, first: Str, second: Str) -> Seating? {
+  var places = Map<Text, Int>()
+  for number, table in @seating.player_ids() {
+    for id in table { places[id] = number }
+  }
+
+  (first_table, second_table) = (try places.get(first), try places.get(second))
+  places[first] = second_table
+  places[second] = first_table
+  seating.arrange(@basis.entrants, @basis.table_limit, places)
+}
