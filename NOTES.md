@@ -45,3 +45,4 @@ The brief leaves these open. Each has the answer that the app gives today.
 - Confirming a seating closes the sign-ups, and a secretary can reopen them. Its evening can't be moved to another season, or given a number of tables that would change who sits, until then.
 - Repeat opponents and evenings owed are counted within one season.
 - A secretary can swap two seated players in a proposal, but can't choose who sits and who waits.
+- The proposal after a seating has lapsed moves as few players as it can, even if that leaves more repeat opponents.

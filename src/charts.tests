@@ -1,6 +1,6 @@
 // The seating, through the page.
-import test_tabs { BrowserTab, css }
-import server/scenarios { becomes_true }
+import test_tabs { BrowserTab, css, role }
+import server/scenarios { becomes_true, wait }
 import ./evenings { open_league, posted }
 import ./main { play }
 import ./players { member }
@@ -115,5 +115,39 @@ test "the secretary swaps two players, and confirms what they then see" with sce
     expect at_table(desk, 1) == "A C D F" and at_table(desk, 2) == "B E G"
     desk.click("Confirm seating")
     expect confirmed(secretary, id) == "A C D F | B E G"
+  })
+}
+
+test "a member gives up their seat, and the first in line gets it with nobody else moved"
+    with scenarios, test_tabs {
+  play(() => {
+    (secretary, (ann, ann_id)) = (open_league(), member("ann"))
+    id = seated(secretary, "2027-03-05", [ann_id] + add_players(secretary, "A B C D E F G H I"))
+    expect confirmed(ann, id) == "ann A B C | D E F G + H I"
+    tab = ann.open_tab("/")
+    for step in ["Withdraw from Friday, Mar 5", "Keep it"] { tab.click(step) }
+    expect tab.is_visible("Table 1")
+    for step in ["Withdraw from Friday, Mar 5", "Give it up"] { tab.click(step) }
+    expect tab.is_visible("Needs a new seating") and confirmed(ann, id) == "none"
+
+    desk = secretary.open_tab("/evenings/{id}")
+    for step in ["Propose a seating", "Confirm seating"] { desk.click(step) }
+    expect confirmed(ann, id) == "A B C H | D E F G + I"
+    desk.click("Withdraw I")
+    expect confirmed(ann, id) == "A B C H | D E F G"
+  })
+}
+
+test "the secretary reopens an evening at the door, for a latecomer" with scenarios, test_tabs {
+  play(() => {
+    secretary = open_league()
+    id = seated(secretary, "2027-03-01", add_players(secretary, "A B C D E F"))
+    _ = add_players(secretary, "Uwe")
+    wait(9h + 10m)
+    desk = secretary.open_tab("/evenings/{id}")
+    for step in ["Manage", "Reopen sign-ups", "Reopen"] { desk.click(step) }
+    desk.type("Sign someone up", "Uwe")
+    for step in [role(:option, "Uwe"), "Propose a seating", "Confirm seating"] { desk.click(step) }
+    expect confirmed(secretary, id) == "A B C Uwe | D E F"
   })
 }

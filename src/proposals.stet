@@ -34,7 +34,7 @@ export mutation propose(_: Staff, edit db: State, edit tx: Tx, evening_id: Text)
   }
 
   basis = db.basis_for(saved)
-  seating = proposal.propose(basis, db.evenings_in(saved.season_id))
+  seating = proposal.propose(basis, db.evenings_in(saved.season_id), saved.earlier_tables)
   db.put_proposal(evening_id, Proposal { version: tx.new_id(), basis, seating })
 }
 

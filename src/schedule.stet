@@ -25,6 +25,7 @@ pub data ListedEvening {
   notice: Notice,
   timing: Timing,
   status: Status,
+  has_lapsed: Bool,  // whether a seating was confirmed, and has been taken back
   sign_up_count: Int,
   seats: Int,  // how many of those can be seated
   place: Place,
@@ -92,6 +93,7 @@ fn listed(db: State, viewer: Viewer, id: Str, saved: Evening, now: Moment) -> Li
       :seated(_) => :seated
       :canceled => :canceled
     },
+    has_lapsed: not saved.earlier_tables.is_empty(),
     sign_up_count: saved.sign_ups.size,
     seats: seating.seats_for(saved.sign_ups.size, saved.notice.table_limit),
     place: place_of(viewer, saved),

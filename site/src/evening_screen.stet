@@ -13,6 +13,7 @@ import ./layout { Shell }
 import ./proposal_panel { ProposalPanel }
 import ./sign_up_views { SignUpButton, SignUpList }
 import ../../src/evenings
+import ../../src/proposals
 
 view EveningScreen(id: Text) at "/evenings/{id}" in Shell {
   live me = await Server.account.me()
@@ -75,6 +76,15 @@ view EveningMenu(listed: ListedEvening) {
     if is_sure { await Server.evenings.cancel(listed.id, @decision.seen) }
   }
 
+  action reopen() {
+    skip if running
+
+    detail = "The seating is taken back until you confirm a new one."
+    if await dialog.confirm("Reopen the sign-ups?", detail: detail, accept: "Reopen") {
+      await Server.proposals.reopen(listed.id)
+    }
+  }
+
   action delete() {
     skip if running
 
@@ -91,6 +101,9 @@ view EveningMenu(listed: ListedEvening) {
   <menus.Menu>
     view label() { "Manage" <Icon name={icons.chevron_down}/> }
     <menus.MenuItem on.click={@is_editing = true}>"Edit evening"</menus.MenuItem>
+    if listed.status is :seated {
+      <menus.MenuItem on.click={reopen()}>"Reopen sign-ups"</menus.MenuItem>
+    }
     if listed.status is :canceled {
       <menus.MenuItem on.click={Server.evenings.restore(listed.id)}>
         "Put it back on"

@@ -33,6 +33,8 @@ fn describe(listed: ListedEvening) -> (Text, Text) {
       "No. {number} on the waiting list",
       "If a seat comes free, the secretary seats the evening again.",
     )
+    _ if listed.has_lapsed =>
+      ("You're signed up", "The seating is being redone, so your table may change.")
     else => ("You're signed up", "Your table will show here once the seating is confirmed.")
   }
 }

@@ -21,6 +21,11 @@ view NoProposal(listed: ListedEvening) {
   <div class="empty">
     if listed.seats == 0 {
       <p>"You can propose a seating once three have signed up."</p>
+    } else if listed.has_lapsed {
+      <p>
+        "The confirmed seating no longer stands. A new one will keep as many players at their tables as it can."
+      </p>
+      <ProposeButton listed={listed} label="Propose a seating"/>
     } else {
       <p>
         "Propose a seating when the sign-ups look complete. Members won't see it until you confirm it."

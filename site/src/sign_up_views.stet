@@ -2,6 +2,7 @@
 import icons { Icon }
 import text_search
 import widgets/combobox
+import widgets/dialog
 import ../../src/players
 import ../../src/schedule { EveningPage, ListedEvening }
 import ../../src/sign_ups
@@ -22,12 +23,32 @@ pub view SignUpButton(listed: ListedEvening) {
     </button>
     :withdraw(player_id) => <button
       aria-label="Withdraw from {@day}"
-      on.click={await Server.sign_ups.withdraw(listed.id, player_id)}
+      on.click={await withdraw(listed.id, player_id, has_seat: listed.place is :at_table(_))}
     >
       "Withdraw"
     </button>
     :nothing => {}
   }
+}
+
+// Giving up a seat undoes everyone's tables, so that's asked about first.
+fn withdraw(evening_id: Text, player_id: Text, has_seat: Bool = false) {
+  if has_seat {
+    detail = "The confirmed seating will lapse, and the secretary will have to confirm a new one."
+    is_sure = await dialog.confirm(
+      "Give up this seat?",
+      detail: detail,
+      accept: "Give it up",
+      decline: "Keep it",
+    )
+    if not is_sure { return }
+  }
+
+  await Server.sign_ups.withdraw(evening_id, player_id)
+}
+
+fn is_seated(page: EveningPage, player_id: Str) -> Bool {
+  page.chart?.tables.any(table => table.seats.any(seat => seat.player_id == player_id)) == true
 }
 
 // What the number of sign-ups means for the tables.
@@ -63,7 +84,13 @@ pub view SignUpList(page: EveningPage) {
           <button
             class="ghost icon small"
             aria-label="Withdraw {entry.name}"
-            on.click={await Server.sign_ups.withdraw(page.listed.id, entry.player_id)}
+            on.click={
+              await withdraw(
+                page.listed.id,
+                entry.player_id,
+                has_seat: is_seated(page, entry.player_id),
+              )
+            }
           >
             <Icon name={icons.x}/>
           </button>

@@ -17,10 +17,15 @@ pub fn Meetings.add_table(edit self, player_ids: [Text]) {
 
 pub fn Meetings.between(self, a: Text, b: Text) -> Int { @counts.get((a, b)) else 0 }
 
-// Returns a table's number for each player, starting from 0. Each table keeps its size.
-pub fn mix(tables: [List<Text>], meetings: Meetings) -> Map<Text, Int> {
+// Returns a table's number for each player, starting from 0. Each table keeps its size. If they've
+// already been told of `earlier` tables, moving as few of them as possible comes first.
+pub fn mix(tables: [List<Text>], meetings: Meetings, earlier: [List<Text>]) -> Map<Text, Int> {
   ids = tables.flatten()
-  costs = Costs { met: ids.map(a => ids.map(b => meetings.between(a, b))) }
+  costs = Costs {
+    met: ids.map(a => ids.map(b => meetings.between(a, b))),
+    earlier_table: ids.map(id => earlier.find_where(table => table.has(id))),
+  }
+
   var start = List<List<Int>>(), next = 0
   for table in tables {
     start.push(List.filled_by(table.size, seat => next + seat))
@@ -38,15 +43,25 @@ pub fn mix(tables: [List<Text>], meetings: Meetings) -> Map<Text, Int> {
 // From here on a player is a number, so that looking up a pair is quick.
 type Tables = List<List<Int>>
 
-type Costs { met: List<List<Int>> }
+type Costs { met: List<List<Int>>, earlier_table: List<Int?> }
 
-// What it costs to seat `player` at this table, in place of `leaving`.
-fn Costs.of_seat(self, player: Int, table: [Int], leaving: Int) -> Int {
-  table.sum(other => if other == leaving { 0 } else { @met[player][other] })
+// This is more than all of an evening's repeats could cost.
+const cost_of_moving = 1_000_000_000
+
+// What it costs to seat `player` at the table that has this number, in place of `leaving`.
+fn Costs.of_seat(self, player: Int, tables: Tables, number: Int, leaving: Int) -> Int {
+  repeats = tables[number].sum(other => if other == leaving { 0 } else { @met[player][other] })
+  is_moved = @earlier_table[player] is some(earlier) and earlier != number
+  if is_moved { repeats + cost_of_moving } else { repeats }
 }
 
 fn Costs.total(self, tables: Tables) -> Int {
-  tables.sum(table => table.sum(player => @of_seat(player, table, player)))
+  var total = 0
+  for number, table in tables {
+    total += table.sum(player => @of_seat(player, tables, number, player))
+  }
+
+  total
 }
 
 // A round tries every pair of players, so a larger room gets fewer of them, in about the same time.
@@ -88,8 +103,8 @@ fn improve_pair(edit tables: Tables, first: Int, second: Int, costs: Costs) -> B
   for i in 0..tables[first].size {
     for j in 0..tables[second].size {
       (a, b) = (tables[first][i], tables[second][j])
-      staying = costs.of_seat(a, tables[first], a) + costs.of_seat(b, tables[second], b)
-      swapping = costs.of_seat(b, tables[first], a) + costs.of_seat(a, tables[second], b)
+      staying = costs.of_seat(a, tables, first, a) + costs.of_seat(b, tables, second, b)
+      swapping = costs.of_seat(b, tables, first, a) + costs.of_seat(a, tables, second, b)
       if swapping < staying {
         (tables[first][i], tables[second][j]) = (b, a)
         return true

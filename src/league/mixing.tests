@@ -2,9 +2,9 @@ import ./seating { fill_tables }
 
 fn league(size: Int) -> List<Text> { List.filled_by(size, i => "p{i}") }
 
-fn mixed(player_ids: [Text], meetings: Meetings) -> List<List<Text>> {
+fn mixed(player_ids: [Text], meetings: Meetings, earlier: [List<Text>] = []) -> List<List<Text>> {
   tables = fill_tables(player_ids)
-  numbers = mix(tables, meetings)
+  numbers = mix(tables, meetings, earlier)
   List.filled_by(tables.size, number => player_ids.filter(id => numbers.get(id) == number))
 }
 
@@ -67,4 +67,12 @@ test "one table, or none, is left as it is" {
   var meetings = Meetings()
   meetings.add_table(league(3))
   expect mixed(league(3), meetings) == [league(3)] and mixed([], meetings).is_empty()
+}
+
+test "players stay at their earlier tables, even if moving them would avoid repeats" {
+  earlier = fill_tables(league(12).reversed())
+  var meetings = Meetings()
+  for table in earlier { meetings.add_table(table) }
+  expect mixed(league(12), meetings, earlier)
+    == earlier.map(table => table.sorted_by(id => league(12).find(id) else 0))
 }

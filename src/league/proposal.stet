@@ -27,12 +27,12 @@ pub data Proposal { version: Text, basis: Basis, seating: Seating }
   where @seating.fits(@basis.player_ids(), @basis.table_limit)
     and @seating.everyone().all(entrant => @basis.entrants.has(entrant))
 
-pub fn propose(basis: Basis, season: [Evening]) -> Seating {
+pub fn propose(basis: Basis, season: [Evening], earlier_tables: [List<Text>]) -> Seating {
   claim result.fits(basis.player_ids(), basis.table_limit)
   claim is_permutation(result.everyone(), basis.entrants)
 
   in_queue_order = seating.arrange(basis.entrants, basis.table_limit, Map())
-  places = mixing.mix(in_queue_order.player_ids(), standing.meetings_at(season))
+  places = mixing.mix(in_queue_order.player_ids(), standing.meetings_at(season), earlier_tables)
   seating.arrange(basis.entrants, basis.table_limit, places)
 }
 
