@@ -46,3 +46,4 @@ The brief leaves these open. Each has the answer that the app gives today.
 - Repeat opponents and evenings owed are counted within one season.
 - A secretary can swap two seated players in a proposal, but can't choose who sits and who waits.
 - The proposal after a seating has lapsed moves as few players as it can, even if that leaves more repeat opponents.
+- A secretary can mark a no-show once the evening has begun. The evening then doesn't count for them, and they haven't met that table. The marks are cleared if the evening is put off.

@@ -31,7 +31,10 @@ export mutation update(
   (season_id, in_season) = season_for(db, notice)
   starts = start_of(notice, in_season)
   if starts != saved.starts { check_is_ahead(starts, tx.now) }
-  edited = Evening { ..saved, season_id, notice, starts }
+
+  // Nobody has missed an evening that's been put off.
+  no_shows = if starts == saved.starts { saved.no_shows } else { [] }
+  edited = Evening { ..saved, season_id, notice, starts, no_shows }
   if saved.stage is :seated(_)
       and (season_id != saved.season_id or not edited.has_fitting_seating()) {
     fail calls.invalid("That would change who sits, so reopen the sign-ups first.")
@@ -59,6 +62,24 @@ export mutation remove(_: Staff, edit db: State, edit tx: Tx, id: Text) {
   }
 
   db.evenings.remove(id)
+}
+
+// An evening doesn't count for someone who had a seat and stayed away. This can be corrected at any
+// time after it has begun.
+export mutation set_no_show(
+  _: Staff,
+  edit db: State,
+  edit tx: Tx,
+  id: Text,
+  player_id: Text,
+  is_no_show: Bool,
+) {
+  saved = saved_evening(db, id)
+  if saved.timing(tx.now) is :coming { fail calls.invalid("That evening hasn't begun.") }
+  if saved.seating()?.table_of(player_id) is none { fail calls.invalid("They didn't have a seat.") }
+  var no_shows = saved.no_shows.filter(other => other != player_id)
+  if is_no_show { no_shows.push(player_id) }
+  db.evenings.put(id, Evening { ..saved, no_shows })
 }
 
 pub fn saved_evening(db: State, id: Str) -> Evening {

@@ -15,7 +15,7 @@ pub type Timing = evening.Timing
 pub type Status = open | seated | canceled
 
 // Where the viewer stands at an evening.
-pub type Place = not_signed_up | signed_up | at_table(Int) | waiting(Int)
+pub type Place = not_signed_up | signed_up | at_table(Int) | waiting(Int) | no_show
 
 // What the viewer may do about their own sign-up, with their id on the roster.
 pub type Offer = nothing | sign_up(Text) | withdraw(Text)
@@ -104,6 +104,7 @@ fn listed(db: State, viewer: Viewer, id: Str, saved: Evening, now: Moment) -> Li
 
 fn place_of(viewer: Viewer, saved: Evening) -> Place {
   player_id = viewer.player_id else return :not_signed_up
+  if saved.stage is :seated(_) and saved.no_shows.has(player_id) { return :no_show }
   if saved.seating()?.table_of(player_id) is some(number) { return :at_table(number) }
   if saved.seating()?.place_in_line(player_id) is some(number) { return :waiting(number) }
   if saved.sign_ups.has(player_id) { :signed_up } else { :not_signed_up }

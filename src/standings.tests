@@ -94,3 +94,29 @@ test "each season starts afresh" with scenarios, test_tabs {
       and e.kind is :forbidden
   })
 }
+
+test "an evening stops counting for a no-show, until the mark is taken off"
+    with scenarios, test_tabs {
+  play(() => {
+    (secretary, (ann, ann_id)) = (open_league(), member("ann"))
+    five = [ann_id] + add_players(secretary, "B C D E")
+    id = seated(secretary, "2027-03-01", five)
+    expect secretary.send(Server.evenings.set_no_show(id, ann_id, true)) fails e
+      and e.message == "That evening hasn't begun."
+    wait(48h)
+    expect secretary.send(Server.evenings.set_no_show(id, five[4], true)) fails e
+      and e.message == "They didn't have a seat."
+    expect ann.send(Server.evenings.set_no_show(id, five[1], true)) fails e and e.kind is :forbidden
+
+    desk = secretary.open_tab("/evenings/{id}")
+    desk.click("ann didn't come")
+    expect desk.texts(css(".no-show b")) == ["ann"]
+    tab = ann.open_tab("/season")
+    expect column(tab, 3).join(" ") == "3 2 2 2 3" and tab.is_visible("You didn't come")
+    desk.click("ann didn't come")
+    tab.reload()
+    expect column(tab, 3).join(" ") == "2 2 2 2 3"
+    tab.click("Monday, Mar 1")
+    expect not tab.is_visible("ann didn't come")
+  })
+}

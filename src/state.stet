@@ -135,8 +135,11 @@ pub State is saved_state.Stored {
     )
     proved require kept_up_to_date
 
-    past_is_fixed = evenings.all_old_rows(before.evenings, it => it.timing(tx.now) is not :over)
-    kept_past = tx.keeps_rule("an evening that's over isn't changed", past_is_fixed)
+    past_is_fixed = evenings.all_changes(before.evenings, (_, was, saved) => {
+      is_record_kept(was, saved, tx.now)
+    })
+
+    kept_past = tx.keeps_rule("only the no-shows change once an evening is over", past_is_fixed)
     proved require kept_past
   }
 
@@ -178,6 +181,12 @@ pub State is saved_state.Stored {
 fn is_own_sign_up(player_id: Text?, before: Evening?, after: Evening?, now: Moment) -> Bool {
   (some(id), some(was), some(saved)) = (player_id, before, after) else return false
   now < was.starts and (saved == was.with_sign_up(id) or saved == was.without_sign_up(id))
+}
+
+fn is_record_kept(before: Evening?, after: Evening?, now: Moment) -> Bool {
+  was = before else return true
+  was.timing(now) is not :over
+    or (after is some(saved) and saved == Evening { ..was, no_shows: saved.no_shows })
 }
 
 // Whether an evening's tables are as they were, or else those of a proposal that nothing has

@@ -61,7 +61,10 @@ test "only a secretary changes an evening" {
   expect not is_allowed("ann", league => league.evenings.remove("friday"))
 }
 
-test "an evening that's over isn't changed" {
+test "only the no-shows change once an evening is over" {
+  (missed, late) = (Evening { ..friday(), no_shows: ["ann"] }, friday().with_sign_up("ann"))
+  expect is_allowed("sec", start + 12h, league => league.evenings.put("friday", missed))
+  expect not is_allowed("sec", start + 12h, league => league.evenings.put("friday", late))
   expect is_allowed("sec", start + 11h, league => league.evenings.remove("friday"))
   expect not is_allowed("sec", start + 12h, league => league.evenings.remove("friday"))
 }

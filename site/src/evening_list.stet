@@ -55,6 +55,7 @@ fn status_of(listed: ListedEvening) -> (Text, Literal) {
     (:open, _, :signed_up) => ("You're signed up", "success")
     (:open, :coming, _) => ("Open for sign-ups", "muted")
     (:open, :under_way, _) => ("Not seated yet", "warning")
+    (:seated, _, :no_show) => ("You didn't come", "danger")
     (:seated, :over, :at_table(number)) => ("You played at table {number}", "success")
     (:seated, :over, :waiting(_)) => ("You were on the waiting list", "warning")
     (:seated, :over, _) => ("Played", "muted")

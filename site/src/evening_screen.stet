@@ -6,7 +6,7 @@ import widgets/dialog
 import widgets/menus
 import ../../src/account
 import ../../src/schedule { EveningPage, ListedEvening }
-import ./chart_view { ChartView }
+import ./confirmed_seating { ConfirmedSeating }
 import ./evening_dialogs { EditEveningDialog }
 import ./evening_list { DateCard, EveningStatus, day_name, time_and_place }
 import ./layout { Shell }
@@ -42,8 +42,11 @@ view SeatingPanel(page: EveningPage, is_secretary: Bool) {
   live listed = page.listed
 
   if page.chart is some(chart) {
-    <h2>"Seating"</h2>
-    <ChartView chart={chart}/>
+    <ConfirmedSeating
+      id={@listed.id}
+      chart={chart}
+      may_mark={is_secretary and @listed.timing is not :coming}
+    />
   } else if is_secretary and @listed.status is :open and @listed.timing is not :over {
     <ProposalPanel listed={@listed}/>
   } else {

@@ -7,8 +7,9 @@ import ./evening_list { day_name }
 import ./progress { ProgressBar }
 
 pub view NextEveningCard(coming: List<ListedEvening>) {
-  live next =
-    coming.first_where(it => it.status is not :canceled and it.place is not :not_signed_up)
+  live next = coming.first_where(
+    it => it.status is not :canceled and it.place is not (:not_signed_up | :no_show)
+  )
 
   <div class="next" role="group" aria-label="Your next evening">
     <p class="eyebrow">"Your next evening"</p>
