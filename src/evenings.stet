@@ -5,6 +5,7 @@ import server/backend { Staff, Tx }
 import ./league/evening
 import ./league/evening { Evening }
 import ./league/season { Season }
+import ./letters
 import ./seasons
 import ./state { State }
 
@@ -41,19 +42,25 @@ export mutation update(
   }
 
   db.evenings.put(id, edited)
+  has_moved = starts != saved.starts or notice.venue != saved.notice.venue
+  if has_moved and saved.stage is not :canceled { letters.tell_players(db, edit tx, id, edited) }
   notice
 }
 
 export mutation cancel(_: Staff, edit db: State, edit tx: Tx, id: Text, seen: Seen<Notice>) {
   saved = unfinished(db, id, tx.now)
   seen.check_unchanged(saved.notice)
+  if saved.stage is :canceled { return }
   db.evenings.put(id, Evening { ..saved.reopened(), stage: :canceled })
   db.proposals.remove(id)
+  letters.tell_players(db, edit tx, id, saved)
 }
 
 export mutation restore(_: Staff, edit db: State, edit tx: Tx, id: Text) {
   saved = unfinished(db, id, tx.now)
-  if saved.stage is :canceled { db.evenings.put(id, Evening { ..saved, stage: :open }) }
+  if saved.stage is not :canceled { return }
+  db.evenings.put(id, Evening { ..saved, stage: :open })
+  letters.tell_players(db, edit tx, id, saved)
 }
 
 export mutation remove(_: Staff, edit db: State, edit tx: Tx, id: Text) {

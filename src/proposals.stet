@@ -9,6 +9,7 @@ import ./evenings
 import ./league/evening { Evening }
 import ./league/proposal
 import ./league/proposal { Basis, Proposal }
+import ./letters
 import ./players
 import ./state { State }
 
@@ -68,6 +69,7 @@ export mutation confirm(
   draft = up_to_date(db, viewer, evening_id, saved, version)
   db.evenings.put(evening_id, saved.seated_by(draft.seating))
   db.proposals.remove(evening_id)
+  letters.tell_players(db, edit tx, evening_id, saved)
 }
 
 // Takes back a confirmed seating, so that members can sign up again.

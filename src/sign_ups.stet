@@ -3,6 +3,7 @@ import calls
 import server/backend { Tx, User }
 import ./access
 import ./evenings
+import ./letters
 import ./players
 import ./state { State }
 
@@ -29,7 +30,12 @@ export mutation withdraw(
   viewer = access.viewer(db, user)
   saved = evenings.saved_evening(db, evening_id)
   access.check_sign_up(viewer, saved, player_id, :withdraw, tx.now)
-  db.evenings.put(evening_id, saved.without_sign_up(player_id))
+  left = saved.without_sign_up(player_id)
+  if saved.stage is :seated(_) and left.stage is :open {
+    letters.tell_secretaries(edit tx, evening_id)
+  }
+
+  db.evenings.put(evening_id, left)
 }
 
 // Takes a player off every evening that hasn't begun.

@@ -1,0 +1,93 @@
+// Mail about an evening. A job only says who to write to, and its text is made as it's sent, so a
+// letter that's held up never gives a table that has since changed.
+import error
+import json { Json }
+import smtp
+import zone
+import server/backend { Tx }
+import server/jobs
+import server/mail
+import ./league/evening { Evening }
+import ./mail_settings
+import ./mail_settings { Mailer }
+import ./roles { Role }
+import ./state { database, State }
+
+type Topic = own_place | lapsed_seating
+data Letter { topic: Topic, evening_id: Text, account_id: Text }
+
+Topic is Json { is_saved = true }
+Letter is Json { is_saved = true }
+
+data Letters {}
+
+Letters is jobs.Queue {
+  name = "letters"
+  Value = Letter
+}
+
+// Tells each player who has signed up, and has an account, where they stand.
+pub fn tell_players(db: State, edit tx: Tx, evening_id: Str, saved: Evening) {
+  for player_id in saved.sign_ups {
+    account_id = db.players.get(player_id)?.account_id else continue
+    Letters {}.add(edit tx, evening_id, Letter { topic: :own_place, evening_id, account_id })
+  }
+}
+
+// Tells the secretaries, apart from the one who did it, that an evening needs a new seating.
+pub fn tell_secretaries(edit tx: Tx, evening_id: Str) {
+  for member in tx.members.list().items {
+    if member.role < Role.secretary.rank() or member.id == tx.user_id { continue }
+    Letters {}.add(edit tx, evening_id, Letter {
+      topic: :lapsed_seating,
+      evening_id,
+      account_id: member.id,
+    })
+  }
+}
+
+// Sends the letters until the server stops. account_mail logs what's wrong with the settings.
+pub fn send_all() {
+  (mailer, site_url) = (mail_settings.mailer(), mail_settings.site_url()) catch _ { return }
+  Letters {}.run_calls(database, :one_peer, job => send(mailer, site_url, job.value))
+}
+
+// If this fails, it's called again later.
+fn send(mailer: Mailer, site_url: Href, letter: Letter) {
+  member = database.members().get(letter.account_id) else return
+  db = database.state()
+  saved = db.evenings.get(letter.evening_id) else return
+  if member.disabled or saved.timing(Clock.now()) is :over { return }
+  news = news_for(db, saved, letter) else return
+
+  address = smtp.Address.parse_international(member.name)
+    else fail jobs.give_up(error.other("that isn't an email address"))
+  link: Href = "{site_url}/evenings/{letter.evening_id}"
+  when = zone.format("%A, %B %-d at %H:%M", saved.notice.date.at(saved.notice.time))
+  message = smtp.Mail {
+    sender: smtp.Mailbox { name: "Skat League", address: mailer.sender },
+    to: [smtp.Mailbox { name: "", address }],
+    subject: "Skat on {when}",
+    text: "{news}\n\n{when}, {saved.notice.venue}\n{link}\n",
+  }
+
+  with mail.Transport = mailer.relay { jobs.require_sent(mail.try_send("", message)) }
+}
+
+// Returns none if there's no longer anything to tell them.
+fn news_for(db: State, saved: Evening, letter: Letter) -> Text? {
+  if letter.topic is :lapsed_seating {
+    if saved.stage is not :open { return none }
+    return "A player has given up their seat, so this evening needs a new seating."
+  }
+
+  (player_id, _) = try db.player_of(letter.account_id)
+  if not saved.sign_ups.has(player_id) { return none }
+  match saved.stage {
+    :open => "You're signed up for this evening. Please note its time and place."
+    :canceled => "This evening has been canceled."
+    :seated(confirmed) if confirmed.table_of(player_id) is some(number) =>
+      "You're at table {number}."
+    :seated(confirmed) => "You're no. {try confirmed.place_in_line(player_id)} on the waiting list."
+  }
+}

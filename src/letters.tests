@@ -1,0 +1,61 @@
+import calls { Edit, Seen }
+import server/scenarios { Checkpoint, checkpoint, kill, last_as_reply, set_peer, start, wait }
+import ./evenings { notice_for, open_league, posted }
+import ./main { play }
+import ./players { member }
+import ./proposals { proposed, seated }
+import ./sign_ups { add_players, sign_up_all }
+
+// The first line of each mail to them.
+fn news(name: Str, since: Checkpoint) -> List<Text> {
+  wait(10s)
+  since.outgoing_calls("MAIL {name}@example.com").map(sent => Text(sent.body.lines()[0]))
+}
+
+test "those who signed up are mailed their place once it's confirmed" with scenarios {
+  play(() => {
+    (secretary, (_, ann_id), (_, bo_id), _) =
+      (open_league(), member("ann"), member("bo"), member("cy"))
+    (id, since) = (posted(secretary, "2027-03-05"), checkpoint())
+    sign_up_all(secretary, id, add_players(secretary, "A B C D E F G") + [ann_id, bo_id])
+    seen = proposed(secretary, id)
+    expect news("ann", since).is_empty()
+    secretary.send(Server.proposals.confirm(id, seen))
+    expect news("ann", since) == ["You're at table 2."]
+    expect news("bo", since) == ["You're no. 1 on the waiting list."]
+      and news("cy", since).is_empty()
+    expect last_as_reply(since.outgoing_calls("MAIL bo@example.com")).body
+      .contains("Friday, March 5 at 19:00, Ratskeller")
+  })
+}
+
+test "the secretary is mailed when a seat is given up, but not a place in line" with scenarios {
+  play(() => {
+    (secretary, (ann, ann_id), (bo, bo_id)) = (open_league(), member("ann"), member("bo"))
+    id = seated(secretary, "2027-03-05", add_players(secretary, "A B C") + [ann_id, bo_id])
+    since = checkpoint()
+    bo.send(Server.sign_ups.withdraw(id, bo_id))
+    expect news("admin", since).is_empty()
+    ann.send(Server.sign_ups.withdraw(id, ann_id))
+    expect news("admin", since)
+      == ["A player has given up their seat, so this evening needs a new seating."]
+  })
+}
+
+test "players are mailed if an evening is moved, canceled or put back on" with scenarios {
+  play(() => {
+    (secretary, (_, ann_id)) = (open_league(), member("ann"))
+    (id, since) = (posted(secretary, "2027-03-05"), checkpoint())
+    sign_up_all(secretary, id, [ann_id])
+    (friday, larger, saturday) =
+      (notice_for("2027-03-05"), notice_for("2027-03-05", 3), notice_for("2027-03-06"))
+    _ = secretary.send(Server.evenings.update(id, Edit.of(friday, larger)))
+    expect news("ann", since).is_empty()
+    _ = secretary.send(Server.evenings.update(id, Edit.of(larger, saturday)))
+    expect news("ann", since).size == 1
+    secretary.send(Server.evenings.cancel(id, Seen.of(saturday)))
+    expect news("ann", since)[1] == "This evening has been canceled."
+    secretary.send(Server.evenings.restore(id))
+    expect news("ann", since)[2].starts_with("You're signed up for this evening.")
+  })
+}
