@@ -1,18 +1,21 @@
-// These tests break each rule in `State.rules` on purpose. The mutations never do, so nothing else
+// These tests break each rule in rules.stet on purpose. The mutations never do, so nothing else
 // would notice if a rule were weakened or removed.
 
 import ./evenings { notice_for }
+import ./league/seating { Entrant, Seating, split }
 import ./seasons { running, spring }
 
-// Ann and Bo are players whose accounts have their names.
+// The players' accounts have their names. Three have signed up for Sunday, which has a proposal.
 fn sample() -> State {
   var league = State {}
-  for name in ["ann", "bo"] {
+  for name in ["ann", "bo", "di", "ed"] {
     league.players.insert(name, Player { name, account_id: name })
   }
 
   league.seasons.insert("spring", spring().to_season())
   league.evenings.insert("friday", friday())
+  league.evenings.insert("sunday", sunday())
+  league.put_proposal("sunday", proposal_for(league.basis_for(sunday())))
   league
 }
 
@@ -22,9 +25,20 @@ fn friday() -> Evening {
   Evening { season_id: "spring", notice: notice_for("2027-03-05"), starts: start }
 }
 
+fn sunday() -> Evening {
+  Evening { ..friday(), sign_ups: ["ann", "bo", "di"], revision: 3 }
+}
+
+fn proposal_for(basis: Basis) -> Proposal {
+  Proposal { version: "1", basis, seating: split(basis.entrants, [3]) }
+}
+
 // Returns whether the rules let this account make this edit. The account "sec" is a secretary's.
 fn is_allowed(user_id: Str, now: Moment = start - 1h, make_edit: fn(edit State)) -> Bool {
-  before = sample()
+  is_allowed_from(sample(), user_id, now, make_edit)
+}
+
+fn is_allowed_from(before: State, user_id: Str, now: Moment, make_edit: fn(edit State)) -> Bool {
   role = if user_id == "sec" { Role.secretary } else { Role.member }
   var after = copy before, tx = saved_state.fake_tx(user_id, now, role.rank())
   make_edit(edit after)
@@ -83,6 +97,52 @@ test "a member changes only their own sign-up, before the evening begins" {
 }
 
 test "each sign-up is a different player's" {
-  wrong = Evening { ..friday(), sign_ups: ["ann", each("ann", "nobody")] }
+  wrong = Evening { ..friday(), sign_ups: ["ann", each("ann", "nobody")], revision: 1 }
   expect not is_allowed("sec", league => league.evenings.put("friday", wrong))
+}
+
+test "only a secretary changes a proposal" {
+  expect is_allowed("sec", league => league.proposals.remove("sunday"))
+  expect not is_allowed("ann", league => league.proposals.remove("sunday"))
+}
+
+// Whether the secretary may seat Sunday as it was proposed, after this has happened.
+fn may_confirm_after(happen: fn(edit State)) -> Bool {
+  var before = sample()
+  proposed = proposal_for(before.basis_for(sunday())).seating
+  happen(edit before)
+  is_allowed_from(before, "sec", start - 1h, league => {
+    _ = league.evenings.update("sunday", saved => { saved.stage = :seated(proposed) })
+  })
+}
+
+test "a seating is only confirmed from a proposal that's up to date" {
+  expect may_confirm_after(_ => {})
+  expect not may_confirm_after(league => league.proposals.remove("sunday"))
+  there_and_back = sunday().with_sign_up("ed").without_sign_up("ed")
+  expect not may_confirm_after(league => league.evenings.put("sunday", there_and_back))
+  expect not may_confirm_after(league => league.seasons.put("spring", spring(9).to_season()))
+
+  another = sunday().seated_by(split(sample().basis_for(sunday()).entrants.reversed(), [3]))
+  expect not is_allowed("sec", league => league.evenings.put("sunday", another))
+}
+
+test "each change of the sign-ups is counted" {
+  uncounted = each(Evening { ..sunday(), sign_ups: ["ann"] }, Evening { ..sunday(), revision: 2 })
+  expect not is_allowed("sec", league => league.evenings.put("sunday", uncounted))
+}
+
+test "a seating is a fair one, of just those who have signed up" {
+  var before = sample()
+  confirmed = sunday().seated_by(proposal_for(before.basis_for(sunday())).seating)
+  before.evenings.put("sunday", confirmed)
+  sign_ups =
+    each(["ann", "bo"].list(), ["ann", "bo", "ed"].list(), ["ann", "bo", "di", "ed"].list())
+  wrong = Evening { ..confirmed, sign_ups: sign_ups.map(id => Text(id)), revision: 4 }
+  expect is_allowed_from(before, "sec", start, league => league.evenings.put("sunday", Evening {
+    ..confirmed,
+    revision: 4,
+  }))
+
+  expect not is_allowed_from(before, "sec", start, league => league.evenings.put("sunday", wrong))
 }
