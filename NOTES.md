@@ -29,7 +29,7 @@ The brief leaves these open. Each has the answer that the app gives today.
 ### The record
 - Nobody is signed up twice for one evening.
 - An evening counts for those who had a seat and came, and not for those who waited.
-- Once an evening is over, only its no-shows can be corrected.
+- Once a seated evening is over, only its no-shows can be corrected.
 
 ## Other rules
 - No two players have the same name, whatever its case or spacing.
@@ -38,7 +38,8 @@ The brief leaves these open. Each has the answer that the app gives today.
 - No two seasons share a day. Between seasons the coming one is shown, and after them all the last.
 - An evening is posted for a time that's still ahead, on one of a season's days, with up to 100 tables. It begins by the season's time zone, which is fixed once the season has evenings, and is over 12 hours later.
 - An evening has to be canceled before it's deleted, and a season has to have no evenings.
-- A secretary can change the sign-ups until the evening is over. A canceled evening takes no new ones, and keeps those that it had in case it's put back on.
+- A secretary can change the sign-ups and the seating until the evening is over. One that was never seated can be seated at any time afterward, and counts for nobody until then.
+- A canceled evening takes no new ones, and keeps those that it had in case it's put back on.
 - A player who retires is taken off every evening that hasn't begun, and can't be signed up. They can still look at the league until their account is disabled. Disabling an account doesn't retire its player.
 - As few tables are used as possible, with the tables of four first.
 - A proposal is also out of date if the number of tables changes, or what its players owe, or if someone withdraws and signs up again. A seating that's been confirmed stands when what they owe changes.

@@ -55,9 +55,8 @@ pub fn sign_up_refusal(
     return "You can only sign up or withdraw yourself."
   }
 
-  timing = saved.timing(now)
-  if timing is :over { return "That evening is over." }
-  if timing is :under_way and not viewer.is_secretary {
+  if saved.is_final(now) { return "That evening is over." }
+  if saved.timing(now) is not :coming and not viewer.is_secretary {
     return "This evening has begun, so speak to the secretary."
   }
 

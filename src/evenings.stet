@@ -27,7 +27,7 @@ export mutation update(
   id: Text,
   change: Edit<Notice>,
 ) -> Notice {
-  saved = unfinished(db, id, tx.now)
+  saved = changeable(db, id, tx.now)
   notice = change.over(saved.notice)
   (season_id, in_season) = season_for(db, notice)
   starts = start_of(notice, in_season)
@@ -48,7 +48,7 @@ export mutation update(
 }
 
 export mutation cancel(_: Staff, edit db: State, edit tx: Tx, id: Text, seen: Seen<Notice>) {
-  saved = unfinished(db, id, tx.now)
+  saved = changeable(db, id, tx.now)
   seen.check_unchanged(saved.notice)
   if saved.stage is :canceled { return }
   db.evenings.put(id, Evening { ..saved.reopened(), stage: :canceled })
@@ -57,14 +57,14 @@ export mutation cancel(_: Staff, edit db: State, edit tx: Tx, id: Text, seen: Se
 }
 
 export mutation restore(_: Staff, edit db: State, edit tx: Tx, id: Text) {
-  saved = unfinished(db, id, tx.now)
+  saved = changeable(db, id, tx.now)
   if saved.stage is not :canceled { return }
   db.evenings.put(id, Evening { ..saved, stage: :open })
   letters.tell_players(db, edit tx, id, saved)
 }
 
 export mutation remove(_: Staff, edit db: State, edit tx: Tx, id: Text) {
-  if unfinished(db, id, tx.now).stage is not :canceled {
+  if changeable(db, id, tx.now).stage is not :canceled {
     fail calls.invalid("Only an evening that's been canceled can be deleted.")
   }
 
@@ -93,10 +93,9 @@ pub fn saved_evening(db: State, id: Str) -> Evening {
   db.evenings.get(id) else fail calls.not_found("That evening has been deleted.")
 }
 
-// Returns an evening that can still be changed.
-pub fn unfinished(db: State, id: Str, now: Moment) -> Evening {
+pub fn changeable(db: State, id: Str, now: Moment) -> Evening {
   saved = saved_evening(db, id)
-  if saved.timing(now) is :over { fail calls.invalid("That evening is over.") }
+  if saved.is_final(now) { fail calls.invalid("That evening is over.") }
   saved
 }
 

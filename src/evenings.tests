@@ -90,10 +90,8 @@ test "an evening begins by the season's clock, and is over twelve hours later"
 
     wait(12h)
     expect secretary.send(Server.schedule.coming()).is_empty()
-    expect secretary.send(Server.evenings.cancel(id, Seen.of(notice_for("2027-03-01", 3)))) fails e
-      and e.message == "That evening is over."
     tab = secretary.open_tab("/season")
-    expect tab.texts(css(".evenings a")) == ["Monday, Mar 1"] and tab.is_visible("Not played")
+    expect tab.texts(css(".evenings a")) == ["Monday, Mar 1"] and tab.is_visible("Never seated")
   })
 }
 

@@ -74,11 +74,11 @@ export mutation confirm(
 
 // Takes back a confirmed seating, so that members can sign up again.
 export mutation reopen(_: Staff, edit db: State, edit tx: Tx, evening_id: Text) {
-  db.evenings.put(evening_id, evenings.unfinished(db, evening_id, tx.now).reopened())
+  db.evenings.put(evening_id, evenings.changeable(db, evening_id, tx.now).reopened())
 }
 
 fn open_evening(db: State, id: Str, now: Moment) -> Evening {
-  saved = evenings.unfinished(db, id, now)
+  saved = evenings.changeable(db, id, now)
   match saved.stage {
     :open => saved
     :seated(_) => fail calls.invalid("A seating has already been confirmed.")

@@ -1,5 +1,6 @@
 import calls { Edit }
 import tasks
+import test_tabs
 import server/scenarios { TestClient, kill, start, wait }
 import ./charts { Seat }
 import ./evenings { notice_for, open_league, posted }
@@ -178,7 +179,7 @@ test "a confirmed evening takes no sign-up or change of tables until it's reopen
   })
 }
 
-test "nobody seats two players, or an evening that's canceled or over" with scenarios {
+test "nobody seats two players, or an evening that's canceled" with scenarios {
   play(() => {
     secretary = open_league()
     (id, three) = (posted(secretary, "2027-03-01"), add_players(secretary, "A B C"))
@@ -190,11 +191,6 @@ test "nobody seats two players, or an evening that's canceled or over" with scen
     secretary.send(Server.evenings.cancel(id, Seen.of(notice_for("2027-03-01"))))
     expect secretary.send(Server.proposals.confirm(id, seen)) fails e
       and e.message == "That evening has been canceled."
-    secretary.send(Server.evenings.restore(id))
-    latest = proposed(secretary, id)
-    wait(22h)
-    expect secretary.send(Server.proposals.confirm(id, latest)) fails e
-      and e.message == "That evening is over."
   })
 }
 
@@ -227,5 +223,28 @@ test "a swap can't seat someone who is waiting, and has to be seen before it's c
     secretary.send(Server.proposals.swap(id, seen, nine[0], nine[7]))
     expect secretary.send(Server.proposals.confirm(id, seen)) fails e
       and e.message.contains("changed since you saw it")
+  })
+}
+
+test "an evening whose seating lapsed unnoticed can be seated afterward, and is then final"
+    with scenarios, test_tabs {
+  play(() => {
+    (secretary, (ann, ann_id)) = (open_league(), member("ann"))
+    id = seated(secretary, "2027-03-01", add_players(secretary, "A B C") + [ann_id])
+    ann.send(Server.sign_ups.withdraw(id, ann_id))
+    wait(48h)
+    expect ann.send(Server.sign_ups.add(id, ann_id)) fails e and e.kind is :forbidden
+    desk = secretary.open_tab("/evenings/{id}")
+    for step in ["Propose a seating", "Confirm seating"] { desk.click(step) }
+    expect confirmed(ann, id) == "A B C" and not desk.is_visible("Manage")
+
+    notice = notice_for("2027-03-01")
+    for call in [Server.proposals.reopen(id), Server.evenings.cancel(id, Seen.of(notice))] {
+      expect secretary.send(call) fails e and e.message == "That evening is over."
+    }
+
+    expect secretary.send(
+      Server.evenings.update(id, Edit.of(notice, notice_for("2027-03-09")))
+    ) fails e and e.message == "That evening is over."
   })
 }

@@ -56,7 +56,8 @@ pub State is saved_state.Stored {
       is_record_kept(was, saved, tx.now)
     })
 
-    kept_past = tx.keeps_rule("only the no-shows change once an evening is over", past_is_fixed)
+    kept_past =
+      tx.keeps_rule("only the no-shows change once a seated evening is over", past_is_fixed)
     proved require kept_past
   }
 
@@ -114,7 +115,7 @@ fn is_own_sign_up(player_id: Text?, before: Evening?, after: Evening?, now: Mome
 
 fn is_record_kept(before: Evening?, after: Evening?, now: Moment) -> Bool {
   was = before else return true
-  was.timing(now) is not :over
+  not was.is_final(now)
     or (after is some(saved) and saved == Evening { ..was, no_shows: saved.no_shows })
 }
 

@@ -24,6 +24,7 @@ pub data ListedEvening {
   key id: Text,
   notice: Notice,
   timing: Timing,
+  is_final: Bool,
   status: Status,
   has_lapsed: Bool,  // whether a seating was confirmed, and has been taken back
   sign_up_count: Int,
@@ -88,6 +89,7 @@ fn listed(db: State, viewer: Viewer, id: Str, saved: Evening, now: Moment) -> Li
     id,
     notice: saved.notice,
     timing: saved.timing(now),
+    is_final: saved.is_final(now),
     status: match saved.stage {
       :open => :open
       :seated(_) => :seated

@@ -5,6 +5,7 @@ import ./account { joined }
 import ./evenings { notice_for, open_league, posted }
 import ./main { play }
 import ./players { member }
+import ./proposals { proposed }
 import ./schedule
 
 // Adds players who have no accounts, and returns their ids.
@@ -105,6 +106,8 @@ test "once an evening begins, only the secretary changes its sign-ups" with scen
     secretary.send(Server.sign_ups.add(id, ann_id))
     expect ann.send(Server.sign_ups.withdraw(id, ann_id)) fails e and e.kind is :forbidden
     expect ann.send(Server.schedule.one(id)).listed.offer is :nothing
+    sign_up_all(secretary, id, add_players(secretary, "Uwe Otto"))
+    secretary.send(Server.proposals.confirm(id, proposed(secretary, id)))
     wait(12h)
     expect secretary.send(Server.sign_ups.withdraw(id, ann_id)) fails e
       and e.message == "That evening is over."

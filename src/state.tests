@@ -33,6 +33,13 @@ fn proposal_for(basis: Basis) -> Proposal {
   Proposal { version: "1", basis, seating: split(basis.entrants, [3]) }
 }
 
+fn with_sunday_seated() -> (State, Evening) {
+  var league = sample()
+  confirmed = sunday().seated_by(proposal_for(league.basis_for(sunday())).seating)
+  league.evenings.put("sunday", confirmed)
+  (league, confirmed)
+}
+
 // Returns whether the rules let this account make this edit. The account "sec" is a secretary's.
 fn is_allowed(user_id: Str, now: Moment = start - 1h, make_edit: fn(edit State)) -> Bool {
   is_allowed_from(sample(), user_id, now, make_edit)
@@ -75,12 +82,14 @@ test "only a secretary changes an evening" {
   expect not is_allowed("ann", league => league.evenings.remove("friday"))
 }
 
-test "only the no-shows change once an evening is over" {
-  (missed, late) = (Evening { ..friday(), no_shows: ["ann"] }, friday().with_sign_up("ann"))
-  expect is_allowed("sec", start + 12h, league => league.evenings.put("friday", missed))
-  expect not is_allowed("sec", start + 12h, league => league.evenings.put("friday", late))
-  expect is_allowed("sec", start + 11h, league => league.evenings.remove("friday"))
-  expect not is_allowed("sec", start + 12h, league => league.evenings.remove("friday"))
+test "only the no-shows change once a seated evening is over" {
+  (before, confirmed) = with_sunday_seated()
+  (missed, reopened) = (Evening { ..confirmed, no_shows: ["ann"] }, confirmed.reopened())
+  (late, over) = (start + 11h, start + 12h)
+  expect is_allowed_from(before, "sec", over, league => league.evenings.put("sunday", missed))
+  expect is_allowed_from(before, "sec", late, league => league.evenings.put("sunday", reopened))
+  expect not is_allowed_from(before, "sec", over, league => league.evenings.put("sunday", reopened))
+  expect not is_allowed_from(before, "sec", over, league => league.evenings.remove("sunday"))
 }
 
 test "an evening is on one of its season's days" {
@@ -133,9 +142,7 @@ test "each change of the sign-ups is counted" {
 }
 
 test "a seating is a fair one, of just those who have signed up" {
-  var before = sample()
-  confirmed = sunday().seated_by(proposal_for(before.basis_for(sunday())).seating)
-  before.evenings.put("sunday", confirmed)
+  (before, confirmed) = with_sunday_seated()
   sign_ups =
     each(["ann", "bo"].list(), ["ann", "bo", "ed"].list(), ["ann", "bo", "di", "ed"].list())
   wrong = Evening { ..confirmed, sign_ups: sign_ups.map(id => Text(id)), revision: 4 }

@@ -50,7 +50,7 @@ pub view EveningStatus(listed: ListedEvening) {
 fn status_of(listed: ListedEvening) -> (Text, Literal) {
   match (listed.status, listed.timing, listed.place) {
     (:canceled, _, _) => ("Canceled", "danger")
-    (:open, :over, _) => ("Not played", "muted")
+    (:open, :over, _) => ("Never seated", "warning")
     (:open, _, _) if listed.has_lapsed => ("Needs a new seating", "warning")
     (:open, _, :signed_up) => ("You're signed up", "success")
     (:open, :coming, _) => ("Open for sign-ups", "muted")

@@ -29,7 +29,7 @@ view EveningScreen(id: Text) at "/evenings/{id}" in Shell {
     </div>
     <EveningStatus listed={@listed}/>
     <SignUpButton listed={@listed}/>
-    if @me.is_secretary and @listed.timing is not :over { <EveningMenu listed={@listed}/> }
+    if @me.is_secretary and not @listed.is_final { <EveningMenu listed={@listed}/> }
   </header>
   if not @notice.note.is_blank() { <p class="note">{@notice.note}</p> }
   <div class="with-sidebar">
@@ -47,14 +47,14 @@ view SeatingPanel(page: EveningPage, is_secretary: Bool) {
       chart={chart}
       may_mark={is_secretary and @listed.timing is not :coming}
     />
-  } else if is_secretary and @listed.status is :open and @listed.timing is not :over {
+  } else if is_secretary and @listed.status is :open {
     <ProposalPanel listed={@listed}/>
   } else {
     <h2>"Seating"</h2>
     <p class="empty">
       match (@listed.status, @listed.timing) {
         (:canceled, _) => "This evening has been canceled, and doesn't count for anyone."
-        (_, :over) => "No seating was confirmed, so this evening doesn't count for anyone."
+        (_, :over) => "This evening won't count for anyone unless the secretary confirms a seating."
         else => "The tables will show here once the secretary has confirmed the seating."
       }
     </p>

@@ -61,7 +61,7 @@ pub fn outlook(listed: ListedEvening) -> Text {
 }
 
 pub view SignUpList(page: EveningPage) {
-  live is_open = page.listed.status is :open and page.listed.timing is not :over
+  live is_open = page.listed.status is :open
 
   <hgroup>
     <h2>"Sign-ups"</h2>

@@ -32,11 +32,19 @@ pub data Evening {
 
 pub type Timing = coming | under_way | over
 
-// For this long after the start, the secretary can still deal with latecomers.
+// For this long after the start, the secretary can still change a seating for latecomers.
 pub const length = 12h
 
 pub fn Evening.timing(self, now: Moment) -> Timing {
   if now < @starts { :coming } else if now < @starts + length { :under_way } else { :over }
+}
+
+// An evening that was never seated isn't final. A withdrawal may have undone its seating at the
+// last minute, and those who played mustn't lose the evening because the secretary didn't notice.
+pub fn Evening.is_final(self, now: Moment) -> Bool {
+  claim result == (@stage is :seated(_) and now >= @starts + 12h)
+
+  @stage is :seated(_) and @timing(now) is :over
 }
 
 pub fn Evening.seating(self) -> read Seating? {
