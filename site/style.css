@@ -16,17 +16,20 @@
 h2, h3 { font-family: var(--font-heading) }
 h2 { font-size: 1.35rem }
 .my-account { display: flex; align-items: center; gap: .5rem; color: inherit; text-decoration: none }
-.note { margin-block-end: 1rem; padding-inline-start: 1rem; border-inline-start: 3px solid var(--brass); white-space: pre-line; overflow-wrap: anywhere }
+.note + .with-sidebar { margin-block-start: 1.75rem }
+.note { padding-inline-start: 1rem; border-inline-start: 3px solid var(--brass); white-space: pre-line; overflow-wrap: anywhere }
 .message-page { justify-items: center; max-width: 32rem; margin: 15vh auto; padding-inline: 1rem; text-align: center }
 .short-form { max-width: 30rem }
 .field-pair { display: grid; grid-template-columns: repeat(2, minmax(0, 1fr)); gap: 1rem }
 
 .home-cards { display: grid; grid-template-columns: repeat(auto-fit, minmax(min(22rem, 100%), 1fr)); gap: 1.25rem; margin-block-end: 1.5rem }
+.alert + header { margin-block-start: 1.5rem }
 .standings .viewer { font-weight: 700 }
-.standings tr:has(.viewer) { --row-background: var(--accent) }
+.standings tr:has(.viewer) { --row-background: color-mix(in srgb, var(--brass) 18%, var(--background)) }
 
 .with-sidebar { display: grid; grid-template-columns: minmax(0, 1fr) 19rem; align-items: start; gap: 2rem 2.5rem }
 .sign-ups > li { flex-wrap: nowrap; align-items: center; min-height: 2.75rem; padding-block: .25rem }
+.sign-ups { margin: 0 }
 .sign-ups b { flex: 1; font-weight: 500; line-height: 1.25; overflow-wrap: anywhere }
 .sign-ups small { color: var(--muted-foreground); white-space: nowrap }
 .sign-ups .owed { display: grid; justify-items: end }
@@ -47,6 +50,7 @@ h2 { font-size: 1.35rem }
 /* The screens that a visitor sees. */
 .porch { display: grid; grid-template-columns: 1fr 1fr; min-height: 100dvh }
 .porch > aside { display: grid; align-content: center; gap: 1rem; padding: 3rem clamp(1.5rem, 6vw, 6rem); background: var(--felt); color: var(--on-felt); font-size: 1.2rem }
+.porch > aside > p { margin: 0 }
 .porch > main { align-self: center }
 .porch-title { font: 700 clamp(2rem, 5vw, 3.5rem) / 1.1 var(--font-heading) }
 .suits { color: var(--brass); font-size: 2rem; font-variant-emoji: text }

@@ -29,7 +29,7 @@ test "the secretary proposes a seating, and a member sees it once it's confirmed
 
     desk.click("Confirm seating")
     expect becomes_true(15s, () => at_table(tab, 1) == "D ann A B")
-    expect tab.texts(css(".seats small")) == ["Owes 3", "You · Owes 3", "Owes 2", "Owes 2"]
+    expect tab.texts(css(".seats small")) == ["Owed 3", "You · Owed 3", "Owed 2", "Owed 2"]
     expect tab.is_visible("Met before: A & B") and tab.texts(css(".waiting li b")) == ["C"]
     expect tab.is_visible("You're at table 1")
   })

@@ -60,7 +60,8 @@ test "a newcomer can take over the record of a player who had no account"
   play(() => {
     (secretary, uwe) = (signed_in("admin"), joined("uwe"))
     id = secretary.send(Server.players.add("Uwe Lorenz"))
-    tab = secretary.open_tab("/players")
+    tab = secretary.open_tab("/")
+    tab.click("1 newcomer is waiting to be let in.")
     tab.click("Let uwe in")
     tab.type(role(:field), "Uwe Lorenz")
     tab.click(role(:button, "Put on the roster"))
@@ -110,5 +111,15 @@ test "only a secretary reads or changes the roster" with scenarios {
       letting_in = Server.players.let_in(mal.send(Server.account.me()).id, "Mal")
       expect user.send(letting_in) fails e and e.kind is :forbidden
     }
+  })
+}
+
+test "the first admin puts themselves on the roster" with scenarios, test_tabs {
+  play(() => {
+    tab = signed_in("admin").open_tab("/players")
+    tab.click("I play too")
+    tab.type(role(:field), "Gerda")
+    tab.click(role(:button, "Put on the roster"))
+    expect column(tab, 1) == ["Gerda"] and not tab.is_visible("I play too")
   })
 }

@@ -89,7 +89,7 @@ test "each season starts afresh" with scenarios, test_tabs {
       .starts_with("Summer / 3 evenings still to play / 0 of 3 played · 1 booked")
     expect tab.is_visible("You owe more evenings than are open for sign-ups so far, which is 0.")
     tab.visit("/evenings/{summer_evening}")
-    expect tab.is_visible("All fresh opponents") and tab.is_visible("You · Owes 3")
+    expect tab.is_visible("All fresh opponents") and tab.is_visible("You · Owed 3")
     expect joined("mal").send(Server.standings.of_season(spring_id)) fails e
       and e.kind is :forbidden
   })

@@ -9,19 +9,24 @@ table Suit | symbol: Str | is_red: Bool {
   diamonds | "♦"         | true
 }
 
-pub fn owed_text(owed: Int) -> Text {
-  if owed == 0 { "Owes none" } else { "Owes {owed}" }
+pub fn owed_text(owed: Int, verb: Str = "Owes") -> Text {
+  if owed == 0 { "{verb} none" } else { "{verb} {owed}" }
 }
 
-// `control` is drawn in the corner of each seat.
-pub view ChartView(chart: Chart, control: view(Seat)) {
+// `control` is drawn in the corner of each seat. A seating that's confirmed shows what its players
+// owed beforehand.
+pub view ChartView(chart: Chart, is_confirmed: Bool = false, control: view(Seat)) {
+  live verb = if is_confirmed { "Owed" } else { "Owes" }
+
   <div class="tables">
-    for table in chart.tables { <TableView table={table} control={control}/> }
+    for table in chart.tables {
+      <TableView table={table} verb={@verb} control={control}/>
+    }
   </div>
-  if not chart.waiting.is_empty() { <WaitingList waiting={chart.waiting}/> }
+  if not chart.waiting.is_empty() { <WaitingList waiting={chart.waiting} verb={@verb}/> }
 }
 
-view TableView(table: ChartTable, control: view(Seat)) {
+view TableView(table: ChartTable, verb: Str, control: view(Seat)) {
   <div class="table" role="group" aria-label="Table {table.number}">
     <h3>"Table {table.number}"</h3>
     <ul class="seats">
@@ -32,7 +37,7 @@ view TableView(table: ChartTable, control: view(Seat)) {
           <b>{seat.name}</b>
           <small>
             if seat.is_viewer { "You · " }
-            if seat.is_no_show { "Didn't come" } else { {owed_text(seat.owed)} }
+            if seat.is_no_show { "Didn't come" } else { {owed_text(seat.owed, verb)} }
           </small>
           <span class="control">control(seat)</span>
         </li>
@@ -52,12 +57,14 @@ fn repeats_text(repeats: [Repeat]) -> Text {
   "Met before: {pairs.join(", ")}"
 }
 
-view WaitingList(waiting: List<Seat>) {
+view WaitingList(waiting: List<Seat>, verb: Str) {
   <div class="waiting">
     <h3>"Waiting list"</h3>
     <ol>
       for seat in waiting {
-        <li class.mine={seat.is_viewer}><b>{seat.name}</b><small>{owed_text(seat.owed)}</small></li>
+        <li class.mine={seat.is_viewer}>
+          <b>{seat.name}</b><small>{owed_text(seat.owed, verb)}</small>
+        </li>
       }
     </ol>
     <p class="muted">

@@ -7,11 +7,12 @@ import ./chart_view { ChartView }
 pub view ConfirmedSeating(id: Text, chart: Chart, may_mark: Bool) {
   <hgroup>
     <h2>"Seating"</h2>
-    if may_mark {
-      <p>"Mark anyone who didn't come, and the evening won't count for them."</p>
-    }
+    <p>
+      "Each card says how many evenings its player owed before this one."
+      if may_mark { " Mark anyone who didn't come, and it won't count for them." }
+    </p>
   </hgroup>
-  <ChartView chart={chart}>
+  <ChartView chart={chart} is_confirmed>
     view control(seat) {
       if may_mark {
         <button

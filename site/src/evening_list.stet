@@ -1,4 +1,5 @@
 // A list of evenings, and the pieces that show one.
+import icons { Icon }
 import locale
 import time
 import ../../src/evenings { Notice }
@@ -19,7 +20,9 @@ pub view EveningList(evenings: List<ListedEvening>, label: Str) {
       <li class.canceled={listed.status is :canceled}>
         <DateCard date={listed.notice.date}/>
         <div class="about">
-          <a href="/evenings/{listed.id}">{day_name(listed.notice.date)}</a>
+          <a href="/evenings/{listed.id}">
+            {day_name(listed.notice.date)}<Icon name={icons.chevron_right}/>
+          </a>
           <small>{time_and_place(listed.notice)}</small>
           if listed.status is :open and listed.timing is not :over {
             <small>{outlook(listed)}</small>

@@ -1,6 +1,7 @@
 // The first screen has a member's next table, their season so far, and the coming evenings.
 import icons { Icon }
 import ../../src/account
+import ../../src/players
 import ../../src/schedule
 import ../../src/seasons
 import ../../src/standings
@@ -16,6 +17,7 @@ view HomeScreen() at "/" in Shell {
   live my_season = await Server.standings.mine()
   var is_posting = false
 
+  if @me.is_secretary { <NewcomersAlert/> }
   if @my_season is some(season) {
     <div class="home-cards"><NextEveningCard coming={@coming}/><MySeasonCard season={season}/></div>
   }
@@ -39,5 +41,18 @@ view HomeScreen() at "/" in Shell {
   }
   if @is_posting {
     <PostEveningDialog latest={@coming.last()?.notice} on.close={@is_posting = false}/>
+  }
+}
+
+view NewcomersAlert() {
+  live roster = Server.players.roster()
+  live count = @roster?.newcomers.size else 0
+
+  if @count > 0 {
+    <div class="alert warning">
+      <a href="/players">
+        "{@count.with_noun("newcomer is", "newcomers are")} waiting to be let in."
+      </a>
+    </div>
   }
 }

@@ -29,9 +29,7 @@ pub view Porch(children: view()) {
     <aside>
       <p class="suits" aria-hidden="true">"♣ ♠ ♥ ♦"</p>
       <p class="porch-title">"Skat League"</p>
-      <p>
-        "Say when you can come, and get a table of three or four with opponents you haven't met."
-      </p>
+      <p>"Say when you can come, and get a table of three or four with fresh opponents."</p>
     </aside>
     <main class="flow narrow">children()</main>
   </div>

@@ -11,29 +11,40 @@ view PeopleScreen() at "/people" in Shell {
   live is_admin = @me.is_admin
 
   <title>"Accounts"</title>
-  <h1>"Accounts"</h1>
-  <ul class="list">
-    for person in @everyone { <PersonRow person={person} is_admin={@is_admin}/> }
-  </ul>
-  <h2>"Invite someone"</h2>
+  <header>
+    <hgroup><h1>"Accounts"</h1><p>"Who can sign in, and in what role"</p></hgroup>
+  </header>
+  <div class="with-sidebar">
+    <ul class="list">
+      for person in @everyone { <PersonRow person={person} is_admin={@is_admin}/> }
+    </ul>
+    <InviteForm is_admin={@is_admin}/>
+  </div>
+}
+
+view InviteForm(is_admin: Bool) {
   <form
-    class="card short-form"
+    class="card"
     on.submit={
       await Server.people.invite(form)
       form.reset()
     }
   >
+    <h2>"Invite someone"</h2>
+    <p class="muted">
+      "They go on the roster. If a player of that name has no account, they take over that record."
+    </p>
     <Field label="Their name" name="name" required autocomplete="off"/>
     <Field label="Their email" name="email" type="email" required autocomplete="off"/>
     <label>
       "Their role"
       <select name="role">
-        for role in Role.all.filter(it => @is_admin or it is :member) key role {
+        for role in Role.all.filter(it => is_admin or it is :member) key role {
           <option value={role}>{role.name}</option>
         }
       </select>
     </label>
-    if @is_admin {
+    if is_admin {
       <p class="muted">"An admin can demote or disable any other admin, including you."</p>
     }
     <button class="primary">"Invite"</button>
@@ -43,15 +54,17 @@ view PeopleScreen() at "/people" in Shell {
 view PersonRow(person: Person, is_admin: Bool) {
   <li tabindex="-1">
     <div>
-      "{person.name} ({person.email})"
+      {person.name}
       <small>
-        {person.role.name}
-        if person.is_invited { ", invited" }
+        "{person.email} · {person.role.name}"
+        if person.is_invited { " · invited" }
+        if person.is_disabled { " · disabled" }
       </small>
     </div>
     if person.may_change {
       for role in Role.all.filter(it => is_admin and it != person.role) key role {
         <button
+          class="ghost small"
           aria-label="Make {person.email} {role.name}"
           on.click={await Server.people.set_role(person.id, role)}
         >
@@ -60,6 +73,7 @@ view PersonRow(person: Person, is_admin: Bool) {
       }
       verb = if person.is_disabled { "Enable" } else { "Disable" }
       <button
+        class="ghost small"
         aria-label="{verb} {person.email}"
         on.click={await Server.people.set_disabled(person.id, not person.is_disabled)}
       >
@@ -67,6 +81,7 @@ view PersonRow(person: Person, is_admin: Bool) {
       </button>
       if person.is_invited {
         <button
+          class="ghost small"
           aria-label="Delete {person.email}"
           on.click={await Server.people.withdraw(person.id)}
         >

@@ -95,7 +95,7 @@ view PlayerMenu(entry: RosterEntry) {
   action retire() {
     skip if running
 
-    detail = "They keep their record, and are taken off every coming evening."
+    detail = "They keep their record, and are taken off every coming evening. Any seating that they have a seat in lapses."
     if await dialog.confirm("Retire {entry.name}?", detail: detail, accept: "Retire them") {
       await Server.players.set_active(entry.id, false)
     }

@@ -1,6 +1,7 @@
 // Where a secretary proposes a seating and confirms it.
 import calls
 import icons { Icon }
+import widgets/toasts
 import ../../src/charts { Seat }
 import ../../src/proposals { ShownProposal }
 import ../../src/schedule { ListedEvening }
@@ -69,7 +70,10 @@ view Proposal(listed: ListedEvening, proposal: ShownProposal) {
       class="end"
       class.primary={not @is_stale}
       disabled={@is_stale}
-      on.click={await Server.proposals.confirm(listed.id, @decision.seen)}
+      on.click={
+        await Server.proposals.confirm(listed.id, @decision.seen)
+        toasts.show("The seating is confirmed, and members can see it.", kind: :success)
+      }
     >
       <Icon name={icons.check}/>
       "Confirm seating"

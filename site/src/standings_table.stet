@@ -6,13 +6,13 @@ import ./progress { ProgressBar }
 pub view StandingsTable(season_id: Text, required: Int, is_player: Bool) {
   live rows = Server.standings.of_season(season_id)
   live columns = [
-    data_table.column("name", "Player"),
-    data_table.column("progress", "Progress", cell_class: "wide-only", has_data: false),
+    data_table.column("name", "Player", width: 280),
+    data_table.column("progress", "Progress", width: 200, cell_class: "card-top", has_data: false),
     data_table.column("standing.still_to_play", "Still to play"),
-    data_table.column("standing.played", "Played"),
-    data_table.column("standing.booked", "Booked"),
+    data_table.column("standing.played", "Played", cell_class: "wide-only"),
+    data_table.column("standing.booked", "Booked", cell_class: "wide-only"),
     data_table.column("standing.times_waited", "Waited"),
-    data_table.column("times_met", "At your table", hidden: not is_player),
+    data_table.column("times_met", "At your table", hidden: not is_player, cell_class: "wide-only"),
   ]
   live table = data_table.table(@rows, row => row.player_id, @columns, is_paged: false)
 
@@ -20,8 +20,7 @@ pub view StandingsTable(season_id: Text, required: Int, is_player: Bool) {
     table={@table}
     label="Standings"
     empty="Nobody is on the roster yet."
-    class="pin-first standings"
-    cards={false}
+    class="standings"
   >
     view cell(row, field) {
       match field {
