@@ -1,3 +1,4 @@
+import calls { Seen }
 import server/access_test { Customer }
 import server/scenarios { anonymous }
 import server/two_worlds
@@ -6,7 +7,8 @@ import ./evenings { open_league, posted }
 import ./main { play }
 import ./people { invited }
 import ./players { member }
-import ./sign_ups
+import ./proposals { seated }
+import ./sign_ups { add_players, sign_up_all }
 
 // This fails if a user can see or change what's another's, or use what's only for staff. It finds
 // each export by itself. What the app is meant to share is listed here.
@@ -38,6 +40,39 @@ test "only a secretary can tell what a member's email address is" with scenarios
   })
 }
 
+test "a member can't tell that a seating has been proposed" with scenarios {
+  set_time_limit(5m)
+  two_worlds.run(play, worlds => {
+    (admin, (ann, ann_id)) = (open_league(), member("ann"))
+    id = posted(admin, "2027-03-05")
+    sign_up_all(admin, id, add_players(admin, "A B C D") + [ann_id])
+    _ = worlds.secretly(
+      owner: admin,
+      outsiders: [ann],
+      () => admin.post_call(Server.proposals.propose(id)),
+    )
+
+    guess = Seen.of(Text("a guess"))
+    for call in [
+      Server.proposals.confirm(id, guess),
+      Server.proposals.swap(id, guess, ann_id, ann_id),
+    ] {
+      expect ann.send(call) fails e and e.kind is :forbidden
+    }
+  })
+}
+
+test "a newcomer can't tell who plays, or when" with scenarios {
+  set_time_limit(5m)
+  two_worlds.run(play, worlds => {
+    (admin, mal) = (open_league(), joined("mal"))
+    _ = worlds.secretly(owner: admin, outsiders: [mal, anonymous()], () => {
+      id = seated(admin, "2027-03-05", add_players(admin, "A B C"))
+      admin.post_call(Server.proposals.reopen(id))
+    })
+  })
+}
+
 // List what a lower role may use after `except`, so that a route that's added later is refused too.
 const only_for_admins = """
   /_calls/people/* except /_calls/people/list /_calls/people/invite /_calls/people/withdraw
@@ -64,10 +99,8 @@ fn set_up_users(name: Str) -> Customer {
     people: [user],
     staff: [copy admin, copy clerk],  // They may see every user's data.
     staff_only: [
-      "/_calls/people/*", "/_calls/players/*",
-      "/_calls/proposals/*",
-      "/_calls/evenings/*", "/_calls/seasons/add", "/_calls/seasons/update",
-      "/_calls/seasons/remove",
+      "/_calls/people/*", "/_calls/players/*", "/_calls/proposals/*", "/_calls/evenings/*",
+      "/_calls/seasons/add", "/_calls/seasons/update", "/_calls/seasons/remove",
     ],
     refused: [
       (signed_out, "/_calls/account/me"),
