@@ -55,17 +55,7 @@ pub fn sign_up_refusal(
     return "You can only sign up or withdraw yourself."
   }
 
-  if saved.is_final(now) { return "That evening is over." }
-  if saved.timing(now) is not :coming and not viewer.is_secretary {
-    return "This evening has begun, so speak to the secretary."
-  }
-
-  match (change, saved.stage) {
-    (:add, :canceled) => "That evening has been canceled."
-    (:add, :seated(_)) =>
-      "Sign-ups closed when the seating was confirmed. The secretary can reopen them."
-    else => none
-  }
+  evening_refusal(viewer, saved, change, now)
 }
 
 pub fn check_sign_up(
@@ -80,11 +70,20 @@ pub fn check_sign_up(
   }
 }
 
-pub fn may_change_others(
-  viewer: Viewer,
-  saved: Evening,
-  change: SignUpChange,
-  now: Moment,
-) -> Bool {
-  sign_up_refusal(viewer, saved, "someone else", change, now) is none
+pub fn may_change_others(viewer: Viewer, saved: Evening, change: SignUpChange, now: Moment) -> Bool {
+  viewer.is_secretary and evening_refusal(viewer, saved, change, now) is none
+}
+
+fn evening_refusal(viewer: Viewer, saved: Evening, change: SignUpChange, now: Moment) -> Str? {
+  if saved.is_final(now) { return "That evening is over." }
+  if saved.timing(now) is not :coming and not viewer.is_secretary {
+    return "This evening has begun, so speak to the secretary."
+  }
+
+  match (change, saved.stage) {
+    (:add, :canceled) => "That evening has been canceled."
+    (:add, :seated(_)) =>
+      "Sign-ups closed when the seating was confirmed. The secretary can reopen them."
+    else => none
+  }
 }
