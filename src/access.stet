@@ -70,7 +70,12 @@ pub fn check_sign_up(
   }
 }
 
-pub fn may_change_others(viewer: Viewer, saved: Evening, change: SignUpChange, now: Moment) -> Bool {
+pub fn may_change_others(
+  viewer: Viewer,
+  saved: Evening,
+  change: SignUpChange,
+  now: Moment,
+) -> Bool {
   viewer.is_secretary and evening_refusal(viewer, saved, change, now) is none
 }
 

@@ -22,6 +22,8 @@ test "the secretary proposes a seating, and a member sees it once it's confirmed
     expect tab.texts(css(".sign-ups small")) == ["Owes 2", "Owes 2", "Owes 2", "Owes 3", "Owes 3"]
     expect tab.texts(css(".sign-ups li:has(.badge) b")) == ["C"]
 
+    expect not tab.is_visible("Withdraw A") and not tab.is_visible("Sign someone up")
+
     desk.click("Propose a seating")
     expect desk.is_visible("4 seated · 1 waiting · 1 repeat pairing")
     tab.reload()
@@ -48,7 +50,9 @@ test "each member is told their own table, or their place on the waiting list"
     expect at_table(tab, 1) == "A B C D" and at_table(tab, 2) == "E F G ann"
     expect tab.texts(css(".repeats")) == ["All fresh opponents", "All fresh opponents"]
     expect tab.is_visible("You're at table 2")
-    expect bo.open_tab("/").is_visible("You're no. 2 on the waiting list")
+    home = bo.open_tab("/")
+    expect home.is_visible("You're no. 2 on the waiting list")
+      and home.is_visible("No. 2 on the waiting list")
   })
 }
 

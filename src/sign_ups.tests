@@ -53,6 +53,8 @@ test "the secretary signs others up, and is told what that means for the tables"
       tab.type("Sign someone up", name)
       tab.click(role(:option, name))
       expect tab.is_visible(outlook)
+      expect tab.texts(css(".sign-ups li:has(.badge) b")).join(" ")
+        == if name == "Karl" { "Karl" } else { "" }
     }
 
     tab.click("Withdraw Otto")

@@ -120,3 +120,37 @@ test "an evening stops counting for a no-show, until the mark is taken off"
     expect not tab.is_visible("ann didn't come")
   })
 }
+
+test "a player isn't done until their last required evening has begun" with scenarios, test_tabs {
+  play(() => {
+    (secretary, (ann, ann_id)) = (open_league(), member("ann"))
+    three = add_players(secretary, "B C") + [ann_id]
+    for date in ["01", "02", "04"] { _ = seated(secretary, "2027-03-{date}", three) }
+    wait(48h)
+    tab = ann.open_tab("/")
+    expect tab.is_visible("1 evening still to play")
+    tab.click("Season")
+    expect column(tab, 3) == ["1", "1", "1"]
+    tab.close()
+
+    wait(48h)
+    later = ann.open_tab("/")
+    expect later.is_visible("All required evenings played")
+    later.click("Season")
+    expect column(later, 3) == ["Done", "Done", "Done"]
+  })
+}
+
+test "the evenings are in order, and only those still to come count as open"
+    with scenarios, test_tabs {
+  play(() => {
+    (secretary, (ann, _)) = (open_league(), member("ann"))
+    for date in ["19", "01", "05"] { _ = posted(secretary, "2027-03-{date}") }
+    wait(10h)
+    tab = ann.open_tab("/")
+    expect tab.texts(css(".evenings a")) == ["Monday, Mar 1", "Friday, Mar 5", "Friday, Mar 19"]
+    expect tab.texts(css(".evenings .status"))
+      == ["Not seated yet", "Open for sign-ups", "Open for sign-ups"]
+    expect tab.is_visible("You owe more evenings than are open for sign-ups so far, which is 2.")
+  })
+}
