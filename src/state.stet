@@ -51,6 +51,10 @@ pub State is store.Tables
 
 // Returns the player whose account this is, and their id.
 pub fn State.player_of(self, account_id: Str) -> (Text, Player)? {
+  claim if result is some((id, player)) {
+    @players.row(id) == player and player.account_id == account_id
+  }
+
   @players.find(it => it.account, account_id)
 }
 

@@ -67,6 +67,9 @@ pub fn Evening.counts_for(self, player_id: Text) -> Bool {
 }
 
 pub fn Evening.has_fitting_seating(self) -> Bool {
+  // The rule and the code both call this, so only its claims would notice a mistake in it.
+  claim if @stage is :seated(confirmed) { result == confirmed.fits(@sign_ups, @notice.table_limit) }
+
   confirmed = @seating() else return true
   confirmed.fits(@sign_ups, @notice.table_limit)
 }

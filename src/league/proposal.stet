@@ -14,6 +14,9 @@ pub fn Basis.player_ids(self) -> List<Text> { @entrants.map(entrant => entrant.p
 pub fn basis_for(evening: Evening, season: [Evening], required: Size) -> Basis {
   claim result.player_ids() == evening.sign_ups and result.revision == evening.revision
   claim result.table_limit == evening.notice.table_limit
+  claim every it in result.entrants {
+    it.owed == max(0, required - season.count(other => other.counts_for(it.player_id)))
+  }
 
   Basis {
     revision: evening.revision,

@@ -6,8 +6,20 @@ pub data Entrant { player_id: Text, owed: Int, times_waited: Int }
 // `waiting` has the next to sit first.
 pub data Seating { tables: List<List<Entrant>>, waiting: List<Entrant> }
 
-pub fn Seating.seated(self) -> List<Entrant> { @tables.flat_map(table => table) }
-pub fn Seating.everyone(self) -> List<Entrant> { @seated() + @waiting }
+pub fn Seating.seated(self) -> List<Entrant> {
+  claim result.size == @tables.sum(table => table.size)
+  claim every table in @tables {
+    every entrant in table { result.has(entrant) }
+  }
+
+  @tables.flat_map(table => table)
+}
+
+pub fn Seating.everyone(self) -> List<Entrant> {
+  claim identical(result, @tables.flat_map(table => table) + @waiting)
+
+  @seated() + @waiting
+}
 
 // Both of these count from 1.
 pub fn Seating.table_of(self, player_id: Str) -> Int? {
