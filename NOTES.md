@@ -32,14 +32,14 @@ The brief leaves these open. Each has the answer that the app gives today.
 - Once a seated evening is over, only its no-shows can be corrected.
 
 ## Other rules
-- No two players have the same name, whatever its case or spacing.
+- No two players have the same name, even in different capitals.
 - A player needn't have an account. An account that's let in or invited under such a player's name takes over their record.
 - Inviting someone puts them on the roster. The first admin isn't on it until they choose "I play too".
 - No two seasons share a day. Between seasons the coming one is shown, and after them all the last.
 - An evening is posted for a time that's still ahead, on one of a season's days, with up to 100 tables. It begins by the season's time zone, which is fixed once the season has evenings, and is over 12 hours later.
 - An evening has to be canceled before it's deleted, and a season has to have no evenings.
 - A secretary can change the sign-ups and the seating until the evening is over. One that was never seated can be seated at any time afterward, and counts for nobody until then.
-- A canceled evening takes no new ones, and keeps those that it had in case it's put back on.
+- A canceled evening takes no new sign-ups, and keeps those that it had in case it's put back on.
 - A player who retires is taken off every evening that hasn't begun, and can't be signed up. They can still look at the league until their account is disabled. Disabling an account doesn't retire its player.
 - As few tables are used as possible, with the tables of four first.
 - A proposal is also out of date if the number of tables changes, or what its players owe, or if someone withdraws and signs up again. A seating that's been confirmed stands when what they owe changes.
