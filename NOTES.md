@@ -48,4 +48,4 @@ The brief leaves these open. Each has the answer that the app gives today.
 - A secretary can swap two seated players in a proposal, but can't choose who sits and who waits.
 - The proposal after a seating has lapsed moves as few players as it can, even if that leaves more repeat opponents.
 - A secretary can mark a no-show once the evening has begun. The evening then doesn't count for them, and they haven't met that table. The marks are cleared if the evening is put off.
-- Players who have signed up and have an account are mailed when a seating is confirmed, and when the evening is moved, canceled or put back on. The other secretaries are mailed when someone withdraws from a seat. A mail says how things stand as it's sent, and isn't sent once the evening is over or deleted.
+- Players who have signed up and have an account are mailed when a seating is confirmed, and when the evening is moved, canceled or put back on. The other secretaries are mailed when someone withdraws from a seat, or loses it by retiring. A mail says how things stand as it's sent, and isn't sent once the evening is over or deleted.

@@ -2,6 +2,7 @@ import calls { Edit, Seen }
 import server/scenarios { Checkpoint, checkpoint, kill, last_as_reply, set_peer, start, wait }
 import ./evenings { notice_for, open_league, posted }
 import ./main { play }
+import ./people { invited }
 import ./players { member }
 import ./proposals { proposed, seated }
 import ./sign_ups { add_players, sign_up_all }
@@ -39,6 +40,23 @@ test "the secretary is mailed when a seat is given up, but not a place in line" 
     ann.send(Server.sign_ups.withdraw(id, ann_id))
     expect news("admin", since)
       == ["A player has given up their seat, so this evening needs a new seating."]
+  })
+}
+
+test "the other secretaries are mailed for each seat that a retiring player had" with scenarios {
+  play(() => {
+    (secretary, _, _) = (open_league(), invited("bo", :secretary), member("cy"))
+    five = add_players(secretary, "A B C D E")
+    _ = seated(secretary, "2027-03-05", five)
+    _ = seated(secretary, "2027-03-12", five[..4])
+    sign_up_all(secretary, posted(secretary, "2027-03-19"), five)
+    since = checkpoint()
+    secretary.send(Server.players.set_active(five[4], false))
+    expect news("bo", since).is_empty()
+    secretary.send(Server.players.set_active(five[0], false))
+    lapsed: Text = "A player has given up their seat, so this evening needs a new seating."
+    expect news("bo", since) == [lapsed, lapsed]
+    expect news("admin", since).is_empty() and news("cy", since).is_empty()
   })
 }
 

@@ -84,7 +84,7 @@ export mutation rename(_: Staff, edit db: State, id: Text, name: Edit<UserName>)
 // A player who has retired keeps their record, and can't be signed up.
 export mutation set_active(_: Staff, edit db: State, edit tx: Tx, id: Text, is_active: Bool) {
   db.players.put(id, Player { ..saved_player(db, id), is_active })
-  if not is_active { sign_ups.withdraw_from_all(edit db, id, tx.now) }
+  if not is_active { sign_ups.withdraw_from_all(edit db, edit tx, id) }
 }
 
 pub fn saved_player(db: State, id: Str) -> Player {

@@ -3,6 +3,7 @@ import calls
 import server/backend { Tx, User }
 import ./access
 import ./evenings
+import ./league/evening { Evening }
 import ./letters
 import ./players
 import ./state { State }
@@ -30,20 +31,25 @@ export mutation withdraw(
   viewer = access.viewer(db, user)
   saved = evenings.saved_evening(db, evening_id)
   access.check_sign_up(viewer, saved, player_id, :withdraw, tx.now)
+  take_off(edit db, edit tx, evening_id, saved, player_id)
+}
+
+// Takes a player off every evening that hasn't begun.
+pub fn withdraw_from_all(edit db: State, edit tx: Tx, player_id: Str) {
+  for id in db.evenings.all().keys() {
+    saved = evenings.saved_evening(db, id)
+    if tx.now < saved.starts and saved.sign_ups.has(player_id) {
+      take_off(edit db, edit tx, id, saved, player_id)
+    }
+  }
+}
+
+// Every withdrawal comes through here, so that no seating lapses unannounced.
+fn take_off(edit db: State, edit tx: Tx, evening_id: Str, saved: Evening, player_id: Text) {
   left = saved.without_sign_up(player_id)
   if saved.stage is :seated(_) and left.stage is :open {
     letters.tell_secretaries(edit tx, evening_id)
   }
 
   db.evenings.put(evening_id, left)
-}
-
-// Takes a player off every evening that hasn't begun.
-pub fn withdraw_from_all(edit db: State, player_id: Str, now: Moment) {
-  for id in db.evenings.all().keys() {
-    saved = evenings.saved_evening(db, id)
-    if now < saved.starts and saved.sign_ups.has(player_id) {
-      db.evenings.put(id, saved.without_sign_up(player_id))
-    }
-  }
 }
