@@ -52,6 +52,15 @@ pub State is saved_state.Stored {
     kept_revisions = tx.keeps_rule("each change of the sign-ups is counted", changes_are_counted)
     proved require kept_revisions
 
+    seatings_stand =
+      evenings.all_changes(before.evenings, (_, was, saved) => { is_seating_kept(was, saved) })
+
+    kept_seatings = tx.keeps_rule(
+      "until a seating is taken back, it only loses those who withdraw from its waiting list",
+      seatings_stand,
+    )
+    proved require kept_seatings
+
     past_is_fixed = evenings.all_changes(before.evenings, (_, was, saved) => {
       is_record_kept(was, saved, tx.now)
     })
@@ -113,19 +122,28 @@ fn is_own_sign_up(player_id: Text?, before: Evening?, after: Evening?, now: Mome
   now < was.starts and (saved == was.with_sign_up(id) or saved == was.without_sign_up(id))
 }
 
+fn is_seating_kept(before: Evening?, after: Evening?) -> Bool {
+  (some(was), some(saved)) = (before, after) else return true
+  (:seated(earlier), :seated(later)) = (was.stage, saved.stage) else return true
+  still_waiting = earlier.waiting.filter(it => saved.sign_ups.has(it.player_id))
+  later.tables == earlier.tables
+    and (later.waiting == earlier.waiting or later.waiting == still_waiting)
+    and saved.season_id == was.season_id
+}
+
 fn is_record_kept(before: Evening?, after: Evening?, now: Moment) -> Bool {
   was = before else return true
   not was.is_final(now)
     or (after is some(saved) and saved == Evening { ..was, no_shows: saved.no_shows })
 }
 
-// Whether an evening's tables are as they were, or else those of a proposal that nothing has
+// Whether an evening that has just been seated has the seating of a proposal that nothing has
 // overtaken. `self` is the State before the change.
 fn State.is_seated_as_proposed(self, id: Str, before: Evening?, after: Evening?) -> Bool {
   saved = after else return true
   confirmed = saved.seating() else return true
   was = before else return false
-  if was.seating() is some(earlier) and earlier.tables == confirmed.tables { return true }
+  if was.stage is :seated(_) { return true }  // is_seating_kept covers this.
 
   stored = @proposals.get(id) else return false
   draft = stored.read(private_rows.read_as(secretaries)) else return false
@@ -133,4 +151,5 @@ fn State.is_seated_as_proposed(self, id: Str, before: Evening?, after: Evening?)
     and draft.basis.revision == saved.revision
     and draft.basis.player_ids() == saved.sign_ups
     and draft.basis == @basis_for(was)
+    and saved.season_id == was.season_id
 }

@@ -153,3 +153,60 @@ test "a seating is a fair one, of just those who have signed up" {
 
   expect not is_allowed_from(before, "sec", start, league => league.evenings.put("sunday", wrong))
 }
+
+// Sunday has been seated on its one table, and ed and flo are waiting, in that order.
+fn with_waiting_list() -> (State, Evening) {
+  var league = sample()
+  for name in ["flo", "gus"] {
+    league.players.insert(name, Player { name, account_id: name })
+  }
+
+  full = Evening {
+    ..sunday(),
+    notice: notice_for("2027-03-07", 1),
+    sign_ups: ["ann", "bo", "di", "gus", "ed", "flo"],
+  }
+
+  confirmed = full.seated_by(split(league.basis_for(full).entrants, [4]))
+  league.evenings.put("sunday", confirmed)
+  (league, confirmed)
+}
+
+// Whether the secretary may make this edit to that seating.
+fn may_edit_seating(make_edit: fn(edit Seating)) -> Bool {
+  (before, confirmed) = with_waiting_list()
+  var edited = confirmed
+  if edit edited.stage is :seated(its_seating) { make_edit(edit its_seating) }
+  is_allowed_from(before, "sec", start - 1h, league => league.evenings.put("sunday", edited))
+}
+
+test "a confirmed seating keeps its tables, its waiting list's order and its figures" {
+  expect may_edit_seating(_ => {})
+  expect not may_edit_seating(it => it.tables[0].reverse())
+  expect not may_edit_seating(it => it.waiting.reverse())
+  expect not may_edit_seating(it => { it.waiting[1].owed = 0 })
+  expect not may_edit_seating(it => { it.waiting[1].times_waited = 1 })
+
+  (before, confirmed) = with_waiting_list()
+  left = confirmed.without_sign_up(each("ed", "flo"))
+  expect left.seating()?.waiting.size == 1
+  expect is_allowed_from(before, "sec", start - 1h, league => league.evenings.put("sunday", left))
+}
+
+test "an evening changes its season only while it isn't seated" {
+  (seated, confirmed) = with_sunday_seated()
+  summer = running("Summer", "2027-07-01", "2027-09-01").to_season()
+  for (before, saved, expected) in [
+    (sample(), sunday(), true),
+    (sample(), copy confirmed, false),
+    (seated, confirmed, false),
+  ] {
+    moved = Evening { ..saved, season_id: "summer", notice: notice_for("2027-07-02") }
+    went_through = is_allowed_from(before, "sec", start - 1h, league => {
+      league.seasons.put("summer", summer)
+      league.evenings.put("sunday", moved)
+    })
+
+    expect went_through == expected
+  }
+}

@@ -1,5 +1,6 @@
 // An evening, and the ways in which it changes.
 import time
+import ./seating
 import ./seating { Seating }
 
 pub type Venue = Text
@@ -74,9 +75,26 @@ pub fn Evening.has_fitting_seating(self) -> Bool {
   confirmed.fits(@sign_ups, @notice.table_limit)
 }
 
+// All that a sign-up or a withdrawal has to leave alone.
+pub spec fn Evening.has_details_of(self, other: Evening) -> Bool {
+  @season_id == other.season_id
+    and @notice == other.notice
+    and @starts == other.starts
+    and @no_shows == other.no_shows
+}
+
 pub fn Evening.with_sign_up(self, player_id: Text) -> Evening {
   claim result.sign_ups.has(player_id)
   claim result.sign_ups.filter(id => id != player_id) == @sign_ups.filter(id => id != player_id)
+
+  // Nobody jumps the queue, or loses their place in it by signing up again.
+  claim if @sign_ups.has(player_id) {
+    result == self
+  } else {
+    result.sign_ups == @sign_ups + [player_id]
+  }
+
+  claim result.has_details_of(self) and (result.stage is :canceled) == (@stage is :canceled)
 
   if @sign_ups.has(player_id) { return self }
   Evening { ..@reopened(), sign_ups: @sign_ups + [player_id], revision: @revision + 1 }
@@ -85,15 +103,32 @@ pub fn Evening.with_sign_up(self, player_id: Text) -> Evening {
 // A seating stands if it's still fair without them, which it is if they were waiting.
 pub fn Evening.without_sign_up(self, player_id: Text) -> Evening {
   claim result.sign_ups == @sign_ups.filter(id => id != player_id)
+  claim result.has_details_of(self) and (result.stage is :canceled) == (@stage is :canceled)
 
-  if not @sign_ups.has(player_id) { return self }
-  var left = Evening { ..self, revision: @revision + 1 }
-  left.sign_ups.retain(id => id != player_id)
-  if edit left.stage is :seated(confirmed) {
-    confirmed.waiting.retain(entrant => entrant.player_id != player_id)
+  // Nobody loses their seat because someone who had none withdraws.
+  claim if @stage is :seated(confirmed) and confirmed.fits(@sign_ups, @notice.table_limit) {
+    if confirmed.seated().any(it => it.player_id == player_id) {
+      result.stage is :open and result.earlier_tables == confirmed.player_ids()
+    } else {
+      result.stage is :seated(left) and left.tables == confirmed.tables
+    }
   }
 
-  if left.has_fitting_seating() { left } else { left.reopened() }
+  // The others on the waiting list keep their order.
+  claim if result.stage is :seated(left) and @sign_ups.has(player_id) {
+    @stage is :seated(confirmed)
+      and left.tables == confirmed.tables
+      and left.waiting == confirmed.waiting.filter(it => result.sign_ups.has(it.player_id))
+  }
+
+  if not @sign_ups.has(player_id) { return self }
+  sign_ups = @sign_ups.filter(id => id != player_id)
+  left = Evening { ..self, sign_ups, revision: @revision + 1 }
+  :seated(confirmed) = @stage else return left
+  proof seating.after_withdrawal(confirmed, @sign_ups, @notice.table_limit, player_id)
+  rest = confirmed.without_waiting(player_id)
+  if not rest.fits(sign_ups, @notice.table_limit) { return left.reopened() }
+  Evening { ..left, stage: :seated(rest) }
 }
 
 // Takes back the seating, if there is one.

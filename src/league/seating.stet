@@ -1,4 +1,5 @@
 // What a fair seating is, and how to make one. There's no store, clock or user in here.
+part seating_lemmas
 
 // Someone who has signed up, with what decides their place in the queue.
 pub data Entrant { player_id: Text, owed: Int, times_waited: Int }
@@ -32,6 +33,10 @@ pub fn Seating.place_in_line(self, player_id: Str) -> Int? {
 
 pub fn Seating.player_ids(self) -> List<List<Text>> {
   @tables.map(table => table.map(entrant => entrant.player_id))
+}
+
+pub fn Seating.without_waiting(self, player_id: Text) -> Seating {
+  Seating { tables: @tables, waiting: @waiting.filter(entrant => entrant.player_id != player_id) }
 }
 
 // The most people who can sit at tables of three or four.
