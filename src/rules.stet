@@ -35,6 +35,14 @@ pub State is saved_state.Stored {
     )
     proved require kept_own_sign_up
 
+    follow_queue = proposals.all_changes(before.proposals, (_, _, saved) => {
+      draft = opened(saved) else return true
+      draft.seating.follows_queue(draft.basis.entrants)
+    })
+
+    kept_queue = tx.keeps_rule("a proposal seats the front of the queue", follow_queue)
+    proved require kept_queue
+
     only_up_to_date = evenings.all_changes(before.evenings, (id, was, saved) => {
       before.is_seated_as_proposed(id, was, saved)
     })
@@ -109,6 +117,10 @@ pub State is saved_state.Stored {
   }
 }
 
+fn opened(stored: Private<Proposal>?) -> Proposal? {
+  copy (try (try stored).read(private_rows.read_as(secretaries)))
+}
+
 // In each of these, an evening is none before it's posted and after it's deleted.
 
 fn is_revision_kept(before: Evening?, after: Evening?) -> Bool {
@@ -145,8 +157,7 @@ fn State.is_seated_as_proposed(self, id: Str, before: Evening?, after: Evening?)
   was = before else return false
   if was.stage is :seated(_) { return true }  // is_seating_kept covers this.
 
-  stored = @proposals.get(id) else return false
-  draft = stored.read(private_rows.read_as(secretaries)) else return false
+  draft = opened(@proposals.get(id)) else return false
   draft.seating == confirmed
     and draft.basis.revision == saved.revision
     and draft.basis.player_ids() == saved.sign_ups

@@ -2,7 +2,7 @@
 // would notice if a rule were weakened or removed.
 
 import ./evenings { notice_for }
-import ./league/seating { Entrant, Seating, split }
+import ./league/seating { Entrant, Seating, owing, split }
 import ./seasons { running, spring }
 
 // The players' accounts have their names. Three have signed up for Sunday, which has a proposal.
@@ -209,4 +209,21 @@ test "an evening changes its season only while it isn't seated" {
 
     expect went_through == expected
   }
+}
+
+// Whether a secretary may propose a table for the first four of `order`, with the rest waiting.
+// These all owe the same, and e has waited before, so the queue is e, a, b, c, d, f.
+fn may_propose(order: Str) -> Bool {
+  var entrants = owing([2, 2, 2, 2, 2, 2])
+  entrants[4].times_waited = 1
+  basis = Basis { revision: 0, table_limit: 1, entrants }
+  proposed = split(order.bytes.map(letter => copy entrants[letter - 'a']), [4])
+  is_allowed("sec", league => {
+    league.put_proposal("friday", Proposal { version: "2", basis, seating: proposed })
+  })
+}
+
+test "a proposal seats the front of the queue, and the rest wait in its order" {
+  expect may_propose(each("eabcdf", "cbaedf"))
+  expect not may_propose(each("abcdef", "eabdcf", "eabcfd"))
 }

@@ -10,6 +10,13 @@ pub data Basis { revision: Int, table_limit: Size, entrants: List<Entrant> }
 
 pub fn Basis.player_ids(self) -> List<Text> { @entrants.map(entrant => entrant.player_id) }
 
+fn Basis.arranged(self, places: Map<Text, Int>) -> Seating {
+  claim result.fits(@player_ids(), @table_limit) and result.follows_queue(@entrants)
+  claim is_permutation(result.everyone(), @entrants)
+
+  seating.arrange(@entrants, @table_limit, places)
+}
+
 // `season` is every evening of this one's season.
 pub fn basis_for(evening: Evening, season: [Evening], required: Size) -> Basis {
   claim result.player_ids() == evening.sign_ups and result.revision == evening.revision
@@ -33,14 +40,19 @@ pub data Proposal { version: Text, basis: Basis, seating: Seating }
 pub fn propose(basis: Basis, season: [Evening], earlier_tables: [List<Text>]) -> Seating {
   claim result.fits(basis.player_ids(), basis.table_limit)
   claim is_permutation(result.everyone(), basis.entrants)
+  claim result.follows_queue(basis.entrants)
 
-  in_queue_order = seating.arrange(basis.entrants, basis.table_limit, Map())
+  in_queue_order = basis.arranged(Map())
   places = mixing.mix(in_queue_order.player_ids(), standing.meetings_at(season), earlier_tables)
-  seating.arrange(basis.entrants, basis.table_limit, places)
+  basis.arranged(places)
 }
 
 // Returns the seating with two players at each other's tables, or none unless both have seats.
 pub fn Proposal.swapped(self, first: Str, second: Str) -> Seating? {
+  claim if result is some(swapped) {
+    swapped.fits(@basis.player_ids(), @basis.table_limit) and swapped.follows_queue(@basis.entrants)
+  }
+
   var places = Map<Text, Int>()
   for number, table in @seating.player_ids() {
     for id in table { places[id] = number }
@@ -49,5 +61,5 @@ pub fn Proposal.swapped(self, first: Str, second: Str) -> Seating? {
   (first_table, second_table) = (try places.get(first), try places.get(second))
   places[first] = second_table
   places[second] = first_table
-  seating.arrange(@basis.entrants, @basis.table_limit, places)
+  @basis.arranged(places)
 }

@@ -43,6 +43,9 @@ pub fn Seating.without_waiting(self, player_id: Text) -> Seating {
 pub fn seats_for(sign_ups: Size, table_limit: Size) -> Size {
   claim result <= sign_ups
 
+  // That many can really be seated.
+  claim result is not (1 | 2 | 5) and result <= 4 * table_limit
+
   // No choice of tables seats more.
   claim every threes: Size {
     every fours: Size {
@@ -88,15 +91,50 @@ pub fn Seating.fits(self, sign_ups: [Text], table_limit: Size) -> Bool {
   @is_fair(table_limit) and @everyone().map(it => it.player_id).sorted() == sign_ups.sorted()
 }
 
-// Puts those who owe the most first, and then those who've waited most often. The sort is stable,
-// so any other tie goes to whoever signed up first.
+// Who sits first: whoever owes more, then whoever has waited more often, and then whoever signed up
+// first. `entrants` is in the order that they signed up.
+pub spec fn is_ahead(first: Entrant, second: Entrant, entrants: [Entrant]) -> Bool {
+  if first.owed != second.owed { return first.owed > second.owed }
+  if first.times_waited != second.times_waited { return first.times_waited > second.times_waited }
+  appears_before(entrants, first, second)
+}
+
+// The sort is stable, which settles the last tie.
 pub fn queue(entrants: [Entrant]) -> List<Entrant> {
   claim is_permutation(result, entrants)
   claim every i in 0..result.size {
     every j in i..result.size { result[i].owed >= result[j].owed }
   }
 
+  claim every j in 0..result.size {
+    every i in 0..j { is_ahead(result[i], result[j], entrants) }
+  }
+
   entrants.sorted_by(entrant => (-entrant.owed, -entrant.times_waited))
+}
+
+// Whether the front of these entrants' queue sits, and the rest wait in its order.
+pub fn Seating.follows_queue(self, entrants: [Entrant]) -> Bool {
+  claim if result {
+    every it in @everyone() { entrants.has(it) }
+  }
+
+  claim if result {
+    every sitter in @seated() {
+      every waiter in @waiting { is_ahead(sitter, waiter, entrants) }
+    }
+  }
+
+  claim if result {
+    every j in 0..@waiting.size {
+      every i in 0..j { is_ahead(@waiting[i], @waiting[j], entrants) }
+    }
+  }
+
+  (line, sitters) = (queue(entrants), @seated())
+  sitters.size <= line.size
+    and sitters.all(sitter => line[..sitters.size].has(sitter))
+    and @waiting == line[sitters.size..]
 }
 
 // Seats the front of the queue. `places` says in what order they fill the tables, and can't change
@@ -104,6 +142,7 @@ pub fn queue(entrants: [Entrant]) -> List<Entrant> {
 pub fn arrange(entrants: [Entrant], table_limit: Size, places: Map<Text, Int>) -> Seating {
   claim result.is_fair(table_limit)
   claim is_permutation(result.everyone(), entrants)
+  claim result.follows_queue(entrants)
 
   // Nobody is left out of a game that could be had.
   claim if entrants.size >= 3 and table_limit >= 1 { not result.tables.is_empty() }
