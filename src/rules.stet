@@ -152,6 +152,14 @@ fn is_record_kept(before: Evening?, after: Evening?, now: Moment) -> Bool {
 // Whether an evening that has just been seated has the seating of a proposal that nothing has
 // overtaken. `self` is the State before the change.
 fn State.is_seated_as_proposed(self, id: Str, before: Evening?, after: Evening?) -> Bool {
+  // So a seating that's confirmed lists what its players really owe, and how often they've waited.
+  claim if result
+      and before?.seating() is none
+      and after is some(saved)
+      and saved.stage is :seated(confirmed) {
+    every it in confirmed.everyone() { @bears_out(saved.season_id, it) }
+  }
+
   saved = after else return true
   confirmed = saved.seating() else return true
   was = before else return false

@@ -11,6 +11,7 @@ import ./league/evening { Evening }
 import ./league/proposal
 import ./league/proposal { Basis, Proposal }
 import ./league/season { Season }
+import ./league/seating { Entrant }
 import ./roles { Role }
 
 // A form shows the message that follows each `where`.
@@ -65,10 +66,41 @@ pub fn State.season_overlapping(self, id: Str, wanted: Season) -> Season? {
 }
 
 pub fn State.evenings_in(self, season_id: Str) -> List<Evening> {
-  @evenings.all_with_key(it => it.season, season_id).values()
+  claim result == @evenings.entries().map(row => row.1).filter(it => it.season_id == season_id)
+
+  rows = @evenings.all_with_key(it => it.season, season_id).to_list()
+
+  // The index gives the same rows as a filter of the whole table, and both are in order of id.
+  spec wanted = @evenings.entries().filter(row => row.1.season_id == season_id)
+  prove every row in rows {
+    identical(@evenings.row(row.0), some(row.1)) and row.1.season_id == season_id
+  }
+
+  prove every row in wanted {
+    identical(@evenings.row(row.0), some(row.1)) and row.1.season_id == season_id
+  }
+
+  prove @evenings.entries().strictly_sorted((a, b) => a.0 < b.0)
+  prove wanted.strictly_sorted((a, b) => a.0 < b.0)
+  prove rows.strictly_sorted((a, b) => a.0 < b.0)
+  proof same_members_sorted(rows, wanted, (a, b) => a.0 < b.0)
+  rows.map(row => row.1)
+}
+
+// Whether an entrant's figures are what all the saved evenings of this season add up to.
+pub spec fn State.bears_out(self, season_id: Text, entrant: Entrant) -> Bool {
+  its_season = @seasons.row(season_id) else return false
+  all = @evenings.entries().map(row => row.1).filter(it => it.season_id == season_id)
+  counted = all.count(it => it.counts_for(entrant.player_id))
+  entrant.owed == max(0, its_season.required_evenings - counted)
+    and entrant.times_waited == all.count(it => it.kept_waiting(entrant.player_id))
 }
 
 pub fn State.basis_for(self, saved: Evening) -> Basis {
+  claim result.player_ids() == saved.sign_ups and result.revision == saved.revision
+  claim result.table_limit == saved.notice.table_limit
+  claim every it in result.entrants { @bears_out(saved.season_id, it) }
+
   its_season = @seasons.get(saved.season_id) else panic("an evening's season exists")
   proposal.basis_for(saved, @evenings_in(saved.season_id), its_season.required_evenings)
 }

@@ -227,3 +227,13 @@ test "a proposal seats the front of the queue, and the rest wait in its order" {
   expect may_propose(each("eabcdf", "cbaedf"))
   expect not may_propose(each("abcdef", "eabdcf", "eabcfd"))
 }
+
+test "what a player owes is counted from every seated evening of that season, and no other" {
+  var league = with_waiting_list().0
+  played = league.evenings.get("sunday") else panic("it's there")
+  league.evenings.put("monday", Evening { ..played, no_shows: ["ann"] })
+  league.evenings.put("in summer", Evening { ..played, season_id: "summer" })
+  entrants = league.basis_for(Evening { ..friday(), sign_ups: ["ed", "ann", "bo"] }).entrants
+  expect entrants.map(it => "{it.player_id} {it.owed} {it.times_waited}")
+    == ["ed 3 2", "ann 2 0", "bo 1 0"]
+}

@@ -67,6 +67,14 @@ pub fn Evening.counts_for(self, player_id: Text) -> Bool {
   @seating()?.table_of(player_id) is not none and not @no_shows.has(player_id)
 }
 
+pub fn Evening.kept_waiting(self, player_id: Text) -> Bool {
+  claim result
+    == (@stage is :seated(confirmed)
+      and any entrant in confirmed.waiting { entrant.player_id == player_id })
+
+  @seating()?.place_in_line(player_id) is not none
+}
+
 pub fn Evening.has_fitting_seating(self) -> Bool {
   // The rule and the code both call this, so only its claims would notice a mistake in it.
   claim if @stage is :seated(confirmed) { result == confirmed.fits(@sign_ups, @notice.table_limit) }

@@ -23,6 +23,7 @@ pub fn basis_for(evening: Evening, season: [Evening], required: Size) -> Basis {
   claim result.table_limit == evening.notice.table_limit
   claim every it in result.entrants {
     it.owed == max(0, required - season.count(other => other.counts_for(it.player_id)))
+      and it.times_waited == season.count(other => other.kept_waiting(it.player_id))
   }
 
   Basis {

@@ -7,11 +7,6 @@ pub proof fn lists_the_sign_ups(shown: Seating, sign_ups: [Text], limit: Size) {
 
   claim every it in shown.seated() { sign_ups.has(it.player_id) }
   claim every it in shown.waiting { sign_ups.has(it.player_id) }
-
-  ids = shown.everyone().map(it => it.player_id)
-  permutation_has_same_items(ids, sign_ups)
-  prove every i, it in shown.seated() { ids[i] == it.player_id }
-  prove every i, it in shown.waiting { ids[shown.seated().size + i] == it.player_id }
 }
 
 // What becomes of a seating when `gone` withdraws.
@@ -26,10 +21,8 @@ pub proof fn after_withdrawal(confirmed: Seating, sign_ups: [Text], limit: Size,
     rest.waiting == confirmed.waiting.filter(it => staying.has(it.player_id))
   }
 
-  prove identical(rest.seated(), confirmed.seated())
   if rest.fits(staying, limit) {
     lists_the_sign_ups(rest, staying, limit)
-    filter_is(confirmed.waiting, it => it.player_id != gone)
     filter_same(confirmed.waiting, it => it.player_id != gone, it => staying.has(it.player_id))
   }
 

@@ -26,11 +26,12 @@ pub fn standing_of(player_id: Str, evenings: [Evening], required: Size, now: Mom
 pub fn entrant(player_id: Str, evenings: [Evening], required: Size) -> Entrant {
   claim result.player_id == player_id
   claim result.owed == max(0, required - evenings.count(it => it.counts_for(player_id)))
+  claim result.times_waited == evenings.count(it => it.kept_waiting(player_id))
 
   Entrant {
     player_id,
     owed: max(0, required - evenings.count(it => it.counts_for(player_id))),
-    times_waited: evenings.count(it => it.seating()?.place_in_line(player_id) is not none),
+    times_waited: evenings.count(it => it.kept_waiting(player_id)),
   }
 }
 
