@@ -23,12 +23,14 @@ The brief leaves these open. Each has the answer that the app gives today.
 - As many people are seated as the tables allow.
 - Everyone who signed up has one seat or one place on the waiting list, and nobody else has either.
 - Nobody waits while someone who owes fewer evenings sits, going by what they owed when the seating was confirmed.
+- Until a seating is taken back, it only changes by losing those who withdraw from its waiting list.
 - The secretary can't confirm a seating if the sign-ups have changed since it was proposed.
 - The seating that's confirmed is the one that the secretary was looking at.
 
 ### The record
 - Nobody is signed up twice for one evening.
 - An evening counts for those who had a seat and came, and not for those who waited.
+- Only someone who had a seat is marked as a no-show, and only once the evening has begun.
 - Once a seated evening is over, only its no-shows can be corrected.
 
 ## Other rules
@@ -47,5 +49,5 @@ The brief leaves these open. Each has the answer that the app gives today.
 - Repeat opponents and evenings owed are counted within one season.
 - A secretary can swap two seated players in a proposal, but can't choose who sits and who waits.
 - The proposal after a seating has lapsed moves as few players as it can, even if that leaves more repeat opponents.
-- A secretary can mark a no-show once the evening has begun. The evening then doesn't count for them, and they haven't met that table. The marks are cleared if the evening is put off.
+- A no-show hasn't met their table. Their mark stays if the evening is reopened and they're seated again, and is cleared if it's put off.
 - Players who have signed up and have an account are mailed when a seating is confirmed, and when the evening is moved, canceled or put back on. The other secretaries are mailed when someone withdraws from a seat, or loses it by retiring. A mail says how things stand as it's sent, and isn't sent once the evening is over or deleted.

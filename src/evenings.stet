@@ -81,6 +81,16 @@ export mutation set_no_show(
   player_id: Text,
   is_no_show: Bool,
 ) {
+  // It changes that player's mark, and nobody else's.
+  claim if succeeds {
+    (old db).evenings.row(id) is some(was)
+      and db.evenings.row(id) is some(marked)
+      and every other: Text {
+        marked.no_shows.has(other)
+          == if other == player_id { is_no_show } else { was.no_shows.has(other) }
+      }
+  }
+
   saved = saved_evening(db, id)
   if saved.timing(tx.now) is :coming { fail calls.invalid("That evening hasn't begun.") }
   if saved.seating()?.table_of(player_id) is none { fail calls.invalid("They didn't have a seat.") }

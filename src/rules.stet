@@ -69,6 +69,13 @@ pub State is saved_state.Stored {
     )
     proved require kept_seatings
 
+    marks_are_due = evenings.all_changes(before.evenings, (_, was, saved) => {
+      are_marks_due(was, saved, tx.now)
+    })
+
+    kept_marks = tx.keeps_rule("a no-show is marked only once they've missed a seat", marks_are_due)
+    proved require kept_marks
+
     past_is_fixed = evenings.all_changes(before.evenings, (_, was, saved) => {
       is_record_kept(was, saved, tx.now)
     })
@@ -89,6 +96,13 @@ pub State is saved_state.Stored {
     kept_fair =
       checks.keeps_rule("a seating is a fair one, of just those who have signed up", are_fair)
     proved require kept_fair
+
+    had_seats = after.evenings.all_changes(before.evenings, (_, was, saved) => {
+      no_shows_have_seats(saved) or not no_shows_have_seats(was)
+    })
+
+    kept_seats = checks.keeps_rule("a seated evening's no-shows all have seats", had_seats)
+    proved require kept_seats
 
     are_listed_once = after.evenings.all_new_values(
       before.evenings,
@@ -141,6 +155,26 @@ fn is_seating_kept(before: Evening?, after: Evening?) -> Bool {
   later.tables == earlier.tables
     and (later.waiting == earlier.waiting or later.waiting == still_waiting)
     and saved.season_id == was.season_id
+}
+
+// A mark doesn't follow an evening to another time.
+fn are_marks_due(before: Evening?, after: Evening?, now: Moment) -> Bool {
+  saved = after else return true
+  saved.no_shows.all(id => {
+    is_older = before is some(was) and was.starts == saved.starts and was.no_shows.has(id)
+    is_older or (saved.starts <= now and has_seat(saved, id))
+  })
+}
+
+fn no_shows_have_seats(after: Evening?) -> Bool {
+  saved = after else return true
+  saved.stage is not :seated(_) or saved.no_shows.all(id => has_seat(saved, id))
+}
+
+// The mutations ask `table_of`, so a mistake there doesn't change the rules too.
+fn has_seat(saved: Evening, player_id: Text) -> Bool {
+  saved.stage is :seated(confirmed)
+    and confirmed.tables.any(table => table.any(it => it.player_id == player_id))
 }
 
 fn is_record_kept(before: Evening?, after: Evening?, now: Moment) -> Bool {

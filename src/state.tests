@@ -237,3 +237,45 @@ test "what a player owes is counted from every seated evening of that season, an
   expect entrants.map(it => "{it.player_id} {it.owed} {it.times_waited}")
     == ["ed 3 2", "ann 2 0", "bo 1 0"]
 }
+
+test "a no-show is marked only once they've missed a seat" {
+  (before, confirmed) = with_waiting_list()
+  for (player_id, now, expected) in [
+    ("ann", start, true),
+    ("ann", start - 1ms, false),
+    ("ed", start, false),
+    ("nobody", start, false),
+  ] {
+    marked = Evening { ..confirmed, no_shows: [player_id] }
+    expect is_allowed_from(before, "sec", now, league => league.evenings.put("sunday", marked))
+      == expected
+  }
+
+  unseated = Evening { ..sunday(), no_shows: ["ann"] }
+  expect not is_allowed(
+    "sec",
+    start,
+    league => league.evenings.put(each("sunday", "new"), unseated),
+  )
+}
+
+test "a mark outlasts reopening, but not putting the evening off" {
+  (league, confirmed) = with_sunday_seated()
+  var before = league
+  marked = Evening { ..confirmed, no_shows: ["ann"] }
+  before.evenings.put("sunday", marked)
+  (reopened, put_off) = (marked.reopened(), Evening { ..marked, starts: start + 24h })
+  expect is_allowed_from(before, "sec", start, it => it.evenings.put("sunday", reopened))
+  expect not is_allowed_from(before, "sec", start, it => it.evenings.put("sunday", put_off))
+}
+
+test "an evening isn't seated again with a mark for someone who now has no seat" {
+  var before = sample()
+  reopened = Evening { ..sunday(), no_shows: ["ann", "ed"] }
+  before.evenings.put("sunday", reopened)
+  confirmed = reopened.seated_by(proposal_for(before.basis_for(reopened)).seating)
+  expect confirmed.no_shows == ["ann"]
+  expect is_allowed_from(before, "sec", start, it => it.evenings.put("sunday", confirmed))
+  with_both = Evening { ..confirmed, no_shows: reopened.no_shows }
+  expect not is_allowed_from(before, "sec", start, it => it.evenings.put("sunday", with_both))
+}
