@@ -27,6 +27,7 @@ pub fn viewer(db: State, user: User) -> Viewer {
 // The only way for a query or a mutation to look inside a proposal.
 pub fn proposal(db: State, viewer: Viewer, evening_id: Str) -> Proposal? {
   claim if result is not none { viewer.is_secretary }
+  claim if viewer.is_secretary { result == db.saved_proposal(evening_id) }
 
   if not viewer.is_secretary { return none }
   stored = try db.proposals.get(evening_id)

@@ -3,8 +3,9 @@ import test_tabs { BrowserTab, css, role }
 import server/scenarios { becomes_true, wait }
 import ./evenings { open_league, posted }
 import ./main { play }
+import ./people { invited }
 import ./players { member }
-import ./proposals { confirmed, seated }
+import ./proposals { confirmed, proposed, seated }
 import ./sign_ups { add_players, sign_up_all }
 
 pub fn at_table(tab: BrowserTab, number: Int) -> Text {
@@ -119,6 +120,24 @@ test "the secretary swaps two players, and confirms what they then see" with sce
     expect at_table(desk, 1) == "A C D F" and at_table(desk, 2) == "B E G"
     desk.click("Confirm seating")
     expect confirmed(secretary, id) == "A C D F | B E G"
+  })
+}
+
+test "a swap that arrives just before Confirm is pressed stops that press"
+    with scenarios, test_tabs {
+  play(() => {
+    (secretary, (other, _)) = (open_league(), invited("bo", :secretary))
+    (id, six) = (posted(secretary, "2027-03-05"), add_players(secretary, "A B C D E F"))
+    sign_up_all(secretary, id, six)
+    seen = proposed(other, id)
+    desk = secretary.open_tab("/evenings/{id}")
+    expect at_table(desk, 1) == "A B C"
+    other.send(Server.proposals.swap(id, seen, six[0], six[5]))
+    expect becomes_true(15s, () => at_table(desk, 1) == "B C F")
+    desk.click("Confirm seating")
+    expect confirmed(secretary, id) == "none"
+    desk.click("Confirm seating")
+    expect confirmed(secretary, id) == "B C F | A D E"
   })
 }
 

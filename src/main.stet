@@ -13,12 +13,18 @@ import server/http
 import server/private_rows
 import server/saved_state
 import ./access
+import ./league/evening
 import ./people
+import ./proposals
 import ./routes
 import ./state { database }
 
 // Only a secretary, and the rule about confirming, can look inside a proposal.
 claim never uses private_rows.read_as except [access.proposal, state.State.rules]
+
+// A proposal is only saved under a new version, and only confirmed by naming that version.
+claim never uses state.State.put_proposal except [proposals.save]
+claim never uses evening.Evening.seated_by except [proposals.confirm]
 
 fn main() {
   system.private_file_modes()  // so that this machine's other users can't read what it saves

@@ -9,6 +9,7 @@ import ./evenings
 import ./league/evening { Evening }
 import ./league/proposal
 import ./league/proposal { Basis, Proposal }
+import ./league/seating { Seating }
 import ./letters
 import ./players
 import ./state { State }
@@ -17,6 +18,13 @@ import ./state { State }
 pub data ShownProposal { version: Text, chart: Chart, changes: List<Text> }
 
 export query current(staff: Staff, db: State, evening_id: Text) -> ShownProposal? {
+  // The chart and the version are the same proposal's.
+  claim if succeeds and result is some(shown) {
+    db.saved_proposal(evening_id) is some(draft)
+      and shown.version == draft.version
+      and shown.chart.shows(draft.seating)
+  }
+
   viewer = access.viewer(db, User.of_staff(staff))
   saved = evenings.saved_evening(db, evening_id)
   draft = try access.proposal(db, viewer, evening_id)
@@ -36,7 +44,7 @@ export mutation propose(_: Staff, edit db: State, edit tx: Tx, evening_id: Text)
 
   basis = db.basis_for(saved)
   seating = proposal.propose(basis, db.evenings_in(saved.season_id), saved.earlier_tables)
-  db.put_proposal(evening_id, Proposal { version: tx.new_id(), basis, seating })
+  save(edit db, edit tx, evening_id, basis, seating)
 }
 
 // The secretary may know of a reason to keep two players apart. This can't change who sits.
@@ -54,7 +62,7 @@ export mutation swap(
   seating = draft.swapped(first_id, second_id)
     else fail calls.invalid("Only players who have seats can be swapped.")
 
-  db.put_proposal(evening_id, Proposal { version: tx.new_id(), basis: draft.basis, seating })
+  save(edit db, edit tx, evening_id, draft.basis, seating)
 }
 
 export mutation confirm(
@@ -64,6 +72,13 @@ export mutation confirm(
   evening_id: Text,
   version: Seen<Text>,
 ) {
+  // What's confirmed is the proposal that has the version that the secretary was shown.
+  claim if succeeds {
+    (old db).saved_proposal(evening_id) is some(draft)
+      and draft.version == version.value
+      and db.evenings.row(evening_id)?.stage == :seated(draft.seating)
+  }
+
   viewer = access.viewer(db, User.of_staff(staff))
   saved = open_evening(db, evening_id, tx.now)
   draft = up_to_date(db, viewer, evening_id, saved, version)
@@ -75,6 +90,15 @@ export mutation confirm(
 // Takes back a confirmed seating, so that members can sign up again.
 export mutation reopen(_: Staff, edit db: State, edit tx: Tx, evening_id: Text) {
   db.evenings.put(evening_id, evenings.changeable(db, evening_id, tx.now).reopened())
+}
+
+// Every proposal is saved here, under a version that nobody has seen yet.
+fn save(edit db: State, edit tx: Tx, evening_id: Str, basis: Basis, seating: Seating) {
+  claim before State.put_proposal(_, _, draft) {
+    last Tx.new_id(_) returned id and draft.version == id
+  }
+
+  db.put_proposal(evening_id, Proposal { version: tx.new_id(), basis, seating })
 }
 
 fn open_evening(db: State, id: Str, now: Moment) -> Evening {

@@ -125,19 +125,53 @@ test "a secretary can't confirm another's newer proposal unseen" with scenarios 
 
 test "of a sign-up and a confirmation at the same moment, just one goes through" with scenarios {
   play(() => {
+    (secretary, (ann, ann_id)) = (open_league(), member("ann"))
+    id = posted(secretary, "2027-03-05")
+    sign_up_all(secretary, id, add_players(secretary, "A B C"))
+    racing = [
+      secretary.new_call(Server.proposals.confirm(id, proposed(secretary, id))),
+      ann.new_call(Server.sign_ups.add(id, ann_id)),
+    ]
     simulate(only: [], () => {
-      (secretary, (ann, ann_id)) = (open_league(), member("ann"))
-      id = posted(secretary, "2027-03-05")
-      sign_up_all(secretary, id, add_players(secretary, "A B C"))
-      racing = [
-        secretary.new_call(Server.proposals.confirm(id, proposed(secretary, id))),
-        ann.new_call(Server.sign_ups.add(id, ann_id)),
-      ]
       went_through = tasks.map_index(2, i => racing[i].send().status() == 200)
       expect went_through[0] != went_through[1]
       expect confirmed(ann, id) == if went_through[0] { "A B C" } else { "none" }
       expect signed_up(ann, id) == if went_through[0] { "A B C" } else { "A B C ann" }
     })
+  })
+}
+
+test "a swap at the same moment as a confirmation is never confirmed unseen" with scenarios {
+  play(() => {
+    (first, (second, _)) = (open_league(), invited("bo", :secretary))
+    (id, six) = (posted(first, "2027-03-05"), add_players(first, "A B C D E F"))
+    sign_up_all(first, id, six)
+    seen = proposed(first, id)
+    racing = [
+      first.new_call(Server.proposals.confirm(id, seen)),
+      second.new_call(Server.proposals.swap(id, seen, six[0], six[5])),
+    ]
+    simulate(only: [], () => {
+      went_through = tasks.map_index(2, i => racing[i].send().status() == 200)
+      expect went_through[0] != went_through[1]
+      expect confirmed(first, id) == if went_through[0] { "A B C | D E F" } else { "none" }
+    })
+  })
+}
+
+test "a version isn't used again after its proposal has gone, or after a restart" with scenarios {
+  play(() => {
+    secretary = open_league()
+    id = posted(secretary, "2027-03-05")
+    sign_up_all(secretary, id, add_players(secretary, "A B C"))
+    seen = proposed(secretary, id)
+    secretary.send(Server.proposals.confirm(id, seen))
+    secretary.send(Server.proposals.reopen(id))
+    kill()
+    start([])
+    _ = proposed(secretary, id)
+    expect secretary.send(Server.proposals.confirm(id, seen)) fails e
+      and e.message == "The proposal has changed since you saw it, so look again."
   })
 }
 

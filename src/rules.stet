@@ -43,6 +43,14 @@ pub State is saved_state.Stored {
     kept_queue = tx.keeps_rule("a proposal seats the front of the queue", follow_queue)
     proved require kept_queue
 
+    // Each version is a new id, and a proof isn't told that those sort after the earlier ones.
+    has_new_version = proposals.all_changes(before.proposals, (_, was, saved) => {
+      (some(earlier), some(later)) = (opened(was), opened(saved)) else return true
+      later.version > earlier.version
+    })
+
+    tx.guard_rule("a proposal that changes gets a later version", has_new_version)
+
     only_up_to_date = evenings.all_changes(before.evenings, (id, was, saved) => {
       before.is_seated_as_proposed(id, was, saved)
     })
@@ -131,8 +139,10 @@ pub State is saved_state.Stored {
   }
 }
 
-fn opened(stored: Private<Proposal>?) -> Proposal? {
-  copy (try (try stored).read(private_rows.read_as(secretaries)))
+fn opened(stored: Private<Proposal>?) -> read Proposal? {
+  from stored
+
+  (try stored).read(private_rows.read_as(secretaries))
 }
 
 // In each of these, an evening is none before it's posted and after it's deleted.

@@ -108,6 +108,11 @@ pub fn State.basis_for(self, saved: Evening) -> Basis {
 // The owner of every proposal. Members mustn't count on a table that may never be confirmed.
 pub const secretaries = "secretaries"
 
+// Only a claim can call this, so it shows nobody anything.
+pub spec fn State.saved_proposal(self, evening_id: Str) -> Proposal? {
+  (try @proposals.row(evening_id)).read(private_rows.read_as(secretaries))
+}
+
 pub fn State.put_proposal(edit self, evening_id: Str, take draft: Proposal) {
   @proposals.put(evening_id, Private(secretaries, draft))
 }

@@ -279,3 +279,12 @@ test "an evening isn't seated again with a mark for someone who now has no seat"
   with_both = Evening { ..confirmed, no_shows: reopened.no_shows }
   expect not is_allowed_from(before, "sec", start, it => it.evenings.put("sunday", with_both))
 }
+
+test "a proposal that changes gets a later version" {
+  basis = sample().basis_for(sunday())
+  other_seats = split(basis.entrants.reversed(), [3])
+  for (version, expected) in [("2", true), ("1", false), ("0", false)] {
+    changed = Proposal { version, basis, seating: other_seats }
+    expect is_allowed("sec", league => league.put_proposal("sunday", changed)) == expected
+  }
+}

@@ -132,9 +132,9 @@ pub fn Seating.follows_queue(self, entrants: [Entrant]) -> Bool {
   }
 
   (line, sitters) = (queue(entrants), @seated())
-  sitters.size <= line.size
-    and sitters.all(sitter => line[..sitters.size].has(sitter))
-    and @waiting == line[sitters.size..]
+  if sitters.size > line.size { return false }
+  (front, rest) = (line[..sitters.size], line[sitters.size..])
+  sitters.all(sitter => front.has(sitter)) and @waiting == rest
 }
 
 // Seats the front of the queue. `places` says in what order they fill the tables, and can't change
