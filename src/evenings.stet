@@ -6,6 +6,7 @@ import ./league/evening
 import ./league/evening { Evening }
 import ./league/season { Season }
 import ./letters
+import ./players
 import ./seasons
 import ./state { State }
 
@@ -31,7 +32,10 @@ export mutation update(
   notice = change.over(saved.notice)
   (season_id, in_season) = season_for(db, notice)
   starts = start_of(notice, in_season)
-  if starts != saved.starts { check_is_ahead(starts, tx.now) }
+  if starts != saved.starts {
+    check_is_ahead(starts, tx.now)
+    check_none_retired(db, saved)
+  }
 
   // Nobody has missed an evening that's been put off.
   no_shows = if starts == saved.starts { saved.no_shows } else { [] }
@@ -128,5 +132,20 @@ fn start_of(notice: Notice, in_season: Season) -> Moment {
 fn check_is_ahead(starts: Moment, now: Moment) {
   if starts <= now {
     fail calls.invalid("That time has already passed.", field: "date")
+  }
+}
+
+// Retiring leaves a player on the evenings that have begun. If one of those is put off, they would
+// take a seat from someone who still plays.
+fn check_none_retired(db: State, saved: Evening) {
+  claim if succeeds {
+    every id in saved.sign_ups { db.players.row(id)?.is_active == true }
+  }
+
+  for id in saved.sign_ups {
+    player = players.saved_player(db, id)
+    if not player.is_active {
+      fail calls.invalid("{player.name} has retired from the league, so withdraw them first.")
+    }
   }
 }

@@ -35,6 +35,25 @@ pub State is saved_state.Stored {
     )
     proved require kept_own_sign_up
 
+    only_while_open = evenings.all_changes(before.evenings, (_, was, saved) => {
+      after.may_take_sign_ups(was, saved)
+    })
+
+    kept_closed = tx.keeps_rule(
+      "only an open evening takes a sign-up, and only of a player who hasn't retired",
+      only_while_open,
+    )
+    proved require kept_closed
+
+    retired_are_off = players.all_changes(before.players, (id, was, saved) => {
+      has_retired = was?.is_active == true and saved?.is_active == false
+      not has_retired or not after.has_coming_evening(id, tx.now)
+    })
+
+    kept_retired_off =
+      tx.keeps_rule("a player who retires is off every evening that hasn't begun", retired_are_off)
+    proved require kept_retired_off
+
     follow_queue = proposals.all_changes(before.proposals, (_, _, saved) => {
       draft = opened(saved) else return true
       draft.seating.follows_queue(draft.basis.entrants)
@@ -156,6 +175,29 @@ fn is_revision_kept(before: Evening?, after: Evening?) -> Bool {
 fn is_own_sign_up(player_id: Text?, before: Evening?, after: Evening?, now: Moment) -> Bool {
   (some(id), some(was), some(saved)) = (player_id, before, after) else return false
   now < was.starts and (saved == was.with_sign_up(id) or saved == was.without_sign_up(id))
+}
+
+// Moving an evening counts as signing its players up for the new time. `self` is the State after
+// the change.
+fn State.may_take_sign_ups(self, before: Evening?, after: Evening?) -> Bool {
+  saved = after else return true
+  was = before else return saved.sign_ups.is_empty()
+  saved.sign_ups.all(id => {
+    is_active = @players.get(id)?.is_active == true
+    if was.sign_ups.has(id) {
+      is_active or saved.starts == was.starts
+    } else {
+      is_active and was.stage is :open
+    }
+  })
+}
+
+fn State.has_coming_evening(self, player_id: Text, now: Moment) -> Bool {
+  claim result == any id: Text {
+    @evenings.row(id) is some(it) and now < it.starts and it.sign_ups.has(player_id)
+  }
+
+  @evenings.all().to_list().any(((_, it)) => now < it.starts and it.sign_ups.has(player_id))
 }
 
 fn is_seating_kept(before: Evening?, after: Evening?) -> Bool {

@@ -36,7 +36,14 @@ export mutation withdraw(
 
 // Takes a player off every evening that hasn't begun.
 pub fn withdraw_from_all(edit db: State, edit tx: Tx, player_id: Str) {
-  for id in db.evenings.all().keys() {
+  ids = db.evenings.all().keys()
+  for done, id in ids {
+    invariant every key: Text { db.evenings.row(key) is none or ids.has(key) }
+    invariant every i in 0..done {
+      db.evenings.row(ids[i]) is some(it)
+        and (tx.now >= it.starts or not it.sign_ups.has(player_id))
+    }
+
     saved = evenings.saved_evening(db, id)
     if tx.now < saved.starts and saved.sign_ups.has(player_id) {
       take_off(edit db, edit tx, id, saved, player_id)

@@ -143,6 +143,22 @@ test "retiring takes a player off the evenings that haven't begun" with scenario
   })
 }
 
+test "an evening isn't put off with a player on it who has retired since it began" with scenarios {
+  play(() => {
+    secretary = open_league()
+    (id, two) = (posted(secretary, "2027-03-01"), add_players(secretary, "Uwe Otto"))
+    sign_up_all(secretary, id, two)
+    wait(10h)
+    secretary.send(Server.players.set_active(two[0], false))
+    put_off = calls.Edit.of(notice_for("2027-03-01"), notice_for("2027-03-08"))
+    expect secretary.send(Server.evenings.update(id, put_off)) fails e
+      and e.message == "Uwe has retired from the league, so withdraw them first."
+    secretary.send(Server.sign_ups.withdraw(id, two[0]))
+    _ = secretary.send(Server.evenings.update(id, put_off))
+    expect signed_up(secretary, id) == "Otto"
+  })
+}
+
 test "members who all sign up at once, and twice, are each listed once" with scenarios {
   play(() => {
     id = posted(open_league(), "2027-03-05")

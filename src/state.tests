@@ -288,3 +288,42 @@ test "a proposal that changes gets a later version" {
     expect is_allowed("sec", league => league.put_proposal("sunday", changed)) == expected
   }
 }
+
+test "only an open evening takes a sign-up" {
+  var before = sample()
+  closed = each(with_sunday_seated().1, Evening { ..sunday(), stage: :canceled })
+  before.evenings.put("sunday", closed)
+  with_ed = closed.with_sign_up("ed")
+  expect not is_allowed_from(before, each("ed", "sec"), start - 1h, league => {
+    league.evenings.put("sunday", with_ed)
+  })
+
+  expect not is_allowed("sec", league => league.evenings.put("new", sunday()))
+}
+
+fn retire(edit league: State, name: Str) {
+  _ = league.players.update(name, player => { player.is_active = false })
+}
+
+test "a player who has retired isn't signed up, or carried along when an evening is put off" {
+  var before = sample()
+  retire(edit before, "ann")
+  (with_ann, with_bo) = (friday().with_sign_up("ann"), friday().with_sign_up("bo"))
+  (renumbered, put_off) =
+    (Evening { ..sunday(), revision: 4 }, Evening { ..sunday(), starts: start + 24h })
+  expect is_allowed_from(before, "sec", start, league => league.evenings.put("friday", with_bo))
+  expect not is_allowed_from(
+    before,
+    "sec",
+    start,
+    league => league.evenings.put("friday", with_ann),
+  )
+  expect is_allowed_from(before, "sec", start, league => league.evenings.put("sunday", renumbered))
+  expect not is_allowed_from(before, "sec", start, league => league.evenings.put("sunday", put_off))
+}
+
+test "a player who retires is off every evening that hasn't begun" {
+  expect is_allowed("sec", league => retire(edit league, "ed"))
+  expect is_allowed("sec", start, league => retire(edit league, "ann"))
+  expect not is_allowed("sec", league => retire(edit league, "ann"))
+}
