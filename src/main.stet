@@ -17,6 +17,7 @@ import ./league/evening
 import ./people
 import ./proposals
 import ./routes
+import ./sign_ups
 import ./state { database }
 
 // Only a secretary, and the rule about confirming, can look inside a proposal.
@@ -25,6 +26,9 @@ claim never uses private_rows.read_as except [access.proposal, state.State.rules
 // A proposal is only saved under a new version, and only confirmed by naming that version.
 claim never uses state.State.put_proposal except [proposals.save]
 claim never uses evening.Evening.seated_by except [proposals.confirm]
+
+// Every withdrawal goes through the function that tells the secretaries if a seating lapses.
+claim never uses evening.Evening.without_sign_up except [sign_ups.take_off, state.State.rules]
 
 fn main() {
   system.private_file_modes()  // so that this machine's other users can't read what it saves

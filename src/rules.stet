@@ -14,7 +14,9 @@ pub State is saved_state.Stored {
     is_secretary = tx.role >= Role.secretary.rank()
 
     only_own_name = names.all_changes(before.names, (id, _, _) => id == tx.user_id)
-    tx.guard_rule("only a secretary sets someone else's name", only_own_name or is_secretary)
+    kept_names =
+      tx.keeps_rule("only a secretary sets someone else's name", only_own_name or is_secretary)
+    proved require kept_names
 
     are_untouched = players.all_changes(before.players, (_, _, _) => false)
       and seasons.all_changes(before.seasons, (_, _, _) => false)
@@ -103,6 +105,14 @@ pub State is saved_state.Stored {
     kept_marks = tx.keeps_rule("a no-show is marked only once they've missed a seat", marks_are_due)
     proved require kept_marks
 
+    canceled_first = evenings.all_changes(before.evenings, (_, was, saved) => {
+      saved is not none or was?.stage == :canceled
+    })
+
+    kept_until_canceled =
+      tx.keeps_rule("an evening is canceled before it's deleted", canceled_first)
+    proved require kept_until_canceled
+
     past_is_fixed = evenings.all_changes(before.evenings, (_, was, saved) => {
       is_record_kept(was, saved, tx.now)
     })
@@ -131,18 +141,32 @@ pub State is saved_state.Stored {
     kept_seats = checks.keeps_rule("a seated evening's no-shows all have seats", had_seats)
     proved require kept_seats
 
-    are_listed_once = after.evenings.all_new_values(
-      before.evenings,
-      it => it.sign_ups,
-      ids => Set.of(ids).size == ids.size and ids.all(id => after.players.has(id)),
-    )
-    checks.guard_rule("each sign-up is a different player's", are_listed_once)
+    are_listed_once = after.evenings.all_changes(before.evenings, (_, was, saved) => {
+      has_no_repeats(saved) or not has_no_repeats(was)
+    })
+
+    kept_once = checks.keeps_rule("nobody is signed up twice", are_listed_once)
+    proved require kept_once
+
+    are_players = after.evenings.all_changes(before.evenings, (_, was, saved) => {
+      ids = saved?.sign_ups else return true
+      ids.all(id => after.players.has(id) or was?.sign_ups.has(id) == true)
+    })
+
+    kept_to_roster = checks.keeps_rule("each sign-up is a player's", are_players)
+    proved require kept_to_roster
+
+    // Sign-ups and seatings name them for good.
+    none_removed = after.players.all_changes(before.players, (_, _, saved) => saved is not none)
+    kept_players = checks.keeps_rule("a player is never removed", none_removed)
+    proved require kept_players
 
     are_apart = after.seasons.all_changes(before.seasons, (id, _, saved) => {
       after.season_overlapping(id, saved else return true) is none
     })
 
-    checks.guard_rule("no two seasons share a day", are_apart)
+    kept_apart = checks.keeps_rule("no two seasons share a day", are_apart)
+    proved require kept_apart
 
     // This can be broken by saving an evening, or by changing its season.
     are_in_season = after.evenings.all_new_values(
@@ -150,11 +174,12 @@ pub State is saved_state.Stored {
       it => (it.season_id, it.notice.date),
       ((season_id, date)) => after.seasons.get(season_id)?.includes(date) == true,
     )
-      and after.seasons.all_changes(before.seasons, (id, _, saved) => {
-        after.evenings_in(id).all(it => saved?.includes(it.notice.date) == true)
+      and after.seasons.all_changes(before.seasons, (id, was, saved) => {
+        was is none or after.evenings_in(id).all(it => saved?.includes(it.notice.date) == true)
       })
 
-    checks.guard_rule("an evening is on one of its season's days", are_in_season)
+    kept_in_season = checks.keeps_rule("an evening is on one of its season's days", are_in_season)
+    proved require kept_in_season
   }
 }
 
@@ -165,6 +190,13 @@ fn opened(stored: Private<Proposal>?) -> read Proposal? {
 }
 
 // In each of these, an evening is none before it's posted and after it's deleted.
+
+fn has_no_repeats(after: Evening?) -> Bool {
+  claim result == if after is some(saved) { saved.sign_ups.all_distinct(id => id) }
+
+  saved = after else return true
+  Set.of(saved.sign_ups).size == saved.sign_ups.size
+}
 
 fn is_revision_kept(before: Evening?, after: Evening?) -> Bool {
   (some(was), some(saved)) = (before, after) else return true

@@ -39,6 +39,12 @@ pub fn withdraw_from_all(edit db: State, edit tx: Tx, player_id: Str) {
   ids = db.evenings.all().keys()
   for done, id in ids {
     invariant every key: Text { db.evenings.row(key) is none or ids.has(key) }
+    invariant every key: Text {
+      if (old db).evenings.row(key) is some(was) and db.evenings.row(key) is some(it) {
+        if was.sign_ups.all_distinct(x => x) { it.sign_ups.all_distinct(x => x) }
+      }
+    }
+
     invariant every i in 0..done {
       db.evenings.row(ids[i]) is some(it)
         and (tx.now >= it.starts or not it.sign_ups.has(player_id))
@@ -53,6 +59,10 @@ pub fn withdraw_from_all(edit db: State, edit tx: Tx, player_id: Str) {
 
 // Every withdrawal comes through here, so that no seating lapses unannounced.
 fn take_off(edit db: State, edit tx: Tx, evening_id: Str, saved: Evening, player_id: Text) {
+  claim if succeeds and saved.stage is :seated(_) and db.evenings.row(evening_id)?.stage == :open {
+    letters.tell_secretaries(_, evening_id) called
+  }
+
   left = saved.without_sign_up(player_id)
   if saved.stage is :seated(_) and left.stage is :open {
     letters.tell_secretaries(edit tx, evening_id)

@@ -61,6 +61,10 @@ pub fn State.player_of(self, account_id: Str) -> (Text, Player)? {
 
 // Returns a season, other than the one that has this id, that shares a day with `wanted`.
 pub fn State.season_overlapping(self, id: Str, wanted: Season) -> Season? {
+  claim (result is none) == every other_id: Text {
+    if @seasons.row(other_id) is some(other) { other_id == id or not other.overlaps(wanted) }
+  }
+
   all = @seasons.all().to_list()
   copy (try all.first_where(((other_id, other)) => other_id != id and other.overlaps(wanted))).1
 }

@@ -327,3 +327,14 @@ test "a player who retires is off every evening that hasn't begun" {
   expect is_allowed("sec", start, league => retire(edit league, "ann"))
   expect not is_allowed("sec", league => retire(edit league, "ann"))
 }
+
+test "a player is never removed" {
+  expect not is_allowed("sec", league => league.players.remove(each("ann", "ed")))
+}
+
+test "an evening is canceled before it's deleted" {
+  var before = sample()
+  before.evenings.put("friday", Evening { ..friday(), stage: :canceled })
+  expect is_allowed_from(before, "sec", start, league => league.evenings.remove("friday"))
+  expect not is_allowed("sec", league => league.evenings.remove("friday"))
+}

@@ -17,5 +17,10 @@ pub data Season {
 pub fn Season.includes(self, day: time.Date) -> Bool { @first_day <= day <= @last_day }
 
 pub fn Season.overlaps(self, other: Season) -> Bool {
+  // The rule and the code both call this, so only its claim would notice a mistake in it.
+  claim every day: time.Date {
+    if @includes(day) and other.includes(day) { result }
+  }
+
   @first_day <= other.last_day and other.first_day <= @last_day
 }
