@@ -16,21 +16,26 @@ pub fn is_admin(user: User) -> Bool { user.role >= Role.admin.rank() }
 pub check Viewer { pub readonly player_id: Text?, pub readonly is_secretary: Bool }
 
 pub fn viewer(db: State, user: User) -> Viewer {
-  player_id = db.player_of(user.id)?.0
-  if player_id is none and not is_secretary(user) {
-    fail calls.forbidden("The secretary hasn't let you in yet.").with_code("newcomer")
-  }
+  // Nobody is taken for a secretary, or for another player.
+  claim if succeeds { result.is_secretary == (user.role > Role.member.rank()) }
+  claim if succeeds and result.player_id is some(id) { db.players.row(id)?.account_id == user.id }
 
+  player_id = db.player_of(user.id)?.0
+  if player_id is none and not is_secretary(user) { fail not_let_in() }
   Viewer { player_id, is_secretary: is_secretary(user) }
 }
 
-// The only way for a query or a mutation to look inside a proposal.
+pub fn not_let_in() -> calls.CallError {
+  calls.forbidden("The secretary hasn't let you in yet.").with_code("newcomer")
+}
+
+// The only way for a query or a mutation to look inside a proposal, or to tell that there is one.
 pub fn proposal(db: State, viewer: Viewer, evening_id: Str) -> Proposal? {
   claim if result is not none { viewer.is_secretary }
   claim if viewer.is_secretary { result == db.saved_proposal(evening_id) }
 
   if not viewer.is_secretary { return none }
-  stored = try db.proposals.get(evening_id)
+  stored = try db.sealed_proposal(evening_id)
   copy (try stored.read(private_rows.read_as(state.secretaries)))
 }
 

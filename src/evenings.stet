@@ -56,7 +56,7 @@ export mutation cancel(_: Staff, edit db: State, edit tx: Tx, id: Text, seen: Se
   seen.check_unchanged(saved.notice)
   if saved.stage is :canceled { return }
   db.evenings.put(id, Evening { ..saved.reopened(), stage: :canceled })
-  db.proposals.remove(id)
+  db.remove_proposal(id)
   letters.tell_players(db, edit tx, id, saved)
 }
 

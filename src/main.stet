@@ -15,12 +15,14 @@ import server/saved_state
 import ./access
 import ./league/evening
 import ./people
+import ./privacy
 import ./proposals
 import ./routes
 import ./sign_ups
 import ./state { database }
 
-// Only a secretary, and the rule about confirming, can look inside a proposal.
+// Only a secretary, and the rules, can look inside a proposal or tell that there is one.
+claim never uses state.State.sealed_proposal except [access.proposal]
 claim never uses private_rows.read_as except [access.proposal, state.State.rules]
 
 // A proposal is only saved under a new version, and only confirmed by naming that version.

@@ -83,7 +83,7 @@ export mutation confirm(
   saved = open_evening(db, evening_id, tx.now)
   draft = up_to_date(db, viewer, evening_id, saved, version)
   db.evenings.put(evening_id, saved.seated_by(draft.seating))
-  db.proposals.remove(evening_id)
+  db.remove_proposal(evening_id)
   letters.tell_players(db, edit tx, evening_id, saved)
 }
 

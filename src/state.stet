@@ -45,7 +45,7 @@ pub type State {
   pub players: store.Table<Text, Player, store.InMemory, PlayerIndexes> = store.Table(),
   pub seasons: store.Table<Text, Season> = store.Table(),
   pub evenings: store.Table<Text, Evening, store.InMemory, EveningIndexes> = store.Table(),
-  pub proposals: store.Table<Text, Private<Proposal>> = store.Table(),  // by evening id
+  proposals: store.Table<Text, Private<Proposal>> = store.Table(),  // by evening id
 }
 
 pub State is store.Tables
@@ -116,6 +116,12 @@ pub const secretaries = "secretaries"
 pub spec fn State.saved_proposal(self, evening_id: Str) -> Proposal? {
   (try @proposals.row(evening_id)).read(private_rows.read_as(secretaries))
 }
+
+pub fn State.sealed_proposal(self, evening_id: Str) -> Private<Proposal>? {
+  @proposals.get(evening_id)
+}
+
+pub fn State.remove_proposal(edit self, evening_id: Str) { @proposals.remove(evening_id) }
 
 pub fn State.put_proposal(edit self, evening_id: Str, take draft: Proposal) {
   @proposals.put(evening_id, Private(secretaries, draft))
