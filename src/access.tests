@@ -1,14 +1,16 @@
-import calls { Seen }
+import calls { Edit, Seen }
 import server/access_test { Customer }
-import server/scenarios { anonymous }
+import server/scenarios { TestClient, anonymous, checkpoint }
 import server/two_worlds
-import ./account { joined, signed_in }
-import ./evenings { open_league, posted }
+import ./account { joined, mailed_code, signed_in }
+import ./evenings { notice_for, open_league, posted }
 import ./main { play }
 import ./people { invited }
-import ./players { member }
+import ./players { member, player_id_of }
 import ./proposals { seated }
+import ./seasons { spring }
 import ./sign_ups { add_players, sign_up_all }
+import ./reset
 
 // This fails if a user can see or change what's another's, or use what's only for staff. It finds
 // each export by itself. What the app is meant to share is listed here.
@@ -37,6 +39,14 @@ test "only a secretary can tell what a member's email address is" with scenarios
       () => admin.post_call(Server.people.invite("Ann", "ann@example.com", :member)),
       () => admin.post_call(Server.people.invite("Ann", "amy@example.com", :member)),
     )
+
+    notice = notice_for("2027-03-05")
+    for outsider in [bo, anonymous()] {
+      _ = outsider.post_call(Server.seasons.add(spring()))
+      _ = outsider.post_call(Server.evenings.post(notice))
+      _ = outsider.post_call(Server.evenings.update("a guess", Edit.of(notice, notice)))
+      _ = outsider.post_call(Server.evenings.cancel("a guess", Seen.of(notice)))
+    }
   })
 }
 
@@ -59,6 +69,8 @@ test "a member can't tell that a seating has been proposed" with scenarios {
     ] {
       expect ann.send(call) fails e and e.kind is :forbidden
     }
+
+    use_reset_link(ann, admin, "cy")
   })
 }
 
@@ -70,7 +82,20 @@ test "a newcomer can't tell who plays, or when" with scenarios {
       id = seated(admin, "2027-03-05", add_players(admin, "A B C"))
       admin.post_call(Server.proposals.reopen(id))
     })
+
+    guess = Seen.of(Text("a guess"))
+    for i, outsider in [mal, anonymous()] {
+      _ = outsider.post_call(Server.proposals.swap("a guess", guess, "A", "B"))
+      use_reset_link(outsider, admin, "spare-{i}")
+    }
   })
+}
+
+// The link is for a spare account, since using one signs its owner out.
+fn use_reset_link(outsider: TestClient, admin: TestClient, spare: Str) {
+  since = checkpoint()
+  admin.send(Server.people.invite(spare, "{spare}@example.com", :member))
+  outsider.send(Server.reset.set_password(mailed_code(spare, since), "a-password"))
 }
 
 // List what a lower role may use after `except`, so that a route that's added later is refused too.
@@ -90,11 +115,13 @@ fn set_up_users(name: Str) -> Customer {
   expect signed_out.post("/_calls/sign_out", "").status() == 204
   ((clerk, _), (leaver, leaver_id)) =
     (invited("clerk-{name}", :secretary), invited("left-{name}", :secretary))
-  (user, player_id) = member(name)
+  (user, _) = invited(name)
+  player_id = player_id_of(user) else panic("an invitation puts them on the roster")
 
   evening_id = posted(admin, "2027-06-04")
   user.send(Server.sign_ups.withdraw(evening_id, player_id))
   user.send(Server.sign_ups.add(evening_id, player_id))
+  _ = member("late-{name}")  // Letting someone in works only once, so it comes last.
   Customer {
     people: [user],
     staff: [copy admin, copy clerk],  // They may see every user's data.
