@@ -48,6 +48,6 @@ The brief leaves these open. Each has the answer that the app gives today.
 - Confirming a seating closes the sign-ups, and a secretary can reopen them. Its evening can't be moved to another season, or given a number of tables that would change who sits, until then.
 - Repeat opponents and evenings owed are counted within one season.
 - A secretary can swap two seated players in a proposal, but can't choose who sits and who waits.
-- The proposal after a seating has lapsed moves as few players as it can, even if that leaves more repeat opponents.
+- The proposal after a seating has lapsed moves as few players as it can with the tables of four still first, even if that leaves more repeat opponents.
 - A no-show hasn't met their table. Their mark stays if the evening is reopened and they're seated again, and is cleared if it's put off.
 - Players who have signed up and have an account are mailed when a seating is confirmed, and when the evening is moved, canceled or put back on. The other secretaries are mailed when someone withdraws from a seat, or loses it by retiring. A mail says how things stand as it's sent, and isn't sent once the evening is over or deleted.
