@@ -5,8 +5,10 @@ import ./account { joined, signed_in }
 import ./main { play }
 import ./players { member }
 import ./league/evening { Timing }
-import ./seasons { SeasonDetails, day, spring }
+import ./seasons { SeasonDetails, day, running, spring }
+import ./proposals { seated }
 import ./schedule
+import ./sign_ups { add_players }
 
 // An evening at 19:00 in Berlin, which in March is 18:00 UTC.
 pub fn notice_for(date: Str, table_limit: Int = 2) -> Notice {
@@ -108,6 +110,36 @@ test "a season can't be changed in a way that strands its evenings" with scenari
       and e.message == "The time zone can't change once evenings are posted."
     expect secretary.send(Server.seasons.remove(Seen.of(listed))) fails e
       and e.message == "A season that has evenings can't be deleted."
+  })
+}
+
+test "no-shows are kept when an evening is edited, and cleared when it's put off" with scenarios {
+  play(() => {
+    secretary = open_league()
+    three = add_players(secretary, "A B C")
+    id = seated(secretary, "2027-03-01", three)
+    wait(10h)
+    secretary.send(Server.evenings.set_no_show(id, three[1], true))
+    var saved = notice_for("2027-03-01")
+    for (edited, no_shows) in [(notice_for("2027-03-01", 3), "B"), (notice_for("2027-03-08"), "")] {
+      saved = secretary.send(Server.evenings.update(id, Edit.of(saved, edited)))
+      chart = secretary.send(Server.schedule.one(id)).chart else panic("it's still seated")
+      expect chart.tables[0].seats.filter(it => it.is_no_show).map(it => it.name).join("")
+        == no_shows
+    }
+  })
+}
+
+test "a seated evening has to be reopened before it moves to another season" with scenarios {
+  play(() => {
+    secretary = open_league()
+    _ = secretary.send(Server.seasons.add(running("Summer", "2027-07-01", "2027-09-01")))
+    id = seated(secretary, "2027-03-05", add_players(secretary, "A B C"))
+    moving = Server.evenings.update(id, Edit.of(notice_for("2027-03-05"), notice_for("2027-07-02")))
+    expect secretary.send(moving) fails e
+      and e.message == "That would change who sits, so reopen the sign-ups first."
+    secretary.send(Server.proposals.reopen(id))
+    expect secretary.send(moving) == notice_for("2027-07-02")
   })
 }
 

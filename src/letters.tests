@@ -6,6 +6,7 @@ import ./people { invited }
 import ./players { member }
 import ./proposals { proposed, seated }
 import ./sign_ups { add_players, sign_up_all }
+import ./account
 
 // The first line of each mail to them.
 fn news(name: Str, since: Checkpoint) -> List<Text> {
@@ -75,5 +76,54 @@ test "players are mailed if an evening is moved, canceled or put back on" with s
     expect news("ann", since)[1] == "This evening has been canceled."
     secretary.send(Server.evenings.restore(id))
     expect news("ann", since)[2].starts_with("You're signed up for this evening.")
+    var elsewhere = copy saturday
+    elsewhere.venue = "Town hall"
+    _ = secretary.send(Server.evenings.update(id, Edit.of(saturday, elsewhere)))
+    expect news("ann", since).size == 4
+    expect last_as_reply(since.outgoing_calls("MAIL ann@example.com")).body.contains("Town hall")
   })
+}
+
+test "a mail that's held up says how things stand when it's sent" with scenarios {
+  play(() => {
+    (secretary, (ann, ann_id), (_, bo_id)) = (open_league(), member("ann"), member("bo"))
+    four = [ann_id] + add_players(secretary, "A B C")
+    set_peer("smtp", :down)
+    id = seated(secretary, "2027-03-05", four + [bo_id])
+    ann.send(Server.sign_ups.withdraw(id, ann_id))
+    secretary.send(Server.proposals.confirm(id, proposed(secretary, id)))
+    kill()
+    start([])
+    since = relay_restored()
+
+    // Bo was waiting when the first of his two was queued.
+    expect news("bo", since) == ["You're at table 1.", "You're at table 1."]
+    expect news("ann", since).is_empty() and news("admin", since).is_empty()
+  })
+}
+
+test "a mail isn't sent once its evening is over or deleted, or to a disabled account"
+    with scenarios {
+  play(() => {
+    (secretary, (_, ann_id), (bo, bo_id)) = (open_league(), member("ann"), member("bo"))
+    three = add_players(secretary, "A") + [ann_id, bo_id]
+    set_peer("smtp", :down)
+    [_, deleted, _] = ["01", "05", "12"].map(day => seated(secretary, "2027-03-{day}", three))
+      else panic("that's three")
+    secretary.send(Server.evenings.cancel(deleted, Seen.of(notice_for("2027-03-05"))))
+    secretary.send(Server.evenings.remove(deleted))
+    secretary.send(Server.people.set_disabled(bo.send(Server.account.me()).id, true))
+    wait(21h + 10m)
+    since = relay_restored()
+    expect news("ann", since).size == 1 and news("bo", since).is_empty()
+    expect last_as_reply(since.outgoing_calls("MAIL ann@example.com")).body.contains("March 12")
+  })
+}
+
+// Brings the mail relay back, and waits for the letters to be tried again.
+fn relay_restored() -> Checkpoint {
+  since = checkpoint()
+  set_peer("smtp", :ok)
+  wait(2h)
+  since
 }
