@@ -124,7 +124,7 @@ pub State is saved_state.Stored {
 
   // A new release also tests these on the rows that it starts with, as if each had just been added.
   fn invariants(before: State, after: State, edit checks: saved_state.Checks) {
-    // A proof starts from any rows at all, so this lets off a row that was unfair already. The test
+    // A proof starts from any rows at all, so these let off a row that was wrong already. The test
     // at the start rules those out.
     are_fair = after.evenings.all_changes(before.evenings, (_, was, saved) => {
       saved?.has_fitting_seating() != false or was?.has_fitting_seating() == false
@@ -148,6 +148,7 @@ pub State is saved_state.Stored {
     kept_once = checks.keeps_rule("nobody is signed up twice", are_listed_once)
     proved require kept_once
 
+    // In a change, the rule about taking sign-ups refuses these first. This one covers a start.
     are_players = after.evenings.all_changes(before.evenings, (_, was, saved) => {
       ids = saved?.sign_ups else return true
       ids.all(id => after.players.has(id) or was?.sign_ups.has(id) == true)
@@ -168,7 +169,7 @@ pub State is saved_state.Stored {
     kept_apart = checks.keeps_rule("no two seasons share a day", are_apart)
     proved require kept_apart
 
-    // This can be broken by saving an evening, or by changing its season.
+    // This can be broken by saving an evening, or by changing a season that it may be in.
     are_in_season = after.evenings.all_new_values(
       before.evenings,
       it => (it.season_id, it.notice.date),
