@@ -7,6 +7,7 @@ The brief leaves these open. Each has the answer that the app gives today.
 - **Who sits when two people owe the same?** Whoever has been on the waiting list more often this season, and then whoever signed up first.
 - **What if someone withdraws from a confirmed seating?** If they were waiting, it stands. If they had a seat, it lapses and sign-ups reopen until the secretary confirms another, since their table might be left with two, or with a free chair while someone waits.
 - **Can anyone become a member?** Anyone can make an account, but the secretary has to let them in. A newcomer owes the most evenings, so a stranger would otherwise take a member's seat.
+- **What if an evening that has begun is put off, and someone on it has retired since?** The move is refused until the secretary withdraws them, so that they don't take a seat from someone who still plays.
 
 ## Rules that must always hold
 
@@ -42,7 +43,7 @@ The brief leaves these open. Each has the answer that the app gives today.
 - An evening has to be canceled before it's deleted, and a season has to have no evenings.
 - A secretary can change the sign-ups and the seating until the evening is over. One that was never seated can be seated at any time afterward, and counts for nobody until then.
 - A canceled evening takes no new sign-ups, and keeps those that it had in case it's put back on.
-- A player who retires is taken off every evening that hasn't begun, and can't be signed up. One that has begun can't be put off until they're withdrawn from it. They can still look at the league until their account is disabled. Disabling an account doesn't retire its player.
+- A player who retires is taken off every evening that hasn't begun, and can't be signed up. They can still look at the league until their account is disabled. Disabling an account doesn't retire its player.
 - As few tables are used as possible, with the tables of four first.
 - A proposal is also out of date if the number of tables changes, or what its players owe, or if someone withdraws and signs up again. A seating that's been confirmed stands when what they owe changes.
 - Confirming a seating closes the sign-ups, and a secretary can reopen them. Its evening can't be moved to another season, or given a number of tables that would change who sits, until then.

@@ -14,27 +14,38 @@ The admin is a secretary, and can appoint more. Any admin can demote or disable 
 ## What's proved
 `stet prove` shows these for every change that the server can make. They're also checked as each one is saved.
 - Every confirmed table has three or four players, an evening uses no more tables than it has, and no other choice of tables would seat more.
-- A confirmed seating has just those who signed up, each seated or waiting.
-- Nobody waits while someone sits whom the seating lists as owing fewer evenings.
+- A confirmed seating has just those who signed up, each seated or waiting. Nobody is signed up twice.
+- Those who owe the most evenings sit first, then those who have waited most often, and then those who signed up first. The waiting list is in that order too, and a swap changes neither.
+- Those figures are what the season's saved evenings add up to when the seating is confirmed. An evening counts for those who had a seat and weren't marked as no-shows.
 - A seating is only confirmed from a proposal, and not if the sign-ups have changed since, even if they changed back.
+- Until a seating is taken back, it keeps its tables, its figures and the order of its waiting list, and only loses those who withdraw from that list.
+- A no-show is marked only for someone who had a seat, once the evening has begun, and no mark follows an evening to another time.
+- Only an open evening takes a sign-up. A retired player is taken off the evenings that haven't begun, and isn't signed up or carried along when one is put off.
 - A member changes nobody's sign-up but their own, and only before the evening begins. Only a secretary changes the roster, a season or a proposal.
-- Once a seated evening is over, only its no-shows change.
+- Once a seated evening is over, only its no-shows change. An evening is canceled before it's deleted, and a player is never removed.
+- No two seasons share a day, and an evening is on one of its season's days.
 
-These are proved of the functions that work them out.
-- Proposing gives a seating that meets the first three rules, with at least one table if three have signed up.
-- What a player owes, and has still to play, is counted from the evenings at which they had a seat and weren't a no-show. Gathering a season's evenings for that count is only tested.
-- Only the confirming rule, and one function that answers only to a secretary, can look inside a saved proposal. Telling who is a secretary there is only tested.
+These are proved of the functions that do the work.
+- The seating that's confirmed is the proposal whose version the secretary sent, and they're shown each version with that proposal's chart. Every proposal is saved under a new id. That the store never repeats an id is taken on trust, and a check on each save refuses a proposal that changes without a later one. That the page draws the chart and sends its version is only tested.
+- Proposing gives a seating that meets the rules about tables and the queue, with at least one table if three have signed up.
+- A seating stands when someone withdraws from its waiting list, and lapses when someone gives up a seat. The one function that withdraws players, which retiring uses too, then always asks for the secretaries to be mailed. Who gets that mail is only tested.
+- What a player has still to play is counted from the evenings that have begun and count for them. That the standings pass it the right season, and show its answer, is only tested.
+- Apart from the rules, only a function that answers just to secretaries can look inside a saved proposal, or look up whether there is one.
+- A newcomer gets one fixed refusal from the schedule, the seasons, the standings and signing up, whatever is saved. That covers the exports that src/privacy.stet lists.
 
-## What's only checked or tested
-- These are checked on every save, and not proved: nobody is signed up twice, a proposal's seating lists what its players really owed, no two seasons overlap, and an evening lies within its season.
+The proofs trust Stet's store, and its sign-in to say who is calling and with what role. They say nothing of a call that panics, which saves nothing. A seating that an earlier release proposed or confirmed is checked at start-up for its tables and its players, and that those it lists as owing most sit. How its ties were broken isn't checked, and nor are the figures in one that's confirmed.
+
+## What's only tested
+- That a valid request is accepted. A server that refused everything would keep the rules above, so generated seasons are run on the server and on a plain model. The two have to agree on what's refused, who sits, who waits and everyone's standing.
 - Avoiding repeat opponents is a search, which may miss the best answer. Tests compare it with trying every seating, for up to ten players, and run 403 sign-ups through the built server.
-- The rest is only tested: how ties are broken, that the secretary confirms the proposal they saw, what newcomers and visitors can see, the mail, and everything on the page. The tests include stale screens, races, lost replies and crashes.
+- Moving as few players as possible after a lapse is compared with trying every seating for up to ten players, and with a count of the fewest moves for up to 66.
+- That only secretaries learn email addresses, what visitors can see, who may change accounts and roles, the mail, and everything on the page. The tests include stale screens, races, lost replies and crashes.
 
 To run it all, use `stet prove --thorough` and `stet test --thorough --scripts`. Run `stet accept` after changing a saved type.
 
 ## The code
 - src/league/ has the league's rules, with no server in them. Start with seating.stet.
-- src/state.stet is what's saved, src/rules.stet is what every change has to follow, and src/access.stet says who may see and do what. The other files in src/ export what the page calls.
+- src/state.stet is what's saved, src/rules.stet is what every change has to follow, and src/access.stet says who may see and do what. src/privacy.stet is the proof about newcomers. The other files in src/ export what the page calls.
 - site/ is the page, which starts in site/src/app.stet.
 
 The page uses Stet's data table, dialogs, menus, combobox and toasts. It leaves out extra/sortable, since dragging moves one player and would leave a table of two or five, so the secretary swaps two instead. Accounts is the starter's own list.
