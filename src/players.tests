@@ -101,6 +101,15 @@ test "an invitation puts someone on the roster, and withdrawing it keeps their r
   })
 }
 
+test "inviting an address again under another name says whose record it has" with scenarios {
+  play(() => {
+    secretary = signed_in("admin")
+    secretary.send(Server.people.invite("Uwe", "gerda@example.com", :member))
+    expect secretary.send(Server.people.invite("Gerda", "gerda@example.com", :member)) fails e
+      and e.message == "They're already on the roster, as Uwe."
+  })
+}
+
 test "only a secretary reads or changes the roster" with scenarios {
   play(() => {
     ((ann, id), mal) = (member("ann"), joined("mal"))
