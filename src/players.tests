@@ -1,3 +1,4 @@
+import calls { Edit }
 import test_tabs { BrowserTab, css, role }
 import server/scenarios { TestClient, checkpoint }
 import ./account { joined, signed_in }
@@ -130,5 +131,87 @@ test "the first admin puts themselves on the roster" with scenarios, test_tabs {
     tab.type(role(:field), "Gerda")
     tab.click(role(:button, "Put on the roster"))
     expect column(tab, 1) == ["Gerda"] and not tab.is_visible("I play too")
+  })
+}
+
+const names: List<Text> = ["Uwe Lorenz", "Gerda Voß", "Otto Jürgens"]
+
+type Name = Int where 0 <= it <= 2
+type Row = Int where 0 <= it <= 2
+type Address = Int where 0 <= it <= 1
+
+// Every way in which a player gets a name, or an account gets a record.
+type Naming = add(Name) | rename(Row, Name) | let_in(Name) | invite(Address, Name)
+
+// A plain model of one line of the roster. `email` is "" for a player who has no account.
+data Line { name: Int, email: Text = "" }
+
+// Returns whether the step is allowed.
+fn model_naming(edit lines: List<Line>, step: Naming) -> Bool {
+  match step {
+    :add(name) => {
+      if lines.any(it => it.name == name) { return false }
+      lines.push(Line { name })
+      true
+    }
+    :rename(row, name) => {
+      if lines.find_where(it => it.name == name) is some(other) { return other == row }
+      lines[row].name = name
+      true
+    }
+    :let_in(name) => lines.all(it => it.email != "new@example.com")
+      and model_linking(edit lines, "new@example.com", name)
+    :invite(address, name) => model_linking(edit lines, "{address}@example.com", name)
+  }
+}
+
+// An account gets the record that has the name, unless either belongs to another.
+fn model_linking(edit lines: List<Line>, email: Text, name: Int) -> Bool {
+  if lines.first_where(it => it.email == email) is some(own) { return own.name == name }
+  if lines.any(it => it.name == name and not it.email.is_empty()) { return false }
+  row = lines.find_where(it => it.name == name) else {
+    lines.push(Line { name, email })
+    return true
+  }
+
+  lines[row].email = email
+  true
+}
+
+// The roster, with the oldest record first.
+fn records(secretary: TestClient) -> List<RosterEntry> {
+  secretary.send(Server.players.roster()).players.sorted_by(it => it.id[..])
+}
+
+fn send_naming(secretary: TestClient, newcomer_id: Str, step: Naming) {
+  match step {
+    :add(name) => _ = secretary.send(Server.players.add(names[name]))
+    :rename(row, name) => {
+      entry = copy records(secretary)[row]
+      _ = secretary.send(Server.players.rename(entry.id, Edit.of(entry.name, names[name])))
+    }
+    :let_in(name) => secretary.send(Server.players.let_in(newcomer_id, names[name]))
+    :invite(address, name) =>
+      secretary.send(Server.people.invite(names[name], "{address}@example.com", :member))
+  }
+}
+
+test "each name has one record, and an account gets the one that's named" (steps: [Naming; 12])
+    with scenarios {
+  set_time_limit(3m)
+  play(() => {
+    (secretary, newcomer_id) = (signed_in("admin"), joined("new").send(Server.account.me()).id)
+    var lines = List<Line>()
+    for step in steps {
+      if step is :rename(row, _) and row >= lines.size { continue }
+      if model_naming(edit lines, step) {
+        send_naming(secretary, newcomer_id, step)
+      } else {
+        expect send_naming(secretary, newcomer_id, step) fails e and e.kind is :invalid
+      }
+
+      expect records(secretary).map(it => "{it.name} {it.email}")
+        == lines.map(it => "{names[it.name]} {it.email}")
+    }
   })
 }
