@@ -37,7 +37,7 @@ The brief leaves these open. Each has the answer that the app gives today.
 ## Other rules
 - No two players have the same name, even in different capitals.
 - A player needn't have an account. An account that's let in or invited under such a player's name takes over their record.
-- Inviting someone puts them on the roster. The first admin isn't on it until they choose "I play too".
+- Inviting someone puts them on the roster, and inviting them again under another name is refused. The first admin isn't on it until they choose "I play too".
 - No two seasons share a day. Between seasons the coming one is shown, and after them all the last.
 - An evening is posted for a time that's still ahead, on one of a season's days, with up to 100 tables. It begins by the season's time zone, which is fixed once the season has evenings, and is over 12 hours later.
 - An evening has to be canceled before it's deleted, and a season has to have no evenings.

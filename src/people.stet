@@ -51,7 +51,7 @@ export query list(staff: Staff) -> List<Person> {
 }
 
 // Adds a member, puts them on the roster and mails them a link. Until they've used it, inviting
-// them again sends a new one.
+// them again under the same name sends a new one.
 // Checking the mail settings needs a port, which a transaction can't use. So this returns `After`,
 // and Invitation's `save` is the transaction.
 export mutation invite(_: Staff, name: UserName, email: Text, role: Role) -> After<Invitation, ()> {
@@ -67,7 +67,9 @@ Invitation is backend.Change {
     member = password_reset.invite(edit tx, @email, members.as_staff(staff), database)
     members.set_role(edit tx, member.id, @role.rank(), members.as_staff(staff), database)
     db.names.put(member.id, @name)
-    if db.player_of(member.id) is none { players.enroll(edit db, edit tx, member.id, @name) }
+    if not players.is_enrolled_as(db, member.id, @name) {
+      players.enroll(edit db, edit tx, member.id, @name)
+    }
   }
 }
 

@@ -51,19 +51,23 @@ export mutation add(_: Staff, edit db: State, edit tx: Tx, name: UserName) -> Te
 
 export mutation let_in(_: Staff, edit db: State, edit tx: Tx, account_id: Text, name: UserName) {
   if tx.members.get(account_id) is none { fail calls.not_found("That account has been removed.") }
-  if db.player_of(account_id) is some((_, player)) {
-    fail calls.invalid("They're already on the roster, as {player.name}.")
-  }
-
   enroll(edit db, edit tx, account_id, name)
 }
 
 // If a player of this name has been playing without an account, the account takes over their
 // record. Otherwise it's a new player's.
 pub fn enroll(edit db: State, edit tx: Tx, account_id: Str, name: UserName) {
+  if db.player_of(account_id) is some((_, player)) {
+    fail calls.invalid("They're already on the roster, as {player.name}.")
+  }
+
   (id, player) = find_by_name(db, name) else (tx.new_id(), Player { name })
   if player.account_id is not none { fail name_is_taken() }
   db.players.put(id, Player { ..player, account_id: Text(account_id) })
+}
+
+pub fn is_enrolled_as(db: State, account_id: Str, name: Str) -> Bool {
+  find_by_name(db, name) is some((_, player)) and player.account_id == account_id
 }
 
 // The player keeps their record, and the account is a newcomer's again.
