@@ -71,6 +71,15 @@ test "a newcomer can take over the record of a player who had no account"
   })
 }
 
+test "a stray space in a newcomer's name doesn't cost them their record" with scenarios {
+  play(() => {
+    (secretary, uwe) = (signed_in("admin"), joined("uwe"))
+    id = secretary.send(Server.players.add("Uwe Lorenz"))
+    secretary.send(Server.players.let_in(uwe.send(Server.account.me()).id, "Uwe  Lorenz"))
+    expect player_id_of(uwe) == id
+  })
+}
+
 test "a newcomer can't be given a member's record, or be let in twice" with scenarios {
   play(() => {
     (secretary, _, mal) = (signed_in("admin"), member("ann"), joined("mal"))
