@@ -145,7 +145,36 @@ test "the first admin puts themselves on the roster" with scenarios, test_tabs {
 
 const names: List<Text> = ["Uwe Lorenz", "Gerda Voß", "Otto Jürgens"]
 
-type Name = Int where 0 <= it <= 2
+// A reader would take each spelling of a name for the same one.
+type Spelling =
+  | usual
+  | capitals
+  | padded
+  | two_spaces
+  | no_break
+  | tab
+  | zero_width
+  | soft_hyphen
+  | decomposed
+
+type Person = Int where 0 <= it <= 2
+data Name { person: Person, spelling: Spelling }
+
+fn Name.typed(self) -> Text {
+  name = names[@person]
+  match @spelling {
+    :usual => name
+    :capitals => unicode.upper(name)
+    :padded => " {name} "
+    :two_spaces => name.replace(" ", "  ")
+    :no_break => name.replace(" ", "\u{a0}")
+    :tab => name.replace(" ", "\t")
+    :zero_width => "\u{200e}{name} \u{200b}"
+    :soft_hyphen => name.replace("r", "r\u{ad}")
+    :decomposed => unicode.nfd(name)
+  }
+}
+
 type Row = Int where 0 <= it <= 2
 type Address = Int where 0 <= it <= 1
 
@@ -153,18 +182,21 @@ type Address = Int where 0 <= it <= 1
 type Naming = add(Name) | rename(Row, Name) | let_in(Name) | invite(Address, Name)
 
 // A plain model of one line of the roster. `email` is "" for a player who has no account.
-data Line { name: Int, email: Text = "" }
+data Line { name: Name, email: Text = "" }
 
 // Returns whether the step is allowed.
 fn model_naming(edit lines: List<Line>, step: Naming) -> Bool {
   match step {
     :add(name) => {
-      if lines.any(it => it.name == name) { return false }
+      if lines.any(it => it.name.person == name.person) { return false }
       lines.push(Line { name })
       true
     }
     :rename(row, name) => {
-      if lines.find_where(it => it.name == name) is some(other) { return other == row }
+      if lines.find_where(it => it.name.person == name.person) is some(other) and other != row {
+        return false
+      }
+
       lines[row].name = name
       true
     }
@@ -175,10 +207,13 @@ fn model_naming(edit lines: List<Line>, step: Naming) -> Bool {
 }
 
 // An account gets the record that has the name, unless either belongs to another.
-fn model_linking(edit lines: List<Line>, email: Text, name: Int) -> Bool {
-  if lines.first_where(it => it.email == email) is some(own) { return own.name == name }
-  if lines.any(it => it.name == name and not it.email.is_empty()) { return false }
-  row = lines.find_where(it => it.name == name) else {
+fn model_linking(edit lines: List<Line>, email: Text, name: Name) -> Bool {
+  if lines.first_where(it => it.email == email) is some(own) {
+    return own.name.person == name.person
+  }
+
+  if lines.any(it => it.name.person == name.person and not it.email.is_empty()) { return false }
+  row = lines.find_where(it => it.name.person == name.person) else {
     lines.push(Line { name, email })
     return true
   }
@@ -194,14 +229,14 @@ fn records(secretary: TestClient) -> List<RosterEntry> {
 
 fn send_naming(secretary: TestClient, newcomer_id: Str, step: Naming) {
   match step {
-    :add(name) => _ = secretary.send(Server.players.add(names[name]))
+    :add(name) => _ = secretary.send(Server.players.add(name.typed()))
     :rename(row, name) => {
       entry = copy records(secretary)[row]
-      _ = secretary.send(Server.players.rename(entry.id, Edit.of(entry.name, names[name])))
+      _ = secretary.send(Server.players.rename(entry.id, Edit.of(entry.name, name.typed())))
     }
-    :let_in(name) => secretary.send(Server.players.let_in(newcomer_id, names[name]))
+    :let_in(name) => secretary.send(Server.players.let_in(newcomer_id, name.typed()))
     :invite(address, name) =>
-      secretary.send(Server.people.invite(names[name], "{address}@example.com", :member))
+      secretary.send(Server.people.invite(name.typed(), "{address}@example.com", :member))
   }
 }
 
@@ -220,7 +255,7 @@ test "each name has one record, and an account gets the one that's named" (steps
       }
 
       expect records(secretary).map(it => "{it.name} {it.email}")
-        == lines.map(it => "{names[it.name]} {it.email}")
+        == lines.map(it => "{it.name.typed()} {it.email}")
     }
   })
 }

@@ -27,6 +27,18 @@ pub State is saved_state.Stored {
     )
     proved require kept_for_secretaries
 
+    // This isn't an invariant, since an earlier release may have saved two such names.
+    are_told_apart = players.all_new_values(
+      before.players,
+      it => it.name,
+      name => {
+        key = reading_key(name)
+        players.all().values().count(other => reading_key(other.name) == key) == 1
+      },
+    )
+
+    tx.guard_rule("a player isn't given a name that reads like another's", are_told_apart)
+
     only_own_sign_up = evenings.all_changes(before.evenings, (_, was, saved) => {
       is_own_sign_up(before.player_of(tx.user_id)?.0, was, saved, tx.now)
     })

@@ -21,6 +21,17 @@ pub type UserName = Text
 // Someone on the league's roster. A player who has no account is signed up by the secretary.
 pub data Player { name: UserName, account_id: Text? = none, is_active: Bool = true }
 
+// Names that a reader would take for the same have the same key. A page draws any run of spaces as
+// one, and a name that's pasted in may have characters that don't show.
+pub fn reading_key(name: Str) -> Text {
+  var visible = ""
+  for character in name.chars {
+    if not unicode.is_default_ignorable(character) { visible.push_char(character) }
+  }
+
+  unicode.name_key(unicode.words(visible).join(" "))
+}
+
 pub data PlayerIndexes { name: store.Index<Text>, account: store.Index<Text> }
 
 pub PlayerIndexes is store.Indexes<Text, Player> {

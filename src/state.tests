@@ -65,6 +65,17 @@ test "only a secretary changes the roster" {
   expect not is_allowed("ann", league => league.players.remove("bo"))
 }
 
+test "a player isn't given a name that reads like another's" {
+  (twin, id) = (Player { name: "A\u{ad}nn" }, each("bo", "new"))
+  expect not is_allowed("sec", league => league.players.put(id, twin))
+  expect is_allowed("sec", league => league.players.put("ann", twin))
+
+  // Two that are saved already can still be changed in other ways.
+  var before = sample()
+  before.players.put("twin", twin)
+  expect is_allowed_from(before, "sec", start, league => retire(edit league, "twin"))
+}
+
 test "only a secretary changes a season" {
   expect is_allowed("sec", league => league.seasons.put("spring", spring(9).to_season()))
   expect not is_allowed("ann", league => league.seasons.put("spring", spring(9).to_season()))
