@@ -35,7 +35,7 @@ The brief leaves these open. Each has the answer that the app gives today.
 - Once a seated evening is over, only its no-shows can be corrected.
 
 ## Other rules
-- No two players have the same name, even in different capitals.
+- No two players have the same name, even in different capitals, with different spacing or with characters that don't show.
 - A player needn't have an account. An account that's let in or invited under such a player's name takes over their record.
 - Inviting someone puts them on the roster, and inviting them again under another name is refused. The first admin isn't on it until they choose "I play too".
 - No two seasons share a day. Between seasons the coming one is shown, and after them all the last.

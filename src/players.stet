@@ -80,7 +80,7 @@ pub fn detach_account(edit db: State, id: Str) {
 export mutation rename(_: Staff, edit db: State, id: Text, name: Edit<UserName>) -> UserName {
   player = saved_player(db, id)
   new_name = name.over(player.name)
-  if find_by_name(db, new_name) is some((other_id, _)) and other_id != id { fail name_is_taken() }
+  if namesakes(db, new_name).any(((other_id, _)) => other_id != id) { fail name_is_taken() }
   db.players.put(id, Player { ..player, name: new_name })
   new_name
 }
@@ -95,8 +95,16 @@ pub fn saved_player(db: State, id: Str) -> Player {
   db.players.get(id) else fail calls.not_found("That player isn't on the roster.")
 }
 
+// A roster from an earlier release may have two whose names read the same, so the closer is
+// preferred.
 fn find_by_name(db: State, name: Str) -> (Text, Player)? {
-  db.players.find(it => it.name, unicode.name_key(name))
+  if db.players.find(it => it.name, unicode.name_key(name)) is some(closest) { return closest }
+  copy (try namesakes(db, name).first())
+}
+
+fn namesakes(db: State, name: Str) -> List<(Text, Player)> {
+  key = state.reading_key(name)
+  db.players.all().to_list().filter(((_, player)) => state.reading_key(player.name) == key)
 }
 
 fn name_is_taken() -> calls.CallError {

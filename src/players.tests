@@ -4,6 +4,7 @@ import server/scenarios { TestClient, checkpoint }
 import ./account { joined, signed_in }
 import ./main { play }
 import ./people { invited }
+import ./state { sample }
 
 // Returns someone who has joined and been let in, and their id on the roster.
 pub fn member(name: Str) -> (TestClient, Text) {
@@ -258,4 +259,11 @@ test "each name has one record, and an account gets the one that's named" (steps
         == lines.map(it => "{it.name.typed()} {it.email}")
     }
   })
+}
+
+test "of two saved names that read the same, each finds its own record" {
+  var league = sample()
+  for name in ["Uwe Lorenz", "Uwe  Lorenz"] { league.players.insert(name, Player { name }) }
+  name = each("Uwe Lorenz", "Uwe  Lorenz")
+  expect find_by_name(league, name)?.0 == name
 }

@@ -6,7 +6,7 @@ import ./league/seating { Entrant, Seating, owing, split }
 import ./seasons { running, spring }
 
 // The players' accounts have their names. Three have signed up for Sunday, which has a proposal.
-fn sample() -> State {
+pub fn sample() -> State {
   var league = State {}
   for name in ["ann", "bo", "di", "ed"] {
     league.players.insert(name, Player { name, account_id: name })
