@@ -120,6 +120,19 @@ test "a mail isn't sent once its evening is over or deleted, or to a disabled ac
   })
 }
 
+test "players hear that an evening is canceled, even if the secretary goes on to delete it"
+    with scenarios {
+  play(() => {
+    (secretary, (_, ann_id), since) = (open_league(), member("ann"), checkpoint())
+    id = seated(secretary, "2027-03-05", add_players(secretary, "A B") + [ann_id])
+    expect news("ann", since) == ["You're at table 1."]
+    set_peer("smtp", :down)
+    secretary.send(Server.evenings.cancel(id, Seen.of(notice_for("2027-03-05"))))
+    _ = secretary.post_call(Server.evenings.remove(id))
+    expect news("ann", relay_restored()) == ["This evening has been canceled."]
+  })
+}
+
 // Brings the mail relay back, and waits for the letters to be tried again.
 fn relay_restored() -> Checkpoint {
   since = checkpoint()
