@@ -1,6 +1,8 @@
 import calls { Edit, Seen }
-import server/scenarios { Checkpoint, checkpoint, kill, last_as_reply, set_peer, start, wait }
-import ./evenings { notice_for, open_league, posted }
+import server/scenarios {
+  Checkpoint, TestClient, checkpoint, kill, last_as_reply, set_peer, start, wait,
+}
+import ./evenings { Notice, notice_for, open_league, posted }
 import ./main { play }
 import ./people { invited }
 import ./players { member }
@@ -130,6 +132,55 @@ test "players hear that an evening is canceled, even if the secretary goes on to
     secretary.send(Server.evenings.cancel(id, Seen.of(notice_for("2027-03-05"))))
     _ = secretary.post_call(Server.evenings.remove(id))
     expect news("ann", relay_restored()) == ["This evening has been canceled."]
+  })
+}
+
+type Event = confirm | reopen | move | cancel | restore | delete | relay(is_up: Bool) | pause
+
+// Returns whether it went through.
+fn happen(secretary: TestClient, id: Str, edit notice: Notice, event: Event) -> Bool {
+  {
+    match event {
+      :confirm => secretary.send(Server.proposals.confirm(id, proposed(secretary, id)))
+      :reopen => secretary.send(Server.proposals.reopen(id))
+      :move => {
+        moved = Notice { ..notice, venue: "Hall {notice.venue}" }
+        notice = secretary.send(Server.evenings.update(id, Edit.of(notice, moved)))
+      }
+      :cancel => secretary.send(Server.evenings.cancel(id, Seen.of(notice)))
+      :restore => secretary.send(Server.evenings.restore(id))
+      :delete => secretary.send(Server.evenings.remove(id))
+      :relay(is_up) => set_peer("smtp", if is_up { :ok } else { :down }, optional: true)
+      :pause => wait(20m)
+    }
+  } catch refusal {
+    expect refusal.kind is (:invalid | :not_found)
+    return false
+  }
+
+  true
+}
+
+// Each beginning is one that drawn events seldom reach.
+test "whatever is held up, a player's last mail says whether to come, and where" (
+  events: [Event; 6],
+) with scenarios {
+  set_time_limit(3m)
+  beginning: List<Event> = each([], [:relay(false)], [:relay(false), :cancel])
+  play(() => {
+    (secretary, (_, ann_id), since) = (open_league(), member("ann"), checkpoint())
+    id = seated(secretary, "2027-03-05", add_players(secretary, "A B") + [ann_id])
+    expect news("ann", since) == ["You're at table 1."]
+    var notice = notice_for("2027-03-05"), is_on = true
+    for event in beginning + events.list() {
+      went_through = happen(secretary, id, edit notice, event)
+      if went_through and event is (:cancel | :restore) { is_on = event is :restore }
+    }
+
+    _ = relay_restored()
+    last = last_as_reply(since.outgoing_calls("MAIL ann@example.com")).body
+    expect last.contains("canceled") != is_on
+    if is_on { expect last.contains("19:00, {notice.venue}\n") }
   })
 }
 
