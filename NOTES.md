@@ -40,7 +40,7 @@ The brief leaves these open. Each has the answer that the app gives today.
 - Inviting someone puts them on the roster, and inviting them again under another name is refused. The first admin isn't on it until they choose "I play too".
 - No two seasons share a day. Between seasons the coming one is shown, and after them all the last.
 - An evening is posted for a time that's still ahead, on one of a season's days, with up to 100 tables. It begins by the season's time zone, which is fixed once the season has evenings, and is over 12 hours later.
-- An evening has to be canceled before it's deleted, and a season has to have no evenings.
+- An evening has to be canceled before it's deleted, and unless it's over, the mail to its players has to have gone. A season has to have no evenings.
 - A secretary can change the sign-ups and the seating until the evening is over. One that was never seated can be seated at any time afterward, and counts for nobody until then.
 - A canceled evening takes no new sign-ups, and keeps those that it had in case it's put back on.
 - A player who retires is taken off every evening that hasn't begun, and can't be signed up. They can still look at the league until their account is disabled. Disabling an account doesn't retire its player.
@@ -51,4 +51,4 @@ The brief leaves these open. Each has the answer that the app gives today.
 - A secretary can swap two seated players in a proposal, but can't choose who sits and who waits.
 - The proposal after a seating has lapsed moves as few players as it can with the tables of four still first, even if that leaves more repeat opponents.
 - A no-show hasn't met their table. Their mark stays if the evening is reopened and they're seated again, and is cleared if it's put off.
-- Players who have signed up and have an account are mailed when a seating is confirmed, and when the evening is moved, canceled or put back on. The other secretaries are mailed when someone withdraws from a seat, or loses it by retiring. A mail says how things stand as it's sent, and isn't sent once the evening is over or deleted.
+- Players who have signed up and have an account are mailed when a seating is confirmed, and when the evening is moved, canceled or put back on. The other secretaries are mailed when someone withdraws from a seat, or loses it by retiring. A mail says how things stand as it's sent. It's tried for three days, and isn't sent once the evening is over.

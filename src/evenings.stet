@@ -68,8 +68,14 @@ export mutation restore(_: Staff, edit db: State, edit tx: Tx, id: Text) {
 }
 
 export mutation remove(_: Staff, edit db: State, edit tx: Tx, id: Text) {
-  if changeable(db, id, tx.now).stage is not :canceled {
+  saved = changeable(db, id, tx.now)
+  if saved.stage is not :canceled {
     fail calls.invalid("Only an evening that's been canceled can be deleted.")
+  }
+
+  // A letter is written from the saved evening, so none could be sent afterward.
+  if saved.timing(tx.now) is not :over and letters.are_unsent(tx, id) {
+    fail calls.invalid("Its players are still being mailed that it's canceled, so try again later.")
   }
 
   db.evenings.remove(id)

@@ -46,6 +46,8 @@ pub fn tell_secretaries(edit tx: Tx, evening_id: Str) {
   }
 }
 
+pub fn are_unsent(tx: Tx, evening_id: Str) -> Bool { Letters {}.count_for(tx, evening_id) > 0 }
+
 // Sends the letters until the server stops. account_mail logs what's wrong with the settings.
 pub fn send_all() {
   (mailer, site_url) = (mail_settings.mailer(), mail_settings.site_url()) catch _ { return }

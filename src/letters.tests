@@ -110,12 +110,12 @@ test "a mail isn't sent once its evening is over or deleted, or to a disabled ac
     (secretary, (_, ann_id), (bo, bo_id)) = (open_league(), member("ann"), member("bo"))
     three = add_players(secretary, "A") + [ann_id, bo_id]
     set_peer("smtp", :down)
-    [_, deleted, _] = ["01", "05", "12"].map(day => seated(secretary, "2027-03-{day}", three))
+    [_, deleted, _] = ["01", "01", "12"].map(day => seated(secretary, "2027-03-{day}", three))
       else panic("that's three")
-    secretary.send(Server.evenings.cancel(deleted, Seen.of(notice_for("2027-03-05"))))
-    secretary.send(Server.evenings.remove(deleted))
+    secretary.send(Server.evenings.cancel(deleted, Seen.of(notice_for("2027-03-01"))))
     secretary.send(Server.people.set_disabled(bo.send(Server.account.me()).id, true))
     wait(21h + 10m)
+    secretary.send(Server.evenings.remove(deleted))
     since = relay_restored()
     expect news("ann", since).size == 1 and news("bo", since).is_empty()
     expect last_as_reply(since.outgoing_calls("MAIL ann@example.com")).body.contains("March 12")
@@ -130,8 +130,10 @@ test "players hear that an evening is canceled, even if the secretary goes on to
     expect news("ann", since) == ["You're at table 1."]
     set_peer("smtp", :down)
     secretary.send(Server.evenings.cancel(id, Seen.of(notice_for("2027-03-05"))))
-    _ = secretary.post_call(Server.evenings.remove(id))
+    expect secretary.send(Server.evenings.remove(id)) fails e
+      and e.message == "Its players are still being mailed that it's canceled, so try again later."
     expect news("ann", relay_restored()) == ["This evening has been canceled."]
+    secretary.send(Server.evenings.remove(id))
   })
 }
 
