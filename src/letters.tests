@@ -137,6 +137,21 @@ test "players hear that an evening is canceled, even if the secretary goes on to
   })
 }
 
+test "a newer mail waits until the relay has taken the one before, so it can't overtake it"
+    with scenarios {
+  play(() => {
+    (secretary, (_, ann_id), since) = (open_league(), member("ann"), checkpoint())
+    set_peer("smtp", :slow(20s))
+    id = seated(secretary, "2027-03-05", add_players(secretary, "A B") + [ann_id])
+    wait(1s)
+    set_peer("smtp", :ok)
+    secretary.send(Server.evenings.cancel(id, Seen.of(notice_for("2027-03-05"))))
+    expect news("ann", since) == ["You're at table 1."]
+    wait(1m)
+    expect news("ann", since) == ["You're at table 1.", "This evening has been canceled."]
+  })
+}
+
 type Event = confirm | reopen | move | cancel | restore | delete | relay(is_up: Bool) | pause
 
 // Returns whether it went through.
@@ -163,18 +178,13 @@ fn happen(secretary: TestClient, id: Str, edit notice: Notice, event: Event) -> 
   true
 }
 
-// Each beginning is one that drawn events seldom reach.
-test "whatever is held up, a player's last mail says whether to come, and where" (
-  events: [Event; 6],
-) with scenarios {
-  set_time_limit(3m)
-  beginning: List<Event> = each([], [:relay(false)], [:relay(false), :cancel])
+fn expect_true_last_mail(events: [Event]) {
   play(() => {
     (secretary, (_, ann_id), since) = (open_league(), member("ann"), checkpoint())
     id = seated(secretary, "2027-03-05", add_players(secretary, "A B") + [ann_id])
     expect news("ann", since) == ["You're at table 1."]
     var notice = notice_for("2027-03-05"), is_on = true
-    for event in beginning + events.list() {
+    for event in events {
       went_through = happen(secretary, id, edit notice, event)
       if went_through and event is (:cancel | :restore) { is_on = event is :restore }
     }
@@ -184,6 +194,19 @@ test "whatever is held up, a player's last mail says whether to come, and where"
     expect last.contains("canceled") != is_on
     if is_on { expect last.contains("19:00, {notice.venue}\n") }
   })
+}
+
+// Each beginning is one that drawn events seldom reach.
+test "whatever is held up, a player's last mail says whether to come, and where" (
+  events: [Event; 6],
+) with scenarios {
+  set_time_limit(3m)
+  beginning: List<Event> = each([], [:relay(false)], [:relay(false), :cancel])
+  expect_true_last_mail(beginning + events.list())
+}
+
+test "after several quick moves, the last mail has the last venue" with scenarios {
+  expect_true_last_mail([:pause, :move, :move, :move, :move, :confirm])
 }
 
 // Brings the mail relay back, and waits for the letters to be tried again.
