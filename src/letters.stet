@@ -51,7 +51,15 @@ pub fn are_unsent(tx: Tx, evening_id: Str) -> Bool { Letters {}.count_for(tx, ev
 // Sends the letters until the server stops. account_mail logs what's wrong with the settings.
 pub fn send_all() {
   (mailer, site_url) = (mail_settings.mailer(), mail_settings.site_url()) catch _ { return }
-  Letters {}.run_calls(database, :one_peer, job => send(mailer, site_url, job.value))
+
+  // Each evening's letters go one at a time, so that an older one can't arrive after a newer one.
+  options = jobs.Options { max_concurrent_per_owner: 1 }
+  Letters {}.run_calls(
+    database,
+    :one_peer,
+    job => send(mailer, site_url, job.value),
+    options: options,
+  )
 }
 
 // If this fails, it's called again later.
