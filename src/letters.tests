@@ -8,7 +8,7 @@ import ./people { invited }
 import ./players { member }
 import ./proposals { proposed, seated }
 import ./sign_ups { add_players, sign_up_all }
-import ./account
+import ./account { joined }
 
 // The first line of each mail to them.
 fn news(name: Str, since: Checkpoint) -> List<Text> {
@@ -119,6 +119,20 @@ test "a mail isn't sent once its evening is over or deleted, or to a disabled ac
     since = relay_restored()
     expect news("ann", since).size == 1 and news("bo", since).is_empty()
     expect last_as_reply(since.outgoing_calls("MAIL ann@example.com")).body.contains("March 12")
+  })
+}
+
+test "a secretary who is demoted while their mail is held up isn't sent it" with scenarios {
+  play(() => {
+    (secretary, bo_id) = (open_league(), joined("bo").send(Server.account.me()).id)
+    secretary.send(Server.people.set_role(bo_id, :secretary))
+    three = add_players(secretary, "A B C")
+    id = seated(secretary, "2027-03-05", three)
+    set_peer("smtp", :down)
+    secretary.send(Server.sign_ups.withdraw(id, three[0]))
+    wait(1m)
+    secretary.send(Server.people.set_role(bo_id, :member))
+    expect news("bo", relay_restored()).is_empty()
   })
 }
 
