@@ -7,6 +7,7 @@ import zone
 import server/backend { Tx }
 import server/jobs
 import server/mail
+import server/members { Member }
 import ./league/evening { Evening }
 import ./mail_settings
 import ./mail_settings { Mailer }
@@ -68,7 +69,7 @@ fn send(mailer: Mailer, site_url: Href, letter: Letter) {
   db = database.state()
   saved = db.evenings.get(letter.evening_id) else return
   if member.disabled or saved.timing(Clock.now()) is :over { return }
-  news = news_for(db, saved, letter) else return
+  news = news_for(db, saved, letter.topic, member) else return
 
   address = smtp.Address.parse_international(member.name)
     else fail jobs.give_up(error.other("that isn't an email address"))
@@ -85,13 +86,21 @@ fn send(mailer: Mailer, site_url: Href, letter: Letter) {
 }
 
 // Returns none if there's no longer anything to tell them.
-fn news_for(db: State, saved: Evening, letter: Letter) -> Text? {
-  if letter.topic is :lapsed_seating {
+fn news_for(db: State, saved: Evening, topic: Topic, reader: Member) -> Text? {
+  // Whatever they were when it was queued, they may know of it now.
+  claim if result is not none {
+    match topic {
+      :lapsed_seating => reader.role > 0
+      :own_place => any id in saved.sign_ups { db.players.row(id)?.account_id == reader.id }
+    }
+  }
+
+  if topic is :lapsed_seating {
     if saved.stage is not :open { return none }
     return "A player has given up their seat, so this evening needs a new seating."
   }
 
-  (player_id, _) = try db.player_of(letter.account_id)
+  (player_id, _) = try db.player_of(reader.id)
   if not saved.sign_ups.has(player_id) { return none }
   match saved.stage {
     :open => "You're signed up for this evening. Please note its time and place."
