@@ -96,7 +96,7 @@ fn news_for(db: State, saved: Evening, topic: Topic, reader: Member) -> Text? {
   }
 
   if topic is :lapsed_seating {
-    if saved.stage is not :open { return none }
+    if saved.stage is not :open or reader.role < Role.secretary.rank() { return none }
     return "A player has given up their seat, so this evening needs a new seating."
   }
 
