@@ -174,3 +174,22 @@ test "the secretary reopens an evening at the door, for a latecomer" with scenar
     expect confirmed(secretary, id) == "A B C Uwe | D E F"
   })
 }
+
+test "Reopen doesn't take back a seating that was confirmed while it was asking"
+    with scenarios, test_tabs {
+  play(() => {
+    (secretary, (other, _)) = (open_league(), invited("bo", :secretary))
+    id = seated(secretary, "2027-03-05", add_players(secretary, "A B C"))
+    desk = secretary.open_tab("/evenings/{id}")
+    for step in ["Manage", "Reopen sign-ups"] { desk.click(step) }
+    other.send(Server.proposals.reopen(id))
+    sign_up_all(other, id, add_players(other, "Uwe"))
+    other.send(Server.proposals.confirm(id, proposed(other, id)))
+    wait(each(0s, 15s))  // The screen may have heard of it, or not.
+    desk.click("Reopen")
+    expect confirmed(secretary, id) == "A B C Uwe"
+    wait(15s)
+    for step in ["Manage", "Reopen sign-ups", "Reopen"] { desk.click(step) }
+    expect confirmed(secretary, id) == "none"
+  })
+}

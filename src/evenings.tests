@@ -75,6 +75,21 @@ test "the secretary moves, cancels, restores and deletes an evening" with scenar
   })
 }
 
+test "Delete doesn't remove an evening that was given a new date while it was asking"
+    with scenarios, test_tabs {
+  play(() => {
+    secretary = open_league()
+    (id, friday) = (posted(secretary, "2027-03-05"), notice_for("2027-03-05"))
+    secretary.send(Server.evenings.cancel(id, Seen.of(friday)))
+    tab = secretary.open_tab("/evenings/{id}")
+    for step in ["Manage", "Delete evening"] { tab.click(step) }
+    _ = secretary.send(Server.evenings.update(id, Edit.of(friday, notice_for("2027-03-12"))))
+    wait(each(0s, 15s))  // The screen may have heard of it, or not.
+    tab.click("Delete it")
+    expect secretary.send(Server.schedule.coming()).size == 1
+  })
+}
+
 test "an evening begins by the season's clock, and is over twelve hours later"
     with scenarios, test_tabs {
   play(() => {

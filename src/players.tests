@@ -1,6 +1,6 @@
 import calls { Edit }
 import test_tabs { BrowserTab, css, role }
-import server/scenarios { TestClient, checkpoint }
+import server/scenarios { TestClient, checkpoint, wait }
 import ./account { joined, signed_in }
 import ./main { play }
 import ./people { invited }
@@ -54,6 +54,20 @@ test "the secretary renames, retires and unlinks a player" with scenarios, test_
     tab.click("Unlink account")
     tab.click("Unlink")
     expect column(tab, 2) == ["No account", "bo@example.com"] and tab.is_visible("Let ann in")
+  })
+}
+
+test "Unlink doesn't cut off an account that was let in while it was asking"
+    with scenarios, test_tabs {
+  play(() => {
+    (secretary, (_, id), ann) = (signed_in("admin"), member("mal"), joined("ann"))
+    tab = secretary.open_tab("/players")
+    for step in ["Change mal", "Unlink account"] { tab.click(step) }
+    secretary.send(Server.players.unlink(id))
+    secretary.send(Server.players.let_in(ann.send(Server.account.me()).id, "mal"))
+    wait(each(0s, 15s))  // The screen may have heard of it, or not.
+    tab.click("Unlink")
+    expect player_id_of(ann) == id
   })
 }
 
