@@ -44,6 +44,7 @@ The brief leaves these open. Each has the answer that the app gives today.
 - A secretary can change the sign-ups and the seating until the evening is over. One that was never seated can be seated at any time afterward, and counts for nobody until then.
 - A canceled evening takes no new sign-ups, and keeps those that it had in case it's put back on.
 - A player who retires is taken off every evening that hasn't begun, and can't be signed up. They can still look at the league until their account is disabled. Disabling an account doesn't retire its player.
+- Reopening a seating, canceling or deleting an evening, and unlinking an account are refused if that seating, notice or account has changed since the secretary saw it.
 - As few tables are used as possible, with the tables of four first.
 - A proposal is also out of date if the number of tables changes, or what its players owe, or if someone withdraws and signs up again. A seating that's been confirmed stands when what they owe changes.
 - Confirming a seating closes the sign-ups, and a secretary can reopen them. Its evening can't be moved to another season, or given a number of tables that would change who sits, until then.

@@ -7,7 +7,7 @@ import ./evenings { notice_for, open_league, posted }
 import ./main { play }
 import ./people { invited }
 import ./players { member, player_id_of }
-import ./proposals { seated }
+import ./proposals { seated, tables_seen }
 import ./seasons { spring }
 import ./sign_ups { add_players, sign_up_all }
 import ./reset
@@ -46,6 +46,7 @@ test "only a secretary can tell what a member's email address is" with scenarios
       _ = outsider.post_call(Server.evenings.post(notice))
       _ = outsider.post_call(Server.evenings.update("a guess", Edit.of(notice, notice)))
       _ = outsider.post_call(Server.evenings.cancel("a guess", Seen.of(notice)))
+      _ = outsider.post_call(Server.evenings.remove("a guess", Seen.of(notice)))
     }
   })
 }
@@ -80,7 +81,7 @@ test "a newcomer can't tell who plays, or when" with scenarios {
     (admin, mal) = (open_league(), joined("mal"))
     _ = worlds.secretly(owner: admin, outsiders: [mal, anonymous()], () => {
       id = seated(admin, "2027-03-05", add_players(admin, "A B C"))
-      admin.post_call(Server.proposals.reopen(id))
+      admin.post_call(Server.proposals.reopen(id, tables_seen(admin, id)))
     })
 
     guess = Seen.of(Text("a guess"))

@@ -5,7 +5,7 @@ import ./evenings { open_league, posted }
 import ./main { play }
 import ./people { invited }
 import ./players { member }
-import ./proposals { confirmed, proposed, seated }
+import ./proposals { confirmed, proposed, seated, tables_seen }
 import ./sign_ups { add_players, sign_up_all }
 
 pub fn at_table(tab: BrowserTab, number: Int) -> Text {
@@ -182,7 +182,7 @@ test "Reopen doesn't take back a seating that was confirmed while it was asking"
     id = seated(secretary, "2027-03-05", add_players(secretary, "A B C"))
     desk = secretary.open_tab("/evenings/{id}")
     for step in ["Manage", "Reopen sign-ups"] { desk.click(step) }
-    other.send(Server.proposals.reopen(id))
+    other.send(Server.proposals.reopen(id, tables_seen(other, id)))
     sign_up_all(other, id, add_players(other, "Uwe"))
     other.send(Server.proposals.confirm(id, proposed(other, id)))
     wait(each(0s, 15s))  // The screen may have heard of it, or not.

@@ -67,8 +67,9 @@ export mutation restore(_: Staff, edit db: State, edit tx: Tx, id: Text) {
   letters.tell_players(db, edit tx, id, saved)
 }
 
-export mutation remove(_: Staff, edit db: State, edit tx: Tx, id: Text) {
+export mutation remove(_: Staff, edit db: State, edit tx: Tx, id: Text, seen: Seen<Notice>) {
   saved = changeable(db, id, tx.now)
+  seen.check_unchanged(saved.notice)
   if saved.stage is not :canceled {
     fail calls.invalid("Only an evening that's been canceled can be deleted.")
   }

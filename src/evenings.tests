@@ -6,7 +6,7 @@ import ./main { play }
 import ./players { member }
 import ./league/evening { Timing }
 import ./seasons { SeasonDetails, day, running, spring }
-import ./proposals { seated }
+import ./proposals { seated, tables_seen }
 import ./schedule
 import ./sign_ups { add_players }
 
@@ -66,7 +66,8 @@ test "the secretary moves, cancels, restores and deletes an evening" with scenar
     expect tab.is_visible("Canceled")
     for step in ["Manage", "Put it back on"] { tab.click(step) }
     expect tab.is_visible("Open for sign-ups")
-    expect secretary.send(Server.evenings.remove(id)) fails e
+    notice = secretary.send(Server.schedule.one(id)).listed.notice
+    expect secretary.send(Server.evenings.remove(id, Seen.of(notice))) fails e
       and e.message == "Only an evening that's been canceled can be deleted."
 
     for step in ["Manage", "Cancel evening", "Cancel the evening"] { tab.click(step) }
@@ -153,7 +154,7 @@ test "a seated evening has to be reopened before it moves to another season" wit
     moving = Server.evenings.update(id, Edit.of(notice_for("2027-03-05"), notice_for("2027-07-02")))
     expect secretary.send(moving) fails e
       and e.message == "That would change who sits, so reopen the sign-ups first."
-    secretary.send(Server.proposals.reopen(id))
+    secretary.send(Server.proposals.reopen(id, tables_seen(secretary, id)))
     expect secretary.send(moving) == notice_for("2027-07-02")
   })
 }

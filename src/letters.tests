@@ -6,7 +6,7 @@ import ./evenings { Notice, notice_for, open_league, posted }
 import ./main { play }
 import ./people { invited }
 import ./players { member }
-import ./proposals { proposed, seated }
+import ./proposals { proposed, seated, tables_seen }
 import ./sign_ups { add_players, sign_up_all }
 import ./account { joined }
 
@@ -115,7 +115,7 @@ test "a mail isn't sent once its evening is over or deleted, or to a disabled ac
     secretary.send(Server.evenings.cancel(deleted, Seen.of(notice_for("2027-03-01"))))
     secretary.send(Server.people.set_disabled(bo.send(Server.account.me()).id, true))
     wait(21h + 10m)
-    secretary.send(Server.evenings.remove(deleted))
+    secretary.send(Server.evenings.remove(deleted, Seen.of(notice_for("2027-03-01"))))
     since = relay_restored()
     expect news("ann", since).size == 1 and news("bo", since).is_empty()
     expect last_as_reply(since.outgoing_calls("MAIL ann@example.com")).body.contains("March 12")
@@ -143,11 +143,12 @@ test "players hear that an evening is canceled, even if the secretary goes on to
     id = seated(secretary, "2027-03-05", add_players(secretary, "A B") + [ann_id])
     expect news("ann", since) == ["You're at table 1."]
     set_peer("smtp", :down)
-    secretary.send(Server.evenings.cancel(id, Seen.of(notice_for("2027-03-05"))))
-    expect secretary.send(Server.evenings.remove(id)) fails e
+    seen = Seen.of(notice_for("2027-03-05"))
+    secretary.send(Server.evenings.cancel(id, seen))
+    expect secretary.send(Server.evenings.remove(id, seen)) fails e
       and e.message == "Its players are still being mailed that it's canceled, so try again later."
     expect news("ann", relay_restored()) == ["This evening has been canceled."]
-    secretary.send(Server.evenings.remove(id))
+    secretary.send(Server.evenings.remove(id, seen))
   })
 }
 
@@ -173,14 +174,14 @@ fn happen(secretary: TestClient, id: Str, edit notice: Notice, event: Event) -> 
   {
     match event {
       :confirm => secretary.send(Server.proposals.confirm(id, proposed(secretary, id)))
-      :reopen => secretary.send(Server.proposals.reopen(id))
+      :reopen => secretary.send(Server.proposals.reopen(id, tables_seen(secretary, id)))
       :move => {
         moved = Notice { ..notice, venue: "Hall {notice.venue}" }
         notice = secretary.send(Server.evenings.update(id, Edit.of(notice, moved)))
       }
       :cancel => secretary.send(Server.evenings.cancel(id, Seen.of(notice)))
       :restore => secretary.send(Server.evenings.restore(id))
-      :delete => secretary.send(Server.evenings.remove(id))
+      :delete => secretary.send(Server.evenings.remove(id, Seen.of(notice)))
       :relay(is_up) => set_peer("smtp", if is_up { :ok } else { :down }, optional: true)
       :pause => wait(20m)
     }

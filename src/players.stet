@@ -1,5 +1,5 @@
 // The roster, which the secretary keeps. An account is let in by giving it a place on the roster.
-import calls { Edit }
+import calls { Edit, Seen }
 import fields
 import unicode
 import server/backend { Staff, Tx }
@@ -71,7 +71,14 @@ pub fn is_enrolled_as(db: State, account_id: Str, name: Str) -> Bool {
 }
 
 // The player keeps their record, and the account is a newcomer's again.
-export mutation unlink(_: Staff, edit db: State, id: Text) { detach_account(edit db, id) }
+export mutation unlink(_: Staff, edit db: State, edit tx: Tx, id: Text, email: Seen<Text>) {
+  account_id = saved_player(db, id).account_id else return
+  email.check_unchanged(
+    tx.members.get(account_id)?.name else "",
+    "They have another account now, so look again.",
+  )
+  detach_account(edit db, id)
+}
 
 pub fn detach_account(edit db: State, id: Str) {
   db.players.put(id, Player { ..saved_player(db, id), account_id: none })

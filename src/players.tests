@@ -1,4 +1,3 @@
-import calls { Edit }
 import test_tabs { BrowserTab, css, role }
 import server/scenarios { TestClient, checkpoint, wait }
 import ./account { joined, signed_in }
@@ -63,7 +62,7 @@ test "Unlink doesn't cut off an account that was let in while it was asking"
     (secretary, (_, id), ann) = (signed_in("admin"), member("mal"), joined("ann"))
     tab = secretary.open_tab("/players")
     for step in ["Change mal", "Unlink account"] { tab.click(step) }
-    secretary.send(Server.players.unlink(id))
+    secretary.send(Server.players.unlink(id, Seen.of(Text("mal@example.com"))))
     secretary.send(Server.players.let_in(ann.send(Server.account.me()).id, "mal"))
     wait(each(0s, 15s))  // The screen may have heard of it, or not.
     tab.click("Unlink")

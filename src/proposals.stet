@@ -88,8 +88,18 @@ export mutation confirm(
 }
 
 // Takes back a confirmed seating, so that members can sign up again.
-export mutation reopen(_: Staff, edit db: State, edit tx: Tx, evening_id: Text) {
-  db.evenings.put(evening_id, evenings.changeable(db, evening_id, tx.now).reopened())
+// `tables` has the ids of the players at each table.
+export mutation reopen(
+  _: Staff,
+  edit db: State,
+  edit tx: Tx,
+  evening_id: Text,
+  tables: Seen<List<List<Text>>>,
+) {
+  saved = evenings.changeable(db, evening_id, tx.now)
+  if saved.stage is not :seated(_) { return }
+  tables.check_unchanged(saved.tables(), "The seating has changed since you saw it, so look again.")
+  db.evenings.put(evening_id, saved.reopened())
 }
 
 // Every proposal is saved here, under a version that nobody has seen yet.

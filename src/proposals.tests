@@ -24,6 +24,12 @@ pub fn seated(secretary: TestClient, date: Str, player_ids: [Text], tables: Int 
   id
 }
 
+// What it takes to reopen the evening as it's seated now.
+pub fn tables_seen(secretary: TestClient, id: Str) -> Seen<List<List<Text>>> {
+  tables = secretary.send(Server.schedule.one(id)).chart?.tables else []
+  Seen.of(tables.map(table => table.seats.map(seat => seat.player_id)))
+}
+
 // The confirmed seating, as in "A B C | D E F + G", where G waits.
 pub fn confirmed(client: TestClient, id: Str) -> Text {
   chart = client.send(Server.schedule.one(id)).chart else return "none"
@@ -166,7 +172,7 @@ test "a version isn't used again after its proposal has gone, or after a restart
     sign_up_all(secretary, id, add_players(secretary, "A B C"))
     seen = proposed(secretary, id)
     secretary.send(Server.proposals.confirm(id, seen))
-    secretary.send(Server.proposals.reopen(id))
+    secretary.send(Server.proposals.reopen(id, tables_seen(secretary, id)))
     kill()
     start([])
     _ = proposed(secretary, id)
@@ -207,7 +213,7 @@ test "a confirmed evening takes no sign-up or change of tables until it's reopen
       Server.evenings.update(id, Edit.of(notice_for("2027-03-05"), notice_for("2027-03-06", 3)))
     )
     expect confirmed(ann, id) == "A B C | D E F"
-    secretary.send(Server.proposals.reopen(id))
+    secretary.send(Server.proposals.reopen(id, tables_seen(secretary, id)))
     ann.send(Server.sign_ups.add(id, ann_id))
     expect confirmed(ann, id) == "none"
   })
@@ -238,7 +244,7 @@ test "a member can't see, make, confirm or take back a seating" with scenarios {
     for call in [
       Server.proposals.propose(id),
       Server.proposals.confirm(id, seen),
-      Server.proposals.reopen(id),
+      Server.proposals.reopen(id, tables_seen(secretary, id)),
     ] {
       expect ann.send(call) fails e and e.kind is :forbidden
     }
@@ -273,7 +279,10 @@ test "an evening whose seating lapsed unnoticed can be seated afterward, and is 
     expect confirmed(ann, id) == "A B C" and not desk.is_visible("Manage")
 
     notice = notice_for("2027-03-01")
-    for call in [Server.proposals.reopen(id), Server.evenings.cancel(id, Seen.of(notice))] {
+    for call in [
+      Server.proposals.reopen(id, tables_seen(secretary, id)),
+      Server.evenings.cancel(id, Seen.of(notice)),
+    ] {
       expect secretary.send(call) fails e and e.message == "That evening is over."
     }
 

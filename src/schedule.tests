@@ -4,7 +4,7 @@ import calls { Edit, Seen }
 import server/scenarios { TestClient, wait }
 import ./evenings { notice_for, open_league, posted }
 import ./main { play }
-import ./proposals
+import ./proposals { tables_seen }
 import ./seasons
 import ./sign_ups { add_players, sign_up_all }
 import ./standings
@@ -167,7 +167,7 @@ fn League.take_step(self, number: Night, step: Step) {
       client.send(Server.proposals.propose(id))
       @confirm(id)
     }
-    :reopen => client.send(Server.proposals.reopen(id))
+    :reopen => client.send(Server.proposals.reopen(id, tables_seen(client, id)))
     :cancel => client.send(Server.evenings.cancel(id, Seen.of(notice)))
     :restore => client.send(Server.evenings.restore(id))
     :set_tables(tables) => _ = client.send(Server.evenings.update(id, Edit.of(notice, Notice {

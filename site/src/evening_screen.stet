@@ -5,6 +5,7 @@ import router
 import widgets/dialog
 import widgets/menus
 import ../../src/account
+import ../../src/charts { Chart }
 import ../../src/schedule { EveningPage, ListedEvening }
 import ./confirmed_seating { ConfirmedSeating }
 import ./evening_dialogs { EditEveningDialog }
@@ -29,7 +30,9 @@ view EveningScreen(id: Text) at "/evenings/{id}" in Shell {
     </div>
     <EveningStatus listed={@listed}/>
     <SignUpButton listed={@listed}/>
-    if @me.is_secretary and not @listed.is_final { <EveningMenu listed={@listed}/> }
+    if @me.is_secretary and not @listed.is_final {
+      <EveningMenu listed={@listed} chart={@page.chart}/>
+    }
   </header>
   if not @notice.note.is_blank() { <p class="note">{@notice.note}</p> }
   <div class="with-sidebar">
@@ -61,8 +64,10 @@ view SeatingPanel(page: EveningPage, is_secretary: Bool) {
   }
 }
 
-view EveningMenu(listed: ListedEvening) {
+view EveningMenu(listed: ListedEvening, chart: Chart?) {
   live decision = calls.deciding_on(listed.notice)
+  live tables = (chart?.tables else []).map(table => table.seats.map(seat => seat.player_id))
+  live seating_decision = calls.deciding_on(@tables)
   var is_editing = false
 
   action cancel() {
@@ -84,7 +89,7 @@ view EveningMenu(listed: ListedEvening) {
 
     detail = "The seating is taken back until you confirm a new one."
     if await dialog.confirm("Reopen the sign-ups?", detail: detail, accept: "Reopen") {
-      await Server.proposals.reopen(listed.id)
+      await Server.proposals.reopen(listed.id, @seating_decision.seen)
     }
   }
 
@@ -96,7 +101,7 @@ view EveningMenu(listed: ListedEvening) {
       accept: "Delete it",
       is_destructive: true,
     ) {
-      await Server.evenings.remove(listed.id)
+      await Server.evenings.remove(listed.id, @decision.seen)
       router.replace("/")
     }
   }

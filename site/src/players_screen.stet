@@ -1,4 +1,5 @@
 // The secretary's roster, and the newcomers who are waiting to be put on it.
+import calls
 import icons { Icon }
 import extra/data_table
 import widgets/dialog
@@ -90,6 +91,7 @@ view RosterTable(entries: List<RosterEntry>) {
 }
 
 view PlayerMenu(entry: RosterEntry) {
+  live decision = calls.deciding_on(entry.email)
   var is_renaming = false
 
   action retire() {
@@ -106,7 +108,7 @@ view PlayerMenu(entry: RosterEntry) {
 
     detail = "{entry.name} keeps their record, and {entry.email} waits to be let in again."
     if await dialog.confirm("Unlink this account?", detail: detail, accept: "Unlink") {
-      await Server.players.unlink(entry.id)
+      await Server.players.unlink(entry.id, @decision.seen)
     }
   }
 
