@@ -59,6 +59,11 @@ pub State is saved_state.Stored {
     )
     proved require kept_closed
 
+    are_in_turn =
+      evenings.all_changes(before.evenings, (_, was, saved) => { is_order_kept(was, saved) })
+    kept_turns = tx.keeps_rule("sign-ups stay in the order that they were made", are_in_turn)
+    proved require kept_turns
+
     retired_are_off = players.all_changes(before.players, (id, was, saved) => {
       has_retired = was?.is_active == true and saved?.is_active == false
       not has_retired or not after.has_coming_evening(id, tx.now)
@@ -215,6 +220,15 @@ fn is_revision_kept(before: Evening?, after: Evening?) -> Bool {
   (some(was), some(saved)) = (before, after) else return true
   saved.revision > was.revision
     or (saved.revision == was.revision and saved.sign_ups == was.sign_ups)
+}
+
+// That order breaks the queue's last tie. Those who stay keep it, and anyone new comes after them.
+fn is_order_kept(before: Evening?, after: Evening?) -> Bool {
+  (some(was), some(saved)) = (before, after) else return true
+  (earlier, later) = (was.sign_ups, saved.sign_ups)
+  later == earlier
+    or (later.size > earlier.size and later[..earlier.size] == earlier)
+    or later == earlier.filter(id => later.has(id))
 }
 
 fn is_own_sign_up(player_id: Text?, before: Evening?, after: Evening?, now: Moment) -> Bool {

@@ -121,6 +121,24 @@ test "each sign-up is a different player's" {
   expect not is_allowed("sec", league => league.evenings.put("friday", wrong))
 }
 
+test "sign-ups stay in the order that they were made" {
+  for (order, expected) in [
+    ("ann bo di ed", true),
+    ("ann di", true),
+    ("bo ann di", false),
+    ("di ann", false),
+    ("ann bo ed di", false),
+  ] {
+    changed = Evening {
+      ..sunday(),
+      sign_ups: order.split(' ').list().map(id => Text(id)),
+      revision: 4,
+    }
+
+    expect is_allowed("sec", league => league.evenings.put("sunday", changed)) == expected
+  }
+}
+
 test "only a secretary changes a proposal" {
   expect is_allowed("sec", league => league.proposals.remove("sunday"))
   expect not is_allowed("ann", league => league.proposals.remove("sunday"))

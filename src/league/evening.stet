@@ -111,6 +111,7 @@ pub fn Evening.with_sign_up(self, player_id: Text) -> Evening {
 // A seating stands if it's still fair without them, which it is if they were waiting.
 pub fn Evening.without_sign_up(self, player_id: Text) -> Evening {
   claim result.sign_ups == @sign_ups.filter(id => id != player_id)
+  claim result.sign_ups == @sign_ups.filter(id => result.sign_ups.has(id))  // as the rules put it
   claim if @sign_ups.all_distinct(id => id) { result.sign_ups.all_distinct(id => id) }
   claim result.has_details_of(self) and (result.stage is :canceled) == (@stage is :canceled)
 
