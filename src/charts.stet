@@ -16,23 +16,27 @@ pub data Repeat { first: Text, second: Text, times: Int }
 pub data ChartTable { key number: Int, seats: List<Seat>, repeats: List<Repeat> }
 pub data Chart { tables: List<ChartTable>, waiting: List<Seat> }
 
-// Whether this has the seating's players, in the same places and with the same figures.
-pub spec fn Chart.shows(self, shown: Seating) -> Bool {
+// Whether this has the seating's players, under their own names, in the same places and with the
+// same figures.
+pub spec fn Chart.shows(self, db: State, shown: Seating) -> Bool {
   @tables.size == shown.tables.size
-    and are_seats_of(@waiting, shown.waiting)
+    and are_seats_of(db, @waiting, shown.waiting)
     and every i, table in @tables {
-      table.number == i + 1 and are_seats_of(table.seats, shown.tables[i])
+      table.number == i + 1 and are_seats_of(db, table.seats, shown.tables[i])
     }
 }
 
-spec fn are_seats_of(seats: [Seat], entrants: [Entrant]) -> Bool {
+spec fn are_seats_of(db: State, seats: [Seat], entrants: [Entrant]) -> Bool {
   seats.size == entrants.size and every i, seat in seats {
-    seat.player_id == entrants[i].player_id and seat.owed == entrants[i].owed
+    seat.player_id == entrants[i].player_id
+      and seat.owed == entrants[i].owed
+      and db.players.row(seat.player_id) is some(player)
+      and seat.name == player.name
   }
 }
 
 pub fn chart(db: State, viewer: Viewer, saved: Evening, shown: Seating) -> Chart {
-  claim if succeeds { result.shows(shown) }
+  claim if succeeds { result.shows(db, shown) }
 
   // A confirmed seating is history, so later evenings don't make repeats of its pairs.
   others =

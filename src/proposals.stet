@@ -22,7 +22,7 @@ export query current(staff: Staff, db: State, evening_id: Text) -> ShownProposal
   claim if succeeds and result is some(shown) {
     db.saved_proposal(evening_id) is some(draft)
       and shown.version == draft.version
-      and shown.chart.shows(draft.seating)
+      and shown.chart.shows(db, draft.seating)
   }
 
   viewer = access.viewer(db, User.of_staff(staff))

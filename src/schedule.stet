@@ -105,6 +105,14 @@ fn listed(db: State, viewer: Viewer, id: Str, saved: Evening, now: Moment) -> Li
 }
 
 fn place_of(viewer: Viewer, saved: Evening) -> Place {
+  // Someone who has a seat is shown that table, unless they've been marked as a no-show.
+  claim if viewer.player_id is some(id) and saved.counts_for(id) { result is :at_table(_) }
+  claim if result is :at_table(number) {
+    saved.stage is :seated(confirmed)
+      and 1 <= number <= confirmed.tables.size
+      and confirmed.tables[number - 1].any(it => viewer.player_id == it.player_id)
+  }
+
   player_id = viewer.player_id else return :not_signed_up
   if saved.stage is :seated(_) and saved.no_shows.has(player_id) { return :no_show }
   if saved.seating()?.table_of(player_id) is some(number) { return :at_table(number) }

@@ -24,10 +24,23 @@ pub fn Seating.everyone(self) -> List<Entrant> {
 
 // Both of these count from 1.
 pub fn Seating.table_of(self, player_id: Str) -> Int? {
+  // Nobody is sent to a table that they have no seat at.
+  claim if result is some(number) {
+    1 <= number <= @tables.size and @tables[number - 1].any(it => it.player_id == player_id)
+  } else {
+    every table in @tables { table.all(it => it.player_id != player_id) }
+  }
+
   1 + (try @tables.find_where(table => table.any(entrant => entrant.player_id == player_id)))
 }
 
 pub fn Seating.place_in_line(self, player_id: Str) -> Int? {
+  claim if result is some(number) {
+    1 <= number <= @waiting.size and @waiting[number - 1].player_id == player_id
+  } else {
+    @waiting.all(it => it.player_id != player_id)
+  }
+
   1 + (try @waiting.find_where(entrant => entrant.player_id == player_id))
 }
 
