@@ -113,6 +113,24 @@ test "an evening begins by the season's clock, and is over twelve hours later"
   })
 }
 
+// Berlin skips from 02:00 to 03:00 on March 28, and has 02:30 twice on October 31.
+test "an evening begins at the right moment on the days that the clocks change" {
+  (date, local_time, expected) = each(
+    ("2027-03-27", "19:00", "2027-03-27T18:00:00Z"),
+    ("2027-03-28", "02:30", "2027-03-28T01:30:00Z"),
+    ("2027-03-28", "19:00", "2027-03-28T17:00:00Z"),
+    ("2027-10-31", "02:30", "2027-10-31T00:30:00Z"),
+    ("2027-10-31", "19:00", "2027-10-31T18:00:00Z"),
+  )
+
+  notice = Notice {
+    ..notice_for(date),
+    time: time.TimeOfDay.parse(local_time) else panic("that's a time"),
+  }
+
+  expect start_of(notice, spring().to_season()) == time.parse(expected)
+}
+
 test "a season can't be changed in a way that strands its evenings" with scenarios {
   play(() => {
     secretary = open_league()
