@@ -8,6 +8,12 @@ The brief leaves these open. Each has the answer that the app gives today.
 - **What if someone withdraws from a confirmed seating?** If they were waiting, it stands. If they had a seat, it lapses and sign-ups reopen until the secretary confirms another, since their table might be left with two, or with a free chair while someone waits.
 - **Can anyone become a member?** Anyone can make an account, but the secretary has to let them in. A newcomer owes the most evenings, so a stranger would otherwise take a member's seat.
 - **What if an evening that has begun is put off, and someone on it has retired since?** The move is refused until the secretary withdraws them, so that they don't take a seat from someone who still plays.
+- **When an evening is seated again, should later evenings count against what its players owe?** They do. So someone can lose a confirmed seat because another player withdrew, if they've been seated at a later evening since. An evening that's seated after it's over can then list someone who played as waiting, and is final at once, so the secretary has to withdraw those who didn't play first. The alternatives are to count only earlier evenings, or to let the secretary record who really played.
+- **Can a player sit at two evenings at the same time?** Yes, and both count unless they're marked as a no-show at one. The alternative is to refuse the second sign-up.
+- **Should spare tables be used to avoid repeats?** They aren't. Twelve players with four tables get three tables of four, so their second evening has three repeat pairings where four tables of three would have none.
+- **Should taking over a record need its own confirmation?** It doesn't. The name is filled in from what the newcomer typed, so letting in a namesake gives them that player's record, even a retired one's. Unlinking undoes it.
+- **Should players be mailed when they lose a seat?** They aren't, whether the seating lapses, is reopened, or the secretary withdraws them. Their last mail gives their table until another seating is confirmed. A mail about a move gives the new time and place, and doesn't say what they were.
+- **Should disabling an account withdraw its player?** It doesn't, so they can still be seated while someone waits, and can't sign in or get mail. The secretary has to retire them too.
 
 ## Rules that must always hold
 
@@ -29,7 +35,7 @@ The brief leaves these open. Each has the answer that the app gives today.
 - The seating that's confirmed is the one that the secretary was looking at.
 
 ### The record
-- Nobody is signed up twice for one evening.
+- Nobody is signed up twice for one evening, and sign-ups stay in the order that they were made.
 - An evening counts for those who had a seat and came, and not for those who waited.
 - Only someone who had a seat is marked as a no-show, and only once the evening has begun.
 - Once a seated evening is over, only its no-shows can be corrected.
@@ -43,7 +49,7 @@ The brief leaves these open. Each has the answer that the app gives today.
 - An evening has to be canceled before it's deleted, and unless it's over, the mail to its players has to have gone. A season has to have no evenings.
 - A secretary can change the sign-ups and the seating until the evening is over. One that was never seated can be seated at any time afterward, and counts for nobody until then.
 - A canceled evening takes no new sign-ups, and keeps those that it had in case it's put back on.
-- A player who retires is taken off every evening that hasn't begun, and can't be signed up. They can still look at the league until their account is disabled. Disabling an account doesn't retire its player.
+- A player who retires is taken off every evening that hasn't begun, and can't be signed up. They can still look at the league until their account is disabled.
 - Reopening a seating, canceling or deleting an evening, and unlinking an account are refused if that seating, notice or account has changed since the secretary saw it.
 - As few tables are used as possible, with the tables of four first.
 - A proposal is also out of date if the number of tables changes, or what its players owe, or if someone withdraws and signs up again. A seating that's been confirmed stands when what they owe changes.

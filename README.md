@@ -14,7 +14,7 @@ The admin is a secretary, and can appoint more. Any admin can demote or disable 
 ## What's proved
 `stet prove` shows these for every change that the server can make. They're also checked as each one is saved.
 - Every confirmed table has three or four players, an evening uses no more tables than it has, and no other choice of tables would seat more.
-- A confirmed seating has just those who signed up, each seated or waiting. Nobody is signed up twice.
+- A confirmed seating has just those who signed up, each seated or waiting. Nobody is signed up twice, and sign-ups stay in the order that they were made.
 - Those who owe the most evenings sit first, then those who have waited most often, and then those who signed up first. The waiting list is in that order too, and a swap changes neither.
 - Those figures are what the season's saved evenings add up to when the seating is confirmed. An evening counts for those who had a seat and weren't marked as no-shows.
 - A seating is only confirmed from a proposal, and not if the sign-ups have changed since, even if they changed back.
@@ -26,20 +26,24 @@ The admin is a secretary, and can appoint more. Any admin can demote or disable 
 - No two seasons share a day, and an evening is on one of its season's days.
 
 These are proved of the functions that do the work.
-- The seating that's confirmed is the proposal whose version the secretary sent, and they're shown each version with that proposal's chart. Every proposal is saved under a new id. That the store never repeats an id is taken on trust, and a check on each save refuses a proposal that changes without a later one. That the page draws the chart and sends its version is only tested.
+- The seating that's confirmed is the proposal whose version the secretary sent, and they're shown each version with that proposal's chart, under the players' own names. Every proposal is saved under a new id. That the store never repeats an id is taken on trust, and a check on each save refuses a proposal that changes without a later one. That the page draws the chart and sends its version is only tested.
 - Proposing gives a seating that meets the rules about tables and the queue, with at least one table if three have signed up.
-- A seating stands when someone withdraws from its waiting list, and lapses when someone gives up a seat. The one function that withdraws players, which retiring uses too, then always asks for the secretaries to be mailed. Who gets that mail is only tested.
+- A seating stands when someone withdraws from its waiting list, and lapses when someone gives up a seat. The one function that withdraws players, which retiring uses too, then always asks for the secretaries to be mailed. That it reaches them is only tested.
 - What a player has still to play is counted from the evenings that have begun and count for them. That the standings pass it the right season, and show its answer, is only tested.
-- Apart from the rules, only a function that answers just to secretaries can look inside a saved proposal, or look up whether there is one.
+- A player whose seat counts is given the number of the table that they're seated at. That the schedule, the page and the mail pass it on is only tested.
+- A mail about a lapse is only written for someone who is a secretary as it's sent, and any other mail about an evening only for a player who is signed up for it.
+- Apart from the rules, only a function that answers just to secretaries can look inside a saved proposal. That members can't tell there is one is only tested, since src/state.stet could be given another way to look it up.
 - A newcomer gets one fixed refusal from the schedule, the seasons, the standings and signing up, whatever is saved. That covers the exports that src/privacy.stet lists.
 
-The proofs trust Stet's store, and its sign-in to say who is calling and with what role. They say nothing of a call that panics, which saves nothing. A seating that an earlier release proposed or confirmed is checked at start-up for its tables and its players, and that those it lists as owing most sit. How its ties were broken isn't checked, and nor are the figures in one that's confirmed.
+The proofs trust Stet's store, and its sign-in to say who is calling and with what role. They go by an evening's saved start, and working that out from its date, time and zone is only tested. They say nothing of a call that panics, which saves nothing. A seating that an earlier release proposed or confirmed is checked at start-up for its tables and its players, and that those it lists as owing most sit. How its ties were broken isn't checked, and nor are the figures in one that's confirmed.
 
 ## What's only tested
 - That a valid request is accepted. A server that refused everything would keep the rules above, so generated seasons are run on the server and on a plain model. The two have to agree on what's refused, who sits, who waits and everyone's standing.
 - Avoiding repeat opponents is a search, which may miss the best answer. Tests compare it with trying every seating, for up to ten players, and run 403 sign-ups through the built server.
 - Moving as few players as possible after a lapse is compared with trying every seating for up to ten players, and with a count of the fewest moves for up to 66.
-- That only secretaries learn email addresses, what visitors can see, who may change accounts and roles, the mail, and everything on the page. The tests include stale screens, races, lost replies and crashes.
+- Who gets which record on the roster is compared with a plain model, for nine spellings of each name. That no player is given a name that reads like another's is also checked on every change.
+- A player's last mail says whether to come, and where, in generated runs where the relay goes down and comes back.
+- That only secretaries learn email addresses, what visitors can see, who may change accounts and roles, the rest of the mail, and everything on the page. The tests include stale screens, races, lost replies and crashes.
 
 To run it all, use `stet prove --thorough` and `stet test --thorough --scripts`. Run `stet accept` after changing a saved type.
 
