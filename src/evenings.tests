@@ -16,10 +16,10 @@ pub fn notice_for(date: Str, table_limit: Int = 2) -> Notice {
   Notice { date: day(date), time: seven, venue: "Ratskeller", table_limit, note: "" }
 }
 
-// Signs the admin in, and has them start the spring season, which requires three evenings.
-pub fn open_league() -> TestClient {
+// Signs the admin in, and has them start the spring season.
+pub fn open_league(required: Int = 3) -> TestClient {
   secretary = signed_in("admin")
-  _ = secretary.send(Server.seasons.add(spring()))
+  _ = secretary.send(Server.seasons.add(spring(required)))
   secretary
 }
 

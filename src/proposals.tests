@@ -1,6 +1,6 @@
 import calls { Edit }
 import tasks
-import test_tabs
+import test_tabs { css }
 import server/scenarios { TestClient, kill, start, wait }
 import ./charts { Seat }
 import ./evenings { notice_for, open_league, posted }
@@ -8,7 +8,9 @@ import ./main { play }
 import ./people { invited }
 import ./players { member }
 import ./schedule
+import ./seasons
 import ./sign_ups { add_players, sign_up_all, signed_up }
+import ./standings
 
 // Proposes a seating, and returns what it takes to confirm it.
 pub fn proposed(secretary: TestClient, id: Str) -> Seen<Text> {
@@ -48,6 +50,78 @@ test "five regulars take turns to wait, even when their evenings are seated in a
       date => confirmed(secretary, seated(secretary, "2027-{date}", five))
     )
     expect seatings.join(", ") == "A B C D + E, E A B C + D, D E A B + C, C D E A + B, B C D E + A"
+  })
+}
+
+// The proposal, with what each player owes, as in "A8 B8 C7 D7 + E7", where E waits.
+fn proposed_figures(secretary: TestClient, id: Str) -> Text {
+  chart = secretary.send(Server.proposals.current(id))?.chart else return "none"
+  sitting = chart.tables.flat_map(it => it.seats).map(it => "{it.name}{it.owed}").sorted()
+  "{sitting.join(" ")} + {chart.waiting.map(it => "{it.name}{it.owed}").join(" ")}"
+}
+
+// Eight evenings are required, and A to F have signed up for March 2 and 9, which have one table.
+fn two_tuesdays() -> (TestClient, Text, Text) {
+  secretary = open_league(required: 8)
+  six = add_players(secretary, "A B C D E F")
+  (first, second) = (posted(secretary, "2027-03-02", 1), posted(secretary, "2027-03-09", 1))
+  sign_up_all(secretary, first, six)
+  sign_up_all(secretary, second, six)
+  (secretary, first, second)
+}
+
+test "a later evening costs nobody their seat at an earlier one, even once it's been played"
+    with scenarios, test_tabs {
+  play(() => {
+    secretary = open_league(required: 8)
+    six = add_players(secretary, "A B C D E F")
+    id = seated(secretary, "2027-03-02", six, 1)
+    _ = seated(secretary, "2027-03-09", six[..3], 1)
+    secretary.send(Server.sign_ups.withdraw(id, six[3]))
+    wait(each(0s, 24h * 9))
+    desk = secretary.open_tab("/evenings/{id}")
+    desk.click("Propose a seating")
+    expect proposed_figures(secretary, id) == "A8 B8 C8 E8 + F8"
+    expect desk.texts(css(".sign-ups small")) == List.filled(5, Text("Owes 8"))
+    expect desk.texts(css(".sign-ups li:has(.badge) b")) == ["F"]
+    desk.click("Confirm seating")
+    expect confirmed(secretary, id) == "A B C E + F"
+  })
+}
+
+test "an earlier evening counts before it has begun, and stops counting if it's moved later"
+    with scenarios {
+  play(() => {
+    (secretary, first, second) = two_tuesdays()
+    secretary.send(Server.proposals.confirm(first, proposed(secretary, first)))
+    seen = proposed(secretary, second)
+    expect proposed_figures(secretary, second) == "A7 B7 E8 F8 + C7 D7"
+
+    put_off = Edit.of(notice_for("2027-03-02", 1), notice_for("2027-03-16", 1))
+    _ = secretary.send(Server.evenings.update(first, put_off))
+    expect confirmed(secretary, first) == "A B C D + E F"
+    expect secretary.send(Server.proposals.confirm(second, seen)) fails e
+      and e.message.starts_with("This seating is out of date. What these players owe")
+    _ = proposed(secretary, second)
+    expect proposed_figures(secretary, second) == "A8 B8 C8 D8 + E8 F8"
+  })
+}
+
+test "seating a later evening leaves an earlier one's proposal up to date" with scenarios {
+  play(() => {
+    (secretary, first, second) = two_tuesdays()
+    seen = proposed(secretary, first)
+    secretary.send(Server.proposals.confirm(second, proposed(secretary, second)))
+    expect confirmed(secretary, second) == "A B C D + E F"
+    secretary.send(Server.proposals.confirm(first, seen))
+    expect confirmed(secretary, first) == "A B C D + E F"
+    page = secretary.send(Server.schedule.one(first))
+    expect page.chart?.tables[0].seats.all(it => it.owed == 8) == true
+    expect page.sign_ups.all(it => it.owed == 8)
+
+    season_id = secretary.send(Server.seasons.choose(none)).all[0].id
+    of_a = secretary.send(Server.standings.of_season(season_id))[0].standing
+    expect (of_a.booked, of_a.owed) == (2, 6)
   })
 }
 
