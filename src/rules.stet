@@ -302,7 +302,7 @@ fn State.is_seated_as_proposed(self, id: Str, before: Evening?, after: Evening?)
       and before?.seating() is none
       and after is some(saved)
       and saved.stage is :seated(confirmed) {
-    every it in confirmed.everyone() { @bears_out(saved.season_id, it) }
+    every it in confirmed.everyone() { @bears_out(saved, it) }
   }
 
   saved = after else return true
@@ -316,4 +316,5 @@ fn State.is_seated_as_proposed(self, id: Str, before: Evening?, after: Evening?)
     and draft.basis.player_ids() == saved.sign_ups
     and draft.basis == @basis_for(was)
     and saved.season_id == was.season_id
+    and saved.starts == was.starts
 }

@@ -10,6 +10,7 @@ import ./sign_ups { add_players, sign_up_all }
 import ./standings
 
 type Night = Int where 0 <= it <= 3
+type Day = Int where 0 <= it <= 5  // after March 1
 type Who = Int where 0 <= it <= 6
 type TableCount = Int where 1 <= it <= 2
 
@@ -23,12 +24,13 @@ type Step =
   | cancel
   | restore
   | set_tables(TableCount)
+  | move(Day)
   | set_no_show(Who, Bool)
   | set_active(Who, Bool)
   | wait_half_a_day
 
 // The sign-ups' count of changes, the number of tables, and the queue's figures.
-type Grounds = (Int, Int, List<(Int, Int, Int)>)
+type Grounds = (Int, Int, List<(Int, (Int, Int))>)
 
 data ModelNight {
   starts_at_hour: Int,
@@ -72,8 +74,14 @@ fn most_seats(players: Int, tables: Int) -> Int {
 fn Model.owed(self, who: Int) -> Int { max(0, 3 - @nights.count(it => it.counts(who))) }
 fn Model.waited(self, who: Int) -> Int { @nights.count(it => it.waiting.has(who)) }
 
+// What they owe at this evening, and how often they've waited before it.
+fn Model.figures(self, night: ModelNight, who: Int) -> (Int, Int) {
+  so_far = Model { nights: @nights.filter(it => it.starts_at_hour < night.starts_at_hour) }
+  (so_far.owed(who), so_far.waited(who))
+}
+
 fn Model.grounds(self, night: ModelNight) -> Grounds {
-  (night.changes, night.tables, night.sign_ups.map(who => (who, @owed(who), @waited(who))))
+  (night.changes, night.tables, night.sign_ups.map(who => (who, @figures(night, who))))
 }
 
 fn Model.queue(self, night: ModelNight) -> List<Int> {
@@ -81,7 +89,7 @@ fn Model.queue(self, night: ModelNight) -> List<Int> {
   while not left.is_empty() {
     var next = 0
     for i, who in left {
-      if (@owed(who), @waited(who)) > (@owed(left[next]), @waited(left[next])) { next = i }
+      if @figures(night, who) > @figures(night, left[next]) { next = i }
     }
 
     line.push(left.remove(next))
@@ -131,6 +139,12 @@ fn Model.take_step(edit self, number: Night, step: Step) -> Bool {
       if night.is_seated() and seats != night.sitting.size { return false }
       night.tables = tables
     }
+    :move(day) => {
+      hour = 9 + 24 * day
+      if hour == night.starts_at_hour { return true }
+      if hour <= @hour or night.sign_ups.any(who => @retired.has(who)) { return false }
+      (night.starts_at_hour, night.no_shows) = (hour, [])
+    }
     :set_no_show(who, is_no_show) => {
       if @hour < night.starts_at_hour or not night.sitting.has(who) { return false }
       night.no_shows.retain(it => it != who)
@@ -174,6 +188,10 @@ fn League.take_step(self, number: Night, step: Step) {
       ..notice,
       table_limit: tables,
     })))
+    :move(day) => {
+      moved = notice_for("2027-03-0{day + 1}", notice.table_limit)
+      _ = client.send(Server.evenings.update(id, Edit.of(notice, moved)))
+    }
     :set_no_show(who, is_no_show) =>
       client.send(Server.evenings.set_no_show(id, @players[who], is_no_show))
     :set_active(who, is_active) => client.send(Server.players.set_active(@players[who], is_active))
@@ -193,6 +211,8 @@ fn League.expect_to_match(self, model: Model) {
     page = @secretary.send(Server.schedule.one(@nights[number]))
     chart = page.chart else Chart { tables: [], waiting: [] }
     expect page.sign_ups.map(it => it.name) == named(night.sign_ups)
+    expect page.sign_ups.map(it => it.owed)
+      == night.sign_ups.map(who => model.figures(night, who).0)
     expect chart.tables.flat_map(it => it.seats).map(it => it.name).sorted()
       == named(night.sitting.sorted())
     expect chart.waiting.map(it => it.name) == named(night.waiting)

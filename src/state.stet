@@ -102,19 +102,20 @@ pub fn State.evenings_in(self, season_id: Str) -> List<Evening> {
   rows.map(row => row.1)
 }
 
-// Whether an entrant's figures are what all the saved evenings of this season add up to.
-pub spec fn State.bears_out(self, season_id: Text, entrant: Entrant) -> Bool {
-  its_season = @seasons.row(season_id) else return false
-  all = @evenings.entries().map(row => row.1).filter(it => it.season_id == season_id)
-  counted = all.count(it => it.counts_for(entrant.player_id))
+// Whether an entrant's figures are what the season's saved evenings before this one add up to.
+pub spec fn State.bears_out(self, saved: Evening, entrant: Entrant) -> Bool {
+  its_season = @seasons.row(saved.season_id) else return false
+  all = @evenings.entries().map(row => row.1).filter(it => it.season_id == saved.season_id)
+  earlier = all.filter(it => it.starts < saved.starts)
+  counted = earlier.count(it => it.counts_for(entrant.player_id))
   entrant.owed == max(0, its_season.required_evenings - counted)
-    and entrant.times_waited == all.count(it => it.kept_waiting(entrant.player_id))
+    and entrant.times_waited == earlier.count(it => it.kept_waiting(entrant.player_id))
 }
 
 pub fn State.basis_for(self, saved: Evening) -> Basis {
   claim result.player_ids() == saved.sign_ups and result.revision == saved.revision
   claim result.table_limit == saved.notice.table_limit
-  claim every it in result.entrants { @bears_out(saved.season_id, it) }
+  claim every it in result.entrants { @bears_out(saved, it) }
 
   its_season = @seasons.get(saved.season_id) else panic("an evening's season exists")
   proposal.basis_for(saved, @evenings_in(saved.season_id), its_season.required_evenings)

@@ -163,6 +163,10 @@ test "a seating is only confirmed from a proposal that's up to date" {
 
   another = sunday().seated_by(split(sample().basis_for(sunday()).entrants.reversed(), [3]))
   expect not is_allowed("sec", league => league.evenings.put("sunday", another))
+
+  // Its figures are those of the time that it was proposed for.
+  put_off = Evening { ..with_sunday_seated().1, starts: start + 24h }
+  expect not is_allowed("sec", league => league.evenings.put("sunday", put_off))
 }
 
 test "each change of the sign-ups is counted" {
@@ -257,12 +261,15 @@ test "a proposal seats the front of the queue, and the rest wait in its order" {
   expect not may_propose(each("abcdef", "eabdcf", "eabcfd"))
 }
 
-test "what a player owes is counted from every seated evening of that season, and no other" {
+test "what a player owes is counted from that season's earlier seated evenings, and no other" {
   var league = with_waiting_list().0
   played = league.evenings.get("sunday") else panic("it's there")
   league.evenings.put("monday", Evening { ..played, no_shows: ["ann"] })
   league.evenings.put("in summer", Evening { ..played, season_id: "summer" })
-  entrants = league.basis_for(Evening { ..friday(), sign_ups: ["ed", "ann", "bo"] }).entrants
+  next = Evening { ..friday(), starts: start + 1ms, sign_ups: ["ed", "ann", "bo"] }
+  league.evenings.put("at the same time", Evening { ..played, starts: next.starts })
+  league.evenings.put("later", Evening { ..played, starts: next.starts + 1ms })
+  entrants = league.basis_for(next).entrants
   expect entrants.map(it => "{it.player_id} {it.owed} {it.times_waited}")
     == ["ed 3 2", "ann 2 0", "bo 1 0"]
 }

@@ -19,11 +19,12 @@ fn Basis.arranged(self, places: Map<Text, Int>) -> Seating {
 
 // `season` is every evening of this one's season.
 pub fn basis_for(evening: Evening, season: [Evening], required: Size) -> Basis {
+  spec earlier = season.filter(other => other.starts < evening.starts)
   claim result.player_ids() == evening.sign_ups and result.revision == evening.revision
   claim result.table_limit == evening.notice.table_limit
   claim every it in result.entrants {
-    it.owed == max(0, required - season.count(other => other.counts_for(it.player_id)))
-      and it.times_waited == season.count(other => other.kept_waiting(it.player_id))
+    it.owed == max(0, required - earlier.count(other => other.counts_for(it.player_id)))
+      and it.times_waited == earlier.count(other => other.kept_waiting(it.player_id))
   }
 
   Basis {
@@ -46,6 +47,21 @@ pub fn propose(basis: Basis, season: [Evening], earlier_tables: [List<Text>]) ->
   in_queue_order = basis.arranged(Map())
   places = mixing.mix(in_queue_order.player_ids(), standing.meetings_at(season), earlier_tables)
   basis.arranged(places)
+}
+
+// Whatever happens at evenings that don't start before this one, its proposal stays up to date, and
+// a new one has the same players waiting, in the same order. Everyone else sits.
+pub proof fn later_evenings_cost_nobody_a_seat(
+  evening: Evening,
+  season: [Evening],
+  changed: [Evening],
+  required: Size,
+) {
+  require season.filter(it => it.starts < evening.starts)
+    == changed.filter(it => it.starts < evening.starts)
+  claim basis_for(evening, season, required) == basis_for(evening, changed, required)
+  claim propose(basis_for(evening, season, required), season, evening.earlier_tables).waiting
+    == propose(basis_for(evening, changed, required), changed, evening.earlier_tables).waiting
 }
 
 // Returns the seating with two players at each other's tables, or none unless both have seats.
