@@ -3,12 +3,10 @@
 ## Open questions
 The brief leaves these open. Each has the answer that the app gives today.
 
-- **Does a seat at a coming evening count against what someone owes?** For deciding who sits, yes. Otherwise the same people would go first at every evening that's seated in advance. "Still to play" only goes down once the evening has begun.
 - **Who sits when two people owe the same?** Whoever has been on the waiting list more often this season, and then whoever signed up first.
 - **What if someone withdraws from a confirmed seating?** If they were waiting, it stands. If they had a seat, it lapses and sign-ups reopen until the secretary confirms another, since their table might be left with two, or with a free chair while someone waits.
 - **Can anyone become a member?** Anyone can make an account, but the secretary has to let them in. A newcomer owes the most evenings, so a stranger would otherwise take a member's seat.
 - **What if an evening that has begun is put off, and someone on it has retired since?** The move is refused until the secretary withdraws them, so that they don't take a seat from someone who still plays.
-- **When an evening is seated again, should later evenings count against what its players owe?** They do. So someone can lose a confirmed seat because another player withdrew, if they've been seated at a later evening since. An evening that's seated after it's over can then list someone who played as waiting, and is final at once, so the secretary has to withdraw those who didn't play first. The alternatives are to count only earlier evenings, or to let the secretary record who really played.
 - **Can a player sit at two evenings at the same time?** Yes, and both count unless they're marked as a no-show at one. The alternative is to refuse the second sign-up.
 - **Should spare tables be used to avoid repeats?** They aren't. Twelve players with four tables get three tables of four, so their second evening has three repeat pairings where four tables of three would have none.
 - **Should taking over a record need its own confirmation?** It doesn't. The name is filled in from what the newcomer typed, so letting in a namesake gives them that player's record, even a retired one's. Unlinking undoes it.
@@ -30,6 +28,7 @@ The brief leaves these open. Each has the answer that the app gives today.
 - As many people are seated as the tables allow.
 - Everyone who signed up has one seat or one place on the waiting list, and nobody else has either.
 - Nobody waits while someone who owes fewer evenings sits, going by what they owed when the seating was confirmed.
+- Nothing at a later evening changes who sits or waits at an earlier one.
 - Until a seating is taken back, it only changes by losing those who withdraw from its waiting list.
 - The secretary can't confirm a seating if the sign-ups have changed since it was proposed.
 - The seating that's confirmed is the one that the secretary was looking at.
@@ -52,9 +51,10 @@ The brief leaves these open. Each has the answer that the app gives today.
 - A player who retires is taken off every evening that hasn't begun, and can't be signed up. They can still look at the league until their account is disabled.
 - Reopening a seating, canceling or deleting an evening, and unlinking an account are refused if that seating, notice or account has changed since the secretary saw it.
 - As few tables are used as possible, with the tables of four first.
-- A proposal is also out of date if the number of tables changes, or what its players owe, or if someone withdraws and signs up again. A seating that's been confirmed stands when what they owe changes.
+- A proposal is also out of date if the number of tables changes, or what its players owe there or how often they've waited, or if someone withdraws and signs up again. A seating that's been confirmed stands when what they owe changes.
 - Confirming a seating closes the sign-ups, and a secretary can reopen them. Its evening can't be moved to another season, or given a number of tables that would change who sits, until then.
-- Repeat opponents and evenings owed are counted within one season.
+- What a player owes at an evening, and how often they've waited, count only that season's evenings that start before it, whether or not those have begun. These figures decide who sits, the order of the waiting list and whether a proposal is out of date, and they're the ones on that evening's page.
+- The standings, the home page and repeat opponents count the whole season, and no other. A seat at a coming evening isn't owed any more, but "still to play" only goes down once the evening has begun.
 - A secretary can swap two seated players in a proposal, but can't choose who sits and who waits.
 - The proposal after a seating has lapsed moves as few players as it can with the tables of four still first, even if that leaves more repeat opponents.
 - A no-show hasn't met their table. Their mark stays if the evening is reopened and they're seated again, and is cleared if it's put off.

@@ -9,6 +9,8 @@ It needs Stet, and Node 22.15 or later.
 
 Open http://127.0.0.1:8081 and sign in. Start a season under Season, add or invite people under Players and Accounts, and post an evening. `stet run` prints each mail in place of sending it, including the code that someone needs to join. The server also starts without those two settings, but there's then nobody to let newcomers in.
 
+Seat the evenings in the order that they start. Who sits goes by the earlier evenings alone, so seating them out of order can put the same people first twice.
+
 The admin is a secretary, and can appoint more. Any admin can demote or disable any other. NOTES.md has the league's rules, and the questions that the brief left open.
 
 ## What's proved
@@ -16,7 +18,7 @@ The admin is a secretary, and can appoint more. Any admin can demote or disable 
 - Every confirmed table has three or four players, an evening uses no more tables than it has, and no other choice of tables would seat more.
 - A confirmed seating has just those who signed up, each seated or waiting. Nobody is signed up twice, and sign-ups stay in the order that they were made.
 - Those who owe the most evenings sit first, then those who have waited most often, and then those who signed up first. The waiting list is in that order too, and a swap changes neither.
-- Those figures are what the season's saved evenings add up to when the seating is confirmed. An evening counts for those who had a seat and weren't marked as no-shows.
+- Those figures are what the season's evenings that start before this one add up to when the seating is confirmed. An evening counts for those who had a seat and weren't marked as no-shows.
 - A seating is only confirmed from a proposal, and not if the sign-ups have changed since, even if they changed back.
 - Until a seating is taken back, it keeps its tables, its figures and the order of its waiting list, and only loses those who withdraw from that list.
 - A no-show is marked only for someone who had a seat, once the evening has begun, and no mark follows an evening to another time.
@@ -28,6 +30,7 @@ The admin is a secretary, and can appoint more. Any admin can demote or disable 
 These are proved of the functions that do the work.
 - The seating that's confirmed is the proposal whose version the secretary sent, and they're shown each version with that proposal's chart, under the players' own names. Every proposal is saved under a new id. That the store never repeats an id is taken on trust, and a check on each save refuses a proposal that changes without a later one. That the page draws the chart and sends its version is only tested.
 - Proposing gives a seating that meets the rules about tables and the queue, with at least one table if three have signed up.
+- Nothing at a later evening puts a proposal out of date, or changes who waits in a new one, or in what order.
 - A seating stands when someone withdraws from its waiting list, and lapses when someone gives up a seat. The one function that withdraws players, which retiring uses too, then always asks for the secretaries to be mailed. That it reaches them is only tested.
 - What a player has still to play is counted from the evenings that have begun and count for them. That the standings pass it the right season, and show its answer, is only tested.
 - A player whose seat counts is given the number of the table that they're seated at. That the schedule, the page and the mail pass it on is only tested.

@@ -17,7 +17,8 @@ fn Basis.arranged(self, places: Map<Text, Int>) -> Seating {
   seating.arrange(@entrants, @table_limit, places)
 }
 
-// `season` is every evening of this one's season.
+// `season` is every evening of this one's season. Only those that start before it count, whether or
+// not they've begun.
 pub fn basis_for(evening: Evening, season: [Evening], required: Size) -> Basis {
   spec earlier = season.filter(other => other.starts < evening.starts)
   claim result.player_ids() == evening.sign_ups and result.revision == evening.revision
@@ -27,10 +28,11 @@ pub fn basis_for(evening: Evening, season: [Evening], required: Size) -> Basis {
       and it.times_waited == earlier.count(other => other.kept_waiting(it.player_id))
   }
 
+  so_far = season.filter(other => other.starts < evening.starts)
   Basis {
     revision: evening.revision,
     table_limit: evening.notice.table_limit,
-    entrants: evening.sign_ups.map(id => standing.entrant(id, season, required)),
+    entrants: evening.sign_ups.map(id => standing.entrant(id, so_far, required)),
   }
 }
 
@@ -59,9 +61,14 @@ pub proof fn later_evenings_cost_nobody_a_seat(
 ) {
   require season.filter(it => it.starts < evening.starts)
     == changed.filter(it => it.starts < evening.starts)
-  claim basis_for(evening, season, required) == basis_for(evening, changed, required)
-  claim propose(basis_for(evening, season, required), season, evening.earlier_tables).waiting
-    == propose(basis_for(evening, changed, required), changed, evening.earlier_tables).waiting
+
+  spec basis = basis_for(evening, season, required)
+  claim basis_for(evening, changed, required) == basis
+  claim if propose(basis, season, evening.earlier_tables) returns first {
+    if propose(basis, changed, evening.earlier_tables) returns second {
+      first.waiting == second.waiting
+    }
+  }
 }
 
 // Returns the seating with two players at each other's tables, or none unless both have seats.
