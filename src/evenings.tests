@@ -1,3 +1,4 @@
+import tasks
 import test_tabs { css }
 import time
 import server/scenarios { TestClient, wait }
@@ -73,6 +74,57 @@ test "the secretary moves, cancels, restores and deletes an evening" with scenar
     for step in ["Manage", "Cancel evening", "Cancel the evening"] { tab.click(step) }
     for step in ["Manage", "Delete evening", "Delete it"] { tab.click(step) }
     expect tab.is_visible("No evenings are coming up.")
+  })
+}
+
+const is_taken = "Another evening starts then."
+
+test "an evening isn't posted, moved or put back on at the time that another starts"
+    with scenarios {
+  play(() => {
+    secretary = open_league(required: 8)
+    (second, ninth) = (notice_for("2027-03-02", 1), notice_for("2027-03-09", 1))
+    (earlier, id) = (posted(secretary, "2027-03-02", 1), posted(secretary, "2027-03-09", 1))
+    again = Server.evenings.post(Notice { ..ninth, venue: each("Ratskeller", "Linde") })
+    expect secretary.send(again) fails e and e.message == is_taken
+    expect secretary.send(Server.evenings.update(earlier, Edit.of(second, ninth))) fails e
+      and e.message == is_taken
+    two = time.TimeOfDay.of(14, 0, 0) else panic("that's a time")
+    _ = secretary.send(Server.evenings.post(Notice { ..ninth, time: two }))
+
+    secretary.send(Server.evenings.cancel(id, Seen.of(ninth)))
+    _ = secretary.send(again)
+    expect secretary.send(Server.evenings.restore(id)) fails e and e.message == is_taken
+  })
+}
+
+test "the secretary is shown that another evening starts then" with scenarios, test_tabs {
+  play(() => {
+    secretary = open_league()
+    id = posted(secretary, "2027-03-09")
+    secretary.send(Server.evenings.cancel(id, Seen.of(notice_for("2027-03-09"))))
+    _ = posted(secretary, "2027-03-09")
+    tab = secretary.open_tab("/evenings/{id}")
+    for step in ["Manage", "Put it back on"] { tab.click(step) }
+    expect tab.is_visible(is_taken) and tab.is_visible("Canceled")
+
+    home = secretary.open_tab("/")
+    home.click("Post an evening")
+    home.type("Date", "2027-03-09")
+    home.click("Post evening")
+    expect home.is_visible(is_taken)
+  })
+}
+
+test "of two evenings that are posted at once for one time, just one goes through" with scenarios {
+  play(() => {
+    secretary = open_league()
+    racing =
+      List.filled_by(2, _ => secretary.new_call(Server.evenings.post(notice_for("2027-03-09"))))
+    simulate(only: [], () => {
+      expect tasks.map_index(2, i => racing[i].send().status()).sorted() == [200, 400]
+      expect secretary.send(Server.schedule.coming()).size == 1
+    })
   })
 }
 
