@@ -122,6 +122,16 @@ pub State is saved_state.Stored {
     kept_marks = tx.keeps_rule("a no-show is marked only once they've missed a seat", marks_are_due)
     proved require kept_marks
 
+    // This isn't an invariant, since an earlier release may have saved such a pair.
+    start_apart = evenings.all_changes(before.evenings, (id, was, saved) => {
+      starts = start_if_on(saved) else return true
+      start_if_on(was) == starts or not after.is_start_taken(id, starts)
+    })
+
+    kept_starts_apart =
+      tx.keeps_rule("no change makes two evenings that aren't canceled start together", start_apart)
+    proved require kept_starts_apart
+
     canceled_first = evenings.all_changes(before.evenings, (_, was, saved) => {
       saved is not none or was?.stage == :canceled
     })
@@ -214,6 +224,11 @@ fn has_no_repeats(after: Evening?) -> Bool {
 
   saved = after else return true
   Set.of(saved.sign_ups).size == saved.sign_ups.size
+}
+
+fn start_if_on(evening: Evening?) -> Moment? {
+  saved = try evening
+  if saved.stage is :canceled { none } else { saved.starts }
 }
 
 fn is_revision_kept(before: Evening?, after: Evening?) -> Bool {

@@ -98,6 +98,14 @@ fn Model.queue(self, night: ModelNight) -> List<Int> {
   line
 }
 
+fn Model.is_taken(self, number: Night, hour: Int) -> Bool {
+  for other, night in @nights {
+    if other != number and not night.is_canceled and night.starts_at_hour == hour { return true }
+  }
+
+  false
+}
+
 // Returns whether the step is allowed.
 fn Model.take_step(edit self, number: Night, step: Step) -> Bool {
   var night = copy @nights[number]
@@ -133,7 +141,10 @@ fn Model.take_step(edit self, number: Night, step: Step) -> Bool {
       night.take_back()
       (night.is_canceled, night.proposed_on) = (true, none)
     }
-    :restore => night.is_canceled = false
+    :restore => {
+      if @is_taken(number, night.starts_at_hour) { return false }
+      night.is_canceled = false
+    }
     :set_tables(tables) => {
       seats = most_seats(night.sign_ups.size, tables)
       if night.is_seated() and seats != night.sitting.size { return false }
@@ -143,6 +154,7 @@ fn Model.take_step(edit self, number: Night, step: Step) -> Bool {
       hour = 9 + 24 * day
       if hour == night.starts_at_hour { return true }
       if hour <= @hour or night.sign_ups.any(who => @retired.has(who)) { return false }
+      if @is_taken(number, hour) { return false }
       (night.starts_at_hour, night.no_shows) = (hour, [])
     }
     :set_no_show(who, is_no_show) => {
@@ -306,5 +318,25 @@ test "the server agrees with the model through no-shows, a lapse and a late seat
     (2, :restore),
     (2, :propose_and_confirm),
     (3, :propose_and_confirm),
+  ])
+}
+
+test "the server agrees with the model as evenings are moved past and onto each other"
+    with scenarios {
+  compare([
+    (0, :propose_and_confirm),
+    (1, :propose),
+    (0, :move(1)),
+    (0, :move(4)),
+    (1, :confirm),
+    (1, :propose_and_confirm),
+    (2, :cancel),
+    (2, :move(3)),
+    (3, :move(2)),
+    (2, :restore),
+    (2, :set_tables(2)),
+    (2, :move(3)),
+    (2, :restore),
+    (2, :propose_and_confirm),
   ])
 }

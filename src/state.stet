@@ -80,6 +80,21 @@ pub fn State.season_overlapping(self, id: Str, wanted: Season) -> Season? {
   copy (try all.first_where(((other_id, other)) => other_id != id and other.overlaps(wanted))).1
 }
 
+// Whether an evening that isn't canceled, other than the one that has this id, starts at this
+// moment. It may be another season's.
+pub fn State.is_start_taken(self, id: Str, starts: Moment) -> Bool {
+  // The rule and the code both call this, so only its claim would notice a mistake in it.
+  claim result == any other_id: Text {
+    @evenings.row(other_id) is some(other)
+      and other_id != id
+      and other.starts == starts
+      and other.stage is not :canceled
+  }
+
+  rows = @evenings.all_with_key(it => it.starts, starts).to_list()
+  rows.any(((other_id, other)) => other_id != id and other.stage is not :canceled)
+}
+
 pub fn State.evenings_in(self, season_id: Str) -> List<Evening> {
   claim result == @evenings.entries().map(row => row.1).filter(it => it.season_id == season_id)
 

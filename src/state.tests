@@ -374,3 +374,25 @@ test "an evening is canceled before it's deleted" {
   expect is_allowed_from(before, "sec", start, league => league.evenings.remove("friday"))
   expect not is_allowed("sec", league => league.evenings.remove("friday"))
 }
+
+test "no change makes two evenings that aren't canceled start at the same moment" {
+  later = Evening { ..friday(), starts: start + 1ms }
+  canceled = Evening { ..friday(), stage: :canceled }
+  var before = sample()
+  before.evenings.put("later", later)
+  before.evenings.put("canceled", canceled)
+  before.evenings.put("called off", Evening { ..canceled, starts: start + 2ms })
+  before.seasons.put("summer", running("Summer", "2027-07-01", "2027-09-01").to_season())
+  for (id, saved, expected) in [
+    ("new", friday(), false),
+    ("new", Evening { ..later, season_id: "summer", notice: notice_for("2027-07-02") }, false),
+    ("later", friday(), false),
+    ("canceled", friday(), false),
+    ("new", canceled, true),
+    ("new", Evening { ..friday(), starts: start + 2ms }, true),
+    // Friday and Sunday start together already, and can still be changed in other ways.
+    ("friday", friday().with_sign_up("ann"), true),
+  ] {
+    expect is_allowed_from(before, "sec", start - 1h, it => it.evenings.put(id, saved)) == expected
+  }
+}
