@@ -7,7 +7,6 @@ The brief leaves these open. Each has the answer that the app gives today.
 - **What if someone withdraws from a confirmed seating?** If they were waiting, it stands. If they had a seat, it lapses and sign-ups reopen until the secretary confirms another, since their table might be left with two, or with a free chair while someone waits.
 - **Can anyone become a member?** Anyone can make an account, but the secretary has to let them in. A newcomer owes the most evenings, so a stranger would otherwise take a member's seat.
 - **What if an evening that has begun is put off, and someone on it has retired since?** The move is refused until the secretary withdraws them, so that they don't take a seat from someone who still plays.
-- **Can a player sit at two evenings at the same time?** Yes, and both count unless they're marked as a no-show at one. The alternative is to refuse the second sign-up.
 - **Should spare tables be used to avoid repeats?** They aren't. Twelve players with four tables get three tables of four, so their second evening has three repeat pairings where four tables of three would have none.
 - **Should taking over a record need its own confirmation?** It doesn't. The name is filled in from what the newcomer typed, so letting in a namesake gives them that player's record, even a retired one's. Unlinking undoes it.
 - **Should players be mailed when they lose a seat?** They aren't, whether the seating lapses, is reopened, or the secretary withdraws them. Their last mail gives their table until another seating is confirmed. A mail about a move gives the new time and place, and doesn't say what they were.
@@ -35,6 +34,7 @@ The brief leaves these open. Each has the answer that the app gives today.
 
 ### The record
 - Nobody is signed up twice for one evening, and sign-ups stay in the order that they were made.
+- No change makes two evenings that aren't canceled start at the same moment.
 - An evening counts for those who had a seat and came, and not for those who waited.
 - Only someone who had a seat is marked as a no-show, and only once the evening has begun.
 - Once a seated evening is over, only its no-shows can be corrected.
@@ -45,6 +45,7 @@ The brief leaves these open. Each has the answer that the app gives today.
 - Inviting someone puts them on the roster, and inviting them again under another name is refused. The first admin isn't on it until they choose "I play too".
 - No two seasons share a day. Between seasons the coming one is shown, and after them all the last.
 - An evening is posted for a time that's still ahead, on one of a season's days, with up to 100 tables. It begins by the season's time zone, which is fixed once the season has evenings, and is over 12 hours later.
+- Posting an evening, moving one to another time or putting one back on is refused if another that isn't canceled starts then, in any season. That goes for moving a canceled one too. A pair that an earlier release saved can still be edited and seated, and neither counts as before the other.
 - An evening has to be canceled before it's deleted, and unless it's over, the mail to its players has to have gone. A season has to have no evenings.
 - A secretary can change the sign-ups and the seating until the evening is over. One that was never seated can be seated at any time afterward, and counts for nobody until then.
 - A canceled evening takes no new sign-ups, and keeps those that it had in case it's put back on.

@@ -11,6 +11,8 @@ Open http://127.0.0.1:8081 and sign in. Start a season under Season, add or invi
 
 Seat the evenings in the order that they start. Who sits goes by the earlier evenings alone, so seating them out of order can put the same people first twice.
 
+Two evenings can't start at the same moment unless one is canceled. That's the only limit: evenings at different times on one day are allowed, however close, and both count for a player who is seated at both.
+
 The admin is a secretary, and can appoint more. Any admin can demote or disable any other. NOTES.md has the league's rules, and the questions that the brief left open.
 
 ## What's proved
@@ -25,6 +27,7 @@ The admin is a secretary, and can appoint more. Any admin can demote or disable 
 - Only an open evening takes a sign-up. A retired player is taken off the evenings that haven't begun, and isn't signed up or carried along when one is put off.
 - A member changes nobody's sign-up but their own, and only before the evening begins. Only a secretary changes the roster, a season or a proposal.
 - Once a seated evening is over, only its no-shows change. An evening is canceled before it's deleted, and a player is never removed.
+- No change makes two evenings that aren't canceled start at the same moment. A pair that an earlier release saved stays.
 - No two seasons share a day, and an evening is on one of its season's days.
 
 These are proved of the functions that do the work.

@@ -11,6 +11,7 @@ import ./proposals { seated, tables_seen }
 import ./seasons { spring }
 import ./sign_ups { add_players, sign_up_all }
 import ./reset
+import ./schedule
 
 // This fails if a user can see or change what's another's, or use what's only for staff. It finds
 // each export by itself. What the app is meant to share is listed here.
@@ -119,7 +120,8 @@ fn set_up_users(name: Str) -> Customer {
   (user, _) = invited(name)
   player_id = player_id_of(user) else panic("an invitation puts them on the roster")
 
-  evening_id = posted(admin, "2027-06-04")
+  // No two evenings start together, so each user's is on a day of its own.
+  evening_id = posted(admin, "2027-06-{10 + admin.send(Server.schedule.coming()).size}")
   user.send(Server.sign_ups.withdraw(evening_id, player_id))
   user.send(Server.sign_ups.add(evening_id, player_id))
   _ = member("late-{name}")  // Letting someone in works only once, so it comes last.

@@ -17,6 +17,7 @@ export mutation post(_: Staff, edit db: State, edit tx: Tx, notice: Notice) -> T
   starts = start_of(notice, in_season)
   check_is_ahead(starts, tx.now)
   id = tx.new_id()
+  check_is_free(db, id, starts)
   db.evenings.insert(id, Evening { season_id, notice, starts })
   id
 }
@@ -34,6 +35,7 @@ export mutation update(
   starts = start_of(notice, in_season)
   if starts != saved.starts {
     check_is_ahead(starts, tx.now)
+    check_is_free(db, id, starts)
     check_none_retired(db, saved)
   }
 
@@ -63,6 +65,7 @@ export mutation cancel(_: Staff, edit db: State, edit tx: Tx, id: Text, seen: Se
 export mutation restore(_: Staff, edit db: State, edit tx: Tx, id: Text) {
   saved = changeable(db, id, tx.now)
   if saved.stage is not :canceled { return }
+  check_is_free(db, id, saved.starts)
   db.evenings.put(id, Evening { ..saved, stage: :open })
   letters.tell_players(db, edit tx, id, saved)
 }
@@ -139,6 +142,12 @@ fn start_of(notice: Notice, in_season: Season) -> Moment {
 fn check_is_ahead(starts: Moment, now: Moment) {
   if starts <= now {
     fail calls.invalid("That time has already passed.", field: "date")
+  }
+}
+
+fn check_is_free(db: State, id: Str, starts: Moment) {
+  if db.is_start_taken(id, starts) {
+    fail calls.invalid("Another evening starts then.", field: "date")
   }
 }
 

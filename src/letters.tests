@@ -110,9 +110,9 @@ test "a mail isn't sent once its evening is over or deleted, or to a disabled ac
     (secretary, (_, ann_id), (bo, bo_id)) = (open_league(), member("ann"), member("bo"))
     three = add_players(secretary, "A") + [ann_id, bo_id]
     set_peer("smtp", :down)
-    [_, deleted, _] = ["01", "01", "12"].map(day => seated(secretary, "2027-03-{day}", three))
-      else panic("that's three")
+    deleted = seated(secretary, "2027-03-01", three)
     secretary.send(Server.evenings.cancel(deleted, Seen.of(notice_for("2027-03-01"))))
+    for day in ["01", "12"] { _ = seated(secretary, "2027-03-{day}", three) }
     secretary.send(Server.people.set_disabled(bo.send(Server.account.me()).id, true))
     wait(21h + 10m)
     secretary.send(Server.evenings.remove(deleted, Seen.of(notice_for("2027-03-01"))))
