@@ -5,7 +5,7 @@ import server/scenarios {
 import ./evenings { Notice, notice_for, open_league, posted }
 import ./main { play }
 import ./people { invited }
-import ./players { member }
+import ./players { member, player_id_of }
 import ./proposals { proposed, seated, tables_seen }
 import ./sign_ups { add_players, sign_up_all }
 import ./account { joined }
@@ -15,6 +15,10 @@ fn news(name: Str, since: Checkpoint) -> List<Text> {
   wait(10s)
   since.outgoing_calls("MAIL {name}@example.com").map(sent => Text(sent.body.lines()[0]))
 }
+
+const at_first_table: Text = "You're at table 1."
+const being_redone: Text = "The tables are being redone. You're still signed up."
+const no_longer_on: Text = "You're no longer signed up for this evening."
 
 test "those who signed up are mailed their place once it's confirmed" with scenarios {
   play(() => {
@@ -60,6 +64,113 @@ test "the other secretaries are mailed for each seat that a retiring player had"
     lapsed: Text = "A player has given up their seat, so this evening needs a new seating."
     expect news("bo", since) == [lapsed, lapsed]
     expect news("admin", since).is_empty() and news("cy", since).is_empty()
+  })
+}
+
+// The first line of each mail to each of them.
+fn news_to_each(names: Str, since: Checkpoint) -> List<List<Text>> {
+  names.split(' ').list().map(name => news(name, since))
+}
+
+test "those who lose a seat are mailed, and so is a player whom someone else withdraws"
+    with scenarios {
+  play(() => {
+    (secretary, five) = (open_league(8), ["ann", "bo", "cy", "di", "ed"].map(name => member(name)))
+    id = seated(secretary, "2027-03-02", five.map(it => it.1), 1)
+    wait(10s)
+    since = checkpoint()
+    five[0].0.send(Server.sign_ups.withdraw(id, five[0].1))
+    expect news_to_each("ann bo cy di ed", since)
+      == [[], [being_redone], [being_redone], [being_redone], []]
+
+    // The second time, there's nothing to withdraw him from.
+    later = checkpoint()
+    for _ in 0..2 { secretary.send(Server.sign_ups.withdraw(id, five[1].1)) }
+    expect news_to_each("ann bo cy di ed admin", later) == [[], [no_longer_on], [], [], [], []]
+  })
+}
+
+test "reopening an evening is mailed to those who had a seat, and not to those who waited"
+    with scenarios {
+  play(() => {
+    (secretary, (_, ann_id), (_, bo_id)) = (open_league(), member("ann"), member("bo"))
+    id = seated(secretary, "2027-03-05", add_players(secretary, "A B C") + [ann_id, bo_id])
+    wait(10s)
+    since = checkpoint()
+    secretary.send(Server.proposals.reopen(id, tables_seen(secretary, id)))
+    expect news_to_each("ann bo", since) == [[being_redone], []]
+  })
+}
+
+test "a player who is retired is mailed for each evening that they're taken off" with scenarios {
+  play(() => {
+    (secretary, (_, ann_id), (_, bo_id)) = (open_league(), member("ann"), member("bo"))
+    four = add_players(secretary, "A B C") + [bo_id]
+    for day in ["01", "19"] {
+      sign_up_all(secretary, posted(secretary, "2027-03-{day}"), [ann_id])
+    }
+
+    _ = seated(secretary, "2027-03-05", four + [ann_id])       // She waits at this one,
+    _ = seated(secretary, "2027-03-12", four[1..] + [ann_id])  // and has a seat at this.
+    _ = posted(secretary, "2027-03-26")
+    wait(10h)
+    since = checkpoint()
+    secretary.send(Server.players.set_active(ann_id, false))
+    expect news_to_each("ann bo", since) == [List.filled(3, no_longer_on), [being_redone]]
+    for day in ["5", "12", "19"] {
+      expect since.outgoing_calls("MAIL ann@example.com")
+        .any(it => it.body.contains("March {day} "))
+    }
+  })
+}
+
+test "a secretary who withdraws or retires themselves isn't mailed" with scenarios {
+  play(() => {
+    (secretary, (bo, _)) = (open_league(), invited("bo", :secretary))
+    bo_id = player_id_of(bo) else panic("an invitation puts them on the roster")
+    id = seated(secretary, "2027-03-05", add_players(secretary, "A B") + [bo_id])
+    wait(10s)
+    since = checkpoint()
+    bo.send(each(Server.sign_ups.withdraw(id, bo_id), Server.players.set_active(bo_id, false)))
+    expect news("bo", since).is_empty()
+  })
+}
+
+test "a player who is signed up again while their mail is held up isn't told that they're off"
+    with scenarios {
+  play(() => {
+    (secretary, three) = (open_league(8), ["ann", "bo", "cy"].map(name => member(name).1))
+    before = checkpoint()
+    id = seated(secretary, "2027-03-02", three, 1)
+    expect news_to_each("ann bo cy", before) == List.filled(3, [at_first_table].list())
+    set_peer("smtp", :down)
+    secretary.send(Server.sign_ups.withdraw(id, three[0]))
+    secretary.send(Server.sign_ups.add(id, three[0]))
+    is_seated_again = each(true, false)
+    if is_seated_again {
+      secretary.send(Server.proposals.confirm(id, proposed(secretary, id)))
+    }
+
+    for told in news_to_each("ann bo cy", relay_restored()) {
+      expect not told.has(no_longer_on)
+      expect told.last() == if is_seated_again { at_first_table } else { being_redone }
+    }
+  })
+}
+
+test "that a player is off an evening is only mailed to an account that's still theirs"
+    with scenarios {
+  play(() => {
+    (secretary, (ann, ann_id)) = (open_league(), member("ann"))
+    (id, account_id) = (posted(secretary, "2027-03-05"), ann.send(Server.account.me()).id)
+    sign_up_all(secretary, id, add_players(secretary, "Uwe") + [ann_id])
+    set_peer("smtp", :down)
+    secretary.send(Server.sign_ups.withdraw(id, ann_id))
+    wait(1m)
+    name: Text? = each(none, some("Uwe"), some("Gerda"), some("ann"))
+    secretary.send(Server.players.unlink(ann_id, Seen.of(Text("ann@example.com"))))
+    if name is some(new_name) { secretary.send(Server.players.let_in(account_id, new_name)) }
+    expect news("ann", relay_restored()) == if name == "ann" { [no_longer_on] } else { [] }
   })
 }
 
