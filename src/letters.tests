@@ -7,8 +7,9 @@ import ./main { play }
 import ./people { invited }
 import ./players { member, player_id_of }
 import ./proposals { proposed, seated, tables_seen }
-import ./sign_ups { add_players, sign_up_all }
+import ./sign_ups { add_players, sign_up_all, signed_up }
 import ./account { joined }
+import ./schedule
 
 // The first line of each mail to them.
 fn news(name: Str, since: Checkpoint) -> List<Text> {
@@ -333,6 +334,67 @@ test "whatever is held up, a player's last mail says whether to come, and where"
 
 test "after several quick moves, the last mail has the last venue" with scenarios {
   expect_true_last_mail([:pause, :move, :move, :move, :move, :confirm])
+}
+
+type Who = Int where 0 <= it <= 2
+type Turnover = nobody | withdrawn(Who) | retired(Who) | signed_up(Who) | withdraws_self(Who)
+
+// Ann and Bo begin at table 1 and Cy at table 2, and any withdrawal moves someone to another.
+fn expect_no_stale_table(steps: [(Turnover, Event)]) {
+  play(() => {
+    names: List<Text> = ["ann", "bo", "cy"]
+    (secretary, three, since) = (open_league(), names.map(name => member(name)), checkpoint())
+    ids = three.map(it => it.1)
+    id = seated(
+      secretary,
+      "2027-03-05",
+      add_players(secretary, "A B") + ids + add_players(secretary, "C D"),
+    )
+    wait(10s)
+    var notice = notice_for("2027-03-05"), left_by_choice = [false; 3]
+    for (turnover, event) in steps {
+      {
+        match turnover {
+          :nobody => {}
+          :withdrawn(who) => secretary.send(Server.sign_ups.withdraw(id, ids[who]))
+          :retired(who) => secretary.send(Server.players.set_active(ids[who], false))
+          :signed_up(who) => secretary.send(Server.sign_ups.add(id, ids[who]))
+          :withdraws_self(who) => {
+            if signed_up(secretary, id).contains(names[who]) { left_by_choice[who] = true }
+            three[who].0.send(Server.sign_ups.withdraw(id, ids[who]))
+          }
+        }
+      } catch refusal {
+        expect refusal.kind is (:invalid | :forbidden | :not_found)
+      }
+
+      if happen(secretary, id, edit notice, event) and event is :confirm {
+        for who, name in names {
+          if signed_up(secretary, id).contains(name) { left_by_choice[who] = false }
+        }
+      }
+    }
+
+    _ = relay_restored()
+    for who, name in names {
+      if left_by_choice[who] { continue }
+      last = news(name, since).last() else panic("each was mailed the first seating")
+      place = three[who].0.send(Server.schedule.coming()).first()?.place else :not_signed_up
+      if place is :at_table(number) {
+        expect last == "You're at table {number}."
+      } else {
+        expect not last.contains("at table")
+      }
+    }
+  })
+}
+
+test "whatever is held up, a player's last mail gives their table, and no other" (
+  steps: [(Turnover, Event); 3],
+) with scenarios {
+  set_time_limit(3m)
+  beginning: List<(Turnover, Event)> = each([], [(:nobody, :relay(false))])
+  expect_no_stale_table(beginning + steps.list())
 }
 
 // Brings the mail relay back, and waits for the letters to be tried again.
