@@ -14,7 +14,8 @@ import ./mail_settings { Mailer }
 import ./roles { Role }
 import ./state { database, State }
 
-type Topic = own_place | lapsed_seating
+// `lapsed_seating` is for secretaries, and the rest are for players.
+type Topic = own_place | lapsed_seating | lost_seat | taken_off(player_id: Text)
 data Letter { topic: Topic, evening_id: Text, account_id: Text }
 
 Topic is Json { is_saved = true }
@@ -29,10 +30,25 @@ Letters is jobs.Queue {
 
 // Tells each player who has signed up, and has an account, where they stand.
 pub fn tell_players(db: State, edit tx: Tx, evening_id: Str, saved: Evening) {
-  for player_id in saved.sign_ups {
-    account_id = db.players.get(player_id)?.account_id else continue
-    Letters {}.add(edit tx, evening_id, Letter { topic: :own_place, evening_id, account_id })
+  for player_id in saved.sign_ups { tell(db, edit tx, evening_id, player_id, :own_place) }
+}
+
+// Tells those who had a seat, and are still signed up, that the seating has been taken back.
+pub fn tell_unseated(db: State, edit tx: Tx, evening_id: Str, reopened: Evening) {
+  for player_id in reopened.sign_ups.filter(id => reopened.had_seat(id)) {
+    tell(db, edit tx, evening_id, player_id, :lost_seat)
   }
+}
+
+// Tells a player that they've been withdrawn, unless they did it themselves.
+pub fn tell_taken_off(db: State, edit tx: Tx, evening_id: Str, player_id: Text) {
+  if db.players.get(player_id)?.account_id == tx.user_id { return }
+  tell(db, edit tx, evening_id, player_id, :taken_off(player_id))
+}
+
+fn tell(db: State, edit tx: Tx, evening_id: Str, player_id: Str, topic: Topic) {
+  account_id = db.players.get(player_id)?.account_id else return
+  Letters {}.add(edit tx, evening_id, Letter { topic, evening_id, account_id })
 }
 
 // Tells the secretaries, apart from the one who did it, that an evening needs a new seating.
@@ -85,14 +101,22 @@ fn send(mailer: Mailer, site_url: Href, letter: Letter) {
   with mail.Transport = mailer.relay { jobs.require_sent(mail.try_send("", message)) }
 }
 
+const no_longer_signed_up = "You're no longer signed up for this evening."
+
 // Returns none if there's no longer anything to tell them.
 fn news_for(db: State, saved: Evening, topic: Topic, reader: Member) -> Text? {
   // Whatever they were when it was queued, they may know of it now.
   claim if result is not none {
     match topic {
       :lapsed_seating => reader.role > 0
-      :own_place => any id in saved.sign_ups { db.players.row(id)?.account_id == reader.id }
+      :taken_off(id) => db.players.row(id)?.account_id == reader.id
+      else => any id in saved.sign_ups { db.players.row(id)?.account_id == reader.id }
     }
+  }
+
+  // Someone who is off the evening is told just that, and someone who is back on it isn't.
+  claim if topic is :taken_off(id) and result is some(news) {
+    (news == no_longer_signed_up) == not saved.sign_ups.has(id)
   }
 
   if topic is :lapsed_seating {
@@ -101,8 +125,16 @@ fn news_for(db: State, saved: Evening, topic: Topic, reader: Member) -> Text? {
   }
 
   (player_id, _) = try db.player_of(reader.id)
+  if topic is :taken_off(taken_id) {
+    if taken_id != player_id { return none }
+    if not saved.sign_ups.has(player_id) { return no_longer_signed_up }
+    // They've been signed up again, and still need telling, since their last mail may give a table.
+  }
+
   if not saved.sign_ups.has(player_id) { return none }
   match saved.stage {
+    :open if topic is (:lost_seat | :taken_off(_)) and saved.had_seat(player_id) =>
+      "The tables are being redone. You're still signed up."
     :open => "You're signed up for this evening. Please note its time and place."
     :canceled => "This evening has been canceled."
     :seated(confirmed) if confirmed.table_of(player_id) is some(number) =>

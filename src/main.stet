@@ -29,7 +29,7 @@ claim never uses private_rows.read_as except [access.proposal, state.State.rules
 claim never uses state.State.put_proposal except [proposals.save]
 claim never uses evening.Evening.seated_by except [proposals.confirm]
 
-// Every withdrawal goes through the function that tells the secretaries if a seating lapses.
+// Every withdrawal goes through the function that mails those whom it affects.
 claim never uses evening.Evening.without_sign_up except [sign_ups.take_off, state.State.rules]
 
 fn main() {

@@ -99,7 +99,9 @@ export mutation reopen(
   saved = evenings.changeable(db, evening_id, tx.now)
   if saved.stage is not :seated(_) { return }
   tables.check_unchanged(saved.tables(), "The seating has changed since you saw it, so look again.")
-  db.evenings.put(evening_id, saved.reopened())
+  reopened = saved.reopened()
+  letters.tell_unseated(db, edit tx, evening_id, reopened)
+  db.evenings.put(evening_id, reopened)
 }
 
 // Every proposal is saved here, under a version that nobody has seen yet.

@@ -57,16 +57,24 @@ pub fn withdraw_from_all(edit db: State, edit tx: Tx, player_id: Str) {
   }
 }
 
-// Every withdrawal comes through here, so that no seating lapses unannounced.
+// Every withdrawal comes through here, so that no seat or sign-up is lost unannounced.
 fn take_off(edit db: State, edit tx: Tx, evening_id: Str, saved: Evening, player_id: Text) {
   claim if succeeds and saved.stage is :seated(_) and db.evenings.row(evening_id)?.stage == :open {
     letters.tell_secretaries(_, evening_id) called
+      and letters.tell_unseated(_, _, evening_id, _) called
+  }
+
+  claim if succeeds and saved.sign_ups.has(player_id) {
+    letters.tell_taken_off(_, _, evening_id, player_id) called
   }
 
   left = saved.without_sign_up(player_id)
   if saved.stage is :seated(_) and left.stage is :open {
     letters.tell_secretaries(edit tx, evening_id)
+    letters.tell_unseated(db, edit tx, evening_id, left)
   }
+
+  if saved.sign_ups.has(player_id) { letters.tell_taken_off(db, edit tx, evening_id, player_id) }
 
   db.evenings.put(evening_id, left)
 }

@@ -55,6 +55,11 @@ pub fn Evening.seating(self) -> read Seating? {
 // The ids of the players at each table. There are none until a seating is confirmed.
 pub fn Evening.tables(self) -> List<List<Text>> { @seating()?.player_ids() else [] }
 
+// Whether the player sat in the seating that has been taken back.
+pub fn Evening.had_seat(self, player_id: Text) -> Bool {
+  @earlier_tables.any(table => table.has(player_id))
+}
+
 // Whether this is one of the player's required evenings.
 pub fn Evening.counts_for(self, player_id: Text) -> Bool {
   claim result
