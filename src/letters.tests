@@ -1,4 +1,5 @@
 import calls { Edit, Seen }
+import time
 import server/scenarios {
   Checkpoint, TestClient, checkpoint, kill, last_as_reply, set_peer, start, wait,
 }
@@ -195,6 +196,24 @@ test "players are mailed if an evening is moved, canceled or put back on" with s
     _ = secretary.send(Server.evenings.update(id, Edit.of(saturday, elsewhere)))
     expect news("ann", since).size == 4
     expect last_as_reply(since.outgoing_calls("MAIL ann@example.com")).body.contains("Town hall")
+  })
+}
+
+test "a mail about a move says so, and gives the old and the new day, time and place"
+    with scenarios {
+  play(() => {
+    (secretary, (_, ann_id)) = (open_league(8), member("ann"))
+    id = seated(secretary, "2027-03-02", add_players(secretary, "A B") + [ann_id], 1)
+    wait(10s)
+    (since, eight) = (checkpoint(), time.TimeOfDay.of(20, 0, 0) else panic("that's a time"))
+    moved = Notice { ..notice_for("2027-03-03", 1), time: eight, venue: "Linde" }
+    _ = secretary.send(Server.evenings.update(id, Edit.of(notice_for("2027-03-02", 1), moved)))
+    expect news("ann", since) == [at_first_table]
+    expect last_as_reply(since.outgoing_calls("MAIL ann@example.com")).body.contains("""
+      This evening has moved.
+      Before: Tuesday, March 2 at 19:00, Ratskeller
+      Now: Wednesday, March 3 at 20:00, Linde
+      """)
   })
 }
 
