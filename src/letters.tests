@@ -355,6 +355,65 @@ test "after several quick moves, the last mail has the last venue" with scenario
   expect_true_last_mail([:pause, :move, :move, :move, :move, :confirm])
 }
 
+// Only the number of tables can change without moving the evening.
+data Plan { is_saturday: Bool, is_late: Bool, is_at_linde: Bool, has_spare_table: Bool }
+
+fn Plan.notice(self) -> Notice {
+  Notice {
+    ..notice_for(
+      if @is_saturday { "2027-03-06" } else { "2027-03-05" },
+      if @has_spare_table { 2 } else { 1 },
+    ),
+    time: time.TimeOfDay.of(if @is_late { 20 } else { 19 }, 0, 0) else panic("that's a time"),
+    venue: if @is_at_linde { "Linde" } else { "Ratskeller" },
+  }
+}
+
+fn Plan.in_words(self) -> Text {
+  day = if @is_saturday { "Saturday, March 6" } else { "Friday, March 5" }
+  "{day} at {if @is_late { 20 } else { 19 }}:00, {@notice().venue}"
+}
+
+fn expect_each_move_mailed(plans: [Plan], is_held_up: Bool = false) {
+  play(() => {
+    (secretary, (_, ann_id), since) = (open_league(), member("ann"), checkpoint())
+    id = secretary.send(Server.evenings.post(plans[0].notice()))
+    sign_up_all(secretary, id, [ann_id])
+    if is_held_up { set_peer("smtp", :down, optional: true) }
+    var expected = List<Text>()
+    for i in 1..plans.size {
+      _ = secretary.send(
+        Server.evenings.update(id, Edit.of(plans[i - 1].notice(), plans[i].notice()))
+      )
+      wait(10s)
+      before = plans[i - 1].in_words()
+      if before == plans[i].in_words() { continue }
+      now = plans[if is_held_up { plans.size - 1 } else { i }].in_words()
+      how = if before == now { "moved, and moved back" } else { "moved" }
+      expected.push("This evening has {how}. / Before: {before} / Now: {now}")
+    }
+
+    _ = relay_restored()
+    sent = since.outgoing_calls("MAIL ann@example.com").map(it => {
+      it.body.lines()[2..].filter(line => not line.starts_with("https:")).join(" / ")
+    })
+
+    expect sent.sorted() == expected.sorted()
+  })
+}
+
+test "each move is mailed with where the evening was before it, and where it is as that's sent" (
+  plans: [Plan; 4],
+) with scenarios {
+  set_time_limit(3m)
+  expect_each_move_mailed(plans, is_held_up: each(false, true))
+}
+
+test "a mail about a move that's been undone while it was held up says so" with scenarios {
+  friday = Plan { is_saturday: false, is_late: false, is_at_linde: false, has_spare_table: false }
+  expect_each_move_mailed([friday, Plan { ..friday, is_saturday: true }, friday], is_held_up: true)
+}
+
 type Who = Int where 0 <= it <= 2
 type Turnover = nobody | withdrawn(Who) | retired(Who) | signed_up(Who) | withdraws_self(Who)
 
