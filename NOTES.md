@@ -9,7 +9,6 @@ The brief leaves these open. Each has the answer that the app gives today.
 - **What if an evening that has begun is put off, and someone on it has retired since?** The move is refused until the secretary withdraws them, so that they don't take a seat from someone who still plays.
 - **Should spare tables be used to avoid repeats?** They aren't. Twelve players with four tables get three tables of four, so their second evening has three repeat pairings where four tables of three would have none.
 - **Should taking over a record need its own confirmation?** It doesn't. The name is filled in from what the newcomer typed, so letting in a namesake gives them that player's record, even a retired one's. Unlinking undoes it.
-- **Should a mail say that an evening has moved?** A mail about a move gives the new time and place, and doesn't say what they were.
 - **Should disabling an account withdraw its player?** It doesn't, so they can still be seated while someone waits, and can't sign in or get mail. The secretary has to retire them too.
 
 ## Rules that must always hold
@@ -63,6 +62,7 @@ The brief leaves these open. Each has the answer that the app gives today.
 - The proposal after a seating has lapsed moves as few players as it can with the tables of four still first, even if that leaves more repeat opponents.
 - A no-show hasn't met their table. Their mark stays if the evening is reopened and they're seated again, and is cleared if it's put off.
 - Players who have signed up and have an account are mailed when a seating is confirmed, and when the evening is moved, canceled or put back on. The other secretaries are mailed when someone withdraws from a seat, or loses it by retiring.
+- A mail about a move says that the evening has moved, and gives the day, time and place from before that move as well as the present ones. If those are the same again by then, it says that the evening has moved back. Moving a canceled evening sends no mail.
 - When a seating lapses or is reopened, those who had a seat and are still signed up are mailed that the tables are being redone.
 - When someone else withdraws or retires a player, they're mailed that they're no longer signed up, for each evening that they're taken off, even a canceled one. That's the only mail that a player gets about an evening that they aren't on, and it only goes to an account that's still theirs. A secretary gets a secretary's mail as well. Nobody is mailed for withdrawing or retiring themselves.
 - A mail says how things stand as it's sent, so a player who has been signed up again by then is told their place instead. It's tried for three days, and isn't sent to a disabled account or once the evening is over. What an account misses while it's disabled or unlinked isn't sent later, so its last mail can be out of date.

@@ -48,7 +48,7 @@ The proofs trust Stet's store, and its sign-in to say who is calling and with wh
 - Avoiding repeat opponents is a search, which may miss the best answer. Tests compare it with trying every seating, for up to ten players, and run 403 sign-ups through the built server.
 - Moving as few players as possible after a lapse is compared with trying every seating for up to ten players, and with a count of the fewest moves for up to 66.
 - Who gets which record on the roster is compared with a plain model, for nine spellings of each name. That no player is given a name that reads like another's is also checked on every change.
-- A player's last mail says whether to come, and where, and gives no table but their own. That's tested in generated runs where players come and go, and the relay goes down and comes back.
+- A player's last mail says whether to come, and where, and gives no table but their own. That's tested in generated runs where players come and go, and the relay goes down and comes back. So is what a mail says about a move.
 - That only secretaries learn email addresses, what visitors can see, who may change accounts and roles, the rest of the mail, and everything on the page. The tests include stale screens, races, lost replies and crashes.
 
 To run it all, use `stet prove --thorough` and `stet test --thorough --scripts`. Run `stet accept` after changing a saved type.

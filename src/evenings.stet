@@ -49,7 +49,7 @@ export mutation update(
 
   db.evenings.put(id, edited)
   has_moved = starts != saved.starts or notice.venue != saved.notice.venue
-  if has_moved and saved.stage is not :canceled { letters.tell_players(db, edit tx, id, edited) }
+  if has_moved and saved.stage is not :canceled { letters.tell_of_move(db, edit tx, id, saved) }
   notice
 }
 

@@ -1,5 +1,5 @@
-// Mail about an evening. A job only says who to write to, and its text is made as it's sent, so a
-// letter that's held up never gives a table that has since changed.
+// Mail about an evening. A job only says who to write to and why, and its text is made as it's
+// sent, so a letter that's held up never gives a table that has since changed.
 import error
 import json { Json }
 import smtp
@@ -8,14 +8,20 @@ import server/backend { Tx }
 import server/jobs
 import server/mail
 import server/members { Member }
-import ./league/evening { Evening }
+import ./league/evening { Evening, Notice }
 import ./mail_settings
 import ./mail_settings { Mailer }
 import ./roles { Role }
 import ./state { database, State }
 
 // `lapsed_seating` is for secretaries, and the rest are for players.
-type Topic = own_place | lapsed_seating | lost_seat | taken_off(player_id: Text)
+type Topic =
+  | own_place
+  | lapsed_seating
+  | lost_seat
+  | taken_off(player_id: Text)
+  | moved(old_time_and_place: Text)
+
 data Letter { topic: Topic, evening_id: Text, account_id: Text }
 
 Topic is Json { is_saved = true }
@@ -31,6 +37,12 @@ Letters is jobs.Queue {
 // Tells each player who has signed up, and has an account, where they stand.
 pub fn tell_players(db: State, edit tx: Tx, evening_id: Str, saved: Evening) {
   for player_id in saved.sign_ups { tell(db, edit tx, evening_id, player_id, :own_place) }
+}
+
+// Like `tell_players`, and also says what the time and place were before the evening moved.
+pub fn tell_of_move(db: State, edit tx: Tx, evening_id: Str, before: Evening) {
+  topic = Topic.moved(time_and_place(before.notice))
+  for player_id in before.sign_ups { tell(db, edit tx, evening_id, player_id, topic) }
 }
 
 // Tells those who had a seat, and are still signed up, that the seating has been taken back.
@@ -90,15 +102,27 @@ fn send(mailer: Mailer, site_url: Href, letter: Letter) {
   address = smtp.Address.parse_international(member.name)
     else fail jobs.give_up(error.other("that isn't an email address"))
   link: Href = "{site_url}/evenings/{letter.evening_id}"
-  when = zone.format("%A, %B %-d at %H:%M", saved.notice.date.at(saved.notice.time))
   message = smtp.Mail {
     sender: smtp.Mailbox { name: "Skat League", address: mailer.sender },
     to: [smtp.Mailbox { name: "", address }],
-    subject: "Skat on {when}",
-    text: "{news}\n\n{when}, {saved.notice.venue}\n{link}\n",
+    subject: "Skat on {day_and_time(saved.notice)}",
+    text: "{news}\n\n{directions(saved.notice, letter.topic)}\n{link}\n",
   }
 
   with mail.Transport = mailer.relay { jobs.require_sent(mail.try_send("", message)) }
+}
+
+fn day_and_time(notice: Notice) -> Text {
+  zone.format("%A, %B %-d at %H:%M", notice.date.at(notice.time))
+}
+
+fn time_and_place(notice: Notice) -> Text { "{day_and_time(notice)}, {notice.venue}" }
+
+fn directions(notice: Notice, topic: Topic) -> Text {
+  now = time_and_place(notice)
+  :moved(before) = topic else return now
+  how = if before == now { "moved, and moved back" } else { "moved" }
+  "This evening has {how}.\nBefore: {before}\nNow: {now}"
 }
 
 const no_longer_signed_up = "You're no longer signed up for this evening."
