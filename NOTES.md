@@ -1,15 +1,7 @@
 # Notes
 
 ## Open questions
-The brief leaves these open. Each has the answer that the app gives today.
-
-- **Who sits when two people owe the same?** Whoever has been on the waiting list more often this season, and then whoever signed up first.
-- **What if someone withdraws from a confirmed seating?** If they were waiting, it stands. If they had a seat, it lapses and sign-ups reopen until the secretary confirms another, since their table might be left with two, or with a free chair while someone waits.
-- **Can anyone become a member?** Anyone can make an account, but the secretary has to let them in. A newcomer owes the most evenings, so a stranger would otherwise take a member's seat.
-- **What if an evening that has begun is put off, and someone on it has retired since?** The move is refused until the secretary withdraws them, so that they don't take a seat from someone who still plays.
-- **Should spare tables be used to avoid repeats?** They aren't. Twelve players with four tables get three tables of four, so their second evening has three repeat pairings where four tables of three would have none.
-- **Should taking over a record need its own confirmation?** It doesn't. The name is filled in from what the newcomer typed, so letting in a namesake gives them that player's record, even a retired one's. Unlinking undoes it.
-- **Should disabling an account withdraw its player?** It doesn't, so they can still be seated while someone waits, and can't sign in or get mail. The secretary has to retire them too.
+None.
 
 ## Rules that must always hold
 
@@ -42,8 +34,9 @@ The brief leaves these open. Each has the answer that the app gives today.
 - Once the mail has gone, a player's last mail about an evening never gives a table that isn't theirs, unless they withdrew themselves.
 
 ## Other rules
+- Anyone can make an account, but the secretary has to let them in. A newcomer owes the most evenings, so a stranger would otherwise take a member's seat.
 - No two players have the same name, even in different capitals, with different spacing or with characters that don't show.
-- A player needn't have an account. An account that's let in or invited under such a player's name takes over their record.
+- A player needn't have an account. An account that's let in or invited under such a player's name takes over their record, even a retired one's, with no separate confirmation. The name is filled in from what the newcomer typed, and unlinking undoes it.
 - Inviting someone puts them on the roster, and inviting them again under another name is refused. The first admin isn't on it until they choose "I play too".
 - No two seasons share a day. Between seasons the coming one is shown, and after them all the last.
 - An evening is posted for a time that's still ahead, on one of a season's days, with up to 100 tables. It begins by the season's time zone, which is fixed once the season has evenings, and is over 12 hours later.
@@ -52,12 +45,16 @@ The brief leaves these open. Each has the answer that the app gives today.
 - A secretary can change the sign-ups and the seating until the evening is over. One that was never seated can be seated at any time afterward, and counts for nobody until then.
 - A canceled evening takes no new sign-ups, and keeps those that it had in case it's put back on.
 - A player who retires is taken off every evening that hasn't begun, and can't be signed up. They can still look at the league until their account is disabled.
+- Putting off an evening that has begun is refused if someone on it has retired since, until the secretary withdraws them. They would otherwise take a seat from someone who still plays.
+- Disabling an account doesn't withdraw its player. They can't sign in or get mail, but can still be seated while someone waits, so the secretary has to retire them too.
 - Reopening a seating, canceling or deleting an evening, and unlinking an account are refused if that seating, notice or account has changed since the secretary saw it.
-- As few tables are used as possible, with the tables of four first.
+- As few tables are used as possible, with the tables of four first. Spare tables aren't used to avoid repeats, so twelve players with four tables get three tables of four.
+- Of two who owe the same, whoever has waited more often sits first, and then whoever signed up first.
 - A proposal is also out of date if the number of tables changes, or what its players owe there or how often they've waited, or if someone withdraws and signs up again. A seating that's been confirmed stands when what they owe changes.
 - Confirming a seating closes the sign-ups, and a secretary can reopen them. Its evening can't be moved to another season, or given a number of tables that would change who sits, until then.
 - What a player owes at an evening, and how often they've waited, count only that season's evenings that start before it, whether or not those have begun. These figures decide who sits, the order of the waiting list and whether a proposal is out of date, and they're the ones on that evening's page.
 - The standings, the home page and repeat opponents count the whole season, and no other. A seat at a coming evening isn't owed any more, but "still to play" only goes down once the evening has begun.
+- A confirmed seating stands if someone who is waiting withdraws. If they had a seat, it lapses and sign-ups reopen until the secretary confirms another, since their table might be left with two, or with a free chair while someone waits.
 - A secretary can swap two seated players in a proposal, but can't choose who sits and who waits.
 - The proposal after a seating has lapsed moves as few players as it can with the tables of four still first, even if that leaves more repeat opponents.
 - A no-show hasn't met their table. Their mark stays if the evening is reopened and they're seated again, and is cleared if it's put off.

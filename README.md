@@ -13,7 +13,7 @@ Seat the evenings in the order that they start. Who sits goes by the earlier eve
 
 Two evenings can't start at the same moment unless one is canceled. That's the only limit: evenings at different times on one day are allowed, however close, and both count for a player who is seated at both.
 
-The admin is a secretary, and can appoint more. Any admin can demote or disable any other. NOTES.md has the league's rules, and the questions that the brief left open.
+The admin is a secretary, and can appoint more. Any admin can demote or disable any other. NOTES.md has the league's rules.
 
 ## What's proved
 `stet prove` shows these for every change that the server can make. They're also checked as each one is saved.
