@@ -61,5 +61,5 @@ None.
 - Players who have signed up and have an account are mailed when a seating is confirmed, and when the evening is moved, canceled or put back on. The other secretaries are mailed when someone withdraws from a seat, or loses it by retiring.
 - A mail about a move says that the evening has moved, and gives the day, time and place from before that move as well as the present ones. If those are the same again by then, it says that the evening has moved back. Moving a canceled evening sends no mail.
 - When a seating lapses or is reopened, those who had a seat and are still signed up are mailed that the tables are being redone.
-- When someone else withdraws or retires a player, they're mailed that they're no longer signed up, for each evening that they're taken off, even a canceled one. That's the only mail that a player gets about an evening that they aren't on, and it only goes to an account that's still theirs. A secretary gets a secretary's mail as well. Nobody is mailed for withdrawing or retiring themselves.
+- When someone else withdraws or retires a player, they're mailed that they're no longer signed up, for each evening that they're taken off, even a canceled one. That's the only mail that a player gets about an evening that they aren't on, and it only goes to an account that's still theirs. A secretary gets a secretary's mail as well. Nobody is mailed for withdrawing or retiring themselves, or for being signed up again.
 - A mail says how things stand as it's sent, so a player who has been signed up again by then is told their place instead. It's tried for three days, and isn't sent to a disabled account or once the evening is over. What an account misses while it's disabled or unlinked isn't sent later, so its last mail can be out of date.

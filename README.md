@@ -34,10 +34,10 @@ These are proved of the functions that do the work.
 - The seating that's confirmed is the proposal whose version the secretary sent, and they're shown each version with that proposal's chart, under the players' own names. Every proposal is saved under a new id. That the store never repeats an id is taken on trust, and a check on each save refuses a proposal that changes without a later one. That the page draws the chart and sends its version is only tested.
 - Proposing gives a seating that meets the rules about tables and the queue, with at least one table if three have signed up.
 - Nothing at a later evening puts a proposal out of date, or changes who waits in a new one, or in what order.
-- A seating stands when someone withdraws from its waiting list, and lapses when someone gives up a seat. The one function that withdraws players, which retiring uses too, then always asks for the secretaries and the unseated players to be mailed, and passes on whoever it withdrew. Who is then mailed, and that it reaches them, is only tested.
+- A seating stands when someone withdraws from its waiting list, and lapses when someone gives up a seat. The one function that withdraws players, which retiring uses too, then always asks for the secretaries and the unseated players to be mailed. It also asks for a mail to whoever it withdraws. Finding the unseated players, leaving out someone who withdrew themselves, and delivery are only tested.
 - What a player has still to play is counted from the evenings that have begun and count for them. That the standings pass it the right season, and show its answer, is only tested.
 - A player whose seat counts is given the number of the table that they're seated at. That the schedule, the page and the mail pass it on is only tested.
-- A mail about a lapse is only written for someone who is a secretary as it's sent, and any other mail about an evening only for a player who is signed up for it, with one exception. A mail about being withdrawn is only written for that player's own account, and says that they're no longer signed up just when that's so.
+- The mail that asks for a new seating is only written for someone who is a secretary as it's sent, and any other mail about an evening only for a player who is signed up for it, with one exception. A mail about being withdrawn is only written for that player's own account, and says that they're no longer signed up just when that's so. That a mail is written at all is only tested.
 - Apart from the rules, only a function that answers just to secretaries can look inside a saved proposal. That members can't tell there is one is only tested, since src/state.stet could be given another way to look it up.
 - A newcomer gets one fixed refusal from the schedule, the seasons, the standings and signing up, whatever is saved. That covers the exports that src/privacy.stet lists.
 
@@ -48,7 +48,7 @@ The proofs trust Stet's store, and its sign-in to say who is calling and with wh
 - Avoiding repeat opponents is a search, which may miss the best answer. Tests compare it with trying every seating, for up to ten players, and run 403 sign-ups through the built server.
 - Moving as few players as possible after a lapse is compared with trying every seating for up to ten players, and with a count of the fewest moves for up to 66.
 - Who gets which record on the roster is compared with a plain model, for nine spellings of each name. That no player is given a name that reads like another's is also checked on every change.
-- A player's last mail says whether to come, and where, and gives no table but their own. That's tested in generated runs where players come and go, and the relay goes down and comes back. So is what a mail says about a move.
+- The mail is tested in generated runs where the relay goes down and comes back. For a player who stays signed up, the last mail says whether to come, and where. Whoever comes and goes, a player's last mail gives no table but their own, unless they withdrew themselves. Each move is mailed with the old and the present time and place.
 - That only secretaries learn email addresses, what visitors can see, who may change accounts and roles, the rest of the mail, and everything on the page. The tests include stale screens, races, lost replies and crashes.
 
 To run it all, use `stet prove --thorough` and `stet test --thorough --scripts`. Run `stet accept` after changing a saved type.
