@@ -113,6 +113,11 @@ test "the secretary is shown that another evening starts then" with scenarios, t
     home.type("Date", "2027-03-09")
     home.click("Post evening")
     expect home.is_visible(is_taken)
+
+    // The message is at the date, but another time will do.
+    home.type("Time", "14:00")
+    home.click("Post evening")
+    expect home.count(css(".evenings a")) == 3 and not home.is_visible(is_taken)
   })
 }
 
