@@ -8,8 +8,8 @@ None.
 ### Who may see and do what
 - **A visitor** can only sign in or make an account.
 - **A newcomer** has an account, and sees nothing of the league until the secretary lets them in.
-- **A member** sees the evenings, who has signed up, the confirmed seatings and everyone's standing. They sign up and withdraw only themselves, and only until the evening begins.
-- **A secretary** also keeps the roster and the seasons, posts evenings, signs anyone up or off, and proposes and confirms seatings. Only secretaries see email addresses, or a seating that isn't confirmed.
+- **A member** sees the evenings, who has signed up, the confirmed seatings, the accepted score sheets, the ranking and everyone's standing. They sign up and withdraw only themselves, and only until the evening begins. If they came, they can hand in or replace their own table's sheet, until it's accepted or the evening is over.
+- **A secretary** also keeps the roster and the seasons, posts evenings, signs anyone up or off, proposes and confirms seatings, and enters, corrects, accepts and removes any sheet, even once its evening is over. Only secretaries see email addresses, or a seating that isn't confirmed.
 - **An admin** is a secretary who also gives out the roles.
 
 ### Seating
@@ -28,10 +28,20 @@ None.
 - No change makes two evenings that aren't canceled start at the same moment.
 - An evening counts for those who had a seat and came, and not for those who waited.
 - Only someone who had a seat is marked as a no-show, and only once the evening has begun.
-- Once a seated evening is over, only its no-shows can be corrected.
+- Once a seated evening is over, only its no-shows and its sheets can be corrected.
+
+### Scores
+- A table has at most one sheet, and only once its evening has begun and if at least three came.
+- A sheet's lines are always just the players who sat at that table and came. So while an evening has a sheet, it isn't reopened, canceled or given another start, no seated player is withdrawn, and no no-show mark changes at that sheet's table.
+- A line has -9,999 to 9,999 points, and 0 to 99 games won and lost. Points above zero need a game won, and points below zero a game lost.
+- Only a secretary accepts a sheet, or changes or removes an accepted one. One that a secretary saves is accepted at once.
+- Nobody sees an unaccepted sheet's figures but secretaries and its table.
+- A result is the player's points, plus 50 for each game won, less 50 for each lost, plus 30 for each game that the others lost, or 40 if three came.
+- Every total and place follows from that season's accepted sheets as they now stand. A total is the sum of the player's best results, up to as many as the season requires evenings, and of equal results the later is dropped. Equal totals share a place, and the next place skips. Someone with no result has no place, and a retired player keeps theirs.
+- Scores never change what anyone owes, who sits or who waits.
 
 ### Mail
-- Once the mail has gone, a player's last mail about an evening never gives a table that isn't theirs, unless they withdrew themselves.
+- Once the mail has gone, a player's last mail about an evening never gives a table that isn't theirs, unless they withdrew themselves, or their account missed a later one while it was disabled or unlinked.
 
 ## Other rules
 - Anyone can make an account, but the secretary has to let them in. A newcomer owes the most evenings, so a stranger would otherwise take a member's seat.
@@ -62,4 +72,10 @@ None.
 - A mail about a move says that the evening has moved, and gives the day, time and place from before that move as well as the present ones. If those are the same again by then, it says that the evening has moved back. Moving a canceled evening sends no mail.
 - When a seating lapses or is reopened, those who had a seat and are still signed up are mailed that the tables are being redone.
 - When someone else withdraws or retires a player, they're mailed that they're no longer signed up, for each evening that they're taken off, even a canceled one. That's the only mail that a player gets about an evening that they aren't on, and it only goes to an account that's still theirs. A secretary gets a secretary's mail as well. Nobody is mailed for withdrawing or retiring themselves, or for being signed up again.
-- A mail says how things stand as it's sent, so a player who has been signed up again by then is told their place instead. It's tried for three days, and isn't sent to a disabled account or once the evening is over. What an account misses while it's disabled or unlinked isn't sent later, so its last mail can be out of date.
+- A mail says how things stand as it's sent, so a player who has been signed up again by then is told their place instead. It's tried for three days, and isn't sent to a disabled account or once the evening is over. What an account misses while it's disabled or unlinked isn't sent later. Sheets send no mail.
+- A no-show is still one of their table's players, so they see its unaccepted sheet, though they can't hand one in. Other members see that it's been handed in, and no figures. Someone who came and has retired since can still hand one in.
+- Saving, accepting or removing a sheet is refused if that table's sheet, its seats or its no-shows aren't as the caller saw them. Every save and acceptance is a change, even with the same figures. A table whose sheet has been removed is as it was before it had one, and so is one whose mark was set and cleared.
+- What a sheet stands in the way of is refused with "Remove the score sheets first." Where removing them wouldn't help, the old refusal is given: the evening is over, or a member is withdrawing after it has begun.
+- Every figure on a sheet has to be typed, so a blank isn't taken for 0. A refusal of a line names its player, and the form keeps what was typed.
+- The secretary's home page lists the current season's evenings where a table could have an accepted sheet and hasn't, from the moment that they begin, with the earliest first. An ended season's drop off once there's a later season.
+- Equal totals are listed by name, in the same order as the standings.
