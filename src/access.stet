@@ -3,10 +3,11 @@
 import calls
 import server/backend { User }
 import server/private_rows
+import ../share/scoring { Line }
 import ./league/evening { Evening }
 import ./league/proposal { Proposal }
 import ./roles { Role }
-import ./state { State }
+import ./state { Sheet, State }
 
 pub fn is_secretary(user: User) -> Bool { user.role >= Role.secretary.rank() }
 pub fn is_admin(user: User) -> Bool { user.role >= Role.admin.rank() }
@@ -37,6 +38,51 @@ pub fn proposal(db: State, viewer: Viewer, evening_id: Str) -> Proposal? {
   if not viewer.is_secretary { return none }
   stored = try db.sealed_proposal(evening_id)
   copy (try stored.read(private_rows.read_as(state.secretaries)))
+}
+
+// The lines of a table's sheet, which are empty unless it has one that the viewer may see.
+pub fn sheet_lines(db: State, viewer: Viewer, evening_id: Text, number: Int) -> List<Line> {
+  sheet = db.sheets.get((evening_id, number)) else return []
+  may_see = sheet.is_accepted or viewer.is_secretary or sits_at(db, viewer, evening_id, number)
+  if may_see { unsealed(sheet) } else { [] }
+}
+
+fn sits_at(db: State, viewer: Viewer, evening_id: Text, number: Int) -> Bool {
+  viewer.player_id is some(id) and db.evenings.get(evening_id)?.seated_at(number).has(id) == true
+}
+
+fn unsealed(sheet: Sheet) -> List<Line> {
+  copy (sheet.lines.read(private_rows.read_as(sheet.lines.owner))
+    else panic("its owner can read it"))
+}
+
+// Returns why the viewer may not save a sheet for this table, or none if they may.
+pub fn sheet_refusal(
+  viewer: Viewer,
+  saved: Evening,
+  number: Int,
+  sheet: Sheet?,
+  now: Moment,
+) -> Str? {
+  if saved.timing(now) is :coming { return "That evening hasn't begun." }
+  if not saved.has_enough_at(number) {
+    return "Only a table where three or four came can have a sheet."
+  }
+
+  if viewer.is_secretary { return none }
+  if not saved.came_to(number).any(id => viewer.player_id == id) {
+    return "You can only hand in the sheet of a table that you played at."
+  }
+
+  if sheet?.is_accepted == true {
+    return "That sheet has been accepted, so speak to the secretary."
+  }
+
+  if saved.timing(now) is :over {
+    return "That evening is over, so give the sheet to the secretary."
+  }
+
+  none
 }
 
 pub type SignUpChange = add | withdraw

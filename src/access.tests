@@ -22,6 +22,7 @@ test "each route keeps users apart" with scenarios {
     :shared("/_calls/reset/*"),
     :shared("/_calls/schedule/*"),
     :shared("/_calls/seasons/choose"),
+    :shared("/_calls/sheets/of_evening"),
     :shared("/_calls/standings/*"),
     :shared_input("/_calls/sign_ups/*", "evening_id"),
     :shared_table("evenings"),

@@ -23,7 +23,13 @@ import ./state { database }
 
 // Only a secretary, and the rules, can look inside a proposal or tell that there is one.
 claim never uses state.State.sealed_proposal except [access.proposal]
-claim never uses private_rows.read_as except [access.proposal, state.State.rules]
+
+// Each function in this list but the rules has a claim about whom it reads for.
+claim never uses private_rows.read_as except [
+  access.proposal,
+  access.sheet_lines,
+  state.State.rules,
+]
 
 // A proposal is only saved under a new version, and only confirmed by naming that version.
 claim never uses state.State.put_proposal except [proposals.save]

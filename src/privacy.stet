@@ -1,9 +1,12 @@
 // Proves that a newcomer is told nothing of the league. Nothing calls this.
-import calls { CallError }
+import calls { CallError, Seen }
 import server/backend { Now, Tx, User }
+import ../share/scoring { Entry }
 import ./access
 import ./schedule
 import ./seasons
+import ./sheets
+import ./sheets { TableState }
 import ./sign_ups
 import ./standings
 import ./state { State }
@@ -18,6 +21,8 @@ pub type Request =
   | own_standing
   | sign_up(evening_id: Text, player_id: Text)
   | withdraw(evening_id: Text, player_id: Text)
+  | all_sheets(evening_id: Text)
+  | save_sheet(evening_id: Text, number: Int, seen: Seen<TableState>, entries: List<Entry>)
 
 fn send(user: User, edit db: State, edit tx: Tx, now: Now, request: Request) {
   match request {
@@ -30,6 +35,9 @@ fn send(user: User, edit db: State, edit tx: Tx, now: Now, request: Request) {
     :sign_up(evening_id, player_id) => sign_ups.add(user, edit db, edit tx, evening_id, player_id)
     :withdraw(evening_id, player_id) =>
       sign_ups.withdraw(user, edit db, edit tx, evening_id, player_id)
+    :all_sheets(evening_id) => _ = sheets.of_evening(user, db, now, evening_id)
+    :save_sheet(evening_id, number, seen, entries) =>
+      sheets.save(user, edit db, edit tx, evening_id, number, seen, entries)
   }
 }
 

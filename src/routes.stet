@@ -11,6 +11,7 @@ import ./proposals
 import ./reset
 import ./schedule
 import ./seasons
+import ./sheets
 import ./sign_ups
 import ./standings
 import ./state { database }
@@ -32,6 +33,7 @@ pub fn add(edit router: backend.Router) {
   reset.add_routes(edit router)
   schedule.add_routes(edit router)
   seasons.add_routes(edit router)
+  sheets.add_routes(edit router)
   sign_ups.add_routes(edit router)
   standings.add_routes(edit router)
   backend.add_sign_out(edit router, database)

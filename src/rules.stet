@@ -10,7 +10,7 @@ pub State is saved_state.Stored {
 
   fn rules(before: State, after: State, edit tx: saved_state.Tx) {
     // A new table won't compile until it's listed here.
-    State { names, players, seasons, evenings, proposals } = after
+    State { names, players, seasons, evenings, proposals, sheets } = after
     is_secretary = tx.role >= Role.secretary.rank()
 
     only_own_name = names.all_changes(before.names, (id, _, _) => id == tx.user_id)
@@ -44,7 +44,7 @@ pub State is saved_state.Stored {
     })
 
     kept_own_sign_up = tx.keeps_rule(
-      "all that a member changes is their own sign-up, before the evening begins",
+      "all that a member changes of an evening is their own sign-up, before it begins",
       only_own_sign_up or is_secretary,
     )
     proved require kept_own_sign_up
@@ -147,6 +147,16 @@ pub State is saved_state.Stored {
     kept_past =
       tx.keeps_rule("only the no-shows change once a seated evening is over", past_is_fixed)
     proved require kept_past
+
+    only_own_sheet = sheets.all_changes(before.sheets, (key, was, saved) => {
+      before.is_own_sheet(tx.user_id, key, was, saved, tx.now)
+    })
+
+    kept_own_sheet = tx.keeps_rule(
+      "a member only hands in their own table's sheet, until it's accepted or the evening is over",
+      only_own_sheet or is_secretary,
+    )
+    proved require kept_own_sheet
   }
 
   // A new release also tests these on the rows that it starts with, as if each had just been added.
@@ -332,4 +342,21 @@ fn State.is_seated_as_proposed(self, id: Str, before: Evening?, after: Evening?)
     and draft.basis == @basis_for(was)
     and saved.season_id == was.season_id
     and saved.starts == was.starts
+}
+
+// `self` is the State before the change.
+fn State.is_own_sheet(
+  self,
+  account_id: Str,
+  key: (Text, Int),
+  before: Sheet?,
+  after: Sheet?,
+  now: Moment,
+) -> Bool {
+  (player_id, _) = @player_of(account_id) else return false
+  its_evening = @evenings.get(key.0) else return false
+  its_evening.came_to(key.1).has(player_id)
+    and not its_evening.is_final(now)
+    and before?.is_accepted != true
+    and after?.is_accepted == false
 }

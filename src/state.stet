@@ -7,6 +7,7 @@ import server/members
 import server/private_rows { Private }
 import server/saved_state
 import server/store
+import ../share/scoring { Line }
 import ./league/evening { Evening }
 import ./league/proposal
 import ./league/proposal { Basis, Proposal }
@@ -51,12 +52,21 @@ pub EveningIndexes is store.Indexes<Text, Evening> {
   }
 }
 
+// A table's score sheet. Each change gives it a new version, and only access.stet can read its
+// lines.
+pub data Sheet { version: Text, lines: Private<List<Line>>, is_accepted: Bool }
+
+pub fn Sheet.new(version: Text, take lines: List<Line>, is_accepted: Bool) -> Sheet {
+  Sheet { version, lines: Private(secretaries, lines), is_accepted }
+}
+
 pub type State {
   pub names: store.Table<Text, UserName> = store.Table(),  // by account id
   pub players: store.Table<Text, Player, store.InMemory, PlayerIndexes> = store.Table(),
   pub seasons: store.Table<Text, Season> = store.Table(),
   pub evenings: store.Table<Text, Evening, store.InMemory, EveningIndexes> = store.Table(),
   proposals: store.Table<Text, Private<Proposal>> = store.Table(),  // by evening id
+  pub sheets: store.Table<(Text, Int), Sheet> = store.Table(),  // by evening id and table number
 }
 
 pub State is store.Tables
@@ -136,7 +146,8 @@ pub fn State.basis_for(self, saved: Evening) -> Basis {
   proposal.basis_for(saved, @evenings_in(saved.season_id), its_season.required_evenings)
 }
 
-// The owner of every proposal. Members mustn't count on a table that may never be confirmed.
+// The owner of every proposal and every sheet's lines. Members mustn't count on a table that may
+// never be confirmed, or on figures that may never be accepted.
 pub const secretaries = "secretaries"
 
 // Only a claim can call this, so it shows nobody anything.

@@ -396,3 +396,35 @@ test "no change makes two evenings that aren't canceled start at the same moment
     expect is_allowed_from(before, "sec", start - 1h, it => it.evenings.put(id, saved)) == expected
   }
 }
+
+fn sheet_of(names: Str, version: Str = "2", is_accepted: Bool = false) -> Sheet {
+  lines = names.split(' ').list().map(name => Line { player_id: name, points: 0, won: 0, lost: 0 })
+  Sheet(version, lines, is_accepted)
+}
+
+// As `with_waiting_list`, where the table has a sheet.
+fn with_sheet(is_accepted: Bool) -> (State, Evening) {
+  var (league, confirmed) = with_waiting_list()
+  league.sheets.put(("sunday", 1), sheet_of("ann bo di gus", "1", is_accepted))
+  (league, confirmed)
+}
+
+fn may_save(before: State, user_id: Str, sheet: Sheet, now: Moment = start) -> Bool {
+  is_allowed_from(before, user_id, now, league => league.sheets.put(("sunday", 1), sheet))
+}
+
+test "a member only hands in their own table's sheet, until it's accepted or the evening is over" {
+  (before, sheet) = (each(with_waiting_list().0, with_sheet(false).0), sheet_of("ann bo di gus"))
+  expect may_save(before, "ann", sheet) and may_save(before, "sec", sheet, start + 12h)
+  expect not may_save(before, each("ed", "mal"), sheet)
+  expect not may_save(before, "ann", sheet, start + 12h)
+  expect not may_save(before, "ann", Sheet { ..sheet, is_accepted: true })
+  expect not may_save(with_sheet(true).0, "ann", sheet)
+    and may_save(with_sheet(true).0, "sec", sheet)
+}
+
+test "only a secretary removes a sheet" {
+  (before, user_id) = (with_sheet(each(false, true)).0, each("ann", "sec"))
+  expect is_allowed_from(before, user_id, start, it => it.sheets.remove(("sunday", 1)))
+    == (user_id == "sec")
+}

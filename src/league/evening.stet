@@ -55,6 +55,24 @@ pub fn Evening.seating(self) -> read Seating? {
 // The ids of the players at each table. There are none until a seating is confirmed.
 pub fn Evening.tables(self) -> List<List<Text>> { @seating()?.player_ids() else [] }
 
+pub fn Evening.table_numbers(self) -> List<Int> {
+  confirmed = @seating() else return []
+  List.filled_by(confirmed.tables.size, index => index + 1)
+}
+
+// The ids of the players at one table, or none of them if there's no such table.
+pub fn Evening.seated_at(self, number: Int) -> List<Text> {
+  :seated(confirmed) = @stage else return []
+  if not (1 <= number <= confirmed.tables.size) { return [] }
+  confirmed.tables[number - 1].map(it => it.player_id)
+}
+
+pub fn Evening.came_to(self, number: Int) -> List<Text> {
+  @seated_at(number).filter(id => not @no_shows.has(id))
+}
+
+pub fn Evening.has_enough_at(self, number: Int) -> Bool { @came_to(number).size >= 3 }
+
 // Whether the player sat in the seating that has been taken back.
 pub fn Evening.had_seat(self, player_id: Text) -> Bool {
   @earlier_tables.any(table => table.has(player_id))

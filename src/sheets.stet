@@ -1,0 +1,139 @@
+// The tables' score sheets. A member hands in their own table's, and a secretary accepts it.
+import calls { Seen }
+import fields
+import server/backend { Now, Tx, User }
+import ../share/scoring
+import ../share/scoring { Entry, Line }
+import ./access
+import ./access { Viewer }
+import ./evenings
+import ./league/evening { Evening }
+import ./players
+import ./state { Sheet, State }
+
+// All that saving, accepting or removing a table's sheet depends on.
+pub data TableState { sheet_version: Text?, seated: List<Text>, came: List<Text> }
+
+pub type SheetStatus = too_few_came | missing | handed_in | accepted
+
+pub data SheetPlayer { key id: Text, name: Text }
+
+pub data ShownLine {
+  key player_id: Text,
+  name: Text,
+  points: Int,
+  won: Int,
+  lost: Int,
+  result: Int,
+}
+
+pub ShownLine is fields.Fields
+
+pub data TableSheet {
+  key number: Int,
+  state: TableState,
+  status: SheetStatus,
+  players: List<SheetPlayer>,  // those who came
+  lines: List<ShownLine>,      // This is empty unless there's a sheet that the viewer may see.
+  may_save: Bool,
+}
+
+// Gives each table, once a seated evening has begun.
+export query of_evening(user: User, db: State, now: Now, evening_id: Text) -> List<TableSheet> {
+  viewer = access.viewer(db, user)
+  saved = evenings.saved_evening(db, evening_id)
+  if saved.timing(now) is :coming { return [] }
+  saved.table_numbers().map(number => table_sheet(db, viewer, evening_id, saved, number, now))
+}
+
+// Replaces any sheet that the table has.
+export mutation save(
+  user: User,
+  edit db: State,
+  edit tx: Tx,
+  evening_id: Text,
+  number: Int,
+  seen: Seen<TableState>,
+  entries: List<Entry>,
+) {
+  viewer = access.viewer(db, user)
+  saved = evenings.saved_evening(db, evening_id)
+  sheet = db.sheets.get((evening_id, number))
+  if access.sheet_refusal(viewer, saved, number, sheet, tx.now) is some(reason) {
+    fail calls.forbidden(reason)
+  }
+
+  check_seen(seen, saved, number, sheet)
+  lines = lines_for(db, saved.came_to(number), entries)
+  db.sheets.put((evening_id, number), Sheet(tx.new_id(), lines, viewer.is_secretary))
+}
+
+fn table_state(saved: Evening, number: Int, sheet: Sheet?) -> TableState {
+  TableState {
+    sheet_version: sheet?.version,
+    seated: saved.seated_at(number),
+    came: saved.came_to(number),
+  }
+}
+
+fn check_seen(seen: Seen<TableState>, saved: Evening, number: Int, sheet: Sheet?) {
+  seen.check_unchanged(
+    table_state(saved, number, sheet),
+    "This table's sheet or players have changed since you saw them, so look again.",
+  )
+}
+
+// Returns a line for each of those who came, in the order of their seats.
+fn lines_for(db: State, came: [Text], entries: [Entry]) -> List<Line> {
+  if entries.first_where(it => not came.has(it.player_id)) is some(extra) {
+    fail calls.invalid("{name_of(db, extra.player_id)} didn't play at this table.")
+  }
+
+  came.map(id => line_for(db, id, entries))
+}
+
+fn line_for(db: State, player_id: Text, entries: [Entry]) -> Line {
+  name = name_of(db, player_id)
+  theirs = entries.filter(it => it.player_id == player_id)
+  if theirs.is_empty() { fail calls.invalid("{name} has no line.") }
+  if theirs.size > 1 { fail calls.invalid("{name} has more than one line.") }
+  theirs[0].to_line() catch fault { fail calls.invalid("{name}: {fault.advice}") }
+}
+
+fn table_sheet(
+  db: State,
+  viewer: Viewer,
+  evening_id: Text,
+  saved: Evening,
+  number: Int,
+  now: Moment,
+) -> TableSheet {
+  sheet = db.sheets.get((evening_id, number))
+  TableSheet {
+    number,
+    state: table_state(saved, number, sheet),
+    status: status_of(saved, number, sheet),
+    players: saved.came_to(number).map(id => SheetPlayer { id, name: name_of(db, id) }),
+    lines: shown_lines(db, access.sheet_lines(db, viewer, evening_id, number)),
+    may_save: access.sheet_refusal(viewer, saved, number, sheet, now) is none,
+  }
+}
+
+fn status_of(saved: Evening, number: Int, sheet: Sheet?) -> SheetStatus {
+  match sheet?.is_accepted {
+    some(true) => :accepted
+    some(false) => :handed_in
+    none if saved.has_enough_at(number) => :missing
+    none => :too_few_came
+  }
+}
+
+fn shown_lines(db: State, lines: [Line]) -> List<ShownLine> {
+  List.filled_by(lines.size, at => {
+    Line { player_id, points, won, lost } = lines[at]
+    name = name_of(db, player_id)
+    ShownLine { player_id, name, points, won, lost, result: scoring.result_at(lines, at) }
+  })
+}
+
+fn name_of(db: State, player_id: Str) -> Text { players.saved_player(db, player_id).name }

@@ -1,0 +1,141 @@
+import server/scenarios { TestClient, wait }
+import ./evenings { open_league }
+import ./main { play }
+import ./players { member }
+import ./proposals { seated }
+import ./sign_ups { add_players }
+
+pub const the_sheet = "ann 412/9/1, bo 188/7/3, cy -46/3/4, di 0/0/0"
+const the_results = "ann 1022, bo 538, cy 24, di 240"
+const without_di = "ann 412/9/1, bo 188/7/3, cy -46/3/4"
+const look_again = "This table's sheet or players have changed since you saw them, so look again."
+
+// An evening, with everyone's client and id on the roster by their name.
+pub data Night { id: Text, clients: Map<Text, TestClient>, player_ids: Map<Text, Text> }
+
+pub fn Night.client(self, name: Str) -> TestClient {
+  copy (@clients.get(name) else panic("no client"))
+}
+
+pub fn Night.id_of(self, name: Str) -> Text { copy (@player_ids.get(name) else panic("no player")) }
+
+// March 2 began an hour ago with Ann, Bo, Cy and Di at its one table, and Ed is waiting.
+pub fn march_2() -> Night {
+  var night = league_of_five(required: 8)
+  night = night.seat("2027-03-02", "ann bo cy di ed")
+  wait(34h)
+  night
+}
+
+// This has no evening yet.
+pub fn league_of_five(required: Int = 8) -> Night {
+  var night = Night { id: "", clients: Map(), player_ids: Map() }
+  night.clients["secretary"] = open_league(required: required)
+  for name in ["ann", "bo", "cy", "di", "ed"] {
+    (client, id) = member(name)
+    night.clients[name] = client
+    night.player_ids[name] = id
+  }
+
+  night
+}
+
+// Gives another evening of the same league.
+pub fn Night.seat(self, date: Str, names: Str, tables: Int = 1) -> Night {
+  ids = names.split(' ').list().map(name => @id_of(name))
+  Night { ..self, id: seated(@client("secretary"), date, ids, tables) }
+}
+
+// Reads lines as `the_sheet` has them, with points/won/lost.
+pub fn Night.entries(self, sheet: Str) -> List<Entry> {
+  sheet.split(',').list().map(line => {
+    (name, some(figures)) = line.trim().cut(' ') else panic("a line has figures")
+    [points, won, lost] =
+      figures.split('/').list().filter_map(it => it.to_int()) else panic("three")
+    Entry { player_id: @id_of(name), points, won, lost }
+  })
+}
+
+pub fn Night.sheet(self, viewer: Str = "secretary", number: Int = 1) -> TableSheet {
+  copy @client(viewer).send(Server.sheets.of_evening(@id))[number - 1]
+}
+
+pub fn Night.seen(self, number: Int = 1) -> Seen<TableState> {
+  Seen.of(@sheet(number: number).state)
+}
+
+pub fn Night.save(self, by: Str, sheet: Str, number: Int = 1) {
+  @client(by).send(Server.sheets.save(@id, number, @seen(number), @entries(sheet)))
+}
+
+fn Night.mark(self, name: Str, is_no_show: Bool = true) {
+  @client("secretary").send(Server.evenings.set_no_show(@id, @id_of(name), is_no_show))
+}
+
+fn Night.results(self, viewer: Str = "secretary", number: Int = 1) -> Text {
+  @sheet(viewer, number).lines.map(it => "{it.name} {it.result}").join(", ")
+}
+
+// March 2 has begun with Ann, Bo and Cy at table 1, and Di, Ed and Flo at table 2.
+fn two_tables() -> Night {
+  var night = league_of_five()
+  night.player_ids["flo"] = add_players(night.client("secretary"), "flo")[0]
+  night = night.seat("2027-03-02", "ann bo cy di ed flo", tables: 2)
+  wait(34h)
+  night
+}
+
+test "a sheet that's refused saves nothing" with scenarios {
+  play(() => {
+    night = march_2()
+    expect night.save("ed", the_sheet) fails e and e.kind is :forbidden
+    for (sheet, message) in [
+      ("{without_di}", "di has no line."),
+      ("{the_sheet}, ed 0/0/0", "ed didn't play at this table."),
+      ("{the_sheet}, ann 412/9/1", "ann has more than one line."),
+      ("{without_di}, ann 412/9/1", "ann has more than one line."),
+      ("{without_di}, di 48/0/0", "di: Points above zero need a game won."),
+      ("{without_di}, di -48/1/0", "di: Points below zero need a game lost."),
+      ("{without_di}, di 10000/1/0", "di: Points must be a whole number from -9,999 to 9,999."),
+      ("{without_di}, di 48/100/0", "di: Games won must be a whole number from 0 to 99."),
+    ] {
+      for by in ["ann", "secretary"] {
+        expect night.save(by, sheet) fails e and e.message == message
+      }
+    }
+
+    (secretary, entries) = (night.client("secretary"), night.entries(the_sheet))
+    for number in [Int.min_value(), 0, 2, Int.max_value()] {
+      expect secretary.send(Server.sheets.save(night.id, number, night.seen(), entries)) fails e
+        and e.kind is :forbidden
+    }
+
+    march_9 = night.seat("2027-03-09", "ann bo cy di")
+    expect secretary.send(Server.sheets.save(march_9.id, 1, night.seen(), entries)) fails e
+      and e.message == "That evening hasn't begun."
+    expect secretary.send(Server.sheets.of_evening(march_9.id)).is_empty()
+    wait(168h)
+    expect night.sheet().status is :missing and march_9.sheet().status is :missing
+  })
+}
+
+test "a member hands in only their own table's sheet, until it's accepted or the evening is over"
+    with scenarios {
+  play(() => {
+    (night, second) = (two_tables(), "flo 0/0/0, ed -20/0/1, di 30/1/0")
+    expect night.save("ann", second, number: 2) fails e and e.kind is :forbidden
+    night.save("di", second, number: 2)
+    expect night.results("ed", 2) == "di 120, ed -70, flo 40" and night.results("ann", 2) == ""
+
+    night.save("secretary", without_di)
+    expect night.results("ed") == "ann 1092, bo 588, cy 64"
+    expect night.save("ann", without_di) fails e and e.kind is :forbidden
+
+    wait(10h + 50m)
+    night.save("ed", second, number: 2)
+    wait(10m)
+    expect night.save("ed", second, number: 2) fails e and e.kind is :forbidden
+    night.save("secretary", second, number: 2)
+    expect night.sheet(number: 2).status is :accepted
+  })
+}
