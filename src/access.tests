@@ -1,14 +1,16 @@
 import calls { Edit, Seen }
 import server/access_test { Customer }
-import server/scenarios { TestClient, anonymous, checkpoint }
+import server/scenarios { TestClient, anonymous, checkpoint, wait }
 import server/two_worlds
+import ../share/scoring { Entry }
 import ./account { joined, mailed_code, signed_in }
 import ./evenings { notice_for, open_league, posted }
 import ./main { play }
 import ./people { invited }
 import ./players { member, player_id_of }
-import ./proposals { seated, tables_seen }
+import ./proposals { proposed, seated, tables_seen }
 import ./seasons { spring }
+import ./sheets { march_2, the_sheet }
 import ./sign_ups { add_players, sign_up_all }
 import ./reset
 import ./schedule
@@ -77,6 +79,24 @@ test "a member can't tell that a seating has been proposed" with scenarios {
   })
 }
 
+test "nobody outside its table can tell what's on a sheet that isn't accepted" with scenarios {
+  set_time_limit(5m)
+  two_worlds.run(play, worlds => {
+    night = march_2()
+    (ann, ed, seen) = (night.client("ann"), night.client("ed"), night.seen())
+    other_sheet = "ann -7/1/2, bo 0/0/0, cy 900/12/0, di 33/2/1"
+    _ = worlds.secretly_either(
+      owner: ann,
+      outsiders: [ed],
+      () => ann.post_call(Server.sheets.save(night.id, 1, seen, night.entries(the_sheet))),
+      () => ann.post_call(Server.sheets.save(night.id, 1, seen, night.entries(other_sheet))),
+    )
+
+    _ = ed.post_call(Server.sheets.save(night.id, 1, night.seen(), night.entries(the_sheet)))
+    use_reset_link(ed, night.client("secretary"), "flo")
+  })
+}
+
 test "a newcomer can't tell who plays, or when" with scenarios {
   set_time_limit(5m)
   two_worlds.run(play, worlds => {
@@ -120,11 +140,15 @@ fn set_up_users(name: Str) -> Customer {
     (invited("clerk-{name}", :secretary), invited("left-{name}", :secretary))
   (user, _) = invited(name)
   player_id = player_id_of(user) else panic("an invitation puts them on the roster")
+  others = add_players(admin, "one-{name} two-{name}")
+  hand_in_sheet(admin, user, others + [player_id])
 
   // No two evenings start together, so each user's is on a day of its own.
   evening_id = posted(admin, "2027-06-{10 + admin.send(Server.schedule.coming()).size}")
   user.send(Server.sign_ups.withdraw(evening_id, player_id))
   user.send(Server.sign_ups.add(evening_id, player_id))
+  sign_up_all(admin, evening_id, others)
+  admin.send(Server.proposals.swap(evening_id, proposed(admin, evening_id), player_id, others[0]))
   _ = member("late-{name}")  // Letting someone in works only once, so it comes last.
   Customer {
     people: [user],
@@ -132,6 +156,7 @@ fn set_up_users(name: Str) -> Customer {
     staff_only: [
       "/_calls/people/*", "/_calls/players/*", "/_calls/proposals/*", "/_calls/evenings/*",
       "/_calls/seasons/add", "/_calls/seasons/update", "/_calls/seasons/remove",
+      "/_calls/sheets/accept", "/_calls/sheets/remove",
     ],
     refused: [
       (signed_out, "/_calls/account/me"),
@@ -140,6 +165,22 @@ fn set_up_users(name: Str) -> Customer {
     ],
     leavers: [(leaver, admin.new_call(Server.people.set_disabled(leaver_id, true)))],
   }
+}
+
+// Leaves a sheet of the user's waiting, after one that was accepted and removed.
+fn hand_in_sheet(admin: TestClient, user: TestClient, player_ids: [Text]) {
+  is_first_user = admin.send(Server.schedule.coming()).is_empty()
+  id = seated(admin, if is_first_user { "2027-03-01" } else { "2027-03-02" }, player_ids)
+  wait(18h)  // For either user, their evening is then under way.
+  entries = player_ids.map(player_id => Entry { player_id, points: 0, won: 0, lost: 0 })
+  user.send(Server.sheets.save(id, 1, first_table(user, id), entries))
+  admin.send(Server.sheets.accept(id, 1, first_table(admin, id)))
+  admin.send(Server.sheets.remove(id, 1, first_table(admin, id)))
+  user.send(Server.sheets.save(id, 1, first_table(user, id), entries))
+}
+
+fn first_table(client: TestClient, evening_id: Str) -> Seen<sheets.TableState> {
+  Seen.of(client.send(Server.sheets.of_evening(evening_id))[0].state)
 }
 
 fn play_in_season(scene: fn()) {

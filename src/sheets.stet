@@ -1,7 +1,7 @@
 // The tables' score sheets. A member hands in their own table's, and a secretary accepts it.
 import calls { Seen }
 import fields
-import server/backend { Now, Tx, User }
+import server/backend { Now, Staff, Tx, User }
 import ../share/scoring
 import ../share/scoring { Entry, Line }
 import ./access
@@ -66,6 +66,36 @@ export mutation save(
   check_seen(seen, saved, number, sheet)
   lines = lines_for(db, saved.came_to(number), entries)
   db.sheets.put((evening_id, number), Sheet(tx.new_id(), lines, viewer.is_secretary))
+}
+
+export mutation accept(
+  _: Staff,
+  edit db: State,
+  edit tx: Tx,
+  evening_id: Text,
+  number: Int,
+  seen: Seen<TableState>,
+) {
+  sheet = seen_sheet(db, evening_id, number, seen)
+  db.sheets.put((evening_id, number), Sheet { ..sheet, version: tx.new_id(), is_accepted: true })
+}
+
+export mutation remove(
+  _: Staff,
+  edit db: State,
+  evening_id: Text,
+  number: Int,
+  seen: Seen<TableState>,
+) {
+  _ = seen_sheet(db, evening_id, number, seen)
+  db.sheets.remove((evening_id, number))
+}
+
+// Returns the table's sheet, if it's the one that the secretary saw.
+fn seen_sheet(db: State, evening_id: Text, number: Int, seen: Seen<TableState>) -> Sheet {
+  sheet = db.sheets.get((evening_id, number))
+  check_seen(seen, evenings.saved_evening(db, evening_id), number, sheet)
+  sheet else fail calls.invalid("That table has no sheet.")
 }
 
 fn table_state(saved: Evening, number: Int, sheet: Sheet?) -> TableState {

@@ -1,4 +1,5 @@
-import server/scenarios { TestClient, wait }
+import tasks
+import server/scenarios { TestClient, kill, start, wait }
 import ./evenings { open_league }
 import ./main { play }
 import ./players { member }
@@ -66,6 +67,14 @@ pub fn Night.seen(self, number: Int = 1) -> Seen<TableState> {
 
 pub fn Night.save(self, by: Str, sheet: Str, number: Int = 1) {
   @client(by).send(Server.sheets.save(@id, number, @seen(number), @entries(sheet)))
+}
+
+pub fn Night.accept(self, by: Str = "secretary") {
+  @client(by).send(Server.sheets.accept(@id, 1, @seen()))
+}
+
+pub fn Night.remove(self, by: Str = "secretary") {
+  @client(by).send(Server.sheets.remove(@id, 1, @seen()))
 }
 
 fn Night.mark(self, name: Str, is_no_show: Bool = true) {
@@ -137,5 +146,73 @@ test "a member hands in only their own table's sheet, until it's accepted or the
     expect night.save("ed", second, number: 2) fails e and e.kind is :forbidden
     night.save("secretary", second, number: 2)
     expect night.sheet(number: 2).status is :accepted
+  })
+}
+
+test "only its table and the secretaries see a sheet's figures until it's accepted" with scenarios {
+  play(() => {
+    night = march_2()
+    night.save("ann", the_sheet)
+    expect night.results("bo") == the_results and night.results("secretary") == the_results
+    expect night.results("ed") == "" and night.sheet("ed").status is :handed_in
+    expect night.accept("ann") fails e and e.kind is :forbidden
+    expect night.remove("ann") fails e and e.kind is :forbidden
+
+    night.accept()
+    kill()
+    start([])
+    expect night.results("ed") == the_results
+    expect night.save("ann", the_sheet) fails e
+      and e.message == "That sheet has been accepted, so speak to the secretary."
+  })
+}
+
+test "a sheet that has changed isn't saved over, accepted or removed unseen" with scenarios {
+  play(() => {
+    night = march_2()
+    (secretary, no_sheet) = (night.client("secretary"), night.seen())
+    expect night.accept() fails e and e.message == "That table has no sheet."
+    night.save("ann", the_sheet)
+    anns = night.seen()
+    night.save("bo", the_sheet.replace("188/7/3", "188/7/2"))
+    for seen in [no_sheet, anns] {
+      for call in [
+        Server.sheets.accept(night.id, 1, seen),
+        Server.sheets.remove(night.id, 1, seen),
+        Server.sheets.save(night.id, 1, seen, night.entries(the_sheet)),
+      ] {
+        expect secretary.send(call) fails e and e.message == look_again
+      }
+    }
+
+    unaccepted = night.seen()
+    night.accept()
+    expect secretary.send(Server.sheets.remove(night.id, 1, unaccepted)) fails e
+      and e.message == look_again
+    expect night.results("ed") == "ann 992, bo 588, cy -6, di 210"
+  })
+}
+
+test "of two members who replace a sheet as it's being accepted, only one of the three gets through"
+    with scenarios {
+  play(() => {
+    night = march_2()
+    night.save("ann", the_sheet)
+    racing = [
+      night.client("secretary").new_call(Server.sheets.accept(night.id, 1, night.seen())),
+      night.client("bo").new_call(
+        Server.sheets.save(night.id, 1, night.seen(), night.entries(the_sheet.replace("412", "1")))
+      ),
+      night.client("cy").new_call(
+        Server.sheets.save(night.id, 1, night.seen(), night.entries(the_sheet.replace("412", "2")))
+      ),
+    ]
+    simulate(only: [], () => {
+      went_through = tasks.map_index(3, i => racing[i].send().status() == 200)
+      expect went_through.count(it => it) == 1
+      sheet = night.sheet()
+      expect (sheet.status is :accepted) == went_through[0]
+      expect [412, 1, 2].find(sheet.lines[0].points) == went_through.find(true)
+    })
   })
 }
