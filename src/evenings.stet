@@ -8,6 +8,7 @@ import ./league/season { Season }
 import ./letters
 import ./players
 import ./seasons
+import ./sheets
 import ./state { State }
 
 pub type Notice = evening.Notice
@@ -34,6 +35,7 @@ export mutation update(
   (season_id, in_season) = season_for(db, notice)
   starts = start_of(notice, in_season)
   if starts != saved.starts {
+    sheets.check_none(db, id)
     check_is_ahead(starts, tx.now)
     check_is_free(db, id, starts)
     check_none_retired(db, saved)
@@ -57,6 +59,7 @@ export mutation cancel(_: Staff, edit db: State, edit tx: Tx, id: Text, seen: Se
   saved = changeable(db, id, tx.now)
   seen.check_unchanged(saved.notice)
   if saved.stage is :canceled { return }
+  sheets.check_none(db, id)
   db.evenings.put(id, Evening { ..saved.reopened(), stage: :canceled })
   db.remove_proposal(id)
   letters.tell_players(db, edit tx, id, saved)
@@ -107,7 +110,9 @@ export mutation set_no_show(
 
   saved = saved_evening(db, id)
   if saved.timing(tx.now) is :coming { fail calls.invalid("That evening hasn't begun.") }
-  if saved.seating()?.table_of(player_id) is none { fail calls.invalid("They didn't have a seat.") }
+  number = saved.seating()?.table_of(player_id) else fail calls.invalid("They didn't have a seat.")
+  if saved.no_shows.has(player_id) == is_no_show { return }
+  if db.sheets.has((id, number)) { fail sheets.in_the_way() }
   var no_shows = saved.no_shows.filter(other => other != player_id)
   if is_no_show { no_shows.push(player_id) }
   db.evenings.put(id, Evening { ..saved, no_shows })

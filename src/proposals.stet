@@ -12,6 +12,7 @@ import ./league/proposal { Basis, Proposal }
 import ./league/seating { Seating }
 import ./letters
 import ./players
+import ./sheets
 import ./state { State }
 
 // `changes` says what has happened since it was proposed. With any, it can't be confirmed.
@@ -98,6 +99,7 @@ export mutation reopen(
 ) {
   saved = evenings.changeable(db, evening_id, tx.now)
   if saved.stage is not :seated(_) { return }
+  sheets.check_none(db, evening_id)
   tables.check_unchanged(saved.tables(), "The seating has changed since you saw it, so look again.")
   reopened = saved.reopened()
   letters.tell_unseated(db, edit tx, evening_id, reopened)

@@ -157,6 +157,44 @@ pub State is saved_state.Stored {
       only_own_sheet or is_secretary,
     )
     proved require kept_own_sheet
+
+    lines_fit = sheets.all_changes(before.sheets, (key, was, saved) => {
+      sheet = saved else return true
+      was?.lines == sheet.lines or after.fits_table(key, sheet, tx.now)
+    })
+
+    kept_lines = tx.keeps_rule(
+      "a sheet has a line for each of three or more who came to its table, and no other",
+      lines_fit,
+    )
+    proved require kept_lines
+
+    // With the rule above, this means that a sheet always fits its table.
+    tables_stay = evenings.all_changes(before.evenings, (id, was, saved) => {
+      sheets.all().under(id).keys().all(((_, number)) => is_table_kept(was, saved, number))
+    })
+
+    kept_tables = tx.keeps_rule(
+      "a table that has a sheet keeps its players, its no-shows and its start",
+      tables_stay,
+    )
+    proved require kept_tables
+
+    // What anyone owes, who sits and who waits all follow from the other tables.
+    scores_stay_apart = sheets.all_changes(before.sheets, (_, _, _) => false)
+      or (are_untouched and evenings.all_changes(before.evenings, (_, _, _) => false))
+    kept_scores_apart = tx.keeps_rule(
+      "a change to a sheet changes no evening, proposal, season or player",
+      scores_stay_apart,
+    )
+    proved require kept_scores_apart
+
+    sheet_has_new_version = sheets.all_changes(before.sheets, (_, was, saved) => {
+      (some(earlier), some(later)) = (was, saved) else return true
+      later.version > earlier.version
+    })
+
+    tx.guard_rule("a sheet that changes gets a later version", sheet_has_new_version)
   }
 
   // A new release also tests these on the rows that it starts with, as if each had just been added.
@@ -359,4 +397,24 @@ fn State.is_own_sheet(
     and not its_evening.is_final(now)
     and before?.is_accepted != true
     and after?.is_accepted == false
+}
+
+// `self` is the State after the change.
+fn State.fits_table(self, key: (Text, Int), sheet: Sheet, now: Moment) -> Bool {
+  its_evening = @evenings.get(key.0) else return false
+  lines = sheet.lines.read(private_rows.read_as(secretaries)) else return false
+  its_evening.starts <= now
+    and lines.size >= 3
+    and lines.map(it => it.player_id) == its_evening.came_to(key.1)
+}
+
+fn is_table_kept(before: Evening?, after: Evening?, number: Int) -> Bool {
+  // A proof starts from any rows at all, but only a seated evening is ever given a sheet.
+  was = before else return true
+  if was.stage is not :seated(_) { return true }
+
+  saved = after else return false
+  saved.starts == was.starts
+    and saved.seated_at(number) == was.seated_at(number)
+    and was.seated_at(number).all(id => saved.no_shows.has(id) == was.no_shows.has(id))
 }

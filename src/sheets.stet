@@ -91,6 +91,13 @@ export mutation remove(
   db.sheets.remove((evening_id, number))
 }
 
+// Whatever would take back an evening's seating, or move its start, asks this first.
+pub fn check_none(db: State, evening_id: Text) {
+  if db.has_sheets(evening_id) { fail in_the_way() }
+}
+
+pub fn in_the_way() -> calls.CallError { calls.invalid("Remove the score sheets first.") }
+
 // Returns the table's sheet, if it's the one that the secretary saw.
 fn seen_sheet(db: State, evening_id: Text, number: Int, seen: Seen<TableState>) -> Sheet {
   sheet = db.sheets.get((evening_id, number))

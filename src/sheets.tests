@@ -1,14 +1,16 @@
+import calls { Edit }
 import tasks
 import server/scenarios { TestClient, kill, start, wait }
-import ./evenings { open_league }
+import ./evenings { Notice, notice_for, open_league }
 import ./main { play }
 import ./players { member }
-import ./proposals { seated }
+import ./proposals { proposed, seated, tables_seen }
 import ./sign_ups { add_players }
 
 pub const the_sheet = "ann 412/9/1, bo 188/7/3, cy -46/3/4, di 0/0/0"
 const the_results = "ann 1022, bo 538, cy 24, di 240"
 const without_di = "ann 412/9/1, bo 188/7/3, cy -46/3/4"
+const remove_first = "Remove the score sheets first."
 const look_again = "This table's sheet or players have changed since you saw them, so look again."
 
 // An evening, with everyone's client and id on the roster by their name.
@@ -213,6 +215,106 @@ test "of two members who replace a sheet as it's being accepted, only one of the
       sheet = night.sheet()
       expect (sheet.status is :accepted) == went_through[0]
       expect [412, 1, 2].find(sheet.lines[0].points) == went_through.find(true)
+    })
+  })
+}
+
+test "a no-show has no line, and their mark stays while the table has a sheet" with scenarios {
+  play(() => {
+    night = march_2()
+    night.mark("di")
+    expect night.save("ann", the_sheet) fails e and e.message == "di didn't play at this table."
+    expect night.save("di", without_di) fails e and e.kind is :forbidden
+    night.save("ann", without_di)
+    expect night.results("di") == "ann 1092, bo 588, cy 64"
+    expect night.mark("cy") fails e and e.message == remove_first
+
+    night.save("secretary", without_di)
+    expect night.results() == "ann 1092, bo 588, cy 64"
+    expect night.mark("di", false) fails e and e.message == remove_first
+    night.mark("di")  // This changes nothing.
+
+    night.remove()
+    night.mark("cy")
+    expect night.save("secretary", "ann 412/9/1, bo 188/7/3") fails e and e.kind is :forbidden
+    expect night.sheet().status is :too_few_came
+  })
+}
+
+test "a sheet fixes its evening's seating and its start, until it's removed" with scenarios {
+  play(() => {
+    night = march_2()
+    night.save(each("ann", "secretary"), the_sheet)
+    (secretary, id, notice) = (night.client("secretary"), night.id, notice_for("2027-03-02", 1))
+    reopening = Server.proposals.reopen(id, tables_seen(secretary, id))
+    for call in [
+      copy reopening,
+      Server.evenings.cancel(id, Seen.of(notice)),
+      Server.sign_ups.withdraw(id, night.id_of("bo")),
+    ] {
+      expect secretary.send(call) fails e and e.message == remove_first
+    }
+
+    put_off = Edit.of(notice, notice_for("2027-03-03", 1))
+    expect secretary.send(Server.evenings.update(id, put_off)) fails e and e.message == remove_first
+
+    secretary.send(Server.sign_ups.withdraw(id, night.id_of("ed")))
+    _ = secretary.send(Server.evenings.update(id, Edit.of(notice, Notice { ..notice, note: "Hi" })))
+    secretary.send(Server.players.set_active(night.id_of("bo"), false))
+    expect night.results() == the_results
+    night.remove()
+    secretary.send(reopening)
+    expect secretary.send(Server.sheets.of_evening(id)).is_empty()
+  })
+}
+
+test "one table's sheet fixes another's seats, but not its no-shows" with scenarios {
+  play(() => {
+    night = two_tables()
+    night.save("ann", without_di)
+    (secretary, seen) = (night.client("secretary"), night.seen())
+    expect secretary.send(Server.sign_ups.withdraw(night.id, night.id_of("ed"))) fails e
+      and e.message == remove_first
+    night.mark("ed")
+    secretary.send(Server.sheets.accept(night.id, 1, seen))
+  })
+}
+
+test "a sheet is refused if its table's players have changed since they were seen" with scenarios {
+  play(() => {
+    night = march_2()
+    (secretary, seen) = (night.client("secretary"), night.seen())
+    if each(true, false) {
+      night.mark("di")
+    } else {
+      for name in ["di", "ed"] {
+        secretary.send(Server.sign_ups.withdraw(night.id, night.id_of(name)))
+      }
+
+      secretary.send(Server.proposals.confirm(night.id, proposed(secretary, night.id)))
+    }
+
+    expect secretary.send(Server.sheets.save(night.id, 1, seen, night.entries(without_di))) fails e
+      and e.message == look_again
+    night.save("secretary", without_di)
+  })
+}
+
+test "a sheet and a change to its table that come at once don't both go through" with scenarios {
+  play(() => {
+    night = march_2()
+    secretary = night.client("secretary")
+    change = if each(true, false) {
+      Server.evenings.set_no_show(night.id, night.id_of("di"), true)
+    } else {
+      Server.proposals.reopen(night.id, tables_seen(secretary, night.id))
+    }
+
+    saving = Server.sheets.save(night.id, 1, night.seen(), night.entries(the_sheet))
+    racing = [night.client("ann").new_call(saving), secretary.new_call(change)]
+    simulate(only: [], () => {
+      statuses = tasks.map_index(2, i => racing[i].send().status()).sorted()
+      expect statuses[0] == 200 and 400 <= statuses[1] < 500
     })
   })
 }

@@ -6,6 +6,7 @@ import ./evenings
 import ./league/evening { Evening }
 import ./letters
 import ./players
+import ./sheets
 import ./state { State }
 
 // Doing either twice does no harm, so a screen that's out of date needn't be refused.
@@ -70,6 +71,7 @@ fn take_off(edit db: State, edit tx: Tx, evening_id: Str, saved: Evening, player
 
   left = saved.without_sign_up(player_id)
   if saved.stage is :seated(_) and left.stage is :open {
+    sheets.check_none(db, evening_id)
     letters.tell_secretaries(edit tx, evening_id)
     letters.tell_unseated(db, edit tx, evening_id, left)
   }

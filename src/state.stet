@@ -105,6 +105,10 @@ pub fn State.is_start_taken(self, id: Str, starts: Moment) -> Bool {
   rows.any(((other_id, other)) => other_id != id and other.stage is not :canceled)
 }
 
+pub fn State.has_sheets(self, evening_id: Text) -> Bool {
+  not @sheets.all().under(evening_id).keys().is_empty()
+}
+
 pub fn State.evenings_in(self, season_id: Str) -> List<Evening> {
   claim result == @evenings.entries().map(row => row.1).filter(it => it.season_id == season_id)
 

@@ -428,3 +428,58 @@ test "only a secretary removes a sheet" {
   expect is_allowed_from(before, user_id, start, it => it.sheets.remove(("sunday", 1)))
     == (user_id == "sec")
 }
+
+test "a sheet has a line for each of three or more who came to its table, and no other" {
+  var (before, confirmed) = with_waiting_list()
+  whole = sheet_of("ann bo di gus")
+  expect may_save(before, "sec", whole) and not may_save(before, "sec", whole, start - 1ms)
+  for names in ["ann bo di", "ann bo di ed", "ann bo di ann", "ann bo di gus ed"] {
+    expect not may_save(before, "sec", sheet_of(names))
+  }
+
+  for (id, number) in [("sunday", 2), ("friday", 1), ("never", 1)] {
+    expect not is_allowed_from(before, "sec", start, it => it.sheets.put((id, number), whole))
+  }
+
+  before.evenings.put("sunday", Evening { ..confirmed, no_shows: ["gus"] })
+  expect may_save(before, "sec", sheet_of("ann bo di")) and not may_save(before, "sec", whole)
+  expect not may_save(before, "gus", sheet_of("ann bo di"))
+  before.evenings.put("sunday", Evening { ..confirmed, no_shows: ["gus", "di"] })
+  expect not may_save(before, "sec", sheet_of("ann bo"))
+}
+
+test "a table that has a sheet keeps its players, its no-shows and its start" {
+  ((before, confirmed), unscored) = (with_sheet(each(false, true)), with_waiting_list().0)
+  for (saved, expected) in [
+    (confirmed.reopened(), false),
+    (confirmed.without_sign_up("bo"), false),
+    (Evening { ..confirmed, stage: :canceled }, false),
+    (Evening { ..confirmed, starts: start + 24h }, false),
+    (Evening { ..confirmed, no_shows: ["bo"] }, false),
+    (confirmed.without_sign_up("ed"), true),
+  ] {
+    expect is_allowed_from(unscored, "sec", start, it => it.evenings.put("sunday", saved))
+    expect is_allowed_from(before, "sec", start, it => it.evenings.put("sunday", saved)) == expected
+  }
+}
+
+test "a change to a sheet changes no evening, proposal, season or player" {
+  (before, confirmed) = with_sheet(true)
+  other_change = each(0..4)
+  expect not is_allowed_from(before, "sec", start, league => {
+    league.sheets.remove(("sunday", 1))
+    match other_change {
+      0 => league.evenings.put("sunday", confirmed.without_sign_up("ed"))
+      1 => league.proposals.remove("sunday")
+      2 => league.seasons.put("spring", spring(9).to_season())
+      else => retire(edit league, "ed")
+    }
+  })
+}
+
+test "a sheet that changes gets a later version" {
+  for (version, expected) in [("2", true), ("1", false), ("0", false)] {
+    expect may_save(with_sheet(false).0, "sec", sheet_of("ann bo di gus", version, true))
+      == expected
+  }
+}
