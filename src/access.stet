@@ -47,6 +47,11 @@ pub fn sheet_lines(db: State, viewer: Viewer, evening_id: Text, number: Int) -> 
   if may_see { unsealed(sheet) } else { [] }
 }
 
+// The ranking is the same for everyone, so it only asks for these.
+pub fn accepted_lines(_viewer: Viewer, sheet: Sheet) -> List<Line> {
+  if sheet.is_accepted { unsealed(sheet) } else { [] }
+}
+
 fn sits_at(db: State, viewer: Viewer, evening_id: Text, number: Int) -> Bool {
   viewer.player_id is some(id) and db.evenings.get(evening_id)?.seated_at(number).has(id) == true
 }

@@ -21,6 +21,7 @@ test "each route keeps users apart" with scenarios {
   set_time_limit(5m)
   access_test.run(play_in_season, set_up_users, [
     :shared("/_calls/account/join"),
+    :shared("/_calls/rankings/*"),
     :shared("/_calls/reset/*"),
     :shared("/_calls/schedule/*"),
     :shared("/_calls/seasons/choose"),

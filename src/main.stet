@@ -28,6 +28,7 @@ claim never uses state.State.sealed_proposal except [access.proposal]
 claim never uses private_rows.read_as except [
   access.proposal,
   access.sheet_lines,
+  access.accepted_lines,
   state.State.rules,
 ]
 

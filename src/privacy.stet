@@ -3,6 +3,7 @@ import calls { CallError, Seen }
 import server/backend { Now, Tx, User }
 import ../share/scoring { Entry }
 import ./access
+import ./rankings
 import ./schedule
 import ./seasons
 import ./sheets
@@ -19,6 +20,8 @@ pub type Request =
   | season_choice(id: Text?)
   | all_standings(season_id: Text)
   | own_standing
+  | ranking(season_id: Text)
+  | results(season_id: Text, player_id: Text)
   | sign_up(evening_id: Text, player_id: Text)
   | withdraw(evening_id: Text, player_id: Text)
   | all_sheets(evening_id: Text)
@@ -32,6 +35,8 @@ fn send(user: User, edit db: State, edit tx: Tx, now: Now, request: Request) {
     :season_choice(id) => _ = seasons.choose(user, db, now, id)
     :all_standings(season_id) => _ = standings.of_season(user, db, now, season_id)
     :own_standing => _ = standings.mine(user, db, now)
+    :ranking(season_id) => _ = rankings.of_season(user, db, season_id)
+    :results(season_id, player_id) => _ = rankings.results(user, db, season_id, player_id)
     :sign_up(evening_id, player_id) => sign_ups.add(user, edit db, edit tx, evening_id, player_id)
     :withdraw(evening_id, player_id) =>
       sign_ups.withdraw(user, edit db, edit tx, evening_id, player_id)

@@ -8,6 +8,7 @@ import ./letters
 import ./people
 import ./players
 import ./proposals
+import ./rankings
 import ./reset
 import ./schedule
 import ./seasons
@@ -30,6 +31,7 @@ pub fn add(edit router: backend.Router) {
   people.add_routes(edit router)
   players.add_routes(edit router)
   proposals.add_routes(edit router)
+  rankings.add_routes(edit router)
   reset.add_routes(edit router)
   schedule.add_routes(edit router)
   seasons.add_routes(edit router)

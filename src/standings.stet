@@ -3,6 +3,8 @@ import fields
 import server/backend { Now, User }
 import ./access
 import ./league/standing
+import ./rankings
+import ./rankings { RankingRow }
 import ./seasons
 import ./state { State }
 
@@ -41,8 +43,15 @@ export query of_season(user: User, db: State, now: Now, season_id: Text) -> List
   rows.filter(row => not row.is_retired or evenings.any(it => it.sign_ups.has(row.player_id)))
 }
 
-// `evenings_open` counts the evenings that they could still get a seat at.
-pub data MySeason { name: Text, required: Int, standing: Standing, evenings_open: Int }
+// `evenings_open` counts the evenings that they could still get a seat at. `ranked` is none until
+// they have a result.
+pub data MySeason {
+  name: Text,
+  required: Int,
+  standing: Standing,
+  evenings_open: Int,
+  ranked: RankingRow?,
+}
 
 // Gives the viewer's standing in the current season, or none if they aren't a player.
 export query mine(user: User, db: State, now: Now) -> MySeason? {
@@ -55,5 +64,6 @@ export query mine(user: User, db: State, now: Now) -> MySeason? {
     required,
     standing: standing.standing_of(player_id, evenings, required, now),
     evenings_open: evenings.count(it => it.stage is :open and it.timing(now) is :coming),
+    ranked: rankings.rows_for(db, viewer, current.id).first_where(it => it.is_viewer),
   }
 }

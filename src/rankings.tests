@@ -1,0 +1,103 @@
+import calls { Edit }
+import server/scenarios { wait }
+import ./main { play }
+import ./seasons { running, spring }
+import ./sheets { Night, league_of_five, march_2, the_sheet }
+import ./standings
+
+fn spring_id(night: Night) -> Text {
+  night.client("secretary").send(Server.seasons.choose(none)).all.last()?.id
+    else panic("there is one")
+}
+
+fn ranked(night: Night, viewer: Str = "ed") -> Text {
+  rows = night.client(viewer).send(Server.rankings.of_season(spring_id(night)))
+  rows.map(it => "{it.place} {it.name} {it.total}").join(", ")
+}
+
+// A result that's dropped is in parentheses.
+fn results_of(night: Night, name: Str) -> Text {
+  rows = night.client(name).send(Server.rankings.results(spring_id(night), night.id_of(name)))
+  rows.map(it => if it.is_dropped { "({it.value})" } else { "{it.value}" }).join(" ")
+}
+
+fn still_to_play(night: Night) -> List<Int> {
+  rows = night.client("ed").send(Server.standings.of_season(spring_id(night)))
+  rows.map(it => it.standing.still_to_play)
+}
+
+// Two evenings are required, and three have an accepted sheet. They weren't posted in order.
+fn three_sheets() -> Night {
+  league = league_of_five(required: 2)
+  third = league.seat("2027-03-16", "bo ann di")
+  first = league.seat("2027-03-02", "cy bo ann")
+  second = league.seat("2027-03-09", "ann bo cy")
+  wait(24h * 17)
+  first.save("secretary", "ann 300/4/0, bo 200/4/0, cy 100/2/0")
+  second.save("secretary", "ann 100/2/0, bo 200/4/0, cy -240/0/2")
+  third.save("secretary", "ann 180/4/0, bo 100/2/0, di 50/1/0")
+  third
+}
+
+test "a sheet is ranked from when it's accepted until it's removed, and changes nothing that's owed"
+    with scenarios {
+  play(() => {
+    night = march_2()
+    expect still_to_play(night) == [7, 7, 7, 7, 8]
+    night.save("ann", the_sheet)
+    for viewer in ["bo", "ed", "secretary"] { expect ranked(night, viewer) == "" }
+    expect results_of(night, "ann") == "" and still_to_play(night) == [7, 7, 7, 7, 8]
+
+    night.accept()
+    expect ranked(night) == "1 ann 1022, 2 bo 538, 3 di 240, 4 cy 24"
+    expect night.client("di").send(Server.standings.mine())?.ranked?.place == 3
+    expect night.client("ed").send(Server.standings.mine()) is some(mine) and mine.ranked is none
+    expect still_to_play(night) == [7, 7, 7, 7, 8]
+
+    night.remove()
+    expect ranked(night) == "" and still_to_play(night) == [7, 7, 7, 7, 8]
+  })
+}
+
+test "a late sheet counts at once, and so does a correction, and a retired player keeps their place"
+    with scenarios {
+  play(() => {
+    night = march_2()
+    wait(11h)
+    expect night.save("ann", the_sheet) fails e
+      and e.message == "That evening is over, so give the sheet to the secretary."
+    night.save("secretary", the_sheet)
+    expect ranked(night) == "1 ann 1022, 2 bo 538, 3 di 240, 4 cy 24"
+    wait(168h)
+    night.save("secretary", the_sheet.replace("412", "421"))
+    night.client("secretary").send(Server.players.set_active(night.id_of("ann"), false))
+    expect ranked(night) == "1 ann 1031, 2 bo 538, 3 di 240, 4 cy 24"
+  })
+}
+
+test "a total has as many of the best results as the season requires, and none of another season's"
+    with scenarios {
+  play(() => {
+    night = three_sheets()
+    expect ranked(night) == "1 ann 880, 1 bo 880, 3 di 100, 4 cy -140"
+    expect results_of(night, "ann") == "500 (280) 380"
+      and results_of(night, "bo") == "400 480 (200)"
+    expect results_of(night, "cy") == "200 -340"
+
+    secretary = night.client("secretary")
+    _ = secretary.send(Server.seasons.update(spring_id(night), Edit.of(spring(2), spring(3))))
+    expect ranked(night) == "1 ann 1160, 2 bo 1080, 3 di 100, 4 cy -140"
+    expect results_of(night, "ann") == "500 280 380"
+    summer_id = secretary.send(Server.seasons.add(running("Summer", "2027-07-01", "2027-09-01")))
+    expect secretary.send(Server.rankings.of_season(summer_id)).is_empty()
+  })
+}
+
+test "equal totals are listed by name, whatever its capitals" with scenarios {
+  play(() => {
+    night = three_sheets()
+    renaming = Edit<players.UserName>.of("ann", "Zoe")
+    _ = night.client("secretary").send(Server.players.rename(night.id_of("ann"), renaming))
+    expect ranked(night) == "1 bo 880, 1 Zoe 880, 3 di 100, 4 cy -140"
+  })
+}
