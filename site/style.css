@@ -23,7 +23,7 @@ h2 { font-size: 1.35rem }
 .field-pair { display: grid; grid-template-columns: repeat(2, minmax(0, 1fr)); gap: 1rem }
 
 .home-cards { display: grid; grid-template-columns: repeat(auto-fit, minmax(min(22rem, 100%), 1fr)); gap: 1.25rem; margin-block-end: 1.5rem }
-.alert + header { margin-block-start: 1.5rem }
+:is(.alert, .outstanding) + header { margin-block-start: 1.5rem }
 .standings .viewer { font-weight: 700 }
 .standings tr:has(.viewer) { --row-background: color-mix(in srgb, var(--brass) 18%, var(--background)) }
 

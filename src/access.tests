@@ -157,7 +157,7 @@ fn set_up_users(name: Str) -> Customer {
     staff_only: [
       "/_calls/people/*", "/_calls/players/*", "/_calls/proposals/*", "/_calls/evenings/*",
       "/_calls/seasons/add", "/_calls/seasons/update", "/_calls/seasons/remove",
-      "/_calls/sheets/accept", "/_calls/sheets/remove",
+      "/_calls/sheets/accept", "/_calls/sheets/remove", "/_calls/sheets/outstanding",
     ],
     refused: [
       (signed_out, "/_calls/account/me"),

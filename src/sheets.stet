@@ -1,6 +1,7 @@
 // The tables' score sheets. A member hands in their own table's, and a secretary accepts it.
 import calls { Seen }
 import fields
+import time
 import server/backend { Now, Staff, Tx, User }
 import ../share/scoring
 import ../share/scoring { Entry, Line }
@@ -9,6 +10,7 @@ import ./access { Viewer }
 import ./evenings
 import ./league/evening { Evening }
 import ./players
+import ./seasons
 import ./state { Sheet, State }
 
 // All that saving, accepting or removing a table's sheet depends on.
@@ -44,6 +46,29 @@ export query of_evening(user: User, db: State, now: Now, evening_id: Text) -> Li
   saved = evenings.saved_evening(db, evening_id)
   if saved.timing(now) is :coming { return [] }
   saved.table_numbers().map(number => table_sheet(db, viewer, evening_id, saved, number, now))
+}
+
+// Counts an evening's tables that have no sheet, and those whose sheet isn't accepted yet.
+pub data Unscored { key evening_id: Text, date: time.Date, missing: Int, handed_in: Int }
+
+// Gives the current season's evenings where a table could have an accepted sheet and hasn't, with
+// the earliest first.
+export query outstanding(staff: Staff, db: State, now: Now) -> List<Unscored> {
+  viewer = access.viewer(db, User.of_staff(staff))
+  current = seasons.current(db, viewer, now) else return []
+  var rows = db.evenings.all_with_key(it => it.season, current.id).to_list()
+  rows.retain(((_, saved)) => saved.timing(now) is not :coming)
+  rows.sort_by(((_, saved)) => saved.starts)
+  rows.filter_map(((id, saved)) => unscored(db, id, saved))
+}
+
+fn unscored(db: State, evening_id: Text, saved: Evening) -> Unscored? {
+  statuses = saved.table_numbers()
+    .map(number => status_of(saved, number, db.sheets.get((evening_id, number))))
+  missing = statuses.count(it => it is :missing)
+  handed_in = statuses.count(it => it is :handed_in)
+  if missing + handed_in == 0 { return none }
+  Unscored { evening_id, date: saved.notice.date, missing, handed_in }
 }
 
 // Replaces any sheet that the table has.

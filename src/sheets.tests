@@ -1,10 +1,12 @@
 import calls { Edit }
 import tasks
+import test_tabs { css }
 import server/scenarios { TestClient, kill, start, wait }
 import ./evenings { Notice, notice_for, open_league }
 import ./main { play }
 import ./players { member }
 import ./proposals { proposed, seated, tables_seen }
+import ./seasons { running }
 import ./sign_ups { add_players }
 
 pub const the_sheet = "ann 412/9/1, bo 188/7/3, cy -46/3/4, di 0/0/0"
@@ -238,6 +240,7 @@ test "a no-show has no line, and their mark stays while the table has a sheet" w
     night.mark("cy")
     expect night.save("secretary", "ann 412/9/1, bo 188/7/3") fails e and e.kind is :forbidden
     expect night.sheet().status is :too_few_came
+    expect night.client("secretary").send(Server.sheets.outstanding()).is_empty()
   })
 }
 
@@ -316,5 +319,40 @@ test "a sheet and a change to its table that come at once don't both go through"
       statuses = tasks.map_index(2, i => racing[i].send().status()).sorted()
       expect statuses[0] == 200 and 400 <= statuses[1] < 500
     })
+  })
+}
+
+test "the secretary's home page lists an evening until each of its tables has an accepted sheet"
+    with scenarios, test_tabs {
+  play(() => {
+    night = two_tables()
+    for date in ["09", "04", "03"] { _ = night.seat("2027-03-{date}", "ann bo cy") }
+    night.save("ann", without_di)
+    wait(48h)
+    desk = night.client("secretary").open_tab("/")
+    expect desk.texts(css(".outstanding a"))
+      == ["Tuesday, Mar 2", "Wednesday, Mar 3", "Thursday, Mar 4"]
+    expect desk.texts(css(".outstanding li:first-child .badge")) == ["1 to accept", "1 missing"]
+    expect not night.client("ann").open_tab("/").is_visible("Score sheets to do")
+
+    night.save("secretary", "di 0/0/0, ed 0/0/0, flo 0/0/0", number: 2)
+    desk.reload()
+    expect desk.texts(css(".outstanding li:first-child .badge")) == ["1 to accept"]
+    night.accept()
+    desk.reload()
+    expect desk.texts(css(".outstanding a")) == ["Wednesday, Mar 3", "Thursday, Mar 4"]
+  })
+}
+
+test "only the current season's evenings are listed as lacking a sheet" with scenarios {
+  play(() => {
+    secretary = march_2().client("secretary")
+    spring_id = secretary.send(Server.seasons.choose(none)).all[0].id
+    shorter = Edit.of(seasons.spring(8), running("Spring", "2027-03-01", "2027-03-02"))
+    _ = secretary.send(Server.seasons.update(spring_id, shorter))
+    wait(24h)
+    expect secretary.send(Server.sheets.outstanding()).size == 1
+    _ = secretary.send(Server.seasons.add(running("Summer", "2027-03-03", "2027-09-01")))
+    expect secretary.send(Server.sheets.outstanding()).is_empty()
   })
 }

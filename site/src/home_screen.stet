@@ -4,9 +4,10 @@ import ../../src/account
 import ../../src/players
 import ../../src/schedule
 import ../../src/seasons
+import ../../src/sheets
 import ../../src/standings
 import ./evening_dialogs { PostEveningDialog }
-import ./evening_list { EveningList }
+import ./evening_list { EveningList, day_name }
 import ./home_cards { MySeasonCard, NextEveningCard }
 import ./layout { Shell }
 
@@ -21,6 +22,7 @@ view HomeScreen() at "/" in Shell {
   if @my_season is some(season) {
     <div class="home-cards"><NextEveningCard coming={@coming}/><MySeasonCard season={season}/></div>
   }
+  if @me.is_secretary { <OutstandingSheets/> }
   <header>
     <h1>"Coming evenings"</h1>
     if @me.is_secretary and @seasons.chosen is not none {
@@ -53,6 +55,25 @@ view NewcomersAlert() {
       <a href="/players">
         "{@count.with_noun("newcomer is", "newcomers are")} waiting to be let in."
       </a>
+    </div>
+  }
+}
+
+view OutstandingSheets() {
+  live outstanding = Server.sheets.outstanding()
+
+  if @outstanding is some(evenings) and not evenings.is_empty() {
+    <div class="card stack outstanding">
+      <h2>"Score sheets to do"</h2>
+      <ul class="list">
+        for evening in evenings {
+          <li>
+            <div><a href="/evenings/{evening.evening_id}">{day_name(evening.date)}</a></div>
+            if evening.handed_in > 0 { <span class="badge warning">"{evening.handed_in} to accept"</span> }
+            if evening.missing > 0 { <span class="badge">"{evening.missing} missing"</span> }
+          </li>
+        }
+      </ul>
     </div>
   }
 }
