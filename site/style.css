@@ -27,6 +27,11 @@ h2 { font-size: 1.35rem }
 .standings .viewer { font-weight: 700 }
 .standings tr:has(.viewer) { --row-background: color-mix(in srgb, var(--brass) 18%, var(--background)) }
 
+/* A table of scores is tight enough to fit a phone. */
+.figures :is(th, td) { padding-inline: .5rem }
+.figures .wrap { min-width: 0; overflow-wrap: anywhere }
+.figures .sum { font-weight: 700 }
+
 .with-sidebar { display: grid; grid-template-columns: minmax(0, 1fr) 19rem; align-items: start; gap: 2rem 2.5rem }
 .sign-ups > li { flex-wrap: nowrap; align-items: center; min-height: 2.75rem; padding-block: .25rem }
 .sign-ups { margin: 0 }

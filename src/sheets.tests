@@ -1,7 +1,7 @@
 import calls { Edit }
 import tasks
-import test_tabs { css }
-import server/scenarios { TestClient, kill, start, wait }
+import test_tabs { BrowserTab, css }
+import server/scenarios { TestClient, becomes_true, kill, start, wait }
 import ./evenings { Notice, notice_for, open_league }
 import ./main { play }
 import ./players { member }
@@ -354,5 +354,50 @@ test "only the current season's evenings are listed as lacking a sheet" with sce
     expect secretary.send(Server.sheets.outstanding()).size == 1
     _ = secretary.send(Server.seasons.add(running("Summer", "2027-03-03", "2027-09-01")))
     expect secretary.send(Server.sheets.outstanding()).is_empty()
+  })
+}
+
+fn Night.open_tab(self, name: Str) -> BrowserTab { @client(name).open_tab("/evenings/{@id}") }
+
+fn shown(tab: BrowserTab) -> Text {
+  tab.texts(css(".score-sheets tbody tr > *")).chunks(5).map(cells => cells.join(" ")).join(" | ")
+}
+
+const the_sheet_shown = "ann 412 9 1 1,022 | bo 188 7 3 538 | cy -46 3 4 24 | di 0 0 0 240"
+
+test "the evening's page shows a sheet to everyone once it's accepted, and until it's removed"
+    with scenarios, test_tabs {
+  play(() => {
+    night = march_2()
+    night.save("ann", the_sheet)
+    (desk, bo, ed) = (night.open_tab("secretary"), night.open_tab("bo"), night.open_tab("ed"))
+    expect shown(desk) == the_sheet_shown and shown(bo) == the_sheet_shown
+    expect shown(ed) == "" and ed.is_visible("Not accepted yet")
+    expect not bo.is_visible("Accept sheet for table 1")
+
+    desk.click("Accept sheet for table 1")
+    expect becomes_true(15s, () => shown(ed) == the_sheet_shown)
+    for step in ["Manage", "Reopen sign-ups", "Reopen"] { desk.click(step) }
+    expect desk.screen().contains(remove_first)
+
+    for step in ["Remove sheet for table 1", "Remove it"] { desk.click(step) }
+    expect becomes_true(15s, () => shown(ed) == "" and ed.is_visible("No sheet yet"))
+  })
+}
+
+test "Accept is stopped once if the sheet was replaced while it was open"
+    with scenarios, test_tabs {
+  play(() => {
+    night = march_2()
+    night.save("ann", the_sheet)
+    desk = night.open_tab("secretary")
+    night.save("bo", the_sheet.replace("188/7/3", "188/7/2"))
+    wait(each(0s, 15s))  // The screen may have heard of it, or not.
+    desk.click("Accept sheet for table 1")
+    expect night.sheet().status is :handed_in
+    expect shown(desk) == "ann 412 9 1 992 | bo 188 7 2 588 | cy -46 3 4 -6 | di 0 0 0 210"
+    wait(2s)
+    desk.click("Accept sheet for table 1")
+    expect night.sheet().status is :accepted
   })
 }

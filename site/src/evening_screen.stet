@@ -7,11 +7,13 @@ import widgets/menus
 import ../../src/account
 import ../../src/charts { Chart }
 import ../../src/schedule { EveningPage, ListedEvening }
+import ../../src/sheets
 import ./confirmed_seating { ConfirmedSeating }
 import ./evening_dialogs { EditEveningDialog }
 import ./evening_list { DateCard, EveningStatus, day_name, time_and_place }
 import ./layout { Shell }
 import ./proposal_panel { ProposalPanel }
+import ./sheet_cards { SheetCards }
 import ./sign_up_views { SignUpButton, SignUpList }
 import ../../src/evenings
 import ../../src/proposals
@@ -19,6 +21,7 @@ import ../../src/proposals
 view EveningScreen(id: Text) at "/evenings/{id}" in Shell {
   live me = await Server.account.me()
   live page = await Server.schedule.one(id)
+  live all_sheets = await Server.sheets.of_evening(id)
   live listed = @page.listed
   live notice = @listed.notice
 
@@ -36,7 +39,22 @@ view EveningScreen(id: Text) at "/evenings/{id}" in Shell {
   </header>
   if not @notice.note.is_blank() { <p class="note">{@notice.note}</p> }
   <div class="with-sidebar">
-    <div class="stack"><SeatingPanel page={@page} is_secretary={@me.is_secretary}/></div>
+    <div class="stack">
+      // A player's own comes first, so that they needn't scroll past every table on a phone.
+      <SheetCards
+        title="Your score sheet"
+        evening_id={id}
+        sheets={@all_sheets.filter(it => @listed.place == :at_table(it.number))}
+        is_secretary={@me.is_secretary}
+      />
+      <SeatingPanel page={@page} is_secretary={@me.is_secretary}/>
+      <SheetCards
+        title="Score sheets"
+        evening_id={id}
+        sheets={@all_sheets.filter(it => @listed.place != :at_table(it.number))}
+        is_secretary={@me.is_secretary}
+      />
+    </div>
     <aside class="stack"><SignUpList page={@page}/></aside>
   </div>
 }
