@@ -10,12 +10,12 @@ pub data Line { player_id: Text, points: Points, won: Games, lost: Games }
 // A line as it's sent. It can hold any figures, so that a refusal of them can name the player.
 pub data Entry { player_id: Text, points: Int, won: Int, lost: Int }
 
-pub table Fault | field: Str | advice: Str {
-  bad_points    | "points"   | "Points must be a whole number from -9,999 to 9,999."
-  bad_won       | "won"      | "Games won must be a whole number from 0 to 99."
-  bad_lost      | "lost"     | "Games lost must be a whole number from 0 to 99."
-  none_won      | "won"      | "Points above zero need a game won."
-  none_lost     | "lost"     | "Points below zero need a game lost."
+pub table Fault | advice: Str {
+  bad_points    | "Points must be a whole number from -9,999 to 9,999."
+  bad_won       | "Games won must be a whole number from 0 to 99."
+  bad_lost      | "Games lost must be a whole number from 0 to 99."
+  none_won      | "Points above zero need a game won."
+  none_lost     | "Points below zero need a game lost."
 }
 
 pub spec fn Line.is_from(self, entry: Entry) -> Bool {

@@ -401,3 +401,79 @@ test "Accept is stopped once if the sheet was replaced while it was open"
     expect night.sheet().status is :accepted
   })
 }
+
+fn type_sheet(tab: BrowserTab, sheet: Str) {
+  for line in sheet.split(',') {
+    (name, some(figures)) = line.trim().cut(' ') else panic("a line has figures")
+    for i, figure in figures.split('/').list() {
+      tab.type("{["Points", "Won", "Lost"][i]}, {name}", figure)
+    }
+  }
+}
+
+test "the form names whose line is wrong, keeps what was typed, and shows the results before saving"
+    with scenarios, test_tabs {
+  play(() => {
+    night = march_2()
+    expect not night.open_tab("ed").is_visible("Enter sheet for table 1")
+    tab = night.open_tab("ann")
+    tab.click("Enter sheet for table 1")
+    type_sheet(tab, "ann 412/9/1, bo 188/7/3, cy 46/3/4, di 48/0/")
+    tab.click("Minus points for cy")
+    tab.click("Hand in")
+    expect tab.is_visible("di: Games lost must be a whole number from 0 to 99.")
+    tab.type("Lost, di", "0")
+    tab.click("Hand in")
+    expect tab.is_visible("di: Points above zero need a game won.")
+    expect tab.value("Points, di") == "48" and tab.value("Points, cy") == "-46"
+
+    tab.type("Points, di", "0")
+    expect tab.texts(css("output")) == ["Result 1,022", "Result 538", "Result 24", "Result 240"]
+    expect night.sheet().status is :missing
+    tab.set_network(each(:ok, :lost_reply(1)))
+    tab.click("Hand in")
+    expect becomes_true(15s, () => not tab.is_visible("Hand in") and shown(tab) == the_sheet_shown)
+
+    tab.click("Correct sheet for table 1")
+    tab.type("Lost, bo", "2")
+    tab.click("Hand in")
+    expect night.results() == "ann 992, bo 588, cy -6, di 210"
+    night.accept()
+    expect becomes_true(15s, () => not tab.is_visible("Correct sheet for table 1"))
+  })
+}
+
+test "a form that another sheet has overtaken shows that sheet before it replaces it"
+    with scenarios, test_tabs {
+  play(() => {
+    night = march_2()
+    desk = night.open_tab("secretary")
+    desk.click("Enter sheet for table 1")
+    type_sheet(desk, the_sheet)
+    night.save("bo", the_sheet.replace("188/7/3", "188/7/2"))
+    wait(each(0s, 15s))  // The screen may have heard of it, or not.
+    desk.click("Save and accept")
+    expect night.sheet().status is :handed_in
+    expect desk.texts(css("dialog td.sum")) == ["992", "588", "-6", "210"]
+    wait(2s)
+    desk.click("Save and accept")
+    expect night.results("ed") == the_results
+  })
+}
+
+test "a form keeps the others' figures when someone is marked as a no-show"
+    with scenarios, test_tabs {
+  play(() => {
+    night = march_2()
+    tab = night.open_tab("cy")
+    tab.click("Enter sheet for table 1")
+    type_sheet(tab, the_sheet)
+    night.mark("ann")
+    wait(each(0s, 15s))
+    tab.click("Hand in")
+    expect night.sheet().status is :missing and not tab.is_visible("Points, ann")
+    wait(2s)
+    tab.click("Hand in")
+    expect night.results() == "bo 548, cy 24, di 280"
+  })
+}

@@ -69,7 +69,9 @@ view OutstandingSheets() {
         for evening in evenings {
           <li>
             <div><a href="/evenings/{evening.evening_id}">{day_name(evening.date)}</a></div>
-            if evening.handed_in > 0 { <span class="badge warning">"{evening.handed_in} to accept"</span> }
+            if evening.handed_in > 0 {
+              <span class="badge warning">"{evening.handed_in} to accept"</span>
+            }
             if evening.missing > 0 { <span class="badge">"{evening.missing} missing"</span> }
           </li>
         }

@@ -2,6 +2,7 @@
 import calls
 import widgets/dialog
 import ../../src/sheets { SheetStatus, TableSheet }
+import ./sheet_dialog { SheetDialog }
 import ./sheet_lines { SheetLines }
 
 pub view SheetCards(title: Str, evening_id: Text, sheets: List<TableSheet>, is_secretary: Bool) {
@@ -18,6 +19,8 @@ pub view SheetCards(title: Str, evening_id: Text, sheets: List<TableSheet>, is_s
 view SheetCard(evening_id: Text, sheet: TableSheet, is_secretary: Bool) {
   live decision = calls.deciding_on(sheet.state)
   live (status, tone) = describe(sheet.status)
+  live verb = if sheet.status is :missing { "Enter" } else { "Correct" }
+  var is_editing = false
 
   action remove() {
     skip if running
@@ -30,7 +33,9 @@ view SheetCard(evening_id: Text, sheet: TableSheet, is_secretary: Bool) {
       is_destructive: true,
     )
 
-    if is_sure { await Server.sheets.remove(evening_id, sheet.number, @decision.seen) }
+    if is_sure {
+      await Server.sheets.remove(evening_id, sheet.number, @decision.seen)
+    }
   }
 
   <div class="card stack" role="group" aria-label="Sheet for table {sheet.number}">
@@ -51,13 +56,30 @@ view SheetCard(evening_id: Text, sheet: TableSheet, is_secretary: Bool) {
           "Accept"
         </button>
       }
+      if sheet.may_save {
+        <button aria-label="{@verb} sheet for table {sheet.number}" on.click={@is_editing = true}>
+          "{@verb} sheet"
+        </button>
+      }
       if is_secretary and sheet.status is (:handed_in | :accepted) {
-        <button class="ghost end" aria-label="Remove sheet for table {sheet.number}" on.click={remove()}>
+        <button
+          class="ghost end"
+          aria-label="Remove sheet for table {sheet.number}"
+          on.click={remove()}
+        >
           "Remove"
         </button>
       }
     </div>
   </div>
+  if @is_editing {
+    <SheetDialog
+      evening_id={evening_id}
+      sheet={sheet}
+      is_secretary={is_secretary}
+      on.close={@is_editing = false}
+    />
+  }
 }
 
 fn describe(status: SheetStatus) -> (Text, Literal) {
