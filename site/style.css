@@ -24,13 +24,15 @@ h2 { font-size: 1.35rem }
 
 .home-cards { display: grid; grid-template-columns: repeat(auto-fit, minmax(min(22rem, 100%), 1fr)); gap: 1.25rem; margin-block-end: 1.5rem }
 :is(.alert, .outstanding) + header { margin-block-start: 1.5rem }
-.standings .viewer { font-weight: 700 }
-.standings tr:has(.viewer) { --row-background: color-mix(in srgb, var(--brass) 18%, var(--background)) }
+:is(.standings, .ranking) .viewer { font-weight: 700 }
+:is(.standings, .ranking) tr:has(.viewer) { --row-background: color-mix(in srgb, var(--brass) 18%, var(--background)) }
 
 /* A table of scores is tight enough to fit a phone. */
 .figures :is(th, td) { padding-inline: .5rem }
 .figures .wrap { min-width: 0; overflow-wrap: anywhere }
 .figures .sum { font-weight: 700 }
+.ranking table { min-width: 0 !important }  /* The data table sets this on the element. */
+.ranking .row-link { display: inline; height: auto; white-space: normal; text-align: start }
 
 .with-sidebar { display: grid; grid-template-columns: minmax(0, 1fr) 19rem; align-items: start; gap: 2rem 2.5rem }
 .sign-ups > li { flex-wrap: nowrap; align-items: center; min-height: 2.75rem; padding-block: .25rem }

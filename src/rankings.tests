@@ -1,4 +1,5 @@
 import calls { Edit }
+import test_tabs { css }
 import server/scenarios { wait }
 import ./main { play }
 import ./seasons { running, spring }
@@ -99,5 +100,40 @@ test "equal totals are listed by name, whatever its capitals" with scenarios {
     renaming = Edit<players.UserName>.of("ann", "Zoe")
     _ = night.client("secretary").send(Server.players.rename(night.id_of("ann"), renaming))
     expect ranked(night) == "1 bo 880, 1 Zoe 880, 3 di 100, 4 cy -140"
+  })
+}
+
+test "the Season page opens with the ranking, and each row with its results"
+    with scenarios, test_tabs {
+  play(() => {
+    night = three_sheets()
+    night.client("secretary").send(Server.players.set_active(night.id_of("bo"), false))
+    expect night.client("ed").open_tab("/").is_visible("No place in the ranking yet")
+    tab = night.client("cy").open_tab("/")
+    tab.click("Place 4 · Total -140")
+    expect tab.texts(css("h2")) == ["Ranking", "Progress", "Past evenings"]
+    expect tab.texts(css(".ranking tbody tr > *")).join(" ")
+      == "1 ann 880 3 1 bo (retired) 880 3 3 di 100 1 4 cy (you) -140 2"
+
+    tab.click("Results of ann")
+    expect tab.texts(css("dialog tbody tr > *"))
+      == ["Mar 2, 2027", "500", "Mar 9, 2027", "Dropped 280", "Mar 16, 2027", "380"]
+    for step in ["Close", "Results of bo"] { tab.click(step) }
+    expect tab.texts(css("dialog tr:has(del) > *")) == ["Mar 16, 2027", "Dropped 200"]
+  })
+}
+
+test "a past season keeps its ranking, and the next ranks nobody" with scenarios, test_tabs {
+  play(() => {
+    night = three_sheets()
+    secretary = night.client("secretary")
+    shorter = Edit.of(spring(2), running("Spring", "2027-03-01", "2027-03-16"))
+    _ = secretary.send(Server.seasons.update(spring_id(night), shorter))
+    _ = secretary.send(Server.seasons.add(running("Summer", "2027-03-17", "2027-09-01")))
+    tab = night.client("ann").open_tab("/")
+    tab.click("No place in the ranking yet")
+    expect tab.is_visible("Nobody is ranked until a score sheet is accepted.")
+    for step in ["All seasons", "Spring"] { tab.click(step) }
+    expect tab.texts(css(".ranking td.sum")) == ["1,160", "1,080", "100", "-140"]
   })
 }

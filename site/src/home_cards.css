@@ -4,6 +4,7 @@
 .next::after { content: "♣" / ""; position: absolute; z-index: -1; inset: -2rem 1rem auto auto; color: #ffffff12; font-size: 13rem; line-height: 1.2; font-variant-emoji: text }
 .next > a { justify-self: start; margin-block-start: .5rem; color: var(--brass); text-decoration-color: currentColor }
 .season { --bar-height: 1rem }
+.season > a { justify-self: start; font-weight: 600 }
 .season > .detail, .season > .eyebrow { color: var(--muted-foreground) }
 .season > .warning { font-size: .875rem }
 .eyebrow { font-size: .8rem; font-weight: 600; letter-spacing: .08em; text-transform: uppercase }

@@ -5,6 +5,7 @@ import ../../src/schedule { ListedEvening }
 import ../../src/standings { MySeason }
 import ./evening_list { day_name }
 import ./progress { ProgressBar }
+import ./ranking_table { place_and_total }
 
 pub view NextEveningCard(coming: List<ListedEvening>) {
   live next = coming.first_where(
@@ -56,6 +57,13 @@ pub view MySeasonCard(season: MySeason) {
     <p class="detail">
       "{@standing.played} of {season.required} played · {@standing.booked} booked · {@standing.owed} owed"
     </p>
+    <a href="/season">
+      if season.ranked is some(row) {
+        {place_and_total(row)}
+      } else {
+        "No place in the ranking yet"
+      }
+    </a>
     if @standing.owed > season.evenings_open {
       <p class="warning">
         "You owe more evenings than are open for sign-ups so far, which is {season.evenings_open}."

@@ -7,6 +7,7 @@ import ../../src/schedule
 import ../../src/seasons { ListedSeason }
 import ./evening_list { EveningList }
 import ./layout { Shell }
+import ./ranking_table { RankingTable }
 import ./season_dialog { EditSeasonDialog, NewSeasonDialog }
 import ./standings_table { StandingsTable }
 
@@ -35,6 +36,13 @@ view SeasonScreen(id: Text? = none) at "/season" in Shell {
     }
   </header>
   if @choice.chosen is some(chosen) {
+    <h2>"Ranking"</h2>
+    <RankingTable
+      key={chosen.id}
+      season_id={chosen.id}
+      required={chosen.details.required_evenings}
+    />
+    <h2>"Progress"</h2>
     <StandingsTable
       season_id={chosen.id}
       required={chosen.details.required_evenings}

@@ -24,7 +24,11 @@ pub view StandingsTable(season_id: Text, required: Int, is_player: Bool) {
   >
     view cell(row, field) {
       match field {
-        "name" => <PlayerName row={row}/>
+        "name" => <PlayerName
+          name={row.name}
+          is_viewer={row.is_viewer}
+          is_retired={row.is_retired}
+        />
         "progress" => <ProgressBar standing={row.standing} required={required}/>
         "standing.still_to_play" if row.standing.still_to_play == 0 => <span class="badge success">
           "Done"
@@ -39,8 +43,8 @@ pub view StandingsTable(season_id: Text, required: Int, is_player: Bool) {
   </p>
 }
 
-view PlayerName(row: StandingRow) {
-  <span class.viewer={row.is_viewer}>{row.name}</span>
-  if row.is_viewer { <span class="muted">" (you)"</span> }
-  if row.is_retired { <span class="muted">" (retired)"</span> }
+pub view PlayerName(name: Text, is_viewer: Bool, is_retired: Bool) {
+  <span class.viewer={is_viewer}>{name}</span>
+  if is_viewer { <span class="muted">" (you)"</span> }
+  if is_retired { <span class="muted">" (retired)"</span> }
 }
