@@ -1,11 +1,15 @@
 // Runs generated seasons on the server and on a plain model, which is written from NOTES.md and
-// shares no code with it. It leaves out who sits with whom, which src/league tests.
+// shares no code with it. It's told who sits with whom, which src/league tests.
 import calls { Edit, Seen }
 import server/scenarios { TestClient, wait }
+import ../share/scoring { Entry }
 import ./evenings { notice_for, open_league, posted }
 import ./main { play }
+import ./players { member }
 import ./proposals { tables_seen }
+import ./rankings
 import ./seasons
+import ./sheets { TableState }
 import ./sign_ups { add_players, sign_up_all }
 import ./standings
 
@@ -13,6 +17,7 @@ type Night = Int where 0 <= it <= 3
 type Day = Int where 0 <= it <= 5  // after March 1
 type Who = Int where 0 <= it <= 6
 type TableCount = Int where 1 <= it <= 2
+type Luck = Int where 0 <= it <= 3  // This picks a sheet's figures, from few enough that many tie.
 
 type Step =
   | sign_up(Who)
@@ -27,10 +32,16 @@ type Step =
   | move(Day)
   | set_no_show(Who, Bool)
   | set_active(Who, Bool)
+  | hand_in(TableCount, Luck)  // by player 0, who is a member
+  | save_sheet(TableCount, Luck)
+  | accept_sheet(TableCount)
+  | remove_sheet(TableCount)
   | wait_half_a_day
 
 // The sign-ups' count of changes, the number of tables, and the queue's figures.
 type Grounds = (Int, Int, List<(Int, (Int, Int))>)
+
+data ModelSheet { players: List<Int>, luck: Luck, is_accepted: Bool }
 
 data ModelNight {
   starts_at_hour: Int,
@@ -42,6 +53,8 @@ data ModelNight {
   sitting: List<Int> = [],  // This is empty until it's seated.
   waiting: List<Int> = [],
   no_shows: List<Int> = [],
+  groups: List<List<Int>> = [],          // who is at each table
+  sheets: Map<Int, ModelSheet> = Map(),  // by table number
 }
 
 data Model { nights: List<ModelNight>, hour: Int = 0, retired: List<Int> = [] }
@@ -57,6 +70,73 @@ fn ModelNight.withdraw(edit self, who: Int) {
   @waiting.retain(it => it != who)
   @changes += 1
   if @sitting.has(who) { @take_back() }
+}
+
+fn ModelNight.came(self, table: Int) -> List<Int> {
+  group = @groups.get(table - 1) else return []
+  group.filter(who => not @no_shows.has(who))
+}
+
+// A player's points, games won and games lost.
+fn line_of(who: Int, luck: Luck) -> (Int, Int, Int) {
+  [(0, 0, 0), (120, 2, 0), (-300, 1, 3), (45, 3, 1)][(who + luck) % 4]
+}
+
+fn ModelSheet.result_of(self, who: Int) -> Int {
+  (points, won, lost) = line_of(who, @luck)
+  var sum = points + 50 * won - 50 * lost
+  for other in @players {
+    if other != who {
+      sum += line_of(other, @luck).2 * if @players.size == 3 { 40 } else { 30 }
+    }
+  }
+
+  sum
+}
+
+// A player's results by date, each with whether it's dropped.
+fn Model.results_of(self, who: Int) -> List<(Int, Bool)> {
+  var results = List<(Int, Bool)>()
+  for night in @nights.sorted_by(it => it.starts_at_hour) {
+    for _, sheet in night.sheets {
+      if sheet.is_accepted and sheet.players.has(who) {
+        results.push((sheet.result_of(who), false))
+      }
+    }
+  }
+
+  // Three of the four evenings are required.
+  if results.size == 4 {
+    var worst = 0
+    for i in 1..4 {
+      if results[i].0 <= results[worst].0 { worst = i }
+    }
+
+    results[worst].1 = true
+  }
+
+  results
+}
+
+fn Model.total(self, who: Int) -> Int { @results_of(who).filter(it => not it.1).sum(it => it.0) }
+
+// Each row has the place, the name, the total and the number of results.
+fn Model.ranking(self) -> List<Text> {
+  ranked = List
+    .filled_by(7, who => Int(who))
+    .filter(who => not @results_of(who).is_empty())
+    .sorted_by(who => (-@total(who), who))
+  var rows = List<Text>(), place = 1
+  for i, who in ranked {
+    if i > 0 and @total(who) != @total(ranked[i - 1]) { place = i + 1 }
+    rows.push("{place} {who} {@total(who)} {@results_of(who).size}")
+  }
+
+  rows
+}
+
+fn Model.can_have_sheet(self, night: ModelNight, table: Int) -> Bool {
+  night.starts_at_hour <= @hour and night.came(table).size >= 3
 }
 
 // Tries every number of tables of three and of four.
@@ -111,9 +191,22 @@ fn Model.take_step(edit self, number: Night, step: Step) -> Bool {
   var night = copy @nights[number]
   is_final = night.is_seated() and @hour >= night.starts_at_hour + 12
   is_open = not night.is_seated() and not night.is_canceled
-  if is_final and step is not (:set_no_show(_, _) | :set_active(_, _) | :wait_half_a_day) {
+  is_about_sheet = step is (:save_sheet(_, _) | :accept_sheet(_) | :remove_sheet(_))
+  if is_final
+      and not is_about_sheet
+      and step is not (:set_no_show(_, _) | :set_active(_, _) | :wait_half_a_day) {
     return false
   }
+
+  is_fixed_by_sheet = night.sheets.any((table, _) => match step {
+    :reopen | :cancel => true
+    :move(day) => 9 + 24 * day != night.starts_at_hour
+    :withdraw(who) => night.sitting.has(who)
+    :set_no_show(who, mark) => night.groups[table - 1].has(who) and night.no_shows.has(who) != mark
+    else => false
+  })
+
+  if is_fixed_by_sheet { return false }
 
   match step {
     :sign_up(who) => {
@@ -171,6 +264,20 @@ fn Model.take_step(edit self, number: Night, step: Step) -> Bool {
 
       return true
     }
+    :hand_in(table, luck) => {
+      if not @can_have_sheet(night, table) or not night.came(table).has(0) { return false }
+      if night.sheets.get(table)?.is_accepted == true { return false }
+      night.sheets[table] = ModelSheet { players: night.came(table), luck, is_accepted: false }
+    }
+    :save_sheet(table, luck) => {
+      if not @can_have_sheet(night, table) { return false }
+      night.sheets[table] = ModelSheet { players: night.came(table), luck, is_accepted: true }
+    }
+    :accept_sheet(table) => {
+      edit sheet = night.sheets.get(table) else return false
+      sheet.is_accepted = true
+    }
+    :remove_sheet(table) => if night.sheets.swap_remove(table) is none { return false }
     :wait_half_a_day => @hour += 12
   }
 
@@ -179,7 +286,13 @@ fn Model.take_step(edit self, number: Night, step: Step) -> Bool {
 }
 
 // The real league. Each player is named by their number.
-data League { secretary: TestClient, season_id: Text, nights: List<Text>, players: List<Text> }
+data League {
+  secretary: TestClient,
+  player_0: TestClient,
+  season_id: Text,
+  nights: List<Text>,
+  players: List<Text>,
+}
 
 fn League.take_step(self, number: Night, step: Step) {
   (client, id) = (@secretary, @nights[number])
@@ -207,6 +320,10 @@ fn League.take_step(self, number: Night, step: Step) {
     :set_no_show(who, is_no_show) =>
       client.send(Server.evenings.set_no_show(id, @players[who], is_no_show))
     :set_active(who, is_active) => client.send(Server.players.set_active(@players[who], is_active))
+    :hand_in(table, luck) => @save_sheet(@player_0, id, table, luck)
+    :save_sheet(table, luck) => @save_sheet(client, id, table, luck)
+    :accept_sheet(table) => client.send(Server.sheets.accept(id, table, @table_seen(id, table)))
+    :remove_sheet(table) => client.send(Server.sheets.remove(id, table, @table_seen(id, table)))
     :wait_half_a_day => wait(12h)
   }
 }
@@ -214,6 +331,55 @@ fn League.take_step(self, number: Night, step: Step) {
 fn League.confirm(self, id: Str) {
   version = @secretary.send(Server.proposals.current(id))?.version else ""
   @secretary.send(Server.proposals.confirm(id, Seen.of(version)))
+}
+
+fn League.table_seen(self, id: Str, table: Int) -> Seen<TableState> {
+  all = @secretary.send(Server.sheets.of_evening(id))
+  Seen.of(all.get(table - 1)?.state else TableState { sheet_version: none, seated: [], came: [] })
+}
+
+fn League.who_is(self, player_id: Text) -> Int {
+  @players.find(player_id) else panic("they're a player")
+}
+
+fn League.save_sheet(self, client: TestClient, id: Str, table: Int, luck: Luck) {
+  seen = @table_seen(id, table)
+  entries = seen.value.came.map(player_id => {
+    (points, won, lost) = line_of(@who_is(player_id), luck)
+    Entry { player_id, points, won, lost }
+  })
+
+  client.send(Server.sheets.save(id, table, seen, entries))
+}
+
+fn League.groups(self, number: Int) -> List<List<Int>> {
+  tables_seen(@secretary, @nights[number]).value.map(ids => ids.map(id => @who_is(id)))
+}
+
+fn League.expect_scores_to_match(self, model: Model) {
+  rows = @player_0.send(Server.rankings.of_season(@season_id))
+  expect rows.map(it => "{it.place} {it.name} {it.total} {it.result_count}") == model.ranking()
+  for row in rows {
+    results = @player_0.send(Server.rankings.results(@season_id, row.player_id))
+    expect results.map(it => (it.value, it.is_dropped)) == model.results_of(@who_is(row.player_id))
+  }
+
+  listed_ids = @secretary.send(Server.sheets.outstanding()).map(it => it.evening_id)
+  for number, night in model.nights {
+    expect listed_ids.has(@nights[number]) == [1, 2].any(table => {
+      model.can_have_sheet(night, table) and night.sheets.get(table)?.is_accepted != true
+    })
+
+    for shown in @player_0.send(Server.sheets.of_evening(@nights[number])) {
+      var expected = List<Text>()
+      if night.sheets.get(shown.number) is some(sheet)
+          and (sheet.is_accepted or night.groups[shown.number - 1].has(0)) {
+        expected = night.came(shown.number).map(who => "{who} {sheet.result_of(who)}")
+      }
+
+      expect shown.lines.map(it => "{it.name} {it.result}") == expected
+    }
+  }
 }
 
 fn named(players: [Int]) -> List<Text> { players.map(who => "{who}") }
@@ -250,11 +416,12 @@ fn League.expect_to_match(self, model: Model) {
 fn compare(steps: [(Night, Step)]) {
   play(() => {
     secretary = open_league()
-    players = add_players(secretary, "0 1 2 3 4 5 6")
+    (player_0, first_id) = member("0")
+    players = [first_id] + add_players(secretary, "1 2 3 4 5 6")
     nights = List.filled_by(4, number => posted(secretary, "2027-03-0{number + 1}", 1))
     for id in nights { sign_up_all(secretary, id, players[..6]) }
     season_id = secretary.send(Server.seasons.choose(none)).all[0].id
-    league = League { secretary, season_id, nights, players }
+    league = League { secretary, player_0, season_id, nights, players }
     var model = Model {
       nights: List.filled_by(4, number => ModelNight {
         starts_at_hour: 9 + 24 * number,
@@ -271,6 +438,8 @@ fn compare(steps: [(Night, Step)]) {
       }
 
       league.expect_to_match(model)
+      for i in 0..4 { model.nights[i].groups = league.groups(i) }
+      league.expect_scores_to_match(model)
     }
   })
 }
@@ -287,6 +456,31 @@ test "the server agrees with a plain model of a season" (seated: [Bool; 4], step
   }
 
   compare(all + steps)
+}
+
+// Every evening is seated and has a sheet to begin with. The last is under way, at two tables, and
+// every step is tried there as well.
+test "the server agrees with the model about the sheets and the ranking" (
+  luck: [Luck; 4],
+  steps: Steps,
+) with scenarios {
+  set_time_limit(5m)
+  var all: List<(Night, Step)> = [(2, :set_tables(2)), (3, :set_tables(2)), (3, :sign_up(6))]
+  for number in 0..4 {
+    if number > 0 { all.push((number, :wait_half_a_day)) }
+    all.push((number, :propose_and_confirm))
+    all.push((number, :wait_half_a_day))
+    all.push((number, :save_sheet(1, luck[number])))
+  }
+
+  all.push((3, :hand_in(2, luck[0])))
+  for (number, step) in steps {
+    all.push((number, step))
+    if step is not :wait_half_a_day { all.push((3, step)) }
+  }
+
+  all.push((3, :save_sheet(2, luck[1])))
+  compare(all)
 }
 
 // Generated steps seldom get this far.
