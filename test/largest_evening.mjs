@@ -1,5 +1,6 @@
 #!/usr/bin/env node
 // Runs the largest evening through the built server: 100 tables and 403 sign-ups, six weeks running.
+// Then it gives every table a sheet, at one more evening than the season requires.
 import assert from "node:assert/strict";
 import { spawn } from "node:child_process";
 import { randomUUID } from "node:crypto";
@@ -50,12 +51,40 @@ const in_days = days => new Date(Date.now() + days * 86_400_000).toISOString().s
 
 async function seat_evening(date, player_ids) {
   const notice = { date, time: "19:00", venue: "Town hall", table_limit: tables, note: "" };
-  const evening_id = await call("evenings/post", { notice });
+  return seat(await call("evenings/post", { notice }), player_ids);
+}
+
+async function seat(evening_id, player_ids) {
   for (const player_id of player_ids) await call("sign_ups/add", { evening_id, player_id });
   await timed("proposals/propose", { evening_id });
   const { version } = await call("proposals/current", { evening_id });
   await timed("proposals/confirm", { evening_id, version });
   return (await timed("schedule/one", { id: evening_id })).chart;
+}
+
+// A sheet needs an evening that has begun, so these start a few seconds from now, and it waits.
+async function begun_evenings(count) {
+  const ids = [];
+  let starts = 0;
+  while (ids.length < count) {
+    starts = Math.max(starts + 1_000, Date.now() + 10_000);
+    const [date, time] = new Date(starts).toISOString().slice(0, 19).split("T");
+    ids.push(await call("evenings/post", { notice: { date, time, venue: "Town hall", table_limit: tables, note: "" } }));
+  }
+  await sleep(starts - Date.now() + 100);
+  return ids;
+}
+
+// Every line has the highest figures, which give 9,999 + 30 × 3 × 99.
+const top_result = 18_909;
+
+async function score_evening(evening_id) {
+  for (const { number, state, players } of await call("sheets/of_evening", { evening_id })) {
+    const entries = players.map(({ id }) => ({ player_id: id, points: 9_999, won: 99, lost: 99 }));
+    await (number === tables ? timed : call)("sheets/save", { evening_id, number, seen: state, entries });
+  }
+  const sheets = await timed("sheets/of_evening", { evening_id });
+  assert.deepEqual(sheets.flatMap(sheet => sheet.lines.map(line => line.result)), Array(4 * tables).fill(top_result));
 }
 
 try {
@@ -78,6 +107,17 @@ try {
   // Three have waited each week, and nobody twice.
   const rows = await timed("standings/of_season", { season_id });
   assert.equal(rows.filter(row => row.standing.times_waited === 1).length, 3 * weeks);
+
+  for (const evening_id of await begun_evenings(weeks + 1)) {
+    await seat(evening_id, player_ids);
+    assert.deepEqual((await timed("sheets/outstanding", {})).map(row => row.missing), [tables]);
+    await score_evening(evening_id);
+  }
+
+  const ranking = await timed("rankings/of_season", { season_id });
+  assert.deepEqual(ranking.map(row => [row.place, row.total]), Array(sign_ups).fill([1, weeks * top_result]));
+  const results = await timed("rankings/results", { season_id, player_id: player_ids[0] });
+  assert.deepEqual(results.map(row => row.is_dropped), [...Array(weeks).fill(false), true]);
 } finally {
   const has_stopped = new Promise(resolve => server.once("close", resolve));
   if (server.kill()) await has_stopped;
