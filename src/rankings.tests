@@ -1,7 +1,10 @@
 import calls { Edit }
 import test_tabs { css }
 import server/scenarios { wait }
-import ./main { play }
+import ./account { signed_in }
+import ./main { play, play_from }
+import ./proposals { confirmed }
+import ./schedule
 import ./seasons { running, spring }
 import ./sheets { Night, league_of_five, march_2, the_sheet }
 import ./standings
@@ -135,5 +138,30 @@ test "a past season keeps its ranking, and the next ranks nobody" with scenarios
     expect tab.is_visible("Nobody is ranked until a score sheet is accepted.")
     for step in ["All seasons", "Spring"] { tab.click(step) }
     expect tab.texts(css(".ranking td.sum")) == ["1,160", "1,080", "100", "-140"]
+  })
+}
+
+// The last release before scores saved these in a scene: `march_2`, and then a week's wait.
+const old_snapshot: [u8] = embed "before_scores/state.0"
+const old_log: [u8] = embed "before_scores/state.1"
+
+test "data from before there were scores opens as it was, and can be given its sheets"
+    with scenarios {
+  play_from([("data/state.0", old_snapshot), ("data/state.1", old_log)], () => {
+    wait(24h * 30)
+    secretary = signed_in("admin")
+    roster = secretary.send(Server.players.roster()).players
+    var night = Night {
+      id: secretary.send(Server.sheets.outstanding())[0].evening_id,
+      clients: Map(),
+      player_ids: Map.of(roster, it => (Text(it.name), it.id)),
+    }
+
+    night.clients["secretary"] = secretary
+    night.clients["ed"] = signed_in("ed")
+    expect confirmed(secretary, night.id) == "ann bo cy di + ed"
+    expect still_to_play(night) == [7, 7, 7, 7, 8] and ranked(night) == ""
+    night.save("secretary", the_sheet)
+    expect ranked(night) == "1 ann 1022, 2 bo 538, 3 di 240, 4 cy 24"
   })
 }
