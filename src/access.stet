@@ -42,6 +42,15 @@ pub fn proposal(db: State, viewer: Viewer, evening_id: Str) -> Proposal? {
 
 // The lines of a table's sheet, which are empty unless it has one that the viewer may see.
 pub fn sheet_lines(db: State, viewer: Viewer, evening_id: Text, number: Int) -> List<Line> {
+  claim if not result.is_empty() {
+    db.sheets.row((evening_id, number)) is some(sheet)
+      and result == sheet.saved_lines()
+      and (sheet.is_accepted
+        or viewer.is_secretary
+        or (db.evenings.row(evening_id) is some(saved)
+          and saved.seated_at(number).any(id => viewer.player_id == id)))
+  }
+
   sheet = db.sheets.get((evening_id, number)) else return []
   may_see = sheet.is_accepted or viewer.is_secretary or sits_at(db, viewer, evening_id, number)
   if may_see { unsealed(sheet) } else { [] }
@@ -49,6 +58,8 @@ pub fn sheet_lines(db: State, viewer: Viewer, evening_id: Text, number: Int) -> 
 
 // The ranking is the same for everyone, so it only asks for these.
 pub fn accepted_lines(_viewer: Viewer, sheet: Sheet) -> List<Line> {
+  claim if sheet.is_accepted { result == sheet.saved_lines() } else { result.is_empty() }
+
   if sheet.is_accepted { unsealed(sheet) } else { [] }
 }
 

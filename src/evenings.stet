@@ -110,9 +110,12 @@ export mutation set_no_show(
 
   saved = saved_evening(db, id)
   if saved.timing(tx.now) is :coming { fail calls.invalid("That evening hasn't begun.") }
-  number = saved.seating()?.table_of(player_id) else fail calls.invalid("They didn't have a seat.")
+  if saved.seating()?.table_of(player_id) is none { fail calls.invalid("They didn't have a seat.") }
   if saved.no_shows.has(player_id) == is_no_show { return }
-  if db.sheets.has((id, number)) { fail sheets.in_the_way() }
+  if db.scored_tables(id).any(number => saved.seated_at(number).has(player_id)) {
+    fail sheets.in_the_way()
+  }
+
   var no_shows = saved.no_shows.filter(other => other != player_id)
   if is_no_show { no_shows.push(player_id) }
   db.evenings.put(id, Evening { ..saved, no_shows })

@@ -4,7 +4,6 @@ import server/scenarios { wait }
 import ./account { signed_in }
 import ./main { play, play_from }
 import ./proposals { confirmed }
-import ./schedule
 import ./seasons { running, spring }
 import ./sheets { Night, league_of_five, march_2, the_sheet }
 import ./standings

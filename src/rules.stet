@@ -169,9 +169,9 @@ pub State is saved_state.Stored {
     )
     proved require kept_lines
 
-    // With the rule above, this means that a sheet always fits its table.
+    // With the rules above and below, this means that a sheet always fits its table.
     tables_stay = evenings.all_changes(before.evenings, (id, was, saved) => {
-      sheets.all().under(id).keys().all(((_, number)) => is_table_kept(was, saved, number))
+      before.scored_tables(id).all(number => is_table_kept(was, saved, number))
     })
 
     kept_tables = tx.keeps_rule(
@@ -411,10 +411,11 @@ fn State.fits_table(self, key: (Text, Int), sheet: Sheet, now: Moment) -> Bool {
 fn is_table_kept(before: Evening?, after: Evening?, number: Int) -> Bool {
   // A proof starts from any rows at all, but only a seated evening is ever given a sheet.
   was = before else return true
-  if was.stage is not :seated(_) { return true }
+  :seated(earlier) = was.stage else return true
 
   saved = after else return false
+  :seated(later) = saved.stage else return false
   saved.starts == was.starts
-    and saved.seated_at(number) == was.seated_at(number)
+    and later.tables == earlier.tables
     and was.seated_at(number).all(id => saved.no_shows.has(id) == was.no_shows.has(id))
 }

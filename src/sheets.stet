@@ -81,6 +81,18 @@ export mutation save(
   seen: Seen<TableState>,
   entries: List<Entry>,
 ) {
+  claim if succeeds { is_as_seen(old db, evening_id, number, seen.value) }
+  claim if succeeds {
+    db.sheets.differs_only_at((old db).sheets, (evening_id, number))
+  }
+
+  // Nobody is given figures that weren't sent for them.
+  claim if succeeds {
+    db.sheets.row((evening_id, number)) is some(kept) and every line in kept.saved_lines() {
+      any entry in entries { line.is_from(entry) }
+    }
+  }
+
   viewer = access.viewer(db, user)
   saved = evenings.saved_evening(db, evening_id)
   sheet = db.sheets.get((evening_id, number))
@@ -101,6 +113,17 @@ export mutation accept(
   number: Int,
   seen: Seen<TableState>,
 ) {
+  claim if succeeds { is_as_seen(old db, evening_id, number, seen.value) }
+  claim if succeeds {
+    db.sheets.differs_only_at((old db).sheets, (evening_id, number))
+  }
+
+  claim if succeeds {
+    db.sheets.row((evening_id, number)) is some(kept)
+      and kept.is_accepted
+      and (old db).sheets.row((evening_id, number))?.lines == kept.lines
+  }
+
   sheet = seen_sheet(db, evening_id, number, seen)
   db.sheets.put((evening_id, number), Sheet { ..sheet, version: tx.new_id(), is_accepted: true })
 }
@@ -112,13 +135,18 @@ export mutation remove(
   number: Int,
   seen: Seen<TableState>,
 ) {
+  claim if succeeds { is_as_seen(old db, evening_id, number, seen.value) }
+  claim if succeeds {
+    db.sheets.differs_only_at((old db).sheets, (evening_id, number))
+  }
+
   _ = seen_sheet(db, evening_id, number, seen)
   db.sheets.remove((evening_id, number))
 }
 
 // Whatever would take back an evening's seating, or move its start, asks this first.
 pub fn check_none(db: State, evening_id: Text) {
-  if db.has_sheets(evening_id) { fail in_the_way() }
+  if not db.scored_tables(evening_id).is_empty() { fail in_the_way() }
 }
 
 pub fn in_the_way() -> calls.CallError { calls.invalid("Remove the score sheets first.") }
@@ -128,6 +156,13 @@ fn seen_sheet(db: State, evening_id: Text, number: Int, seen: Seen<TableState>) 
   sheet = db.sheets.get((evening_id, number))
   check_seen(seen, evenings.saved_evening(db, evening_id), number, sheet)
   sheet else fail calls.invalid("That table has no sheet.")
+}
+
+spec fn is_as_seen(db: State, evening_id: Text, number: Int, seen: TableState) -> Bool {
+  db.evenings.row(evening_id) is some(saved)
+    and seen.sheet_version == db.sheets.row((evening_id, number))?.version
+    and seen.seated == saved.seated_at(number)
+    and seen.came == saved.came_to(number)
 }
 
 fn table_state(saved: Evening, number: Int, sheet: Sheet?) -> TableState {
@@ -147,6 +182,13 @@ fn check_seen(seen: Seen<TableState>, saved: Evening, number: Int, sheet: Sheet?
 
 // Returns a line for each of those who came, in the order of their seats.
 fn lines_for(db: State, came: [Text], entries: [Entry]) -> List<Line> {
+  claim if succeeds { result.map(it => it.player_id) == came }
+  claim if succeeds {
+    every line in result {
+      any entry in entries { line.is_from(entry) }
+    }
+  }
+
   if entries.first_where(it => not came.has(it.player_id)) is some(extra) {
     fail calls.invalid("{name_of(db, extra.player_id)} didn't play at this table.")
   }
@@ -155,6 +197,10 @@ fn lines_for(db: State, came: [Text], entries: [Entry]) -> List<Line> {
 }
 
 fn line_for(db: State, player_id: Text, entries: [Entry]) -> Line {
+  claim if succeeds {
+    result.player_id == player_id and any entry in entries { result.is_from(entry) }
+  }
+
   name = name_of(db, player_id)
   theirs = entries.filter(it => it.player_id == player_id)
   if theirs.is_empty() { fail calls.invalid("{name} has no line.") }

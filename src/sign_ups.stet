@@ -46,6 +46,12 @@ pub fn withdraw_from_all(edit db: State, edit tx: Tx, player_id: Str) {
       }
     }
 
+    invariant every key: Text {
+      if (old db).evenings.row(key) is some(was) and db.evenings.row(key) is some(it) {
+        if was.has_fitting_seating() { it.has_fitting_seating() }
+      }
+    }
+
     invariant every i in 0..done {
       db.evenings.row(ids[i]) is some(it)
         and (tx.now >= it.starts or not it.sign_ups.has(player_id))

@@ -60,6 +60,11 @@ pub fn Sheet.new(version: Text, take lines: List<Line>, is_accepted: Bool) -> Sh
   Sheet { version, lines: Private(secretaries, lines), is_accepted }
 }
 
+// Only a claim can call this, so it shows nobody anything.
+pub spec fn Sheet.saved_lines(self) -> [Line] {
+  @lines.read(private_rows.read_as(@lines.owner)) else []
+}
+
 pub type State {
   pub names: store.Table<Text, UserName> = store.Table(),  // by account id
   pub players: store.Table<Text, Player, store.InMemory, PlayerIndexes> = store.Table(),
@@ -105,8 +110,14 @@ pub fn State.is_start_taken(self, id: Str, starts: Moment) -> Bool {
   rows.any(((other_id, other)) => other_id != id and other.stage is not :canceled)
 }
 
-pub fn State.has_sheets(self, evening_id: Text) -> Bool {
-  not @sheets.all().under(evening_id).keys().is_empty()
+// The numbers of an evening's tables that have a sheet, accepted or not.
+pub fn State.scored_tables(self, evening_id: Text) -> List<Int> {
+  // The rule and the code both call this, so only its claim would notice a sheet that it missed.
+  claim every number: Int {
+    if @sheets.row((evening_id, number)) is not none { result.has(number) }
+  }
+
+  @sheets.all().under(evening_id).keys().map(key => key.1)
 }
 
 pub fn State.evenings_in(self, season_id: Str) -> List<Evening> {

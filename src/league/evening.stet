@@ -62,12 +62,28 @@ pub fn Evening.table_numbers(self) -> List<Int> {
 
 // The ids of the players at one table, or none of them if there's no such table.
 pub fn Evening.seated_at(self, number: Int) -> List<Text> {
+  // The rules and the code both call this and `came_to`, so only their claims would notice a
+  // mistake.
+  claim every id: Text {
+    result.has(id)
+      == (@stage is :seated(confirmed)
+        and 1 <= number <= confirmed.tables.size
+        and confirmed.tables[number - 1].any(it => it.player_id == id))
+  }
+
   :seated(confirmed) = @stage else return []
   if not (1 <= number <= confirmed.tables.size) { return [] }
   confirmed.tables[number - 1].map(it => it.player_id)
 }
 
 pub fn Evening.came_to(self, number: Int) -> List<Text> {
+  claim every id: Text {
+    result.has(id) == (@seated_at(number).has(id) and not @no_shows.has(id))
+  }
+
+  // Nobody gets a result from an evening that doesn't count for them.
+  claim every id in result { @counts_for(id) }
+
   @seated_at(number).filter(id => not @no_shows.has(id))
 }
 

@@ -32,13 +32,29 @@ fn Contender.total(self, required: Size) -> Int {
 
 // Those who share a place stay in the order that they're given in.
 pub fn rank(contenders: [Contender], required: Size) -> List<Placing> {
-  totals = contenders.map(it => it.total(required))
-  placings = List.filled_by(contenders.size, i => Placing {
-    player_id: contenders[i].player_id,
-    place: 1 + totals.count(other => other > totals[i]),
-    total: totals[i],
-    result_count: contenders[i].scores.size,
-  })
+  claim is_permutation(result.map(it => it.player_id), contenders.map(it => it.player_id))
+  claim every row in result {
+    any it in contenders {
+      it.player_id == row.player_id
+        and row.total == tally(it.scores, required).counted.sum(score => score.value)
+        and row.result_count == it.scores.size
+    }
+  }
 
-  placings.sorted_by(it => -it.total)
+  claim every row in result { row.place == 1 + result.count(it => it.total > row.total) }
+
+  // Nobody is listed below someone whom they've beaten.
+  claim every j in 0..result.size {
+    every i in 0..j { result[i].total >= result[j].total }
+  }
+
+  best_first = contenders
+    .map(it => Placing {
+      player_id: it.player_id,
+      place: 1,
+      total: it.total(required),
+      result_count: it.scores.size,
+    })
+    .sorted_by(it => -it.total)
+  best_first.map(row => Placing { ..row, place: 1 + best_first.count(it => it.total > row.total) })
 }
