@@ -1,7 +1,7 @@
 import calls { Edit }
 import tasks
 import test_tabs { BrowserTab, css }
-import server/scenarios { TestClient, becomes_true, kill, start, wait }
+import server/scenarios { TestClient, becomes_true, checkpoint, kill, start, wait }
 import ./evenings { Notice, notice_for, open_league }
 import ./main { play }
 import ./players { member }
@@ -168,6 +168,24 @@ test "only its table and the secretaries see a sheet's figures until it's accept
     expect night.results("ed") == the_results
     expect night.save("ann", the_sheet) fails e
       and e.message == "That sheet has been accepted, so speak to the secretary."
+  })
+}
+
+test "sheets send no mail" with scenarios {
+  play(() => {
+    night = march_2()
+    since = checkpoint()
+    night.save("ann", the_sheet)
+    night.accept()
+    night.save("secretary", the_sheet)
+    expect night.client("secretary")
+        .send(Server.sign_ups.withdraw(night.id, night.id_of("bo"))) fails e
+      and e.message == remove_first
+    night.remove()
+    wait(1h)
+    for name in ["admin", "ann", "bo", "cy", "di", "ed"] {
+      expect since.outgoing_calls("MAIL {name}@example.com").is_empty()
+    }
   })
 }
 
