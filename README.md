@@ -2,6 +2,8 @@
 
 An evening planner for a Skat league. The secretary posts evenings, and members sign up or withdraw. The app proposes tables of three or four that avoid repeat opponents, with a waiting list that favors whoever is behind, and the secretary confirms them. Members see their table, get it by mail, and see how many of the season's required evenings they still have to play.
 
+Each table hands in its score sheet on the evening's page, and the secretary accepts it there. The Season page ranks the players by their best results on the accepted sheets.
+
 ## Starting it
 It needs Stet, and Node 22.15 or later.
 
@@ -26,9 +28,12 @@ The admin is a secretary, and can appoint more. Any admin can demote or disable 
 - A no-show is marked only for someone who had a seat, once the evening has begun, and no mark follows an evening to another time.
 - Only an open evening takes a sign-up. A retired player is taken off the evenings that haven't begun, and isn't signed up or carried along when one is put off.
 - A member changes nobody's sign-up but their own, and only before the evening begins. Only a secretary changes the roster, a season or a proposal.
-- Once a seated evening is over, only its no-shows change. An evening is canceled before it's deleted, and a player is never removed.
+- Once a seated evening is over, only its no-shows and its sheets change. An evening is canceled before it's deleted, and a player is never removed.
 - No change makes two evenings that aren't canceled start at the same moment. A pair that an earlier release saved stays.
 - No two seasons share a day, and an evening is on one of its season's days.
+- A sheet is only saved once its evening has begun, with a line for each of three or more who sat at its table and came, and no other. While it's there, the evening keeps its start and its tables, and that table keeps its no-shows.
+- A member only hands in or replaces the sheet of a table that they came to, until it's accepted or the evening is over. Only a secretary accepts or removes a sheet, or changes an accepted one.
+- A change to a sheet changes no evening, proposal, season or player, and those alone decide what anyone owes, who sits and who waits.
 
 These are proved of the functions that do the work.
 - The seating that's confirmed is the proposal whose version the secretary sent, and they're shown each version with that proposal's chart, under the players' own names. Every proposal is saved under a new id. That the store never repeats an id is taken on trust, and a check on each save refuses a proposal that changes without a later one. That the page draws the chart and sends its version is only tested.
@@ -39,13 +44,18 @@ These are proved of the functions that do the work.
 - A player whose seat counts is given the number of the table that they're seated at. That the schedule, the page and the mail pass it on is only tested.
 - The mail that asks for a new seating is only written for someone who is a secretary as it's sent, and any other mail about an evening only for a player who is signed up for it, with one exception. A mail about being withdrawn is only written for that player's own account, and says that they're no longer signed up just when that's so. That a mail is written at all is only tested.
 - Apart from the rules, only a function that answers just to secretaries can look inside a saved proposal. That members can't tell there is one is only tested, since src/state.stet could be given another way to look it up.
-- A newcomer gets one fixed refusal from the schedule, the seasons, the standings and signing up, whatever is saved. That covers the exports that src/privacy.stet lists.
+- Saving, accepting or removing a sheet only goes through if the caller sent the version, the seats and the no-shows that the table has now, and it changes no other sheet. A line is saved with figures that were sent for its player, and accepting changes none. That a sheet which changes gets a new version is checked on every save. That the page sends what it showed is only tested.
+- A line's figures are taken just when they're within the limits, with a game won behind points above zero and a game lost behind points below. A result is worked out as NOTES.md says, by one function that the server and the form share.
+- Apart from the rules, two functions are there to open a sheet's lines. One gives an unaccepted sheet's only for a secretary or someone seated at that table, and the other, which the ranking uses, gives only an accepted sheet's. That no reply passes them on to anyone else is only tested.
+- Given each player's results, a total is the sum of the best, as many as are required or all that there are, and of equal ones the later is dropped. Each player is listed once, the highest total is first, and a place is one more than the number of higher totals. Gathering a season's results from its sheets, listing equal totals by name, and showing them are only tested.
+- A newcomer gets one fixed refusal from the schedule, the seasons, the standings, the sheets, the ranking and signing up, whatever is saved. That covers the exports that src/privacy.stet lists.
 
 The proofs trust Stet's store, and its sign-in to say who is calling and with what role. They go by an evening's saved start, and working that out from its date, time and zone is only tested. They say nothing of a call that panics, which saves nothing. A seating that an earlier release proposed or confirmed is checked at start-up for its tables and its players, and that those it lists as owing most sit. How its ties were broken isn't checked, and nor are the figures in one that's confirmed.
 
 ## What's only tested
-- That a valid request is accepted. A server that refused everything would keep the rules above, so generated seasons are run on the server and on a plain model. The two have to agree on what's refused, who sits, who waits and everyone's standing.
-- Avoiding repeat opponents is a search, which may miss the best answer. Tests compare it with trying every seating, for up to ten players, and run 403 sign-ups through the built server.
+- That a valid request is accepted. A server that refused everything would keep the rules above, so generated seasons are run on the server and on a plain model. The two have to agree on what's refused, who sits, who waits, everyone's standing, the sheets that a member sees, the ranking and the evenings that lack a sheet.
+- That data from before there were scores still opens. src/before_scores/ has a small store that that release saved in a scene.
+- Avoiding repeat opponents is a search, which may miss the best answer. Tests compare it with trying every seating, for up to ten players, and run 403 sign-ups through the built server, with 100 sheets an evening.
 - Moving as few players as possible after a lapse is compared with trying every seating for up to ten players, and with a count of the fewest moves for up to 66.
 - Who gets which record on the roster is compared with a plain model, for nine spellings of each name. That no player is given a name that reads like another's is also checked on every change.
 - The mail is tested in generated runs where the relay goes down and comes back. For a player who stays signed up, the last mail says whether to come, and where. Whoever comes and goes, a player's last mail gives no table but their own, unless they withdrew themselves. Each move is mailed with the old and the present time and place.
@@ -55,13 +65,16 @@ To run it all, use `stet prove --thorough` and `stet test --thorough --scripts`.
 
 ## The code
 - src/league/ has the league's rules, with no server in them. Start with seating.stet.
+- share/scoring.stet has a sheet's lines and results, which the page needs too.
 - src/state.stet is what's saved, src/rules.stet is what every change has to follow, and src/access.stet says who may see and do what. src/privacy.stet is the proof about newcomers. The other files in src/ export what the page calls.
 - site/ is the page, which starts in site/src/app.stet.
 
-The page uses Stet's data table, dialogs, menus, combobox and toasts. It leaves out extra/sortable, since dragging moves one player and would leave a table of two or five, so the secretary swaps two instead. Accounts is the starter's own list.
+The page uses Stet's data table, dialogs, menus, combobox and toasts. It leaves out extra/sortable, since dragging moves one player and would leave a table of two or five, so the secretary swaps two instead. The sheet's form leaves out the data table's grid, which is worked by a spreadsheet's keys, where a phone needs plain fields and a button for the minus sign. Accounts is the starter's own list.
 
 ## Putting it online
 Stet's pages are experimental, and `stet doc KNOWN.pages` lists their known bugs.
+
+Back up before the first start of a release that has scores, since an earlier one refuses data that has sheets.
 
 For a hosting service, run `stet release --verify --target x86_64-linux-gnu` and then `stet deploy docker`, which adds a Dockerfile and out/backup. Ship everything in out/, and give it these settings. `stet doc DEPLOY BACKUPS` has the rest.
 - HOST=0.0.0.0 serves other machines, and PORT is 8080 by default. HOSTS lists the names that people call it by, separated by commas, such as notes.example.com or a router's nas.lan or nas.fritz.box. The server refuses any other, apart from an address or a local name such as localhost.
