@@ -1,7 +1,8 @@
 # Notes
 
 ## Open questions
-None.
+- **What should happen when someone leaves a table of three, and nobody is waiting?** The ticket on drop-outs says that the others play on, but every table has to have three or four players. That rule is kept, so in just this case the whole seating lapses, and the secretary has to confirm another. The page says so before the withdrawal.
+- **Should a stand-in be allowed once another table has handed in its sheet?** The rule that no seated player is withdrawn while the evening has a sheet is kept, so the secretary has to remove the sheets first, though only that table's would be affected.
 
 ## Rules that must always hold
 
@@ -19,7 +20,9 @@ None.
 - Everyone who signed up has one seat or one place on the waiting list, and nobody else has either.
 - Nobody waits while someone who owes fewer evenings sits, going by what they owed when the seating was confirmed.
 - Nothing at a later evening changes who sits or waits at an earlier one.
-- Until a seating is taken back, it only changes by losing those who withdraw from its waiting list.
+- Until a seating is taken back, it only changes by losing those who withdraw, and by passing on the chairs that they give up.
+- A chair that's given up goes to the first on the waiting list, if there is one, and to nobody else.
+- A withdrawal never puts another seated player at a different table.
 - The secretary can't confirm a seating if the sign-ups have changed since it was proposed.
 - The seating that's confirmed is the one that the secretary was looking at.
 
@@ -58,17 +61,20 @@ None.
 - Putting off an evening that has begun is refused if someone on it has retired since, until the secretary withdraws them. They would otherwise take a seat from someone who still plays.
 - Disabling an account doesn't withdraw its player. They can't sign in or get mail, but can still be seated while someone waits, so the secretary has to retire them too.
 - Reopening a seating, canceling or deleting an evening, and unlinking an account are refused if that seating, notice or account has changed since the secretary saw it.
-- As few tables are used as possible, with the tables of four first. Spare tables aren't used to avoid repeats, so twelve players with four tables get three tables of four.
+- A proposal uses as few tables as possible, with the tables of four first. Spare tables aren't used to avoid repeats, so twelve players with four tables get three tables of four.
 - Of two who owe the same, whoever has waited more often sits first, and then whoever signed up first.
 - A proposal is also out of date if the number of tables changes, or what its players owe there or how often they've waited, or if someone withdraws and signs up again. A seating that's been confirmed stands when what they owe changes.
 - Confirming a seating closes the sign-ups, and a secretary can reopen them. Its evening can't be moved to another season, or given a number of tables that would change who sits, until then.
 - What a player owes at an evening, and how often they've waited, count only that season's evenings that start before it, whether or not those have begun. These figures decide who sits, the order of the waiting list and whether a proposal is out of date, and they're the ones on that evening's page.
 - The standings, the home page and repeat opponents count the whole season, and no other. A seat at a coming evening isn't owed any more, but "still to play" only goes down once the evening has begun.
-- A confirmed seating stands if someone who is waiting withdraws. If they had a seat, it lapses and sign-ups reopen until the secretary confirms another, since their table might be left with two, or with a free chair while someone waits.
+- When a player withdraws, is withdrawn or retires, the seating stays confirmed and sign-ups stay closed. If they had a seat, the first on the waiting list takes their chair, and the rest move up. The evening counts for that player, and not as one that they waited at. With nobody waiting, a table of four plays on as three. Tables keep their numbers, even if a smaller one then comes first.
+- If a withdrawal would leave a table of two, the seating lapses, and sign-ups reopen until the secretary confirms another. One that lapsed under an earlier release needs confirming too.
+- Once the evening has begun, a secretary puts in a stand-in by withdrawing whoever didn't come. The first in line gets the chair even if their account is disabled or they've retired since it began, so to pass over someone, withdraw them first.
+- Before a seated player is withdrawn, the page names whoever would take the chair, or says that the table would play on as three, or that the seating would lapse. If that changes while it's asking, it asks again.
 - A secretary can swap two seated players in a proposal, but can't choose who sits and who waits.
-- The proposal after a seating has lapsed moves as few players as it can with the tables of four still first, even if that leaves more repeat opponents.
-- A no-show hasn't met their table. Their mark stays if the evening is reopened and they're seated again, and is cleared if it's put off.
-- Players who have signed up and have an account are mailed when a seating is confirmed, and when the evening is moved, canceled or put back on. The other secretaries are mailed when someone withdraws from a seat, or loses it by retiring.
+- The proposal after a seating has lapsed or been reopened moves as few players as it can with the tables of four still first, even if that leaves more repeat opponents.
+- A no-show hasn't met their table. Their mark stays if the evening is reopened and they're seated again, and is cleared if it's put off or they're withdrawn from their seat.
+- Players who have signed up and have an account are mailed when a seating is confirmed, and when the evening is moved, canceled or put back on. Whoever takes a chair that's given up is mailed their table, and those who move up the waiting list aren't mailed. The other secretaries are mailed only when a seating lapses.
 - A mail about a move says that the evening has moved, and gives the day, time and place from before that move as well as the present ones. If those are the same again by then, it says that the evening has moved back. Moving a canceled evening sends no mail.
 - When a seating lapses or is reopened, those who had a seat and are still signed up are mailed that the tables are being redone.
 - When someone else withdraws or retires a player, they're mailed that they're no longer signed up, for each evening that they're taken off, even a canceled one. That's the only mail that a player gets about an evening that they aren't on, and it only goes to an account that's still theirs. A secretary gets a secretary's mail as well. Nobody is mailed for withdrawing or retiring themselves, or for being signed up again.
@@ -78,4 +84,4 @@ None.
 - What a sheet stands in the way of is refused with "Remove the score sheets first." Where removing them wouldn't help, the old refusal is given: the evening is over, or a member is withdrawing after it has begun.
 - Every figure on a sheet has to be typed, so a blank isn't taken for 0. A refusal of a line names its player, and the form keeps what was typed.
 - The secretary's home page lists the current season's evenings where a table could have an accepted sheet and hasn't, from the moment that they begin, with the earliest first. An ended season's drop off once there's a later season.
-- Equal totals are listed by name, in the same order as the standings.
+- Equal totals are listed by name, in the same order as the standings. Each row of the ranking has a marker to show that it opens.
