@@ -151,13 +151,11 @@ test "a member gives up their seat, and the first in line gets it with nobody el
     for step in ["Withdraw from Friday, Mar 5", "Keep it"] { tab.click(step) }
     expect tab.is_visible("Table 1")
     for step in ["Withdraw from Friday, Mar 5", "Give it up"] { tab.click(step) }
-    expect tab.is_visible("Needs a new seating") and confirmed(ann, id) == "none"
+    expect tab.is_visible("Seating confirmed") and confirmed(ann, id) == "H A B C | D E F G + I"
 
     desk = secretary.open_tab("/evenings/{id}")
-    for step in ["Propose a seating", "Confirm seating"] { desk.click(step) }
-    expect confirmed(ann, id) == "A B C H | D E F G + I"
     desk.click("Withdraw I")
-    expect confirmed(ann, id) == "A B C H | D E F G"
+    expect confirmed(ann, id) == "H A B C | D E F G"
   })
 }
 

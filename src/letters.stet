@@ -52,6 +52,11 @@ pub fn tell_unseated(db: State, edit tx: Tx, evening_id: Str, reopened: Evening)
   }
 }
 
+// Tells a player which table they're at, now that they've been given someone's chair.
+pub fn tell_stand_in(db: State, edit tx: Tx, evening_id: Str, player_id: Str) {
+  tell(db, edit tx, evening_id, player_id, :own_place)
+}
+
 // Tells a player that they've been withdrawn, unless they did it themselves.
 pub fn tell_taken_off(db: State, edit tx: Tx, evening_id: Str, player_id: Text) {
   if db.players.get(player_id)?.account_id == tx.user_id { return }

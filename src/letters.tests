@@ -39,25 +39,28 @@ test "those who signed up are mailed their place once it's confirmed" with scena
   })
 }
 
-test "the secretary is mailed when a seat is given up, but not a place in line" with scenarios {
+test "the secretary is mailed when a seating lapses, but not while it stands" with scenarios {
   play(() => {
-    (secretary, (ann, ann_id), (bo, bo_id)) = (open_league(), member("ann"), member("bo"))
-    id = seated(secretary, "2027-03-05", add_players(secretary, "A B C") + [ann_id, bo_id])
+    (secretary, four) = (open_league(), ["ann", "bo", "cy", "di"].map(name => member(name)))
+    id = seated(secretary, "2027-03-05", add_players(secretary, "A B") + four.map(it => it.1), 1)
     since = checkpoint()
-    bo.send(Server.sign_ups.withdraw(id, bo_id))
+
+    // Di gives up a place in line, Cy takes Ann's chair, and then there's nobody to take his.
+    for who in [3, 0, 2] { four[who].0.send(Server.sign_ups.withdraw(id, four[who].1)) }
     expect news("admin", since).is_empty()
-    ann.send(Server.sign_ups.withdraw(id, ann_id))
+    four[1].0.send(Server.sign_ups.withdraw(id, four[1].1))
     expect news("admin", since)
       == ["A player has given up their seat, so this evening needs a new seating."]
   })
 }
 
-test "the other secretaries are mailed for each seat that a retiring player had" with scenarios {
+test "the other secretaries are mailed for each seating that lapses when a player retires"
+    with scenarios {
   play(() => {
     (secretary, _, _) = (open_league(), invited("bo", :secretary), member("cy"))
     five = add_players(secretary, "A B C D E")
     _ = seated(secretary, "2027-03-05", five)
-    _ = seated(secretary, "2027-03-12", five[..4])
+    for day in ["12", "13"] { _ = seated(secretary, "2027-03-{day}", five[..3]) }
     sign_up_all(secretary, posted(secretary, "2027-03-19"), five)
     since = checkpoint()
     secretary.send(Server.players.set_active(five[4], false))
@@ -78,12 +81,12 @@ test "those who lose a seat are mailed, and so is a player whom someone else wit
     with scenarios {
   play(() => {
     (secretary, five) = (open_league(8), ["ann", "bo", "cy", "di", "ed"].map(name => member(name)))
-    id = seated(secretary, "2027-03-02", five.map(it => it.1), 1)
+    id = seated(secretary, "2027-03-02", add_players(secretary, "A") + five.map(it => it.1))
     wait(10s)
     since = checkpoint()
-    five[0].0.send(Server.sign_ups.withdraw(id, five[0].1))
+    five[0].0.send(Server.sign_ups.withdraw(id, five[0].1))  // This would leave a table of two.
     expect news_to_each("ann bo cy di ed", since)
-      == [[], [being_redone], [being_redone], [being_redone], []]
+      == [[], [being_redone], [being_redone], [being_redone], [being_redone]]
 
     // The second time, there's nothing to withdraw him from.
     later = checkpoint()
@@ -113,7 +116,7 @@ test "a player who is retired is mailed for each evening that they're taken off"
     }
 
     _ = seated(secretary, "2027-03-05", four + [ann_id])       // She waits at this one,
-    _ = seated(secretary, "2027-03-12", four[1..] + [ann_id])  // and has a seat at this.
+    _ = seated(secretary, "2027-03-12", four[2..] + [ann_id])  // and has a seat at this.
     _ = posted(secretary, "2027-03-26")
     wait(10h)
     since = checkpoint()
@@ -224,7 +227,12 @@ test "a mail that's held up says how things stand when it's sent" with scenarios
     set_peer("smtp", :down)
     id = seated(secretary, "2027-03-05", four + [bo_id])
     ann.send(Server.sign_ups.withdraw(id, ann_id))
-    secretary.send(Server.proposals.confirm(id, proposed(secretary, id)))
+
+    // This one lapses, and is seated again.
+    other = seated(secretary, "2027-03-12", four[..3])
+    ann.send(Server.sign_ups.withdraw(other, ann_id))
+    sign_up_all(secretary, other, four[3..])
+    secretary.send(Server.proposals.confirm(other, proposed(secretary, other)))
     kill()
     start([])
     since = relay_restored()
@@ -417,17 +425,15 @@ test "a mail about a move that's been undone while it was held up says so" with 
 type Who = Int where 0 <= it <= 2
 type Turnover = nobody | withdrawn(Who) | retired(Who) | signed_up(Who) | withdraws_self(Who)
 
-// Ann and Bo begin at table 1 and Cy at table 2, and any withdrawal moves someone to another.
-fn expect_no_stale_table(steps: [(Turnover, Event)]) {
+// Ann and Bo begin at table 1. Cy is either waiting, or at a table of three that can't spare him.
+fn expect_no_stale_table(steps: [(Turnover, Event)], is_cy_waiting: Bool) {
   play(() => {
     names: List<Text> = ["ann", "bo", "cy"]
     (secretary, three, since) = (open_league(), names.map(name => member(name)), checkpoint())
     ids = three.map(it => it.1)
-    id = seated(
-      secretary,
-      "2027-03-05",
-      add_players(secretary, "A B") + ids + add_players(secretary, "C D"),
-    )
+    (first, others) = (add_players(secretary, "A B") + ids[..2], add_players(secretary, "C D E F"))
+    rest = if is_cy_waiting { others + ids[2..] } else { ids[2..] + others[..2] }
+    id = seated(secretary, "2027-03-05", first + rest)
     wait(10s)
     var notice = notice_for("2027-03-05"), left_by_choice = [false; 3]
     for (turnover, event) in steps {
@@ -472,7 +478,7 @@ test "whatever is held up, a player's last mail gives their table, and no other"
 ) with scenarios {
   set_time_limit(3m)
   beginning: List<(Turnover, Event)> = each([], [(:nobody, :relay(false))])
-  expect_no_stale_table(beginning + steps.list())
+  expect_no_stale_table(beginning + steps.list(), is_cy_waiting: each(false, true))
 }
 
 // Brings the mail relay back, and waits for the letters to be tried again.

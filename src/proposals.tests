@@ -78,6 +78,7 @@ test "a later evening costs nobody their seat at an earlier one, even once it's 
     six = add_players(secretary, "A B C D E F")
     id = seated(secretary, "2027-03-02", six, 1)
     _ = seated(secretary, "2027-03-09", six[..3], 1)
+    secretary.send(Server.proposals.reopen(id, tables_seen(secretary, id)))
     secretary.send(Server.sign_ups.withdraw(id, six[3]))
     wait(each(0s, 24h * 9))
     desk = secretary.open_tab("/evenings/{id}")
@@ -345,13 +346,13 @@ test "an evening whose seating lapsed unnoticed can be seated afterward, and is 
     with scenarios, test_tabs {
   play(() => {
     (secretary, (ann, ann_id)) = (open_league(), member("ann"))
-    id = seated(secretary, "2027-03-01", add_players(secretary, "A B C") + [ann_id])
+    id = seated(secretary, "2027-03-01", add_players(secretary, "A B C D E") + [ann_id])
     ann.send(Server.sign_ups.withdraw(id, ann_id))
     wait(48h)
     expect ann.send(Server.sign_ups.add(id, ann_id)) fails e and e.kind is :forbidden
     desk = secretary.open_tab("/evenings/{id}")
     for step in ["Propose a seating", "Confirm seating"] { desk.click(step) }
-    expect confirmed(ann, id) == "A B C" and not desk.is_visible("Manage")
+    expect confirmed(ann, id) == "A B C D + E" and not desk.is_visible("Manage")
 
     notice = notice_for("2027-03-01")
     for call in [

@@ -110,7 +110,7 @@ pub State is saved_state.Stored {
       evenings.all_changes(before.evenings, (_, was, saved) => { is_seating_kept(was, saved) })
 
     kept_seatings = tx.keeps_rule(
-      "until a seating is taken back, it only loses those who withdraw from its waiting list",
+      "until a seating is taken back, it only loses those who withdraw, and passes on their chairs",
       seatings_stand,
     )
     proved require kept_seatings
@@ -325,10 +325,25 @@ fn State.has_coming_evening(self, player_id: Text, now: Moment) -> Bool {
 fn is_seating_kept(before: Evening?, after: Evening?) -> Bool {
   (some(was), some(saved)) = (before, after) else return true
   (:seated(earlier), :seated(later)) = (was.stage, saved.stage) else return true
-  still_waiting = earlier.waiting.filter(it => saved.sign_ups.has(it.player_id))
-  later.tables == earlier.tables
-    and (later.waiting == earlier.waiting or later.waiting == still_waiting)
-    and saved.season_id == was.season_id
+  gone = was.sign_ups.first_where(id => not saved.sign_ups.has(id))
+  saved.season_id == was.season_id
+    and if gone is some(id) { follows_withdrawal(earlier, later, id) } else { later == earlier }
+}
+
+// The mutations ask `Seating.without`, so a mistake there doesn't change this rule too.
+fn follows_withdrawal(earlier: Seating, later: Seating, gone: Text) -> Bool {
+  had_chair = earlier.tables.any(table => table.any(it => it.player_id == gone))
+  if had_chair and earlier.waiting.first() is some(next) {
+    later.waiting == earlier.waiting[1..]
+      and later.tables == earlier.tables.map(table => table.map(it => if it.player_id == gone {
+        next
+      } else {
+        it
+      }))
+  } else {
+    later.waiting == earlier.waiting.filter(it => it.player_id != gone)
+      and later.tables == earlier.tables.map(table => table.filter(it => it.player_id != gone))
+  }
 }
 
 // A mark doesn't follow an evening to another time.

@@ -1,5 +1,5 @@
 // Runs generated seasons on the server and on a plain model, which is written from NOTES.md and
-// shares no code with it. It's told who sits with whom, which src/league tests.
+// shares no code with it. It's told who sits with whom in a new seating, which src/league tests.
 import calls { Edit, Seen }
 import server/scenarios { TestClient, wait }
 import ../share/scoring { Entry }
@@ -62,14 +62,28 @@ data Model { nights: List<ModelNight>, hour: Int = 0, retired: List<Int> = [] }
 fn ModelNight.is_seated(self) -> Bool { not @sitting.is_empty() }
 fn ModelNight.counts(self, who: Int) -> Bool { @sitting.has(who) and not @no_shows.has(who) }
 
-fn ModelNight.take_back(edit self) { (@sitting, @waiting) = ([], []) }
+fn ModelNight.take_back(edit self) { (@sitting, @waiting, @groups) = ([], [], []) }
 
 fn ModelNight.withdraw(edit self, who: Int) {
   if not @sign_ups.has(who) { return }
   @sign_ups.retain(it => it != who)
   @waiting.retain(it => it != who)
   @changes += 1
-  if @sitting.has(who) { @take_back() }
+  if not @sitting.has(who) { return }
+
+  @sitting.retain(it => it != who)
+  @no_shows.retain(it => it != who)
+  table = @groups.find_where(group => group.has(who)) else panic("they sit somewhere")
+  chair = @groups[table].find(who) else panic("it's their table")
+  if not @waiting.is_empty() {
+    next = @waiting.remove(0)
+    @groups[table][chair] = next
+    @sitting.push(next)
+  } else if @groups[table].size == 4 {
+    _ = @groups[table].remove(chair)
+  } else {
+    @take_back()
+  }
 }
 
 fn ModelNight.came(self, table: Int) -> List<Int> {
@@ -438,7 +452,11 @@ fn compare(steps: [(Night, Step)]) {
       }
 
       league.expect_to_match(model)
-      for i in 0..4 { model.nights[i].groups = league.groups(i) }
+      if model.nights[number].groups.is_empty() {
+        model.nights[number].groups = league.groups(number)
+      }
+
+      for i, night in model.nights { expect league.groups(i) == night.groups }
       league.expect_scores_to_match(model)
     }
   })
@@ -484,7 +502,7 @@ test "the server agrees with the model about the sheets and the ranking" (
 }
 
 // Generated steps seldom get this far.
-test "the server agrees with the model through no-shows, a lapse and a late seating"
+test "the server agrees with the model through no-shows, a reopening and a late seating"
     with scenarios {
   compare([
     (0, :propose_and_confirm),
@@ -493,6 +511,7 @@ test "the server agrees with the model through no-shows, a lapse and a late seat
     (0, :set_no_show(0, true)),
     (0, :set_no_show(1, true)),
     (1, :confirm),
+    (0, :reopen),
     (0, :withdraw(2)),
     (0, :sign_up(6)),
     (0, :propose_and_confirm),
@@ -512,6 +531,34 @@ test "the server agrees with the model through no-shows, a lapse and a late seat
     (2, :restore),
     (2, :propose_and_confirm),
     (3, :propose_and_confirm),
+  ])
+}
+
+test "the server agrees with the model as players drop out, until a table would have two"
+    with scenarios {
+  compare([
+    (0, :propose_and_confirm),
+    (1, :propose_and_confirm),
+    (2, :set_tables(2)),
+    (2, :sign_up(6)),
+    (2, :propose_and_confirm),
+    (3, :propose),
+    (0, :wait_half_a_day),
+    (0, :set_no_show(0, true)),
+    (0, :set_no_show(1, true)),
+    (0, :set_active(4, false)),
+    (0, :withdraw(1)),
+    (3, :confirm),
+    (0, :save_sheet(1, 0)),
+    (0, :withdraw(2)),
+    (0, :remove_sheet(1)),
+    (0, :withdraw(4)),
+    (0, :withdraw(2)),
+    (0, :sign_up(1)),
+    (0, :withdraw(0)),
+    (0, :sign_up(0)),
+    (0, :propose_and_confirm),
+    (0, :set_active(3, false)),
   ])
 }
 

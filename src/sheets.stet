@@ -144,7 +144,7 @@ export mutation remove(
   db.sheets.remove((evening_id, number))
 }
 
-// Whatever would take back an evening's seating, or move its start, asks this first.
+// Whatever would change who is at an evening's tables, or move its start, asks this first.
 pub fn check_none(db: State, evening_id: Text) {
   if not db.scored_tables(evening_id).is_empty() { fail in_the_way() }
 }

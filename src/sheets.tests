@@ -5,7 +5,7 @@ import server/scenarios { TestClient, becomes_true, checkpoint, kill, start, wai
 import ./evenings { Notice, notice_for, open_league }
 import ./main { play }
 import ./players { member }
-import ./proposals { proposed, seated, tables_seen }
+import ./proposals { seated, tables_seen }
 import ./seasons { running }
 import ./sign_ups { add_players }
 
@@ -311,8 +311,6 @@ test "a sheet is refused if its table's players have changed since they were see
       for name in ["di", "ed"] {
         secretary.send(Server.sign_ups.withdraw(night.id, night.id_of(name)))
       }
-
-      secretary.send(Server.proposals.confirm(night.id, proposed(secretary, night.id)))
     }
 
     expect secretary.send(Server.sheets.save(night.id, 1, seen, night.entries(without_di))) fails e

@@ -64,7 +64,7 @@ pub fn withdraw_from_all(edit db: State, edit tx: Tx, player_id: Str) {
   }
 }
 
-// Every withdrawal comes through here, so that no seat or sign-up is lost unannounced.
+// Every withdrawal comes through here, so that no seat is lost or given unannounced.
 fn take_off(edit db: State, edit tx: Tx, evening_id: Str, saved: Evening, player_id: Text) {
   claim if succeeds and saved.stage is :seated(_) and db.evenings.row(evening_id)?.stage == :open {
     letters.tell_secretaries(_, evening_id) called
@@ -76,10 +76,12 @@ fn take_off(edit db: State, edit tx: Tx, evening_id: Str, saved: Evening, player
   }
 
   left = saved.without_sign_up(player_id)
+  if left.seating()?.tables != saved.seating()?.tables { sheets.check_none(db, evening_id) }
   if saved.stage is :seated(_) and left.stage is :open {
-    sheets.check_none(db, evening_id)
     letters.tell_secretaries(edit tx, evening_id)
     letters.tell_unseated(db, edit tx, evening_id, left)
+  } else if saved.seating()?.stand_in_for(player_id) is some(stand_in) {
+    letters.tell_stand_in(db, edit tx, evening_id, stand_in.player_id)
   }
 
   if saved.sign_ups.has(player_id) { letters.tell_taken_off(db, edit tx, evening_id, player_id) }

@@ -226,6 +226,43 @@ test "a confirmed seating keeps its tables, its waiting list's order and its fig
   expect is_allowed_from(before, "sec", start - 1h, league => league.evenings.put("sunday", left))
 }
 
+// Sunday has two tables, and its players' ids are letters. In "abcd efg+hi", h and i are waiting.
+fn sunday_as(layout: Str, revision: Int) -> Evening {
+  (seats, line) = layout.cut('+')
+  confirmed = Seating {
+    tables: seats.split(' ').list().map(table => entrants_of(table)),
+    waiting: entrants_of(line else ""),
+  }
+
+  sign_ups = confirmed.everyone().map(it => it.player_id).sorted()
+  Evening { ..sunday(), stage: :seated(confirmed), sign_ups, revision }
+}
+
+fn entrants_of(letters: Str) -> List<Entrant> {
+  letters.bytes.map(letter => Entrant { player_id: "{Char(letter)}", owed: 1, times_waited: 0 })
+}
+
+test "a chair goes to the first on the waiting list, and nobody else is moved" {
+  for (from, to, expected) in [
+    ("abcd efgh+ij", "aicd efgh+j", true),
+    ("abcd efgh+ij", "ajcd efgh+i", false),
+    ("abcd efgh+ij", "acdi efgh+j", false),
+    ("abcd efgh+ij", "aecd ifgh+j", false),
+    ("abcd efgh+ij", "abci efgh+d", false),
+    ("abcd efgh+i", "acd efgh+i", false),
+    ("abcd efgh", "acd efgh", true),
+    ("abcd efgh", "efgh acd", false),
+    ("abcd efgh", "aecd fgh", false),
+    ("abcd efg", "abcd ef", false),
+    ("abcd efg", "abc def", false),
+  ] {
+    var before = sample()
+    before.evenings.put("sunday", sunday_as(from, 3))
+    expect is_allowed_from(before, "sec", start, it => it.evenings.put("sunday", sunday_as(to, 4)))
+      == expected
+  }
+}
+
 test "an evening changes its season only while it isn't seated" {
   (seated, confirmed) = with_sunday_seated()
   summer = running("Summer", "2027-07-01", "2027-09-01").to_season()

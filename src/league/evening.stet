@@ -124,10 +124,7 @@ pub fn Evening.has_fitting_seating(self) -> Bool {
 
 // All that a sign-up or a withdrawal has to leave alone.
 pub spec fn Evening.has_details_of(self, other: Evening) -> Bool {
-  @season_id == other.season_id
-    and @notice == other.notice
-    and @starts == other.starts
-    and @no_shows == other.no_shows
+  @season_id == other.season_id and @notice == other.notice and @starts == other.starts
 }
 
 pub fn Evening.with_sign_up(self, player_id: Text) -> Evening {
@@ -142,42 +139,45 @@ pub fn Evening.with_sign_up(self, player_id: Text) -> Evening {
   }
 
   claim result.has_details_of(self) and (result.stage is :canceled) == (@stage is :canceled)
+  claim result.no_shows == @no_shows
 
   if @sign_ups.has(player_id) { return self }
   Evening { ..@reopened(), sign_ups: @sign_ups + [player_id], revision: @revision + 1 }
 }
 
-// A seating stands if it's still fair without them, which it is if they were waiting.
+// A seating stands if it's still fair without them, which it is unless a table is left with two.
 pub fn Evening.without_sign_up(self, player_id: Text) -> Evening {
   claim result.sign_ups == @sign_ups.filter(id => id != player_id)
   claim result.sign_ups == @sign_ups.filter(id => result.sign_ups.has(id))  // as the rules put it
   claim if @sign_ups.all_distinct(id => id) { result.sign_ups.all_distinct(id => id) }
   claim result.has_details_of(self) and (result.stage is :canceled) == (@stage is :canceled)
 
-  // Nobody loses their seat because someone who had none withdraws.
-  claim if @stage is :seated(confirmed) and confirmed.fits(@sign_ups, @notice.table_limit) {
-    if confirmed.seated().any(it => it.player_id == player_id) {
-      result.stage is :open and result.earlier_tables == confirmed.player_ids()
+  // Their mark as a no-show goes with their seat, and nobody else's changes.
+  claim result.no_shows
+    == if @stage is :seated(_) and @sign_ups.has(player_id) {
+      @no_shows.filter(id => id != player_id)
     } else {
-      result.stage is :seated(left) and left.tables == confirmed.tables
+      @no_shows
     }
-  }
 
-  // The others on the waiting list keep their order.
-  claim if result.stage is :seated(left) and @sign_ups.has(player_id) {
-    @stage is :seated(confirmed)
+  // Nobody loses their seat because someone who had none withdraws, and the others on the waiting
+  // list keep their order.
+  claim if @stage is :seated(confirmed)
+      and confirmed.fits(@sign_ups, @notice.table_limit)
+      and not confirmed.seated().any(it => it.player_id == player_id) {
+    result.stage is :seated(left)
       and left.tables == confirmed.tables
-      and left.waiting == confirmed.waiting.filter(it => result.sign_ups.has(it.player_id))
+      and left.waiting == confirmed.waiting.filter(it => it.player_id != player_id)
   }
 
   if not @sign_ups.has(player_id) { return self }
   sign_ups = @sign_ups.filter(id => id != player_id)
   left = Evening { ..self, sign_ups, revision: @revision + 1 }
   :seated(confirmed) = @stage else return left
-  proof seating.after_withdrawal(confirmed, @sign_ups, @notice.table_limit, player_id)
-  rest = confirmed.without_waiting(player_id)
-  if not rest.fits(sign_ups, @notice.table_limit) { return left.reopened() }
-  Evening { ..left, stage: :seated(rest) }
+  unmarked = Evening { ..left, no_shows: @no_shows.filter(id => id != player_id) }
+  rest = confirmed.without(player_id)
+  if not rest.fits(sign_ups, @notice.table_limit) { return unmarked.reopened() }
+  Evening { ..unmarked, stage: :seated(rest) }
 }
 
 // Takes back the seating, if there is one.

@@ -21,9 +21,26 @@ test "a seating stands if someone who is waiting withdraws" {
   expect left.tables() == five_seated().tables() and left.seating()?.waiting.size == 0
 }
 
-test "a seating lapses if someone who has a seat withdraws, or if someone else signs up" {
-  changed = each(five_seated().without_sign_up("b"), five_seated().with_sign_up("f"))
-  expect changed.stage is :open and changed.earlier_tables == five_seated().tables()
+test "a chair goes to the first in line, and a table of four plays on if there's nobody" {
+  with_e = five_seated().without_sign_up("b")
+  expect with_e.tables() == [["a", "e", "c", "d"]] and with_e.seating()?.waiting.size == 0
+  expect with_e.without_sign_up("a").tables() == [["e", "c", "d"]]
+}
+
+test "a seating lapses if a table would be left with two, or if someone else signs up" {
+  three = five_seated().without_sign_up("e").without_sign_up("a")
+  changed = each(three.without_sign_up("b"), three.with_sign_up("f"))
+  expect changed.stage is :open and changed.earlier_tables == three.tables()
+}
+
+test "a no-show's mark goes with them, whether or not the seating stands" {
+  var evening = Evening { ..five_seated(), no_shows: ["a", "b", "c", "d"] }
+  for (leaver, still_marked) in [("b", "acd"), ("a", "cd"), ("d", "c")] {
+    evening = evening.without_sign_up(leaver)
+    expect evening.no_shows.join("") == still_marked
+  }
+
+  expect evening.stage is :open
 }
 
 test "signing up twice, or withdrawing without a sign-up, changes nothing" {

@@ -48,8 +48,27 @@ pub fn Seating.player_ids(self) -> List<List<Text>> {
   @tables.map(table => table.map(entrant => entrant.player_id))
 }
 
-pub fn Seating.without_waiting(self, player_id: Text) -> Seating {
-  Seating { tables: @tables, waiting: @waiting.filter(entrant => entrant.player_id != player_id) }
+// Whoever would take this player's chair. It's none if they have no chair, or if nobody is waiting.
+pub fn Seating.stand_in_for(self, player_id: Text) -> Entrant? {
+  if @table_of(player_id) is none { return none }
+  copy (try @waiting.first())
+}
+
+// Everyone else stays at their table, even if that leaves it with two.
+pub fn Seating.without(self, player_id: Text) -> Seating {
+  stand_in = @stand_in_for(player_id) else return Seating {
+    tables: @tables.map(table => table.filter(it => it.player_id != player_id)),
+    waiting: @waiting.filter(it => it.player_id != player_id),
+  }
+
+  Seating {
+    tables: @tables.map(table => table.map(it => if it.player_id == player_id {
+      stand_in
+    } else {
+      it
+    })),
+    waiting: @waiting[1..].list(),
+  }
 }
 
 // The most people who can sit at tables of three or four.

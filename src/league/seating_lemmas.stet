@@ -11,7 +11,7 @@ pub proof fn lists_the_sign_ups(shown: Seating, sign_ups: [Text], limit: Size) {
 
 // What becomes of a seating when `gone` withdraws.
 pub proof fn after_withdrawal(confirmed: Seating, sign_ups: [Text], limit: Size, gone: Text) {
-  spec rest = confirmed.without_waiting(gone)
+  spec rest = confirmed.without(gone)
   spec staying = sign_ups.filter(id => id != gone)
   claim if confirmed.fits(sign_ups, limit) {
     rest.fits(staying, limit) == not confirmed.seated().any(it => it.player_id == gone)
@@ -35,9 +35,9 @@ proof fn stays_fair_without(confirmed: Seating, sign_ups: [Text], limit: Size, g
   require confirmed.fits(sign_ups, limit)
   require not confirmed.seated().any(it => it.player_id == gone)
 
-  claim confirmed.without_waiting(gone).fits(sign_ups.filter(id => id != gone), limit)
+  claim confirmed.without(gone).fits(sign_ups.filter(id => id != gone), limit)
 
-  left = confirmed.without_waiting(gone)
+  left = confirmed.without(gone)
   prove identical(left.seated(), confirmed.seated())
   filter_all(confirmed.seated(), it => it.player_id != gone)
   filter_join(confirmed.seated(), confirmed.waiting, it => it.player_id != gone)
