@@ -18,6 +18,11 @@ fn news(name: Str, since: Checkpoint) -> List<Text> {
   since.outgoing_calls("MAIL {name}@example.com").map(sent => Text(sent.body.lines()[0]))
 }
 
+// The first line of every mail, after the name of whoever it's for, in the order of those names.
+pub fn all_news(names: Str, since: Checkpoint) -> List<Text> {
+  names.split(' ').list().flat_map(name => news(name, since).map(line => "{name}: {line}"))
+}
+
 const at_first_table: Text = "You're at table 1."
 const being_redone: Text = "The tables are being redone. You're still signed up."
 const no_longer_on: Text = "You're no longer signed up for this evening."

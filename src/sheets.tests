@@ -33,10 +33,12 @@ pub fn march_2() -> Night {
 }
 
 // This has no evening yet.
-pub fn league_of_five(required: Int = 8) -> Night {
+pub fn league_of_five(required: Int = 8) -> Night { league_of("ann bo cy di ed", required) }
+
+pub fn league_of(names: Str, required: Int = 8) -> Night {
   var night = Night { id: "", clients: Map(), player_ids: Map() }
   night.clients["secretary"] = open_league(required: required)
-  for name in ["ann", "bo", "cy", "di", "ed"] {
+  for name in names.split(' ') {
     (client, id) = member(name)
     night.clients[name] = client
     night.player_ids[name] = id
@@ -81,11 +83,11 @@ pub fn Night.remove(self, by: Str = "secretary") {
   @client(by).send(Server.sheets.remove(@id, 1, @seen()))
 }
 
-fn Night.mark(self, name: Str, is_no_show: Bool = true) {
+pub fn Night.mark(self, name: Str, is_no_show: Bool = true) {
   @client("secretary").send(Server.evenings.set_no_show(@id, @id_of(name), is_no_show))
 }
 
-fn Night.results(self, viewer: Str = "secretary", number: Int = 1) -> Text {
+pub fn Night.results(self, viewer: Str = "secretary", number: Int = 1) -> Text {
   @sheet(viewer, number).lines.map(it => "{it.name} {it.result}").join(", ")
 }
 

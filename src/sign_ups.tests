@@ -1,12 +1,17 @@
 import tasks
 import test_tabs { css, role }
-import server/scenarios { TestClient, becomes_true, kill, start, wait }
+import server/scenarios { TestClient, becomes_true, checkpoint, kill, start, wait }
 import ./account { joined }
 import ./evenings { notice_for, open_league, posted }
+import ./letters { all_news }
 import ./main { play }
+import ./people { invited }
 import ./players { member }
-import ./proposals { proposed }
+import ./proposals { confirmed, proposed, tables_seen }
 import ./schedule
+import ./seasons
+import ./sheets { Night, league_of }
+import ./standings { Standing }
 
 // Adds players who have no accounts, and returns their ids.
 pub fn add_players(secretary: TestClient, names: Str) -> List<Text> {
@@ -181,5 +186,152 @@ test "a sign-up is saved once, whatever the network does" with scenarios, test_t
     tab.click("Sign up for Friday, Mar 5")
     wait(45s)
     expect signed_up(ann, id) == "ann" and tab.is_visible("You're signed up")
+  })
+}
+
+const the_ten = "ann bo cy di ed flo gus hal ida jo"
+const everyone = "admin {the_ten}"
+
+// March 2 hasn't begun. It has two tables of four, Ida and then Jo are waiting, and all have been
+// mailed.
+fn ten_on_march_2() -> Night {
+  night = league_of(the_ten).seat("2027-03-02", the_ten, tables: 2)
+  expect seating_of(night) == "ann bo cy di | ed flo gus hal + ida jo"
+  wait(1m)
+  night
+}
+
+fn seating_of(night: Night) -> Text { confirmed(night.client("secretary"), night.id) }
+
+// Each withdraws themselves, in turn.
+fn drop_out(night: Night, names: Str) {
+  for name in names.split(' ') {
+    night.client(name).send(Server.sign_ups.withdraw(night.id, night.id_of(name)))
+  }
+}
+
+fn standing_of(night: Night, name: Str) -> Standing {
+  night.client(name).send(Server.standings.mine())?.standing else panic("they're a player")
+}
+
+test "the first in line takes a chair that's given up, and is the only one mailed" with scenarios {
+  play(() => {
+    (night, since) = (ten_on_march_2(), checkpoint())
+    drop_out(night, "bo bo")
+    expect seating_of(night) == "ann ida cy di | ed flo gus hal + jo"
+    expect all_news(everyone, since) == ["ida: You're at table 1."]
+
+    ida = standing_of(night, "ida")
+    expect (ida.booked, ida.owed, ida.times_waited) == (1, 7, 0)
+    expect standing_of(night, "jo").times_waited == 1 and standing_of(night, "bo").owed == 8
+    expect night.client("bo").send(Server.sign_ups.add(night.id, night.id_of("bo"))) fails e
+      and e.message.starts_with("Sign-ups closed")
+  })
+}
+
+test "a stand-in's chair is passed on too, until nobody is waiting" with scenarios {
+  play(() => {
+    (night, since) = (ten_on_march_2(), checkpoint())
+    drop_out(night, "bo ida ed")
+    expect seating_of(night) == "ann jo cy di | flo gus hal"
+    expect all_news("jo", since) == ["jo: You're at table 1."]
+  })
+}
+
+test "with nobody waiting a table plays on under its number, and nobody is mailed" with scenarios {
+  play(() => {
+    (night, since) = (ten_on_march_2(), checkpoint())
+    drop_out(night, "ida jo ann")
+    expect seating_of(night) == "bo cy di | ed flo gus hal"
+    expect all_news(everyone, since).is_empty()
+  })
+}
+
+test "a seating lapses rather than leave a table of two" with scenarios {
+  play(() => {
+    (night, since) = (ten_on_march_2(), checkpoint())
+    drop_out(night, "ida jo ann bo")
+    expect seating_of(night) == "none"
+    expect all_news(everyone, since)
+      == [Text("admin: A player has given up their seat, so this evening needs a new seating.")]
+        + being_redone("cy di ed flo gus hal")
+  })
+}
+
+fn being_redone(names: Str) -> List<Text> {
+  names.split(' ')
+    .list()
+    .map(name => "{name}: The tables are being redone. You're still signed up.")
+}
+
+test "a retiring player's chair is passed on, and no secretary is mailed" with scenarios {
+  play(() => {
+    (night, _) = (ten_on_march_2(), invited("kim", :secretary))
+    since = checkpoint()
+    night.client("secretary").send(Server.players.set_active(night.id_of("hal"), false))
+    expect seating_of(night) == "ann bo cy di | ed flo gus ida + jo"
+    expect all_news("{everyone} kim", since)
+      == ["hal: You're no longer signed up for this evening.", "ida: You're at table 2."]
+  })
+}
+
+test "the secretary puts in a stand-in for a no-show, and the evening counts for them"
+    with scenarios {
+  play(() => {
+    night = ten_on_march_2()
+    wait(34h)
+    night.mark("di")
+    night.client("secretary").send(Server.sign_ups.withdraw(night.id, night.id_of("di")))
+    expect seating_of(night) == "ann bo cy ida | ed flo gus hal + jo"
+    chart = night.client("ida").send(Server.schedule.one(night.id)).chart else panic("it stands")
+    expect not chart.tables.any(table => table.seats.any(seat => seat.is_no_show))
+
+    night.save("ida", "ann 412/9/1, bo 188/7/3, cy -46/3/4, ida 0/0/0")
+    expect night.results() == "ann 1022, bo 538, cy 24, ida 240"
+    expect ["ida", "di"].map(name => standing_of(night, name).still_to_play) == [7, 8]
+  })
+}
+
+test "a chair that's passed on puts a later evening's proposal out of date" with scenarios {
+  play(() => {
+    night = ten_on_march_2()
+    secretary = night.client("secretary")
+    march_9 = posted(secretary, "2027-03-09")
+    sign_up_all(secretary, march_9, ["ann", "cy", "ida"].map(name => night.id_of(name)))
+    seen = proposed(secretary, march_9)
+    drop_out(night, "bo")
+    expect secretary.send(Server.proposals.confirm(march_9, seen)) fails e
+      and e.message.starts_with("This seating is out of date.")
+
+    _ = proposed(secretary, march_9)
+    seats = secretary.send(Server.proposals.current(march_9))?.chart.tables[0].seats else []
+    expect seats.map(it => "{it.name} {it.owed}").sorted() == ["ann 7", "cy 7", "ida 7"]
+  })
+}
+
+test "reopening treats a stand-in as someone who had a seat" with scenarios {
+  play(() => {
+    night = ten_on_march_2()
+    drop_out(night, "bo")
+    wait(1m)
+    (secretary, since) = (night.client("secretary"), checkpoint())
+    secretary.send(Server.proposals.reopen(night.id, tables_seen(secretary, night.id)))
+    expect all_news(everyone, since) == being_redone("ann cy di ed flo gus hal ida")
+    secretary.send(Server.proposals.confirm(night.id, proposed(secretary, night.id)))
+    expect seating_of(night) == "ann cy di ida | ed flo gus hal + jo"
+  })
+}
+
+test "two who give up their chairs at once each get a different stand-in" with scenarios {
+  play(() => {
+    night = league_of("ann bo cy di ed flo").seat("2027-03-02", "ann bo cy di ed flo")
+    racing = ["ann", "bo"].map(name => {
+      night.client(name).new_call(Server.sign_ups.withdraw(night.id, night.id_of(name)))
+    })
+
+    simulate(only: [], () => {
+      expect tasks.map_index(2, i => racing[i].send().status()) == [200, 200]
+      expect seating_of(night) is ("ed flo cy di" | "flo ed cy di")
+    })
   })
 }

@@ -16,10 +16,12 @@ fn table_sizes(seated: Int) -> List<Int> {
 }
 
 // The seed chooses the earlier tables, who leaves, and who has met whom on other evenings.
-fn lapse(seated: Int, leaving: Int, latecomers: Int, seed: Int) -> Lapse {
+// Withdrawals can leave a smaller table before a larger one.
+fn lapse(seated: Int, leaving: Int, latecomers: Int, seed: Int, is_smaller_first: Bool) -> Lapse {
   var rng = random.new(seed)
   everyone = List.filled_by(seated + latecomers, entrant)
-  earlier = split(rng.sample(everyone[..seated], seated), table_sizes(seated)).player_ids()
+  sizes = if is_smaller_first { table_sizes(seated).reversed() } else { table_sizes(seated) }
+  earlier = split(rng.sample(everyone[..seated], seated), sizes).player_ids()
   entrants = rng.sample(everyone[..seated], seated - leaving) + everyone[seated..]
   var season = List<Evening>()
   for _ in 0..2 * seated {
@@ -69,7 +71,7 @@ fn Lapse.best(self, left: [Text], edit tables: List<List<Text>>, sizes: [Int]) -
 test "in a small room, no seating moves fewer players, or as few with fewer repeats" {
   set_time_limit(2m)
   (seated, (leaving, latecomers)) = (each(7..=9), each((1, 0), (2, 0), (0, 1), (1, 1), (3, 2)))
-  lapsed = lapse(seated, leaving, latecomers, each(0..3))
+  lapsed = lapse(seated, leaving, latecomers, each(0..3), each(false, true))
   tables = lapsed.reseated()
   (sitters, sizes) = (tables.flatten(), table_sizes(tables.flatten().size))
   expect tables.map(table => Int(table.size)) == sizes
@@ -85,9 +87,10 @@ test "in a larger room, each table keeps as many of its players as it has chairs
   leaving: Few,
   latecomers: Few,
   seed: u8,
+  is_smaller_first: Bool,
 ) {
   set_time_limit(2m)
-  lapsed = lapse(seated, leaving, latecomers, seed)
+  lapsed = lapse(seated, leaving, latecomers, seed, is_smaller_first)
   tables = lapsed.reseated()
   var fewest = 0
   for number, table in lapsed.earlier {
