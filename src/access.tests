@@ -14,6 +14,7 @@ import ./sheets { march_2, the_sheet }
 import ./sign_ups { add_players, sign_up_all }
 import ./reset
 import ./schedule
+import ./rankings
 
 // This fails if a user can see or change what's another's, or use what's only for staff. It finds
 // each export by itself. What the app is meant to share is listed here.
@@ -94,6 +95,12 @@ test "nobody outside its table can tell what's on a sheet that isn't accepted" w
     )
 
     _ = ed.post_call(Server.sheets.save(night.id, 1, night.seen(), night.entries(the_sheet)))
+    season_id = ed.send(Server.seasons.choose(none)).all[0].id
+    for player_id in [night.id_of("ann"), night.id_of("ed")] {
+      _ = ed.post_call(Server.rankings.results(season_id, player_id))
+      _ = ed.post_call(Server.sign_ups.vacancy(night.id, player_id))
+    }
+
     use_reset_link(ed, night.client("secretary"), "flo")
   })
 }

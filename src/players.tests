@@ -47,6 +47,7 @@ test "the secretary renames, retires and unlinks a player" with scenarios, test_
     tab.click("Save")
     tab.click("Change Bodo")
     tab.click("Retire")
+    expect tab.screen().contains("Where they have a seat, the first on the waiting list takes it.")
     tab.click("Retire them")
     expect column(tab, 3) == ["Playing", "Retired"] and tab.is_visible("1 player in the league")
     tab.click("Change ann")

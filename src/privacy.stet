@@ -24,6 +24,7 @@ pub type Request =
   | results(season_id: Text, player_id: Text)
   | sign_up(evening_id: Text, player_id: Text)
   | withdraw(evening_id: Text, player_id: Text)
+  | vacancy(evening_id: Text, player_id: Text)
   | all_sheets(evening_id: Text)
   | save_sheet(evening_id: Text, number: Int, seen: Seen<TableState>, entries: List<Entry>)
 
@@ -40,6 +41,7 @@ fn send(user: User, edit db: State, edit tx: Tx, now: Now, request: Request) {
     :sign_up(evening_id, player_id) => sign_ups.add(user, edit db, edit tx, evening_id, player_id)
     :withdraw(evening_id, player_id) =>
       sign_ups.withdraw(user, edit db, edit tx, evening_id, player_id)
+    :vacancy(evening_id, player_id) => _ = sign_ups.vacancy(user, db, now, evening_id, player_id)
     :all_sheets(evening_id) => _ = sheets.of_evening(user, db, now, evening_id)
     :save_sheet(evening_id, number, seen, entries) =>
       sheets.save(user, edit db, edit tx, evening_id, number, seen, entries)

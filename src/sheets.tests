@@ -375,7 +375,7 @@ test "only the current season's evenings are listed as lacking a sheet" with sce
   })
 }
 
-fn Night.open_tab(self, name: Str) -> BrowserTab { @client(name).open_tab("/evenings/{@id}") }
+pub fn Night.open_tab(self, name: Str) -> BrowserTab { @client(name).open_tab("/evenings/{@id}") }
 
 fn shown(tab: BrowserTab) -> Text {
   tab.texts(css(".score-sheets tbody tr > *")).chunks(5).map(cells => cells.join(" ")).join(" | ")

@@ -1,6 +1,6 @@
 // Signing up and withdrawing. A member does it for themselves, and a secretary for anyone.
 import calls
-import server/backend { Tx, User }
+import server/backend { Now, Tx, User }
 import ./access
 import ./evenings
 import ./league/evening { Evening }
@@ -33,6 +33,30 @@ export mutation withdraw(
   saved = evenings.saved_evening(db, evening_id)
   access.check_sign_up(viewer, saved, player_id, :withdraw, tx.now)
   take_off(edit db, edit tx, evening_id, saved, player_id)
+}
+
+// What a withdrawal would do to the tables.
+pub type Vacancy = no_chair | taken_by(name: Text) | table_plays_on | seating_lapses
+
+// The page asks this before it withdraws anyone. It's refused whenever the withdrawal would be.
+export query vacancy(
+  user: User,
+  db: State,
+  now: Now,
+  evening_id: Text,
+  player_id: Text,
+) -> Vacancy {
+  viewer = access.viewer(db, user)
+  saved = evenings.saved_evening(db, evening_id)
+  access.check_sign_up(viewer, saved, player_id, :withdraw, now)
+  confirmed = saved.seating() else return :no_chair
+  if confirmed.table_of(player_id) is none { return :no_chair }
+  sheets.check_none(db, evening_id)
+  if confirmed.stand_in_for(player_id) is some(stand_in) {
+    return :taken_by(players.saved_player(db, stand_in.player_id).name)
+  }
+
+  if confirmed.depends_on(player_id) { :seating_lapses } else { :table_plays_on }
 }
 
 // Takes a player off every evening that hasn't begun.

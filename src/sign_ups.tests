@@ -9,8 +9,7 @@ import ./people { invited }
 import ./players { member }
 import ./proposals { confirmed, proposed, tables_seen }
 import ./schedule
-import ./seasons
-import ./sheets { Night, league_of }
+import ./sheets { Night, league_of, league_of_five, march_2, the_sheet }
 import ./standings { Standing }
 
 // Adds players who have no accounts, and returns their ids.
@@ -214,10 +213,16 @@ fn standing_of(night: Night, name: Str) -> Standing {
   night.client(name).send(Server.standings.mine())?.standing else panic("they're a player")
 }
 
-test "the first in line takes a chair that's given up, and is the only one mailed" with scenarios {
+test "the first in line takes a chair that's given up, and is the only one mailed"
+    with scenarios, test_tabs {
   play(() => {
     (night, since) = (ten_on_march_2(), checkpoint())
-    drop_out(night, "bo bo")
+    tab = night.client("bo").open_tab("/")
+    tab.click("Withdraw from Tuesday, Mar 2")
+    expect tab.is_visible("ida will take the chair, and sign-ups stay closed.")
+    tab.click("Give it up")
+    expect not tab.is_visible("Sign up for Tuesday, Mar 2")
+    drop_out(night, "bo")  // The second time changes nothing.
     expect seating_of(night) == "ann ida cy di | ed flo gus hal + jo"
     expect all_news(everyone, since) == ["ida: You're at table 1."]
 
@@ -333,5 +338,66 @@ test "two who give up their chairs at once each get a different stand-in" with s
       expect tasks.map_index(2, i => racing[i].send().status()) == [200, 200]
       expect seating_of(night) is ("ed flo cy di" | "flo ed cy di")
     })
+  })
+}
+
+test "the secretary is told what each withdrawal would do, and that's what it does"
+    with scenarios, test_tabs {
+  play(() => {
+    night = league_of_five().seat("2027-03-02", "ann bo cy di ed")
+    desk = night.open_tab("secretary")
+    for (name, warning, seating) in [
+      ("bo", "ed will take the chair", "ann ed cy di"),
+      ("ann", "the other three will play on", "ed cy di"),
+      ("cy", "The seating will lapse", "none"),
+    ] {
+      desk.click("Withdraw {name}")
+      expect desk.texts(css("dialog"))[0].contains(warning)
+      desk.click("Give it up")
+      expect seating_of(night) == seating
+    }
+
+    expect desk.is_visible("Needs a new seating")
+  })
+}
+
+test "the page asks again if someone else would take the chair by the time that it's answered"
+    with scenarios, test_tabs {
+  play(() => {
+    night = ten_on_march_2()
+    tab = night.open_tab("bo")
+    tab.click("Withdraw from Tuesday, Mar 2")
+    drop_out(night, "ida")
+    wait(each(0s, 15s))  // The screen may have heard of it, or not.
+    tab.click("Give it up")
+    expect tab.is_visible("jo will take the chair, and sign-ups stay closed.")
+    expect seating_of(night) == "ann bo cy di | ed flo gus hal + jo"
+    tab.click("Give it up")
+    expect seating_of(night) == "ann jo cy di | ed flo gus hal"
+  })
+}
+
+test "someone who has just been given a chair is asked before they give it up"
+    with scenarios, test_tabs {
+  play(() => {
+    night = ten_on_march_2()
+    tab = night.client("ida").open_tab("/")
+    expect tab.is_visible("If a seat comes free, it goes to the first on the list.")
+    drop_out(night, "bo")
+    for step in ["Withdraw from Tuesday, Mar 2", "Keep it"] { tab.click(step) }
+    expect becomes_true(15s, () => tab.is_visible("Table 1"))
+  })
+}
+
+test "no stand-in is named for a withdrawal that would be refused" with scenarios, test_tabs {
+  play(() => {
+    night = march_2()
+    expect night.client("ann").send(Server.sign_ups.vacancy(night.id, night.id_of("bo"))) fails e
+      and e.kind is :forbidden
+    night.save("ann", the_sheet)
+    desk = night.open_tab("secretary")
+    desk.click("Withdraw bo")
+    expect desk.screen().contains("Remove the score sheets first.")
+    expect not desk.is_visible("Give it up") and seating_of(night) == "ann bo cy di + ed"
   })
 }

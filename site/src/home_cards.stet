@@ -33,7 +33,7 @@ fn describe(listed: ListedEvening) -> (Text, Text) {
     :at_table(number) => ("Table {number}", "With {locale.list(listed.opponents)}")
     :waiting(number) => (
       "No. {number} on the waiting list",
-      "If a seat comes free, the secretary seats the evening again.",
+      "If a seat comes free, it goes to the first on the list.",
     )
     _ if listed.has_lapsed =>
       ("You're signed up", "The seating is being redone, so your table may change.")

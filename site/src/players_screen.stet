@@ -97,7 +97,7 @@ view PlayerMenu(entry: RosterEntry) {
   action retire() {
     skip if running
 
-    detail = "They keep their record, and are taken off every coming evening. Any seating that they have a seat in lapses."
+    detail = "They keep their record, and are taken off every coming evening. Where they have a seat, the first on the waiting list takes it. If nobody is waiting, a table of four plays on as three, but at a table of three the seating lapses."
     if await dialog.confirm("Retire {entry.name}?", detail: detail, accept: "Retire them") {
       await Server.players.set_active(entry.id, false)
     }

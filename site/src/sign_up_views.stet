@@ -5,7 +5,7 @@ import widgets/combobox
 import widgets/dialog
 import ../../src/players
 import ../../src/schedule { EveningPage, ListedEvening }
-import ../../src/sign_ups
+import ../../src/sign_ups { Vacancy }
 import ./chart_view { owed_text }
 import ./evening_list { day_name }
 
@@ -23,7 +23,7 @@ pub view SignUpButton(listed: ListedEvening) {
     </button>
     :withdraw(player_id) => <button
       aria-label="Withdraw from {@day}"
-      on.click={await withdraw(listed.id, player_id, has_seat: listed.place is :at_table(_))}
+      on.click={await withdraw(listed.id, player_id)}
     >
       "Withdraw"
     </button>
@@ -31,10 +31,14 @@ pub view SignUpButton(listed: ListedEvening) {
   }
 }
 
-// Giving up a seat undoes everyone's tables, so that's asked about first.
-fn withdraw(evening_id: Text, player_id: Text, has_seat: Bool = false) {
-  if has_seat {
-    detail = "The confirmed seating will lapse, and the secretary will have to confirm a new one."
+// Giving up a seat affects others, so that's asked about first, and again if what would happen has
+// changed by the time that it's answered.
+fn withdraw(evening_id: Text, player_id: Text) {
+  var agreed_to: Vacancy? = none
+  loop {
+    vacancy = await Server.sign_ups.vacancy(evening_id, player_id)
+    if agreed_to == vacancy { break }
+    detail = warning_for(vacancy) else break
     is_sure = await dialog.confirm(
       "Give up this seat?",
       detail: detail,
@@ -42,13 +46,19 @@ fn withdraw(evening_id: Text, player_id: Text, has_seat: Bool = false) {
       decline: "Keep it",
     )
     if not is_sure { return }
+    agreed_to = vacancy
   }
 
   await Server.sign_ups.withdraw(evening_id, player_id)
 }
 
-fn is_seated(page: EveningPage, player_id: Str) -> Bool {
-  page.chart?.tables.any(table => table.seats.any(seat => seat.player_id == player_id)) == true
+fn warning_for(vacancy: Vacancy) -> Text? {
+  match vacancy {
+    :no_chair => none
+    :taken_by(name) => "{name} will take the chair, and sign-ups stay closed."
+    :table_plays_on => "Nobody is waiting, so the other three will play on. Sign-ups stay closed."
+    :seating_lapses => "Nobody is waiting, and two can't play on. The seating will lapse, and the secretary will have to confirm a new one."
+  }
 }
 
 // What the number of sign-ups means for the tables.
@@ -84,13 +94,7 @@ pub view SignUpList(page: EveningPage) {
           <button
             class="ghost icon small"
             aria-label="Withdraw {entry.name}"
-            on.click={
-              await withdraw(
-                page.listed.id,
-                entry.player_id,
-                has_seat: is_seated(page, entry.player_id),
-              )
-            }
+            on.click={await withdraw(page.listed.id, entry.player_id)}
           >
             <Icon name={icons.x}/>
           </button>

@@ -54,6 +54,12 @@ pub fn Seating.stand_in_for(self, player_id: Text) -> Entrant? {
   copy (try @waiting.first())
 }
 
+// Whether a table would be left with two if this player went.
+pub fn Seating.depends_on(self, player_id: Text) -> Bool {
+  @waiting.is_empty()
+    and @tables.any(table => table.size == 3 and table.any(it => it.player_id == player_id))
+}
+
 // Everyone else stays at their table, even if that leaves it with two.
 pub fn Seating.without(self, player_id: Text) -> Seating {
   stand_in = @stand_in_for(player_id) else return Seating {
