@@ -33,6 +33,8 @@ h2 { font-size: 1.35rem }
 .figures .sum { font-weight: 700 }
 .ranking table { min-width: 0 !important }  /* The data table sets this on the element. */
 .ranking .row-link { display: inline; height: auto; white-space: normal; text-align: start }
+.ranking .opens { display: flex; justify-content: end; align-items: center; gap: .5rem }
+.ranking .opens svg { color: var(--primary-text) }
 
 .with-sidebar { display: grid; grid-template-columns: minmax(0, 1fr) 19rem; align-items: start; gap: 2rem 2.5rem }
 .sign-ups > li { flex-wrap: nowrap; align-items: center; min-height: 2.75rem; padding-block: .25rem }

@@ -116,6 +116,7 @@ test "the Season page opens with the ranking, and each row with its results"
     expect tab.texts(css("h2")) == ["Ranking", "Progress", "Past evenings"]
     expect tab.texts(css(".ranking tbody tr > *")).join(" ")
       == "1 ann 880 3 1 bo (retired) 880 3 3 di 100 1 4 cy (you) -140 2"
+    expect tab.count(css(".ranking tbody tr:has(.opens svg)")) == 4
 
     tab.click("Results of ann")
     expect tab.texts(css("dialog tbody tr > *"))

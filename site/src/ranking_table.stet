@@ -1,4 +1,5 @@
 // A season's ranking. Each row opens to that player's results.
+import icons { Icon }
 import locale
 import extra/data_table
 import widgets/dialog
@@ -30,6 +31,9 @@ pub view RankingTable(season_id: Text, required: Int) {
             <PlayerName name={row.name} is_viewer={row.is_viewer} is_retired={row.is_retired}/>
           </button>
           "total" => "{row.total.with_commas()}"
+          "result_count" => <span class="opens">
+            "{row.result_count}"<Icon name={icons.chevron_right}/>
+          </span>
           else => "{@table.cell_text(row, field)}"
         }
       }
