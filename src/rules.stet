@@ -327,23 +327,7 @@ fn is_seating_kept(before: Evening?, after: Evening?) -> Bool {
   (:seated(earlier), :seated(later)) = (was.stage, saved.stage) else return true
   gone = was.sign_ups.first_where(id => not saved.sign_ups.has(id))
   saved.season_id == was.season_id
-    and if gone is some(id) { follows_withdrawal(earlier, later, id) } else { later == earlier }
-}
-
-// The mutations ask `Seating.without`, so a mistake there doesn't change this rule too.
-fn follows_withdrawal(earlier: Seating, later: Seating, gone: Text) -> Bool {
-  had_chair = earlier.tables.any(table => table.any(it => it.player_id == gone))
-  if had_chair and earlier.waiting.first() is some(next) {
-    later.waiting == earlier.waiting[1..]
-      and later.tables == earlier.tables.map(table => table.map(it => if it.player_id == gone {
-        next
-      } else {
-        it
-      }))
-  } else {
-    later.waiting == earlier.waiting.filter(it => it.player_id != gone)
-      and later.tables == earlier.tables.map(table => table.filter(it => it.player_id != gone))
-  }
+    and if gone is some(id) { later.follows_withdrawal(earlier, id) } else { later == earlier }
 }
 
 // A mark doesn't follow an evening to another time.
@@ -423,7 +407,7 @@ fn State.fits_table(self, key: (Text, Int), sheet: Sheet, now: Moment) -> Bool {
     and lines.map(it => it.player_id) == its_evening.came_to(key.1)
 }
 
-fn is_table_kept(before: Evening?, after: Evening?, number: Int) -> Bool {
+pub fn is_table_kept(before: Evening?, after: Evening?, number: Int) -> Bool {
   // A proof starts from any rows at all, but only a seated evening is ever given a sheet.
   was = before else return true
   :seated(earlier) = was.stage else return true
@@ -433,4 +417,35 @@ fn is_table_kept(before: Evening?, after: Evening?, number: Int) -> Bool {
   saved.starts == was.starts
     and later.tables == earlier.tables
     and was.seated_at(number).all(id => saved.no_shows.has(id) == was.no_shows.has(id))
+}
+
+// A withdrawal clears a mark, which two of the rules have to allow.
+pub proof fn marks_fit_after_withdrawal(was: Evening, left: Evening, gone: Text) {
+  require if left.stage is :seated(later) and was.sign_ups.has(gone) {
+    was.stage is :seated(earlier)
+      and later.follows_withdrawal(earlier, gone)
+      and left.has_fitting_seating()
+      and not left.sign_ups.has(gone)
+      and left.no_shows == was.no_shows.filter(id => id != gone)
+  }
+
+  require left.starts == was.starts and (was.sign_ups.has(gone) or left == was)
+
+  claim if no_shows_have_seats(was) { no_shows_have_seats(left) }
+  claim if left.seating()?.tables == was.seating()?.tables {
+    every number: Int { is_table_kept(was, left, number) }
+  }
+
+  if not was.sign_ups.has(gone) { return }
+  (:seated(earlier), :seated(later)) = (was.stage, left.stage) else return
+  seating.lists_the_sign_ups(later, left.sign_ups, left.notice.table_limit)
+  prove not has_seat(left, gone)
+  prove every i, table in earlier.tables {
+    every it in table { it.player_id == gone or later.tables[i].has(it) }
+  }
+
+  prove every id in left.no_shows { was.no_shows.has(id) and id != gone }
+  prove every id in left.no_shows {
+    if has_seat(was, id) { has_seat(left, id) }
+  }
 }

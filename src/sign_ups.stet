@@ -76,6 +76,20 @@ pub fn withdraw_from_all(edit db: State, edit tx: Tx, player_id: Str) {
       }
     }
 
+    invariant every key: Text {
+      if (old db).evenings.row(key) is some(was) and db.evenings.row(key) is some(it) {
+        it.has_details_of(was)
+          and (it.stage is :canceled) == (was.stage is :canceled)
+          and (it == was or not it.sign_ups.has(player_id))
+      }
+    }
+
+    invariant every key: Text {
+      (old db).scored_tables(key).all(number => {
+        state.is_table_kept((old db).evenings.row(key), db.evenings.row(key), number)
+      })
+    }
+
     invariant every i in 0..done {
       db.evenings.row(ids[i]) is some(it)
         and (tx.now >= it.starts or not it.sign_ups.has(player_id))
@@ -95,12 +109,27 @@ fn take_off(edit db: State, edit tx: Tx, evening_id: Str, saved: Evening, player
       and letters.tell_unseated(_, _, evening_id, _) called
   }
 
+  // While the seating stands, whoever takes the chair is told, and nobody is told that it's gone.
+  claim if succeeds and db.evenings.row(evening_id)?.stage is some(:seated(_)) {
+    letters.tell_secretaries never called
+      and letters.tell_unseated never called
+      and if saved.seating()?.stand_in_for(player_id) is some(next) {
+        letters.tell_stand_in(_, _, evening_id, next.player_id) called
+      } else {
+        letters.tell_stand_in never called
+      }
+  }
+
   claim if succeeds and saved.sign_ups.has(player_id) {
     letters.tell_taken_off(_, _, evening_id, player_id) called
   }
 
   left = saved.without_sign_up(player_id)
-  if left.seating()?.tables != saved.seating()?.tables { sheets.check_none(db, evening_id) }
+  proof state.marks_fit_after_withdrawal(saved, left, player_id)
+  if saved.stage is :seated(confirmed) and left.seating()?.tables != confirmed.tables {
+    sheets.check_none(db, evening_id)
+  }
+
   if saved.stage is :seated(_) and left.stage is :open {
     letters.tell_secretaries(edit tx, evening_id)
     letters.tell_unseated(db, edit tx, evening_id, left)

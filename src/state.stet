@@ -12,7 +12,7 @@ import ./league/evening { Evening }
 import ./league/proposal
 import ./league/proposal { Basis, Proposal }
 import ./league/season { Season }
-import ./league/seating { Entrant, Seating }
+import ./league/seating { Entrant }
 import ./roles { Role }
 
 // A form shows the message that follows each `where`.

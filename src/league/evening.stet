@@ -170,10 +170,45 @@ pub fn Evening.without_sign_up(self, player_id: Text) -> Evening {
       and left.waiting == confirmed.waiting.filter(it => it.player_id != player_id)
   }
 
+  // It lapses just when they leave a table of three, and nobody is waiting.
+  claim if @stage is :seated(confirmed)
+      and confirmed.fits(@sign_ups, @notice.table_limit)
+      and confirmed.has_most_owed_first()
+      and @sign_ups.all_distinct(id => id) {
+    if confirmed.depends_on(player_id) {
+      result.stage is :open and result.earlier_tables == confirmed.player_ids()
+    } else {
+      result.stage is :seated(_)
+    }
+  }
+
+  // Whatever else happens, nobody else is sent to another table, and nobody jumps the queue.
+  claim if result.stage is :seated(_) {
+    every number: Int {
+      every id in @seated_at(number) { id == player_id or result.seated_at(number).has(id) }
+    }
+  }
+
+  claim every number: Int {
+    every id in result.seated_at(number) {
+      @seated_at(number).has(id)
+        or (@seated_at(number).has(player_id) and @seating()?.waiting.first()?.player_id == id)
+    }
+  }
+
+  // If it stands, it's as the store's rules ask.
+  claim if result.stage is :seated(left) and @sign_ups.has(player_id) {
+    @stage is :seated(confirmed)
+      and left.follows_withdrawal(confirmed, player_id)
+      and @sign_ups.first_where(id => not result.sign_ups.has(id)) == player_id
+      and result.has_fitting_seating()
+  }
+
   if not @sign_ups.has(player_id) { return self }
   sign_ups = @sign_ups.filter(id => id != player_id)
   left = Evening { ..self, sign_ups, revision: @revision + 1 }
   :seated(confirmed) = @stage else return left
+  proof seating.after_withdrawal(confirmed, @sign_ups, @notice.table_limit, player_id)
   unmarked = Evening { ..left, no_shows: @no_shows.filter(id => id != player_id) }
   rest = confirmed.without(player_id)
   if not rest.fits(sign_ups, @notice.table_limit) { return unmarked.reopened() }

@@ -50,6 +50,9 @@ pub fn Seating.player_ids(self) -> List<List<Text>> {
 
 // Whoever would take this player's chair. It's none if they have no chair, or if nobody is waiting.
 pub fn Seating.stand_in_for(self, player_id: Text) -> Entrant? {
+  claim result
+    == if @seated().any(it => it.player_id == player_id) { @waiting.first() } else { none }
+
   if @table_of(player_id) is none { return none }
   copy (try @waiting.first())
 }
@@ -60,20 +63,59 @@ pub fn Seating.depends_on(self, player_id: Text) -> Bool {
     and @tables.any(table => table.size == 3 and table.any(it => it.player_id == player_id))
 }
 
-// Everyone else stays at their table, even if that leaves it with two.
+// A waiting list is like this when it's confirmed, since it follows the queue, and keeps its order.
+pub spec fn Seating.has_most_owed_first(self) -> Bool {
+  every waiter in @waiting { @waiting[0].owed >= waiter.owed }
+}
+
 pub fn Seating.without(self, player_id: Text) -> Seating {
+  claim result.follows_withdrawal(self, player_id)
+
+  // Everyone else stays at their table, even if that leaves it with two.
+  claim result.tables.size == @tables.size
+  claim every i, table in @tables {
+    every it in table { it.player_id == player_id or result.tables[i].has(it) }
+  }
+
+  // The only new face is the first in line, at the table that they've left.
+  claim every i, table in @tables {
+    every it in result.tables[i] {
+      table.has(it) or (@waiting.first() == it and table.any(other => other.player_id == player_id))
+    }
+  }
+
   stand_in = @stand_in_for(player_id) else return Seating {
     tables: @tables.map(table => table.filter(it => it.player_id != player_id)),
     waiting: @waiting.filter(it => it.player_id != player_id),
   }
 
-  Seating {
-    tables: @tables.map(table => table.map(it => if it.player_id == player_id {
-      stand_in
+  tables = @tables.map(table => {
+    table.map(it => if it.player_id == player_id { stand_in } else { it })
+  })
+
+  Seating { tables, waiting: @waiting[1..].list() }
+}
+
+// Whether this is what `earlier` has to become when `gone` withdraws. The store's rules ask this,
+// so a mistake in `without` doesn't change them too.
+pub fn Seating.follows_withdrawal(self, earlier: Seating, gone: Text) -> Bool {
+  had_chair = earlier.tables.any(table => table.any(it => it.player_id == gone))
+  next = if had_chair { earlier.waiting.first() } else { none }
+  if @tables.size != earlier.tables.size { return false }
+  for i, table in earlier.tables {
+    expected = if next is some(stand_in) {
+      table.map(it => if it.player_id == gone { stand_in } else { it })
     } else {
-      it
-    })),
-    waiting: @waiting[1..].list(),
+      table.filter(it => it.player_id != gone)
+    }
+
+    if @tables[i] != expected { return false }
+  }
+
+  if next is none {
+    @waiting == earlier.waiting.filter(it => it.player_id != gone)
+  } else {
+    @waiting == earlier.waiting[1..]
   }
 }
 
