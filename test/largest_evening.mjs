@@ -1,6 +1,7 @@
 #!/usr/bin/env node
 // Runs the largest evening through the built server: 100 tables and 403 sign-ups, six weeks running.
 // Then it gives every table a sheet, at one more evening than the season requires.
+// Last, players drop out until a table would be left with two.
 import assert from "node:assert/strict";
 import { spawn } from "node:child_process";
 import { randomUUID } from "node:crypto";
@@ -87,6 +88,25 @@ async function score_evening(evening_id) {
   assert.deepEqual(sheets.flatMap(sheet => sheet.lines.map(line => line.result)), Array(4 * tables).fill(top_result));
 }
 
+// The last table's first chair is given up by its player, and then by each of the three who wait.
+async function drop_out(evening_id) {
+  const ids = seats => seats.map(seat => seat.player_id);
+  const chart = async () => (await call("schedule/one", { id: evening_id })).chart;
+  const before = await chart();
+  const expected = before.tables.map(table => ids(table.seats));
+  for (const next of [...ids(before.waiting), undefined]) {
+    const player_id = expected.at(-1).shift();
+    if (next) expected.at(-1).unshift(next);
+    await timed("sign_ups/vacancy", { evening_id, player_id });
+    await timed("sign_ups/withdraw", { evening_id, player_id });
+    assert.deepEqual((await chart()).tables.map(table => ids(table.seats)), expected);
+  }
+
+  // Retiring this one passes on a chair at the other evenings, and lapses this one.
+  await timed("players/set_active", { id: expected.at(-1)[0], is_active: false });
+  assert.ok(!(await chart()));
+}
+
 try {
   await wait_until_ready();
   await call("account/sign_in", admin);
@@ -118,6 +138,10 @@ try {
   assert.deepEqual(ranking.map(row => [row.place, row.total]), Array(sign_ups).fill([1, weeks * top_result]));
   const results = await timed("rankings/results", { season_id, player_id: player_ids[0] });
   assert.deepEqual(results.map(row => row.is_dropped), [...Array(weeks).fill(false), true]);
+
+  const coming = async () => (await call("schedule/coming", {})).filter(it => it.timing === "coming");
+  await drop_out((await coming())[0].id);
+  assert.deepEqual((await coming()).map(it => it.status), ["open", ...Array(weeks - 1).fill("seated")]);
 } finally {
   const has_stopped = new Promise(resolve => server.once("close", resolve));
   if (server.kill()) await has_stopped;
