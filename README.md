@@ -2,6 +2,8 @@
 
 An evening planner for a Skat league. The secretary posts evenings, and members sign up or withdraw. The app proposes tables of three or four that avoid repeat opponents, with a waiting list that favors whoever is behind, and the secretary confirms them. Members see their table, get it by mail, and see how many of the season's required evenings they still have to play.
 
+When a seated player drops out, the first on the waiting list takes their chair, and the tables stay as they are. That's also how a secretary puts in a stand-in on the night. The seating only lapses if a table would be left with two.
+
 Each table hands in its score sheet on the evening's page, and the secretary accepts it there. The Season page ranks the players by their best results on the accepted sheets.
 
 ## Starting it
@@ -24,7 +26,7 @@ The admin is a secretary, and can appoint more. Any admin can demote or disable 
 - Those who owe the most evenings sit first, then those who have waited most often, and then those who signed up first. The waiting list is in that order too, and a swap changes neither.
 - Those figures are what the season's evenings that start before this one add up to when the seating is confirmed. An evening counts for those who had a seat and weren't marked as no-shows.
 - A seating is only confirmed from a proposal, and not if the sign-ups have changed since, even if they changed back.
-- Until a seating is taken back, it keeps its tables, its figures and the order of its waiting list, and only loses those who withdraw from that list.
+- Until a seating is taken back, it only changes when someone withdraws. Their chair, if they had one, goes to the first on the waiting list, and to nobody else. Everyone else keeps their table and its number, their figures and their order on that list.
 - A no-show is marked only for someone who had a seat, once the evening has begun, and no mark follows an evening to another time.
 - Only an open evening takes a sign-up. A retired player is taken off the evenings that haven't begun, and isn't signed up or carried along when one is put off.
 - A member changes nobody's sign-up but their own, and only before the evening begins. Only a secretary changes the roster, a season or a proposal.
@@ -39,7 +41,8 @@ These are proved of the functions that do the work.
 - The seating that's confirmed is the proposal whose version the secretary sent, and they're shown each version with that proposal's chart, under the players' own names. Every proposal is saved under a new id. That the store never repeats an id is taken on trust, and a check on each save refuses a proposal that changes without a later one. That the page draws the chart and sends its version is only tested.
 - Proposing gives a seating that meets the rules about tables and the queue, with at least one table if three have signed up.
 - Nothing at a later evening puts a proposal out of date, or changes who waits in a new one, or in what order.
-- A seating stands when someone withdraws from its waiting list, and lapses when someone gives up a seat. The one function that withdraws players, which retiring uses too, then always asks for the secretaries and the unseated players to be mailed. It also asks for a mail to whoever it withdraws. Finding the unseated players, leaving out someone who withdrew themselves, and delivery are only tested.
+- A withdrawal lapses a seating just when it's from a table of three, with nobody waiting. That takes the first in line to owe as much as anyone behind them, which the rules above see to. A player who is withdrawn from a seating loses their no-show mark, and nobody else's changes. That the page's questions say what will happen is only tested.
+- The one function that withdraws players, which retiring uses too, asks for a mail to whoever it withdraws, and to whoever takes their chair. It asks for the secretaries and the unseated players to be mailed when the seating lapses, and never while it stands. Finding the unseated players, leaving out someone who withdrew themselves, and delivery are only tested.
 - What a player has still to play is counted from the evenings that have begun and count for them. That the standings pass it the right season, and show its answer, is only tested.
 - A player whose seat counts is given the number of the table that they're seated at. That the schedule, the page and the mail pass it on is only tested.
 - The mail that asks for a new seating is only written for someone who is a secretary as it's sent, and any other mail about an evening only for a player who is signed up for it, with one exception. A mail about being withdrawn is only written for that player's own account, and says that they're no longer signed up just when that's so. That a mail is written at all is only tested.
@@ -48,14 +51,14 @@ These are proved of the functions that do the work.
 - A line's figures are taken just when they're within the limits, with a game won behind points above zero and a game lost behind points below. A result is worked out as NOTES.md says, by one function that the server and the form share.
 - Apart from the rules, two functions are there to open a sheet's lines. One gives an unaccepted sheet's only for a secretary or someone seated at that table, and the other, which the ranking uses, gives only an accepted sheet's. That no reply passes them on to anyone else is only tested.
 - Given each player's results, a total is the sum of the best, as many as are required or all that there are, and of equal ones the later is dropped. Each player is listed once, the highest total is first, and a place is one more than the number of higher totals. Gathering a season's results from its sheets, listing equal totals by name, and showing them are only tested.
-- A newcomer gets one fixed refusal from the schedule, the seasons, the standings, the sheets, the ranking and signing up, whatever is saved. That covers the exports that src/privacy.stet lists.
+- A newcomer gets one fixed refusal from the schedule, the seasons, the standings, the sheets, the ranking, signing up and withdrawing, whatever is saved. That covers the exports that src/privacy.stet lists.
 
-The proofs trust Stet's store, and its sign-in to say who is calling and with what role. They go by an evening's saved start, and working that out from its date, time and zone is only tested. They say nothing of a call that panics, which saves nothing. A seating that an earlier release proposed or confirmed is checked at start-up for its tables and its players, and that those it lists as owing most sit. How its ties were broken isn't checked, and nor are the figures in one that's confirmed.
+The proofs trust Stet's store, and its sign-in to say who is calling and with what role. They go by an evening's saved start, and working that out from its date, time and zone is only tested. They say nothing of a call that panics, which saves nothing. A seating that an earlier release proposed or confirmed is checked at start-up for its tables and its players, and that those it lists as owing most sit. The order of its waiting list and how its ties were broken aren't checked, and nor are the figures in one that's confirmed.
 
 ## What's only tested
-- That a valid request is accepted. A server that refused everything would keep the rules above, so generated seasons are run on the server and on a plain model. The two have to agree on what's refused, who sits, who waits, everyone's standing, the sheets that a member sees, the ranking and the evenings that lack a sheet.
-- That data from before there were scores still opens. src/before_scores/ has a small store that that release saved in a scene.
-- Avoiding repeat opponents is a search, which may miss the best answer. Tests compare it with trying every seating, for up to ten players, and run 403 sign-ups through the built server, with 100 sheets an evening.
+- That a valid request is accepted. A server that refused everything would keep the rules above, so generated seasons are run on the server and on a plain model. The two have to agree on what's refused, who sits, who waits, who takes which chair, everyone's standing, the sheets that a member sees, the ranking and the evenings that lack a sheet.
+- That data from before there were scores still opens. src/before_scores/ has a small store that that release saved in a scene. In the same way, src/before_stand_ins/ has a seating that lapsed before chairs were passed on.
+- Avoiding repeat opponents is a search, which may miss the best answer. Tests compare it with trying every seating, for up to ten players, and run 403 sign-ups through the built server, with 100 sheets an evening and players dropping out.
 - Moving as few players as possible after a lapse is compared with trying every seating for up to ten players, and with a count of the fewest moves for up to 66.
 - Who gets which record on the roster is compared with a plain model, for nine spellings of each name. That no player is given a name that reads like another's is also checked on every change.
 - The mail is tested in generated runs where the relay goes down and comes back. For a player who stays signed up, the last mail says whether to come, and where. Whoever comes and goes, a player's last mail gives no table but their own, unless they withdrew themselves. Each move is mailed with the old and the present time and place.
