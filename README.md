@@ -20,40 +20,64 @@ Two evenings can't start at the same moment unless one is canceled. That's the o
 The admin is a secretary, and can appoint more. Any admin can demote or disable any other. NOTES.md has the league's rules.
 
 ## What's proved
-`stet prove` shows these for every change that the server can make. They're also checked as each one is saved.
-- Every confirmed table has three or four players, an evening uses no more tables than it has, and no other choice of tables would seat more.
-- A confirmed seating has just those who signed up, each seated or waiting. Nobody is signed up twice, and sign-ups stay in the order that they were made.
+### Of every change that the server saves
+`stet prove` shows that no change breaks these. They're also checked as each one is saved.
+
+**Seatings**
+- Every confirmed table has three or four players, counting any no-shows. An evening uses no more tables than it has, and no other choice of tables would seat more.
+- A confirmed seating has just those who signed up, each seated or waiting.
 - Those who owe the most evenings sit first, then those who have waited most often, and then those who signed up first. The waiting list is in that order too, and a swap changes neither.
-- Those figures are what the season's evenings that start before this one add up to when the seating is confirmed. An evening counts for those who had a seat and weren't marked as no-shows.
+- That order goes by the season's earlier evenings, as they stand when the seating is confirmed. It isn't worked out again if they change. An evening counts for those who had a seat and weren't marked as no-shows.
 - A seating is only confirmed from a proposal, and not if the sign-ups have changed since, even if they changed back.
-- Until a seating is taken back, it only changes when someone withdraws. Their chair, if they had one, goes to the first on the waiting list, and to nobody else. Everyone else keeps their table and its number, their figures and their order on that list.
-- A no-show is marked only for someone who had a seat, once the evening has begun, and no mark follows an evening to another time.
-- Only an open evening takes a sign-up. A retired player is taken off the evenings that haven't begun, and isn't signed up or carried along when one is put off.
+- While a seating stands, it only changes when someone withdraws. Their chair, if they had one, goes to the first on the waiting list, and to nobody else. Everyone else keeps their table and its number, or their order on the list, and what they're shown as owing there. That a seating is never taken back without cause is only tested.
+
+**Sign-ups and evenings**
+- Nobody is signed up twice, and sign-ups stay in the order that they were made. Only an open evening takes one.
 - A member changes nobody's sign-up but their own, and only before the evening begins. Only a secretary changes the roster, a season or a proposal.
-- Once a seated evening is over, only its no-shows and its sheets change. An evening is canceled before it's deleted, and a player is never removed.
-- No change makes two evenings that aren't canceled start at the same moment. A pair that an earlier release saved stays.
+- A retired player is taken off the evenings that haven't begun, and can't be signed up. An evening isn't moved while they're on it. A player is never removed from the roster.
+- Only someone who had a seat is marked as a no-show, and only once the evening has begun. No mark follows an evening to another time.
+- Once a seated evening is over, only its no-shows and its sheets change. An evening is canceled before it's deleted.
+- No change makes two evenings start at the same moment, unless one is canceled. A pair that an earlier release saved stays.
 - No two seasons share a day, and an evening is on one of its season's days.
-- A sheet is only saved once its evening has begun, with a line for each of three or more who sat at its table and came, and no other. While it's there, the evening keeps its start and its tables, and that table keeps its no-shows.
+
+**Score sheets**
+- A table only gets a sheet once its evening has begun, and if at least three came. The sheet has a line for each who came, and for nobody else.
+- While a table has a sheet, it keeps its no-shows, and the evening keeps its start and all its tables.
 - A member only hands in or replaces the sheet of a table that they came to, until it's accepted or the evening is over. Only a secretary accepts or removes a sheet, or changes an accepted one.
-- A change to a sheet changes no evening, proposal, season or player, and those alone decide what anyone owes, who sits and who waits.
+- A change to a sheet changes nothing that decides what anyone owes, who sits or who waits.
 
-These are proved of the functions that do the work.
-- The seating that's confirmed is the proposal whose version the secretary sent, and they're shown each version with that proposal's chart, under the players' own names. Every proposal is saved under a new id. That the store never repeats an id is taken on trust, and a check on each save refuses a proposal that changes without a later one. That the page draws the chart and sends its version is only tested.
-- Proposing gives a seating that meets the rules about tables and the queue, with at least one table if three have signed up.
+### Of one step at a time
+Each of these is proved of the function that does the job. That the rest of the server gives it the right data and uses its answer is only tested, and so is all that the page shows and sends.
+
+**Seatings**
+- A proposal meets the rules above about tables and who sits first, and has at least one table if three have signed up.
 - Nothing at a later evening puts a proposal out of date, or changes who waits in a new one, or in what order.
-- A withdrawal lapses a seating just when it's from a table of three, with nobody waiting. That takes the first in line to owe as much as anyone behind them, which the rules above see to. A player who is withdrawn from a seating loses their no-show mark, and nobody else's changes. That the page's questions say what will happen is only tested.
-- The one function that withdraws players, which retiring uses too, asks for a mail to whoever it withdraws, and to whoever takes their chair. It asks for the secretaries and the unseated players to be mailed when the seating lapses, and never while it stands. Finding the unseated players, leaving out someone who withdrew themselves, and delivery are only tested.
-- What a player has still to play is counted from the evenings that have begun and count for them. That the standings pass it the right season, and show its answer, is only tested.
-- A player whose seat counts is given the number of the table that they're seated at. That the schedule, the page and the mail pass it on is only tested.
-- The mail that asks for a new seating is only written for someone who is a secretary as it's sent, and any other mail about an evening only for a player who is signed up for it, with one exception. A mail about being withdrawn is only written for that player's own account, and says that they're no longer signed up just when that's so. That a mail is written at all is only tested.
-- Apart from the rules, only a function that answers just to secretaries can look inside a saved proposal. That members can't tell there is one is only tested, since src/state.stet could be given another way to look it up.
-- Saving, accepting or removing a sheet only goes through if the caller sent the version, the seats and the no-shows that the table has now, and it changes no other sheet. A line is saved with figures that were sent for its player, and accepting changes none. That a sheet which changes gets a new version is checked on every save. That the page sends what it showed is only tested.
-- A line's figures are taken just when they're within the limits, with a game won behind points above zero and a game lost behind points below. A result is worked out as NOTES.md says, by one function that the server and the form share.
-- Apart from the rules, two functions are there to open a sheet's lines. One gives an unaccepted sheet's only for a secretary or someone seated at that table, and the other, which the ranking uses, gives only an accepted sheet's. That no reply passes them on to anyone else is only tested.
-- Given each player's results, a total is the sum of the best, as many as are required or all that there are, and of equal ones the later is dropped. Each player is listed once, the highest total is first, and a place is one more than the number of higher totals. Gathering a season's results from its sheets, listing equal totals by name, and showing them are only tested.
-- A newcomer gets one fixed refusal from the schedule, the seasons, the standings, the sheets, the ranking, signing up and withdrawing, whatever is saved. That covers the exports that src/privacy.stet lists.
+- The seating that's confirmed is the proposal that the secretary was sent, with the players under their own names. Proposals are told apart by a version, and that each change gets a new one is checked on every save.
+- A withdrawal lapses a seating when it's from a table of three with nobody waiting, and at no other time.
+- A player who is withdrawn from a confirmed seating loses their no-show mark, and nobody else's changes.
+- A player who has a seat, and isn't a no-show, is given the number of their own table.
+- What a player has still to play is what the season requires, less the evenings that have begun and count for them.
 
-The proofs trust Stet's store, and its sign-in to say who is calling and with what role. They go by an evening's saved start, and working that out from its date, time and zone is only tested. They say nothing of a call that panics, which saves nothing. A seating that an earlier release proposed or confirmed is checked at start-up for its tables and its players, and that those it lists as owing most sit. The order of its waiting list and how its ties were broken aren't checked, and nor are the figures in one that's confirmed.
+**Scores**
+- Saving, accepting or removing a sheet is refused unless the sheet, the seats and the no-shows are as the caller saw them. It changes no other sheet. Sheets have versions too, which are checked in the same way.
+- A player's line is saved with the figures that were sent for them, and accepting changes none.
+- A line's figures are taken if they're within the limits in NOTES.md, and refused if not. Points above zero need a game won, and points below zero a game lost. A result is worked out as NOTES.md says.
+- A total is the sum of a player's best results, up to as many as the season requires. Of equal results, the later is dropped.
+- The ranking has each player once, with the highest total first. A place is one more than the number of higher totals. Listing equal totals by name is only tested.
+
+**Who is told what**
+- A newcomer gets one fixed refusal from the schedule, the seasons, the standings, the sheets, the ranking, signing up and withdrawing. That covers the calls that src/privacy.stet lists.
+- A proposal is only opened for a secretary. That members can't tell there is one is only tested.
+- An unaccepted sheet's figures are only opened for a secretary or someone seated at that table, and never for the ranking.
+- A mail that asks for a new seating is only written for someone who is a secretary at that moment.
+- A mail about being withdrawn is only written for that player's own account, and says that they're no longer signed up only while that's so. Any other mail about an evening is only written for a player who is signed up for it.
+- A withdrawal starts the mail to the player who left, and to whoever takes their chair. It starts the mail to the secretaries and the unseated players only if the seating lapses. Whether any mail then goes out, and which table it gives, are only tested.
+
+### What the proofs leave out
+- They trust Stet's store, and its sign-in to say who is calling and with what role.
+- They go by an evening's saved start. Working that out from its date, time and zone is only tested.
+- They say nothing of a call that panics, which saves nothing.
+- A seating that an earlier release saved is only checked, at start-up. It has to have proper tables and the right players, and to seat those whom it lists as owing most. The order of its waiting list and its ties aren't checked, and nor is what a confirmed one says that they owed. If that list is out of order, a withdrawal could lapse the seating.
 
 ## What's only tested
 - That a valid request is accepted. A server that refused everything would keep the rules above, so generated seasons are run on the server and on a plain model. The two have to agree on what's refused, who sits, who waits, who takes which chair, everyone's standing, the sheets that a member sees, the ranking and the evenings that lack a sheet.
