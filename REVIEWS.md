@@ -33,3 +33,42 @@ Each of these follows NOTES.md, and I saw each happen. The first two are its ope
 9. **The reminder about a season's last sheets goes at midnight,** if the evening is on its last day and a later season exists. That was five hours after the start, with the sheet still missing.
 10. **A newcomer can take over a record unnoticed.** Someone who joins as "weiss" and is let in with the name as it's filled in gets the record of Weiß, who has no account. The dialog doesn't say that the name matches anyone.
 11. **A withdrawal isn't refused for being stale.** Two at a table of four are both told that the other three will play on. If both answers arrive together, the seating lapses with no warning. I showed this through the server's calls, and the gap on the page is one round trip.
+
+## 2027-01-09, a second review, of 8950760
+I looked where the review above didn't, and found three small bugs. I found no lost data, no panic, and no way to see or change what isn't yours. The code hasn't changed since that review, and I didn't try its findings again.
+
+### What I tried
+- **Accounts and two secretaries, in scenes:** invitations that are repeated, expired or sent to the wrong address. A secretary who is unlinked, demoted or disabled with a tab open. Two who post or edit an evening at once, quick sign-ups on a slow network, and a reload with a sheet half typed.
+- **The calendar:** two evenings on one day, a page left open past the start, canceling and putting back a seated evening, seating one that's over, and joining after a season has ended.
+- **The built server in Chromium:** printing, dark mode, long names at 360 px, and another time zone. A double click or tap on a waiting player's Withdraw took off only that player. With 100 tables and 99 sheets, the evening's page opened in 1.5 s.
+- **Repeat opponents, against a search of my own:** 122 evenings in nine leagues of 8 to 45 players. It beat the proposal at seven of them, by two repeats at most.
+- **Running it:** a second server on the same data and a journal that's cut short are both refused. Data behind a link, a SITE_URL with a path, and mail that's half set up.
+
+### Bugs
+**1. On a day with two evenings, the home page sends a player to the earlier one's table.**
+- Input: March 2 has evenings at 14:00 and 19:00, with two tables each, which README.md allows. The same eight are seated at both. Ann has table 1 and then table 2, with Bo, Gus and Hal. She opens the home page at 18:45, and again at 19:30.
+- Right: "Your next evening" gives table 2, at least once the later evening has begun. SPEC.md says that members see their table, and this card is where they look for it.
+- Seen: both times it says "Table 1", "With bo, cy, and di", above a link to the 2:00 PM evening. Only the list below it gives table 2.
+
+**2. The printed standings have no headings over their figures.**
+- Input: print the Season page. I used Chromium's print styles, at 740 and 800 px wide.
+- Right: the Progress table keeps its headings, as the ranking above it does. Without them, nobody can tell "Still to play" from "Played", "Booked" or "Waited".
+- Seen: every heading but "Progress" is blank, so a row reads "Gerda Voß 12 0 0 1 0".
+
+**3. A secretary whose account is unlinked doesn't wait to be let in, though the page says that they will.**
+- Input: Bo is a secretary, and on the roster. The admin chooses "Unlink account" for him, is told that "bo@example.com waits to be let in again", and presses Unlink.
+- Right: the question is true, or it says that he stays a secretary. For a member, unlinking shuts them out of the league, and the same words promise that here.
+- Seen: he isn't under "Waiting to be let in", so the admin has no "Let in" to press. He still sees everyone's address, and takes his record back himself with "I play too".
+
+### For the owner to decide
+I saw each of these happen. None breaks a rule in README.md or NOTES.md.
+
+1. **A late seating is permanent at one press.** Confirming a seating for an evening that's over asks nothing, and it can't be reopened. If the tables aren't those that were played, the real sheet is refused for good, as in "flo didn't play at this table." That's the way back from a lapse that nobody noticed, so it will come up.
+2. **An evening that was called off by phone counts as played.** Twelve hours after its start it can't be canceled. The secretary can only mark each player as a no-show, and whoever waited keeps that credit.
+3. **One player can be seated in two places at once.** Evenings at 19:00 and 19:01 in different halls took the same four with no warning. With two required, Ann was told "All required evenings played" an hour later.
+4. **On a phone, a newcomer's address is cut off where it matters.** At 360 px the list shows "gerda.voss.altenburg@exampl…", and the dialog that lets her in shows no address. A stranger can type any name, so the address is all that tells them from the real Gerda, whose record they'd get.
+5. **Canceling throws away a confirmed seating, and its question doesn't say so.** It only says "It won't count for anyone." "Put it back on" then gives an evening that needs a new seating.
+6. **Sending an invitation again can take away a role.** Ann is invited as a secretary, and her link expires. The admin enters her name and address again and leaves the role as it's filled in, and she's now a member.
+7. **Escape throws away a half-typed sheet,** with no question.
+8. **Names with an umlaut are listed last.** The roster, the standings and equal totals have Zander before Ärmel and Özdemir. Sorting the standings by their Player column gives the usual order.
+9. **People are told that they owe evenings that they can't play.** A retired player's home page says "Sign up for an evening" and "8 evenings still to play", and not that they've retired. Someone who joins after a season has ended is listed in it as owing all its evenings.
