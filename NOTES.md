@@ -1,8 +1,7 @@
 # Notes
 
 ## Open questions
-- **What should happen when someone leaves a table of three, and nobody is waiting?** The ticket on drop-outs says that the others play on, but every table has to have three or four players. That rule is kept, so in just this case the whole seating lapses, and the secretary has to confirm another. The page says so before the withdrawal.
-- **Should a stand-in be allowed once another table has handed in its sheet?** The rule that no seated player is withdrawn while the evening has a sheet is kept, so the secretary has to remove the sheets first, even those of tables that wouldn't change.
+There are none.
 
 ## Rules that must always hold
 
