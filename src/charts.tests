@@ -6,6 +6,8 @@ import ./main { play }
 import ./people { invited }
 import ./players { member }
 import ./proposals { confirmed, proposed, seated, tables_seen }
+import ./seasons { wait_until }
+import ./sheets { Night, league_of, the_sheet }
 import ./sign_ups { add_players, sign_up_all }
 
 pub fn at_table(tab: BrowserTab, number: Int) -> Text {
@@ -189,5 +191,53 @@ test "Reopen doesn't take back a seating that was confirmed while it was asking"
     wait(15s)
     for step in ["Manage", "Reopen sign-ups", "Reopen"] { desk.click(step) }
     expect confirmed(secretary, id) == "none"
+  })
+}
+
+const is_it_final = "Confirm this seating for good?"
+
+// Eight have signed up for March 2, which has two tables and hasn't been seated.
+fn unseated_march_2() -> Night {
+  names = "ann bo cy di ed flo gus hal"
+  league = league_of(names)
+  id = posted(league.client("secretary"), "2027-03-02")
+  sign_up_all(league.client("secretary"), id, names.split(' ').list().map(it => league.id_of(it)))
+  Night { ..league, id }
+}
+
+test "a seating for an evening that's over is asked about, and can be put right first"
+    with scenarios, test_tabs {
+  play(() => {
+    night = unseated_march_2()
+    secretary = night.client("secretary")
+    wait_until("03-03T10:00")
+    desk = secretary.open_tab("/evenings/{night.id}")
+    for step in ["Propose a seating", "Confirm seating"] { desk.click(step) }
+    expect confirmed(secretary, night.id) == "none" and desk.is_visible(is_it_final)
+    expect desk.is_visible(
+      "This evening is over, so its seating can't be changed afterward. The tables have to be those that were played, or their score sheets can't be entered."
+    )
+
+    desk.click("Keep the proposal")
+    expect confirmed(secretary, night.id) == "none" and at_table(desk, 1) == "ann bo cy di"
+    for step in ["Swap di", "Swap flo", "Confirm seating", "Confirm for good"] { desk.click(step) }
+    expect confirmed(secretary, night.id) == "ann bo cy flo | di ed gus hal"
+    night.save("secretary", the_sheet.replace("di", "flo"))
+    expect night.results() == "ann 1022, bo 538, cy 24, flo 240"
+  })
+}
+
+test "Confirm asks nothing during the evening, but does on a page that's left open until it's over"
+    with scenarios, test_tabs {
+  play(() => {
+    night = unseated_march_2()
+    wait_until("03-02T20:00")
+    desk = night.client("secretary").open_tab("/evenings/{night.id}")
+    desk.click("Propose a seating")
+    is_left_open = each(false, true)
+    if is_left_open { wait_until("03-03T07:30") }
+    desk.click("Confirm seating")
+    expect desk.is_visible(is_it_final) == is_left_open
+    expect (confirmed(night.client("secretary"), night.id) == "none") == is_left_open
   })
 }

@@ -1,5 +1,5 @@
 import test_tabs { css }
-import server/scenarios { TestClient }
+import server/scenarios { TestClient, wait }
 import ./account { joined, signed_in }
 import ./main { play }
 import ./players { member }
@@ -15,6 +15,12 @@ pub fn spring(required_evenings: Int = 3) -> SeasonDetails {
     required_evenings,
     time_zone: "Europe/Berlin",
   }
+}
+
+// Waits until Berlin's clocks show this, as in "03-02T19:00". Summer time isn't allowed for.
+pub fn wait_until(day_and_time: Str) {
+  moment = time.parse("2027-{day_and_time}:00+01:00") else panic("that isn't a time")
+  wait(moment - Clock.now())
 }
 
 pub fn running(name: Str, first: Str, last: Str) -> SeasonDetails {
