@@ -241,3 +241,25 @@ test "Confirm asks nothing during the evening, but does on a page that's left op
     expect (confirmed(night.client("secretary"), night.id) == "none") == is_left_open
   })
 }
+
+// The evening is over at 07:00. A screen can't know when its press will reach the server.
+test "whenever Confirm is pressed, it asks just if the seating would be final"
+    with scenarios, test_tabs {
+  set_time_limit(3m)
+  play(() => {
+    secretary = open_league()
+    id = posted(secretary, "2027-03-01")
+    sign_up_all(secretary, id, add_players(secretary, "A B C"))
+    _ = proposed(secretary, id)
+    wait_until("03-02T06:59")
+    desk = secretary.open_tab("/evenings/{id}")
+    (pressed_after, delay) = (each(0s, 57s, 61s), each(1s, 5s))
+    wait(pressed_after)
+    desk.set_network(:late_request(delay), only: "/_calls/proposals/confirm")
+    desk.click("Confirm seating")
+    wait(15s)
+    is_over = pressed_after + delay > 1m
+    expect desk.is_visible(is_it_final) == is_over
+    expect confirmed(secretary, id) == if is_over { "none" } else { "A B C" }
+  })
+}

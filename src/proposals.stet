@@ -66,12 +66,14 @@ export mutation swap(
   save(edit db, edit tx, evening_id, draft.basis, seating)
 }
 
+// `may_be_final` says that the secretary has been told that it can't be taken back, and has agreed.
 export mutation confirm(
   staff: Staff,
   edit db: State,
   edit tx: Tx,
   evening_id: Text,
   version: Seen<Text>,
+  may_be_final: Bool = false,
 ) {
   // What's confirmed is the proposal that has the version that the secretary was shown.
   claim if succeeds {
@@ -79,6 +81,9 @@ export mutation confirm(
       and draft.version == version.value
       and db.evenings.row(evening_id)?.stage == :seated(draft.seating)
   }
+
+  // Nobody is left with a seating that they can't change, unless they've agreed to that.
+  claim if succeeds and not may_be_final { db.evenings.row(evening_id)?.is_final(tx.now) == false }
 
   viewer = access.viewer(db, User.of_staff(staff))
   saved = open_evening(db, evening_id, tx.now)
