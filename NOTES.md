@@ -24,6 +24,7 @@ There are none.
 - A withdrawal never puts another seated player at a different table.
 - The secretary can't confirm a seating if the sign-ups have changed since it was proposed.
 - The seating that's confirmed is the one that the secretary was looking at.
+- The page never confirms a seating for an evening that's over without asking.
 
 ### The record
 - Nobody is signed up twice for one evening, and sign-ups stay in the order that they were made.
@@ -55,6 +56,7 @@ There are none.
 - Posting an evening, moving one to another time or putting one back on is refused if another that isn't canceled starts then, in any season. That goes for moving a canceled one too. A pair that an earlier release saved can still be edited and seated, and neither counts as before the other.
 - An evening has to be canceled before it's deleted, and unless it's over, the mail to its players has to have gone. A season has to have no evenings.
 - A secretary can change the sign-ups and the seating until the evening is over. One that was never seated can be seated at any time afterward, and counts for nobody until then.
+- Confirming a seating only asks first if the evening is over when the press reaches the server. The question says that the seating can't be changed afterward, and that its tables have to be those that were played. Declining keeps the proposal.
 - A canceled evening takes no new sign-ups, and keeps those that it had in case it's put back on.
 - A player who retires is taken off every evening that hasn't begun, and can't be signed up. They can still look at the league until their account is disabled.
 - Putting off an evening that has begun is refused if someone on it has retired since, until the secretary withdraws them. They would otherwise take a seat from someone who still plays.

@@ -15,6 +15,8 @@ Open http://127.0.0.1:8081 and sign in. Start a season under Season, add or invi
 
 Seat the evenings in the order that they start. Who sits goes by the earlier evenings alone, so seating them out of order can put the same people first twice.
 
+An evening is over 12 hours after its start. It can still be seated then, but that seating can't be changed afterward, so the page asks first. Swap players until the tables are those that were played, or their sheets can't be entered. A swap can't change who waits, or the size of a table.
+
 Two evenings can't start at the same moment unless one is canceled. That's the only limit: evenings at different times on one day are allowed, however close, and both count for a player who is seated at both.
 
 The admin is a secretary, and can appoint more. Any admin can demote or disable any other. NOTES.md has the league's rules.
@@ -53,6 +55,7 @@ Each of these is proved of the function that does the job. That the rest of the 
 - A proposal meets the rules above about tables and who sits first, and has at least one table if three have signed up.
 - Nothing at a later evening puts a proposal out of date, or changes who waits in a new one, or in what order.
 - The seating that's confirmed is the proposal that the secretary was sent, with the players under their own names. Proposals are told apart by a version, and that each change gets a new one is checked on every save.
+- A seating for an evening that's over is only confirmed by a call that says that the secretary has agreed to its being final. That the page asks them before it says so is only tested.
 - A withdrawal lapses a seating when it's from a table of three with nobody waiting, and at no other time.
 - A player who is withdrawn from a confirmed seating loses their no-show mark, and nobody else's changes.
 - A player who has a seat, and isn't a no-show, is given the number of their own table.

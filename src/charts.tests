@@ -253,7 +253,8 @@ test "whenever Confirm is pressed, it asks just if the seating would be final"
     _ = proposed(secretary, id)
     wait_until("03-02T06:59")
     desk = secretary.open_tab("/evenings/{id}")
-    (pressed_after, delay) = (each(0s, 57s, 61s), each(1s, 5s))
+    pressed_after = each(0s, 58s, 59s, 61s)
+    delay = 1.5s  // After two seconds, the page would send it again.
     wait(pressed_after)
     desk.set_network(:late_request(delay), only: "/_calls/proposals/confirm")
     desk.click("Confirm seating")
@@ -261,5 +262,25 @@ test "whenever Confirm is pressed, it asks just if the seating would be final"
     is_over = pressed_after + delay > 1m
     expect desk.is_visible(is_it_final) == is_over
     expect confirmed(secretary, id) == if is_over { "none" } else { "A B C" }
+  })
+}
+
+test "agreeing to a final seating doesn't confirm a swap that was made while it was asking"
+    with scenarios, test_tabs {
+  play(() => {
+    (secretary, (other, _)) = (open_league(), invited("bo", :secretary))
+    (id, six) = (posted(secretary, "2027-03-01"), add_players(secretary, "A B C D E F"))
+    sign_up_all(secretary, id, six)
+    wait_until("03-02T10:00")
+    seen = proposed(other, id)
+    desk = secretary.open_tab("/evenings/{id}")
+    desk.click("Confirm seating")
+    other.send(Server.proposals.swap(id, seen, six[0], six[5]))
+    wait(each(0s, 15s))  // The screen may have heard of it, or not.
+    desk.click("Confirm for good")
+    expect confirmed(secretary, id) == "none"
+    wait(15s)
+    for step in ["Confirm seating", "Confirm for good"] { desk.click(step) }
+    expect confirmed(secretary, id) == "B C F | A D E"
   })
 }

@@ -88,6 +88,11 @@ export mutation confirm(
   viewer = access.viewer(db, User.of_staff(staff))
   saved = open_evening(db, evening_id, tx.now)
   draft = up_to_date(db, viewer, evening_id, saved, version)
+  if saved.timing(tx.now) is :over and not may_be_final {
+    fail calls.invalid("That evening is over, so its seating couldn't be changed afterward.")
+      .with_code("would_be_final")
+  }
+
   db.evenings.put(evening_id, saved.seated_by(draft.seating))
   db.remove_proposal(evening_id)
   letters.tell_players(db, edit tx, evening_id, saved)

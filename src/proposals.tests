@@ -80,13 +80,15 @@ test "a later evening costs nobody their seat at an earlier one, even once it's 
     _ = seated(secretary, "2027-03-09", six[..3], 1)
     secretary.send(Server.proposals.reopen(id, tables_seen(secretary, id)))
     secretary.send(Server.sign_ups.withdraw(id, six[3]))
-    wait(each(0s, 24h * 9))
+    is_over = each(false, true)
+    if is_over { wait(24h * 9) }
     desk = secretary.open_tab("/evenings/{id}")
     desk.click("Propose a seating")
     expect proposed_figures(secretary, id) == "A8 B8 C8 E8 + F8"
     expect desk.texts(css(".sign-ups small")) == List.filled(5, Text("Owes 8"))
     expect desk.texts(css(".sign-ups li:has(.badge) b")) == ["F"]
     desk.click("Confirm seating")
+    if is_over { desk.click("Confirm for good") }
     expect confirmed(secretary, id) == "A B C E + F"
   })
 }
@@ -351,7 +353,7 @@ test "an evening whose seating lapsed unnoticed can be seated afterward, and is 
     wait(48h)
     expect ann.send(Server.sign_ups.add(id, ann_id)) fails e and e.kind is :forbidden
     desk = secretary.open_tab("/evenings/{id}")
-    for step in ["Propose a seating", "Confirm seating"] { desk.click(step) }
+    for step in ["Propose a seating", "Confirm seating", "Confirm for good"] { desk.click(step) }
     expect confirmed(ann, id) == "A B C D + E" and not desk.is_visible("Manage")
 
     notice = notice_for("2027-03-01")

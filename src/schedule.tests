@@ -23,7 +23,7 @@ type Step =
   | sign_up(Who)
   | withdraw(Who)
   | propose
-  | confirm
+  | confirm(may_be_final: Bool)
   | propose_and_confirm
   | reopen
   | cancel
@@ -235,14 +235,16 @@ fn Model.take_step(edit self, number: Night, step: Step) -> Bool {
       if not is_open or night.sign_ups.size < 3 { return false }
       night.proposed_on = @grounds(night)
     }
-    :confirm => {
+    :confirm(may_be_final) => {
       if not is_open or night.proposed_on != @grounds(night) { return false }
+      if @hour >= night.starts_at_hour + 12 and not may_be_final { return false }
       (line, seats) = (@queue(night), most_seats(night.sign_ups.size, night.tables))
       (night.sitting, night.waiting) = (line[..seats].list(), line[seats..].list())
       night.no_shows.retain(who => line[..seats].has(who))
       night.proposed_on = none
     }
-    :propose_and_confirm => return @take_step(number, :propose) and @take_step(number, :confirm)
+    :propose_and_confirm =>
+      return @take_step(number, :propose) and @take_step(number, :confirm(true))
     :reopen => night.take_back()
     :cancel => {
       night.take_back()
@@ -315,10 +317,10 @@ fn League.take_step(self, number: Night, step: Step) {
     :sign_up(who) => client.send(Server.sign_ups.add(id, @players[who]))
     :withdraw(who) => client.send(Server.sign_ups.withdraw(id, @players[who]))
     :propose => client.send(Server.proposals.propose(id))
-    :confirm => @confirm(id)
+    :confirm(may_be_final) => @confirm(id, may_be_final)
     :propose_and_confirm => {
       client.send(Server.proposals.propose(id))
-      @confirm(id)
+      @confirm(id, may_be_final: true)
     }
     :reopen => client.send(Server.proposals.reopen(id, tables_seen(client, id)))
     :cancel => client.send(Server.evenings.cancel(id, Seen.of(notice)))
@@ -342,9 +344,9 @@ fn League.take_step(self, number: Night, step: Step) {
   }
 }
 
-fn League.confirm(self, id: Str) {
+fn League.confirm(self, id: Str, may_be_final: Bool) {
   version = @secretary.send(Server.proposals.current(id))?.version else ""
-  @secretary.send(Server.proposals.confirm(id, Seen.of(version)))
+  @secretary.send(Server.proposals.confirm(id, Seen.of(version), may_be_final))
 }
 
 fn League.table_seen(self, id: Str, table: Int) -> Seen<TableState> {
@@ -510,7 +512,7 @@ test "the server agrees with the model through no-shows, a reopening and a late 
     (0, :wait_half_a_day),
     (0, :set_no_show(0, true)),
     (0, :set_no_show(1, true)),
-    (1, :confirm),
+    (1, :confirm(false)),
     (0, :reopen),
     (0, :withdraw(2)),
     (0, :sign_up(6)),
@@ -548,7 +550,7 @@ test "the server agrees with the model as players drop out, until a table would 
     (0, :set_no_show(1, true)),
     (0, :set_active(4, false)),
     (0, :withdraw(1)),
-    (3, :confirm),
+    (3, :confirm(false)),
     (0, :save_sheet(1, 0)),
     (0, :withdraw(2)),
     (0, :remove_sheet(1)),
@@ -569,7 +571,7 @@ test "the server agrees with the model as evenings are moved past and onto each 
     (1, :propose),
     (0, :move(1)),
     (0, :move(4)),
-    (1, :confirm),
+    (1, :confirm(false)),
     (1, :propose_and_confirm),
     (2, :cancel),
     (2, :move(3)),

@@ -1,6 +1,7 @@
 // Where a secretary proposes a seating and confirms it.
 import calls
 import icons { Icon }
+import widgets/dialog
 import widgets/toasts
 import ../../src/charts { Seat }
 import ../../src/proposals { ShownProposal }
@@ -64,16 +65,32 @@ view Proposal(listed: ListedEvening, proposal: ShownProposal) {
     await Server.proposals.swap(listed.id, @decision.seen, first.player_id, seat.player_id)
   }
 
+  // Only the server knows whether the evening is over by the time that the press reaches it.
+  fn confirm() {
+    await Server.proposals.confirm(listed.id, @decision.seen) catch refusal {
+      if refusal.code != "would_be_final" { fail refusal }
+      is_sure = await dialog.confirm(
+        "Confirm this seating for good?",
+        detail: "This evening is over, so its seating can't be changed afterward. The tables have to be those that were played, or their score sheets can't be entered.",
+        accept: "Confirm for good",
+        decline: "Keep the proposal",
+        is_destructive: true,
+      )
+
+      if not is_sure { return }
+      await Server.proposals.confirm(listed.id, @decision.seen, may_be_final: true)
+    }
+
+    toasts.show("The seating is confirmed, and members can see it.", kind: :success)
+  }
+
   <div class="row">
     <hgroup><h2>"Proposed seating"</h2><p class="summary">{summary(proposal)}</p></hgroup>
     <button
       class="end"
       class.primary={not @is_stale}
       disabled={@is_stale}
-      on.click={
-        await Server.proposals.confirm(listed.id, @decision.seen)
-        toasts.show("The seating is confirmed, and members can see it.", kind: :success)
-      }
+      on.click={await confirm()}
     >
       <Icon name={icons.check}/>
       "Confirm seating"
