@@ -1,12 +1,13 @@
 import calls
 import test_tabs { BrowserTab, css }
+import time
 import server/scenarios { TestClient, wait }
 import ./account { joined }
-import ./evenings { notice_for, open_league, posted }
+import ./evenings { Notice, notice_for, open_league, posted }
 import ./main { play }
 import ./players { column, member }
-import ./proposals { seated }
-import ./seasons { running }
+import ./proposals { proposed, seated }
+import ./seasons { running, wait_until }
 import ./sign_ups { add_players, sign_up_all }
 
 // Three evenings are required, and it's now March 4. Returns the secretary and Ann.
@@ -70,6 +71,51 @@ test "once an evening is played, the next one takes its place" with scenarios, t
     expect card(tab, "Your next evening").contains("You're signed up")
     expect tab.is_visible("Friday, Mar 12 · 7:00 PM · Ratskeller")
       and tab.is_visible("1 evening still to play")
+  })
+}
+
+// On March 2, Ann has table 1 at 14:00 and table 2 at 19:00, and she's signed up for March 9.
+// Returns the secretary, Ann and the 19:00 evening's id.
+fn two_on_one_day() -> (TestClient, TestClient, Text) {
+  (secretary, (ann, ann_id)) = (open_league(required: 8), member("ann"))
+  two = time.TimeOfDay.of(14, 0, 0) else panic("that's a time")
+  early = secretary.send(Server.evenings.post(Notice { ..notice_for("2027-03-02"), time: two }))
+  sign_up_all(secretary, early, add_players(secretary, "B C") + [ann_id])
+  secretary.send(Server.proposals.confirm(early, proposed(secretary, early)))
+  late = seated(secretary, "2027-03-02", add_players(secretary, "D E F G H") + [ann_id])
+  sign_up_all(secretary, posted(secretary, "2027-03-09"), [ann_id])
+  (secretary, ann, late)
+}
+
+test "on a day with two evenings, the card gives the nearer, and a page that's left open follows"
+    with scenarios, test_tabs {
+  set_time_limit(3m)
+  play(() => {
+    (_, ann, late) = two_on_one_day()
+    tab = ann.open_tab("/")
+    for moment in ["03-02T13:00", "03-02T16:20", "03-02T16:29"] {
+      wait_until(moment)
+      expect card(tab, "Your next evening") == "Your next evening / Table 1 / With B and C"
+    }
+
+    for moment in ["03-02T16:35", "03-02T16:40", "03-02T18:45", "03-02T19:30", "03-03T06:00"] {
+      wait_until(moment)
+      expect card(tab, "Your next evening") == "Your next evening / Table 2 / With G and H"
+      expect tab.attribute(css(".next a"), "href") == "/evenings/{late}"
+    }
+
+    wait_until("03-03T07:30")
+    expect tab.texts(css(".next a")) == ["Tuesday, Mar 9 · 7:00 PM · Ratskeller"]
+  })
+}
+
+test "the card passes over a nearer evening that's canceled" with scenarios, test_tabs {
+  play(() => {
+    (secretary, ann, late) = two_on_one_day()
+    secretary.send(Server.evenings.cancel(late, calls.Seen.of(notice_for("2027-03-02"))))
+    wait_until("03-02T18:45")
+    expect card(ann.open_tab("/"), "Your next evening")
+      == "Your next evening / Table 1 / With B and C"
   })
 }
 
