@@ -15,6 +15,7 @@ import ./state { State }
 // Every export about the league that doesn't take `Staff`. Add a case for each new one.
 pub type Request =
   | coming_evenings
+  | next_evening
   | past_evenings(season_id: Text)
   | one_evening(id: Text)
   | season_choice(id: Text?)
@@ -31,6 +32,7 @@ pub type Request =
 fn send(user: User, edit db: State, edit tx: Tx, now: Now, request: Request) {
   match request {
     :coming_evenings => _ = schedule.coming(user, db, now)
+    :next_evening => _ = schedule.next(user, db, now)
     :past_evenings(season_id) => _ = schedule.past(user, db, now, season_id)
     :one_evening(id) => _ = schedule.one(user, db, now, id)
     :season_choice(id) => _ = seasons.choose(user, db, now, id)

@@ -52,6 +52,38 @@ export query coming(user: User, db: State, now: Now) -> List<ListedEvening> {
   ids.map(id => listed(db, viewer, id, evenings.saved_evening(db, id), now))
 }
 
+// Gives the evening that the viewer's home page sends them to.
+export query next(user: User, db: State, now: Now) -> ListedEvening? {
+  // It's one that they're expected at,
+  claim if succeeds and result is some(shown) {
+    db.player_of(user.id) is some((player_id, _))
+      and db.evenings.row(shown.id)?.expects(player_id, now) == true
+  }
+
+  // and no other such evening starts nearer to now, or as near and later.
+  claim if succeeds and db.player_of(user.id) is some((player_id, _)) {
+    every id: Text {
+      if db.evenings.row(id) is some(other) and other.expects(player_id, now) {
+        result is some(shown)
+          and db.evenings.row(shown.id) is some(chosen)
+          and not is_nearer(other.starts.micros(), chosen.starts.micros(), now.micros())
+      }
+    }
+  }
+
+  viewer = access.viewer(db, user)
+  player_id = try viewer.player_id
+  rows = db.evenings.all_by(it => it.starts).after(now - evening.length).to_list()
+  own = rows.filter(((_, it)) => it.expects(player_id, now))
+  (id, saved) = try own.first()
+  listed(db, viewer, id, saved, now)
+}
+
+// Of two starts, the later is the nearer from halfway between them.
+spec fn is_nearer(start: Int, other: Int, now: Int) -> Bool {
+  if 2 * now >= start + other { start > other } else { start < other }
+}
+
 // Gives a season's evenings that are over, with the latest first.
 export query past(user: User, db: State, now: Now, season_id: Text) -> List<ListedEvening> {
   viewer = access.viewer(db, user)

@@ -200,6 +200,21 @@ fn Model.is_taken(self, number: Night, hour: Int) -> Bool {
   false
 }
 
+// The evening on a player's home page.
+fn Model.next_for(self, who: Int) -> Int? {
+  var best: Int? = none, best_gap = 0
+  for number, night in @nights {
+    if night.is_canceled or @hour >= night.starts_at_hour + 12 { continue }
+    if not night.sign_ups.has(who) or (night.is_seated() and night.no_shows.has(who)) { continue }
+    gap = night.starts_at_hour - @hour
+    if best is none or gap.abs() < best_gap.abs() or (gap > 0 and gap == -best_gap) {
+      (best, best_gap) = (number, gap)
+    }
+  }
+
+  best
+}
+
 // Returns whether the step is allowed.
 fn Model.take_step(edit self, number: Night, step: Step) -> Bool {
   var night = copy @nights[number]
@@ -412,6 +427,8 @@ fn League.expect_to_match(self, model: Model) {
     expect chart.waiting.map(it => it.name) == named(night.waiting)
     expect (page.listed.status is :canceled) == night.is_canceled
   }
+
+  expect @player_0.send(Server.schedule.next())?.id == model.next_for(0).map(it => @nights[it])
 
   for row in @secretary.send(Server.standings.of_season(@season_id)) {
     who = row.name.to_int() else panic("each name is a number")

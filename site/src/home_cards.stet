@@ -7,14 +7,10 @@ import ./evening_list { day_name }
 import ./progress { ProgressBar }
 import ./ranking_table { place_and_total }
 
-pub view NextEveningCard(coming: List<ListedEvening>) {
-  live next = coming.first_where(
-    it => it.status is not :canceled and it.place is not (:not_signed_up | :no_show)
-  )
-
+pub view NextEveningCard(next: ListedEvening?) {
   <div class="next" role="group" aria-label="Your next evening">
     <p class="eyebrow">"Your next evening"</p>
-    if @next is some(listed) {
+    if next is some(listed) {
       (headline, detail) = describe(listed)
       <p class="headline">{headline}</p>
       <p class="detail">{detail}</p>

@@ -14,13 +14,14 @@ import ./layout { Shell }
 view HomeScreen() at "/" in Shell {
   live me = await Server.account.me()
   live coming = await Server.schedule.coming()
+  live next = await Server.schedule.next()
   live seasons = await Server.seasons.choose(none)
   live my_season = await Server.standings.mine()
   var is_posting = false
 
   if @me.is_secretary { <NewcomersAlert/> }
   if @my_season is some(season) {
-    <div class="home-cards"><NextEveningCard coming={@coming}/><MySeasonCard season={season}/></div>
+    <div class="home-cards"><NextEveningCard next={@next}/><MySeasonCard season={season}/></div>
   }
   if @me.is_secretary { <OutstandingSheets/> }
   <header>

@@ -106,6 +106,15 @@ pub fn Evening.counts_for(self, player_id: Text) -> Bool {
   @seating()?.table_of(player_id) is not none and not @no_shows.has(player_id)
 }
 
+// Whether the player is expected at this evening, to sit or to wait.
+pub fn Evening.expects(self, player_id: Text, now: Moment) -> Bool {
+  is_no_show = @stage is :seated(_) and @no_shows.has(player_id)
+  @sign_ups.has(player_id)
+    and not is_no_show
+    and @stage is not :canceled
+    and @timing(now) is not :over
+}
+
 pub fn Evening.kept_waiting(self, player_id: Text) -> Bool {
   claim result
     == (@stage is :seated(confirmed)
