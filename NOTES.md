@@ -67,6 +67,7 @@ There are none.
 - A proposal is also out of date if the number of tables changes, or what its players owe there or how often they've waited, or if someone withdraws and signs up again. A seating that's been confirmed stands when what they owe changes.
 - Confirming a seating closes the sign-ups, and a secretary can reopen them. Its evening can't be moved to another season, or given a number of tables that would change who sits, until then.
 - What a player owes at an evening, and how often they've waited, count only that season's evenings that start before it, whether or not those have begun. These figures decide who sits, the order of the waiting list and whether a proposal is out of date, and they're the ones on that evening's page.
+- "Your next evening" chooses from those that the player is signed up for and hasn't been marked a no-show at, and that aren't canceled or over. It shows the one whose start is nearest to now, before or after, and the later of two that are equally near. A page that's left open follows within five minutes.
 - The standings, the home page and repeat opponents count the whole season, and no other. A seat at a coming evening isn't owed any more, but "still to play" only goes down once the evening has begun.
 - When a player withdraws, is withdrawn or retires, the seating stays confirmed and sign-ups stay closed. If they had a seat, the first on the waiting list takes their chair, and the rest move up. The evening counts for that player, and not as one that they waited at. With nobody waiting, a table of four plays on as three. Tables keep their numbers, even if a smaller one then comes first.
 - If a withdrawal would leave a table of two, the seating lapses, and sign-ups reopen until the secretary confirms another. One that lapsed under an earlier release needs confirming too.

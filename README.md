@@ -59,6 +59,7 @@ Each of these is proved of the function that does the job. That the rest of the 
 - A withdrawal lapses a seating when it's from a table of three with nobody waiting, and at no other time.
 - A player who is withdrawn from a confirmed seating loses their no-show mark, and nobody else's changes.
 - A player who has a seat, and isn't a no-show, is given the number of their own table.
+- Of the evenings that a player is expected at, their home page is given the one whose start is nearest to now, or the later of two that are equally near. Which evenings they're expected at is only tested.
 - What a player has still to play is what the season requires, less the evenings that have begun and count for them.
 
 **Scores**
@@ -83,7 +84,7 @@ Each of these is proved of the function that does the job. That the rest of the 
 - A seating that an earlier release saved is only checked, at start-up. It has to have proper tables and the right players, and to seat those whom it lists as owing most. The order of its waiting list and its ties aren't checked, and nor is what a confirmed one says that they owed. If that list is out of order, a withdrawal could lapse the seating.
 
 ## What's only tested
-- That a valid request is accepted. A server that refused everything would keep the rules above, so generated seasons are run on the server and on a plain model. The two have to agree on what's refused, who sits, who waits, who takes which chair, everyone's standing, the sheets that a member sees, the ranking and the evenings that lack a sheet.
+- That a valid request is accepted. A server that refused everything would keep the rules above, so generated seasons are run on the server and on a plain model. The two have to agree on what's refused, who sits, who waits, who takes which chair, a member's next evening, everyone's standing, the sheets that a member sees, the ranking and the evenings that lack a sheet.
 - That data from before there were scores still opens. src/before_scores/ has a small store that that release saved in a scene. In the same way, src/before_stand_ins/ has a seating that lapsed before chairs were passed on.
 - Avoiding repeat opponents is a search, which may miss the best answer. Tests compare it with trying every seating, for up to ten players, and run 403 sign-ups through the built server, with 100 sheets an evening and players dropping out.
 - Moving as few players as possible after a lapse is compared with trying every seating for up to ten players, and with a count of the fewest moves for up to 66.

@@ -54,29 +54,39 @@ export query coming(user: User, db: State, now: Now) -> List<ListedEvening> {
 
 // Gives the evening that the viewer's home page sends them to.
 export query next(user: User, db: State, now: Now) -> ListedEvening? {
+  viewer = access.viewer(db, user)
+  (id, saved) = try nearest_evening(db, try viewer.player_id, now)
+  listed(db, viewer, id, saved, now)
+}
+
+fn nearest_evening(db: State, player_id: Text, now: Now) -> (Text, Evening)? {
   // It's one that they're expected at,
-  claim if succeeds and result is some(shown) {
-    db.player_of(user.id) is some((player_id, _))
-      and db.evenings.row(shown.id)?.expects(player_id, now) == true
+  claim if result is some((id, chosen)) {
+    db.evenings.row(id) == chosen and chosen.expects(player_id, now)
   }
 
   // and no other such evening starts nearer to now, or as near and later.
-  claim if succeeds and db.player_of(user.id) is some((player_id, _)) {
-    every id: Text {
-      if db.evenings.row(id) is some(other) and other.expects(player_id, now) {
-        result is some(shown)
-          and db.evenings.row(shown.id) is some(chosen)
-          and not is_nearer(other.starts.micros(), chosen.starts.micros(), now.micros())
-      }
+  claim every id: Text {
+    if db.evenings.row(id) is some(other) and other.expects(player_id, now) {
+      result is some((_, chosen))
+        and not is_nearer(other.starts.micros(), chosen.starts.micros(), now.micros())
     }
   }
 
-  viewer = access.viewer(db, user)
-  player_id = try viewer.player_id
   rows = db.evenings.all_by(it => it.starts).after(now - evening.length).to_list()
   own = rows.filter(((_, it)) => it.expects(player_id, now))
-  (id, saved) = try own.first()
-  listed(db, viewer, id, saved, now)
+  prove every id: Text {
+    if db.evenings.row(id) is some(other) and other.expects(player_id, now) {
+      any row in own { row.1.starts == other.starts }
+    }
+  }
+
+  nearest = try own.min_by(((_, it)) => it.distance_from(now))
+  prove every row in own {
+    not is_nearer(row.1.starts.micros(), nearest.1.starts.micros(), now.micros())
+  }
+
+  copy nearest
 }
 
 // Of two starts, the later is the nearer from halfway between them.

@@ -40,6 +40,13 @@ pub fn Evening.timing(self, now: Moment) -> Timing {
   if now < @starts { :coming } else if now < @starts + length { :under_way } else { :over }
 }
 
+// Sorts evenings by how near to now they start, before or after. Of two that are equally near, the
+// later comes first.
+pub fn Evening.distance_from(self, now: Moment) -> (Duration, Bool) {
+  has_begun = @starts <= now
+  (if has_begun { now - @starts } else { @starts - now }, has_begun)
+}
+
 // An evening that was never seated isn't final. A withdrawal may have undone its seating at the
 // last minute, and those who played mustn't lose the evening because the secretary didn't notice.
 pub fn Evening.is_final(self, now: Moment) -> Bool {

@@ -47,3 +47,10 @@ test "signing up twice, or withdrawing without a sign-up, changes nothing" {
   expect five_seated().with_sign_up("a") == five_seated()
   expect five_seated().without_sign_up("z") == five_seated()
 }
+
+test "of two evenings that start equally near to now, the later is the nearer" {
+  two = [14h, 19h].map(start => evening_on(Moment.epoch() + start, "abc"))
+  halfway = Moment.epoch() + 16h + 30m
+  expect two.min_by(it => it.distance_from(halfway - 1us)) == two[0]
+  expect two.min_by(it => it.distance_from(halfway)) == two[1]
+}
