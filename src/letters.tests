@@ -7,7 +7,8 @@ import ./evenings { Notice, notice_for, open_league, posted }
 import ./main { play }
 import ./people { invited }
 import ./players { member, player_id_of }
-import ./proposals { proposed, seated, tables_seen }
+import ./proposals { confirmed, proposed, seated, tables_seen }
+import ./seasons { wait_until }
 import ./sign_ups { add_players, sign_up_all, signed_up }
 import ./account { joined }
 import ./schedule
@@ -484,6 +485,121 @@ test "whatever is held up, a player's last mail gives their table, and no other"
   set_time_limit(3m)
   beginning: List<(Turnover, Event)> = each([], [(:nobody, :relay(false))])
   expect_no_stale_table(beginning + steps.list(), is_cy_waiting: each(false, true))
+}
+
+data MixUp { secretary: TestClient, evening_id: Text, account_id: Text, hans_m_id: Text }
+
+// The account hans has been let in as HansM by mistake, and March 2 is confirmed for these players.
+// Ann has an account too. The rest, and HansB, have none.
+fn mix_up(names: Str, tables: Int = 2) -> MixUp {
+  (secretary, account_id) = (open_league(8), joined("hans").send(Server.account.me()).id)
+  _ = (member("ann"), add_players(secretary, "HansM HansB A B C"))
+  secretary.send(Server.players.let_in(account_id, "HansM"))
+  ids = Map.of(secretary.send(Server.players.roster()).players, it => (Text(it.name), it.id))
+  evening_id = seated(secretary, "2027-03-02", names.split(' ').list().map(it => ids[it]), tables)
+  MixUp { secretary, evening_id, account_id, hans_m_id: ids["HansM"] }
+}
+
+fn MixUp.unlink(self) {
+  @secretary.send(Server.players.unlink(@hans_m_id, Seen.of(Text("hans@example.com"))))
+}
+
+fn MixUp.let_in(self, name: Text) { @secretary.send(Server.players.let_in(@account_id, name)) }
+
+// Gives hans the right record, with the mail going between the steps, and returns all his mail.
+fn MixUp.put_right(self) -> List<Text> {
+  wait(10s)
+  since = checkpoint()
+  @unlink()
+  wait(10s)
+  @let_in("HansB")
+  news("hans", since)
+}
+
+test "an account that changes records is told that it's off one table, and then its own"
+    with scenarios {
+  play(() => {
+    (since, night) = (checkpoint(), mix_up("HansM A ann HansB B C"))
+    expect news("hans", since).last() == at_first_table
+    later = checkpoint()
+    expect night.put_right() == [no_longer_on, "You're at table 2."]
+    expect confirmed(night.secretary, night.evening_id) == "HansM A ann | HansB B C"
+    expect all_news("ann admin", later).is_empty()
+  })
+}
+
+test "an account is told nothing of an evening that its new record isn't on, or that's over"
+    with scenarios {
+  play(() => {
+    is_over = each(false, true)
+    night = mix_up(if is_over { "HansM A ann HansB B C" } else { "HansM A ann" })
+    if is_over { wait_until("03-03T07:01") }
+    expect night.put_right() == if is_over { [] } else { [no_longer_on] }
+  })
+}
+
+test "an account is told its new record's place in line" with scenarios {
+  play(() => {
+    expect mix_up("HansM A B C HansB", tables: 1).put_right()
+      == [no_longer_on, "You're no. 1 on the waiting list."]
+  })
+}
+
+test "a table is taken back even if the account changes records while that mail is held up"
+    with scenarios {
+  play(() => {
+    night = mix_up("HansM A B C")
+    (secretary, id) = (night.secretary, night.evening_id)
+    wait(10s)
+    set_peer("smtp", :down)
+    secretary.send(
+      each(
+        Server.sign_ups.withdraw(id, night.hans_m_id),
+        Server.proposals.reopen(id, tables_seen(secretary, id)),
+        Server.evenings.cancel(id, Seen.of(notice_for("2027-03-02"))),
+      )
+    )
+
+    wait(1m)
+    night.unlink()
+    night.let_in("HansB")
+    expect news("hans", relay_restored()) == [no_longer_on]
+  })
+}
+
+test "an invitation to a record is followed by its table, and deleting it sends nothing"
+    with scenarios {
+  play(() => {
+    secretary = open_league(8)
+    three = add_players(secretary, "Gerda A B")
+    _ = seated(secretary, "2027-03-02", three)
+    sign_up_all(secretary, posted(secretary, "2027-03-09"), three)
+    since = checkpoint()
+    secretary.send(Server.people.invite("Gerda", "gerda@example.com", :member))
+    expect news("gerda", since).size == 2  // One is the invitation.
+    expect since.outgoing_calls("MAIL gerda@example.com")
+        .count(it => it.body.starts_with("{at_first_table}\n\nTuesday, March 2 "))
+      == 1
+
+    later = checkpoint()
+    secretary.send(Server.people.invite("Gerda", "gerda@example.com", :member))
+    expect news("gerda", later).size == 1
+    invitees = secretary.send(Server.people.list()).filter(person => person.is_invited)
+    secretary.send(Server.people.withdraw(invitees[0].id))
+    expect news("gerda", later).size == 1
+  })
+}
+
+test "a secretary who takes a record, or unlinks themselves, is mailed too" with scenarios {
+  play(() => {
+    secretary = open_league(8)
+    (three, since) = (add_players(secretary, "Gerda A B"), checkpoint())
+    _ = seated(secretary, "2027-03-02", three)
+    secretary.send(Server.players.let_in(secretary.send(Server.account.me()).id, "Gerda"))
+    expect news("admin", since) == [at_first_table]
+    secretary.send(Server.players.unlink(three[0], Seen.of(Text("admin@example.com"))))
+    expect news("admin", since) == [at_first_table, no_longer_on]
+  })
 }
 
 // Brings the mail relay back, and waits for the letters to be tried again.
