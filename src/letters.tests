@@ -11,7 +11,7 @@ import ./proposals { confirmed, proposed, seated, tables_seen }
 import ./seasons { wait_until }
 import ./sign_ups { add_players, sign_up_all, signed_up }
 import ./account { joined }
-import ./schedule
+import ./schedule { Place }
 
 // The first line of each mail to them.
 fn news(name: Str, since: Checkpoint) -> List<Text> {
@@ -487,24 +487,26 @@ test "whatever is held up, a player's last mail gives their table, and no other"
   expect_no_stale_table(beginning + steps.list(), is_cy_waiting: each(false, true))
 }
 
-data MixUp { secretary: TestClient, evening_id: Text, account_id: Text, hans_m_id: Text }
+data MixUp { secretary: TestClient, evening_id: Text, account_id: Text, ids: Map<Text, Text> }
 
 // The account hans has been let in as HansM by mistake, and March 2 is confirmed for these players.
-// Ann has an account too. The rest, and HansB, have none.
+// Ann has an account too. The rest have none. `ids` has each player's, by name.
 fn mix_up(names: Str, tables: Int = 2) -> MixUp {
   (secretary, account_id) = (open_league(8), joined("hans").send(Server.account.me()).id)
-  _ = (member("ann"), add_players(secretary, "HansM HansB A B C"))
+  _ = (member("ann"), add_players(secretary, "HansM HansB HansW HansA A B C D E"))
   secretary.send(Server.players.let_in(account_id, "HansM"))
   ids = Map.of(secretary.send(Server.players.roster()).players, it => (Text(it.name), it.id))
   evening_id = seated(secretary, "2027-03-02", names.split(' ').list().map(it => ids[it]), tables)
-  MixUp { secretary, evening_id, account_id, hans_m_id: ids["HansM"] }
+  MixUp { secretary, evening_id, account_id, ids }
 }
 
-fn MixUp.unlink(self) {
-  @secretary.send(Server.players.unlink(@hans_m_id, Seen.of(Text("hans@example.com"))))
+fn MixUp.unlink(self, name: Str = "HansM") {
+  @secretary.send(Server.players.unlink(@ids[name], Seen.of(Text("hans@example.com"))))
 }
 
-fn MixUp.let_in(self, name: Text) { @secretary.send(Server.players.let_in(@account_id, name)) }
+fn MixUp.let_in(self, name: Str) {
+  @secretary.send(Server.players.let_in(@account_id, Text(name)))
+}
 
 // Gives hans the right record, with the mail going between the steps, and returns all his mail.
 fn MixUp.put_right(self) -> List<Text> {
@@ -554,7 +556,7 @@ test "a table is taken back even if the account changes records while that mail 
     set_peer("smtp", :down)
     secretary.send(
       each(
-        Server.sign_ups.withdraw(id, night.hans_m_id),
+        Server.sign_ups.withdraw(id, night.ids["HansM"]),
         Server.proposals.reopen(id, tables_seen(secretary, id)),
         Server.evenings.cancel(id, Seen.of(notice_for("2027-03-02"))),
       )
@@ -600,6 +602,94 @@ test "a secretary who takes a record, or unlinks themselves, is mailed too" with
     secretary.send(Server.players.unlink(three[0], Seen.of(Text("admin@example.com"))))
     expect news("admin", since) == [at_first_table, no_longer_on]
   })
+}
+
+// They begin at table 1, at table 2, on the waiting list and not signed up.
+table Record | roster_name: Str {
+  first      | "HansM"
+  second     | "HansB"
+  waiting    | "HansW"
+  absent     | "HansA"
+}
+
+type RosterStep = nobody | unlinked | let_in_as(Record) | withdrawn(Record) | signed_up(Record)
+
+fn MixUp.place_of(self, record: Record?) -> Place {
+  name = (record else return :not_signed_up).roster_name
+  page = @secretary.send(Server.schedule.one(@evening_id)) catch _ { return :not_signed_up }
+  chart = page.chart else return :not_signed_up
+  for table in chart.tables {
+    if table.seats.any(it => it.name == name) { return :at_table(table.number) }
+  }
+
+  :waiting((chart.waiting.find_where(it => it.name == name) else return :not_signed_up) + 1)
+}
+
+fn expect_mail_to_follow_record(steps: [(RosterStep, Event)]) {
+  play(() => {
+    (since, night) = (checkpoint(), mix_up("HansM A B ann HansB C D E HansW"))
+    (secretary, id) = (night.secretary, night.evening_id)
+    wait(10s)
+    var notice = notice_for("2027-03-02"), own: Record? = :first
+    var was_held_up = false, may_have_missed_one = false
+    for (step, event) in steps {
+      before = checkpoint()
+      var expected = List<Text>()
+      if step is (:unlinked | :let_in_as(_)) and own is some(record) {
+        has_seat = night.place_of(record) is :at_table(_)
+        if has_seat { expected.push(no_longer_on) }
+        if step is :unlinked and was_held_up and not has_seat { may_have_missed_one = true }
+        night.unlink(record.roster_name)
+        own = none
+        if not was_held_up { wait(10s) }
+      }
+
+      {
+        match step {
+          :nobody | :unlinked => {}
+          :let_in_as(record) => {
+            night.let_in(record.roster_name)
+            own = record
+            match night.place_of(record) {
+              :at_table(number) => expected.push("You're at table {number}.")
+              :waiting(number) => expected.push("You're no. {number} on the waiting list.")
+              else => {}
+            }
+          }
+          :withdrawn(record) =>
+            secretary.send(Server.sign_ups.withdraw(id, night.ids[record.roster_name]))
+          :signed_up(record) =>
+            secretary.send(Server.sign_ups.add(id, night.ids[record.roster_name]))
+        }
+      } catch refusal {
+        expect refusal.kind is (:forbidden | :not_found)
+      }
+
+      if step is (:unlinked | :let_in_as(_)) and not was_held_up {
+        expect news("hans", before) == expected and all_news("ann admin", before).is_empty()
+      }
+
+      _ = happen(secretary, id, edit notice, event)
+      was_held_up = was_held_up or event is :relay(false)
+      wait(10s)
+    }
+
+    _ = relay_restored()
+    last = news("hans", since).last() else panic("he was mailed the first seating")
+    if night.place_of(own) is :at_table(number) {
+      expect last == "You're at table {number}."
+    } else {
+      expect may_have_missed_one or not last.contains("at table")
+    }
+  })
+}
+
+test "whichever records an account has had, its last mail gives its table, and no other" (
+  steps: [(RosterStep, Event); 4],
+) with scenarios {
+  set_time_limit(3m)
+  beginning: List<(RosterStep, Event)> = each([], [(:nobody, :relay(false))])
+  expect_mail_to_follow_record(beginning + steps.list())
 }
 
 // Brings the mail relay back, and waits for the letters to be tried again.
