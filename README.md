@@ -74,7 +74,8 @@ Each of these is proved of the function that does the job. That the rest of the 
 - A proposal is only opened for a secretary. That members can't tell there is one is only tested.
 - An unaccepted sheet's figures are only opened for a secretary or someone seated at that table, and never for the ranking.
 - A mail that asks for a new seating is only written for someone who is a secretary at that moment.
-- A mail about being withdrawn is only written for that player's own account, and says that they're no longer signed up only while that's so. Any other mail about an evening is only written for a player who is signed up for it.
+- A player's mail says that they're no longer signed up just when their account has no record that's on the evening. Any other mail about an evening is only written for a player who is signed up for it.
+- That mail is only written for a withdrawn player's own account, for one that was unlinked, or for one that lost a seat and has changed records since. For those last two, it's never left unwritten when its turn comes. That unlinking and taking over a record start the right mail is only tested.
 - A withdrawal starts the mail to the player who left, and to whoever takes their chair. It starts the mail to the secretaries and the unseated players only if the seating lapses. Whether any mail then goes out, and which table it gives, are only tested.
 
 ### What the proofs leave out
@@ -89,7 +90,7 @@ Each of these is proved of the function that does the job. That the rest of the 
 - Avoiding repeat opponents is a search, which may miss the best answer. Tests compare it with trying every seating, for up to ten players, and run 403 sign-ups through the built server, with 100 sheets an evening and players dropping out.
 - Moving as few players as possible after a lapse is compared with trying every seating for up to ten players, and with a count of the fewest moves for up to 66.
 - Who gets which record on the roster is compared with a plain model, for nine spellings of each name. That no player is given a name that reads like another's is also checked on every change.
-- The mail is tested in generated runs where the relay goes down and comes back. For a player who stays signed up, the last mail says whether to come, and where. Whoever comes and goes, a player's last mail gives no table but their own, unless they withdrew themselves. Each move is mailed with the old and the present time and place.
+- The mail is tested in generated runs where the relay goes down and comes back. For a player who stays signed up, the last mail says whether to come, and where. Whoever comes and goes, and whichever records an account is given, a player's last mail gives no table but their own, unless they withdrew themselves or missed a mail while unlinked. Each move is mailed with the old and the present time and place.
 - That only secretaries learn email addresses, what visitors can see, who may change accounts and roles, the rest of the mail, and everything on the page. The tests include stale screens, races, lost replies and crashes.
 
 To run it all, use `stet prove --thorough` and `stet test --thorough --scripts`. Run `stet accept` after changing a saved type.
@@ -105,7 +106,7 @@ The page uses Stet's data table, dialogs, menus, combobox and toasts. It leaves 
 ## Putting it online
 Stet's pages are experimental, and `stet doc KNOWN.pages` lists their known bugs.
 
-Back up before the first start of a release that has scores, since an earlier one refuses data that has sheets.
+Back up before the first start of a new release, since an earlier one may refuse the data that it saves.
 
 For a hosting service, run `stet release --verify --target x86_64-linux-gnu` and then `stet deploy docker`, which adds a Dockerfile and out/backup. Ship everything in out/, and give it these settings. `stet doc DEPLOY BACKUPS` has the rest.
 - HOST=0.0.0.0 serves other machines, and PORT is 8080 by default. HOSTS lists the names that people call it by, separated by commas, such as notes.example.com or a router's nas.lan or nas.fritz.box. The server refuses any other, apart from an address or a local name such as localhost.

@@ -21,8 +21,12 @@ type Topic =
   | lost_seat
   | taken_off(player_id: Text)
   | moved(old_time_and_place: Text)
+  | unlinked
 
-data Letter { topic: Topic, evening_id: Text, account_id: Text }
+// If the account has just lost a seat, `seated_link` is the `link_id` that it had it under. Its
+// last mail may still give that table, so it needs this letter even if it has changed records by
+// then.
+data Letter { topic: Topic, evening_id: Text, account_id: Text, seated_link: Text? = none }
 
 Topic is Json { is_saved = true }
 Letter is Json { is_saved = true }
@@ -34,9 +38,12 @@ Letters is jobs.Queue {
   Value = Letter
 }
 
-// Tells each player who has signed up, and has an account, where they stand.
-pub fn tell_players(db: State, edit tx: Tx, evening_id: Str, saved: Evening) {
-  for player_id in saved.sign_ups { tell(db, edit tx, evening_id, player_id, :own_place) }
+// Tells each player who has signed up, and has an account, where they stand now that the evening
+// has been seated, canceled or put back on.
+pub fn tell_players(db: State, edit tx: Tx, evening_id: Str, before: Evening) {
+  for player_id in before.sign_ups {
+    tell(db, edit tx, evening_id, player_id, :own_place, has_lost_seat: before.has_seat(player_id))
+  }
 }
 
 // Like `tell_players`, and also says what the time and place were before the evening moved.
@@ -48,7 +55,7 @@ pub fn tell_of_move(db: State, edit tx: Tx, evening_id: Str, before: Evening) {
 // Tells those who had a seat, and are still signed up, that the seating has been taken back.
 pub fn tell_unseated(db: State, edit tx: Tx, evening_id: Str, reopened: Evening) {
   for player_id in reopened.sign_ups.filter(id => reopened.had_seat(id)) {
-    tell(db, edit tx, evening_id, player_id, :lost_seat)
+    tell(db, edit tx, evening_id, player_id, :lost_seat, has_lost_seat: true)
   }
 }
 
@@ -58,14 +65,42 @@ pub fn tell_stand_in(db: State, edit tx: Tx, evening_id: Str, player_id: Str) {
 }
 
 // Tells a player that they've been withdrawn, unless they did it themselves.
-pub fn tell_taken_off(db: State, edit tx: Tx, evening_id: Str, player_id: Text) {
+pub fn tell_taken_off(db: State, edit tx: Tx, evening_id: Str, player_id: Text, before: Evening) {
   if db.players.get(player_id)?.account_id == tx.user_id { return }
-  tell(db, edit tx, evening_id, player_id, :taken_off(player_id))
+  topic = Topic.taken_off(player_id)
+  tell(db, edit tx, evening_id, player_id, topic, has_lost_seat: before.has_seat(player_id))
 }
 
-fn tell(db: State, edit tx: Tx, evening_id: Str, player_id: Str, topic: Topic) {
-  account_id = db.players.get(player_id)?.account_id else return
-  Letters {}.add(edit tx, evening_id, Letter { topic, evening_id, account_id })
+// Tells an account that's about to be unlinked that this player's seats aren't its own any more.
+pub fn tell_unlinked(db: State, edit tx: Tx, player_id: Text) {
+  for (evening_id, saved) in db.evenings_not_over(tx.now) {
+    if saved.has_seat(player_id) {
+      tell(db, edit tx, evening_id, player_id, :unlinked, has_lost_seat: true)
+    }
+  }
+}
+
+// Tells an account that has taken over this player's record where they sit or wait.
+pub fn tell_linked(db: State, edit tx: Tx, player_id: Text) {
+  for (evening_id, saved) in db.evenings_not_over(tx.now) {
+    if saved.stage is :seated(_) and saved.sign_ups.has(player_id) {
+      tell(db, edit tx, evening_id, player_id, :own_place)
+    }
+  }
+}
+
+fn tell(
+  db: State,
+  edit tx: Tx,
+  evening_id: Str,
+  player_id: Str,
+  topic: Topic,
+  has_lost_seat: Bool = false,
+) {
+  player = db.players.get(player_id) else return
+  account_id = player.account_id else return
+  seated_link = if has_lost_seat { some(player.link_id) } else { none }
+  Letters {}.add(edit tx, evening_id, Letter { topic, evening_id, account_id, seated_link })
 }
 
 // Tells the secretaries, apart from the one who did it, that an evening needs a new seating.
@@ -102,7 +137,7 @@ fn send(mailer: Mailer, site_url: Href, letter: Letter) {
   db = database.state()
   saved = db.evenings.get(letter.evening_id) else return
   if member.disabled or saved.timing(Clock.now()) is :over { return }
-  news = news_for(db, saved, letter.topic, member) else return
+  news = news_for(db, saved, letter, member) else return
 
   address = smtp.Address.parse_international(member.name)
     else fail jobs.give_up(error.other("that isn't an email address"))
@@ -133,34 +168,50 @@ fn directions(notice: Notice, topic: Topic) -> Text {
 const no_longer_signed_up = "You're no longer signed up for this evening."
 
 // Returns none if there's no longer anything to tell them.
-fn news_for(db: State, saved: Evening, topic: Topic, reader: Member) -> Text? {
+fn news_for(db: State, saved: Evening, letter: Letter, reader: Member) -> Text? {
+  spec own = db.player_of(reader.id)
+  spec is_signed_up = own is some((id, _)) and saved.sign_ups.has(id)
+  spec takes_back_old_table = letter.topic is :unlinked
+    or (letter.seated_link is some(link) and own is some((_, it)) and it.link_id != link)
+
   // Whatever they were when it was queued, they may know of it now.
   claim if result is not none {
-    match topic {
+    match letter.topic {
       :lapsed_seating => reader.role > 0
+      _ if takes_back_old_table => true
       :taken_off(id) => db.players.row(id)?.account_id == reader.id
       else => any id in saved.sign_ups { db.players.row(id)?.account_id == reader.id }
     }
   }
 
-  // Someone who is off the evening is told just that, and someone who is back on it isn't.
-  claim if topic is :taken_off(id) and result is some(news) {
-    (news == no_longer_signed_up) == not saved.sign_ups.has(id)
+  // Someone who is off the evening is told just that, and someone who is on it isn't.
+  claim if letter.topic is not :lapsed_seating and result is some(news) {
+    (news == no_longer_signed_up) == not is_signed_up
   }
 
+  // A change of record doesn't leave anyone who is off the evening thinking that they have a table.
+  claim if letter.topic is not :lapsed_seating and takes_back_old_table and not is_signed_up {
+    result is not none
+  }
+
+  topic = letter.topic
   if topic is :lapsed_seating {
     if saved.stage is not :open or reader.role < Role.secretary.rank() { return none }
     return "A player has given up their seat, so this evening needs a new seating."
   }
 
-  (player_id, _) = try db.player_of(reader.id)
-  if topic is :taken_off(taken_id) {
-    if taken_id != player_id { return none }
-    if not saved.sign_ups.has(player_id) { return no_longer_signed_up }
-    // They've been signed up again, and still need telling, since their last mail may give a table.
+  (player_id, player) = db.player_of(reader.id) else {
+    return if topic is :unlinked { no_longer_signed_up } else { none }
   }
 
-  if not saved.sign_ups.has(player_id) { return none }
+  has_changed_records = letter.seated_link is some(link) and link != player.link_id
+  if topic is :taken_off(id) and id != player_id and not has_changed_records { return none }
+  if not saved.sign_ups.has(player_id) {
+    is_news = has_changed_records or topic is (:taken_off(_) | :unlinked)
+    return if is_news { no_longer_signed_up } else { none }
+  }
+
+  // Someone who is back on the evening still needs telling, since their last mail may give a table.
   match saved.stage {
     :open if topic is (:lost_seat | :taken_off(_)) and saved.had_seat(player_id) =>
       "The tables are being redone. You're still signed up."

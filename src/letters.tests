@@ -692,6 +692,31 @@ test "whichever records an account has had, its last mail gives its table, and n
   expect_mail_to_follow_record(beginning + steps.list())
 }
 
+test "a table is taken back even if the account changes records and changes back" with scenarios {
+  expect_mail_to_follow_record([
+    (:nobody, :relay(false)),
+    (:nobody, :reopen),
+    (:let_in_as(:absent), :move),
+    (:withdrawn(:first), :move),
+    (:let_in_as(:first), :move),
+  ])
+}
+
+test "an account that's still unlinked gets none of the mail that was held up for its player"
+    with scenarios {
+  play(() => {
+    night = mix_up("HansM A B C")
+    (secretary, id) = (night.secretary, night.evening_id)
+    wait(10s)
+    set_peer("smtp", :down)
+    var notice = notice_for("2027-03-02")
+    event: Event = each(:move, :reopen, :cancel)
+    expect happen(secretary, id, edit notice, event)
+    night.unlink()
+    expect news("hans", relay_restored()) == if event is :move { [no_longer_on] } else { [] }
+  })
+}
+
 // Brings the mail relay back, and waits for the letters to be tried again.
 fn relay_restored() -> Checkpoint {
   since = checkpoint()

@@ -5,6 +5,7 @@ import unicode
 import server/backend { Staff, Tx }
 import server/members { Member }
 import ./account
+import ./letters
 import ./roles { Role }
 import ./sign_ups
 import ./state { database, Player, State }
@@ -25,7 +26,7 @@ export query roster(_: Staff) -> Roster {
 fn roster_of(db: State, accounts: [Member]) -> Roster {
   emails = Map.of(accounts, member => (member.id, member.name))
   players = db.players.all_by(it => it.name).map(row => {
-    Player { name, account_id, is_active } = row.value()
+    Player { name, account_id, is_active, .. } = row.value()
     RosterEntry { id: row.key(), name, email: emails.get(account_id else "") else "", is_active }
   })
 
@@ -63,7 +64,8 @@ pub fn enroll(edit db: State, edit tx: Tx, account_id: Str, name: UserName) {
 
   (id, player) = find_by_name(db, name) else (tx.new_id(), Player { name })
   if player.account_id is not none { fail name_is_taken() }
-  db.players.put(id, Player { ..player, account_id: Text(account_id) })
+  db.players.put(id, Player { ..player, account_id: Text(account_id), link_id: tx.new_id() })
+  letters.tell_linked(db, edit tx, id)
 }
 
 pub fn is_enrolled_as(db: State, account_id: Str, name: Str) -> Bool {
@@ -77,6 +79,7 @@ export mutation unlink(_: Staff, edit db: State, edit tx: Tx, id: Text, email: S
     tx.members.get(account_id)?.name else "",
     "They have another account now, so look again.",
   )
+  letters.tell_unlinked(db, edit tx, id)
   detach_account(edit db, id)
 }
 

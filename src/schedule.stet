@@ -48,8 +48,7 @@ pub data EveningPage {
 // Gives every evening that isn't over, with the soonest first.
 export query coming(user: User, db: State, now: Now) -> List<ListedEvening> {
   viewer = access.viewer(db, user)
-  ids = db.evenings.all_by(it => it.starts).after(now - evening.length).keys()
-  ids.map(id => listed(db, viewer, id, evenings.saved_evening(db, id), now))
+  db.evenings_not_over(now).map(((id, saved)) => listed(db, viewer, id, saved, now))
 }
 
 // Gives the evening that the viewer's home page sends them to.
@@ -73,8 +72,7 @@ fn nearest_evening(db: State, player_id: Text, now: Now) -> (Text, Evening)? {
     }
   }
 
-  rows = db.evenings.all_by(it => it.starts).after(now - evening.length).to_list()
-  own = rows.filter(((_, it)) => it.expects(player_id, now))
+  own = db.evenings_not_over(now).filter(((_, it)) => it.expects(player_id, now))
   prove every id: Text {
     if db.evenings.row(id) is some(other) and other.expects(player_id, now) {
       any row in own { row.1.starts == other.starts }

@@ -8,6 +8,7 @@ import server/private_rows { Private }
 import server/saved_state
 import server/store
 import ../share/scoring { Line }
+import ./league/evening
 import ./league/evening { Evening }
 import ./league/proposal
 import ./league/proposal { Basis, Proposal }
@@ -20,7 +21,13 @@ pub type UserName = Text
   where not it.is_blank() and it.char_count() <= 100, "Enter a name of up to 100 characters."
 
 // Someone on the league's roster. A player who has no account is signed up by the secretary.
-pub data Player { name: UserName, account_id: Text? = none, is_active: Bool = true }
+// `link_id` is new each time that an account is given this record.
+pub data Player {
+  name: UserName,
+  account_id: Text? = none,
+  link_id: Text = "",
+  is_active: Bool = true,
+}
 
 // Names that a reader would take for the same have the same key. A page draws any run of spaces as
 // one, and a name that's pasted in may have characters that don't show.
@@ -118,6 +125,11 @@ pub fn State.scored_tables(self, evening_id: Text) -> List<Int> {
   }
 
   @sheets.all().under(evening_id).keys().map(key => key.1)
+}
+
+// With their ids, and the soonest first.
+pub fn State.evenings_not_over(self, now: Moment) -> List<(Text, Evening)> {
+  @evenings.all_by(it => it.starts).after(now - evening.length).to_list()
 }
 
 pub fn State.evenings_in(self, season_id: Str) -> List<Evening> {
