@@ -31,6 +31,7 @@ There are none.
 - No change makes two evenings that aren't canceled start at the same moment.
 - An evening counts for those who had a seat and came, and not for those who waited.
 - Only someone who had a seat is marked as a no-show, and only once the evening has begun.
+- Unlinking an account or giving it a record changes no sign-up, seat or score.
 - Once a seated evening is over, only its no-shows and its sheets can be corrected.
 
 ### Scores

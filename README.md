@@ -37,6 +37,7 @@ The admin is a secretary, and can appoint more. Any admin can demote or disable 
 - Nobody is signed up twice, and sign-ups stay in the order that they were made. Only an open evening takes one.
 - A member changes nobody's sign-up but their own, and only before the evening begins. Only a secretary changes the roster, a season or a proposal.
 - A retired player is taken off the evenings that haven't begun, and can't be signed up. An evening isn't moved while they're on it. A player is never removed from the roster.
+- Unlinking an account or giving it a record changes no evening, proposal or sheet, and so no sign-up, seat or score.
 - Only someone who had a seat is marked as a no-show, and only once the evening has begun. No mark follows an evening to another time.
 - Once a seated evening is over, only its no-shows and its sheets change. An evening is canceled before it's deleted.
 - No change makes two evenings start at the same moment, unless one is canceled. A pair that an earlier release saved stays.

@@ -39,6 +39,19 @@ pub State is saved_state.Stored {
 
     tx.guard_rule("a player isn't given a name that reads like another's", are_told_apart)
 
+    // Nor does it change a sheet, by the rule about those below.
+    links_stay_apart = players.all_changes(
+      before.players,
+      (_, was, saved) => was?.account_id == saved?.account_id,
+    )
+      or (evenings.all_changes(before.evenings, (_, _, _) => false)
+        and proposals.all_changes(before.proposals, (_, _, _) => false))
+    kept_links_apart = tx.keeps_rule(
+      "unlinking an account or giving it a record changes no evening or proposal",
+      links_stay_apart,
+    )
+    proved require kept_links_apart
+
     only_own_sign_up = evenings.all_changes(before.evenings, (_, was, saved) => {
       is_own_sign_up(before.player_of(tx.user_id)?.0, was, saved, tx.now)
     })

@@ -76,6 +76,20 @@ test "a player isn't given a name that reads like another's" {
   expect is_allowed_from(before, "sec", start, league => retire(edit league, "twin"))
 }
 
+test "unlinking an account or giving it a record changes no evening or proposal" {
+  relinked = Player { name: "ed", account_id: each(none, some(Text("new"))) }
+  expect is_allowed("sec", league => league.players.put("ed", relinked))
+  takes_off_ann = each(true, false)
+  expect not is_allowed("sec", league => {
+    league.players.put("ed", relinked)
+    if takes_off_ann {
+      league.evenings.put("sunday", sunday().without_sign_up("ann"))
+    } else {
+      league.remove_proposal("sunday")
+    }
+  })
+}
+
 test "only a secretary changes a season" {
   expect is_allowed("sec", league => league.seasons.put("spring", spring(9).to_season()))
   expect not is_allowed("ann", league => league.seasons.put("spring", spring(9).to_season()))
