@@ -57,6 +57,26 @@ test "the secretary renames, retires and unlinks a player" with scenarios, test_
   })
 }
 
+test "the question before unlinking says that a secretary stays one, and that a member waits"
+    with scenarios, test_tabs {
+  play(() => {
+    ((bo, _), _) = (invited("bo", :secretary), member("cy"))
+    tab = signed_in("admin").open_tab("/players")
+    for step in ["Change bo", "Unlink account"] { tab.click(step) }
+    expect not tab.screen().contains("waits to be let in")
+    expect tab.is_visible(
+      "bo keeps their record. bo@example.com stays a secretary, and keeps that role and their access. Roles are changed under Accounts."
+    )
+
+    tab.click("Unlink")
+    expect player_id_of(bo) is none and bo.send(Server.account.me()).is_secretary
+    for step in ["Change cy", "Unlink account"] { tab.click(step) }
+    expect tab.is_visible("cy keeps their record, and cy@example.com waits to be let in again.")
+    tab.click("Unlink")
+    expect tab.texts(css(".newcomers small")) == ["cy@example.com"]
+  })
+}
+
 test "Unlink doesn't cut off an account that was let in while it was asking"
     with scenarios, test_tabs {
   play(() => {
