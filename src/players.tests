@@ -4,6 +4,7 @@ import ./account { joined, signed_in }
 import ./main { play }
 import ./people { invited }
 import ./state { sample }
+import ./schedule
 
 // Returns someone who has joined and been let in, and their id on the roster.
 pub fn member(name: Str) -> (TestClient, Text) {
@@ -74,6 +75,34 @@ test "the question before unlinking says that a secretary stays one, and that a 
     expect tab.is_visible("cy keeps their record, and cy@example.com waits to be let in again.")
     tab.click("Unlink")
     expect tab.texts(css(".newcomers small")) == ["cy@example.com"]
+  })
+}
+
+test "what the question before unlinking promises comes true, even if the role changes meanwhile"
+    with scenarios, test_tabs {
+  set_time_limit(5m)
+  play(() => {
+    (at_first, by_the_answer) = (each(Role.all), each(Role.all))
+    ((bo, account_id), admin) = (invited("bo", at_first), signed_in("admin"))
+    tab = admin.open_tab("/players")
+    for step in ["Change bo", "Unlink account"] { tab.click(step) }
+    var question = tab.screen()
+    admin.send(Server.people.set_role(account_id, by_the_answer))
+    tab.click("Unlink")
+    if by_the_answer != at_first and player_id_of(bo) is not none {
+      wait(15s)
+      for step in ["Change bo", "Unlink account"] { tab.click(step) }
+      question = tab.screen()
+      tab.click("Unlink")
+    }
+
+    me = bo.send(Server.account.me())
+    has_access = bo.post_call(Server.schedule.coming()).status() == 200
+    expect me.player_id is none
+    expect question.contains("waits to be let in again") == tab.is_visible("Let bo in")
+    expect question.contains("keeps that role and their access") == has_access
+    expect question.contains("stays a secretary") == (me.is_secretary and not me.is_admin)
+    expect question.contains("stays an admin") == me.is_admin
   })
 }
 
