@@ -51,6 +51,7 @@ There are none.
 - Anyone can make an account, but the secretary has to let them in. A newcomer owes the most evenings, so a stranger would otherwise take a member's seat.
 - No two players have the same name, even in different capitals, with different spacing or with characters that don't show.
 - A player needn't have an account. An account that's let in or invited under such a player's name takes over their record, even a retired one's, with no separate confirmation. The name is filled in from what the newcomer typed, and unlinking undoes it.
+- Unlinking leaves roles alone. The question before it says that a member waits to be let in again, or that a secretary or an admin keeps that role and their access, and that roles are changed under Accounts.
 - Inviting someone puts them on the roster, and inviting them again under another name is refused. The first admin isn't on it until they choose "I play too".
 - No two seasons share a day. Between seasons the coming one is shown, and after them all the last.
 - An evening is posted for a time that's still ahead, on one of a season's days, with up to 100 tables. It begins by the season's time zone, which is fixed once the season has evenings, and is over 12 hours later.
@@ -62,7 +63,7 @@ There are none.
 - A player who retires is taken off every evening that hasn't begun, and can't be signed up. They can still look at the league until their account is disabled.
 - Putting off an evening that has begun is refused if someone on it has retired since, until the secretary withdraws them. They would otherwise take a seat from someone who still plays.
 - Disabling an account doesn't withdraw its player. They can't sign in or get mail, but can still be seated while someone waits, so the secretary has to retire them too.
-- Reopening a seating, canceling or deleting an evening, and unlinking an account are refused if that seating, notice or account has changed since the secretary saw it.
+- Reopening a seating, canceling or deleting an evening, and unlinking an account are refused if that seating, notice or account, or the account's role, has changed since the secretary saw it.
 - A proposal uses as few tables as possible, with the tables of four first. Spare tables aren't used to avoid repeats, so twelve players with four tables get three tables of four.
 - Of two who owe the same, whoever has waited more often sits first, and then whoever signed up first.
 - A proposal is also out of date if the number of tables changes, or what its players owe there or how often they've waited, or if someone withdraws and signs up again. A seating that's been confirmed stands when what they owe changes.

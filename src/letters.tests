@@ -6,7 +6,7 @@ import server/scenarios {
 import ./evenings { Notice, notice_for, open_league, posted }
 import ./main { play }
 import ./people { invited }
-import ./players { member, player_id_of }
+import ./players { account_seen, member, player_id_of }
 import ./proposals { confirmed, proposed, seated, tables_seen }
 import ./seasons { wait_until }
 import ./sign_ups { add_players, sign_up_all, signed_up }
@@ -179,7 +179,7 @@ test "that a player is off an evening is only mailed to an account that's still 
     secretary.send(Server.sign_ups.withdraw(id, ann_id))
     wait(1m)
     name: Text? = each(none, some("Uwe"), some("Gerda"), some("ann"))
-    secretary.send(Server.players.unlink(ann_id, Seen.of(Text("ann@example.com"))))
+    secretary.send(Server.players.unlink(ann_id, account_seen("ann")))
     if name is some(new_name) { secretary.send(Server.players.let_in(account_id, new_name)) }
     expect news("ann", relay_restored()) == if name == "ann" { [no_longer_on] } else { [] }
   })
@@ -501,7 +501,7 @@ fn mix_up(names: Str, tables: Int = 2) -> MixUp {
 }
 
 fn MixUp.unlink(self, name: Str = "HansM") {
-  @secretary.send(Server.players.unlink(@ids[name], Seen.of(Text("hans@example.com"))))
+  @secretary.send(Server.players.unlink(@ids[name], account_seen("hans")))
 }
 
 fn MixUp.let_in(self, name: Str) {
@@ -599,7 +599,7 @@ test "a secretary who takes a record, or unlinks themselves, is mailed too" with
     _ = seated(secretary, "2027-03-02", three)
     secretary.send(Server.players.let_in(secretary.send(Server.account.me()).id, "Gerda"))
     expect news("admin", since) == [at_first_table]
-    secretary.send(Server.players.unlink(three[0], Seen.of(Text("admin@example.com"))))
+    secretary.send(Server.players.unlink(three[0], account_seen("admin", :admin)))
     expect news("admin", since) == [at_first_table, no_longer_on]
   })
 }

@@ -6,14 +6,15 @@ import server/backend { Staff, Tx }
 import server/members { Member }
 import ./account
 import ./letters
+import ./roles
 import ./roles { Role }
 import ./sign_ups
 import ./state { database, Player, State }
 
 pub type UserName = state.UserName
 
-// `email` is "" for a player who has no account.
-pub data RosterEntry { key id: Text, name: UserName, email: Text, is_active: Bool }
+// For a player who has no account, `email` is "" and `role` is a member's.
+pub data RosterEntry { key id: Text, name: UserName, email: Text, role: Role, is_active: Bool }
 pub RosterEntry is fields.Fields
 
 pub data Newcomer { key account_id: Text, name: Text, email: Text }
@@ -24,10 +25,11 @@ export query roster(_: Staff) -> Roster {
 }
 
 fn roster_of(db: State, accounts: [Member]) -> Roster {
-  emails = Map.of(accounts, member => (member.id, member.name))
+  by_id = Map.of(accounts, member => (member.id, email_and_role(member)))
   players = db.players.all_by(it => it.name).map(row => {
     Player { name, account_id, is_active, .. } = row.value()
-    RosterEntry { id: row.key(), name, email: emails.get(account_id else "") else "", is_active }
+    (email, role) = by_id.get(account_id else "") else ("", :member)
+    RosterEntry { id: row.key(), name, email, role, is_active }
   })
 
   newcomers = accounts
@@ -41,6 +43,8 @@ fn roster_of(db: State, accounts: [Member]) -> Roster {
 
   Roster { players, newcomers }
 }
+
+fn email_and_role(member: Member) -> (Text, Role) { (member.name, roles.with_rank(member.role)) }
 
 // Adds a player who has no account, and returns their id.
 export mutation add(_: Staff, edit db: State, edit tx: Tx, name: UserName) -> Text {
@@ -72,12 +76,13 @@ pub fn is_enrolled_as(db: State, account_id: Str, name: Str) -> Bool {
   find_by_name(db, name) is some((_, player)) and player.account_id == account_id
 }
 
-// The player keeps their record, and the account is a newcomer's again.
-export mutation unlink(_: Staff, edit db: State, edit tx: Tx, id: Text, email: Seen<Text>) {
+// The player keeps their record, and the account its role, so only a member's is a newcomer's
+// again. `seen` has the account's address and role.
+export mutation unlink(_: Staff, edit db: State, edit tx: Tx, id: Text, seen: Seen<(Text, Role)>) {
   account_id = saved_player(db, id).account_id else return
-  email.check_unchanged(
-    tx.members.get(account_id)?.name else "",
-    "They have another account now, so look again.",
+  seen.check_unchanged(
+    tx.members.get(account_id).map(member => email_and_role(member)) else ("", :member),
+    "They have another account or role now, so look again.",
   )
   letters.tell_unlinked(db, edit tx, id)
   detach_account(edit db, id)

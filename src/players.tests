@@ -15,6 +15,11 @@ pub fn member(name: Str) -> (TestClient, Text) {
 
 pub fn player_id_of(client: TestClient) -> Text? { client.send(Server.account.me()).player_id }
 
+// What it takes to unlink their account.
+pub fn account_seen(name: Str, role: Role = :member) -> Seen<(Text, Role)> {
+  Seen.of(("{name}@example.com", role))
+}
+
 // The text of each cell in one column of the table that's on the screen. The first column is 1.
 pub fn column(tab: BrowserTab, number: Int) -> List<Text> {
   tab.texts(css("tbody tr > :nth-child({number})"))
@@ -112,7 +117,7 @@ test "Unlink doesn't cut off an account that was let in while it was asking"
     (secretary, (_, id), ann) = (signed_in("admin"), member("mal"), joined("ann"))
     tab = secretary.open_tab("/players")
     for step in ["Change mal", "Unlink account"] { tab.click(step) }
-    secretary.send(Server.players.unlink(id, Seen.of(Text("mal@example.com"))))
+    secretary.send(Server.players.unlink(id, account_seen("mal")))
     secretary.send(Server.players.let_in(ann.send(Server.account.me()).id, "mal"))
     wait(each(0s, 15s))  // The screen may have heard of it, or not.
     tab.click("Unlink")

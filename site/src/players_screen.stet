@@ -91,7 +91,7 @@ view RosterTable(entries: List<RosterEntry>) {
 }
 
 view PlayerMenu(entry: RosterEntry) {
-  live decision = calls.deciding_on(entry.email)
+  live decision = calls.deciding_on((entry.email, entry.role))
   var is_renaming = false
 
   action retire() {
@@ -106,7 +106,7 @@ view PlayerMenu(entry: RosterEntry) {
   action unlink() {
     skip if running
 
-    detail = "{entry.name} keeps their record, and {entry.email} waits to be let in again."
+    detail = unlinking_detail(entry)
     if await dialog.confirm("Unlink this account?", detail: detail, accept: "Unlink") {
       await Server.players.unlink(entry.id, @decision.seen)
     }
@@ -129,4 +129,14 @@ view PlayerMenu(entry: RosterEntry) {
   if @is_renaming {
     <RenameDialog entry={entry} on.close={@is_renaming = false}/>
   }
+}
+
+fn unlinking_detail(entry: RosterEntry) -> Text {
+  role = match entry.role {
+    :member => return "{entry.name} keeps their record, and {entry.email} waits to be let in again."
+    :secretary => "a secretary"
+    :admin => "an admin"
+  }
+
+  "{entry.name} keeps their record. {entry.email} stays {role}, and keeps that role and their access. Roles are changed under Accounts."
 }
