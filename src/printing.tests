@@ -24,3 +24,28 @@ test "the printed Season page has its tables' headings, and no buttons that only
     expect not desk.is_visible("Edit season") and not desk.is_visible("New season")
   })
 }
+
+// A button that a table needs is a heading that sorts, or a name that opens its row.
+test "every table is printed as it reads on the screen, and no other button is"
+    with scenarios, test_tabs {
+  set_time_limit(3m)
+  play(() => {
+    night = march_2()
+    night.save("secretary", the_sheet)
+    desk = night.client("secretary").open_tab("/")
+    for address in ["/season", "/players", "/evenings/{night.id}", "/", "/people", "/account"] {
+      desk.visit(address)
+      desk.resize(1100, 1400)  // On a narrow screen the rows are cards, but never on paper.
+      on_screen = desk.texts(css("th, td"))
+      desk.set_printing(true)
+      for width in [600, 718, 780, 1100] {
+        desk.resize(width, 1400)
+        expect desk.texts(css("th, td")) == on_screen
+        expect desk.texts(css("button")) == desk.texts(css("th button, .row-link"))
+        expect desk.bounding_boxes(css("th, td")).all(box => box.x + box.width <= F64(width))
+      }
+
+      desk.set_printing(false)
+    }
+  })
+}
