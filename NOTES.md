@@ -92,3 +92,4 @@ There are none.
 - Every figure on a sheet has to be typed, so a blank isn't taken for 0. A refusal of a line names its player, and the form keeps what was typed.
 - The secretary's home page lists the current season's evenings where a table could have an accepted sheet and hasn't, from the moment that they begin, with the earliest first. An ended season's drop off once there's a later season.
 - Equal totals are listed by name, in the same order as the standings. Each row of the ranking has a marker to show that it opens.
+- Every column that's printed has the heading that it has on the screen. Buttons that only act aren't printed.

@@ -53,7 +53,15 @@ h2 { font-size: 1.35rem }
 
 @media print {
   .with-sidebar { display: block }
-  .with-sidebar > aside, main button { display: none }
+  .with-sidebar > aside { display: none }
+
+  /* A heading that sorts, and a name that opens its row, are buttons that the paper needs. */
+  button:not(th *, .row-link) { display: none }
+
+  /* Headings take as little width as they can, so that the last column stays on the sheet. */
+  .shell th button { height: auto; white-space: normal }
+  .shell th button * { white-space: inherit }
+  .shell th button svg { display: none }
 }
 
 /* The screens that a visitor sees. */

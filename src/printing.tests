@@ -3,6 +3,8 @@ import test_tabs { css }
 import server/scenarios
 import ./main { play }
 import ./sheets { march_2, the_sheet }
+import ./people
+import ./account
 
 test "the printed Season page has its tables' headings, and no buttons that only act"
     with scenarios, test_tabs {
@@ -32,7 +34,11 @@ test "every table is printed as it reads on the screen, and no other button is"
   play(() => {
     night = march_2()
     night.save("secretary", the_sheet)
-    desk = night.client("secretary").open_tab("/")
+
+    // A secretary who plays has every column and every button.
+    ann = night.client("ann")
+    night.client("secretary").send(Server.people.set_role(ann.send(Server.account.me()).id, :admin))
+    desk = ann.open_tab("/")
     for address in ["/season", "/players", "/evenings/{night.id}", "/", "/people", "/account"] {
       desk.visit(address)
       desk.resize(1100, 1400)  // On a narrow screen the rows are cards, but never on paper.
@@ -42,6 +48,7 @@ test "every table is printed as it reads on the screen, and no other button is"
         desk.resize(width, 1400)
         expect desk.texts(css("th, td")) == on_screen
         expect desk.texts(css("button")) == desk.texts(css("th button, .row-link"))
+        if on_screen.is_empty() { continue }
         expect desk.bounding_boxes(css("th, td")).all(box => box.x + box.width <= F64(width))
       }
 
