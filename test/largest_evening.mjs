@@ -1,7 +1,7 @@
 #!/usr/bin/env node
 // Runs the largest evening through the built server: 100 tables and 403 sign-ups, six weeks running.
 // Then it gives every table a sheet, at one more evening than the season requires.
-// Last, players drop out until a table would be left with two.
+// The admin takes over a record and is unlinked from it. Last, players drop out until a table would be left with two.
 import assert from "node:assert/strict";
 import { spawn } from "node:child_process";
 import { randomUUID } from "node:crypto";
@@ -88,6 +88,22 @@ async function score_evening(evening_id) {
   assert.deepEqual(sheets.flatMap(sheet => sheet.lines.map(line => line.result)), Array(4 * tables).fill(top_result));
 }
 
+async function link_and_unlink(name, id) {
+  const schedule = async () => Promise.all((await call("schedule/coming", {})).map(async ({ id }) => {
+    const { sign_ups, chart } = await call("schedule/one", { id });
+    return { sign_ups, chart };
+  }));
+
+  const before = await schedule();
+  await timed("players/let_in", { account_id: (await call("account/me", {})).id, name });
+  const begun = (await timed("schedule/coming", {})).filter(it => it.timing === "under_way");
+  assert.equal((await timed("schedule/next", {})).id, begun.at(-1).id);
+  assert.equal((await timed("players/roster", {})).players.find(it => it.id === id).role, "admin");
+  await timed("players/unlink", { id, seen: [admin.email, "admin"] });
+  assert.equal(await call("schedule/next", {}), null);
+  assert.deepEqual(await schedule(), before);
+}
+
 // The last table's first chair is given up by its player, and then by each of the three who wait.
 async function drop_out(evening_id) {
   const ids = seats => seats.map(seat => seat.player_id);
@@ -138,6 +154,8 @@ try {
   assert.deepEqual(ranking.map(row => [row.place, row.total]), Array(sign_ups).fill([1, weeks * top_result]));
   const results = await timed("rankings/results", { season_id, player_id: player_ids[0] });
   assert.deepEqual(results.map(row => row.is_dropped), [...Array(weeks).fill(false), true]);
+
+  await link_and_unlink("Player 0", player_ids[0]);
 
   const coming = async () => (await call("schedule/coming", {})).filter(it => it.timing === "coming");
   await drop_out((await coming())[0].id);
