@@ -73,6 +73,8 @@ fn nearest_evening(db: State, player_id: Text, now: Now) -> (Text, Evening)? {
   }
 
   own = db.evenings_not_over(now).filter(((_, it)) => it.expects(player_id, now))
+
+  // The index leaves out none of them.
   prove every id: Text {
     if db.evenings.row(id) is some(other) and other.expects(player_id, now) {
       any row in own { row.1.starts == other.starts }

@@ -137,7 +137,9 @@ fn take_off(edit db: State, edit tx: Tx, evening_id: Str, saved: Evening, player
     letters.tell_stand_in(db, edit tx, evening_id, stand_in.player_id)
   }
 
-  if saved.sign_ups.has(player_id) { letters.tell_taken_off(db, edit tx, evening_id, player_id, saved) }
+  if saved.sign_ups.has(player_id) {
+    letters.tell_taken_off(db, edit tx, evening_id, player_id, saved)
+  }
 
   db.evenings.put(evening_id, left)
 }

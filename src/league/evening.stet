@@ -96,7 +96,9 @@ pub fn Evening.came_to(self, number: Int) -> List<Text> {
 
 pub fn Evening.has_enough_at(self, number: Int) -> Bool { @came_to(number).size >= 3 }
 
-pub fn Evening.has_seat(self, player_id: Text) -> Bool { @seating()?.table_of(player_id) is not none }
+pub fn Evening.has_seat(self, player_id: Text) -> Bool {
+  @seating()?.table_of(player_id) is not none
+}
 
 // Whether the player sat in the seating that has been taken back.
 pub fn Evening.had_seat(self, player_id: Text) -> Bool {
