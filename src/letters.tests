@@ -1,4 +1,5 @@
 import calls { Edit, Seen }
+import tasks
 import time
 import server/scenarios {
   Checkpoint, TestClient, checkpoint, kill, last_as_reply, set_peer, start, wait,
@@ -714,6 +715,39 @@ test "an account that's still unlinked gets none of the mail that was held up fo
     expect happen(secretary, id, edit notice, event)
     night.unlink()
     expect news("hans", relay_restored()) == if event is :move { [no_longer_on] } else { [] }
+  })
+}
+
+test "if a seating is confirmed just as an account changes, its last mail is still true"
+    with scenarios {
+  play(() => {
+    night = mix_up("HansM A ann HansB B C")
+    (secretary, id) = (night.secretary, night.evening_id)
+    secretary.send(Server.proposals.reopen(id, tables_seen(secretary, id)))
+    is_let_in = each(false, true)
+    if is_let_in { night.unlink() }
+    racing = [
+      secretary.new_call(Server.proposals.confirm(id, proposed(secretary, id))),
+      secretary.new_call(
+        if is_let_in {
+          Server.players.let_in(night.account_id, "HansB")
+        } else {
+          Server.players.unlink(night.ids["HansM"], account_seen("hans"))
+        }
+      ),
+    ]
+
+    wait(10s)
+    since = checkpoint()
+    simulate(only: [], () => {
+      expect tasks.map_index(2, i => racing[i].send().status()) == [200, 200]
+      told = news("hans", since)
+      if is_let_in {
+        expect told == ["You're at table 2."]
+      } else {
+        expect told.is_empty() or told.last() == no_longer_on
+      }
+    })
   })
 }
 
