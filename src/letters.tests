@@ -703,6 +703,29 @@ test "a table is taken back even if the account changes records and changes back
   ])
 }
 
+test "a table is taken back even if its player is withdrawn later, before the account changes"
+    with scenarios {
+  play(() => {
+    night = mix_up("A B C D E HansM")
+    (secretary, id) = (night.secretary, night.evening_id)
+    wait(10s)
+    set_peer("smtp", :down)
+    secretary.send(Server.proposals.reopen(id, tables_seen(secretary, id)))
+    is_waiting_by_then = each(false, true)
+    if is_waiting_by_then {
+      one_table = Edit.of(notice_for("2027-03-02"), notice_for("2027-03-02", 1))
+      _ = secretary.send(Server.evenings.update(id, one_table))
+      secretary.send(Server.proposals.confirm(id, proposed(secretary, id)))
+    }
+
+    secretary.send(Server.sign_ups.withdraw(id, night.ids["HansM"]))
+    wait(20m)
+    night.unlink()
+    night.let_in("HansB")
+    expect news("hans", relay_restored()) == [no_longer_on]
+  })
+}
+
 test "an account that's still unlinked gets none of the mail that was held up for its player"
     with scenarios {
   play(() => {
