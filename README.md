@@ -76,7 +76,7 @@ Each of these is proved of the function that does the job. That the rest of the 
 - An unaccepted sheet's figures are only opened for a secretary or someone seated at that table, and never for the ranking.
 - A mail that asks for a new seating is only written for someone who is a secretary at that moment.
 - A player's mail says that they're no longer signed up just when their account has no record that's on the evening. Any other mail about an evening is only written for a player who is signed up for it.
-- That mail is only written for a withdrawn player's own account, for one that was unlinked, or for one that lost a seat and has changed records since. For those last two, it's never left unwritten when its turn comes. That unlinking and taking over a record start the right mail is only tested.
+- That mail is only written for a withdrawn player's own account, for one that was unlinked, or for one that has changed records since a mail that takes back a table was queued. For those last two, it's never left unwritten when its turn comes. Which mail is marked as taking back a table, and that unlinking and taking over a record start the right mail, are only tested.
 - A withdrawal starts the mail to the player who left, and to whoever takes their chair. It starts the mail to the secretaries and the unseated players only if the seating lapses. Whether any mail then goes out, and which table it gives, are only tested.
 
 ### What the proofs leave out

@@ -23,9 +23,8 @@ type Topic =
   | moved(old_time_and_place: Text)
   | unlinked
 
-// If the account has just lost a seat, `seated_link` is the `link_id` that it had it under. Its
-// last mail may still give that table, so it needs this letter even if it has changed records by
-// then.
+// If the account's last mail may give a table that this letter has to take back, `seated_link` is
+// its record's `link_id`. The letter then goes even if the account has changed records since.
 data Letter { topic: Topic, evening_id: Text, account_id: Text, seated_link: Text? = none }
 
 Topic is Json { is_saved = true }
@@ -42,7 +41,14 @@ Letters is jobs.Queue {
 // has been seated, canceled or put back on.
 pub fn tell_players(db: State, edit tx: Tx, evening_id: Str, before: Evening) {
   for player_id in before.sign_ups {
-    tell(db, edit tx, evening_id, player_id, :own_place, has_lost_seat: before.has_seat(player_id))
+    tell(
+      db,
+      edit tx,
+      evening_id,
+      player_id,
+      :own_place,
+      takes_back_table: before.has_seat(player_id),
+    )
   }
 }
 
@@ -55,7 +61,7 @@ pub fn tell_of_move(db: State, edit tx: Tx, evening_id: Str, before: Evening) {
 // Tells those who had a seat, and are still signed up, that the seating has been taken back.
 pub fn tell_unseated(db: State, edit tx: Tx, evening_id: Str, reopened: Evening) {
   for player_id in reopened.sign_ups.filter(id => reopened.had_seat(id)) {
-    tell(db, edit tx, evening_id, player_id, :lost_seat, has_lost_seat: true)
+    tell(db, edit tx, evening_id, player_id, :lost_seat, takes_back_table: true)
   }
 }
 
@@ -67,15 +73,17 @@ pub fn tell_stand_in(db: State, edit tx: Tx, evening_id: Str, player_id: Str) {
 // Tells a player that they've been withdrawn, unless they did it themselves.
 pub fn tell_taken_off(db: State, edit tx: Tx, evening_id: Str, player_id: Text, before: Evening) {
   if db.players.get(player_id)?.account_id == tx.user_id { return }
-  topic = Topic.taken_off(player_id)
-  tell(db, edit tx, evening_id, player_id, topic, has_lost_seat: before.has_seat(player_id))
+
+  // They may have lost a seat earlier. If that letter is held up, this one takes its place.
+  was_ever_seated = before.stage is :seated(_) or not before.earlier_tables.is_empty()
+  tell(db, edit tx, evening_id, player_id, :taken_off(player_id), takes_back_table: was_ever_seated)
 }
 
 // Tells an account that's about to be unlinked that this player's seats aren't its own any more.
 pub fn tell_unlinked(db: State, edit tx: Tx, player_id: Text) {
   for (evening_id, saved) in db.evenings_not_over(tx.now) {
     if saved.has_seat(player_id) {
-      tell(db, edit tx, evening_id, player_id, :unlinked, has_lost_seat: true)
+      tell(db, edit tx, evening_id, player_id, :unlinked, takes_back_table: true)
     }
   }
 }
@@ -95,11 +103,11 @@ fn tell(
   evening_id: Str,
   player_id: Str,
   topic: Topic,
-  has_lost_seat: Bool = false,
+  takes_back_table: Bool = false,
 ) {
   player = db.players.get(player_id) else return
   account_id = player.account_id else return
-  seated_link = if has_lost_seat { some(player.link_id) } else { none }
+  seated_link = if takes_back_table { some(player.link_id) } else { none }
   Letters {}.add(edit tx, evening_id, Letter { topic, evening_id, account_id, seated_link })
 }
 
