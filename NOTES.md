@@ -84,7 +84,7 @@ There are none.
 - When someone else withdraws or retires a player, they're mailed that they're no longer signed up, for each evening that they're taken off, even a canceled one. That's the only mail that a player gets about an evening that they aren't on, and it only goes to an account that's still theirs, apart from the mail below about changing records. A secretary gets a secretary's mail as well. Nobody is mailed for withdrawing or retiring themselves, or for being signed up again.
 - An account that's unlinked is mailed that it's no longer signed up, for each evening that isn't over where that player has a seat. That's the only mail about an evening that an unlinked account gets, apart from a secretary's own. The player stays signed up, and keeps the seat. Deleting an invitation sends nothing.
 - An account that takes over a record, by being let in, being invited or choosing "I play too", is mailed that player's table or place in line, for each evening that isn't over and has a confirmed seating. Nobody else is mailed.
-- If the mail about a lost seat, or about being withdrawn from an evening that has had a seating, is held up until its account has been given a record again, it still goes, and says where that record stands. That may be that it's no longer signed up.
+- If the mail about a lost seat, or about being withdrawn from an evening that has had a seating, is held up until its account has been given a record again, it still goes, and says where that record stands. That may be that it's no longer signed up. If a try falls while the account is unlinked, the mail is missed, even if the relay is still down.
 - A mail says how things stand as it's sent, so a player who has been signed up again by then is told their place instead. It's tried for three days, and isn't sent to a disabled account or once the evening is over. What an account misses while it's disabled or unlinked isn't sent later. Sheets send no mail.
 - A no-show is still one of their table's players, so they see its unaccepted sheet, though they can't hand one in. Other members see that it's been handed in, and no figures. Someone who came and has retired since can still hand one in.
 - Saving, accepting or removing a sheet is refused if that table's sheet, its seats or its no-shows aren't as the caller saw them. Every save and acceptance is a change, even with the same figures. A table whose sheet has been removed is as it was before it had one, and so is one whose mark was set and cleared.

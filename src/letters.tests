@@ -672,7 +672,10 @@ fn expect_mail_to_follow_record(steps: [(RosterStep, Event)]) {
 
       _ = happen(secretary, id, edit notice, event)
       was_held_up = was_held_up or event is :relay(false)
-      wait(10s)
+
+      // Letters are retried after whole seconds. One that's tried in the moment between unlinking
+      // and letting in is missed, as NOTES.md allows, so the steps keep off that beat.
+      wait(10.15s)
     }
 
     _ = relay_restored()
