@@ -4,17 +4,18 @@ import server/scenarios { TestClient, anonymous, checkpoint, wait }
 import server/two_worlds
 import ../share/scoring { Entry }
 import ./account { joined, mailed_code, signed_in }
-import ./evenings { notice_for, open_league, posted }
+import ./evenings { open_league, posted }
 import ./main { play }
 import ./people { invited }
 import ./players { member, player_id_of }
 import ./proposals { proposed, seated, tables_seen }
-import ./seasons { spring }
+import ./seasons
 import ./sheets { march_2, the_sheet }
 import ./sign_ups { add_players, sign_up_all }
 import ./reset
 import ./schedule
 import ./rankings
+import ./helpers/dates { notice_for, spring }
 
 // This fails if a user can see or change what's another's, or use what's only for staff. It finds
 // each export by itself. What the app is meant to share is listed here.

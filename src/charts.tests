@@ -6,9 +6,9 @@ import ./main { play }
 import ./people { invited }
 import ./players { member }
 import ./proposals { confirmed, proposed, seated, tables_seen }
-import ./seasons { wait_until }
 import ./sheets { Night, league_of, the_sheet }
 import ./sign_ups { add_players, sign_up_all }
+import ./helpers/dates { wait_until }
 
 pub fn at_table(tab: BrowserTab, number: Int) -> Text {
   tab.texts(css("[aria-label='Table {number}'] li b")).join(" ")

@@ -6,16 +6,11 @@ import ./account { joined, signed_in }
 import ./main { play }
 import ./players { member }
 import ./league/evening { Timing }
-import ./seasons { SeasonDetails, day, running, spring }
+import ./seasons { SeasonDetails }
 import ./proposals { seated, tables_seen }
 import ./schedule
 import ./sign_ups { add_players }
-
-// An evening at 19:00 in Berlin, which in March is 18:00 UTC.
-pub fn notice_for(date: Str, table_limit: Int = 2) -> Notice {
-  seven = time.TimeOfDay.of(19, 0, 0) else panic("that's a time")
-  Notice { date: day(date), time: seven, venue: "Ratskeller", table_limit, note: "" }
-}
+import ./helpers/dates { day, notice_for, running, spring }
 
 // Signs the admin in, and has them start the spring season.
 pub fn open_league(required: Int = 3) -> TestClient {

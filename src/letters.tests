@@ -4,15 +4,15 @@ import time
 import server/scenarios {
   Checkpoint, TestClient, checkpoint, kill, last_as_reply, set_peer, start, wait,
 }
-import ./evenings { Notice, notice_for, open_league, posted }
+import ./evenings { Notice, open_league, posted }
 import ./main { play }
 import ./people { invited }
 import ./players { account_seen, member, player_id_of }
 import ./proposals { confirmed, proposed, seated, tables_seen }
-import ./seasons { wait_until }
 import ./sign_ups { add_players, sign_up_all, signed_up }
 import ./account { joined }
 import ./schedule { Place }
+import ./helpers/dates { notice_for, wait_until }
 
 // The first line of each mail to them.
 fn news(name: Str, since: Checkpoint) -> List<Text> {

@@ -4,7 +4,7 @@ import test_tabs { css }
 import server/scenarios { TestClient, kill, start, wait }
 import ./account { signed_in }
 import ./charts { Seat }
-import ./evenings { notice_for, open_league, posted }
+import ./evenings { open_league, posted }
 import ./main { play, play_from }
 import ./people { invited }
 import ./players { member }
@@ -12,6 +12,7 @@ import ./schedule
 import ./seasons
 import ./sign_ups { add_players, sign_up_all, signed_up }
 import ./standings
+import ./helpers/dates { notice_for }
 
 // Proposes a seating, and returns what it takes to confirm it.
 pub fn proposed(secretary: TestClient, id: Str) -> Seen<Text> {

@@ -4,9 +4,10 @@ import server/scenarios { wait }
 import ./account { signed_in }
 import ./main { play, play_from }
 import ./proposals { confirmed }
-import ./seasons { running, spring }
+import ./seasons
 import ./sheets { Night, league_of_five, march_2, the_sheet }
 import ./standings
+import ./helpers/dates { running, spring }
 
 fn spring_id(night: Night) -> Text {
   night.client("secretary").send(Server.seasons.choose(none)).all.last()?.id

@@ -3,7 +3,7 @@
 import calls { Edit, Seen }
 import server/scenarios { TestClient, wait }
 import ../share/scoring { Entry }
-import ./evenings { notice_for, open_league, posted }
+import ./evenings { open_league, posted }
 import ./main { play }
 import ./players { member }
 import ./proposals { tables_seen }
@@ -12,6 +12,7 @@ import ./seasons
 import ./sheets { TableState }
 import ./sign_ups { add_players, sign_up_all }
 import ./standings
+import ./helpers/dates { notice_for }
 
 type Night = Int where 0 <= it <= 3
 type Day = Int where 0 <= it <= 5  // after March 1

@@ -3,29 +3,7 @@ import server/scenarios { TestClient, wait }
 import ./account { joined, signed_in }
 import ./main { play }
 import ./players { member }
-
-pub fn day(text: Str) -> time.Date { time.Date.parse(text) else panic("that isn't a date") }
-
-// A scene starts on Monday 2027-03-01, just after 10:00 in Berlin.
-pub fn spring(required_evenings: Int = 3) -> SeasonDetails {
-  SeasonDetails {
-    name: "Spring",
-    first_day: day("2027-03-01"),
-    last_day: day("2027-06-30"),
-    required_evenings,
-    time_zone: "Europe/Berlin",
-  }
-}
-
-// Waits until Berlin's clocks show this, as in "03-02T19:00". Summer time isn't allowed for.
-pub fn wait_until(day_and_time: Str) {
-  moment = time.parse("2027-{day_and_time}:00+01:00") else panic("that isn't a time")
-  wait(moment - Clock.now())
-}
-
-pub fn running(name: Str, first: Str, last: Str) -> SeasonDetails {
-  SeasonDetails { ..spring(), name: Text(name), first_day: day(first), last_day: day(last) }
-}
+import ./helpers/dates { running, spring }
 
 fn current_name(client: TestClient) -> Text {
   client.send(Server.seasons.choose(none)).chosen?.details.name else "none"

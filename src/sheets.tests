@@ -2,12 +2,13 @@ import calls { Edit }
 import tasks
 import test_tabs { BrowserTab, css }
 import server/scenarios { TestClient, becomes_true, checkpoint, kill, start, wait }
-import ./evenings { Notice, notice_for, open_league }
+import ./evenings { Notice, open_league }
 import ./main { play }
 import ./players { member }
 import ./proposals { seated, tables_seen }
-import ./seasons { running }
+import ./seasons
 import ./sign_ups { add_players }
+import ./helpers/dates { notice_for, running, spring }
 
 pub const the_sheet = "ann 412/9/1, bo 188/7/3, cy -46/3/4, di 0/0/0"
 const the_results = "ann 1022, bo 538, cy 24, di 240"
@@ -366,7 +367,7 @@ test "only the current season's evenings are listed as lacking a sheet" with sce
   play(() => {
     secretary = march_2().client("secretary")
     spring_id = secretary.send(Server.seasons.choose(none)).all[0].id
-    shorter = Edit.of(seasons.spring(8), running("Spring", "2027-03-01", "2027-03-02"))
+    shorter = Edit.of(spring(8), running("Spring", "2027-03-01", "2027-03-02"))
     _ = secretary.send(Server.seasons.update(spring_id, shorter))
     wait(24h)
     expect secretary.send(Server.sheets.outstanding()).size == 1

@@ -2,7 +2,7 @@ import tasks
 import test_tabs { css, role }
 import server/scenarios { TestClient, becomes_true, checkpoint, kill, start, wait }
 import ./account { joined }
-import ./evenings { notice_for, open_league, posted }
+import ./evenings { open_league, posted }
 import ./letters { all_news }
 import ./main { play }
 import ./people { invited }
@@ -11,6 +11,7 @@ import ./proposals { confirmed, proposed, tables_seen }
 import ./schedule
 import ./sheets { Night, league_of, league_of_five, march_2, the_sheet }
 import ./standings { Standing }
+import ./helpers/dates { notice_for }
 
 // Adds players who have no accounts, and returns their ids.
 pub fn add_players(secretary: TestClient, names: Str) -> List<Text> {

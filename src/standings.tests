@@ -3,12 +3,13 @@ import test_tabs { BrowserTab, css }
 import time
 import server/scenarios { TestClient, wait }
 import ./account { joined }
-import ./evenings { Notice, notice_for, open_league, posted }
+import ./evenings { Notice, open_league, posted }
 import ./main { play }
 import ./players { column, member }
 import ./proposals { proposed, seated }
-import ./seasons { running, wait_until }
+import ./seasons
 import ./sign_ups { add_players, sign_up_all }
+import ./helpers/dates { notice_for, running, spring, wait_until }
 
 // Three evenings are required, and it's now March 4. Returns the secretary and Ann.
 // - March 2 had B, C, D and Ann, and E waited.
@@ -123,7 +124,7 @@ test "each season starts afresh" with scenarios, test_tabs {
   play(() => {
     (secretary, (ann, ann_id)) = (open_league(), member("ann"))
     spring_id = secretary.send(Server.seasons.choose(none)).all[0].id
-    shorter = calls.Edit.of(seasons.spring(), running("Spring", "2027-03-01", "2027-03-02"))
+    shorter = calls.Edit.of(spring(), running("Spring", "2027-03-01", "2027-03-02"))
     _ = secretary.send(Server.seasons.update(spring_id, shorter))
     _ = secretary.send(Server.seasons.add(running("Summer", "2027-03-03", "2027-09-01")))
     three = add_players(secretary, "B C") + [ann_id]

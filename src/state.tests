@@ -1,9 +1,8 @@
 // These tests break each rule in rules.stet on purpose. The mutations never do, so nothing else
 // would notice if a rule were weakened or removed.
 
-import ./evenings { notice_for }
 import ./league/seating { Entrant, Seating, owing, split }
-import ./seasons { running, spring }
+import ./helpers/dates { notice_for, running, spring }
 
 // The players' accounts have their names. Three have signed up for Sunday, which has a proposal.
 pub fn sample() -> State {

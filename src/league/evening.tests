@@ -1,5 +1,5 @@
-import ../evenings { notice_for }
 import ./seating { ids, owing, split }
+import ../helpers/dates { notice_for }
 
 // An open evening with two tables. Each letter is a player who has signed up.
 pub fn evening_on(starts: Moment, players: Str) -> Evening {
