@@ -7,7 +7,6 @@ import ./account { joined, mailed_code, signed_in }
 import ./evenings { open_league, posted }
 import ./main { play }
 import ./people { invited }
-import ./players { member, player_id_of }
 import ./proposals { proposed, seated, tables_seen }
 import ./seasons
 import ./sheets { march_2, the_sheet }
@@ -16,6 +15,7 @@ import ./reset
 import ./schedule
 import ./rankings
 import ./helpers/dates { notice_for, spring }
+import ./helpers/leagues { member, player_id_of }
 
 // This fails if a user can see or change what's another's, or use what's only for staff. It finds
 // each export by itself. What the app is meant to share is listed here.

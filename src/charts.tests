@@ -4,11 +4,11 @@ import server/scenarios { becomes_true, wait }
 import ./evenings { open_league, posted }
 import ./main { play }
 import ./people { invited }
-import ./players { member }
 import ./proposals { confirmed, proposed, seated, tables_seen }
 import ./sheets { Night, league_of, the_sheet }
 import ./sign_ups { add_players, sign_up_all }
 import ./helpers/dates { wait_until }
+import ./helpers/leagues { member }
 
 pub fn at_table(tab: BrowserTab, number: Int) -> Text {
   tab.texts(css("[aria-label='Table {number}'] li b")).join(" ")

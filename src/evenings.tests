@@ -2,15 +2,13 @@ import tasks
 import test_tabs { css }
 import time
 import server/scenarios { TestClient, wait }
-import ./account { joined, signed_in }
-import ./main { play }
-import ./players { member }
+import ./account { signed_in }
+import ./helpers/dates { day, notice_for, o_clock, running, spring, wait_until }
+import ./helpers/leagues { League }
 import ./league/evening { Timing }
-import ./seasons { SeasonDetails }
-import ./proposals { seated, tables_seen }
+import ./main { play }
 import ./schedule
-import ./sign_ups { add_players }
-import ./helpers/dates { day, notice_for, running, spring }
+import ./seasons { SeasonDetails }
 
 // Signs the admin in, and has them start the spring season.
 pub fn open_league(required: Int = 3) -> TestClient {
@@ -25,7 +23,7 @@ pub fn posted(secretary: TestClient, date: Str, tables: Int = 2) -> Text {
 
 test "the secretary posts an evening, and is offered the week after" with scenarios, test_tabs {
   play(() => {
-    tab = open_league().open_tab("/")
+    tab = League().secretary.open_tab("/")
     expect tab.is_visible("No evenings are coming up.")
     tab.click("Post an evening")
     tab.type("Date", "2027-07-01")
@@ -48,9 +46,8 @@ test "the secretary posts an evening, and is offered the week after" with scenar
 
 test "the secretary moves, cancels, restores and deletes an evening" with scenarios, test_tabs {
   play(() => {
-    secretary = open_league()
-    id = posted(secretary, "2027-03-05")
-    tab = secretary.open_tab("/evenings/{id}")
+    night = League().post("2027-03-05")
+    tab = night.open_tab("secretary")
     tab.click("Manage")
     tab.click("Edit evening")
     tab.type("Date", "2027-03-06")
@@ -62,8 +59,7 @@ test "the secretary moves, cancels, restores and deletes an evening" with scenar
     expect tab.is_visible("Canceled")
     for step in ["Manage", "Put it back on"] { tab.click(step) }
     expect tab.is_visible("Open for sign-ups")
-    notice = secretary.send(Server.schedule.one(id)).listed.notice
-    expect secretary.send(Server.evenings.remove(id, Seen.of(notice))) fails e
+    expect night.delete() fails e
       and e.message == "Only an evening that's been canceled can be deleted."
 
     for step in ["Manage", "Cancel evening", "Cancel the evening"] { tab.click(step) }
@@ -77,33 +73,31 @@ const is_taken = "Another evening starts then."
 test "an evening isn't posted, moved or put back on at the time that another starts"
     with scenarios {
   play(() => {
-    secretary = open_league(required: 8)
-    (second, ninth) = (notice_for("2027-03-02", 1), notice_for("2027-03-09", 1))
-    (earlier, id) = (posted(secretary, "2027-03-02", 1), posted(secretary, "2027-03-09", 1))
-    again = Server.evenings.post(Notice { ..ninth, venue: each("Ratskeller", "Linde") })
-    expect secretary.send(again) fails e and e.message == is_taken
-    expect secretary.send(Server.evenings.update(earlier, Edit.of(second, ninth))) fails e
-      and e.message == is_taken
-    two = time.TimeOfDay.of(14, 0, 0) else panic("that's a time")
-    _ = secretary.send(Server.evenings.post(Notice { ..ninth, time: two }))
+    league = League(required: 8)
+    (earlier, later) = (league.post("2027-03-02", tables: 1), league.post("2027-03-09", tables: 1))
+    ninth = later.notice()
+    again = Notice { ..ninth, venue: each("Ratskeller", "Linde") }
+    expect league.post_notice(again) fails e and e.message == is_taken
+    expect earlier.update(ninth) fails e and e.message == is_taken
+    _ = league.post_notice(Notice { ..ninth, time: o_clock(14) })
 
-    secretary.send(Server.evenings.cancel(id, Seen.of(ninth)))
-    _ = secretary.send(again)
-    expect secretary.send(Server.evenings.restore(id)) fails e and e.message == is_taken
+    later.cancel()
+    _ = league.post_notice(again)
+    expect later.restore() fails e and e.message == is_taken
   })
 }
 
 test "the secretary is shown that another evening starts then" with scenarios, test_tabs {
   play(() => {
-    secretary = open_league()
-    id = posted(secretary, "2027-03-09")
-    secretary.send(Server.evenings.cancel(id, Seen.of(notice_for("2027-03-09"))))
-    _ = posted(secretary, "2027-03-09")
-    tab = secretary.open_tab("/evenings/{id}")
+    league = League()
+    night = league.post("2027-03-09")
+    night.cancel()
+    _ = league.post("2027-03-09")
+    tab = night.open_tab("secretary")
     for step in ["Manage", "Put it back on"] { tab.click(step) }
     expect tab.is_visible(is_taken) and tab.is_visible("Canceled")
 
-    home = secretary.open_tab("/")
+    home = league.secretary.open_tab("/")
     home.click("Post an evening")
     home.type("Date", "2027-03-09")
     home.click("Post evening")
@@ -118,7 +112,7 @@ test "the secretary is shown that another evening starts then" with scenarios, t
 
 test "of two evenings that are posted at once for one time, just one goes through" with scenarios {
   play(() => {
-    secretary = open_league()
+    secretary = League().secretary
     racing =
       List.filled_by(2, _ => secretary.new_call(Server.evenings.post(notice_for("2027-03-09"))))
     simulate(only: [], () => {
@@ -131,34 +125,30 @@ test "of two evenings that are posted at once for one time, just one goes throug
 test "Delete doesn't remove an evening that was given a new date while it was asking"
     with scenarios, test_tabs {
   play(() => {
-    secretary = open_league()
-    (id, friday) = (posted(secretary, "2027-03-05"), notice_for("2027-03-05"))
-    secretary.send(Server.evenings.cancel(id, Seen.of(friday)))
-    tab = secretary.open_tab("/evenings/{id}")
+    night = League().post("2027-03-05")
+    night.cancel()
+    tab = night.open_tab("secretary")
     for step in ["Manage", "Delete evening"] { tab.click(step) }
-    _ = secretary.send(Server.evenings.update(id, Edit.of(friday, notice_for("2027-03-12"))))
+    night.update(notice_for("2027-03-12"))
     wait(each(0s, 15s))  // The screen may have heard of it, or not.
     tab.click("Delete it")
-    expect secretary.send(Server.schedule.coming()).size == 1
+    expect night.client("secretary").send(Server.schedule.coming()).size == 1
   })
 }
 
 test "an evening begins by the season's clock, and is over twelve hours later"
     with scenarios, test_tabs {
   play(() => {
-    secretary = open_league()
-    id = posted(secretary, "2027-03-01")
-    wait(8h + 58m)
-    expect secretary.send(Server.schedule.one(id)).listed.timing is :coming
-    wait(3m)
+    league = League()
+    (secretary, night) = (league.secretary, league.post("2027-03-01"))
+    wait_until("03-01T18:58")
+    expect night.page().listed.timing is :coming
+    wait_until("03-01T19:01")
     expect secretary.send(Server.schedule.coming()).map(it => it.timing) == [Timing.under_way]
-    expect secretary.send(Server.evenings.post(notice_for("2027-03-01"))) fails e
-      and e.message == "That time has already passed."
-    _ = secretary.send(
-      Server.evenings.update(id, Edit.of(notice_for("2027-03-01"), notice_for("2027-03-01", 3)))
-    )
+    expect league.post("2027-03-01") fails e and e.message == "That time has already passed."
+    night.update(notice_for("2027-03-01", 3))
 
-    wait(12h)
+    wait_until("03-02T07:01")
     expect secretary.send(Server.schedule.coming()).is_empty()
     tab = secretary.open_tab("/season")
     expect tab.texts(css(".evenings a")) == ["Monday, Mar 1"] and tab.is_visible("Never seated")
@@ -185,8 +175,7 @@ test "an evening begins at the right moment on the days that the clocks change" 
 
 test "a season can't be changed in a way that strands its evenings" with scenarios {
   play(() => {
-    secretary = open_league()
-    _ = posted(secretary, "2027-03-05")
+    secretary = League().post("2027-03-05").client("secretary")
     listed = secretary.send(Server.seasons.choose(none)).chosen else panic("there's one")
     shorter = SeasonDetails { ..spring(), last_day: day("2027-03-04") }
     expect secretary.send(Server.seasons.update(listed.id, Edit.of(spring(), shorter))) fails e
@@ -201,15 +190,12 @@ test "a season can't be changed in a way that strands its evenings" with scenari
 
 test "no-shows are kept when an evening is edited, and cleared when it's put off" with scenarios {
   play(() => {
-    secretary = open_league()
-    three = add_players(secretary, "A B C")
-    id = seated(secretary, "2027-03-01", three)
-    wait(10h)
-    secretary.send(Server.evenings.set_no_show(id, three[1], true))
-    var saved = notice_for("2027-03-01")
+    night = League(no_account: "A B C").seat("2027-03-01", "A B C")
+    wait_until("03-01T20:00")
+    night.mark("B")
     for (edited, no_shows) in [(notice_for("2027-03-01", 3), "B"), (notice_for("2027-03-08"), "")] {
-      saved = secretary.send(Server.evenings.update(id, Edit.of(saved, edited)))
-      chart = secretary.send(Server.schedule.one(id)).chart else panic("it's still seated")
+      night.update(edited)
+      chart = night.page().chart else panic("it's still seated")
       expect chart.tables[0].seats.filter(it => it.is_no_show).map(it => it.name).join("")
         == no_shows
     }
@@ -218,27 +204,30 @@ test "no-shows are kept when an evening is edited, and cleared when it's put off
 
 test "a seated evening has to be reopened before it moves to another season" with scenarios {
   play(() => {
-    secretary = open_league()
+    night = League(no_account: "A B C").seat("2027-03-05", "A B C")
+    secretary = night.client("secretary")
     _ = secretary.send(Server.seasons.add(running("Summer", "2027-07-01", "2027-09-01")))
-    id = seated(secretary, "2027-03-05", add_players(secretary, "A B C"))
-    moving = Server.evenings.update(id, Edit.of(notice_for("2027-03-05"), notice_for("2027-07-02")))
+    moving =
+      Server.evenings.update(night.id, Edit.of(notice_for("2027-03-05"), notice_for("2027-07-02")))
     expect secretary.send(moving) fails e
       and e.message == "That would change who sits, so reopen the sign-ups first."
-    secretary.send(Server.proposals.reopen(id, tables_seen(secretary, id)))
+    night.reopen()
     expect secretary.send(moving) == notice_for("2027-07-02")
   })
 }
 
 test "a member can't manage an evening, and a newcomer can't see one" with scenarios, test_tabs {
   play(() => {
-    (id, (ann, _)) = (posted(open_league(), "2027-03-05"), member("ann"))
+    night = League(members: "ann", newcomers: "mal").post("2027-03-05")
+    ann = night.client("ann")
     tab = ann.open_tab("/")
     expect not tab.is_visible("Post an evening")
     tab.click("Friday, Mar 5")
     expect not tab.is_visible("Manage")
     notice = notice_for("2027-03-05")
     expect ann.send(Server.evenings.post(notice)) fails e and e.kind is :forbidden
-    expect ann.send(Server.evenings.cancel(id, Seen.of(notice))) fails e and e.kind is :forbidden
-    expect joined("mal").send(Server.schedule.one(id)) fails e and e.kind is :forbidden
+    expect ann.send(Server.evenings.cancel(night.id, Seen.of(notice))) fails e
+      and e.kind is :forbidden
+    expect night.page("mal") fails e and e.kind is :forbidden
   })
 }

@@ -7,12 +7,13 @@ import server/scenarios {
 import ./evenings { Notice, open_league, posted }
 import ./main { play }
 import ./people { invited }
-import ./players { account_seen, member, player_id_of }
+import ./players { account_seen }
 import ./proposals { confirmed, proposed, seated, tables_seen }
 import ./sign_ups { add_players, sign_up_all, signed_up }
 import ./account { joined }
 import ./schedule { Place }
 import ./helpers/dates { notice_for, wait_until }
+import ./helpers/leagues { member, player_id_of }
 
 // The first line of each mail to them.
 fn news(name: Str, since: Checkpoint) -> List<Text> {

@@ -5,15 +5,7 @@ import ./main { play }
 import ./people { invited }
 import ./state { sample }
 import ./schedule
-
-// Returns someone who has joined and been let in, and their id on the roster.
-pub fn member(name: Str) -> (TestClient, Text) {
-  (client, secretary) = (joined(name), signed_in("admin"))
-  secretary.send(Server.players.let_in(client.send(Server.account.me()).id, name))
-  (copy client, player_id_of(client) else panic("they've been let in"))
-}
-
-pub fn player_id_of(client: TestClient) -> Text? { client.send(Server.account.me()).player_id }
+import ./helpers/leagues { member, player_id_of }
 
 // What it takes to unlink their account.
 pub fn account_seen(name: Str, role: Role = :member) -> Seen<(Text, Role)> {

@@ -7,12 +7,12 @@ import ./charts { Seat }
 import ./evenings { open_league, posted }
 import ./main { play, play_from }
 import ./people { invited }
-import ./players { member }
 import ./schedule
 import ./seasons
 import ./sign_ups { add_players, sign_up_all, signed_up }
 import ./standings
 import ./helpers/dates { notice_for }
+import ./helpers/leagues { member }
 
 // Proposes a seating, and returns what it takes to confirm it.
 pub fn proposed(secretary: TestClient, id: Str) -> Seen<Text> {

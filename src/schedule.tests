@@ -5,7 +5,7 @@ import server/scenarios { TestClient, wait }
 import ../share/scoring { Entry }
 import ./evenings { open_league, posted }
 import ./main { play }
-import ./players { member }
+import ./players
 import ./proposals { tables_seen }
 import ./rankings
 import ./seasons
@@ -13,6 +13,7 @@ import ./sheets { TableState }
 import ./sign_ups { add_players, sign_up_all }
 import ./standings
 import ./helpers/dates { notice_for }
+import ./helpers/leagues { member }
 
 type Night = Int where 0 <= it <= 3
 type Day = Int where 0 <= it <= 5  // after March 1

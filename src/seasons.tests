@@ -2,8 +2,8 @@ import test_tabs { css }
 import server/scenarios { TestClient, wait }
 import ./account { joined, signed_in }
 import ./main { play }
-import ./players { member }
 import ./helpers/dates { running, spring }
+import ./helpers/leagues { member }
 
 fn current_name(client: TestClient) -> Text {
   client.send(Server.seasons.choose(none)).chosen?.details.name else "none"

@@ -4,11 +4,12 @@ import test_tabs { BrowserTab, css }
 import server/scenarios { TestClient, becomes_true, checkpoint, kill, start, wait }
 import ./evenings { Notice, open_league }
 import ./main { play }
-import ./players { member }
+import ./players
 import ./proposals { seated, tables_seen }
 import ./seasons
 import ./sign_ups { add_players }
 import ./helpers/dates { notice_for, running, spring }
+import ./helpers/leagues { member }
 
 pub const the_sheet = "ann 412/9/1, bo 188/7/3, cy -46/3/4, di 0/0/0"
 const the_results = "ann 1022, bo 538, cy 24, di 240"

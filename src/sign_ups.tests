@@ -6,12 +6,13 @@ import ./evenings { open_league, posted }
 import ./letters { all_news }
 import ./main { play }
 import ./people { invited }
-import ./players { member }
+import ./players
 import ./proposals { confirmed, proposed, tables_seen }
 import ./schedule
 import ./sheets { Night, league_of, league_of_five, march_2, the_sheet }
 import ./standings { Standing }
 import ./helpers/dates { notice_for }
+import ./helpers/leagues { member }
 
 // Adds players who have no accounts, and returns their ids.
 pub fn add_players(secretary: TestClient, names: Str) -> List<Text> {

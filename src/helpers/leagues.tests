@@ -1,0 +1,178 @@
+// The league that a scene plays in, and its evenings. People go by their names, and a list of them
+// is written as "ann bo cy". The first admin is "secretary", and does whatever names nobody else.
+import calls { Edit, Seen }
+import test_tabs { BrowserTab }
+import server/scenarios { TestClient }
+import ../account { joined, signed_in }
+import ../charts { Seat }
+import ../evenings { Notice }
+import ../people { invited }
+import ../players
+import ../proposals
+import ../schedule { EveningPage }
+import ../seasons
+import ../sign_ups
+import ./dates { notice_for, spring }
+
+// Returns someone who has joined and been let in, and their id on the roster.
+pub fn member(name: Str) -> (TestClient, Text) {
+  (client, secretary) = (joined(name), signed_in("admin"))
+  secretary.send(Server.players.let_in(client.send(Server.account.me()).id, name))
+  (copy client, player_id_of(client) else panic("they've been let in"))
+}
+
+pub fn player_id_of(client: TestClient) -> Text? { client.send(Server.account.me()).player_id }
+
+pub fn each_name(names: Str) -> List<Text> { names.words().list().map(name => Text(name)) }
+
+pub data League {
+  secretary: TestClient,
+  season_id: Text,  // the spring season's
+  clients: Map<Text, TestClient>,
+  player_ids: Map<Text, Text>,
+}
+
+// Starts the spring season. All are on the roster, apart from the newcomers and the first admin.
+pub fn League.new(
+  members: Str = "",
+  no_account: Str = "",
+  secretaries: Str = "",
+  newcomers: Str = "",
+  required: Int = 3,
+) -> League {
+  secretary = signed_in("admin")
+  season_id = secretary.send(Server.seasons.add(spring(required)))
+  var league = League { secretary, season_id, clients: Map(), player_ids: Map() }
+  for name in each_name(members) {
+    (client, id) = member(name)
+    league.clients[name] = client
+    league.player_ids[name] = id
+  }
+
+  for name in each_name(secretaries) {
+    (client, _) = invited(name, :secretary)
+    league.player_ids[name] = player_id_of(client) else panic("an invitation enrolls them")
+    league.clients[name] = client
+  }
+
+  for name in each_name(newcomers) { league.clients[name] = joined(name) }
+  for name in each_name(no_account) {
+    league.player_ids[name] = secretary.send(Server.players.add(name))
+  }
+
+  league
+}
+
+pub fn League.client(self, name: Str) -> TestClient {
+  if name == "secretary" { return @secretary }
+  copy (@clients.get(name) else panic("they have no account"))
+}
+
+pub fn League.id_of(self, name: Str) -> Text {
+  copy (@player_ids.get(name) else panic("they aren't on the roster"))
+}
+
+pub fn League.retire(self, name: Str) {
+  @secretary.send(Server.players.set_active(@id_of(name), false))
+}
+
+// Posts an evening, and signs these players up in this order.
+pub fn League.post(self, date: Str, names: Str = "", tables: Int = 2) -> Night {
+  @post_notice(notice_for(date, tables), names)
+}
+
+pub fn League.post_notice(self, notice: Notice, names: Str = "") -> Night {
+  night = Night { league: self, id: @secretary.send(Server.evenings.post(notice)) }
+  night.sign_up(names)
+  night
+}
+
+// The same as `post`, and then confirms a seating.
+pub fn League.seat(self, date: Str, names: Str, tables: Int = 2) -> Night {
+  night = @post(date, names, tables)
+  night.seat()
+  night
+}
+
+// An evening that has been posted.
+pub data Night { league: League, id: Text }
+
+pub fn Night.client(self, name: Str) -> TestClient { @league.client(name) }
+pub fn Night.id_of(self, name: Str) -> Text { @league.id_of(name) }
+
+pub fn Night.open_tab(self, name: Str) -> BrowserTab { @client(name).open_tab("/evenings/{@id}") }
+
+pub fn Night.page(self, viewer: Str = "secretary") -> EveningPage {
+  @client(viewer).send(Server.schedule.one(@id))
+}
+
+pub fn Night.signed_up(self, viewer: Str = "secretary") -> Text {
+  @page(viewer).sign_ups.map(entry => entry.name).join(" ")
+}
+
+// The confirmed seating, as in "A B C | D E F + G", where G waits.
+pub fn Night.seating(self, viewer: Str = "secretary") -> Text {
+  chart = @page(viewer).chart else return "none"
+  tables = chart.tables.map(table => names_in(table.seats)).join(" | ")
+  if chart.waiting.is_empty() { tables } else { "{tables} + {names_in(chart.waiting)}" }
+}
+
+fn names_in(seats: [Seat]) -> Text { seats.map(seat => seat.name).join(" ") }
+
+pub fn Night.sign_up(self, names: Str, by: Str = "secretary") {
+  for name in each_name(names) { @client(by).send(Server.sign_ups.add(@id, @id_of(name))) }
+}
+
+pub fn Night.withdraw(self, names: Str, by: Str = "secretary") {
+  for name in each_name(names) {
+    @client(by).send(Server.sign_ups.withdraw(@id, @id_of(name)))
+  }
+}
+
+// Each withdraws themselves, in turn.
+pub fn Night.drop_out(self, names: Str) {
+  for name in each_name(names) { @withdraw(name, by: name) }
+}
+
+pub fn Night.mark(self, name: Str, is_no_show: Bool = true, by: Str = "secretary") {
+  @client(by).send(Server.evenings.set_no_show(@id, @id_of(name), is_no_show))
+}
+
+// Proposes a seating, and returns what it takes to confirm it.
+pub fn Night.propose(self, by: Str = "secretary") -> Seen<Text> {
+  @client(by).send(Server.proposals.propose(@id))
+  Seen.of(@client(by).send(Server.proposals.current(@id))?.version else panic("just proposed"))
+}
+
+pub fn Night.confirm(self, proposal: Seen<Text>, by: Str = "secretary") {
+  @client(by).send(Server.proposals.confirm(@id, proposal))
+}
+
+// Proposes a seating and confirms it.
+pub fn Night.seat(self, by: Str = "secretary") { @confirm(@propose(by), by) }
+
+// What it takes to reopen the evening as it's seated now.
+pub fn Night.tables_seen(self) -> Seen<List<List<Text>>> {
+  tables = @page().chart?.tables else []
+  Seen.of(tables.map(table => table.seats.map(seat => seat.player_id)))
+}
+
+pub fn Night.reopen(self, by: Str = "secretary") {
+  @client(by).send(Server.proposals.reopen(@id, @tables_seen()))
+}
+
+pub fn Night.notice(self) -> Notice { @page().listed.notice }
+
+pub fn Night.update(self, notice: Notice) {
+  _ = @league.secretary.send(Server.evenings.update(@id, Edit.of(@notice(), notice)))
+}
+
+pub fn Night.cancel(self) {
+  @league.secretary.send(Server.evenings.cancel(@id, Seen.of(@notice())))
+}
+
+pub fn Night.restore(self) { @league.secretary.send(Server.evenings.restore(@id)) }
+
+pub fn Night.delete(self) {
+  @league.secretary.send(Server.evenings.remove(@id, Seen.of(@notice())))
+}
