@@ -144,6 +144,10 @@ pub fn Night.propose(self, by: Str = "secretary") -> Seen<Text> {
   Seen.of(@client(by).send(Server.proposals.current(@id))?.version else panic("just proposed"))
 }
 
+pub fn Night.swap(self, proposal: Seen<Text>, first: Str, second: Str, by: Str = "secretary") {
+  @client(by).send(Server.proposals.swap(@id, proposal, @id_of(first), @id_of(second)))
+}
+
 pub fn Night.confirm(self, proposal: Seen<Text>, by: Str = "secretary") {
   @client(by).send(Server.proposals.confirm(@id, proposal))
 }
