@@ -1,16 +1,17 @@
 // What the page puts on paper. These run in Chromium.
 import test_tabs { css }
 import server/scenarios
-import ./main { play }
-import ./sheets { march_2, the_sheet }
-import ./people
 import ./account
+import ./helpers/leagues { the_sheet }
+import ./helpers/scenes { march_2_under_way }
+import ./main { play }
+import ./people
 
 test "the printed Season page has its tables' headings, and no buttons that only act"
     with scenarios, test_tabs {
   play(() => {
-    night = march_2()
-    night.save("secretary", the_sheet)
+    night = march_2_under_way()
+    night.save_sheet("secretary", the_sheet)
     (tab, desk) =
       (night.client("ann").open_tab("/season"), night.client("secretary").open_tab("/season"))
     expect desk.is_visible("Edit season") and desk.is_visible("New season")
@@ -32,8 +33,8 @@ test "every table is printed as it reads on the screen, and no other button is"
     with scenarios, test_tabs {
   set_time_limit(3m)
   play(() => {
-    night = march_2()
-    night.save("secretary", the_sheet)
+    night = march_2_under_way()
+    night.save_sheet("secretary", the_sheet)
 
     // A secretary who plays has every column and every button.
     ann = night.client("ann")

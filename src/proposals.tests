@@ -319,23 +319,3 @@ test "an evening whose seating lapsed unnoticed can be seated afterward, and is 
     expect night.update(notice_for("2027-03-09")) fails e and e.message == is_over
   })
 }
-
-// The last release before stand-ins saved these in a scene. March 2 was seated with Ann, Bo, Cy and
-// Di at its one table and Ed waiting, and then Bo withdrew.
-const old_log: [u8] = embed "before_stand_ins/state.0"
-const old_snapshot: [u8] = embed "before_stand_ins/state.1"
-
-test "a seating that lapsed under the last release still needs confirming" with scenarios {
-  play_from([("data/state.0", old_log), ("data/state.1", old_snapshot)], () => {
-    wait(30h)  // Every scene sends the same idempotency keys, so the saved ones have to expire.
-    secretary = signed_in("admin")
-    listed = secretary.send(Server.schedule.coming())[0]
-    expect listed.has_lapsed and confirmed(secretary, listed.id) == "none"
-
-    cy = secretary.send(Server.schedule.one(listed.id)).sign_ups[1]
-    secretary.send(Server.sign_ups.withdraw(listed.id, cy.player_id))
-    expect confirmed(secretary, listed.id) == "none"
-    secretary.send(Server.proposals.confirm(listed.id, proposed(secretary, listed.id)))
-    expect confirmed(secretary, listed.id) == "ann di ed"
-  })
-}

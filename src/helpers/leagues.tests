@@ -3,14 +3,17 @@
 import calls { Edit, Seen }
 import test_tabs { BrowserTab }
 import server/scenarios { TestClient }
+import ../../share/scoring { Entry }
 import ../account { joined, signed_in }
 import ../charts { Seat }
 import ../evenings { Notice }
 import ../people { invited }
 import ../players
 import ../proposals
+import ../rankings
 import ../schedule { EveningPage }
 import ../seasons
+import ../sheets { TableSheet, TableState }
 import ../sign_ups
 import ./dates { notice_for, spring }
 
@@ -70,6 +73,12 @@ pub fn League.client(self, name: Str) -> TestClient {
 
 pub fn League.id_of(self, name: Str) -> Text {
   copy (@player_ids.get(name) else panic("they aren't on the roster"))
+}
+
+// The season's ranking, as in "1 ann 880, 1 bo 880, 3 di 100".
+pub fn League.ranking(self, viewer: Str) -> Text {
+  rows = @client(viewer).send(Server.rankings.of_season(@season_id))
+  rows.map(it => "{it.place} {it.name} {it.total}").join(", ")
 }
 
 pub fn League.retire(self, name: Str) {
@@ -179,4 +188,42 @@ pub fn Night.restore(self) { @league.secretary.send(Server.evenings.restore(@id)
 
 pub fn Night.delete(self) {
   @league.secretary.send(Server.evenings.remove(@id, Seen.of(@notice())))
+}
+
+// Each line has points/won/lost.
+pub const the_sheet = "ann 412/9/1, bo 188/7/3, cy -46/3/4, di 0/0/0"
+
+// Reads lines as `the_sheet` has them.
+pub fn Night.entries(self, sheet: Str) -> List<Entry> {
+  sheet.split(',').list().map(line => {
+    (name, some(figures)) = line.trim().cut(' ') else panic("a line has figures")
+    [points, won, lost] =
+      figures.split('/').list().filter_map(it => it.to_int()) else panic("three")
+    Entry { player_id: @id_of(name), points, won, lost }
+  })
+}
+
+pub fn Night.sheet(self, viewer: Str = "secretary", number: Int = 1) -> TableSheet {
+  copy @client(viewer).send(Server.sheets.of_evening(@id))[number - 1]
+}
+
+// What it takes to save, accept or remove this table's sheet as it is now.
+pub fn Night.sheet_seen(self, number: Int = 1) -> Seen<TableState> {
+  Seen.of(@sheet(number: number).state)
+}
+
+pub fn Night.save_sheet(self, by: Str, sheet: Str, number: Int = 1) {
+  @client(by).send(Server.sheets.save(@id, number, @sheet_seen(number), @entries(sheet)))
+}
+
+pub fn Night.accept_sheet(self, by: Str = "secretary") {
+  @client(by).send(Server.sheets.accept(@id, 1, @sheet_seen()))
+}
+
+pub fn Night.remove_sheet(self, by: Str = "secretary") {
+  @client(by).send(Server.sheets.remove(@id, 1, @sheet_seen()))
+}
+
+pub fn Night.results(self, viewer: Str = "secretary", number: Int = 1) -> Text {
+  @sheet(viewer, number).lines.map(it => "{it.name} {it.result}").join(", ")
 }
