@@ -6,15 +6,11 @@ import ./people { invited }
 import ./state { sample }
 import ./schedule
 import ./helpers/leagues { member, player_id_of }
+import ./helpers/screens { column }
 
 // What it takes to unlink their account.
 pub fn account_seen(name: Str, role: Role = :member) -> Seen<(Text, Role)> {
   Seen.of(("{name}@example.com", role))
-}
-
-// The text of each cell in one column of the table that's on the screen. The first column is 1.
-pub fn column(tab: BrowserTab, number: Int) -> List<Text> {
-  tab.texts(css("tbody tr > :nth-child({number})"))
 }
 
 test "the secretary adds players, but not two of one name" with scenarios, test_tabs {

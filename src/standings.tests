@@ -5,12 +5,13 @@ import server/scenarios { TestClient, wait }
 import ./account { joined }
 import ./evenings { Notice, open_league, posted }
 import ./main { play }
-import ./players { column }
+import ./players
 import ./proposals { proposed, seated }
 import ./seasons
 import ./sign_ups { add_players, sign_up_all }
 import ./helpers/dates { notice_for, running, spring, wait_until }
 import ./helpers/leagues { member }
+import ./helpers/screens { column }
 
 // Three evenings are required, and it's now March 4. Returns the secretary and Ann.
 // - March 2 had B, C, D and Ann, and E waited.
