@@ -16,3 +16,21 @@ pub fn march_2_under_way() -> Night {
   wait_until("03-02T20:00")
   night
 }
+
+// Three evenings are required, and it's now March 4. Only Ann has an account.
+// - March 2 had B, C, D and Ann, and E waited.
+// - March 3 had B, C and E.
+// - March 5 will have F, G and H at table 1, and I, E and Ann at table 2.
+// - C and J have retired, and J never played.
+// - March 6 has been canceled, and March 12 is open. Ann has signed up for both.
+pub fn mid_season() -> League {
+  league = League(members: "ann", no_account: "B C D E F G H I J")
+  _ = league.seat("2027-03-02", "B C D ann E")
+  _ = league.seat("2027-03-03", "B C E")
+  league.seat("2027-03-06", "ann F G").cancel()
+  _ = league.seat("2027-03-05", "ann E F G H I")
+  _ = league.post("2027-03-12", "ann")
+  wait_until("03-04T10:00")
+  for name in ["C", "J"] { league.retire(name) }
+  league
+}
