@@ -81,6 +81,12 @@ pub fn League.ranking(self, viewer: Str) -> Text {
   rows.map(it => "{it.place} {it.name} {it.total}").join(", ")
 }
 
+pub fn League.account_id_of(self, name: Str) -> Text { @client(name).send(Server.account.me()).id }
+
+pub fn League.let_in(self, account: Str, roster_name: Str) {
+  @secretary.send(Server.players.let_in(@account_id_of(account), Text(roster_name)))
+}
+
 pub fn League.retire(self, name: Str) {
   @secretary.send(Server.players.set_active(@id_of(name), false))
 }
