@@ -1,21 +1,21 @@
 import calls { Edit, Seen }
 import server/access_test { Customer }
-import server/scenarios { TestClient, anonymous, checkpoint, wait }
+import server/scenarios { TestClient, anonymous, checkpoint }
 import server/two_worlds
-import ../share/scoring { Entry }
 import ./account { joined, mailed_code, signed_in }
-import ./evenings { open_league, posted }
+import ./evenings
+import ./helpers/dates { notice_for, spring, wait_until }
+import ./helpers/leagues { League, each_name, member, the_sheet }
+import ./helpers/scenes { march_2_under_way }
 import ./main { play }
 import ./people { invited }
-import ./proposals { proposed, seated, tables_seen }
-import ./seasons
-import ./sheets { march_2, the_sheet }
-import ./sign_ups { add_players, sign_up_all }
+import ./proposals
+import ./rankings
 import ./reset
 import ./schedule
-import ./rankings
-import ./helpers/dates { notice_for, spring }
-import ./helpers/leagues { member, player_id_of }
+import ./seasons
+import ./sheets
+import ./sign_ups
 
 // This fails if a user can see or change what's another's, or use what's only for staff. It finds
 // each export by itself. What the app is meant to share is listed here.
@@ -61,23 +61,17 @@ test "only a secretary can tell what a member's email address is" with scenarios
 test "a member can't tell that a seating has been proposed" with scenarios {
   set_time_limit(5m)
   two_worlds.run(play, worlds => {
-    (admin, (ann, ann_id)) = (open_league(), member("ann"))
-    id = posted(admin, "2027-03-05")
-    sign_up_all(admin, id, add_players(admin, "A B C D") + [ann_id])
+    night = League(members: "ann", no_account: "A B C D").post("2027-03-05", "A B C D ann")
+    (admin, ann) = (night.client("secretary"), night.client("ann"))
     _ = worlds.secretly(
       owner: admin,
       outsiders: [ann],
-      () => admin.post_call(Server.proposals.propose(id)),
+      () => admin.post_call(Server.proposals.propose(night.id)),
     )
 
     guess = Seen.of(Text("a guess"))
-    for call in [
-      Server.proposals.confirm(id, guess),
-      Server.proposals.swap(id, guess, ann_id, ann_id),
-    ] {
-      expect ann.send(call) fails e and e.kind is :forbidden
-    }
-
+    expect night.confirm(guess, by: "ann") fails e and e.kind is :forbidden
+    expect night.swap(guess, "ann", "ann", by: "ann") fails e and e.kind is :forbidden
     use_reset_link(ann, admin, "cy")
   })
 }
@@ -85,8 +79,8 @@ test "a member can't tell that a seating has been proposed" with scenarios {
 test "nobody outside its table can tell what's on a sheet that isn't accepted" with scenarios {
   set_time_limit(5m)
   two_worlds.run(play, worlds => {
-    night = march_2()
-    (ann, ed, seen) = (night.client("ann"), night.client("ed"), night.seen())
+    night = march_2_under_way()
+    (ann, ed, seen) = (night.client("ann"), night.client("ed"), night.sheet_seen())
     other_sheet = "ann -7/1/2, bo 0/0/0, cy 900/12/0, di 33/2/1"
     _ = worlds.secretly_either(
       owner: ann,
@@ -95,7 +89,7 @@ test "nobody outside its table can tell what's on a sheet that isn't accepted" w
       () => ann.post_call(Server.sheets.save(night.id, 1, seen, night.entries(other_sheet))),
     )
 
-    _ = ed.post_call(Server.sheets.save(night.id, 1, night.seen(), night.entries(the_sheet)))
+    _ = ed.post_call(Server.sheets.save(night.id, 1, night.sheet_seen(), night.entries(the_sheet)))
     season_id = ed.send(Server.seasons.choose(none)).all[0].id
     for player_id in [night.id_of("ann"), night.id_of("ed")] {
       _ = ed.post_call(Server.rankings.results(season_id, player_id))
@@ -109,10 +103,12 @@ test "nobody outside its table can tell what's on a sheet that isn't accepted" w
 test "a newcomer can't tell who plays, or when" with scenarios {
   set_time_limit(5m)
   two_worlds.run(play, worlds => {
-    (admin, mal) = (open_league(), joined("mal"))
+    var league = League(newcomers: "mal")
+    (admin, mal) = (copy league.secretary, league.client("mal"))
     _ = worlds.secretly(owner: admin, outsiders: [mal, anonymous()], () => {
-      id = seated(admin, "2027-03-05", add_players(admin, "A B C"))
-      admin.post_call(Server.proposals.reopen(id, tables_seen(admin, id)))
+      league.add_players("A B C")
+      night = league.seat("2027-03-05", "A B C")
+      admin.post_call(Server.proposals.reopen(night.id, night.tables_seen()))
     })
 
     guess = Seen.of(Text("a guess"))
@@ -143,21 +139,23 @@ const only_for_members = """
 // This is called for each of two users, on one server. If the test can't make an export work, it
 // prints a line to add here, and a release waits for that.
 fn set_up_users(name: Str) -> Customer {
-  (admin, signed_out, newcomer) = (signed_in("admin"), joined("old-{name}"), joined("new-{name}"))
+  (signed_out, newcomer) = (joined("old-{name}"), joined("new-{name}"))
   expect signed_out.post("/_calls/sign_out", "").status() == 204
   ((clerk, _), (leaver, leaver_id)) =
     (invited("clerk-{name}", :secretary), invited("left-{name}", :secretary))
-  (user, _) = invited(name)
-  player_id = player_id_of(user) else panic("an invitation puts them on the roster")
-  others = add_players(admin, "one-{name} two-{name}")
-  hand_in_sheet(admin, user, others + [player_id])
+  _ = invited(name)
+  var league = League.as_saved(members: name)
+  others = "one-{name} two-{name}"
+  league.add_players(others)
+  (admin, user) = (league.secretary, league.client(name))
+  hand_in_sheet(league, name, others)
 
   // No two evenings start together, so each user's is on a day of its own.
-  evening_id = posted(admin, "2027-06-{10 + admin.send(Server.schedule.coming()).size}")
-  user.send(Server.sign_ups.withdraw(evening_id, player_id))
-  user.send(Server.sign_ups.add(evening_id, player_id))
-  sign_up_all(admin, evening_id, others)
-  admin.send(Server.proposals.swap(evening_id, proposed(admin, evening_id), player_id, others[0]))
+  night = league.post("2027-06-{10 + admin.send(Server.schedule.coming()).size}")
+  night.drop_out(name)
+  night.sign_up(name, by: name)
+  night.sign_up(others)
+  night.swap(night.propose(), name, "one-{name}")
   _ = member("late-{name}")  // Letting someone in works only once, so it comes last.
   Customer {
     people: [user],
@@ -177,24 +175,21 @@ fn set_up_users(name: Str) -> Customer {
 }
 
 // Leaves a sheet of the user's waiting, after one that was accepted and removed.
-fn hand_in_sheet(admin: TestClient, user: TestClient, player_ids: [Text]) {
-  is_first_user = admin.send(Server.schedule.coming()).is_empty()
-  id = seated(admin, if is_first_user { "2027-03-01" } else { "2027-03-02" }, player_ids)
-  wait(18h)  // For either user, their evening is then under way.
-  entries = player_ids.map(player_id => Entry { player_id, points: 0, won: 0, lost: 0 })
-  user.send(Server.sheets.save(id, 1, first_table(user, id), entries))
-  admin.send(Server.sheets.accept(id, 1, first_table(admin, id)))
-  admin.send(Server.sheets.remove(id, 1, first_table(admin, id)))
-  user.send(Server.sheets.save(id, 1, first_table(user, id), entries))
-}
-
-fn first_table(client: TestClient, evening_id: Str) -> Seen<sheets.TableState> {
-  Seen.of(client.send(Server.sheets.of_evening(evening_id))[0].state)
+fn hand_in_sheet(league: League, name: Str, others: Str) {
+  is_first_user = league.secretary.send(Server.schedule.coming()).is_empty()
+  date = if is_first_user { "03-01" } else { "03-02" }
+  night = league.seat("2027-{date}", "{others} {name}")
+  wait_until("{date}T22:00")
+  sheet = each_name("{others} {name}").map(it => "{it} 0/0/0").join(", ")
+  night.save_sheet(name, sheet)
+  night.accept_sheet()
+  night.remove_sheet()
+  night.save_sheet(name, sheet)
 }
 
 fn play_in_season(scene: fn()) {
   play(() => {
-    _ = open_league()
+    _ = League()
     scene()
   })
 }

@@ -1,111 +1,31 @@
 import calls { Edit }
 import tasks
 import test_tabs { BrowserTab, css }
-import server/scenarios { TestClient, becomes_true, checkpoint, kill, start, wait }
-import ./evenings { Notice, open_league }
+import server/scenarios { becomes_true, checkpoint, kill, start, wait }
+import ./evenings { Notice }
+import ./helpers/dates { notice_for, running, spring, wait_until }
+import ./helpers/leagues { League, Night, the_sheet }
+import ./helpers/scenes { march_2_under_way, the_five }
 import ./main { play }
-import ./players
-import ./proposals { seated, tables_seen }
-import ./seasons
-import ./sign_ups { add_players }
-import ./helpers/dates { notice_for, running, spring }
-import ./helpers/leagues { member }
+import ./proposals
 
-pub const the_sheet = "ann 412/9/1, bo 188/7/3, cy -46/3/4, di 0/0/0"
 const the_results = "ann 1022, bo 538, cy 24, di 240"
 const without_di = "ann 412/9/1, bo 188/7/3, cy -46/3/4"
 const remove_first = "Remove the score sheets first."
 const look_again = "This table's sheet or players have changed since you saw them, so look again."
 
-// An evening, with everyone's client and id on the roster by their name.
-pub data Night { id: Text, clients: Map<Text, TestClient>, player_ids: Map<Text, Text> }
-
-pub fn Night.client(self, name: Str) -> TestClient {
-  copy (@clients.get(name) else panic("no client"))
-}
-
-pub fn Night.id_of(self, name: Str) -> Text { copy (@player_ids.get(name) else panic("no player")) }
-
-// March 2 began an hour ago with Ann, Bo, Cy and Di at its one table, and Ed is waiting.
-pub fn march_2() -> Night {
-  var night = league_of_five(required: 8)
-  night = night.seat("2027-03-02", "ann bo cy di ed")
-  wait(34h)
-  night
-}
-
-// This has no evening yet.
-pub fn league_of_five(required: Int = 8) -> Night { league_of("ann bo cy di ed", required) }
-
-pub fn league_of(names: Str, required: Int = 8) -> Night {
-  var night = Night { id: "", clients: Map(), player_ids: Map() }
-  night.clients["secretary"] = open_league(required: required)
-  for name in names.split(' ') {
-    (client, id) = member(name)
-    night.clients[name] = client
-    night.player_ids[name] = id
-  }
-
-  night
-}
-
-// Gives another evening of the same league.
-pub fn Night.seat(self, date: Str, names: Str, tables: Int = 1) -> Night {
-  ids = names.split(' ').list().map(name => @id_of(name))
-  Night { ..self, id: seated(@client("secretary"), date, ids, tables) }
-}
-
-// Reads lines as `the_sheet` has them, with points/won/lost.
-pub fn Night.entries(self, sheet: Str) -> List<Entry> {
-  sheet.split(',').list().map(line => {
-    (name, some(figures)) = line.trim().cut(' ') else panic("a line has figures")
-    [points, won, lost] =
-      figures.split('/').list().filter_map(it => it.to_int()) else panic("three")
-    Entry { player_id: @id_of(name), points, won, lost }
-  })
-}
-
-pub fn Night.sheet(self, viewer: Str = "secretary", number: Int = 1) -> TableSheet {
-  copy @client(viewer).send(Server.sheets.of_evening(@id))[number - 1]
-}
-
-pub fn Night.seen(self, number: Int = 1) -> Seen<TableState> {
-  Seen.of(@sheet(number: number).state)
-}
-
-pub fn Night.save(self, by: Str, sheet: Str, number: Int = 1) {
-  @client(by).send(Server.sheets.save(@id, number, @seen(number), @entries(sheet)))
-}
-
-pub fn Night.accept(self, by: Str = "secretary") {
-  @client(by).send(Server.sheets.accept(@id, 1, @seen()))
-}
-
-pub fn Night.remove(self, by: Str = "secretary") {
-  @client(by).send(Server.sheets.remove(@id, 1, @seen()))
-}
-
-pub fn Night.mark(self, name: Str, is_no_show: Bool = true) {
-  @client("secretary").send(Server.evenings.set_no_show(@id, @id_of(name), is_no_show))
-}
-
-pub fn Night.results(self, viewer: Str = "secretary", number: Int = 1) -> Text {
-  @sheet(viewer, number).lines.map(it => "{it.name} {it.result}").join(", ")
-}
-
-// March 2 has begun with Ann, Bo and Cy at table 1, and Di, Ed and Flo at table 2.
+// It's 20:00 on March 2, with Ann, Bo and Cy at table 1, and Di, Ed and Flo at table 2.
 fn two_tables() -> Night {
-  var night = league_of_five()
-  night.player_ids["flo"] = add_players(night.client("secretary"), "flo")[0]
-  night = night.seat("2027-03-02", "ann bo cy di ed flo", tables: 2)
-  wait(34h)
+  league = League(members: the_five, no_account: "flo", required: 8)
+  night = league.seat("2027-03-02", "{the_five} flo")
+  wait_until("03-02T20:00")
   night
 }
 
 test "a sheet that's refused saves nothing" with scenarios {
   play(() => {
-    night = march_2()
-    expect night.save("ed", the_sheet) fails e and e.kind is :forbidden
+    night = march_2_under_way()
+    expect night.save_sheet("ed", the_sheet) fails e and e.kind is :forbidden
     for (sheet, message) in [
       ("{without_di}", "di has no line."),
       ("{the_sheet}, ed 0/0/0", "ed didn't play at this table."),
@@ -117,21 +37,22 @@ test "a sheet that's refused saves nothing" with scenarios {
       ("{without_di}, di 48/100/0", "di: Games won must be a whole number from 0 to 99."),
     ] {
       for by in ["ann", "secretary"] {
-        expect night.save(by, sheet) fails e and e.message == message
+        expect night.save_sheet(by, sheet) fails e and e.message == message
       }
     }
 
     (secretary, entries) = (night.client("secretary"), night.entries(the_sheet))
     for number in [Int.min_value(), 0, 2, Int.max_value()] {
-      expect secretary.send(Server.sheets.save(night.id, number, night.seen(), entries)) fails e
-        and e.kind is :forbidden
+      expect secretary.send(
+        Server.sheets.save(night.id, number, night.sheet_seen(), entries)
+      ) fails e and e.kind is :forbidden
     }
 
-    march_9 = night.seat("2027-03-09", "ann bo cy di")
-    expect secretary.send(Server.sheets.save(march_9.id, 1, night.seen(), entries)) fails e
+    march_9 = night.league.seat("2027-03-09", "ann bo cy di", tables: 1)
+    expect secretary.send(Server.sheets.save(march_9.id, 1, night.sheet_seen(), entries)) fails e
       and e.message == "That evening hasn't begun."
     expect secretary.send(Server.sheets.of_evening(march_9.id)).is_empty()
-    wait(168h)
+    wait_until("03-09T20:00")
     expect night.sheet().status is :missing and march_9.sheet().status is :missing
   })
 }
@@ -140,52 +61,50 @@ test "a member hands in only their own table's sheet, until it's accepted or the
     with scenarios {
   play(() => {
     (night, second) = (two_tables(), "flo 0/0/0, ed -20/0/1, di 30/1/0")
-    expect night.save("ann", second, number: 2) fails e and e.kind is :forbidden
-    night.save("di", second, number: 2)
+    expect night.save_sheet("ann", second, number: 2) fails e and e.kind is :forbidden
+    night.save_sheet("di", second, number: 2)
     expect night.results("ed", 2) == "di 120, ed -70, flo 40" and night.results("ann", 2) == ""
 
-    night.save("secretary", without_di)
+    night.save_sheet("secretary", without_di)
     expect night.results("ed") == "ann 1092, bo 588, cy 64"
-    expect night.save("ann", without_di) fails e and e.kind is :forbidden
+    expect night.save_sheet("ann", without_di) fails e and e.kind is :forbidden
 
-    wait(10h + 50m)
-    night.save("ed", second, number: 2)
-    wait(10m)
-    expect night.save("ed", second, number: 2) fails e and e.kind is :forbidden
-    night.save("secretary", second, number: 2)
+    wait_until("03-03T06:50")
+    night.save_sheet("ed", second, number: 2)
+    wait_until("03-03T07:00")
+    expect night.save_sheet("ed", second, number: 2) fails e and e.kind is :forbidden
+    night.save_sheet("secretary", second, number: 2)
     expect night.sheet(number: 2).status is :accepted
   })
 }
 
 test "only its table and the secretaries see a sheet's figures until it's accepted" with scenarios {
   play(() => {
-    night = march_2()
-    night.save("ann", the_sheet)
+    night = march_2_under_way()
+    night.save_sheet("ann", the_sheet)
     expect night.results("bo") == the_results and night.results("secretary") == the_results
     expect night.results("ed") == "" and night.sheet("ed").status is :handed_in
-    expect night.accept("ann") fails e and e.kind is :forbidden
-    expect night.remove("ann") fails e and e.kind is :forbidden
+    expect night.accept_sheet("ann") fails e and e.kind is :forbidden
+    expect night.remove_sheet("ann") fails e and e.kind is :forbidden
 
-    night.accept()
+    night.accept_sheet()
     kill()
     start([])
     expect night.results("ed") == the_results
-    expect night.save("ann", the_sheet) fails e
+    expect night.save_sheet("ann", the_sheet) fails e
       and e.message == "That sheet has been accepted, so speak to the secretary."
   })
 }
 
 test "sheets send no mail" with scenarios {
   play(() => {
-    night = march_2()
+    night = march_2_under_way()
     since = checkpoint()
-    night.save("ann", the_sheet)
-    night.accept()
-    night.save("secretary", the_sheet)
-    expect night.client("secretary")
-        .send(Server.sign_ups.withdraw(night.id, night.id_of("bo"))) fails e
-      and e.message == remove_first
-    night.remove()
+    night.save_sheet("ann", the_sheet)
+    night.accept_sheet()
+    night.save_sheet("secretary", the_sheet)
+    expect night.withdraw("bo") fails e and e.message == remove_first
+    night.remove_sheet()
     wait(1h)
     for name in ["admin", "ann", "bo", "cy", "di", "ed"] {
       expect since.outgoing_calls("MAIL {name}@example.com").is_empty()
@@ -195,12 +114,12 @@ test "sheets send no mail" with scenarios {
 
 test "a sheet that has changed isn't saved over, accepted or removed unseen" with scenarios {
   play(() => {
-    night = march_2()
-    (secretary, no_sheet) = (night.client("secretary"), night.seen())
-    expect night.accept() fails e and e.message == "That table has no sheet."
-    night.save("ann", the_sheet)
-    anns = night.seen()
-    night.save("bo", the_sheet.replace("188/7/3", "188/7/2"))
+    night = march_2_under_way()
+    (secretary, no_sheet) = (night.client("secretary"), night.sheet_seen())
+    expect night.accept_sheet() fails e and e.message == "That table has no sheet."
+    night.save_sheet("ann", the_sheet)
+    anns = night.sheet_seen()
+    night.save_sheet("bo", the_sheet.replace("188/7/3", "188/7/2"))
     for seen in [no_sheet, anns] {
       for call in [
         Server.sheets.accept(night.id, 1, seen),
@@ -211,8 +130,8 @@ test "a sheet that has changed isn't saved over, accepted or removed unseen" wit
       }
     }
 
-    unaccepted = night.seen()
-    night.accept()
+    unaccepted = night.sheet_seen()
+    night.accept_sheet()
     expect secretary.send(Server.sheets.remove(night.id, 1, unaccepted)) fails e
       and e.message == look_again
     expect night.results("ed") == "ann 992, bo 588, cy -6, di 210"
@@ -222,15 +141,25 @@ test "a sheet that has changed isn't saved over, accepted or removed unseen" wit
 test "of two members who replace a sheet as it's being accepted, only one of the three gets through"
     with scenarios {
   play(() => {
-    night = march_2()
-    night.save("ann", the_sheet)
+    night = march_2_under_way()
+    night.save_sheet("ann", the_sheet)
     racing = [
-      night.client("secretary").new_call(Server.sheets.accept(night.id, 1, night.seen())),
+      night.client("secretary").new_call(Server.sheets.accept(night.id, 1, night.sheet_seen())),
       night.client("bo").new_call(
-        Server.sheets.save(night.id, 1, night.seen(), night.entries(the_sheet.replace("412", "1")))
+        Server.sheets.save(
+          night.id,
+          1,
+          night.sheet_seen(),
+          night.entries(the_sheet.replace("412", "1")),
+        )
       ),
       night.client("cy").new_call(
-        Server.sheets.save(night.id, 1, night.seen(), night.entries(the_sheet.replace("412", "2")))
+        Server.sheets.save(
+          night.id,
+          1,
+          night.sheet_seen(),
+          night.entries(the_sheet.replace("412", "2")),
+        )
       ),
     ]
     simulate(only: [], () => {
@@ -245,22 +174,23 @@ test "of two members who replace a sheet as it's being accepted, only one of the
 
 test "a no-show has no line, and their mark stays while the table has a sheet" with scenarios {
   play(() => {
-    night = march_2()
+    night = march_2_under_way()
     night.mark("di")
-    expect night.save("ann", the_sheet) fails e and e.message == "di didn't play at this table."
-    expect night.save("di", without_di) fails e and e.kind is :forbidden
-    night.save("ann", without_di)
+    expect night.save_sheet("ann", the_sheet) fails e
+      and e.message == "di didn't play at this table."
+    expect night.save_sheet("di", without_di) fails e and e.kind is :forbidden
+    night.save_sheet("ann", without_di)
     expect night.results("di") == "ann 1092, bo 588, cy 64"
     expect night.mark("cy") fails e and e.message == remove_first
 
-    night.save("secretary", without_di)
+    night.save_sheet("secretary", without_di)
     expect night.results() == "ann 1092, bo 588, cy 64"
     expect night.mark("di", false) fails e and e.message == remove_first
     night.mark("di")  // This changes nothing.
 
-    night.remove()
+    night.remove_sheet()
     night.mark("cy")
-    expect night.save("secretary", "ann 412/9/1, bo 188/7/3") fails e and e.kind is :forbidden
+    expect night.save_sheet("secretary", "ann 412/9/1, bo 188/7/3") fails e and e.kind is :forbidden
     expect night.sheet().status is :too_few_came
     expect night.client("secretary").send(Server.sheets.outstanding()).is_empty()
   })
@@ -268,38 +198,29 @@ test "a no-show has no line, and their mark stays while the table has a sheet" w
 
 test "a sheet fixes its evening's seating and its start, until it's removed" with scenarios {
   play(() => {
-    night = march_2()
-    night.save(each("ann", "secretary"), the_sheet)
-    (secretary, id, notice) = (night.client("secretary"), night.id, notice_for("2027-03-02", 1))
-    reopening = Server.proposals.reopen(id, tables_seen(secretary, id))
-    for call in [
-      copy reopening,
-      Server.evenings.cancel(id, Seen.of(notice)),
-      Server.sign_ups.withdraw(id, night.id_of("bo")),
-    ] {
-      expect secretary.send(call) fails e and e.message == remove_first
-    }
+    night = march_2_under_way()
+    night.save_sheet(each("ann", "secretary"), the_sheet)
+    expect night.reopen() fails e and e.message == remove_first
+    expect night.cancel() fails e and e.message == remove_first
+    expect night.withdraw("bo") fails e and e.message == remove_first
+    expect night.update(notice_for("2027-03-03", 1)) fails e and e.message == remove_first
 
-    put_off = Edit.of(notice, notice_for("2027-03-03", 1))
-    expect secretary.send(Server.evenings.update(id, put_off)) fails e and e.message == remove_first
-
-    secretary.send(Server.sign_ups.withdraw(id, night.id_of("ed")))
-    _ = secretary.send(Server.evenings.update(id, Edit.of(notice, Notice { ..notice, note: "Hi" })))
-    secretary.send(Server.players.set_active(night.id_of("bo"), false))
+    night.withdraw("ed")
+    night.update(Notice { ..night.notice(), note: "Hi" })
+    night.league.retire("bo")
     expect night.results() == the_results
-    night.remove()
-    secretary.send(reopening)
-    expect secretary.send(Server.sheets.of_evening(id)).is_empty()
+    night.remove_sheet()
+    night.reopen()
+    expect night.client("secretary").send(Server.sheets.of_evening(night.id)).is_empty()
   })
 }
 
 test "one table's sheet fixes another's seats, but not its no-shows" with scenarios {
   play(() => {
     night = two_tables()
-    night.save("ann", without_di)
-    (secretary, seen) = (night.client("secretary"), night.seen())
-    expect secretary.send(Server.sign_ups.withdraw(night.id, night.id_of("ed"))) fails e
-      and e.message == remove_first
+    night.save_sheet("ann", without_di)
+    (secretary, seen) = (night.client("secretary"), night.sheet_seen())
+    expect night.withdraw("ed") fails e and e.message == remove_first
     night.mark("ed")
     secretary.send(Server.sheets.accept(night.id, 1, seen))
   })
@@ -307,33 +228,27 @@ test "one table's sheet fixes another's seats, but not its no-shows" with scenar
 
 test "a sheet is refused if its table's players have changed since they were seen" with scenarios {
   play(() => {
-    night = march_2()
-    (secretary, seen) = (night.client("secretary"), night.seen())
-    if each(true, false) {
-      night.mark("di")
-    } else {
-      for name in ["di", "ed"] {
-        secretary.send(Server.sign_ups.withdraw(night.id, night.id_of(name)))
-      }
-    }
+    night = march_2_under_way()
+    (secretary, seen) = (night.client("secretary"), night.sheet_seen())
+    if each(true, false) { night.mark("di") } else { night.withdraw("di ed") }
 
     expect secretary.send(Server.sheets.save(night.id, 1, seen, night.entries(without_di))) fails e
       and e.message == look_again
-    night.save("secretary", without_di)
+    night.save_sheet("secretary", without_di)
   })
 }
 
 test "a sheet and a change to its table that come at once don't both go through" with scenarios {
   play(() => {
-    night = march_2()
+    night = march_2_under_way()
     secretary = night.client("secretary")
     change = if each(true, false) {
       Server.evenings.set_no_show(night.id, night.id_of("di"), true)
     } else {
-      Server.proposals.reopen(night.id, tables_seen(secretary, night.id))
+      Server.proposals.reopen(night.id, night.tables_seen())
     }
 
-    saving = Server.sheets.save(night.id, 1, night.seen(), night.entries(the_sheet))
+    saving = Server.sheets.save(night.id, 1, night.sheet_seen(), night.entries(the_sheet))
     racing = [night.client("ann").new_call(saving), secretary.new_call(change)]
     simulate(only: [], () => {
       statuses = tasks.map_index(2, i => racing[i].send().status()).sorted()
@@ -346,19 +261,22 @@ test "the secretary's home page lists an evening until each of its tables has an
     with scenarios, test_tabs {
   play(() => {
     night = two_tables()
-    for date in ["09", "04", "03"] { _ = night.seat("2027-03-{date}", "ann bo cy") }
-    night.save("ann", without_di)
-    wait(48h)
+    for date in ["09", "04", "03"] {
+      _ = night.league.seat("2027-03-{date}", "ann bo cy", tables: 1)
+    }
+
+    night.save_sheet("ann", without_di)
+    wait_until("03-04T20:00")
     desk = night.client("secretary").open_tab("/")
     expect desk.texts(css(".outstanding a"))
       == ["Tuesday, Mar 2", "Wednesday, Mar 3", "Thursday, Mar 4"]
     expect desk.texts(css(".outstanding li:first-child .badge")) == ["1 to accept", "1 missing"]
     expect not night.client("ann").open_tab("/").is_visible("Score sheets to do")
 
-    night.save("secretary", "di 0/0/0, ed 0/0/0, flo 0/0/0", number: 2)
+    night.save_sheet("secretary", "di 0/0/0, ed 0/0/0, flo 0/0/0", number: 2)
     desk.reload()
     expect desk.texts(css(".outstanding li:first-child .badge")) == ["1 to accept"]
-    night.accept()
+    night.accept_sheet()
     desk.reload()
     expect desk.texts(css(".outstanding a")) == ["Wednesday, Mar 3", "Thursday, Mar 4"]
   })
@@ -366,18 +284,16 @@ test "the secretary's home page lists an evening until each of its tables has an
 
 test "only the current season's evenings are listed as lacking a sheet" with scenarios {
   play(() => {
-    secretary = march_2().client("secretary")
-    spring_id = secretary.send(Server.seasons.choose(none)).all[0].id
+    league = march_2_under_way().league
+    secretary = league.secretary
     shorter = Edit.of(spring(8), running("Spring", "2027-03-01", "2027-03-02"))
-    _ = secretary.send(Server.seasons.update(spring_id, shorter))
-    wait(24h)
+    _ = secretary.send(Server.seasons.update(league.season_id, shorter))
+    wait_until("03-03T20:00")
     expect secretary.send(Server.sheets.outstanding()).size == 1
     _ = secretary.send(Server.seasons.add(running("Summer", "2027-03-03", "2027-09-01")))
     expect secretary.send(Server.sheets.outstanding()).is_empty()
   })
 }
-
-pub fn Night.open_tab(self, name: Str) -> BrowserTab { @client(name).open_tab("/evenings/{@id}") }
 
 fn shown(tab: BrowserTab) -> Text {
   tab.texts(css(".score-sheets tbody tr > *")).chunks(5).map(cells => cells.join(" ")).join(" | ")
@@ -388,8 +304,8 @@ const the_sheet_shown = "ann 412 9 1 1,022 | bo 188 7 3 538 | cy -46 3 4 24 | di
 test "the evening's page shows a sheet to everyone once it's accepted, and until it's removed"
     with scenarios, test_tabs {
   play(() => {
-    night = march_2()
-    night.save("ann", the_sheet)
+    night = march_2_under_way()
+    night.save_sheet("ann", the_sheet)
     (desk, bo, ed) = (night.open_tab("secretary"), night.open_tab("bo"), night.open_tab("ed"))
     expect shown(desk) == the_sheet_shown and shown(bo) == the_sheet_shown
     expect shown(ed) == "" and ed.is_visible("Not accepted yet")
@@ -408,10 +324,10 @@ test "the evening's page shows a sheet to everyone once it's accepted, and until
 test "Accept is stopped once if the sheet was replaced while it was open"
     with scenarios, test_tabs {
   play(() => {
-    night = march_2()
-    night.save("ann", the_sheet)
+    night = march_2_under_way()
+    night.save_sheet("ann", the_sheet)
     desk = night.open_tab("secretary")
-    night.save("bo", the_sheet.replace("188/7/3", "188/7/2"))
+    night.save_sheet("bo", the_sheet.replace("188/7/3", "188/7/2"))
     wait(each(0s, 15s))  // The screen may have heard of it, or not.
     desk.click("Accept sheet for table 1")
     expect night.sheet().status is :handed_in
@@ -434,7 +350,7 @@ fn type_sheet(tab: BrowserTab, sheet: Str) {
 test "the form names whose line is wrong, keeps what was typed, and shows the results before saving"
     with scenarios, test_tabs {
   play(() => {
-    night = march_2()
+    night = march_2_under_way()
     expect not night.open_tab("ed").is_visible("Enter sheet for table 1")
     tab = night.open_tab("ann")
     tab.click("Enter sheet for table 1")
@@ -458,7 +374,7 @@ test "the form names whose line is wrong, keeps what was typed, and shows the re
     tab.type("Lost, bo", "2")
     tab.click("Hand in")
     expect night.results() == "ann 992, bo 588, cy -6, di 210"
-    night.accept()
+    night.accept_sheet()
     expect becomes_true(15s, () => not tab.is_visible("Correct sheet for table 1"))
   })
 }
@@ -466,11 +382,11 @@ test "the form names whose line is wrong, keeps what was typed, and shows the re
 test "a form that another sheet has overtaken shows that sheet before it replaces it"
     with scenarios, test_tabs {
   play(() => {
-    night = march_2()
+    night = march_2_under_way()
     desk = night.open_tab("secretary")
     desk.click("Enter sheet for table 1")
     type_sheet(desk, the_sheet)
-    night.save("bo", the_sheet.replace("188/7/3", "188/7/2"))
+    night.save_sheet("bo", the_sheet.replace("188/7/3", "188/7/2"))
     wait(each(0s, 15s))  // The screen may have heard of it, or not.
     desk.click("Save and accept")
     expect night.sheet().status is :handed_in
@@ -484,7 +400,7 @@ test "a form that another sheet has overtaken shows that sheet before it replace
 test "a form keeps the others' figures when someone is marked as a no-show"
     with scenarios, test_tabs {
   play(() => {
-    night = march_2()
+    night = march_2_under_way()
     tab = night.open_tab("cy")
     tab.click("Enter sheet for table 1")
     type_sheet(tab, the_sheet)

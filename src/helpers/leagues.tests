@@ -59,11 +59,25 @@ pub fn League.new(
   }
 
   for name in each_name(newcomers) { league.clients[name] = joined(name) }
-  for name in each_name(no_account) {
-    league.player_ids[name] = secretary.send(Server.players.add(name))
-  }
-
+  league.add_players(no_account)
   league
+}
+
+// The league that's on the server already, with a client for each of these members.
+pub fn League.as_saved(members: Str = "") -> League {
+  secretary = signed_in("admin")
+  roster = secretary.send(Server.players.roster()).players
+  League {
+    secretary,
+    season_id: secretary.send(Server.seasons.choose(none)).all[0].id,
+    clients: Map.of(each_name(members), name => (name, signed_in(name))),
+    player_ids: Map.of(roster, it => (Text(it.name), it.id)),
+  }
+}
+
+// Adds players who have no accounts.
+pub fn League.add_players(edit self, names: Str) {
+  for name in each_name(names) { @player_ids[name] = @secretary.send(Server.players.add(name)) }
 }
 
 pub fn League.client(self, name: Str) -> TestClient {
