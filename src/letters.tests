@@ -1,135 +1,101 @@
 import calls { Edit, Seen }
 import tasks
 import time
-import server/scenarios {
-  Checkpoint, TestClient, checkpoint, kill, last_as_reply, set_peer, start, wait,
-}
-import ./evenings { Notice, open_league, posted }
-import ./main { play }
-import ./people { invited }
-import ./players { account_seen }
-import ./proposals { confirmed, proposed, seated, tables_seen }
-import ./sign_ups { add_players, sign_up_all, signed_up }
+import server/scenarios { TestClient, checkpoint, kill, last_as_reply, set_peer, start, wait }
 import ./account { joined }
+import ./evenings { Notice, open_league, posted }
+import ./helpers/dates { notice_for, o_clock, wait_until }
+import ./helpers/leagues { League, account_seen, member }
+import ./helpers/mailbox {
+  all_news, at_first_table, being_redone, each_told, is_canceled, last_mail, mail_gone,
+  needs_new_seating, news, no_longer_on, relay_restored,
+}
+import ./helpers/scenes { the_five }
+import ./main { play }
+import ./people
+import ./players
+import ./proposals { confirmed, proposed, seated, tables_seen }
 import ./schedule { Place }
-import ./helpers/dates { notice_for, wait_until }
-import ./helpers/leagues { member, player_id_of }
-
-// The first line of each mail to them.
-fn news(name: Str, since: Checkpoint) -> List<Text> {
-  wait(10s)
-  since.outgoing_calls("MAIL {name}@example.com").map(sent => Text(sent.body.lines()[0]))
-}
-
-// The first line of every mail, after the name of whoever it's for, in the order of those names.
-pub fn all_news(names: Str, since: Checkpoint) -> List<Text> {
-  names.split(' ').list().flat_map(name => news(name, since).map(line => "{name}: {line}"))
-}
-
-const at_first_table: Text = "You're at table 1."
-const being_redone: Text = "The tables are being redone. You're still signed up."
-const no_longer_on: Text = "You're no longer signed up for this evening."
+import ./sign_ups { add_players, sign_up_all, signed_up }
 
 test "those who signed up are mailed their place once it's confirmed" with scenarios {
   play(() => {
-    (secretary, (_, ann_id), (_, bo_id), _) =
-      (open_league(), member("ann"), member("bo"), member("cy"))
-    (id, since) = (posted(secretary, "2027-03-05"), checkpoint())
-    sign_up_all(secretary, id, add_players(secretary, "A B C D E F G") + [ann_id, bo_id])
-    seen = proposed(secretary, id)
+    (league, since) = (League(members: "ann bo cy", no_account: "A B C D E F G"), checkpoint())
+    night = league.post("2027-03-05", "A B C D E F G ann bo")
+    seen = night.propose()
     expect news("ann", since).is_empty()
-    secretary.send(Server.proposals.confirm(id, seen))
-    expect news("ann", since) == ["You're at table 2."]
-    expect news("bo", since) == ["You're no. 1 on the waiting list."]
-      and news("cy", since).is_empty()
-    expect last_as_reply(since.outgoing_calls("MAIL bo@example.com")).body
-      .contains("Friday, March 5 at 19:00, Ratskeller")
+    night.confirm(seen)
+    expect all_news("ann bo cy", since)
+      == ["ann: You're at table 2.", "bo: You're no. 1 on the waiting list."]
+    expect last_mail("bo", since).contains("Friday, March 5 at 19:00, Ratskeller")
   })
 }
 
 test "the secretary is mailed when a seating lapses, but not while it stands" with scenarios {
   play(() => {
-    (secretary, four) = (open_league(), ["ann", "bo", "cy", "di"].map(name => member(name)))
-    id = seated(secretary, "2027-03-05", add_players(secretary, "A B") + four.map(it => it.1), 1)
-    since = checkpoint()
+    league = League(members: "ann bo cy di", no_account: "A B")
+    (night, since) = (league.seat("2027-03-05", "A B ann bo cy di", tables: 1), checkpoint())
 
     // Di gives up a place in line, Cy takes Ann's chair, and then there's nobody to take his.
-    for who in [3, 0, 2] { four[who].0.send(Server.sign_ups.withdraw(id, four[who].1)) }
+    night.drop_out("di ann cy")
     expect news("admin", since).is_empty()
-    four[1].0.send(Server.sign_ups.withdraw(id, four[1].1))
-    expect news("admin", since)
-      == ["A player has given up their seat, so this evening needs a new seating."]
+    night.drop_out("bo")
+    expect news("admin", since) == [needs_new_seating]
   })
 }
 
 test "the other secretaries are mailed for each seating that lapses when a player retires"
     with scenarios {
   play(() => {
-    (secretary, _, _) = (open_league(), invited("bo", :secretary), member("cy"))
-    five = add_players(secretary, "A B C D E")
-    _ = seated(secretary, "2027-03-05", five)
-    for day in ["12", "13"] { _ = seated(secretary, "2027-03-{day}", five[..3]) }
-    sign_up_all(secretary, posted(secretary, "2027-03-19"), five)
+    league = League(members: "cy", no_account: "A B C D E", secretaries: "bo")
+    _ = league.seat("2027-03-05", "A B C D E")
+    for day in ["12", "13"] { _ = league.seat("2027-03-{day}", "A B C") }
+    _ = league.post("2027-03-19", "A B C D E")
     since = checkpoint()
-    secretary.send(Server.players.set_active(five[4], false))
+    league.retire("E")
     expect news("bo", since).is_empty()
-    secretary.send(Server.players.set_active(five[0], false))
-    lapsed: Text = "A player has given up their seat, so this evening needs a new seating."
-    expect news("bo", since) == [lapsed, lapsed]
-    expect news("admin", since).is_empty() and news("cy", since).is_empty()
+    league.retire("A")
+    expect all_news("admin bo cy", since) == each_told("bo bo", needs_new_seating)
   })
-}
-
-// The first line of each mail to each of them.
-fn news_to_each(names: Str, since: Checkpoint) -> List<List<Text>> {
-  names.split(' ').list().map(name => news(name, since))
 }
 
 test "those who lose a seat are mailed, and so is a player whom someone else withdraws"
     with scenarios {
   play(() => {
-    (secretary, five) = (open_league(8), ["ann", "bo", "cy", "di", "ed"].map(name => member(name)))
-    id = seated(secretary, "2027-03-02", add_players(secretary, "A") + five.map(it => it.1))
-    wait(10s)
-    since = checkpoint()
-    five[0].0.send(Server.sign_ups.withdraw(id, five[0].1))  // This would leave a table of two.
-    expect news_to_each("ann bo cy di ed", since)
-      == [[], [being_redone], [being_redone], [being_redone], [being_redone]]
+    league = League(members: the_five, no_account: "A", required: 8)
+    (night, since) = (league.seat("2027-03-02", "A {the_five}"), mail_gone())
+    night.drop_out("ann")  // This would leave a table of two.
+    expect all_news(the_five, since) == each_told("bo cy di ed", being_redone)
 
     // The second time, there's nothing to withdraw him from.
     later = checkpoint()
-    for _ in 0..2 { secretary.send(Server.sign_ups.withdraw(id, five[1].1)) }
-    expect news_to_each("ann bo cy di ed admin", later) == [[], [no_longer_on], [], [], [], []]
+    night.withdraw("bo bo")
+    expect all_news("{the_five} admin", later) == each_told("bo", no_longer_on)
   })
 }
 
 test "reopening an evening is mailed to those who had a seat, and not to those who waited"
     with scenarios {
   play(() => {
-    (secretary, (_, ann_id), (_, bo_id)) = (open_league(), member("ann"), member("bo"))
-    id = seated(secretary, "2027-03-05", add_players(secretary, "A B C") + [ann_id, bo_id])
-    wait(10s)
-    since = checkpoint()
-    secretary.send(Server.proposals.reopen(id, tables_seen(secretary, id)))
-    expect news_to_each("ann bo", since) == [[being_redone], []]
+    night = League(members: "ann bo", no_account: "A B C").seat("2027-03-05", "A B C ann bo")
+    since = mail_gone()
+    night.reopen()
+    expect all_news("ann bo", since) == each_told("ann", being_redone)
   })
 }
 
 test "a player who is retired is mailed for each evening that they're taken off" with scenarios {
   play(() => {
-    (secretary, (_, ann_id), (_, bo_id)) = (open_league(), member("ann"), member("bo"))
-    four = add_players(secretary, "A B C") + [bo_id]
-    for day in ["01", "19"] {
-      sign_up_all(secretary, posted(secretary, "2027-03-{day}"), [ann_id])
-    }
-
-    _ = seated(secretary, "2027-03-05", four + [ann_id])       // She waits at this one,
-    _ = seated(secretary, "2027-03-12", four[2..] + [ann_id])  // and has a seat at this.
-    _ = posted(secretary, "2027-03-26")
-    wait(10h)
+    league = League(members: "ann bo", no_account: "A B C")
+    for day in ["01", "19"] { _ = league.post("2027-03-{day}", "ann") }
+    _ = league.seat("2027-03-05", "A B C bo ann")  // She waits at this one,
+    _ = league.seat("2027-03-12", "C bo ann")      // and has a seat at this.
+    _ = league.post("2027-03-26")
+    wait_until("03-01T20:00")
     since = checkpoint()
-    secretary.send(Server.players.set_active(ann_id, false))
-    expect news_to_each("ann bo", since) == [List.filled(3, no_longer_on), [being_redone]]
+    league.retire("ann")
+    expect news("ann", since) == List.filled(3, no_longer_on)
+      and news("bo", since) == [being_redone]
     for day in ["5", "12", "19"] {
       expect since.outgoing_calls("MAIL ann@example.com")
         .any(it => it.body.contains("March {day} "))
@@ -139,12 +105,9 @@ test "a player who is retired is mailed for each evening that they're taken off"
 
 test "a secretary who withdraws or retires themselves isn't mailed" with scenarios {
   play(() => {
-    (secretary, (bo, _)) = (open_league(), invited("bo", :secretary))
-    bo_id = player_id_of(bo) else panic("an invitation puts them on the roster")
-    id = seated(secretary, "2027-03-05", add_players(secretary, "A B") + [bo_id])
-    wait(10s)
-    since = checkpoint()
-    bo.send(each(Server.sign_ups.withdraw(id, bo_id), Server.players.set_active(bo_id, false)))
+    night = League(no_account: "A B", secretaries: "bo").seat("2027-03-05", "A B bo")
+    (bo, id, since) = (night.client("bo"), night.id_of("bo"), mail_gone())
+    bo.send(each(Server.sign_ups.withdraw(night.id, id), Server.players.set_active(id, false)))
     expect news("bo", since).is_empty()
   })
 }
@@ -152,19 +115,18 @@ test "a secretary who withdraws or retires themselves isn't mailed" with scenari
 test "a player who is signed up again while their mail is held up isn't told that they're off"
     with scenarios {
   play(() => {
-    (secretary, three) = (open_league(8), ["ann", "bo", "cy"].map(name => member(name).1))
-    before = checkpoint()
-    id = seated(secretary, "2027-03-02", three, 1)
-    expect news_to_each("ann bo cy", before) == List.filled(3, [at_first_table].list())
+    (league, before) = (League(members: "ann bo cy", required: 8), checkpoint())
+    night = league.seat("2027-03-02", "ann bo cy", tables: 1)
+    expect all_news("ann bo cy", before) == each_told("ann bo cy", at_first_table)
     set_peer("smtp", :down)
-    secretary.send(Server.sign_ups.withdraw(id, three[0]))
-    secretary.send(Server.sign_ups.add(id, three[0]))
+    night.withdraw("ann")
+    night.sign_up("ann")
     is_seated_again = each(true, false)
-    if is_seated_again {
-      secretary.send(Server.proposals.confirm(id, proposed(secretary, id)))
-    }
+    if is_seated_again { night.seat() }
 
-    for told in news_to_each("ann bo cy", relay_restored()) {
+    since = relay_restored()
+    for name in ["ann", "bo", "cy"] {
+      told = news(name, since)
       expect not told.has(no_longer_on)
       expect told.last() == if is_seated_again { at_first_table } else { being_redone }
     }
@@ -174,53 +136,42 @@ test "a player who is signed up again while their mail is held up isn't told tha
 test "that a player is off an evening is only mailed to an account that's still theirs"
     with scenarios {
   play(() => {
-    (secretary, (ann, ann_id)) = (open_league(), member("ann"))
-    (id, account_id) = (posted(secretary, "2027-03-05"), ann.send(Server.account.me()).id)
-    sign_up_all(secretary, id, add_players(secretary, "Uwe") + [ann_id])
+    league = League(members: "ann", no_account: "Uwe")
+    night = league.post("2027-03-05", "Uwe ann")
     set_peer("smtp", :down)
-    secretary.send(Server.sign_ups.withdraw(id, ann_id))
+    night.withdraw("ann")
     wait(1m)
     name: Text? = each(none, some("Uwe"), some("Gerda"), some("ann"))
-    secretary.send(Server.players.unlink(ann_id, account_seen("ann")))
-    if name is some(new_name) { secretary.send(Server.players.let_in(account_id, new_name)) }
+    league.unlink("ann", "ann")
+    if name is some(new_name) { league.let_in("ann", new_name) }
     expect news("ann", relay_restored()) == if name == "ann" { [no_longer_on] } else { [] }
   })
 }
 
 test "players are mailed if an evening is moved, canceled or put back on" with scenarios {
   play(() => {
-    (secretary, (_, ann_id)) = (open_league(), member("ann"))
-    (id, since) = (posted(secretary, "2027-03-05"), checkpoint())
-    sign_up_all(secretary, id, [ann_id])
-    (friday, larger, saturday) =
-      (notice_for("2027-03-05"), notice_for("2027-03-05", 3), notice_for("2027-03-06"))
-    _ = secretary.send(Server.evenings.update(id, Edit.of(friday, larger)))
+    (night, since) = (League(members: "ann").post("2027-03-05", "ann"), checkpoint())
+    night.update(notice_for("2027-03-05", 3))
     expect news("ann", since).is_empty()
-    _ = secretary.send(Server.evenings.update(id, Edit.of(larger, saturday)))
+    night.update(notice_for("2027-03-06"))
     expect news("ann", since).size == 1
-    secretary.send(Server.evenings.cancel(id, Seen.of(saturday)))
-    expect news("ann", since)[1] == "This evening has been canceled."
-    secretary.send(Server.evenings.restore(id))
+    night.cancel()
+    expect news("ann", since)[1] == is_canceled
+    night.restore()
     expect news("ann", since)[2].starts_with("You're signed up for this evening.")
-    var elsewhere = copy saturday
-    elsewhere.venue = "Town hall"
-    _ = secretary.send(Server.evenings.update(id, Edit.of(saturday, elsewhere)))
-    expect news("ann", since).size == 4
-    expect last_as_reply(since.outgoing_calls("MAIL ann@example.com")).body.contains("Town hall")
+    night.update(Notice { ..night.notice(), venue: "Town hall" })
+    expect news("ann", since).size == 4 and last_mail("ann", since).contains("Town hall")
   })
 }
 
 test "a mail about a move says so, and gives the old and the new day, time and place"
     with scenarios {
   play(() => {
-    (secretary, (_, ann_id)) = (open_league(8), member("ann"))
-    id = seated(secretary, "2027-03-02", add_players(secretary, "A B") + [ann_id], 1)
-    wait(10s)
-    (since, eight) = (checkpoint(), time.TimeOfDay.of(20, 0, 0) else panic("that's a time"))
-    moved = Notice { ..notice_for("2027-03-03", 1), time: eight, venue: "Linde" }
-    _ = secretary.send(Server.evenings.update(id, Edit.of(notice_for("2027-03-02", 1), moved)))
+    league = League(members: "ann", no_account: "A B", required: 8)
+    (night, since) = (league.seat("2027-03-02", "A B ann", tables: 1), mail_gone())
+    night.update(Notice { ..notice_for("2027-03-03", 1), time: o_clock(20), venue: "Linde" })
     expect news("ann", since) == [at_first_table]
-    expect last_as_reply(since.outgoing_calls("MAIL ann@example.com")).body.contains("""
+    expect last_mail("ann", since).contains("""
       This evening has moved.
       Before: Tuesday, March 2 at 19:00, Ratskeller
       Now: Wednesday, March 3 at 20:00, Linde
@@ -230,55 +181,50 @@ test "a mail about a move says so, and gives the old and the new day, time and p
 
 test "a mail that's held up says how things stand when it's sent" with scenarios {
   play(() => {
-    (secretary, (ann, ann_id), (_, bo_id)) = (open_league(), member("ann"), member("bo"))
-    four = [ann_id] + add_players(secretary, "A B C")
+    league = League(members: "ann bo", no_account: "A B C")
     set_peer("smtp", :down)
-    id = seated(secretary, "2027-03-05", four + [bo_id])
-    ann.send(Server.sign_ups.withdraw(id, ann_id))
+    league.seat("2027-03-05", "ann A B C bo").drop_out("ann")
 
     // This one lapses, and is seated again.
-    other = seated(secretary, "2027-03-12", four[..3])
-    ann.send(Server.sign_ups.withdraw(other, ann_id))
-    sign_up_all(secretary, other, four[3..])
-    secretary.send(Server.proposals.confirm(other, proposed(secretary, other)))
+    other = league.seat("2027-03-12", "ann A B")
+    other.drop_out("ann")
+    other.sign_up("C")
+    other.seat()
     kill()
     start([])
-    since = relay_restored()
 
     // Bo was waiting when the first of his two was queued.
-    expect news("bo", since) == ["You're at table 1.", "You're at table 1."]
-    expect news("ann", since).is_empty() and news("admin", since).is_empty()
+    expect all_news("ann bo admin", relay_restored()) == each_told("bo bo", at_first_table)
   })
 }
 
 test "a mail isn't sent once its evening is over or deleted, or to a disabled account"
     with scenarios {
   play(() => {
-    (secretary, (_, ann_id), (bo, bo_id)) = (open_league(), member("ann"), member("bo"))
-    three = add_players(secretary, "A") + [ann_id, bo_id]
+    league = League(members: "ann bo", no_account: "A")
     set_peer("smtp", :down)
-    deleted = seated(secretary, "2027-03-01", three)
-    secretary.send(Server.evenings.cancel(deleted, Seen.of(notice_for("2027-03-01"))))
-    for day in ["01", "12"] { _ = seated(secretary, "2027-03-{day}", three) }
-    secretary.send(Server.people.set_disabled(bo.send(Server.account.me()).id, true))
-    wait(21h + 10m)
-    secretary.send(Server.evenings.remove(deleted, Seen.of(notice_for("2027-03-01"))))
+    deleted = league.seat("2027-03-01", "A ann bo")
+    deleted.cancel()
+    for day in ["01", "12"] { _ = league.seat("2027-03-{day}", "A ann bo") }
+    league.secretary.send(Server.people.set_disabled(league.account_id_of("bo"), true))
+    wait_until("03-02T07:10")
+    deleted.delete()
     since = relay_restored()
     expect news("ann", since).size == 1 and news("bo", since).is_empty()
-    expect last_as_reply(since.outgoing_calls("MAIL ann@example.com")).body.contains("March 12")
+    expect last_mail("ann", since).contains("March 12")
   })
 }
 
 test "a secretary who is demoted while their mail is held up isn't sent it" with scenarios {
   play(() => {
-    (secretary, bo_id) = (open_league(), joined("bo").send(Server.account.me()).id)
-    secretary.send(Server.people.set_role(bo_id, :secretary))
-    three = add_players(secretary, "A B C")
-    id = seated(secretary, "2027-03-05", three)
+    league = League(no_account: "A B C", newcomers: "bo")
+    bo_id = league.account_id_of("bo")
+    league.secretary.send(Server.people.set_role(bo_id, :secretary))
+    night = league.seat("2027-03-05", "A B C")
     set_peer("smtp", :down)
-    secretary.send(Server.sign_ups.withdraw(id, three[0]))
+    night.withdraw("A")
     wait(1m)
-    secretary.send(Server.people.set_role(bo_id, :member))
+    league.secretary.send(Server.people.set_role(bo_id, :member))
     expect news("bo", relay_restored()).is_empty()
   })
 }
@@ -286,31 +232,30 @@ test "a secretary who is demoted while their mail is held up isn't sent it" with
 test "players hear that an evening is canceled, even if the secretary goes on to delete it"
     with scenarios {
   play(() => {
-    (secretary, (_, ann_id), since) = (open_league(), member("ann"), checkpoint())
-    id = seated(secretary, "2027-03-05", add_players(secretary, "A B") + [ann_id])
-    expect news("ann", since) == ["You're at table 1."]
+    (league, since) = (League(members: "ann", no_account: "A B"), checkpoint())
+    night = league.seat("2027-03-05", "A B ann")
+    expect news("ann", since) == [at_first_table]
     set_peer("smtp", :down)
-    seen = Seen.of(notice_for("2027-03-05"))
-    secretary.send(Server.evenings.cancel(id, seen))
-    expect secretary.send(Server.evenings.remove(id, seen)) fails e
+    night.cancel()
+    expect night.delete() fails e
       and e.message == "Its players are still being mailed that it's canceled, so try again later."
-    expect news("ann", relay_restored()) == ["This evening has been canceled."]
-    secretary.send(Server.evenings.remove(id, seen))
+    expect news("ann", relay_restored()) == [is_canceled]
+    night.delete()
   })
 }
 
 test "a newer mail waits until the relay has taken the one before, so it can't overtake it"
     with scenarios {
   play(() => {
-    (secretary, (_, ann_id), since) = (open_league(), member("ann"), checkpoint())
+    (league, since) = (League(members: "ann", no_account: "A B"), checkpoint())
     set_peer("smtp", :slow(20s))
-    id = seated(secretary, "2027-03-05", add_players(secretary, "A B") + [ann_id])
+    night = league.seat("2027-03-05", "A B ann")
     wait(1s)
     set_peer("smtp", :ok)
-    secretary.send(Server.evenings.cancel(id, Seen.of(notice_for("2027-03-05"))))
-    expect news("ann", since) == ["You're at table 1."]
+    night.cancel()
+    expect news("ann", since) == [at_first_table]
     wait(1m)
-    expect news("ann", since) == ["You're at table 1.", "This evening has been canceled."]
+    expect news("ann", since) == [at_first_table, is_canceled]
   })
 }
 
@@ -776,12 +721,4 @@ test "if a seating is confirmed just as an account changes, its last mail is sti
       }
     })
   })
-}
-
-// Brings the mail relay back, and waits for the letters to be tried again.
-fn relay_restored() -> Checkpoint {
-  since = checkpoint()
-  set_peer("smtp", :ok)
-  wait(2h)
-  since
 }

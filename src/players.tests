@@ -1,17 +1,12 @@
-import test_tabs { BrowserTab, css, role }
-import server/scenarios { TestClient, checkpoint, wait }
+import test_tabs { css, role }
+import server/scenarios { TestClient, wait }
 import ./account { joined, signed_in }
+import ./helpers/leagues { account_seen, member, player_id_of }
+import ./helpers/screens { column }
 import ./main { play }
 import ./people { invited }
-import ./state { sample }
 import ./schedule
-import ./helpers/leagues { member, player_id_of }
-import ./helpers/screens { column }
-
-// What it takes to unlink their account.
-pub fn account_seen(name: Str, role: Role = :member) -> Seen<(Text, Role)> {
-  Seen.of(("{name}@example.com", role))
-}
+import ./state { sample }
 
 test "the secretary adds players, but not two of one name" with scenarios, test_tabs {
   play(() => {

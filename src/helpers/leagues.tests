@@ -11,6 +11,7 @@ import ../people { invited }
 import ../players
 import ../proposals
 import ../rankings
+import ../roles { Role }
 import ../schedule { EveningPage }
 import ../seasons
 import ../sheets { TableSheet, TableState }
@@ -25,6 +26,11 @@ pub fn member(name: Str) -> (TestClient, Text) {
 }
 
 pub fn player_id_of(client: TestClient) -> Text? { client.send(Server.account.me()).player_id }
+
+// What it takes to unlink their account.
+pub fn account_seen(name: Str, role: Role = :member) -> Seen<(Text, Role)> {
+  Seen.of(("{name}@example.com", role))
+}
 
 pub fn each_name(names: Str) -> List<Text> { names.words().list().map(name => Text(name)) }
 
@@ -99,6 +105,10 @@ pub fn League.account_id_of(self, name: Str) -> Text { @client(name).send(Server
 
 pub fn League.let_in(self, account: Str, roster_name: Str) {
   @secretary.send(Server.players.let_in(@account_id_of(account), Text(roster_name)))
+}
+
+pub fn League.unlink(self, account: Str, roster_name: Str) {
+  @secretary.send(Server.players.unlink(@id_of(roster_name), account_seen(account)))
 }
 
 pub fn League.retire(self, name: Str) {
