@@ -1,25 +1,13 @@
 import tasks
 import test_tabs { css }
 import time
-import server/scenarios { TestClient, wait }
-import ./account { signed_in }
+import server/scenarios { wait }
 import ./helpers/dates { day, notice_for, o_clock, running, spring, wait_until }
 import ./helpers/leagues { League }
 import ./league/evening { Timing }
 import ./main { play }
 import ./schedule
 import ./seasons { SeasonDetails }
-
-// Signs the admin in, and has them start the spring season.
-pub fn open_league(required: Int = 3) -> TestClient {
-  secretary = signed_in("admin")
-  _ = secretary.send(Server.seasons.add(spring(required)))
-  secretary
-}
-
-pub fn posted(secretary: TestClient, date: Str, tables: Int = 2) -> Text {
-  secretary.send(Server.evenings.post(notice_for(date, tables)))
-}
 
 test "the secretary posts an evening, and is offered the week after" with scenarios, test_tabs {
   play(() => {

@@ -1,44 +1,11 @@
 import tasks
 import test_tabs { css }
-import server/scenarios { TestClient, kill, start, wait }
-import ./account { signed_in }
-import ./charts { Seat }
+import server/scenarios { kill, start }
 import ./helpers/dates { notice_for, wait_until }
 import ./helpers/leagues { League, Night }
-import ./main { play, play_from }
-import ./schedule
+import ./main { play }
+import ./sign_ups
 import ./standings
-import ./evenings { posted }
-import ./sign_ups { sign_up_all }
-
-// Proposes a seating, and returns what it takes to confirm it.
-pub fn proposed(secretary: TestClient, id: Str) -> Seen<Text> {
-  secretary.send(Server.proposals.propose(id))
-  Seen.of(secretary.send(Server.proposals.current(id))?.version else panic("just proposed"))
-}
-
-// Posts an evening, signs these players up and confirms its seating.
-pub fn seated(secretary: TestClient, date: Str, player_ids: [Text], tables: Int = 2) -> Text {
-  id = posted(secretary, date, tables)
-  sign_up_all(secretary, id, player_ids)
-  secretary.send(Server.proposals.confirm(id, proposed(secretary, id)))
-  id
-}
-
-// What it takes to reopen the evening as it's seated now.
-pub fn tables_seen(secretary: TestClient, id: Str) -> Seen<List<List<Text>>> {
-  tables = secretary.send(Server.schedule.one(id)).chart?.tables else []
-  Seen.of(tables.map(table => table.seats.map(seat => seat.player_id)))
-}
-
-// The confirmed seating, as in "A B C | D E F + G", where G waits.
-pub fn confirmed(client: TestClient, id: Str) -> Text {
-  chart = client.send(Server.schedule.one(id)).chart else return "none"
-  tables = chart.tables.map(table => names(table.seats)).join(" | ")
-  if chart.waiting.is_empty() { tables } else { "{tables} + {names(chart.waiting)}" }
-}
-
-fn names(seats: [Seat]) -> Text { seats.map(seat => seat.name).join(" ") }
 
 test "five regulars take turns to wait, even when their evenings are seated in advance"
     with scenarios {

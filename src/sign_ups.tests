@@ -1,27 +1,13 @@
 import tasks
 import test_tabs { css, role }
-import server/scenarios { TestClient, becomes_true, checkpoint, kill, start, wait }
+import server/scenarios { becomes_true, checkpoint, kill, start, wait }
 import ./helpers/dates { notice_for, wait_until }
 import ./helpers/leagues { League, Night, each_name, the_sheet }
 import ./helpers/mailbox { all_news, being_redone, each_told, mail_gone, needs_new_seating }
 import ./helpers/scenes { march_2, march_2_under_way }
 import ./main { play }
 import ./proposals
-import ./schedule
 import ./standings { Standing }
-
-// Adds players who have no accounts, and returns their ids.
-pub fn add_players(secretary: TestClient, names: Str) -> List<Text> {
-  names.split(' ').list().map(name => secretary.send(Server.players.add(Text(name))))
-}
-
-pub fn sign_up_all(secretary: TestClient, evening_id: Str, player_ids: [Text]) {
-  for id in player_ids { secretary.send(Server.sign_ups.add(evening_id, id)) }
-}
-
-pub fn signed_up(client: TestClient, evening_id: Str) -> Text {
-  client.send(Server.schedule.one(evening_id)).sign_ups.map(entry => entry.name).join(" ")
-}
 
 test "a member signs up and withdraws, and the secretary sees it happen" with scenarios, test_tabs {
   play(() => {

@@ -83,7 +83,9 @@ pub fn League.as_saved(members: Str = "") -> League {
 
 // Adds players who have no accounts.
 pub fn League.add_players(edit self, names: Str) {
-  for name in each_name(names) { @player_ids[name] = @secretary.send(Server.players.add(name)) }
+  for name in each_name(names) {
+    @player_ids[name] = @secretary.send(Server.players.add(name))
+  }
 }
 
 pub fn League.client(self, name: Str) -> TestClient {

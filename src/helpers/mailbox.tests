@@ -6,6 +6,7 @@ pub const at_first_table: Text = "You're at table 1."
 pub const being_redone: Text = "The tables are being redone. You're still signed up."
 pub const no_longer_on: Text = "You're no longer signed up for this evening."
 pub const is_canceled: Text = "This evening has been canceled."
+
 pub const needs_new_seating: Text =
   "A player has given up their seat, so this evening needs a new seating."
 

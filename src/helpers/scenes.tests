@@ -34,3 +34,12 @@ pub fn mid_season() -> League {
   for name in ["C", "J"] { league.retire(name) }
   league
 }
+
+// The account hans has been let in as HansM by mistake, and March 2 is confirmed for these players.
+// Ann has an account too, and the rest have none.
+pub fn mix_up(names: Str, tables: Int = 2) -> Night {
+  no_account = "HansM HansB HansW HansA A B C D E"
+  league = League(members: "ann", no_account: no_account, newcomers: "hans", required: 8)
+  league.let_in("hans", "HansM")
+  league.seat("2027-03-02", names, tables)
+}

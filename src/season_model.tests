@@ -1,22 +1,23 @@
-// Runs generated seasons on the server and on a plain model, which is written from NOTES.md and
-// shares no code with it. It's told who sits with whom in a new seating, which src/league tests.
-import calls { Edit, Seen }
-import server/scenarios { TestClient, wait }
+// Runs generated seasons on the server and on a plain model, which is written from README.md and
+// NOTES.md, and shares no code with the server. It's told who sits with whom in a new seating,
+// which src/league tests.
+import calls { Seen }
+import server/scenarios { wait }
 import ../share/scoring { Entry }
-import ./evenings { open_league, posted }
+import ./charts { Chart }
+import ./evenings { Notice }
+import ./helpers/dates { notice_for }
+import ./helpers/leagues { League, Night }
 import ./main { play }
 import ./players
-import ./proposals { tables_seen }
+import ./proposals
 import ./rankings
-import ./seasons
+import ./schedule
 import ./sheets { TableState }
-import ./sign_ups { add_players, sign_up_all }
-import ./standings
-import ./helpers/dates { notice_for }
-import ./helpers/leagues { member }
+import ./standings { Standing }
 
-type Night = Int where 0 <= it <= 3
-type Day = Int where 0 <= it <= 5  // after March 1
+type Which = Int where 0 <= it <= 3  // of the four evenings
+type Day = Int where 0 <= it <= 5    // after March 1
 type Who = Int where 0 <= it <= 6
 type TableCount = Int where 1 <= it <= 2
 type Luck = Int where 0 <= it <= 3  // This picks a sheet's figures, from few enough that many tie.
@@ -194,7 +195,7 @@ fn Model.queue(self, night: ModelNight) -> List<Int> {
   line
 }
 
-fn Model.is_taken(self, number: Night, hour: Int) -> Bool {
+fn Model.is_taken(self, number: Which, hour: Int) -> Bool {
   for other, night in @nights {
     if other != number and not night.is_canceled and night.starts_at_hour == hour { return true }
   }
@@ -218,7 +219,7 @@ fn Model.next_for(self, who: Int) -> Int? {
 }
 
 // Returns whether the step is allowed.
-fn Model.take_step(edit self, number: Night, step: Step) -> Bool {
+fn Model.take_step(edit self, number: Which, step: Step) -> Bool {
   var night = copy @nights[number]
   is_final = night.is_seated() and @hour >= night.starts_at_hour + 12
   is_open = not night.is_seated() and not night.is_canceled
@@ -318,92 +319,85 @@ fn Model.take_step(edit self, number: Night, step: Step) -> Bool {
   true
 }
 
-// The real league. Each player is named by their number.
-data League {
-  secretary: TestClient,
-  player_0: TestClient,
-  season_id: Text,
-  nights: List<Text>,
-  players: List<Text>,
-}
+// The rest of this file runs the real league, where each player is named by their number.
 
-fn League.take_step(self, number: Night, step: Step) {
-  (client, id) = (@secretary, @nights[number])
-  notice = client.send(Server.schedule.one(id)).listed.notice
+fn take_step(night: Night, step: Step) {
+  (secretary, id) = (night.client("secretary"), night.id)
   match step {
-    :sign_up(who) => client.send(Server.sign_ups.add(id, @players[who]))
-    :withdraw(who) => client.send(Server.sign_ups.withdraw(id, @players[who]))
-    :propose => client.send(Server.proposals.propose(id))
-    :confirm(may_be_final) => @confirm(id, may_be_final)
-    :propose_and_confirm => {
-      client.send(Server.proposals.propose(id))
-      @confirm(id, may_be_final: true)
-    }
-    :reopen => client.send(Server.proposals.reopen(id, tables_seen(client, id)))
-    :cancel => client.send(Server.evenings.cancel(id, Seen.of(notice)))
-    :restore => client.send(Server.evenings.restore(id))
-    :set_tables(tables) => _ = client.send(Server.evenings.update(id, Edit.of(notice, Notice {
-      ..notice,
-      table_limit: tables,
-    })))
-    :move(day) => {
-      moved = notice_for("2027-03-0{day + 1}", notice.table_limit)
-      _ = client.send(Server.evenings.update(id, Edit.of(notice, moved)))
-    }
-    :set_no_show(who, is_no_show) =>
-      client.send(Server.evenings.set_no_show(id, @players[who], is_no_show))
-    :set_active(who, is_active) => client.send(Server.players.set_active(@players[who], is_active))
-    :hand_in(table, luck) => @save_sheet(@player_0, id, table, luck)
-    :save_sheet(table, luck) => @save_sheet(client, id, table, luck)
-    :accept_sheet(table) => client.send(Server.sheets.accept(id, table, @table_seen(id, table)))
-    :remove_sheet(table) => client.send(Server.sheets.remove(id, table, @table_seen(id, table)))
+    :sign_up(who) => night.sign_up("{who}")
+    :withdraw(who) => night.withdraw("{who}")
+    :propose => _ = night.propose()
+    :confirm(may_be_final) => confirm_current(night, may_be_final)
+    :propose_and_confirm => secretary.send(Server.proposals.confirm(id, night.propose(), true))
+    :reopen => night.reopen()
+    :cancel => night.cancel()
+    :restore => night.restore()
+    :set_tables(tables) => night.update(Notice { ..night.notice(), table_limit: tables })
+    :move(day) => night.update(notice_for("2027-03-0{day + 1}", night.notice().table_limit))
+    :set_no_show(who, is_no_show) => night.mark("{who}", is_no_show)
+    :set_active(who, is_active) =>
+      secretary.send(Server.players.set_active(night.id_of("{who}"), is_active))
+    :hand_in(table, luck) => save_sheet(night, "0", table, luck)
+    :save_sheet(table, luck) => save_sheet(night, "secretary", table, luck)
+    :accept_sheet(table) =>
+      secretary.send(Server.sheets.accept(id, table, table_seen(night, table)))
+    :remove_sheet(table) =>
+      secretary.send(Server.sheets.remove(id, table, table_seen(night, table)))
     :wait_half_a_day => wait(12h)
   }
 }
 
-fn League.confirm(self, id: Str, may_be_final: Bool) {
-  version = @secretary.send(Server.proposals.current(id))?.version else ""
-  @secretary.send(Server.proposals.confirm(id, Seen.of(version), may_be_final))
+// These send their call even if there's no such proposal or table, for the server to refuse.
+fn confirm_current(night: Night, may_be_final: Bool) {
+  secretary = night.client("secretary")
+  version = secretary.send(Server.proposals.current(night.id))?.version else ""
+  secretary.send(Server.proposals.confirm(night.id, Seen.of(version), may_be_final))
 }
 
-fn League.table_seen(self, id: Str, table: Int) -> Seen<TableState> {
-  all = @secretary.send(Server.sheets.of_evening(id))
-  Seen.of(all.get(table - 1)?.state else TableState { sheet_version: none, seated: [], came: [] })
-}
-
-fn League.who_is(self, player_id: Text) -> Int {
-  @players.find(player_id) else panic("they're a player")
-}
-
-fn League.save_sheet(self, client: TestClient, id: Str, table: Int, luck: Luck) {
-  seen = @table_seen(id, table)
+fn save_sheet(night: Night, by: Str, table: Int, luck: Luck) {
+  seen = table_seen(night, table)
   entries = seen.value.came.map(player_id => {
-    (points, won, lost) = line_of(@who_is(player_id), luck)
+    (points, won, lost) = line_of(who_is(night.league, player_id), luck)
     Entry { player_id, points, won, lost }
   })
 
-  client.send(Server.sheets.save(id, table, seen, entries))
+  night.client(by).send(Server.sheets.save(night.id, table, seen, entries))
 }
 
-fn League.groups(self, number: Int) -> List<List<Int>> {
-  tables_seen(@secretary, @nights[number]).value.map(ids => ids.map(id => @who_is(id)))
+fn table_seen(night: Night, table: Int) -> Seen<TableState> {
+  all = night.client("secretary").send(Server.sheets.of_evening(night.id))
+  Seen.of(all.get(table - 1)?.state else TableState { sheet_version: none, seated: [], came: [] })
 }
 
-fn League.expect_scores_to_match(self, model: Model) {
-  rows = @player_0.send(Server.rankings.of_season(@season_id))
-  expect rows.map(it => "{it.place} {it.name} {it.total} {it.result_count}") == model.ranking()
-  for row in rows {
-    results = @player_0.send(Server.rankings.results(@season_id, row.player_id))
-    expect results.map(it => (it.value, it.is_dropped)) == model.results_of(@who_is(row.player_id))
+fn who_is(league: League, player_id: Text) -> Int {
+  for who in 0..7 {
+    if league.id_of("{who}") == player_id { return who }
   }
 
-  listed_ids = @secretary.send(Server.sheets.outstanding()).map(it => it.evening_id)
+  panic("they're a player")
+}
+
+fn groups_at(night: Night) -> List<List<Int>> {
+  night.tables_seen().value.map(ids => ids.map(id => who_is(night.league, id)))
+}
+
+fn expect_scores_to_match(league: League, nights: [Night], model: Model) {
+  player_0 = league.client("0")
+  rows = player_0.send(Server.rankings.of_season(league.season_id))
+  expect rows.map(it => "{it.place} {it.name} {it.total} {it.result_count}") == model.ranking()
+  for row in rows {
+    results = player_0.send(Server.rankings.results(league.season_id, row.player_id))
+    expect results.map(it => (it.value, it.is_dropped))
+      == model.results_of(who_is(league, row.player_id))
+  }
+
+  listed_ids = league.secretary.send(Server.sheets.outstanding()).map(it => it.evening_id)
   for number, night in model.nights {
-    expect listed_ids.has(@nights[number]) == [1, 2].any(table => {
+    expect listed_ids.has(nights[number].id) == [1, 2].any(table => {
       model.can_have_sheet(night, table) and night.sheets.get(table)?.is_accepted != true
     })
 
-    for shown in @player_0.send(Server.sheets.of_evening(@nights[number])) {
+    for shown in player_0.send(Server.sheets.of_evening(nights[number].id)) {
       var expected = List<Text>()
       if night.sheets.get(shown.number) is some(sheet)
           and (sheet.is_accepted or night.groups[shown.number - 1].has(0)) {
@@ -417,9 +411,9 @@ fn League.expect_scores_to_match(self, model: Model) {
 
 fn named(players: [Int]) -> List<Text> { players.map(who => "{who}") }
 
-fn League.expect_to_match(self, model: Model) {
+fn expect_to_match(league: League, nights: [Night], model: Model) {
   for number, night in model.nights {
-    page = @secretary.send(Server.schedule.one(@nights[number]))
+    page = nights[number].page()
     chart = page.chart else Chart { tables: [], waiting: [] }
     expect page.sign_ups.map(it => it.name) == named(night.sign_ups)
     expect page.sign_ups.map(it => it.owed)
@@ -430,13 +424,14 @@ fn League.expect_to_match(self, model: Model) {
     expect (page.listed.status is :canceled) == night.is_canceled
   }
 
-  expect @player_0.send(Server.schedule.next())?.id == model.next_for(0).map(it => @nights[it])
+  expect league.client("0").send(Server.schedule.next())?.id
+    == model.next_for(0).map(it => nights[it].id)
 
-  for row in @secretary.send(Server.standings.of_season(@season_id)) {
+  for row in league.secretary.send(Server.standings.of_season(league.season_id)) {
     who = row.name.to_int() else panic("each name is a number")
     played = model.nights.count(it => it.counts(who) and it.starts_at_hour <= model.hour)
     booked = model.nights.count(it => it.counts(who)) - played
-    expect row.standing == standings.Standing {
+    expect row.standing == Standing {
       played,
       booked,
       still_to_play: max(0, 3 - played),
@@ -448,15 +443,11 @@ fn League.expect_to_match(self, model: Model) {
 
 // There are four evenings of one table, a day apart, and six of the seven players have signed up
 // for each. The first begins nine hours into the scene.
-fn compare(steps: [(Night, Step)]) {
+fn compare(steps: [(Which, Step)]) {
   play(() => {
-    secretary = open_league()
-    (player_0, first_id) = member("0")
-    players = [first_id] + add_players(secretary, "1 2 3 4 5 6")
-    nights = List.filled_by(4, number => posted(secretary, "2027-03-0{number + 1}", 1))
-    for id in nights { sign_up_all(secretary, id, players[..6]) }
-    season_id = secretary.send(Server.seasons.choose(none)).all[0].id
-    league = League { secretary, player_0, season_id, nights, players }
+    league = League(members: "0", no_account: "1 2 3 4 5 6")
+    nights =
+      List.filled_by(4, number => league.post("2027-03-0{number + 1}", "0 1 2 3 4 5", tables: 1))
     var model = Model {
       nights: List.filled_by(4, number => ModelNight {
         starts_at_hour: 9 + 24 * number,
@@ -466,30 +457,30 @@ fn compare(steps: [(Night, Step)]) {
 
     for (number, step) in steps {
       if model.take_step(number, step) {
-        league.take_step(number, step)
+        take_step(nights[number], step)
       } else {
         // A broken rule would be a 500, and not one of these.
-        expect league.take_step(number, step) fails e and e.kind is (:invalid | :forbidden)
+        expect take_step(nights[number], step) fails e and e.kind is (:invalid | :forbidden)
       }
 
-      league.expect_to_match(model)
+      expect_to_match(league, nights, model)
       if model.nights[number].groups.is_empty() {
-        model.nights[number].groups = league.groups(number)
+        model.nights[number].groups = groups_at(nights[number])
       }
 
-      for i, night in model.nights { expect league.groups(i) == night.groups }
-      league.expect_scores_to_match(model)
+      for i, night in model.nights { expect groups_at(nights[i]) == night.groups }
+      expect_scores_to_match(league, nights, model)
     }
   })
 }
 
-type Steps = List<(Night, Step)> where it.size <= 24
+type Steps = List<(Which, Step)> where it.size <= 24
 
 // Little can happen until an evening is seated, so some of them are to begin with.
 test "the server agrees with a plain model of a season" (seated: [Bool; 4], steps: Steps)
     with scenarios {
   set_time_limit(5m)
-  var all = List<(Night, Step)>()
+  var all = List<(Which, Step)>()
   for number in 0..4 {
     if seated[number] { all.push((number, :propose_and_confirm)) }
   }
@@ -504,7 +495,7 @@ test "the server agrees with the model about the sheets and the ranking" (
   steps: Steps,
 ) with scenarios {
   set_time_limit(5m)
-  var all: List<(Night, Step)> = [(2, :set_tables(2)), (3, :set_tables(2)), (3, :sign_up(6))]
+  var all: List<(Which, Step)> = [(2, :set_tables(2)), (3, :set_tables(2)), (3, :sign_up(6))]
   for number in 0..4 {
     if number > 0 { all.push((number, :wait_half_a_day)) }
     all.push((number, :propose_and_confirm))
