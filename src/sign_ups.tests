@@ -199,6 +199,24 @@ test "the first in line takes a chair that's given up, and is the only one maile
   })
 }
 
+test "a member gives up their seat, and the first in line gets it with nobody else moved"
+    with scenarios, test_tabs {
+  play(() => {
+    nine = "A B C D E F G H I"
+    night = League(members: "ann", no_account: nine).seat("2027-03-05", "ann {nine}")
+    expect night.seating("ann") == "ann A B C | D E F G + H I"
+    tab = night.client("ann").open_tab("/")
+    for step in ["Withdraw from Friday, Mar 5", "Keep it"] { tab.click(step) }
+    expect tab.is_visible("Table 1")
+    for step in ["Withdraw from Friday, Mar 5", "Give it up"] { tab.click(step) }
+    expect tab.is_visible("Seating confirmed") and night.seating("ann") == "H A B C | D E F G + I"
+
+    desk = night.open_tab("secretary")
+    desk.click("Withdraw I")
+    expect night.seating("ann") == "H A B C | D E F G"
+  })
+}
+
 test "a stand-in's chair is passed on too, until nobody is waiting" with scenarios {
   play(() => {
     (night, since) = (ten_on_march_2(), checkpoint())

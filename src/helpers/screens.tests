@@ -10,3 +10,8 @@ pub fn at_table(tab: BrowserTab, number: Int) -> Text {
 pub fn column(tab: BrowserTab, number: Int) -> List<Text> {
   tab.texts(css("tbody tr > :nth-child({number})"))
 }
+
+// The lines of a card on the home page, as in "Your next evening / Table 2 / With I and E".
+pub fn card(tab: BrowserTab, label: Str) -> Text {
+  tab.texts(css("[aria-label='{label}'] p")).join(" / ")
+}
