@@ -4,6 +4,7 @@ import time
 import server/scenarios { wait }
 import ./helpers/dates { day, notice_for, o_clock, running, spring, wait_until }
 import ./helpers/leagues { League }
+import ./helpers/scenes { march_2 }
 import ./league/evening { Timing }
 import ./main { play }
 import ./schedule
@@ -217,5 +218,20 @@ test "a member can't manage an evening, and a newcomer can't see one" with scena
     expect ann.send(Server.evenings.cancel(night.id, Seen.of(notice))) fails e
       and e.kind is :forbidden
     expect night.page("mal") fails e and e.kind is :forbidden
+  })
+}
+
+test "once an evening is over, its page says that a player waited, or that it was never seated"
+    with scenarios, test_tabs {
+  play(() => {
+    night = march_2()
+    march_4 = night.league.post("2027-03-04")
+    wait_until("03-05T09:00")
+    expect night.open_tab("ed").is_visible("You were on the waiting list")
+    tab = march_4.open_tab("ed")
+    expect tab.is_visible("Never seated")
+    expect tab.is_visible(
+      "This evening won't count for anyone unless the secretary confirms a seating."
+    )
   })
 }

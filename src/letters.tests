@@ -1,13 +1,15 @@
 // Who is mailed, and what they're told. letters_linking.tests has the accounts that change records,
 // and letters_generated.tests has the generated runs.
+import test_tabs
 import server/scenarios { checkpoint, kill, set_peer, start, wait }
+import ./account { signed_in }
 import ./helpers/dates { notice_for, o_clock, wait_until }
-import ./helpers/leagues { League }
+import ./helpers/leagues { League, each_name }
 import ./helpers/mailbox {
   all_news, at_first_table, being_redone, each_told, is_canceled, last_mail, mail_gone,
   needs_new_seating, news, no_longer_on, relay_restored,
 }
-import ./helpers/scenes { the_five }
+import ./helpers/scenes { march_2, the_five }
 import ./main { play }
 import ./people
 import ./players
@@ -236,5 +238,68 @@ test "a newer mail waits until the relay has taken the one before, so it can't o
     expect news("ann", since) == [at_first_table]
     wait(1m)
     expect news("ann", since) == [at_first_table, is_canceled]
+  })
+}
+
+test "a stand-in whose account is disabled gets the chair, and no mail then or later"
+    with scenarios, test_tabs {
+  play(() => {
+    (night, since) = (march_2(), mail_gone())
+    (secretary, account_id) = (night.client("secretary"), night.league.account_id_of("ed"))
+    secretary.send(Server.people.set_disabled(account_id, true))
+    night.drop_out("bo")
+    expect night.seating() == "ann ed cy di" and all_news("admin {the_five}", since).is_empty()
+
+    wait(1h)
+    secretary.send(Server.people.set_disabled(account_id, false))
+    wait(2h)
+    expect all_news("admin {the_five}", since).is_empty()
+    expect signed_in("ed").open_tab("/").is_visible("Table 1")
+  })
+}
+
+test "a canceled evening's move isn't mailed until it's back on, but a withdrawal from it is"
+    with scenarios, test_tabs {
+  play(() => {
+    (night, everyone) = (march_2(), "admin {the_five}")
+    var since = mail_gone()
+    night.cancel()
+    expect all_news(everyone, since) == each_told(the_five, is_canceled)
+
+    since = checkpoint()
+    night.update(notice_for("2027-03-04", 1))
+    expect all_news(everyone, since).is_empty()
+    night.withdraw("bo")
+    expect all_news(everyone, since) == each_told("bo", no_longer_on)
+
+    since = checkpoint()
+    night.restore()
+    expect all_news(everyone, since) == each_told(
+      "ann cy di ed",
+      "You're signed up for this evening. Please note its time and place.",
+    )
+    for name in each_name("ann cy di ed") {
+      expect last_mail(name, since).contains("Thursday, March 4 at 19:00, Ratskeller")
+    }
+
+    expect night.open_tab("ann").is_visible("Needs a new seating")
+  })
+}
+
+test "a secretary who plays is mailed about a lapse both as a secretary and as a player"
+    with scenarios {
+  play(() => {
+    league = League(members: "ann bo", secretaries: "kim", required: 8)
+    (night, since) = (league.seat("2027-03-02", "ann bo kim", tables: 1), mail_gone())
+    if each(true, false) {
+      night.withdraw("kim")
+      expect news("kim", since) == [needs_new_seating, no_longer_on]
+      expect all_news("admin ann bo", since) == each_told("ann bo", being_redone)
+    } else {
+      night.drop_out("ann")
+      expect news("kim", since) == [needs_new_seating, being_redone]
+      expect all_news("admin ann bo", since)
+        == each_told("admin", needs_new_seating) + each_told("bo", being_redone)
+    }
   })
 }

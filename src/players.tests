@@ -1,7 +1,9 @@
 import test_tabs { css, role }
 import server/scenarios { TestClient, wait }
 import ./account { joined, signed_in }
-import ./helpers/leagues { account_seen, member, player_id_of }
+import ./helpers/leagues { League, account_seen, member, player_id_of, the_sheet }
+import ./helpers/mailbox { all_news, at_first_table, mail_gone, news }
+import ./helpers/scenes { march_2, march_2_under_way, the_five }
 import ./helpers/screens { column }
 import ./main { play }
 import ./people { invited }
@@ -192,6 +194,60 @@ test "the first admin puts themselves on the roster" with scenarios, test_tabs {
     tab.type(role(:field), "Gerda")
     tab.click(role(:button, "Put on the roster"))
     expect column(tab, 1) == ["Gerda"] and not tab.is_visible("I play too")
+  })
+}
+
+test "a player who is brought back can sign up again, and gets no old place back"
+    with scenarios, test_tabs {
+  play(() => {
+    night = march_2()
+    march_9 = night.league.post("2027-03-09", "bo")
+    desk = night.client("secretary").open_tab("/players")
+    for step in ["Change bo", "Retire", "Retire them"] { desk.click(step) }
+    (home, signing_up) = (night.client("bo").open_tab("/"), "Sign up for Tuesday, Mar 9")
+    expect home.is_visible("Tuesday, Mar 9") and not home.is_visible(signing_up)
+
+    since = mail_gone()
+    for step in ["Change bo", "Bring back"] { desk.click(step) }
+    expect column(desk, 3) == List.filled(5, Text("Playing"))
+    expect all_news("admin {the_five}", since).is_empty() and march_9.signed_up() == ""
+    home.click(signing_up)
+    expect march_9.signed_up() == "bo" and night.seating() == "ann ed cy di"
+  })
+}
+
+test "a newcomer isn't offered to be let in while their account is disabled"
+    with scenarios, test_tabs {
+  play(() => {
+    desk = League(newcomers: "mal", required: 8).secretary.open_tab("/")
+    reminder = "1 newcomer is waiting to be let in."
+    expect desk.is_visible(reminder)
+    for step in ["Accounts", "Disable mal@example.com", "Evenings"] { desk.click(step) }
+    expect desk.is_visible("No evenings are coming up.") and not desk.is_visible(reminder)
+    desk.click("Players")
+    expect desk.is_visible("Add a player") and not desk.is_visible("Let mal in")
+
+    for step in ["Accounts", "Enable mal@example.com", "Players"] { desk.click(step) }
+    expect desk.is_visible("Let mal in")
+    expect signed_in("mal").open_tab("/").is_visible("You're almost in")
+  })
+}
+
+test "a record keeps its spelling and its results when another account takes it over"
+    with scenarios, test_tabs {
+  play(() => {
+    night = march_2_under_way()
+    night.save_sheet("secretary", the_sheet)
+    night.league.unlink("ann", "ann")
+    expect night.client("ann").open_tab("/").is_visible("You're almost in")
+    expect night.league.ranking("ed").starts_with("1 ann 1022,")
+
+    (anna, since) = (joined("anna"), mail_gone())
+    night.client("secretary").send(Server.players.let_in(anna.send(Server.account.me()).id, "ANN"))
+    expect news("anna", since) == [at_first_table]
+    expect anna.send(Server.account.me()).name == "ann"
+    home = anna.open_tab("/")
+    expect home.is_visible("7 evenings still to play") and home.is_visible("Place 1 · Total 1,022")
   })
 }
 

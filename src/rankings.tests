@@ -1,8 +1,9 @@
 import calls { Edit }
 import test_tabs { css }
-import server/scenarios
+import server/scenarios { checkpoint }
 import ./helpers/dates { running, spring, wait_until }
 import ./helpers/leagues { League, the_sheet }
+import ./helpers/mailbox { at_first_table, news }
 import ./helpers/scenes { march_2_under_way, the_five }
 import ./main { play }
 import ./standings
@@ -129,5 +130,21 @@ test "a past season keeps its ranking, and the next ranks nobody" with scenarios
     expect tab.is_visible("Nobody is ranked until a score sheet is accepted.")
     for step in ["All seasons", "Spring"] { tab.click(step) }
     expect tab.texts(css(".ranking td.sum")) == ["1,160", "1,080", "100", "-140"]
+  })
+}
+
+test "players who retire on the night can still stand in, hand in a sheet and be ranked"
+    with scenarios, test_tabs {
+  play(() => {
+    (night, since) = (march_2_under_way(), checkpoint())
+    for name in ["ann", "ed"] { night.league.retire(name) }
+    night.withdraw("di")
+    expect night.seating() == "ann bo cy ed" and news("ed", since) == [at_first_table]
+
+    night.save_sheet("ann", the_sheet.replace("di", "ed"))
+    night.accept_sheet()
+    tab = night.client("secretary").open_tab("/season")
+    expect tab.texts(css(".ranking tbody tr > *")).join(" ")
+      == "1 ann (retired) 1,022 1 2 bo 538 1 3 ed (retired) 240 1 4 cy 24 1"
   })
 }
