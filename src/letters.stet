@@ -1,5 +1,7 @@
 // Mail about an evening. A job only says who to write to and why, and its text is made as it's
 // sent, so a letter that's held up never gives a table that has since changed.
+//
+// A letter is dropped if its account or its evening has been deleted, or if `is_due` says so.
 import error
 import json { Json }
 import smtp
@@ -12,9 +14,9 @@ import ./league/evening { Evening, Notice }
 import ./mail_settings
 import ./mail_settings { Mailer }
 import ./roles { Role }
-import ./state { database, State }
+import ./state { database, Player, State }
 
-// `lapsed_seating` is for secretaries, and the rest are for players.
+// Why a letter was queued. `lapsed_seating` is for secretaries, and the rest are for players.
 type Topic =
   | own_place
   | lapsed_seating
@@ -23,12 +25,16 @@ type Topic =
   | moved(old_time_and_place: Text)
   | unlinked
 
-// If the account's last mail may give a table that this letter has to take back, `seated_link` is
-// its record's `link_id`. The letter then goes even if the account has changed records since.
-data Letter { topic: Topic, evening_id: Text, account_id: Text, seated_link: Text? = none }
+// If this letter takes back a table that the account's last mail may give, `takes_back_table_of`
+// is the `link_id` of the record that had that table.
+data Letter { topic: Topic, evening_id: Text, account_id: Text, takes_back_table_of: Text? = none }
 
 Topic is Json { is_saved = true }
-Letter is Json { is_saved = true }
+
+Letter is Json {
+  is_saved = true
+  takes_back_table_of as "seated_link"
+}
 
 data Letters {}
 
@@ -37,54 +43,42 @@ Letters is jobs.Queue {
   Value = Letter
 }
 
+// In each of these, `before` is the evening as it was before the change.
+
 // Tells each player who has signed up, and has an account, where they stand now that the evening
 // has been seated, canceled or put back on.
 pub fn tell_players(db: State, edit tx: Tx, evening_id: Str, before: Evening) {
-  for player_id in before.sign_ups {
-    tell(
-      db,
-      edit tx,
-      evening_id,
-      player_id,
-      :own_place,
-      takes_back_table: before.has_seat(player_id),
-    )
-  }
+  for player_id in before.sign_ups { tell(db, edit tx, evening_id, player_id, :own_place, before) }
 }
 
 // Like `tell_players`, and also says what the time and place were before the evening moved.
 pub fn tell_of_move(db: State, edit tx: Tx, evening_id: Str, before: Evening) {
   topic = Topic.moved(time_and_place(before.notice))
-  for player_id in before.sign_ups { tell(db, edit tx, evening_id, player_id, topic) }
+  for player_id in before.sign_ups { tell(db, edit tx, evening_id, player_id, topic, before) }
 }
 
 // Tells those who had a seat, and are still signed up, that the seating has been taken back.
-pub fn tell_unseated(db: State, edit tx: Tx, evening_id: Str, reopened: Evening) {
-  for player_id in reopened.sign_ups.filter(id => reopened.had_seat(id)) {
-    tell(db, edit tx, evening_id, player_id, :lost_seat, takes_back_table: true)
+pub fn tell_unseated(db: State, edit tx: Tx, evening_id: Str, before: Evening, after: Evening) {
+  for player_id in after.sign_ups.filter(id => before.has_seat(id)) {
+    tell(db, edit tx, evening_id, player_id, :lost_seat, before)
   }
 }
 
 // Tells a player which table they're at, now that they've been given someone's chair.
-pub fn tell_stand_in(db: State, edit tx: Tx, evening_id: Str, player_id: Str) {
-  tell(db, edit tx, evening_id, player_id, :own_place)
+pub fn tell_stand_in(db: State, edit tx: Tx, evening_id: Str, player_id: Text, before: Evening) {
+  tell(db, edit tx, evening_id, player_id, :own_place, before)
 }
 
 // Tells a player that they've been withdrawn, unless they did it themselves.
 pub fn tell_taken_off(db: State, edit tx: Tx, evening_id: Str, player_id: Text, before: Evening) {
   if db.players.get(player_id)?.account_id == tx.user_id { return }
-
-  // They may have lost a seat earlier. If that letter is held up, this one takes its place.
-  was_ever_seated = before.stage is :seated(_) or not before.earlier_tables.is_empty()
-  tell(db, edit tx, evening_id, player_id, :taken_off(player_id), takes_back_table: was_ever_seated)
+  tell(db, edit tx, evening_id, player_id, :taken_off(player_id), before)
 }
 
 // Tells an account that's about to be unlinked that this player's seats aren't its own any more.
 pub fn tell_unlinked(db: State, edit tx: Tx, player_id: Text) {
   for (evening_id, saved) in db.evenings_not_over(tx.now) {
-    if saved.has_seat(player_id) {
-      tell(db, edit tx, evening_id, player_id, :unlinked, takes_back_table: true)
-    }
+    if saved.has_seat(player_id) { tell(db, edit tx, evening_id, player_id, :unlinked, saved) }
   }
 }
 
@@ -92,27 +86,40 @@ pub fn tell_unlinked(db: State, edit tx: Tx, player_id: Text) {
 pub fn tell_linked(db: State, edit tx: Tx, player_id: Text) {
   for (evening_id, saved) in db.evenings_not_over(tx.now) {
     if saved.stage is :seated(_) and saved.sign_ups.has(player_id) {
-      tell(db, edit tx, evening_id, player_id, :own_place)
+      tell(db, edit tx, evening_id, player_id, :own_place, before: none)
     }
   }
 }
 
+// Queues a letter if the player has an account. `before` is none if it has only just become theirs.
 fn tell(
   db: State,
   edit tx: Tx,
   evening_id: Str,
-  player_id: Str,
+  player_id: Text,
   topic: Topic,
-  takes_back_table: Bool = false,
+  before: read Evening?,
 ) {
   player = db.players.get(player_id) else return
   account_id = player.account_id else return
-  seated_link = if takes_back_table { some(player.link_id) } else { none }
-  Letters {}.add(edit tx, evening_id, Letter { topic, evening_id, account_id, seated_link })
+  takes_back = before is some(was) and takes_back_table(topic, was, player_id)
+  takes_back_table_of = if takes_back { some(player.link_id) } else { none }
+  Letters {}.add(edit tx, evening_id, Letter { topic, evening_id, account_id, takes_back_table_of })
+}
+
+// Whether the player's last mail may give a table that a letter on this topic has to take back.
+fn takes_back_table(topic: Topic, before: Evening, player_id: Text) -> Bool {
+  match topic {
+    :own_place | :lost_seat | :unlinked => before.has_seat(player_id)
+
+    // They may have lost a seat earlier. If that letter is held up, this one takes its place.
+    :taken_off(_) => before.stage is :seated(_) or not before.earlier_tables.is_empty()
+    :moved(_) | :lapsed_seating => false
+  }
 }
 
 // Tells the secretaries, apart from the one who did it, that an evening needs a new seating.
-pub fn tell_secretaries(edit tx: Tx, evening_id: Str) {
+pub fn tell_secretaries_of_lapse(edit tx: Tx, evening_id: Str) {
   for member in tx.members.list().items {
     if member.role < Role.secretary.rank() or member.id == tx.user_id { continue }
     Letters {}.add(edit tx, evening_id, Letter {
@@ -139,13 +146,12 @@ pub fn send_all() {
   )
 }
 
-// If this fails, it's called again later.
+// If this fails, it's called again later. If it returns early, the letter is dropped for good.
 fn send(mailer: Mailer, site_url: Href, letter: Letter) {
   member = database.members().get(letter.account_id) else return
   db = database.state()
   saved = db.evenings.get(letter.evening_id) else return
-  if member.disabled or saved.timing(Clock.now()) is :over { return }
-  news = news_for(db, saved, letter, member) else return
+  news = news_for(db, saved, letter, member, Clock.now()) else return
 
   address = smtp.Address.parse_international(member.name)
     else fail jobs.give_up(error.other("that isn't an email address"))
@@ -173,18 +179,17 @@ fn directions(notice: Notice, topic: Topic) -> Text {
   "This evening has {how}.\nBefore: {before}\nNow: {now}"
 }
 
-const no_longer_signed_up = "You're no longer signed up for this evening."
-
-// Returns none if there's no longer anything to tell them.
-fn news_for(db: State, saved: Evening, letter: Letter, reader: Member) -> Text? {
+// Returns none if the letter is to be dropped.
+fn news_for(db: State, saved: Evening, letter: Letter, reader: Member, now: Moment) -> Text? {
   spec own = db.player_of(reader.id)
   spec is_signed_up = own is some((id, _)) and saved.sign_ups.has(id)
+  spec can_be_mailed = not reader.disabled and saved.timing(now) is not :over
   spec takes_back_old_table = letter.topic is :unlinked
-    or (letter.seated_link is some(link) and own is some((_, it)) and it.link_id != link)
+    or (letter.takes_back_table_of is some(link) and own is some((_, it)) and it.link_id != link)
 
   // Whatever they were when it was queued, they may know of it now.
   claim if result is not none {
-    match letter.topic {
+    can_be_mailed and match letter.topic {
       :lapsed_seating => reader.role > 0
       _ if takes_back_old_table => true
       :taken_off(id) => db.players.row(id)?.account_id == reader.id
@@ -199,27 +204,50 @@ fn news_for(db: State, saved: Evening, letter: Letter, reader: Member) -> Text? 
 
   // A change of record doesn't leave anyone who is off the evening thinking that they have a table.
   claim if letter.topic is not :lapsed_seating and takes_back_old_table and not is_signed_up {
-    result is not none
+    result is not none or not can_be_mailed
   }
 
-  topic = letter.topic
+  record = db.player_of(reader.id)
+  if not is_due(letter, saved, reader, record, now) { return none }
+  wording(letter.topic, saved, record?.0)
+}
+
+// Whether a letter still goes, now that its turn has come. `record` is the reader's place on the
+// roster by then. The first line that applies decides.
+fn is_due(
+  letter: Letter,
+  saved: Evening,
+  reader: Member,
+  record: (Text, Player)?,
+  now: Moment,
+) -> Bool {
+  if reader.disabled or saved.timing(now) is :over { return false }
+  if letter.topic is :lapsed_seating {
+    return saved.stage is :open and reader.role >= Role.secretary.rank()
+  }
+
+  // An account that has no record is only told that it has been unlinked.
+  if letter.topic is :unlinked { return true }
+  (player_id, player) = record else return false
+
+  // It has changed records since, and its last mail may give the old one's table.
+  if letter.takes_back_table_of is some(link) and link != player.link_id { return true }
+
+  // This goes even if they're back on the evening, since their last mail may give a table.
+  if letter.topic is :taken_off(withdrawn_id) { return player_id == withdrawn_id }
+  saved.sign_ups.has(player_id)
+}
+
+const no_longer_signed_up = "You're no longer signed up for this evening."
+
+// A letter's first line, which says how things now stand for its reader.
+fn wording(topic: Topic, saved: Evening, own_player_id: Text?) -> Text {
   if topic is :lapsed_seating {
-    if saved.stage is not :open or reader.role < Role.secretary.rank() { return none }
     return "A player has given up their seat, so this evening needs a new seating."
   }
 
-  (player_id, player) = db.player_of(reader.id) else {
-    return if topic is :unlinked { no_longer_signed_up } else { none }
-  }
-
-  has_changed_records = letter.seated_link is some(link) and link != player.link_id
-  if topic is :taken_off(id) and id != player_id and not has_changed_records { return none }
-  if not saved.sign_ups.has(player_id) {
-    is_news = has_changed_records or topic is (:taken_off(_) | :unlinked)
-    return if is_news { no_longer_signed_up } else { none }
-  }
-
-  // Someone who is back on the evening still needs telling, since their last mail may give a table.
+  player_id = own_player_id else return no_longer_signed_up
+  if not saved.sign_ups.has(player_id) { return no_longer_signed_up }
   match saved.stage {
     :open if topic is (:lost_seat | :taken_off(_)) and saved.had_seat(player_id) =>
       "The tables are being redone. You're still signed up."
@@ -227,6 +255,9 @@ fn news_for(db: State, saved: Evening, letter: Letter, reader: Member) -> Text? 
     :canceled => "This evening has been canceled."
     :seated(confirmed) if confirmed.table_of(player_id) is some(number) =>
       "You're at table {number}."
-    :seated(confirmed) => "You're no. {try confirmed.place_in_line(player_id)} on the waiting list."
+    :seated(confirmed) => {
+      place = confirmed.place_in_line(player_id) else panic("whoever is signed up sits or waits")
+      "You're no. {place} on the waiting list."
+    }
   }
 }

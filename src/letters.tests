@@ -303,3 +303,20 @@ test "a secretary who plays is mailed about a lapse both as a secretary and as a
     }
   })
 }
+
+test "a letter that an earlier release queued reads as it did, and is saved in the same way" {
+  letter = Letter { topic: :own_place, evening_id: "e", account_id: "a" }
+  for (saved, expected) in [
+    (`{"topic":"own_place","evening_id":"e","account_id":"a"}`, letter),
+    (
+      `{"topic":"unlinked","evening_id":"e","account_id":"a","seated_link":"l"}`,
+      Letter { ..letter, topic: :unlinked, takes_back_table_of: "l" },
+    ),
+    (
+      `{"topic":{"taken_off":"p"},"evening_id":"e","account_id":"a","seated_link":""}`,
+      Letter { ..letter, topic: :taken_off("p"), takes_back_table_of: "" },
+    ),
+  ] {
+    expect json.decode<Letter>(saved) == expected and json.encode(expected) == saved
+  }
+}

@@ -112,7 +112,7 @@ export mutation reopen(
   sheets.check_none(db, evening_id)
   tables.check_unchanged(saved.tables(), "The seating has changed since you saw it, so look again.")
   reopened = saved.reopened()
-  letters.tell_unseated(db, edit tx, evening_id, reopened)
+  letters.tell_unseated(db, edit tx, evening_id, saved, reopened)
   db.evenings.put(evening_id, reopened)
 }
 

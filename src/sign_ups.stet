@@ -105,16 +105,16 @@ pub fn withdraw_from_all(edit db: State, edit tx: Tx, player_id: Str) {
 // Every withdrawal comes through here, so that no seat is lost or given unannounced.
 fn take_off(edit db: State, edit tx: Tx, evening_id: Str, saved: Evening, player_id: Text) {
   claim if succeeds and saved.stage is :seated(_) and db.evenings.row(evening_id)?.stage == :open {
-    letters.tell_secretaries(_, evening_id) called
-      and letters.tell_unseated(_, _, evening_id, _) called
+    letters.tell_secretaries_of_lapse(_, evening_id) called
+      and letters.tell_unseated(_, _, evening_id, _, _) called
   }
 
   // While the seating stands, whoever takes the chair is told, and nobody is told that it's gone.
   claim if succeeds and db.evenings.row(evening_id)?.stage is some(:seated(_)) {
-    letters.tell_secretaries never called
+    letters.tell_secretaries_of_lapse never called
       and letters.tell_unseated never called
       and if saved.seating()?.stand_in_for(player_id) is some(next) {
-        letters.tell_stand_in(_, _, evening_id, next.player_id) called
+        letters.tell_stand_in(_, _, evening_id, next.player_id, _) called
       } else {
         letters.tell_stand_in never called
       }
@@ -131,10 +131,10 @@ fn take_off(edit db: State, edit tx: Tx, evening_id: Str, saved: Evening, player
   }
 
   if saved.stage is :seated(_) and left.stage is :open {
-    letters.tell_secretaries(edit tx, evening_id)
-    letters.tell_unseated(db, edit tx, evening_id, left)
+    letters.tell_secretaries_of_lapse(edit tx, evening_id)
+    letters.tell_unseated(db, edit tx, evening_id, saved, left)
   } else if saved.seating()?.stand_in_for(player_id) is some(stand_in) {
-    letters.tell_stand_in(db, edit tx, evening_id, stand_in.player_id)
+    letters.tell_stand_in(db, edit tx, evening_id, stand_in.player_id, saved)
   }
 
   if saved.sign_ups.has(player_id) {
