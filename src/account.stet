@@ -9,7 +9,7 @@ import ./state { database, State }
 pub type UserName = state.UserName
 
 // Someone goes by the name that they joined with until they have one on the roster.
-pub fn name_of(db: State, account_id: Str) -> Text {
+pub fn account_name(db: State, account_id: Str) -> Text {
   if db.player_of(account_id) is some((_, player)) { return player.name }
   db.names.get(account_id) else ""
 }
@@ -19,7 +19,7 @@ pub data Me { id: Text, name: Text, player_id: Text?, is_secretary: Bool, is_adm
 export query me(user: User, db: State) -> Me {
   Me {
     id: user.id,
-    name: name_of(db, user.id),
+    name: account_name(db, user.id),
     player_id: db.player_of(user.id)?.0,
     is_secretary: access.is_secretary(user),
     is_admin: access.is_admin(user),

@@ -54,7 +54,7 @@ pub fn chart(db: State, viewer: Viewer, saved: Evening, shown: Seating) -> Chart
 fn seat_for(db: State, viewer: Viewer, saved: Evening, entrant: Entrant) -> Seat {
   Seat {
     player_id: entrant.player_id,
-    name: players.saved_player(db, entrant.player_id).name,
+    name: players.player_name(db, entrant.player_id),
     owed: entrant.owed,
     is_viewer: viewer.player_id == entrant.player_id,
     is_no_show: saved.no_shows.has(entrant.player_id),

@@ -110,7 +110,7 @@ export mutation set_no_show(
 
   saved = saved_evening(db, id)
   if saved.timing(tx.now) is :coming { fail calls.invalid("That evening hasn't begun.") }
-  if saved.seating()?.table_of(player_id) is none { fail calls.invalid("They didn't have a seat.") }
+  if not saved.has_seat(player_id) { fail calls.invalid("They didn't have a seat.") }
   if saved.no_shows.has(player_id) == is_no_show { return }
   if db.scored_tables(id).any(number => saved.seated_at(number).has(player_id)) {
     fail sheets.in_the_way()

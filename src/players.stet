@@ -37,7 +37,7 @@ fn roster_of(db: State, accounts: [Member]) -> Roster {
     .filter(member => db.player_of(member.id) is none)
     .map(member => Newcomer {
       account_id: member.id,
-      name: account.name_of(db, member.id),
+      name: account.account_name(db, member.id),
       email: member.name,
     })
 
@@ -109,6 +109,8 @@ export mutation set_active(_: Staff, edit db: State, edit tx: Tx, id: Text, is_a
 pub fn saved_player(db: State, id: Str) -> Player {
   db.players.get(id) else fail calls.not_found("That player isn't on the roster.")
 }
+
+pub fn player_name(db: State, player_id: Str) -> Text { saved_player(db, player_id).name }
 
 // A roster from an earlier release may have two whose names read the same, so the closer is
 // preferred.

@@ -154,11 +154,11 @@ fn changes_between(db: State, then: Basis, now: Basis) -> List<Text> {
   (old_ids, new_ids) = (then.player_ids(), now.player_ids())
   var changes = List<Text>()
   for id in old_ids.filter(id => not new_ids.has(id)) {
-    changes.push("{players.saved_player(db, id).name} has withdrawn.")
+    changes.push("{players.player_name(db, id)} has withdrawn.")
   }
 
   for id in new_ids.filter(id => not old_ids.has(id)) {
-    changes.push("{players.saved_player(db, id).name} has signed up.")
+    changes.push("{players.player_name(db, id)} has signed up.")
   }
 
   if changes.is_empty() and then.revision != now.revision {

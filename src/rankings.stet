@@ -68,7 +68,7 @@ pub fn rows_for(db: State, viewer: Viewer, season_id: Str) -> List<RankingRow> {
 // The results on a season's accepted sheets, by their players' ids.
 fn scores_in(db: State, viewer: Viewer, season_id: Str) -> Map<Text, List<Score>> {
   var by_player = Map<Text, List<Score>>()
-  for (evening_id, saved) in db.evenings.all_with_key(it => it.season, season_id).to_list() {
+  for (evening_id, saved) in db.evenings_by_start(season_id) {
     for sheet in db.sheets.all().under(evening_id).values() {
       lines = access.accepted_lines(viewer, sheet)
       for at, line in lines {

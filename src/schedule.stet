@@ -97,9 +97,8 @@ spec fn is_nearer(start: Int, other: Int, now: Int) -> Bool {
 // Gives a season's evenings that are over, with the latest first.
 export query past(user: User, db: State, now: Now, season_id: Text) -> List<ListedEvening> {
   viewer = access.viewer(db, user)
-  var rows = db.evenings.all_with_key(it => it.season, season_id).to_list()
+  var rows = db.evenings_by_start(season_id)
   rows.retain(((_, saved)) => saved.timing(now) is :over)
-  rows.sort_by(((_, saved)) => saved.starts)
   rows.reversed().map(((id, saved)) => listed(db, viewer, id, saved, now))
 }
 
@@ -120,7 +119,7 @@ fn sign_ups_of(db: State, _viewer: Viewer, saved: Evening) -> List<SignUp> {
   forecast = seating.arrange(basis.entrants, basis.table_limit, Map())
   basis.entrants.map(entrant => SignUp {
     player_id: entrant.player_id,
-    name: players.saved_player(db, entrant.player_id).name,
+    name: players.player_name(db, entrant.player_id),
     owed: entrant.owed,
     would_wait: not forecast.tables.is_empty() and forecast.waiting.has(entrant),
   })
@@ -166,7 +165,7 @@ fn opponents_of(db: State, viewer: Viewer, saved: Evening) -> List<Text> {
   player_id = viewer.player_id else return []
   tables = saved.tables()
   own_table = tables.first_where(table => table.has(player_id)) else return []
-  own_table.filter(id => id != player_id).map(id => Text(players.saved_player(db, id).name))
+  own_table.filter(id => id != player_id).map(id => players.player_name(db, id))
 }
 
 fn offer_to(db: State, viewer: Viewer, saved: Evening, now: Moment) -> Offer {

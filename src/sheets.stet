@@ -56,9 +56,8 @@ pub data Unscored { key evening_id: Text, date: time.Date, missing: Int, handed_
 export query outstanding(staff: Staff, db: State, now: Now) -> List<Unscored> {
   viewer = access.viewer(db, User.of_staff(staff))
   current = seasons.current(db, viewer, now) else return []
-  var rows = db.evenings.all_with_key(it => it.season, current.id).to_list()
+  var rows = db.evenings_by_start(current.id)
   rows.retain(((_, saved)) => saved.timing(now) is not :coming)
-  rows.sort_by(((_, saved)) => saved.starts)
   rows.filter_map(((id, saved)) => unscored(db, id, saved))
 }
 
@@ -190,7 +189,7 @@ fn lines_for(db: State, came: [Text], entries: [Entry]) -> List<Line> {
   }
 
   if entries.first_where(it => not came.has(it.player_id)) is some(extra) {
-    fail calls.invalid("{name_of(db, extra.player_id)} didn't play at this table.")
+    fail calls.invalid("{players.player_name(db, extra.player_id)} didn't play at this table.")
   }
 
   came.map(id => line_for(db, id, entries))
@@ -201,7 +200,7 @@ fn line_for(db: State, player_id: Text, entries: [Entry]) -> Line {
     result.player_id == player_id and any entry in entries { result.is_from(entry) }
   }
 
-  name = name_of(db, player_id)
+  name = players.player_name(db, player_id)
   theirs = entries.filter(it => it.player_id == player_id)
   if theirs.is_empty() { fail calls.invalid("{name} has no line.") }
   if theirs.size > 1 { fail calls.invalid("{name} has more than one line.") }
@@ -221,7 +220,7 @@ fn table_sheet(
     number,
     state: table_state(saved, number, sheet),
     status: status_of(saved, number, sheet),
-    players: saved.came_to(number).map(id => SheetPlayer { id, name: name_of(db, id) }),
+    players: saved.came_to(number).map(id => SheetPlayer { id, name: players.player_name(db, id) }),
     lines: shown_lines(db, access.sheet_lines(db, viewer, evening_id, number)),
     may_save: access.sheet_refusal(viewer, saved, number, sheet, now) is none,
   }
@@ -239,9 +238,7 @@ fn status_of(saved: Evening, number: Int, sheet: Sheet?) -> SheetStatus {
 fn shown_lines(db: State, lines: [Line]) -> List<ShownLine> {
   List.filled_by(lines.size, at => {
     Line { player_id, points, won, lost } = lines[at]
-    name = name_of(db, player_id)
+    name = players.player_name(db, player_id)
     ShownLine { player_id, name, points, won, lost, result: scoring.result_at(lines, at) }
   })
 }
-
-fn name_of(db: State, player_id: Str) -> Text { players.saved_player(db, player_id).name }

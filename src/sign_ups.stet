@@ -50,10 +50,10 @@ export query vacancy(
   saved = evenings.saved_evening(db, evening_id)
   access.check_sign_up(viewer, saved, player_id, :withdraw, now)
   confirmed = saved.seating() else return :no_chair
-  if confirmed.table_of(player_id) is none { return :no_chair }
+  if not saved.has_seat(player_id) { return :no_chair }
   sheets.check_none(db, evening_id)
   if confirmed.stand_in_for(player_id) is some(stand_in) {
-    return :taken_by(players.saved_player(db, stand_in.player_id).name)
+    return :taken_by(players.player_name(db, stand_in.player_id))
   }
 
   if confirmed.depends_on(player_id) { :seating_lapses } else { :table_plays_on }

@@ -132,6 +132,13 @@ pub fn State.evenings_not_over(self, now: Moment) -> List<(Text, Evening)> {
   @evenings.all_by(it => it.starts).after(now - evening.length).to_list()
 }
 
+// A season's evenings with their ids, and the earliest first.
+pub fn State.evenings_by_start(self, season_id: Str) -> List<(Text, Evening)> {
+  var rows = @evenings.all_with_key(it => it.season, season_id).to_list()
+  rows.sort_by(((_, saved)) => saved.starts)
+  rows
+}
+
 pub fn State.evenings_in(self, season_id: Str) -> List<Evening> {
   claim result == @evenings.entries().map(row => row.1).filter(it => it.season_id == season_id)
 

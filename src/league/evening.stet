@@ -114,7 +114,7 @@ pub fn Evening.counts_for(self, player_id: Text) -> Bool {
       })
       and not @no_shows.has(player_id))
 
-  @seating()?.table_of(player_id) is not none and not @no_shows.has(player_id)
+  @has_seat(player_id) and not @no_shows.has(player_id)
 }
 
 // Whether the player is expected at this evening, to sit or to wait.
