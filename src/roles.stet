@@ -4,7 +4,7 @@ import calls
 
 pub type Role = member | secretary | admin
 
-// The gap is for roles that you add later, since a saved rank can't change its meaning.
+// Ranks are saved with the accounts, so none of these can be renumbered.
 pub table Role.rank(self) -> Int {
   :member    => 0
   :secretary => 1
