@@ -113,7 +113,7 @@ fn takes_back_table(topic: Topic, before: Evening, player_id: Text) -> Bool {
     :own_place | :lost_seat | :unlinked => before.has_seat(player_id)
 
     // They may have lost a seat earlier. If that letter is held up, this one takes its place.
-    :taken_off(_) => before.stage is :seated(_) or not before.earlier_tables.is_empty()
+    :taken_off(_) => before.stage is :seated(_) or before.seating_was_taken_back()
     :moved(_) | :lapsed_seating => false
   }
 }

@@ -37,7 +37,7 @@ test "a seating that lapsed before there were stand-ins still needs confirming" 
     league = League.as_saved()
     listed = league.secretary.send(Server.schedule.coming())[0]
     night = Night { league, id: listed.id }
-    expect listed.has_lapsed and night.seating() == "none"
+    expect listed.seating_was_taken_back and night.seating() == "none"
 
     night.withdraw("cy")
     expect night.seating() == "none"

@@ -1,4 +1,5 @@
 // The evenings, as members see them.
+import json { Json }
 import server/backend { Now, User }
 import ./access
 import ./access { SignUpChange, Viewer }
@@ -26,13 +27,16 @@ pub data ListedEvening {
   timing: Timing,
   is_final: Bool,
   status: Status,
-  has_lapsed: Bool,  // whether a seating was confirmed, and has been taken back
+  seating_was_taken_back: Bool,
   sign_up_count: Int,
   seats: Int,  // how many of those can be seated
   place: Place,
   opponents: List<Text>,  // the names of the others at the viewer's table
   offer: Offer,
 }
+
+// A page from an earlier release still asks for the field by its old name.
+pub ListedEvening is Json { seating_was_taken_back as "has_lapsed" }
 
 // `owed` and `would_wait` say what a seating would go by if it were proposed now.
 pub data SignUp { key player_id: Text, name: Text, owed: Int, would_wait: Bool }
@@ -136,7 +140,7 @@ fn listed(db: State, viewer: Viewer, id: Str, saved: Evening, now: Moment) -> Li
       :seated(_) => :seated
       :canceled => :canceled
     },
-    has_lapsed: not saved.earlier_tables.is_empty(),
+    seating_was_taken_back: saved.seating_was_taken_back(),
     sign_up_count: saved.sign_ups.size,
     seats: seating.seats_for(saved.sign_ups.size, saved.notice.table_limit),
     place: place_of(viewer, saved),

@@ -54,7 +54,7 @@ fn status_of(listed: ListedEvening) -> (Text, Literal) {
   match (listed.status, listed.timing, listed.place) {
     (:canceled, _, _) => ("Canceled", "danger")
     (:open, :over, _) => ("Never seated", "warning")
-    (:open, _, _) if listed.has_lapsed => ("Needs a new seating", "warning")
+    (:open, _, _) if listed.seating_was_taken_back => ("Needs a new seating", "warning")
     (:open, _, :signed_up) => ("You're signed up", "success")
     (:open, :coming, _) => ("Open for sign-ups", "muted")
     (:open, :under_way, _) => ("Not seated yet", "warning")

@@ -31,7 +31,7 @@ fn describe(listed: ListedEvening) -> (Text, Text) {
       "No. {number} on the waiting list",
       "If a seat comes free, it goes to the first on the list.",
     )
-    _ if listed.has_lapsed =>
+    _ if listed.seating_was_taken_back =>
       ("You're signed up", "The seating is being redone, so your table may change.")
     else => ("You're signed up", "Your table will show here once the seating is confirmed.")
   }

@@ -23,7 +23,7 @@ view NoProposal(listed: ListedEvening) {
   <div class="empty">
     if listed.seats == 0 {
       <p>"You can propose a seating once three have signed up."</p>
-    } else if listed.has_lapsed {
+    } else if listed.seating_was_taken_back {
       <p>
         "The confirmed seating no longer stands. A new one will keep as many players at their tables as it can."
       </p>

@@ -28,7 +28,7 @@ pub data Evening {
   sign_ups: List<Text> = [],              // players' ids, with the earliest first
   revision: Int = 0,                      // This goes up each time that the sign-ups change.
   no_shows: List<Text> = [],              // those who had a seat and didn't come
-  earlier_tables: List<List<Text>> = [],  // from the last seating, if that has lapsed
+  earlier_tables: List<List<Text>> = [],  // from the last seating, if that has been taken back
 }
 
 pub type Timing = coming | under_way | over
@@ -99,6 +99,9 @@ pub fn Evening.has_enough_at(self, number: Int) -> Bool { @came_to(number).size 
 pub fn Evening.has_seat(self, player_id: Text) -> Bool {
   @seating()?.table_of(player_id) is not none
 }
+
+// Whether it had a seating that has lapsed, or that went when it was reopened or canceled.
+pub fn Evening.seating_was_taken_back(self) -> Bool { not @earlier_tables.is_empty() }
 
 // Whether the player sat in the seating that has been taken back.
 pub fn Evening.had_seat(self, player_id: Text) -> Bool {

@@ -27,7 +27,7 @@ test "a chair goes to the first in line, and a table of four plays on if there's
   expect with_e.without_sign_up("a").tables() == [["e", "c", "d"]]
 }
 
-test "a seating lapses if a table would be left with two, or if someone else signs up" {
+test "a seating is taken back if a table would be left with two, or if someone else signs up" {
   three = five_seated().without_sign_up("e").without_sign_up("a")
   changed = each(three.without_sign_up("b"), three.with_sign_up("f"))
   expect changed.stage is :open and changed.earlier_tables == three.tables()
