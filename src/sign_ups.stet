@@ -3,7 +3,7 @@ import calls
 import server/backend { Now, Tx, User }
 import ./access
 import ./evenings
-import ./league/evening { Evening }
+import ./league/evening { Evening, Vacancy }
 import ./letters
 import ./players
 import ./sheets
@@ -32,11 +32,11 @@ export mutation withdraw(
   viewer = access.viewer(db, user)
   saved = evenings.saved_evening(db, evening_id)
   access.check_sign_up(viewer, saved, player_id, :withdraw, tx.now)
-  take_off(edit db, edit tx, evening_id, saved, player_id)
+  if saved.sign_ups.has(player_id) { take_off(edit db, edit tx, evening_id, saved, player_id) }
 }
 
-// What a withdrawal would do to the tables.
-pub type Vacancy = no_chair | taken_by(name: Text) | table_plays_on | seating_lapses
+// A Vacancy, with the stand-in's name in place of their id.
+pub type ShownVacancy = no_chair | taken_by(name: Text) | table_plays_on | seating_lapses
 
 // The page asks this before it withdraws anyone. It's refused whenever the withdrawal would be.
 export query vacancy(
@@ -45,37 +45,54 @@ export query vacancy(
   now: Now,
   evening_id: Text,
   player_id: Text,
-) -> Vacancy {
+) -> ShownVacancy {
   viewer = access.viewer(db, user)
   saved = evenings.saved_evening(db, evening_id)
   access.check_sign_up(viewer, saved, player_id, :withdraw, now)
-  confirmed = saved.seating() else return :no_chair
-  if not saved.has_seat(player_id) { return :no_chair }
-  sheets.check_none(db, evening_id)
-  if confirmed.stand_in_for(player_id) is some(stand_in) {
-    return :taken_by(players.player_name(db, stand_in.player_id))
+  forecast = saved.vacancy(player_id)
+  check_sheets_allow(db, evening_id, forecast)
+  match forecast {
+    :no_chair => :no_chair
+    :taken_by(stand_in_id) => :taken_by(players.player_name(db, stand_in_id))
+    :table_plays_on => :table_plays_on
+    :seating_lapses => :seating_lapses
   }
-
-  if confirmed.depends_on(player_id) { :seating_lapses } else { :table_plays_on }
 }
 
-// Takes a player off every evening that hasn't begun.
+fn check_sheets_allow(db: State, evening_id: Text, outcome: Vacancy) {
+  if outcome is not :no_chair { sheets.check_none(db, evening_id) }
+}
+
+// Takes a player off every evening that hasn't begun. Each invariant carries one of the rules in
+// rules.stet through the loop.
 pub fn withdraw_from_all(edit db: State, edit tx: Tx, player_id: Str) {
   ids = db.evenings.all().keys()
   for done, id in ids {
+    // A player who retires is off every evening that hasn't begun. The loop will reach them all,
     invariant every key: Text { db.evenings.row(key) is none or ids.has(key) }
+
+    // and has taken them off those that it has passed.
+    invariant every i in 0..done {
+      db.evenings.row(ids[i]) is some(it)
+        and (tx.now >= it.starts or not it.sign_ups.has(player_id))
+    }
+
+    // Nobody is signed up twice.
     invariant every key: Text {
       if (old db).evenings.row(key) is some(was) and db.evenings.row(key) is some(it) {
         if was.sign_ups.all_distinct(x => x) { it.sign_ups.all_distinct(x => x) }
       }
     }
 
+    // A seating is a fair one, of just those who have signed up.
     invariant every key: Text {
       if (old db).evenings.row(key) is some(was) and db.evenings.row(key) is some(it) {
         if was.has_fitting_seating() { it.has_fitting_seating() }
       }
     }
 
+    // No change makes two evenings start together. The rule about sheets also needs its last line,
+    // which says that no evening is changed twice.
     invariant every key: Text {
       if (old db).evenings.row(key) is some(was) and db.evenings.row(key) is some(it) {
         it.has_details_of(was)
@@ -84,15 +101,11 @@ pub fn withdraw_from_all(edit db: State, edit tx: Tx, player_id: Str) {
       }
     }
 
+    // A table that has a sheet keeps its players, its no-shows and its start.
     invariant every key: Text {
       (old db).scored_tables(key).all(number => {
         state.is_table_kept((old db).evenings.row(key), db.evenings.row(key), number)
       })
-    }
-
-    invariant every i in 0..done {
-      db.evenings.row(ids[i]) is some(it)
-        and (tx.now >= it.starts or not it.sign_ups.has(player_id))
     }
 
     saved = evenings.saved_evening(db, id)
@@ -104,6 +117,8 @@ pub fn withdraw_from_all(edit db: State, edit tx: Tx, player_id: Str) {
 
 // Every withdrawal comes through here, so that no seat is lost or given unannounced.
 fn take_off(edit db: State, edit tx: Tx, evening_id: Str, saved: Evening, player_id: Text) {
+  proved require saved.sign_ups.has(player_id)
+
   claim if succeeds and saved.stage is :seated(_) and db.evenings.row(evening_id)?.stage == :open {
     letters.tell_secretaries_of_lapse(_, evening_id) called
       and letters.tell_unseated(_, _, evening_id, _, _) called
@@ -120,26 +135,27 @@ fn take_off(edit db: State, edit tx: Tx, evening_id: Str, saved: Evening, player
       }
   }
 
-  claim if succeeds and saved.sign_ups.has(player_id) {
+  claim if succeeds {
     letters.tell_taken_off(_, _, evening_id, player_id, _) called
   }
 
   left = saved.without_sign_up(player_id)
   proof state.marks_fit_after_withdrawal(saved, left, player_id)
-  if saved.stage is :seated(confirmed) and left.seating()?.tables != confirmed.tables {
-    sheets.check_none(db, evening_id)
+
+  // A seating only lapses unforeseen if an earlier release saved its waiting list out of order.
+  has_lapsed = saved.stage is :seated(_) and left.stage is :open
+  outcome: Vacancy = if has_lapsed { :seating_lapses } else { saved.vacancy(player_id) }
+  prove if outcome is :no_chair { left.seating()?.tables == saved.seating()?.tables }
+  check_sheets_allow(db, evening_id, outcome)
+  match outcome {
+    :no_chair | :table_plays_on => {}
+    :taken_by(stand_in_id) => letters.tell_stand_in(db, edit tx, evening_id, stand_in_id, saved)
+    :seating_lapses => {
+      letters.tell_secretaries_of_lapse(edit tx, evening_id)
+      letters.tell_unseated(db, edit tx, evening_id, saved, left)
+    }
   }
 
-  if saved.stage is :seated(_) and left.stage is :open {
-    letters.tell_secretaries_of_lapse(edit tx, evening_id)
-    letters.tell_unseated(db, edit tx, evening_id, saved, left)
-  } else if saved.seating()?.stand_in_for(player_id) is some(stand_in) {
-    letters.tell_stand_in(db, edit tx, evening_id, stand_in.player_id, saved)
-  }
-
-  if saved.sign_ups.has(player_id) {
-    letters.tell_taken_off(db, edit tx, evening_id, player_id, saved)
-  }
-
+  letters.tell_taken_off(db, edit tx, evening_id, player_id, saved)
   db.evenings.put(evening_id, left)
 }

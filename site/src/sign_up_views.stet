@@ -5,7 +5,7 @@ import widgets/combobox
 import widgets/dialog
 import ../../src/players
 import ../../src/schedule { EveningPage, ListedEvening }
-import ../../src/sign_ups { Vacancy }
+import ../../src/sign_ups { ShownVacancy }
 import ./chart_view { owed_text }
 import ./evening_list { day_name }
 
@@ -34,7 +34,7 @@ pub view SignUpButton(listed: ListedEvening) {
 // Giving up a seat affects others, so that's asked about first, and again if what would happen has
 // changed by the time that it's answered.
 fn withdraw(evening_id: Text, player_id: Text) {
-  var agreed_to: Vacancy? = none
+  var agreed_to: ShownVacancy? = none
   loop {
     vacancy = await Server.sign_ups.vacancy(evening_id, player_id)
     if agreed_to == vacancy { break }
@@ -52,7 +52,7 @@ fn withdraw(evening_id: Text, player_id: Text) {
   await Server.sign_ups.withdraw(evening_id, player_id)
 }
 
-fn warning_for(vacancy: Vacancy) -> Text? {
+fn warning_for(vacancy: ShownVacancy) -> Text? {
   match vacancy {
     :no_chair => none
     :taken_by(name) => "{name} will take the chair, and sign-ups stay closed."

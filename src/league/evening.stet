@@ -168,62 +168,47 @@ pub fn Evening.with_sign_up(self, player_id: Text) -> Evening {
   Evening { ..@reopened(), sign_ups: @sign_ups + [player_id], revision: @revision + 1 }
 }
 
+// What a withdrawal does to the tables.
+pub type Vacancy = no_chair | taken_by(player_id: Text) | table_plays_on | seating_lapses
+
+// What `without_sign_up` would do, as its claims show.
+pub fn Evening.vacancy(self, player_id: Text) -> Vacancy {
+  claim (result is :seating_lapses) == (@stage is :seated(it) and it.depends_on(player_id))
+
+  if not @has_seat(player_id) { return :no_chair }
+  if @seating()?.stand_in_for(player_id) is some(next) { return :taken_by(next.player_id) }
+  if @seating()?.depends_on(player_id) == true { :seating_lapses } else { :table_plays_on }
+}
+
 // A seating stands if it's still fair without them, which it is unless a table is left with two.
 pub fn Evening.without_sign_up(self, player_id: Text) -> Evening {
   claim result.sign_ups == @sign_ups.filter(id => id != player_id)
-  claim result.sign_ups == @sign_ups.filter(id => result.sign_ups.has(id))  // as the rules put it
-  claim if @sign_ups.all_distinct(id => id) { result.sign_ups.all_distinct(id => id) }
+  claim @sign_ups.has(player_id) or result == self
   claim result.has_details_of(self) and (result.stage is :canceled) == (@stage is :canceled)
 
   // Their mark as a no-show goes with their seat, and nobody else's changes.
-  claim result.no_shows
-    == if @stage is :seated(_) and @sign_ups.has(player_id) {
-      @no_shows.filter(id => id != player_id)
-    } else {
-      @no_shows
-    }
-
-  // Nobody loses their seat because someone who had none withdraws, and the others on the waiting
-  // list keep their order.
-  claim if @stage is :seated(confirmed)
-      and confirmed.fits(@sign_ups, @notice.table_limit)
-      and not confirmed.seated().any(it => it.player_id == player_id) {
-    result.stage is :seated(left)
-      and left.tables == confirmed.tables
-      and left.waiting == confirmed.waiting.filter(it => it.player_id != player_id)
+  claim if @sign_ups.has(player_id) {
+    result.no_shows
+      == if @stage is :seated(_) { @no_shows.filter(id => id != player_id) } else { @no_shows }
   }
 
-  // It lapses just when they leave a table of three, and nobody is waiting.
+  // It lapses just when `vacancy` says so. If they had a seat, that takes a waiting list that's in
+  // order.
   claim if @stage is :seated(confirmed)
       and confirmed.fits(@sign_ups, @notice.table_limit)
-      and confirmed.has_most_owed_first()
-      and @sign_ups.all_distinct(id => id) {
-    if confirmed.depends_on(player_id) {
+      and (not @has_seat(player_id)
+        or (confirmed.has_most_owed_first() and @sign_ups.all_distinct(id => id))) {
+    if @vacancy(player_id) is :seating_lapses {
       result.stage is :open and result.earlier_tables == confirmed.player_ids()
     } else {
       result.stage is :seated(_)
     }
   }
 
-  // Whatever else happens, nobody else is sent to another table, and nobody jumps the queue.
-  claim if result.stage is :seated(_) {
-    every number: Int {
-      every id in @seated_at(number) { id == player_id or result.seated_at(number).has(id) }
-    }
-  }
-
-  claim every number: Int {
-    every id in result.seated_at(number) {
-      @seated_at(number).has(id)
-        or (@seated_at(number).has(player_id) and @seating()?.waiting.first()?.player_id == id)
-    }
-  }
-
-  // If it stands, it's as the store's rules ask.
+  // If it stands, `Seating.without` claims that nobody is moved and that nobody jumps the queue.
   claim if result.stage is :seated(left) and @sign_ups.has(player_id) {
     @stage is :seated(confirmed)
-      and left.follows_withdrawal(confirmed, player_id)
-      and @sign_ups.first_where(id => not result.sign_ups.has(id)) == player_id
+      and left == confirmed.without(player_id)
       and result.has_fitting_seating()
   }
 

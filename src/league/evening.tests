@@ -33,6 +33,20 @@ test "a seating is taken back if a table would be left with two, or if someone e
   expect changed.stage is :open and changed.earlier_tables == three.tables()
 }
 
+test "a withdrawal's vacancy says what it does to the tables" {
+  var evening = five_seated()
+  expect evening.vacancy("e") is :no_chair and evening.reopened().vacancy("a") is :no_chair
+  for (leaver, vacancy, left) in [
+    ("b", Vacancy.taken_by("e"), "aecd"),
+    ("a", Vacancy.table_plays_on, "ecd"),
+    ("c", Vacancy.seating_lapses, ""),
+  ] {
+    expect evening.vacancy(leaver) == vacancy
+    evening = evening.without_sign_up(leaver)
+    expect evening.tables().flat_map(table => table).join("") == left
+  }
+}
+
 test "a no-show's mark goes with them, whether or not the seating stands" {
   var evening = Evening { ..five_seated(), no_shows: ["a", "b", "c", "d"] }
   for (leaver, still_marked) in [("b", "acd"), ("a", "cd"), ("d", "c")] {

@@ -77,6 +77,9 @@ pub fn Seating.without(self, player_id: Text) -> Seating {
     every it in table { it.player_id == player_id or result.tables[i].has(it) }
   }
 
+  // Someone who had no chair changes no table.
+  claim if @table_of(player_id) is none { result.tables == @tables }
+
   // The only new face is the first in line, at the table that they've left.
   claim every i, table in @tables {
     every it in result.tables[i] {
