@@ -63,8 +63,8 @@ fn check_sheets_allow(db: State, evening_id: Text, outcome: Vacancy) {
   if outcome is not :no_chair { sheets.check_none(db, evening_id) }
 }
 
-// Takes a player off every evening that hasn't begun. Each invariant carries one of the rules in
-// rules.stet through the loop.
+// Takes a player off every evening that hasn't begun. Each invariant carries one of the store's
+// rules through the loop.
 pub fn withdraw_from_all(edit db: State, edit tx: Tx, player_id: Str) {
   ids = db.evenings.all().keys()
   for done, id in ids {
