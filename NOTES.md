@@ -48,48 +48,70 @@ There are none.
 - Once the mail has gone, a player's last mail about an evening never gives a table that isn't theirs, even if their account has changed records. The exceptions are that they withdrew themselves, or that their account missed a later one while it was disabled or unlinked.
 
 ## Other rules
+
+### Accounts and the roster
 - Anyone can make an account, but the secretary has to let them in. A newcomer owes the most evenings, so a stranger would otherwise take a member's seat.
-- No two players have the same name, even in different capitals, with different spacing or with characters that don't show.
-- A player needn't have an account. An account that's let in or invited under such a player's name takes over their record, even a retired one's, with no separate confirmation. The name is filled in from what the newcomer typed, and unlinking undoes it.
-- Unlinking leaves roles alone. The question before it says that a member waits to be let in again, or that a secretary or an admin keeps that role and their access, and that roles are changed under Accounts.
 - Inviting someone puts them on the roster, and inviting them again under another name is refused. The first admin isn't on it until they choose "I play too".
+- No two players have the same name, even in different capitals, with different spacing or with characters that don't show. The name that a newcomer is let in under is filled in from what they typed. A record that's taken over keeps its spelling, and may be a retired player's.
+- Unlinking an account undoes a takeover. The question before it says that a member waits to be let in again, or that a secretary or an admin keeps that role and their access, and that roles are changed under Accounts.
+- A player who retires is taken off every evening that hasn't begun, and isn't put back on them if they're brought back. They can still look at the league until their account is disabled.
+- A disabled account can't sign in, and isn't offered to be let in. Its player can still be seated while someone waits, so the secretary has to retire them too.
+
+### Seasons and evenings
 - No two seasons share a day. Between seasons the coming one is shown, and after them all the last.
-- An evening is posted for a time that's still ahead, on one of a season's days, with up to 100 tables. It begins by the season's time zone, which is fixed once the season has evenings, and is over 12 hours later.
-- Posting an evening, moving one to another time or putting one back on is refused if another that isn't canceled starts then, in any season. That goes for moving a canceled one too. A pair that an earlier release saved can still be edited and seated, and neither counts as before the other.
-- An evening has to be canceled before it's deleted, and unless it's over, the mail to its players has to have gone. A season has to have no evenings.
-- A secretary can change the sign-ups and the seating until the evening is over. One that was never seated can be seated at any time afterward, and counts for nobody until then.
-- Confirming a seating only asks first if the evening is over when the press reaches the server. The question says that the seating can't be changed afterward, and that its tables have to be those that were played. Declining keeps the proposal.
-- A canceled evening takes no new sign-ups, and keeps those that it had in case it's put back on.
-- A player who retires is taken off every evening that hasn't begun, and can't be signed up. They can still look at the league until their account is disabled.
+- An evening is posted for a time that's still ahead, on one of a season's days, with up to 100 tables. It begins by the season's time zone, which is fixed once the season has evenings.
+- An evening isn't posted, moved or put back on at the start of another that isn't canceled, in any season. That goes for moving a canceled one too. A pair that an earlier release saved can still be edited and seated, and neither counts as before the other.
 - Putting off an evening that has begun is refused if someone on it has retired since, until the secretary withdraws them. They would otherwise take a seat from someone who still plays.
-- Disabling an account doesn't withdraw its player. They can't sign in or get mail, but can still be seated while someone waits, so the secretary has to retire them too.
+- A canceled evening takes no new sign-ups, and keeps those that it had in case it's put back on.
+- An evening has to be canceled before it's deleted, and unless it's over, the mail to its players has to have gone. A season can only be deleted if it has no evenings.
 - Reopening a seating, canceling or deleting an evening, and unlinking an account are refused if that seating, notice or account, or the account's role, has changed since the secretary saw it.
-- A proposal uses as few tables as possible, with the tables of four first. Spare tables aren't used to avoid repeats, so twelve players with four tables get three tables of four.
-- Of two who owe the same, whoever has waited more often sits first, and then whoever signed up first.
-- A proposal is also out of date if the number of tables changes, or what its players owe there or how often they've waited, or if someone withdraws and signs up again. A seating that's been confirmed stands when what they owe changes.
-- Confirming a seating closes the sign-ups, and a secretary can reopen them. Its evening can't be moved to another season, or given a number of tables that would change who sits, until then.
-- What a player owes at an evening, and how often they've waited, count only that season's evenings that start before it, whether or not those have begun. These figures decide who sits, the order of the waiting list and whether a proposal is out of date, and they're the ones on that evening's page.
+
+### Proposing and confirming
+- A proposal uses as few tables as possible, with the tables of four first. Spare tables aren't used to avoid repeats, so twelve players with four tables get three tables of four. A secretary can swap two seated players in it.
+- What a player owes at an evening, and how often they've waited, count only that season's evenings that start before it, whether or not those have begun. These figures order the waiting list too, and they're the ones on that evening's page.
+- A proposal also goes out of date if the number of tables changes, or those figures do.
+- Confirming a seating closes the sign-ups, and a secretary can reopen them until the evening is over. While it's seated, the evening can't be moved to another season, or given a number of tables that would change who sits.
+- Whether confirming asks first goes by when the press reaches the server. Declining keeps the proposal.
+- After a seating has been taken back, the next proposal moves as few players as it can with the tables of four still first, even if that leaves more repeat opponents.
+
+### Withdrawals and no-shows
+- Withdrawing, being withdrawn and retiring all do the same to a seating. Sign-ups stay closed unless it lapses, and tables keep their numbers, even if a smaller one then comes first.
+- The evening counts for a stand-in, and not as one that they waited at. The first in line gets the chair even if their account is disabled or they've retired since it began, so to pass over someone, withdraw them first.
+- Before a seated player is withdrawn, the page names whoever would take the chair, or says that the table would play on as three, or that the seating would lapse. If that changes while it's asking, it asks again.
+- A no-show hasn't met their table. Their mark stays if the evening is reopened and they're seated again, and is cleared if it's put off or they're withdrawn from their seat.
+
+### Score sheets
+- A no-show still sees their table's unaccepted sheet, though they can't hand one in. Other members see that it's been handed in. Someone who came and has retired since can still hand one in.
+- Saving, accepting or removing a sheet is refused if that table's sheet, its seats or its no-shows aren't as the caller saw them. Every save and acceptance is a change, even with the same figures. A table whose sheet has been removed is as it was before it had one, and so is one whose mark was set and cleared.
+- What a sheet stands in the way of is refused with "Remove the score sheets first.", unless the evening is over or a member is withdrawing after it has begun, where that wouldn't help.
+- Every figure on a sheet has to be typed, so a blank isn't taken for 0. A refusal of a line names its player, and the form keeps what was typed.
+
+### What the pages show
 - "Your next evening" chooses from those that the player is signed up for and hasn't been marked a no-show at, and that aren't canceled or over. It shows the one whose start is nearest to now, before or after, and the later of two that are equally near. A page that's left open follows within five minutes.
 - The standings, the home page and repeat opponents count the whole season, and no other. A seat at a coming evening isn't owed any more, but "still to play" only goes down once the evening has begun.
-- When a player withdraws, is withdrawn or retires, the seating stays confirmed and sign-ups stay closed. If they had a seat, the first on the waiting list takes their chair, and the rest move up. The evening counts for that player, and not as one that they waited at. With nobody waiting, a table of four plays on as three. Tables keep their numbers, even if a smaller one then comes first.
-- If a withdrawal would leave a table of two, the seating lapses, and sign-ups reopen until the secretary confirms another. One that lapsed under an earlier release needs confirming too.
-- Once the evening has begun, a secretary puts in a stand-in by withdrawing whoever didn't come. The first in line gets the chair even if their account is disabled or they've retired since it began, so to pass over someone, withdraw them first.
-- Before a seated player is withdrawn, the page names whoever would take the chair, or says that the table would play on as three, or that the seating would lapse. If that changes while it's asking, it asks again.
-- A secretary can swap two seated players in a proposal, but can't choose who sits and who waits.
-- The proposal after a seating has lapsed or been reopened moves as few players as it can with the tables of four still first, even if that leaves more repeat opponents.
-- A no-show hasn't met their table. Their mark stays if the evening is reopened and they're seated again, and is cleared if it's put off or they're withdrawn from their seat.
-- Players who have signed up and have an account are mailed when a seating is confirmed, and when the evening is moved, canceled or put back on. Whoever takes a chair that's given up is mailed their table, and those who move up the waiting list aren't mailed. The other secretaries are mailed only when a seating lapses.
-- A mail about a move says that the evening has moved, and gives the day, time and place from before that move as well as the present ones. If those are the same again by then, it says that the evening has moved back. Moving a canceled evening sends no mail.
-- When a seating lapses or is reopened, those who had a seat and are still signed up are mailed that the tables are being redone.
-- When someone else withdraws or retires a player, they're mailed that they're no longer signed up, for each evening that they're taken off, even a canceled one. That's the only mail that a player gets about an evening that they aren't on, and it only goes to an account that's still theirs, apart from the mail below about changing records. A secretary gets a secretary's mail as well. Nobody is mailed for withdrawing or retiring themselves, or for being signed up again.
-- An account that's unlinked is mailed that it's no longer signed up, for each evening that isn't over where that player has a seat. That's the only mail about an evening that an unlinked account gets, apart from a secretary's own. The player stays signed up, and keeps the seat. Deleting an invitation sends nothing.
-- An account that takes over a record, by being let in, being invited or choosing "I play too", is mailed that player's table or place in line, for each evening that isn't over and has a confirmed seating. Nobody else is mailed.
-- If the mail about a lost seat, or about being withdrawn from an evening that has had a seating, is held up until its account has been given a record again, it still goes, and says where that record stands. That may be that it's no longer signed up. If a try falls while the account is unlinked, the mail is missed, even if the relay is still down.
-- A mail says how things stand as it's sent, so a player who has been signed up again by then is told their place instead. It's tried for three days, and isn't sent to a disabled account or once the evening is over. What an account misses while it's disabled or unlinked isn't sent later. Sheets send no mail.
-- A no-show is still one of their table's players, so they see its unaccepted sheet, though they can't hand one in. Other members see that it's been handed in, and no figures. Someone who came and has retired since can still hand one in.
-- Saving, accepting or removing a sheet is refused if that table's sheet, its seats or its no-shows aren't as the caller saw them. Every save and acceptance is a change, even with the same figures. A table whose sheet has been removed is as it was before it had one, and so is one whose mark was set and cleared.
-- What a sheet stands in the way of is refused with "Remove the score sheets first." Where removing them wouldn't help, the old refusal is given: the evening is over, or a member is withdrawing after it has begun.
-- Every figure on a sheet has to be typed, so a blank isn't taken for 0. A refusal of a line names its player, and the form keeps what was typed.
 - The secretary's home page lists the current season's evenings where a table could have an accepted sheet and hasn't, from the moment that they begin, with the earliest first. An ended season's drop off once there's a later season.
 - Equal totals are listed by name, in the same order as the standings. Each row of the ranking has a marker to show that it opens.
 - Every column that's printed has the heading that it has on the screen. Buttons that only act aren't printed.
+
+### Who is mailed about an evening
+Only these send such mail.
+
+| When | Who is mailed | What they're told |
+|-|-|-|
+| It's seated, canceled or put back on | Everyone who is signed up | Where they now stand |
+| It's moved, unless it's canceled | Everyone who is signed up | The same, with the day, time and place from before that move and the present ones, or that it has moved back |
+| A chair is passed on | Whoever takes it | Their table |
+| Its seating lapses or is reopened | Those who had a seat and are still signed up | That the tables are being redone |
+| Its seating lapses | Every secretary but the one who caused it, besides any mail that they get as a player | That it needs a new seating |
+| Someone else takes a player off it, by withdrawing or retiring them, even if it's canceled | That player | That they're no longer signed up |
+| The account of a player who has a seat is unlinked, but not when an invitation is deleted | That account | That it's no longer signed up |
+| An account takes over a record that's in its confirmed seating | That account | That player's table or place in line |
+
+### When mail is held up
+- A mail says how things stand as it's sent, so a player who has been signed up again by then is told their place instead. It's tried for three days.
+- It's dropped if, when it's tried, the evening is over or the account is disabled. What's dropped isn't sent later.
+- A secretary's mail is also dropped if they've been demoted, or if the evening is no longer open.
+- A player's mail is also dropped if the account has no record that's on the evening, with these exceptions:
+  - The mail about being unlinked goes whatever record the account then has, or none.
+  - The mail about being withdrawn goes if the account is still that player's. It doesn't go to an account that has another record, except as the next line says.
+  - The mail about a lost seat, or about being withdrawn from an evening that has had a seating, goes if the account has been given a record again since, and says where that record stands. A try that falls while the account is unlinked still drops it, even if the relay is down.
