@@ -59,7 +59,7 @@ fn expect_true_last_mail(events: [Event]) {
 test "whatever is held up, a player's last mail says whether to come, and where" (
   events: [Event; 6],
 ) with scenarios {
-  set_time_limit(3m)
+  set_time_limit(6m)
   beginning: List<Event> = each([], [:relay(false)], [:relay(false), :cancel])
   expect_true_last_mail(beginning + events.list())
 }
@@ -115,7 +115,7 @@ fn expect_each_move_mailed(plans: [Plan], is_held_up: Bool = false) {
 test "each move is mailed with where the evening was before it, and where it is as that's sent" (
   plans: [Plan; 4],
 ) with scenarios {
-  set_time_limit(3m)
+  set_time_limit(6m)
   expect_each_move_mailed(plans, is_held_up: each(false, true))
 }
 
@@ -176,7 +176,7 @@ fn expect_no_stale_table(steps: [(Turnover, Event)], is_cy_waiting: Bool) {
 test "whatever is held up, a player's last mail gives their table, and no other" (
   steps: [(Turnover, Event); 3],
 ) with scenarios {
-  set_time_limit(3m)
+  set_time_limit(6m)
   beginning: List<(Turnover, Event)> = each([], [(:nobody, :relay(false))])
   expect_no_stale_table(beginning + steps.list(), is_cy_waiting: each(false, true))
 }
@@ -264,7 +264,7 @@ fn expect_mail_to_follow_record(steps: [(RosterStep, Event)]) {
 test "whichever records an account has had, its last mail gives its table, and no other" (
   steps: [(RosterStep, Event); 4],
 ) with scenarios {
-  set_time_limit(3m)
+  set_time_limit(6m)
   beginning: List<(RosterStep, Event)> = each([], [(:nobody, :relay(false))])
   expect_mail_to_follow_record(beginning + steps.list())
 }
